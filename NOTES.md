@@ -1,0 +1,40 @@
+# Notes
+
+## Open questions about the spec
+
+- **Half of what turns blue?** We deal each collector four mushrooms, of which exactly two will turn. So nobody is dealt a better basket, and what one mushroom does changes the odds of the other three.
+- **Do turns go round the table?** The spec has two collectors trying to buy at once, so we say no. Everyone has one turn in each round, and takes it when they like.
+- **When is "one round after slicing"?** Colors change as a round ends. A mushroom that's sliced in round 3 can turn as round 4, 5, 6 or 7 ends. A change at the end of the last round counts, and a later one pays nothing.
+- **The odds of what?** Of being blue when the last round ends, since that's what pays. For a whole mushroom, they suppose that it's sliced at its owner's next turn.
+- **May the slicer see odds that use their hint?** We say no. They see the hint beside the same odds as everyone else.
+
+## Rules that must always hold
+
+Who may see and do what:
+
+- A visitor can read how to play, create an account and sign in.
+- Anyone who is signed in can host a game, or take a seat with a game's code. The code shows them its name, its settings and who is seated.
+- Only a game's collectors can see it or play in it. Staff and admins look after accounts, and have no more rights in a game than anyone else.
+- Only the host can deal, call the game off, or take away someone else's seat. After the deal, nobody can change the seats or the settings.
+
+The game:
+
+- A mushroom's fate is fixed at the deal, and it turns blue just when that fate says.
+- Half of every basket is dealt to turn blue, one to four rounds after slicing.
+- Nobody can find out a fate before it shows or the game ends, not even the host.
+- A hint is always true, and only the slicer ever sees it, even if the mushroom is sold.
+- The odds use only public facts, and are the same for everyone.
+- Nobody gets two turns in a round, and nobody takes another person's turn.
+- When two collectors try to buy the same mushroom, only one gets it and pays. The other keeps their coins and their turn.
+- Nobody loses a mushroom without being paid what they asked for it.
+- Nobody pays a price that they didn't see, or has a move counted in a later round than the one they saw.
+- Nobody spends coins that they don't have, and trading never makes or loses a coin.
+- When the last round ends, each blue mushroom pays its owner ten coins, and the result never changes.
+
+## Other rules
+
+- A game has two to six collectors, who start with ten coins each, and lasts 4 to 16 rounds.
+- A turn can also be passed, or spent on taking a mushroom off sale.
+- An asking price is 1 to 10 coins. It stands from round to round, and through a slice, but is dropped when the mushroom is sold or turns blue.
+- Any mushroom can be sold: whole, pale or blue.
+- Collectors who end with the same number of coins share a place.
