@@ -1,0 +1,17 @@
+// The numbers and choices of the game, which the server enforces and the page explains.
+
+pub const blue_payout = 10
+pub const starting_coins = 10
+pub const basket_size = 4
+pub const longest_wait = 4
+pub const fewest_collectors = 2
+pub const most_collectors = 6
+
+// A form shows the message that follows each `where`.
+pub type Title = Text
+  where not it.is_blank() and it.char_count() <= 60, "Name the game, in up to 60 characters."
+
+pub type LastRound = Int where 4 <= it <= 16, "Choose from 4 to 16 rounds."
+
+// No mushroom can be worth more than a blue one pays.
+pub type Price = Int where 1 <= it <= blue_payout, "Ask for 1 to 10 coins."
