@@ -1,0 +1,155 @@
+// A game in play: the coins, the mushrooms and the turns that have been taken. These are the public
+// facts. Fates and hints are kept elsewhere, and nothing in this file can reach them.
+import ../share/terms { LastRound, Price, basket_size, blue_payout, starting_coins }
+
+// A collector is known by their seat, and a mushroom by its number. Both count from 0.
+pub type Seat = Size
+
+pub data Slice { round: Size, slicer: Seat }
+
+pub data Specimen {
+  owner: Seat,
+  slice: Slice? = none,
+  blue_in: Size? = none,  // the round at whose end it turned
+  price: Price? = none,   // what its owner is asking
+}
+
+// A purchase names the seller and the price that the buyer saw.
+pub type Move =
+  | slice(number: Int)
+  | ask(number: Int, price: Price)
+  | withdraw(number: Int)
+  | buy(number: Int, seller: Seat, price: Price)
+  | pass
+
+pub data Turn { round: Size, seat: Seat, move: Move }
+
+pub data Market {
+  last_round: LastRound,
+  round: Size = 1,
+  coins: List<Size>,          // by seat
+  specimens: List<Specimen>,  // by number, so the first four were dealt to seat 0
+  turns: List<Turn> = [],
+}
+
+pub table Refusal  | message: Str {
+  game_over        | "This game is over."
+  round_over       | "That round ended before your move arrived. Have a look, and choose again."
+  already_moved    | "You've already had your turn in this round."
+  no_such_mushroom | "There's no such mushroom in this game."
+  not_yours        | "That isn't your mushroom."
+  already_sliced   | "That mushroom has already been sliced."
+  already_yours    | "That mushroom is already yours."
+  sold             | "Someone else bought it first. You still have your coins and your turn."
+  not_for_sale     | "That mushroom isn't for sale now."
+  price_changed    | "Its price has changed since you saw it. You still have your coins and your turn."
+  too_few_coins    | "You don't have enough coins for that."
+}
+
+pub fn Market.new(collector_count: Size, last_round: LastRound) -> Market {
+  Market {
+    last_round,
+    coins: List.filled(collector_count, Size(starting_coins)),
+    specimens: List.filled_by(collector_count * basket_size, number => Specimen {
+      owner: number / basket_size,
+    }),
+  }
+}
+
+pub fn Market.is_over(self) -> Bool { @round > @last_round }
+
+pub fn Market.has_moved(self, seat: Seat) -> Bool {
+  @turns.any(turn => turn.round == @round and turn.seat == seat)
+}
+
+pub fn Market.take_turn(edit self, turn: Turn) {
+  // A turn that's refused costs nothing, and isn't used up.
+  claim if fails { identical(self, old self) } else { @turns == old @turns + [turn] }
+
+  // A turn only counts in the round that it was meant for, and nobody gets two in a round.
+  claim if succeeds {
+    turn.round == @round
+      and @round <= @last_round
+      and every earlier in old @turns { earlier.round != turn.round or earlier.seat != turn.seat }
+  }
+
+  // No coin is made or lost, and nobody's turn spends anyone else's.
+  claim @coins.sum() == (old @coins).sum()
+  claim every seat, coins in old @coins { seat == turn.seat or @coins[seat] >= coins }
+
+  if @is_over() { fail Refusal.game_over }
+  if turn.round != @round { fail Refusal.round_over }
+  if @has_moved(turn.seat) { fail Refusal.already_moved }
+
+  match turn.move {
+    :slice(number) => @slice(turn.seat, number)
+    :ask(number, price) => @ask(turn.seat, number, price)
+    :withdraw(number) => @withdraw(turn.seat, number)
+    :buy(number, seller, price) => @buy(turn.seat, number, seller, price)
+    :pass => {}
+  }
+
+  @turns.push(turn)
+}
+
+fn Market.own_specimen(self, seat: Seat, number: Int) -> Specimen {
+  specimen = @specimens.get(number) else fail Refusal.no_such_mushroom
+  if specimen.owner != seat { fail Refusal.not_yours }
+  specimen
+}
+
+fn Market.slice(edit self, seat: Seat, number: Int) {
+  if @own_specimen(seat, number).slice is not none { fail Refusal.already_sliced }
+  @specimens[number].slice = Slice { round: @round, slicer: seat }
+}
+
+fn Market.ask(edit self, seat: Seat, number: Int, price: Price) {
+  _ = @own_specimen(seat, number)
+  @specimens[number].price = price
+}
+
+fn Market.withdraw(edit self, seat: Seat, number: Int) {
+  if @own_specimen(seat, number).price is none { fail Refusal.not_for_sale }
+  @specimens[number].price = none
+}
+
+fn Market.buy(edit self, buyer: Seat, number: Int, seller: Seat, price: Price) {
+  // A purchase goes through just when that offer still stands, and the buyer can afford it.
+  claim succeeds
+    == ((old @specimens).get(number) is some(offered)
+      and offered.owner == seller
+      and offered.price == price
+      and buyer != seller
+      and old @coins[buyer] >= price)
+
+  // The buyer pays the seller, and the offer is gone, so nobody else can take it up too.
+  claim if succeeds {
+    @coins[buyer] == old @coins[buyer] - price
+      and @coins[seller] == old @coins[seller] + price
+      and @specimens[number].owner == buyer
+      and @specimens[number].price is none
+  }
+
+  specimen = @specimens.get(number) else fail Refusal.no_such_mushroom
+  if specimen.owner == buyer { fail Refusal.already_yours }
+  if specimen.owner != seller { fail Refusal.sold }
+  if specimen.price is none { fail Refusal.not_for_sale }
+  if specimen.price != price { fail Refusal.price_changed }
+  if @coins[buyer] < price { fail Refusal.too_few_coins }
+
+  @coins[buyer] -= price
+  @coins[seller] += price
+  @specimens[number] = Specimen { ..specimen, owner: buyer, price: none }
+}
+
+pub fn Market.blue_count(self, seat: Seat) -> Int {
+  @specimens.count(specimen => specimen.owner == seat and specimen.blue_in is not none)
+}
+
+// The coins that a collector would end with if the game stopped now.
+pub fn Market.worth(self, seat: Seat) -> Int {
+  claim result
+    == @coins[seat] + 10 * @specimens.count(it => it.owner == seat and it.blue_in is not none)
+
+  @coins[seat] + blue_payout * @blue_count(seat)
+}
