@@ -1,0 +1,76 @@
+// What the deal decides about each mushroom, and how that shows as the rounds end.
+import ../share/terms { basket_size, longest_wait }
+import ./market { Market, Specimen }
+
+// A number of rounds after slicing.
+pub type Wait = Int where 1 <= it <= longest_wait
+
+// `wait` is none for a mushroom that never turns. Its slicer is told `quiet_wait`, which the
+// `where` keeps true.
+pub data Fate { wait: Wait?, quiet_wait: Wait } where wait != quiet_wait
+
+// The waits of a basket's mushrooms, in order.
+pub type BasketWaits = List<Wait?>
+
+// The 96 ways to deal a basket: two of its four mushrooms turn, each after any of the four waits.
+// The deal picks one of these, and the odds count them.
+pub const possible_baskets: List<BasketWaits> = list_baskets()
+
+const all_waits: List<Wait> = [1, 2, 3, 4]
+
+fn list_baskets() -> List<BasketWaits> {
+  var baskets: List<BasketWaits> = [[]]
+  for _ in 0..basket_size { baskets = baskets.flat_map(with_one_more) }
+  baskets.filter(basket => basket.count(wait => wait is not none) * 2 == basket_size)
+}
+
+// Each way to add a mushroom to a basket.
+fn with_one_more(basket: BasketWaits) -> List<BasketWaits> {
+  [basket + [none]] + all_waits.map(wait => basket + [some(wait)])
+}
+
+// Returns the fates of a new game's mushrooms, by number.
+pub fn draw_fates(basket_count: Size) -> List<Fate> {
+  var fates = List<Fate>()
+  for _ in 0..basket_count {
+    for wait in draw(possible_baskets) {
+      fates.push(Fate { wait, quiet_wait: draw(all_waits.filter(other => wait != other)) })
+    }
+  }
+
+  fates
+}
+
+fn draw<T: Copy>(choices: [T]) -> T { choices[Random.below(choices.size)] }
+
+// Turns blue the mushrooms whose time has come, and moves on to the next round.
+pub fn end_round(edit market: Market, fates: [Fate]) {
+  claim identical(market, Market { ..old market, round: market.round, specimens: market.specimens })
+  claim market.round == old market.round + 1 and market.specimens.size == old market.specimens.size
+
+  // A mushroom turns just when its fate says, and nothing else about it changes but its price.
+  claim every number, was in old market.specimens {
+    if was.slice is some(slice)
+        and fates[number].wait is some(wait)
+        and old market.round - slice.round == wait {
+      market.specimens[number] == Specimen { ..was, blue_in: old market.round, price: none }
+    } else {
+      market.specimens[number] == was
+    }
+  }
+
+  market.specimens = List.filled_by(market.specimens.size, number => {
+    after_round(market.specimens[number], fates[number], market.round)
+  })
+
+  market.round += 1
+}
+
+// The price goes, or the quickest buyer would get a blue mushroom for the price of a pale one.
+fn after_round(specimen: Specimen, fate: Fate, round: Size) -> Specimen {
+  if specimen.slice is some(slice) and fate.wait is some(wait) and slice.round + wait == round {
+    return Specimen { ..specimen, blue_in: round, price: none }
+  }
+
+  specimen
+}
