@@ -1,0 +1,72 @@
+// The public odds. Every basket was as likely as any other at the deal, so a chance is a count of
+// the baskets that still fit what everyone has seen. These functions are given only the Market.
+import ../share/chance { Chance }
+import ../share/terms { basket_size, longest_wait }
+import ./fate { BasketWaits, Wait, possible_baskets }
+import ./market { Market, Specimen }
+
+// What's known about the end of one round.
+pub type Prospect = stayed_pale | turned | may_turn(Chance) | already_blue | after_the_game
+
+pub data RoundOdds { key round: Int, prospect: Prospect }
+
+// `blue_by_end` is the chance that a mushroom pays, and `rounds` are the four that follow its
+// slicing. A whole one is taken to be sliced at its owner's next turn.
+pub data Odds { blue_by_end: Chance, rounds: List<RoundOdds> }
+
+pub fn for_specimen(market: Market, number: Size) -> Odds {
+  specimen = market.specimens[number]
+  next_turn = market.round + (if market.has_moved(specimen.owner) { 1 } else { 0 })
+  sliced_in = specimen.slice?.round else next_turn
+  waits = possible_waits(market, number)
+  in_time = waits.count(it => it is some(wait) and sliced_in + wait <= market.last_round)
+
+  var rounds = List<RoundOdds>()
+  for wait in 1..=longest_wait {
+    chance = Chance {
+      ways: waits.count(it => it is some(other) and other == wait),
+      out_of: waits.size,
+    }
+
+    round = sliced_in + wait
+    rounds.push(RoundOdds { round, prospect: prospect(market, specimen, round, chance) })
+  }
+
+  Odds { blue_by_end: Chance { ways: in_time, out_of: waits.size }, rounds }
+}
+
+fn prospect(market: Market, specimen: Specimen, round: Int, chance: Chance) -> Prospect {
+  if specimen.blue_in is some(blue_in) and round >= blue_in {
+    return if round == blue_in { :turned } else { :already_blue }
+  }
+
+  if round > market.last_round { return :after_the_game }
+  if round < market.round { :stayed_pale } else { :may_turn(chance) }
+}
+
+// This mushroom's wait in each basket that fits all four of the mushrooms that it was dealt among.
+fn possible_waits(market: Market, number: Size) -> List<Wait?> {
+  place = number % basket_size
+  dealt_together = market.specimens[number - place..number - place + basket_size]
+  possible_baskets
+    .filter(basket => basket_fits(basket, dealt_together, market.round))
+    .map(basket => basket[place])
+}
+
+fn basket_fits(basket: BasketWaits, specimens: [Specimen], round: Size) -> Bool {
+  for place, specimen in specimens {
+    if not wait_fits(basket[place], specimen, round) { return false }
+  }
+
+  true
+}
+
+// Whether a mushroom with this wait would look as this one does, during `round`.
+fn wait_fits(wait: Wait?, specimen: Specimen, round: Size) -> Bool {
+  slice = specimen.slice else return true
+  match (wait, specimen.blue_in) {
+    (some(rounds), some(blue_in)) => slice.round + rounds == blue_in
+    (some(rounds), none) => slice.round + rounds >= round
+    (none, blue_in) => blue_in is none
+  }
+}
