@@ -1,5 +1,6 @@
 // A game as it's saved. All of its collectors may know everything that's here.
 import ../share/terms { LastRound, Title }
+import ./market { Seat }
 
 // What the host chooses.
 pub data Settings { title: Title, last_round: LastRound }
@@ -7,7 +8,8 @@ pub data Settings { title: Title, last_round: LastRound }
 pub data Game {
   host_id: Text,
   settings: Settings,
-  players: List<Text>,  // their user ids, by seat
+  code: Text,
+  players: List<Text>,  // by seat, with the host first
 }
 
-pub fn Game.seat_of(self, user_id: Str) -> Int? { @players.find_where(id => id == user_id) }
+pub fn Game.seat_of(self, user_id: Str) -> Seat? { @players.find_where(id => id == user_id) }

@@ -1,11 +1,83 @@
-// Gathering collectors for a game.
-import server/backend { Tx, User }
+// Gathering collectors for a game, before the deal.
+import calls
+import server/backend { After, Tx, User }
+import ../share/terms { most_collectors }
+import ./access
 import ./game { Game, Settings }
+import ./game_code
+import ./seating { Seated }
 import ./state { State }
 
 // Returns the new game's id.
-export mutation host(edit db: State, edit tx: Tx, settings: Settings) -> Text {
+export mutation host(_user: User, settings: Settings) -> After<NewGame, Text> {
+  After(NewGame { settings, code: game_code.draw() })
+}
+
+data NewGame { settings: Settings, code: Text }
+
+NewGame is backend.Change {
+  fn save(self, _user: User, edit db: State, edit tx: Tx) -> Text {
+    add_game(edit db, edit tx, @settings, @code)
+  }
+}
+
+fn add_game(edit db: State, edit tx: Tx, settings: Settings, code: Str) -> Text {
+  if db.games.find(it => it.code, code) is not none {
+    fail calls.invalid("We drew a code that another game has. Please try again.")
+  }
+
   id = tx.new_id()
-  db.games.insert(id, Game { host_id: tx.user_id, settings, players: [tx.user_id] })
+  db.games.insert(id, Game { host_id: tx.user_id, settings, code, players: [tx.user_id] })
   id
+}
+
+// What a code shows. `own_game_id` is only there for someone who already has a seat.
+pub data Invitation { settings: Settings, names: List<Text>, own_game_id: Text? }
+
+export query invitation(user: User, db: State, code: Text) -> Invitation {
+  (id, game) = access.invited_game(db, user.id, code)
+  Invitation {
+    settings: game.settings,
+    names: seating.names(db.names, game),
+    own_game_id: if game.seat_of(user.id) is none { none } else { id },
+  }
+}
+
+// Returns the game's id. Someone who has a seat keeps it.
+export mutation take_seat(edit db: State, edit tx: Tx, code: Text) -> Text {
+  (id, game) = access.invited_game(db, tx.user_id, code)
+  if game.seat_of(tx.user_id) is not none { return id }
+  if game.players.size >= most_collectors { fail calls.invalid("All six seats have been taken.") }
+  db.games.put(id, Game { ..game, players: game.players + [tx.user_id] })
+  id
+}
+
+export mutation leave(edit db: State, edit tx: Tx, id: Text) {
+  var game = access.waiting_game(db, tx.user_id, id)
+  if game.host_id == tx.user_id {
+    fail calls.invalid("You're the host, so call the game off instead.")
+  }
+
+  game.players.retain(player => player != tx.user_id)
+  db.games.put(id, game)
+}
+
+// Seats move up as people leave, so this is told the name that the host saw in the seat.
+export mutation remove(edit db: State, edit tx: Tx, id: Text, seen: Seated) {
+  var game = access.game_to_arrange(db, tx.user_id, id)
+  if seen.seat == 0 {
+    fail calls.invalid("You're the host, so call the game off instead.")
+  }
+
+  if seating.names(db.names, game).get(seen.seat) != seen.name {
+    fail calls.invalid("The seats have changed since you saw them. Have another look.")
+  }
+
+  _ = game.players.remove(seen.seat)
+  db.games.put(id, game)
+}
+
+export mutation call_off(edit db: State, edit tx: Tx, id: Text) {
+  _ = access.game_to_arrange(db, tx.user_id, id)
+  db.games.remove(id)
 }

@@ -2,9 +2,10 @@
 // would notice if a rule were weakened or removed.
 import ./game { Settings }
 
-fn anns_game() -> Game {
+fn anns_game(code: Str = "AAAAAA") -> Game {
   Game {
     host_id: "ann",
+    code,
     settings: Settings { title: "Foray", last_round: 4 },
     players: ["ann", "bo", "cy"],
   }
@@ -28,6 +29,6 @@ test "only staff can set someone else's name" {
 }
 
 test "nobody hosts a game in someone else's name" {
-  expect is_allowed("ann", current => current.games.put("new", anns_game()))
-  expect not is_allowed("bo", current => current.games.put("new", anns_game()))
+  expect is_allowed("ann", current => current.games.put("new", anns_game("BBBBBB")))
+  expect not is_allowed("bo", current => current.games.put("new", anns_game("BBBBBB")))
 }

@@ -1,0 +1,75 @@
+import tasks
+import server/scenarios { TestClient, anonymous }
+import ../share/terms { LastRound }
+import ./account { joined, signed_in }
+import ./game_view { GameView }
+import ./main { play }
+
+// A game that Ann hosts, and in which Bo and Cy have the next seats.
+pub data Party { id: Text, code: Text, ann: TestClient, bo: TestClient, cy: TestClient }
+
+pub fn gather(last_round: LastRound = 8) -> Party {
+  (ann, bo, cy) = (joined("Ann"), joined("Bo"), joined("Cy"))
+  id = ann.send(Server.lobby.host(Settings { title: "Foray", last_round }))
+  code = ann.send(Server.game_view.show(id)).code
+  for guest in [bo, cy] { _ = guest.send(Server.lobby.take_seat(code)) }
+  Party { id, code, ann, bo, cy }
+}
+
+pub fn Party.shown(self) -> GameView { @ann.send(Server.game_view.show(@id)) }
+
+test "a code gives one seat, however it's typed and however often" with scenarios {
+  play(() => {
+    party = gather()
+    expect party.bo.send(Server.lobby.take_seat(" {party.code.lower_ascii()}")) == party.id
+    expect party.shown().names == ["Ann", "Bo", "Cy"]
+    expect party.bo.send(Server.lobby.take_seat("")) fails e
+      and e.message.contains("No game has that code")
+  })
+}
+
+test "five people race for the last three seats, and three get one" with scenarios {
+  play(() => {
+    party = gather()
+    guests = ["Di", "Ed", "Flo", "Gus", "Hal"].map(name => joined(name))
+    simulate(only: [], () => {
+      replies = tasks.map_index(5, i => guests[i].post_call(Server.lobby.take_seat(party.code)))
+      expect replies.count(reply => reply.contains("All six seats have been taken.")) == 2
+      expect party.shown().names.size == 6
+    })
+  })
+}
+
+test "only the host removes someone or calls the game off, and the host can't leave"
+    with scenarios {
+  play(() => {
+    Party { id, ann, bo, .. } = gather()
+    expect bo.send(Server.lobby.remove(id, Seated { seat: 2, name: "Cy" })) fails e
+      and e.kind is :forbidden
+    expect bo.send(Server.lobby.call_off(id)) fails e and e.kind is :forbidden
+    expect ann.send(Server.lobby.leave(id)) fails e and e.message.contains("You're the host")
+    expect ann.send(Server.lobby.remove(id, Seated { seat: 0, name: "Ann" })) fails e
+      and e.message.contains("You're the host")
+    ann.send(Server.lobby.call_off(id))
+    expect bo.send(Server.game_view.show(id)) fails e and e.kind is :not_found
+  })
+}
+
+test "a host whose screen is behind doesn't remove the wrong person" with scenarios {
+  play(() => {
+    party = gather()
+    party.bo.send(Server.lobby.leave(party.id))
+    removing = Server.lobby.remove(party.id, Seated { seat: each(1, 2), name: "Bo" })
+    expect party.ann.send(removing) fails e and e.message.contains("The seats have changed")
+    expect party.shown().names == ["Ann", "Cy"]
+  })
+}
+
+test "a stranger can't see a game, even if they're an admin" with scenarios {
+  play(() => {
+    showing = Server.game_view.show(gather().id)
+    expect anonymous().send(showing) fails e and e.kind is :signed_out
+    expect joined("Mal").send(showing) fails e and e.kind is :not_found
+    expect signed_in("admin").send(showing) fails e and e.kind is :not_found
+  })
+}

@@ -1,0 +1,31 @@
+// What a game's collectors are called.
+import server/store
+import ./game { Game }
+import ./market { Seat }
+import ./state { UserName }
+
+pub data Seated { seat: Seat, name: Text }
+
+// Returns the names by seat. A second Sam is "Sam (2)", so that it's plain who did what.
+pub fn names(user_names: store.Table<Text, UserName>, game: Game) -> List<Text> {
+  var given = List<Text>()
+  for player in game.players {
+    name = user_names.get(player) else panic("joining saves a name")
+    given.push(unlike(given, name))
+  }
+
+  given
+}
+
+fn unlike(taken: [Text], name: Str) -> Text {
+  var candidate = Text(name), count = 1
+  while taken.has(candidate) {
+    count += 1
+    candidate = "{name} ({count})"
+  }
+
+  candidate
+}
+
+expect unlike(["Ann"], "Sam") == "Sam"
+expect unlike(["Sam", "Sam (2)"], "Sam") == "Sam (3)"
