@@ -11,6 +11,11 @@
 .with-side { display: grid; gap: 1.5rem; grid-template-columns: minmax(0, 1fr); align-items: start }
 @media (min-width: 62rem) { .with-side { grid-template-columns: minmax(0, 1fr) 20rem } }
 
+.centered { width: 100%; max-width: 30rem; margin-inline: auto; align-items: center; justify-items: center; text-align: center }
+.bunch { display: flex; justify-content: center }
+.brand { --mushroom-size: 2rem; font-family: var(--font-heading) }
+h1 { overflow-wrap: anywhere }
+
 .sign-in { width: 100%; max-width: 24rem; margin-inline: auto }
 .signed-out { visibility: hidden }
 .sign-in-again { width: 26rem; border: 0; background: none; box-shadow: none }

@@ -1,5 +1,6 @@
 import tasks
-import server/scenarios { TestClient, anonymous }
+import test_tabs { css }
+import server/scenarios { TestClient, anonymous, becomes_true, wait }
 import ../share/terms { LastRound }
 import ./account { joined, signed_in }
 import ./game_view { GameView }
@@ -71,5 +72,43 @@ test "a stranger can't see a game, even if they're an admin" with scenarios {
     expect anonymous().send(showing) fails e and e.kind is :signed_out
     expect joined("Mal").send(showing) fails e and e.kind is :not_found
     expect signed_in("admin").send(showing) fails e and e.kind is :not_found
+  })
+}
+
+// ## Through the page
+
+test "a friend joins by the code or the link, and the host sees them arrive and leave"
+    with scenarios, test_tabs {
+  play(() => {
+    (ann, bo) = (joined("Ann").open_tab("/"), joined("Bo").open_tab("/"))
+    ann.click("Host a game")
+    code = ann.texts(css(".game-code"))[0]
+    ann.click("Copy the link")
+    expect ann.copied() is some(link) and link.ends_with("/join/{code}")
+
+    bo.type("Their game's code", code.lower_ascii())
+    bo.click("Find the game")
+    expect bo.is_visible("At the table: Ann")
+    bo.click("Take a seat")
+    expect bo.address() == ann.address() and not bo.is_visible("Call off")
+    expect becomes_true(2s, () => ann.texts(css(".seats strong")) == ["Ann", "Bo"])
+    expect ann.is_visible("Room for 4 more")
+
+    bo.click("Leave")
+    expect bo.address() == "/"
+    expect becomes_true(2s, () => ann.texts(css(".seats strong")) == ["Ann"])
+  })
+}
+
+test "the host removes someone, and then calls the game off" with scenarios, test_tabs {
+  play(() => {
+    party = gather()
+    (ann, cy) = (party.ann.open_tab("/games/{party.id}"), party.cy.open_tab("/games/{party.id}"))
+    ann.click("Remove Bo")
+    expect ann.texts(css(".seats strong")) == ["Ann", "Cy"]
+    ann.click("Call off")
+    ann.click("Call it off")
+    wait(2s)
+    expect ann.address() == "/" and cy.has_text(css("h1"), "called off")
   })
 }

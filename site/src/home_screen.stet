@@ -1,7 +1,11 @@
 // The first screen has a person's games, and the ways to start another.
+import router
+import ../../share/terms { basket_size }
 import ../../src/home { ListedGame }
 import ../../src/lobby
 import ./layout { Field, Shell }
+import ./mushroom { Mushroom }
+import ./wording
 
 view HomeScreen() at "/" in Shell {
   live games = await Server.home.my_games()
@@ -16,19 +20,49 @@ view HomeScreen() at "/" in Shell {
         for game in @games { <GameLink game={game}/> }
       </ul>
     </div>
-    <aside class="stack"><HostForm/></aside>
+    <aside class="stack"><HostForm/><CodeForm/></aside>
   </div>
 }
 
 view GameLink(game: ListedGame) {
-  <li class="card"><strong>{game.title}</strong><small>{game.names.join(", ")}</small></li>
+  <li>
+    <a class="card" href="/games/{game.id}">
+      <Mushroom number={game.own_seat * basket_size} look={:whole}/>
+      <div>
+        <strong>{game.title}</strong><small class="muted">{wording.list_of(game.names)}</small>
+      </div>
+    </a>
+  </li>
 }
 
 view HostForm() {
-  <form class="card" on.submit={_ = await Server.lobby.host(form)}>
+  <form
+    class="card"
+    on.submit={
+      id = await Server.lobby.host(form)
+      router.push("/games/{id}")
+    }
+  >
     <h2>"Start a new game"</h2>
     <Field label="Name of the game" name="title" value="A walk in the woods" required/>
     <Field label="Rounds" name="last_round" type="number" value="8" required/>
     <button class="primary">"Host a game"</button>
+  </form>
+}
+
+view CodeForm() {
+  fn look_up(code: Text) { router.push("/join/{code}") }
+
+  <form class="card" on.submit={look_up(form)}>
+    <h2>"Join a friend"</h2>
+    <Field
+      label="Their game's code"
+      name="code"
+      required
+      autocomplete="off"
+      autocapitalize="characters"
+      data-never-store=""
+    />
+    <button>"Find the game"</button>
   </form>
 }

@@ -1,7 +1,10 @@
 // What the screens share.
 import avatar { Avatar }
 import icons { Icon }
+import widgets/dialog
+import widgets/toasts
 import ../../src/account
+import ./mushroom { Mushroom }
 import ./sign_in { SignInAgain }
 
 // Goes around every screen.
@@ -27,7 +30,7 @@ pub view Shell(children: view()) in Layout {
 
   <div class="shell">
     <header>
-      <a class="brand" href="/">"Will It Turn Blue"</a>
+      <a class="brand" href="/"><Mushroom number={17} look={:blue}/>"Will It Turn Blue"</a>
       <nav><a href="/"><Icon name={icons.trees}/>"Games"</a></nav>
       <div class="row">
         <a href="/account" aria-label="Your account"><Avatar name={@name}/></a>
@@ -36,6 +39,8 @@ pub view Shell(children: view()) in Layout {
     </header>
     <main class="flow">children()</main>
   </div>
+  <dialog.ConfirmDialog/>
+  <toasts.ToastList/>
 }
 
 // An input and its label. If what's typed is refused, Stet puts the reason after the label, inside

@@ -1,0 +1,105 @@
+// A game before its deal: the code to pass round, and who has come so far.
+import browser
+import icons { Icon }
+import router
+import widgets/dialog
+import widgets/toasts
+import ../../share/species { Species }
+import ../../share/terms { basket_size, most_collectors }
+import ../../src/game_view { GameView }
+import ../../src/lobby
+import ../../src/seating { Seated }
+import ./mushroom { Mushroom }
+import ./wording
+
+pub view Lobby(game: GameView) {
+  <header>
+    <hgroup><h1>{game.settings.title}</h1><p>{wording.terms_of(game.settings)}</p></hgroup>
+    if game.is_host {
+      <HostButtons game={game}/>
+    } else {
+      <button
+        on.click={
+          await Server.lobby.leave(game.id)
+          router.push("/")
+        }
+      >
+        "Leave"
+      </button>
+    }
+  </header>
+  <div class="with-side">
+    <ul class="seats">
+      for seat, name in game.names key seat {
+        <SeatCard game={game} seated={Seated { seat, name }}/>
+      }
+      if game.names.size < most_collectors {
+        <li class="empty">"Room for {most_collectors - game.names.size} more"</li>
+      }
+    </ul>
+    <CodeCard code={game.code}/>
+  </div>
+}
+
+view HostButtons(game: GameView) {
+  <button
+    class="ghost"
+    on.click={
+      if await dialog.confirm(
+        "Call off {game.settings.title}?",
+        accept: "Call it off",
+        is_destructive: true,
+      ) {
+        await Server.lobby.call_off(game.id)
+        router.push("/")
+      }
+    }
+  >
+    "Call off"
+  </button>
+}
+
+view SeatCard(game: GameView, seated: Seated) {
+  <li class="card">
+    <div class="bunch">
+      for place in 0..basket_size {
+        <Mushroom number={seated.seat * basket_size + place} look={:whole}/>
+      }
+    </div>
+    <strong>{seated.name}</strong>
+    <small class="muted">
+      if seated.seat == 0 { "Hosts, and brings" } else { "Brings" }
+      " the {Species.all[seated.seat].title}s"
+    </small>
+    if game.is_host and seated.seat != game.own_seat {
+      <button
+        class="ghost small"
+        aria-label="Remove {seated.name}"
+        on.click={await Server.lobby.remove(game.id, seated)}
+      >
+        "Remove"
+      </button>
+    }
+  </li>
+}
+
+view CodeCard(code: Str) {
+  live link = "{browser.window.origin}/join/{code}"
+
+  <aside class="card stack">
+    <h2>"Invite your friends"</h2>
+    <p class="muted">"Anyone with this code can take a seat, until the host deals."</p>
+    <p class="game-code">{code}</p>
+    <button
+      on.click={
+        if await Clipboard.write(@link) {
+          toasts.show("The link has been copied.", kind: :success)
+        } else {
+          toasts.show("Copy this link by hand: {@link}", duration: 0s)
+        }
+      }
+    >
+      <Icon name={icons.link}/>"Copy the link"
+    </button>
+  </aside>
+}
