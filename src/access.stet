@@ -23,6 +23,7 @@ pub fn own_game(db: State, user_id: Str, id: Str) -> (Game, Seat) {
 // One of the user's games, whose seats can still change.
 pub fn waiting_game(db: State, user_id: Str, id: Str) -> Game {
   (game, _) = own_game(db, user_id, id)
+  if game.market is not none { fail already_dealt() }
   game
 }
 
@@ -33,9 +34,12 @@ pub fn game_to_arrange(db: State, user_id: Str, id: Str) -> Game {
   game
 }
 
-// Returns the game that a code is for, and its id.
-pub fn invited_game(db: State, _user_id: Str, code: Str) -> (Text, Game) {
+// Returns the game that a code is for, and its id. After the deal, a code is no use to a newcomer.
+pub fn invited_game(db: State, user_id: Str, code: Str) -> (Text, Game) {
   (id, game) = db.games.find(it => it.code, game_code.tidy(code))
     else fail calls.not_found("No game has that code. Check it with your host.")
+  if game.market is not none and game.seat_of(user_id) is none { fail already_dealt() }
   (id, game)
 }
+
+fn already_dealt() -> calls.CallError { calls.forbidden("That game has already been dealt.") }

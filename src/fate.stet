@@ -1,6 +1,6 @@
 // What the deal decides about each mushroom, and how that shows as the rounds end.
 import ../share/terms { basket_size, longest_wait }
-import ./market { Market, Specimen }
+import ./market { Market, Seat, Specimen }
 
 // A number of rounds after slicing.
 pub type Wait = Int where 1 <= it <= longest_wait
@@ -73,4 +73,30 @@ fn after_round(specimen: Specimen, fate: Fate, round: Size) -> Specimen {
   }
 
   specimen
+}
+
+// A round at whose end a mushroom won't change.
+pub data Hint { number: Int, quiet_round: Int }
+
+// What a collector has learned by slicing.
+pub fn hints(market: Market, fates: [Fate], seat: Seat) -> List<Hint> {
+  // A collector is only told about what they sliced, and it's one of its four rounds, and true.
+  claim every hint in result { is_fair(hint, market, fates, seat) }
+
+  var found = List<Hint>()
+  for number, specimen in market.specimens {
+    if specimen.slice is some(slice) and slice.slicer == seat {
+      found.push(Hint { number, quiet_round: slice.round + fates[number].quiet_wait })
+    }
+  }
+
+  found
+}
+
+spec fn is_fair(hint: Hint, market: Market, fates: [Fate], seat: Seat) -> Bool {
+  slice = market.specimens.get(hint.number)?.slice else return false
+  dealt = fates.get(hint.number) else return false
+  slice.slicer == seat
+    and slice.round < hint.quiet_round <= slice.round + 4
+    and if dealt.wait is some(wait) { hint.quiet_round != slice.round + wait }
 }

@@ -1,6 +1,7 @@
 // What a collector sees when they open a game.
 import server/backend { User }
 import ./access
+import ./board { Board }
 import ./game { Settings }
 import ./market { Seat }
 import ./seating
@@ -13,16 +14,19 @@ pub data GameView {
   names: List<Text>,  // by seat
   own_seat: Seat,
   is_host: Bool,
+  board: Board?,  // none until the deal
 }
 
 export query show(user: User, db: State, id: Text) -> GameView {
   (game, own_seat) = access.own_game(db, user.id, id)
+  names = seating.names(db.names, game)
   GameView {
     id,
     settings: game.settings,
     code: game.code,
-    names: seating.names(db.names, game),
+    names,
     own_seat,
     is_host: game.host_id == user.id,
+    board: game.market.map(market => Board(market, names)),
   }
 }

@@ -69,9 +69,7 @@ export mutation remove(edit db: State, edit tx: Tx, id: Text, seen: Seated) {
     fail calls.invalid("You're the host, so call the game off instead.")
   }
 
-  if seating.names(db.names, game).get(seen.seat) != seen.name {
-    fail calls.invalid("The seats have changed since you saw them. Have another look.")
-  }
+  if seating.names(db.names, game).get(seen.seat) != seen.name { fail seating.changed() }
 
   _ = game.players.remove(seen.seat)
   db.games.put(id, game)

@@ -62,6 +62,10 @@ pub fn Market.has_moved(self, seat: Seat) -> Bool {
   @turns.any(turn => turn.round == @round and turn.seat == seat)
 }
 
+pub fn Market.has_everyone_moved(self) -> Bool {
+  @turns.count(turn => turn.round == @round) == @coins.size
+}
+
 pub fn Market.take_turn(edit self, turn: Turn) {
   // A turn that's refused costs nothing, and isn't used up.
   claim if fails { identical(self, old self) } else { @turns == old @turns + [turn] }
@@ -152,4 +156,10 @@ pub fn Market.worth(self, seat: Seat) -> Int {
     == @coins[seat] + 10 * @specimens.count(it => it.owner == seat and it.blue_in is not none)
 
   @coins[seat] + blue_payout * @blue_count(seat)
+}
+
+// Collectors who are worth the same share a place.
+pub fn Market.place(self, seat: Seat) -> Int {
+  worths = List.filled_by(@coins.size, other => @worth(other))
+  1 + worths.count(worth => worth > worths[seat])
 }

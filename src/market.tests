@@ -75,3 +75,10 @@ test "a blue mushroom is worth ten coins to whoever holds it" {
   market.specimens[0].blue_in = 3
   expect [market.worth(0), market.worth(1), market.worth(2)] == [14, 16, 10]
 }
+
+test "places go by coins and blue mushrooms together, and a tie shares one" {
+  var market = Market(4, 8)
+  market.coins = [15, 5, 2, 18]
+  market.specimens[4].blue_in = 3
+  expect List.filled_by(4, seat => market.place(seat)) == [2, 2, 4, 1]
+}

@@ -7,6 +7,7 @@ import ./game_view
 import ./home
 import ./lobby
 import ./people
+import ./playing
 import ./reset
 import ./state { database }
 
@@ -24,6 +25,7 @@ pub fn add(edit router: backend.Router) {
   home.add_routes(edit router)
   lobby.add_routes(edit router)
   people.add_routes(edit router)
+  playing.add_routes(edit router)
   reset.add_routes(edit router)
   backend.add_sign_out(edit router, database)
   router.background(() => account_mail.send_codes(database))

@@ -1,10 +1,16 @@
 // What a game's collectors are called.
+import calls
 import server/store
 import ./game { Game }
 import ./market { Seat }
 import ./state { UserName }
 
 pub data Seated { seat: Seat, name: Text }
+
+// The refusal for a host whose screen was behind.
+pub fn changed() -> calls.CallError {
+  calls.invalid("The seats have changed since you saw them. Have another look.")
+}
 
 // Returns the names by seat. A second Sam is "Sam (2)", so that it's plain who did what.
 pub fn names(user_names: store.Table<Text, UserName>, game: Game) -> List<Text> {

@@ -1,8 +1,10 @@
 // What the server saves, and the rules that it follows. Rows are held in memory, and each change is
 // synced to a log on disk before the reply is sent.
 import server/members
+import server/private_rows { Private }
 import server/saved_state
 import server/store
+import ./fate { Fate }
 import ./game { Game }
 import ./roles { Role }
 
@@ -23,7 +25,11 @@ pub type State {
   // By user id. Show these to others, and not email addresses.
   pub names: store.Table<Text, UserName> = store.Table(),
   pub games: store.Table<Text, Game, store.InMemory, GameIndexes> = store.Table(),  // by id
+  pub fates: store.Table<Text, Private<List<Fate>>> = store.Table(),                // by game id
 }
+
+// No user has this id.
+pub const fates_owner = "dealer"
 
 pub State is store.Tables
 
@@ -49,7 +55,7 @@ pub State is saved_state.Stored {
   // nothing is saved. To add a rule, copy one of these, and test it in state.tests.
   fn rules(before: State, after: State, edit tx: saved_state.Tx) {
     // A new table won't compile until it's listed here. Give it a rule, or write `name: _`.
-    State { names, games } = after
+    State { names, games, fates } = after
 
     only_own_name = names.all_changes(before.names, (member_id, _, _) => member_id == tx.user_id)
     tx.guard_rule(
@@ -59,5 +65,8 @@ pub State is saved_state.Stored {
 
     is_host = games.all_new_values(before.games, game => game.host_id, id => id == tx.user_id)
     tx.guard_rule("nobody hosts a game in someone else's name", is_host)
+
+    kept_fates = tx.keeps_rule("a fate never changes", fates.all_old_rows(before.fates, _ => false))
+    proved require kept_fates
   }
 }

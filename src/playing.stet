@@ -1,0 +1,48 @@
+// Dealing a game, and playing it.
+import calls
+import server/backend { After, Tx, User }
+import ../share/terms { basket_size, fewest_collectors, most_collectors }
+import ./access
+import ./dealer
+import ./fate { Fate, Hint, Wait }
+import ./market { Market, Move, Turn }
+import ./seating
+import ./state { State }
+
+// `seen_names` are the collectors that the host saw, so nobody slips in as they press the button.
+// A transaction can't draw random numbers, so this draws enough for a full table.
+export mutation deal(_user: User, id: Text, seen_names: List<Text>) -> After<Deal, ()> {
+  After(Deal { id, seen_names, fates: fate.draw_fates(most_collectors) })
+}
+
+data Deal { id: Text, seen_names: List<Text>, fates: List<Fate> }
+
+Deal is backend.Change {
+  fn save(self, _user: User, edit db: State, edit tx: Tx) {
+    var game = access.game_to_arrange(db, tx.user_id, @id)
+    count = game.players.size
+    if seating.names(db.names, game) != @seen_names { fail seating.changed() }
+    if count < fewest_collectors { fail calls.invalid("It takes two collectors to trade.") }
+
+    game.market = Market(count, game.settings.last_round)
+    dealer.seal(edit db, @id, @fates[..count * basket_size])
+    db.games.put(@id, game)
+  }
+}
+
+// `round` is the one that the collector was looking at.
+export mutation take_turn(edit db: State, edit tx: Tx, id: Text, round: Size, move: Move) {
+  var (game, seat) = access.own_game(db, tx.user_id, id)
+  edit market = game.market else fail calls.invalid("The host hasn't dealt yet.")
+  market.take_turn(Turn { round, seat, move }) catch refusal { fail calls.invalid(refusal.message) }
+  if market.has_everyone_moved() { dealer.end_round(db, id, edit game) }
+  db.games.put(id, game)
+}
+
+export query my_hints(user: User, db: State, id: Text) -> List<Hint> {
+  dealer.hints_for(db, user.id, id)
+}
+
+export query final_waits(user: User, db: State, id: Text) -> List<Wait?> {
+  dealer.waits_for(db, user.id, id)
+}

@@ -1,0 +1,143 @@
+// Ann, Bo and Cy have the seats 0, 1 and 2, and so the mushrooms 0 to 3, 4 to 7 and 8 to 11.
+import calls { ExportCall }
+import tasks
+import server/scenarios { TestClient, kill, start }
+import ../share/terms { LastRound }
+import ./account { joined }
+import ./board { Board }
+import ./lobby { Party, gather }
+import ./main { play }
+import ./seating { Seated }
+
+pub fn dealt(last_round: LastRound = 8) -> Party {
+  party = gather(last_round)
+  party.ann.send(Server.playing.deal(party.id, ["Ann", "Bo", "Cy"]))
+  party
+}
+
+pub fn board_of(party: Party) -> Board { party.shown().board else panic("it hasn't been dealt") }
+
+// The call that makes a move in the current round.
+pub fn turn(party: Party, move: Move) -> ExportCall<()> {
+  Server.playing.take_turn(party.id, board_of(party).round, move)
+}
+
+pub fn play_round(party: Party, ann: Move = :pass, bo: Move = :pass, cy: Move = :pass) {
+  party.ann.send(turn(party, ann))
+  party.bo.send(turn(party, bo))
+  party.cy.send(turn(party, cy))
+}
+
+fn coins(party: Party) -> List<Int> { board_of(party).collectors.map(it => it.coins) }
+
+test "only the host deals, to the collectors that they saw, and not alone" with scenarios {
+  play(() => {
+    Party { id, ann, bo, cy, .. } = gather()
+    dealing = Server.playing.deal(id, ["Ann", "Bo", "Cy"])
+    expect bo.send(Server.playing.take_turn(id, 1, :pass)) fails e
+      and e.message == "The host hasn't dealt yet."
+    expect bo.send(dealing) fails e and e.kind is :forbidden
+    for guest in [bo, cy] { guest.send(Server.lobby.leave(id)) }
+    expect ann.send(dealing) fails e and e.message.contains("The seats have changed")
+    expect ann.send(Server.playing.deal(id, ["Ann"])) fails e and e.message.contains("It takes two")
+  })
+}
+
+test "after the deal, nobody can deal again or change the seats" with scenarios {
+  play(() => {
+    Party { id, code, ann, bo, .. } = dealt()
+    late_calls = [
+      Server.playing.deal(id, ["Ann", "Bo", "Cy"]),
+      Server.lobby.remove(id, Seated { seat: 1, name: "Bo" }),
+      Server.lobby.call_off(id),
+    ]
+    for call in late_calls {
+      expect ann.send(call) fails e and e.message.contains("already been dealt")
+    }
+
+    expect bo.send(Server.lobby.leave(id)) fails e and e.message.contains("already been dealt")
+    expect joined("Di").send(Server.lobby.take_seat(code)) fails e
+      and e.message.contains("already been dealt")
+    expect bo.send(Server.lobby.invitation(code)).own_game_id == id
+  })
+}
+
+test "when two collectors buy the same mushroom at once, only one gets it and pays" with scenarios {
+  play(() => {
+    party = dealt()
+    play_round(party, ann: :ask(0, 4))
+    (buyers, buying) = ([party.bo, party.cy], turn(party, :buy(0, 0, 4)))
+    simulate(only: [], () => {
+      replies = tasks.map_index(2, i => buyers[i].post_call(buying))
+      loser = if replies[0].status() == 200 { 1 } else { 0 }
+      expect replies[loser].contains("Someone else bought it first.")
+      expect coins(party) == if loser == 1 { [14, 6, 10] } else { [14, 10, 6] }
+      expect board_of(party).exhibits[0].owner == 2 - loser
+      buyers[loser].send(turn(party, :pass))
+    })
+  })
+}
+
+test "a purchase is paid for once, even if the server crashes or its disk fails" with scenarios {
+  play(() => {
+    party = dealt()
+    play_round(party, ann: :ask(0, 4))
+    (same_call, buying) =
+      (party.bo.with_header("idempotency-key", "k1"), turn(party, :buy(0, 0, 4)))
+    _ = simulate(() => same_call.post_call(buying))
+    same_call.send(buying)
+    expect coins(party) == [14, 6, 10]
+  })
+}
+
+test "a hint stays with its slicer, through a sale and a restart" with scenarios {
+  play(() => {
+    party = dealt()
+    asking = Server.playing.my_hints(party.id)
+    play_round(party, ann: :ask(2, 4))
+    expect party.ann.send(asking).is_empty()
+    play_round(party, ann: :slice(2), bo: :buy(2, 0, 4))
+    hints = party.ann.send(asking)
+    expect hints is [hint] and hint.number == 2 and 3 <= hint.quiet_round <= 6
+    kill()
+    start([])
+    expect party.ann.send(asking) == hints and party.bo.send(asking).is_empty()
+  })
+}
+
+test "a whole game goes as its fates say, and they're only shown at the end" with scenarios {
+  play(() => {
+    party = dealt()
+    for place in 0..4 {
+      play_round(party, :slice(place), :slice(4 + place), :slice(8 + place))
+    }
+
+    for _ in 5..=8 {
+      expect party.ann.send(Server.playing.final_waits(party.id)) fails e and e.kind is :forbidden
+      play_round(party)
+    }
+
+    (board, waits) = (board_of(party), party.bo.send(Server.playing.final_waits(party.id)))
+    for number, wait in waits {
+      expect board.exhibits[number].blue_in == wait.map(rounds => Size(number % 4 + 1 + rounds))
+    }
+
+    for hint in party.cy.send(Server.playing.my_hints(party.id)) {
+      expect (board.exhibits[hint.number].blue_in else 0) != hint.quiet_round
+    }
+
+    expect board.is_over and board.collectors.all(it => it.worth == 30 and it.place == 1)
+    expect party.ann.send(turn(party, :pass)) fails e and e.message == "This game is over."
+  })
+}
+
+test "a stranger can't deal, move, or ask for hints or fates" with scenarios {
+  play(() => {
+    (party, stranger) = (dealt(4), joined("Mal"))
+    expect stranger.send(Server.playing.deal(party.id, [])) fails e and e.kind is :not_found
+    expect stranger.send(turn(party, :pass)) fails e and e.kind is :not_found
+    for _ in 1..=4 { play_round(party) }
+    expect stranger.send(Server.playing.my_hints(party.id)) fails e and e.kind is :not_found
+    expect stranger.send(Server.playing.final_waits(party.id)) fails e and e.kind is :not_found
+  })
+}
