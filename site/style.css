@@ -3,6 +3,10 @@
 @palette { color: #2b55c7; gray: warm }
 
 :root {
+  --background: light-dark(#faf6ec, #171613);
+  --blue-wash: light-dark(#e8eeff, #1b2646);
+  --secret: light-dark(#772d86, #ebb9f5);
+  --secret-wash: light-dark(#f7e7fa, #38213e);
   --radius: 12px;
   --font-heading: "Iowan Old Style", "Palatino Linotype", Palatino, Georgia, serif;
 }

@@ -1,11 +1,21 @@
 // A game has one address, from the gathering to the result.
 import ../../src/game_view
+import ../../src/playing
+import ./board_view { BoardView }
 import ./layout { Shell }
 import ./lobby_view { Lobby }
+import ./play { Play }
 
 view GameScreen(id: Text) at "/games/{id}" in Shell {
   live game = await Server.game_view.show(id)
+  live hints = await Server.playing.my_hints(id)
 
   <title>{@game.settings.title}</title>
-  <Lobby game={@game}/>
+  if @game.board is some(board) {
+    play = Play { id, board, own_seat: @game.own_seat, hints: @hints }
+    <h1>{@game.settings.title}</h1>
+    <BoardView play={play}/>
+  } else {
+    <Lobby game={@game}/>
+  }
 }

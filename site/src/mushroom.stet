@@ -1,7 +1,13 @@
 // The drawing of a mushroom. mushroom.css colors it, and puts the cap on the stem.
 import ../../share/species { Build, Species }
+import ../../src/board { Exhibit }
 
 pub type Look = whole | pale | blue
+
+pub fn look_of(exhibit: Exhibit) -> Look {
+  if exhibit.blue_in is not none { return :blue }
+  if exhibit.slice is none { :whole } else { :pale }
+}
 
 // A cap's origin is the top of its stem.
 table cap_outline(kind: Species) -> Literal {

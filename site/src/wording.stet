@@ -7,3 +7,5 @@ pub fn list_of(names: [Text]) -> Text {
   if names.size < 2 { return names.join("") }
   "{names[..names.size - 1].join(", ")} and {names[names.size - 1]}"
 }
+
+pub fn coins(count: Int) -> Text { count.with_noun("coin", "coins") }

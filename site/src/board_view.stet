@@ -1,0 +1,43 @@
+// A game in play.
+import icons { Icon }
+import ../../src/board { Collector }
+import ./exhibit_card { ExhibitCard }
+import ./play { Play }
+import ./round_bar { RoundBar }
+import ./wording { coins }
+
+pub view BoardView(play: Play) {
+  <RoundBar play={play}/>
+  <div class="board">
+    <div class="baskets">
+      <Basket play={play} collector={play.me()}/>
+      for collector in play.board.collectors if collector.seat != play.own_seat {
+        <Basket play={play} collector={collector}/>
+      }
+    </div>
+  </div>
+}
+
+view Basket(play: Play, collector: Collector) {
+  exhibits = play.basket_of(collector.seat)
+
+  <div id="basket-{collector.seat}" class="basket">
+    <div class="row">
+      <h2>
+        if collector.seat == play.own_seat { "Your basket" } else { "{collector.name}'s basket" }
+      </h2>
+      <span class="badge warning purse"><Icon name={icons.coins}/>{coins(collector.coins)}</span>
+      if collector.blue_count > 0 {
+        <span class="badge primary purse">
+          "{collector.blue_count} blue, so {collector.worth} in all"
+        </span>
+      }
+    </div>
+    if exhibits.is_empty() {
+      <p class="muted">"Sold out, with nothing left but coins."</p>
+    }
+    <ul>
+      for exhibit in exhibits { <ExhibitCard play={play} exhibit={exhibit}/> }
+    </ul>
+  </div>
+}

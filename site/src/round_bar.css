@@ -1,0 +1,13 @@
+.round-bar { display: flex; flex-wrap: wrap; align-items: center; gap: 0.5rem 1.25rem; padding: 0.75rem 1rem }
+.to-move { border-color: var(--primary); background: var(--blue-wash) }
+.progress { display: grid; gap: 0.35rem; margin-inline-end: auto }
+.pips { display: flex; gap: 3px }
+.pips span { flex: 1; height: 5px; border-radius: 3px; background: color-mix(in srgb, currentColor 18%, transparent) }
+.pips .reached { background: var(--primary) }
+.prompt { flex: 1; overflow-wrap: anywhere }
+.to-move .prompt { font-weight: 600 }
+
+@media (max-width: 45rem) {
+  .round-bar { column-gap: 0.75rem }
+  .prompt { flex-basis: 100%; order: 1 }
+}

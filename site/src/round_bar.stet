@@ -1,0 +1,26 @@
+// Which round it is, and whose turns are still to come.
+import ./play { Play }
+import ./wording
+
+pub view RoundBar(play: Play) {
+  (round, last_round) = (play.board.round, play.board.last_round)
+
+  <div class="card round-bar" class.to-move={play.may_move()}>
+    <div class="progress">
+      <h2>"Round {round} of {last_round}"</h2>
+      <div class="pips" aria-hidden="true">
+        for pip in 1..=last_round { <span class.reached={pip <= round}></span> }
+      </div>
+    </div>
+    <p class="prompt" role="status">{prompt(play)}</p>
+  </div>
+}
+
+fn prompt(play: Play) -> Text {
+  if play.may_move() {
+    return "Your turn: slice a mushroom, name a price, or buy one."
+  }
+
+  to_move = play.board.collectors.filter(it => not it.has_moved).map(it => it.name)
+  "Waiting for {wording.list_of(to_move)}."
+}

@@ -1,0 +1,63 @@
+// These read the board back from the page. The fates are random, so they use the rounds in which
+// nothing can have turned yet, or else go by what did.
+import test_tabs { BrowserTab, css }
+import server/scenarios { TestClient, wait }
+import ./lobby { Party }
+import ./main { play }
+import ./playing { board_of, dealt, play_round, turn }
+
+pub fn open_game(party: Party, collector: TestClient) -> BrowserTab {
+  collector.open_tab("/games/{party.id}")
+}
+
+test "the board shows each basket, its coins and its odds" with scenarios, test_tabs {
+  play(() => {
+    party = dealt(5)
+    play_round(party, ann: :ask(1, 3))
+    play_round(party, ann: :slice(0), bo: :buy(1, 0, 3), cy: :ask(8, 6))
+    party.bo.send(turn(party, :pass))
+
+    tab = open_game(party, party.bo)
+    expect tab.is_visible("Round 3 of 5") and tab.count(css(".pips .reached")) == 3
+    expect tab.is_visible("Waiting for Ann and Cy.")
+    expect tab.texts(css(".basket h2")) == ["Your basket", "Ann's basket", "Cy's basket"]
+    expect tab.texts(css(".purse")) == ["7 coins", "13 coins", "10 coins"]
+    expect tab.texts(css("#basket-0 h3")) == ["Tall Foxcap", "Crooked Foxcap", "Little Foxcap"]
+    expect tab.texts(css("#mushroom-8 .price-tag")) == ["Asking 6"]
+
+    // Each round that's left in time is worth an eighth. Bo can't slice until round 4.
+    expect tab.texts(css("#basket-0 .odds b")) == ["38%", "25%", "25%"]
+    expect tab.texts(css("#basket-1 .odds b")) == ["13%", "13%", "13%", "13%", "13%"]
+    expect tab.texts(css("#mushroom-0 .rounds small")) == ["R3", "R4", "R5", "R6"]
+    expect tab.texts(css("#mushroom-0 .rounds b")) == ["12.5%", "12.5%", "12.5%", "late"]
+    expect tab.is_visible("Sliced by Ann in round 2") and tab.count(css(".exhibit svg.pale")) == 1
+  })
+}
+
+test "a pale mushroom's odds fall alike for everyone, and only its slicer sees the hint"
+    with scenarios, test_tabs {
+  number = each(0, 1, 2, 3)  // Two of these turn, and two don't.
+  play(() => {
+    party = dealt()
+    play_round(party, ann: :slice(number))
+    (ann, bo, card) =
+      (open_game(party, party.ann), open_game(party, party.bo), "#mushroom-{number}")
+    quiet_round = party.ann.send(Server.playing.my_hints(party.id))[0].quiet_round
+    expect ann.texts(css("{card} .hint")) == ["Your secret: not in round {quiet_round}"]
+    expect ann.texts(css(".quiet small")) == ["R{quiet_round}"]
+    expect bo.count(css(".hint, .quiet")) == 0
+
+    for while_pale in ["43%", "33%", "20%", "0%"] {
+      play_round(party)
+      wait(2s)
+      is_blue = board_of(party).exhibits[number].blue_in is not none
+      for tab in [ann, bo] {
+        expect tab.texts(css("{card} .odds b")) == [if is_blue { "Blue!" } else { while_pale }]
+        expect tab.is_visible("1 blue, so 20 in all") == is_blue
+        expect (tab.count(css("{card} svg.blue")) == 1) == is_blue
+      }
+
+      expect ann.texts(css("{card} .rounds b")) == bo.texts(css("{card} .rounds b"))
+    }
+  })
+}
