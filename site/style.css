@@ -17,6 +17,7 @@
 
 .centered { width: 100%; max-width: 30rem; margin-inline: auto; align-items: center; justify-items: center; text-align: center }
 .bunch { display: flex; justify-content: center }
+.dialog-title { display: flex; align-items: center; gap: 0.75rem; overflow-wrap: anywhere }
 .brand { --mushroom-size: 2rem; font-family: var(--font-heading) }
 h1 { overflow-wrap: anywhere }
 

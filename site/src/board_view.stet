@@ -3,12 +3,16 @@ import icons { Icon }
 import ../../src/board { Collector }
 import ./exhibit_card { ExhibitCard }
 import ./play { Play }
+import ./purchase_dialog { PurchaseDialog }
 import ./round_bar { RoundBar }
+import ./stall { Stall }
 import ./wording { coins }
 
 pub view BoardView(play: Play) {
   <RoundBar play={play}/>
+  <PurchaseDialog play={play}/>
   <div class="board">
+    <Stall play={play}/>
     <div class="baskets">
       <Basket play={play} collector={play.me()}/>
       for collector in play.board.collectors if collector.seat != play.own_seat {

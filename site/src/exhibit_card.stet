@@ -4,6 +4,7 @@ import ../../share/species
 import ../../share/terms { blue_payout }
 import ../../src/board { Exhibit }
 import ../../src/odds { RoundOdds }
+import ./move_buttons { BuyButton, OwnerButtons }
 import ./mushroom { Mushroom, look_of }
 import ./play { Play }
 import ./wording { coins }
@@ -47,10 +48,22 @@ pub view ExhibitCard(play: Play, exhibit: Exhibit) {
         }
       </ol>
     }
-    if quiet_round is some(round) and round >= play.board.round {
-      <p class="hint"><Icon name={icons.lock}/>"Your secret: not in round {round}"</p>
+    <SecretHint play={play} exhibit={exhibit}/>
+    if exhibit.owner == play.own_seat {
+      <div class="moves"><OwnerButtons play={play} exhibit={exhibit}/></div>
+    } else if exhibit.price is some(price) {
+      <div class="moves"><BuyButton play={play} exhibit={exhibit} price={price}/></div>
     }
   </li>
+}
+
+// A hint is shown for as long as it's of any use.
+pub view SecretHint(play: Play, exhibit: Exhibit) {
+  if exhibit.blue_in is none
+      and play.quiet_round(exhibit.number) is some(round)
+      and round >= play.board.round {
+    <p class="hint"><Icon name={icons.lock}/>"Your secret: not in round {round}"</p>
+  }
 }
 
 fn history(play: Play, exhibit: Exhibit) -> Text {

@@ -5,9 +5,10 @@ import router
 import widgets/dialog
 import widgets/toasts
 import ../../share/species { Species }
-import ../../share/terms { basket_size, most_collectors }
+import ../../share/terms { basket_size, fewest_collectors, most_collectors }
 import ../../src/game_view { GameView }
 import ../../src/lobby
+import ../../src/playing
 import ../../src/seating { Seated }
 import ./mushroom { Mushroom }
 import ./wording
@@ -18,6 +19,7 @@ pub view Lobby(game: GameView) {
     if game.is_host {
       <HostButtons game={game}/>
     } else {
+      <p class="status">"Waiting for {game.names[0]} to deal"</p>
       <button
         on.click={
           await Server.lobby.leave(game.id)
@@ -56,6 +58,13 @@ view HostButtons(game: GameView) {
     }
   >
     "Call off"
+  </button>
+  <button
+    class="primary"
+    disabled={game.names.size < fewest_collectors}
+    on.click={await Server.playing.deal(game.id, game.names)}
+  >
+    "Deal the mushrooms"
   </button>
 }
 

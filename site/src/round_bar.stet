@@ -1,4 +1,5 @@
 // Which round it is, and whose turns are still to come.
+import ./move_buttons { PassButton }
 import ./play { Play }
 import ./wording
 
@@ -13,6 +14,7 @@ pub view RoundBar(play: Play) {
       </div>
     </div>
     <p class="prompt" role="status">{prompt(play)}</p>
+    <PassButton play={play}/>
   </div>
 }
 

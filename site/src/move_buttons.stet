@@ -1,0 +1,60 @@
+// The buttons that take a turn. The server decides, and the page shows its refusals.
+import ../../share/species
+import ../../share/terms { Price }
+import ../../src/board { Exhibit }
+import ../../src/playing
+import ./play { Play }
+import ./price_dialog { PriceDialog }
+import ./purchase_dialog { Offer }
+
+pub view OwnerButtons(play: Play, exhibit: Exhibit) {
+  live name = species.name_of(exhibit.number)
+
+  // The round in which the dialog was opened. It closes when that ends, since the odds have moved.
+  var pricing_in: Size? = none
+
+  if exhibit.slice is none {
+    <button
+      class="small"
+      aria-label="Slice {@name}"
+      disabled={not play.may_move()}
+      on.click={await Server.playing.take_turn(play.id, play.board.round, :slice(exhibit.number))}
+    >
+      "Slice"
+    </button>
+  }
+  <button
+    class="small"
+    aria-label="Price {@name}"
+    disabled={not play.may_move()}
+    on.click={@pricing_in = play.board.round}
+  >
+    "Price"
+  </button>
+  if @pricing_in == play.board.round and play.may_move() {
+    <PriceDialog play={play} exhibit={exhibit} on.close={@pricing_in = none}/>
+  }
+}
+
+pub view BuyButton(play: Play, exhibit: Exhibit, price: Price) {
+  can_afford = play.me().coins >= price
+
+  <button
+    class="small buy"
+    class.primary={can_afford}
+    aria-label="Buy {species.name_of(exhibit.number)} for {price}"
+    disabled={not (play.may_move() and can_afford)}
+    on.click={purchase_dialog.consider(Offer { round: play.board.round, exhibit, price })}
+  >
+    if can_afford { "Buy for {price}" } else { "You need {price}" }
+  </button>
+}
+
+pub view PassButton(play: Play) {
+  <button
+    disabled={not play.may_move()}
+    on.click={await Server.playing.take_turn(play.id, play.board.round, :pass)}
+  >
+    "Pass"
+  </button>
+}

@@ -1,0 +1,53 @@
+// A buyer is asked first, since another sale can move a button under their pointer.
+import widgets/dialog
+import ../../share/species
+import ../../share/terms { Price }
+import ../../src/board { Exhibit }
+import ../../src/playing
+import ./exhibit_card { SecretHint }
+import ./mushroom { Mushroom, look_of }
+import ./play { Play }
+import ./wording { coins }
+
+// An offer as it stood when the buyer pressed Buy.
+pub data Offer { round: Size, exhibit: Exhibit, price: Price }
+
+// This outlives the Buy button, so that a buyer who has been beaten is told so.
+var considered: Offer? = none
+
+pub fn consider(offer: Offer) { @considered = offer }
+
+pub view PurchaseDialog(play: Play) {
+  // The board may have gone while the dialog was last open.
+  task start_closed { @considered = none }
+
+  action pay(offer: Offer) {
+    skip if running
+
+    @considered = none
+    await Server.playing.take_turn(
+      play.id,
+      offer.round,
+      :buy(offer.exhibit.number, offer.exhibit.owner, offer.price),
+    )
+  }
+
+  if @considered is some(offer) {
+    exhibit = offer.exhibit
+
+    <dialog.Dialog aria-label="Buy a mushroom" on.close={@considered = none}>
+      <form on.submit={pay(offer)}>
+        <div class="dialog-title">
+          <Mushroom number={exhibit.number} look={look_of(exhibit)}/>
+          <h2>"Buy the {species.name_of(exhibit.number)} from {play.name_of(exhibit.owner)}?"</h2>
+        </div>
+        <p class="muted">{wording.appraisal(exhibit)}</p>
+        <SecretHint play={play} exhibit={exhibit}/>
+        <footer>
+          <button type="button" class="ghost" on.click={@considered = none}>"Cancel"</button>
+          <button class="primary" autofocus>"Pay {coins(offer.price)}"</button>
+        </footer>
+      </form>
+    </dialog.Dialog>
+  }
+}

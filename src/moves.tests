@@ -1,0 +1,101 @@
+// Taking turns through the page.
+import test_tabs { css }
+import server/scenarios { becomes_true, wait }
+import ./board { open_game }
+import ./lobby { gather }
+import ./main { play }
+import ./playing { board_of, dealt, play_round, turn }
+
+test "the host deals, and a mushroom is sliced, priced and bought" with scenarios, test_tabs {
+  play(() => {
+    party = gather()
+    party.cy.send(Server.lobby.leave(party.id))
+    (ann, bo) = (open_game(party, party.ann), open_game(party, party.bo))
+    expect bo.is_visible("Waiting for Ann to deal") and not bo.is_visible("Deal the mushrooms")
+    ann.click("Deal the mushrooms")
+    ann.click("Slice Stout Foxcap")
+    expect ann.is_visible("Waiting for Bo.") and ann.count(css("#mushroom-1 .hint")) == 1
+    expect ["Pass", "Slice Tall Foxcap", "Price Tall Foxcap"].all(button => ann.is_disabled(button))
+    wait(2s)
+    bo.click("Pass")
+    wait(2s)
+
+    ann.click("Price Stout Foxcap")
+    expect ann.value("Asking price") == "5"
+    expect ann.is_visible("Its public odds are 50%, so it pays 5 of the 10 coins on average.")
+    ann.type("Asking price", "7")
+    ann.click("Ask 7 coins")
+    expect ann.count(css("dialog")) == 0 and ann.texts(css(".offer small")) == ["50%, yours"]
+    wait(2s)
+    expect bo.texts(css(".offer small")) == ["50%, from Ann"]
+    bo.click(css(".stall .buy"))
+    bo.click("Pay 7 coins")
+    expect bo.texts(css(".purse.warning")) == ["3 coins", "17 coins"]
+    expect bo.count(css("#basket-1 #mushroom-1")) == 1 and bo.count(css(".offer")) == 0
+  })
+}
+
+test "the slower of two buyers is told so, and can still move" with scenarios, test_tabs {
+  is_in_flight = each(true, false)  // Otherwise, Cy is still reading the question.
+  play(() => {
+    party = dealt()
+    play_round(party, ann: :ask(0, 4))
+    cy = open_game(party, party.cy)
+    cy.click(css("#mushroom-0 .buy"))
+    if is_in_flight {
+      cy.set_network(:late_request(2s))
+      cy.click("Pay 4 coins")
+    }
+
+    party.bo.send(turn(party, :buy(0, 0, 4)))
+    wait(1s)
+    if not is_in_flight { cy.click("Pay 4 coins") }
+    expect becomes_true(5s, () => cy.has_text(css("body"), "Someone else bought it first."))
+    expect cy.texts(css(".purse")) == ["10 coins", "14 coins", "6 coins"] and cy.is_enabled("Pass")
+  })
+}
+
+test "a buyer doesn't pay a price that went up while they were deciding" with scenarios, test_tabs {
+  play(() => {
+    party = dealt()
+    play_round(party, ann: :ask(0, 4))
+    bo = open_game(party, party.bo)
+    bo.click(css(".stall .buy"))
+    party.ann.send(turn(party, :ask(0, 9)))
+    wait(2s)
+    bo.click("Pay 4 coins")
+    expect bo.has_text(css("body"), "Its price has changed since you saw it.")
+    expect board_of(party).collectors[1].coins == 10
+  })
+}
+
+test "the last pass of a round isn't counted in the next, whatever the network does"
+    with scenarios, test_tabs {
+  play(() => {
+    party = dealt()
+    for other in [party.ann, party.cy] { other.send(turn(party, :pass)) }
+    bo = open_game(party, party.bo)
+    bo.set_network(each(:lost_request(1), :lost_reply(1), :repeat(5s)))
+    bo.click("Pass")
+    wait(30s)
+    expect bo.is_visible("Round 2 of 8")
+      and bo.is_enabled("Pass")
+      and board_of(party).turns.size == 3
+  })
+}
+
+test "an offer that's too dear can't be pressed, and its owner can take it back"
+    with scenarios, test_tabs {
+  play(() => {
+    party = dealt()
+    play_round(party, ann: :ask(0, 4), bo: :buy(0, 0, 4), cy: :ask(8, 7))
+    play_round(party, ann: :ask(1, 6))
+    (bo, cy) = (open_game(party, party.bo), open_game(party, party.cy))
+    expect bo.texts(css(".stall .buy")) == ["Buy for 6", "You need 7"]
+    expect bo.is_enabled(css("#mushroom-1 .buy")) and bo.is_disabled(css("#mushroom-8 .buy"))
+    cy.click("Price Tall Mossgill")
+    expect cy.value("Asking price") == "7"
+    cy.click("Take it off sale")
+    expect cy.texts(css(".offer strong")) == ["Stout Foxcap"]
+  })
+}
