@@ -19,6 +19,7 @@
 .bunch { display: flex; justify-content: center }
 .dialog-title { display: flex; align-items: center; gap: 0.75rem; overflow-wrap: anywhere }
 .brand { --mushroom-size: 2rem; font-family: var(--font-heading) }
+h2 { font-family: var(--font-heading); font-size: 1.25rem }
 h1 { overflow-wrap: anywhere }
 
 .sign-in { width: 100%; max-width: 24rem; margin-inline: auto }

@@ -2,6 +2,7 @@
 // nothing can have turned yet, or else go by what did.
 import test_tabs { BrowserTab, css }
 import server/scenarios { TestClient, wait }
+import ../share/species
 import ./lobby { Party }
 import ./main { play }
 import ./playing { board_of, dealt, play_round, turn }
@@ -59,5 +60,35 @@ test "a pale mushroom's odds fall alike for everyone, and only its slicer sees t
 
       expect ann.texts(css("{card} .rounds b")) == bo.texts(css("{card} .rounds b"))
     }
+
+    blue_in = board_of(party).exhibits[number].blue_in else 0
+    expect bo.texts(css(".outcome")) == [5, 4, 3, 2, 1].map(round => {
+      if round == blue_in {
+        "{species.name_of(number)} turned blue!"
+      } else {
+        "Nothing turned blue."
+      }
+    })
+  })
+}
+
+test "the field notes tell what happened, latest first" with scenarios, test_tabs {
+  play(() => {
+    party = dealt()
+    play_round(party, ann: :ask(1, 3), bo: :ask(7, 1), cy: :slice(10))
+    party.cy.send(turn(party, :buy(1, 0, 3)))
+    party.bo.send(turn(party, :withdraw(7)))
+    tab = open_game(party, party.ann)
+    expect tab.is_visible("End of round 1: Nothing turned blue.")
+    expect tab.texts(css(".pages > *")) == [
+      "Round 2",
+      "Bo took Little Plumbell off sale.",
+      "Cy bought Stout Foxcap from Ann for 3 coins.",
+      "Round 1",
+      "Nothing turned blue.",
+      "Cy sliced Crooked Mossgill.",
+      "Bo asked 1 coin for Little Plumbell.",
+      "Ann asked 3 coins for Stout Foxcap.",
+    ]
   })
 }

@@ -2,6 +2,7 @@
 import icons { Icon }
 import ../../src/board { Collector }
 import ./exhibit_card { ExhibitCard }
+import ./journal { Journal }
 import ./play { Play }
 import ./purchase_dialog { PurchaseDialog }
 import ./round_bar { RoundBar }
@@ -19,6 +20,7 @@ pub view BoardView(play: Play) {
         <Basket play={play} collector={collector}/>
       }
     </div>
+    <Journal play={play}/>
   </div>
 }
 

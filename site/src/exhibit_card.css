@@ -12,7 +12,7 @@ h3 { font-size: 0.95rem }
 
 .price-tag { position: absolute; inset: -0.6rem 0.6rem auto auto; padding: 0.1rem 0.6rem; border-radius: 4px 12px 12px 4px; background: #f3c64f; color: #3d2c00; font-size: 0.8rem; font-weight: 700; rotate: 3deg }
 
-.rounds { display: grid; grid-template-columns: repeat(4, minmax(0, 1fr)); gap: 2px; padding: 0; list-style: none }
+.rounds { display: grid; grid-template-columns: repeat(4, minmax(0, 1fr)); gap: 2px; margin: 0; padding: 0; list-style: none }
 .rounds li { position: relative; display: grid; padding-block: 0.2rem; border-radius: 5px; background: var(--muted); color: var(--muted-foreground); text-align: center }
 .rounds small { color: inherit; font-size: 0.65rem }
 .rounds b { font-size: 0.7rem; font-weight: 500; letter-spacing: -0.03em }

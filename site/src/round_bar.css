@@ -4,8 +4,13 @@
 .pips { display: flex; gap: 3px }
 .pips span { flex: 1; height: 5px; border-radius: 3px; background: color-mix(in srgb, currentColor 18%, transparent) }
 .pips .reached { background: var(--primary) }
-.prompt { flex: 1; overflow-wrap: anywhere }
-.to-move .prompt { font-weight: 600 }
+.prompt { display: grid; flex: 1; overflow-wrap: anywhere }
+h2 { margin: 0 }
+
+/* On a large screen, the bar stays in view while the baskets scroll. */
+@media (min-width: 62rem) and (min-height: 40rem) {
+  .round-bar { position: sticky; top: calc(var(--look-bars) + 0.25rem); z-index: 2 }
+}
 
 @media (max-width: 45rem) {
   .round-bar { column-gap: 0.75rem }

@@ -1,4 +1,5 @@
 // Which round it is, and whose turns are still to come.
+import ./journal
 import ./move_buttons { PassButton }
 import ./play { Play }
 import ./wording
@@ -13,7 +14,12 @@ pub view RoundBar(play: Play) {
         for pip in 1..=last_round { <span class.reached={pip <= round}></span> }
       </div>
     </div>
-    <p class="prompt" role="status">{prompt(play)}</p>
+    <div class="prompt" role="status">
+      <strong>{prompt(play)}</strong>
+      if round > 1 {
+        <small>"End of round {round - 1}: {journal.outcome(play.board, round - 1)}"</small>
+      }
+    </div>
     <PassButton play={play}/>
   </div>
 }
