@@ -15,3 +15,10 @@ pub type LastRound = Int where 4 <= it <= 16, "Choose from 4 to 16 rounds."
 
 // No mushroom can be worth more than a blue one pays.
 pub type Price = Int where 1 <= it <= blue_payout, "Ask for 1 to 10 coins."
+
+// Every round has a time limit, so that nobody can hold a game up by leaving.
+pub table Pace | round_time: Duration | label: Str {
+  brisk        | 45s                  | "45 seconds"
+  relaxed      | 3m                   | "3 minutes"
+  daily        | 24h                  | "1 day"
+}

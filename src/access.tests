@@ -48,7 +48,12 @@ fn set_up_users(name: Str) -> Customer {
   expect signed_out.post("/_calls/sign_out", "").status() == 204
   ((clerk, _), (leaver, leaver_id)) =
     (invited("clerk-{name}", :staff), invited("left-{name}", :staff))
-  _ = user.send(Server.lobby.host(Settings { title: "{name}'s game", last_round: 4 }))
+  _ = user.send(Server.lobby.host(Settings {
+    title: "{name}'s game",
+    last_round: 4,
+    pace: :relaxed,
+  }))
+
   Customer {
     people: [user],
     staff: [copy admin, copy clerk],  // They may see every user's data.

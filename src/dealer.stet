@@ -17,8 +17,9 @@ fn fates_of(db: State, id: Str) -> List<Fate> {
   sealed.read(private_rows.read_as(state.fates_owner)) else panic("they're the dealer's")
 }
 
-pub fn end_round(db: State, id: Str, edit game: Game) {
+pub fn end_round(db: State, id: Str, edit game: Game, now: Moment) {
   if edit game.market is some(market) { fate.end_round(edit market, fates_of(db, id)) }
+  game.restart_clock(now)
 }
 
 pub fn hints_for(db: State, user_id: Str, id: Str) -> List<Hint> {

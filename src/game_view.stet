@@ -15,6 +15,7 @@ pub data GameView {
   own_seat: Seat,
   is_host: Bool,
   board: Board?,  // none until the deal
+  round_ends: Moment?,
 }
 
 export query show(user: User, db: State, id: Text) -> GameView {
@@ -28,5 +29,6 @@ export query show(user: User, db: State, id: Text) -> GameView {
     own_seat,
     is_host: game.host_id == user.id,
     board: game.market.map(market => Board(market, names)),
+    round_ends: game.round_ends,
   }
 }

@@ -11,7 +11,7 @@ pub data Party { id: Text, code: Text, ann: TestClient, bo: TestClient, cy: Test
 
 pub fn gather(last_round: LastRound = 8) -> Party {
   (ann, bo, cy) = (joined("Ann"), joined("Bo"), joined("Cy"))
-  id = ann.send(Server.lobby.host(Settings { title: "Foray", last_round }))
+  id = ann.send(Server.lobby.host(Settings { title: "Foray", last_round, pace: :relaxed }))
   code = ann.send(Server.game_view.show(id)).code
   for guest in [bo, cy] { _ = guest.send(Server.lobby.take_seat(code)) }
   Party { id, code, ann, bo, cy }
@@ -81,6 +81,8 @@ test "a friend joins by the code or the link, and the host sees them arrive and 
     with scenarios, test_tabs {
   play(() => {
     (ann, bo) = (joined("Ann").open_tab("/"), joined("Bo").open_tab("/"))
+    ann.type("Rounds", "12")
+    ann.type("Time for each round", "brisk")
     ann.click("Host a game")
     code = ann.texts(css(".game-code"))[0]
     ann.click("Copy the link")
@@ -88,7 +90,7 @@ test "a friend joins by the code or the link, and the host sees them arrive and 
 
     bo.type("Their game's code", code.lower_ascii())
     bo.click("Find the game")
-    expect bo.is_visible("At the table: Ann")
+    expect bo.is_visible("At the table: Ann") and bo.is_visible("12 rounds of up to 45 seconds")
     bo.click("Take a seat")
     expect bo.address() == ann.address() and not bo.is_visible("Call off")
     expect becomes_true(2s, () => ann.texts(css(".seats strong")) == ["Ann", "Bo"])

@@ -6,6 +6,7 @@ import ./access
 import ./dealer
 import ./fate { Fate, Hint, Wait }
 import ./market { Market, Move, Turn }
+import ./rounds
 import ./seating
 import ./state { State }
 
@@ -25,6 +26,7 @@ Deal is backend.Change {
     if count < fewest_collectors { fail calls.invalid("It takes two collectors to trade.") }
 
     game.market = Market(count, game.settings.last_round)
+    game.restart_clock(tx.now)
     dealer.seal(edit db, @id, @fates[..count * basket_size])
     db.games.put(@id, game)
   }
@@ -32,11 +34,8 @@ Deal is backend.Change {
 
 // `round` is the one that the collector was looking at.
 export mutation take_turn(edit db: State, edit tx: Tx, id: Text, round: Size, move: Move) {
-  var (game, seat) = access.own_game(db, tx.user_id, id)
-  edit market = game.market else fail calls.invalid("The host hasn't dealt yet.")
-  market.take_turn(Turn { round, seat, move }) catch refusal { fail calls.invalid(refusal.message) }
-  if market.has_everyone_moved() { dealer.end_round(db, id, edit game) }
-  db.games.put(id, game)
+  (game, seat) = access.own_game(db, tx.user_id, id)
+  rounds.play_turn(edit db, id, game, Turn { round, seat, move }, tx.now)
 }
 
 export query my_hints(user: User, db: State, id: Text) -> List<Hint> {

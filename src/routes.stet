@@ -9,6 +9,7 @@ import ./lobby
 import ./people
 import ./playing
 import ./reset
+import ./rounds
 import ./state { database }
 
 // To keep one user from filling the server, add `calls_per_tenant` (`stet doc OVERLOAD`).
@@ -27,7 +28,9 @@ pub fn add(edit router: backend.Router) {
   people.add_routes(edit router)
   playing.add_routes(edit router)
   reset.add_routes(edit router)
+  rounds.add_routes(edit router)
   backend.add_sign_out(edit router, database)
+  router.background(() => rounds.keep_time())
   router.background(() => account_mail.send_codes(database))
   router.background(() => account_mail.send_links(database))
 }

@@ -12,11 +12,12 @@ import ./roles { Role }
 pub type UserName = Text
   where not it.is_blank() and it.char_count() <= 100, "Enter a name of up to 100 characters."
 
-pub data GameIndexes { player: store.Index<Text>, code: store.Index<Text> }
+pub data GameIndexes { player: store.Index<Text>, code: store.Index<Text>, due: store.Due }
 
 pub GameIndexes is store.Indexes<Text, Game> {
   fn add_keys(edit self, _id: Text, game: Game) {
     @code.add_unique(game.code)
+    @due.add(game.round_ends)
     for player in game.players { @player.add(player) }
   }
 }

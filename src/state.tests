@@ -6,7 +6,7 @@ fn anns_game(code: Str = "AAAAAA") -> Game {
   Game {
     host_id: "ann",
     code,
-    settings: Settings { title: "Foray", last_round: 4 },
+    settings: Settings { title: "Foray", last_round: 4, pace: :relaxed },
     players: ["ann", "bo", "cy"],
   }
 }

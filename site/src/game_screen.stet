@@ -12,7 +12,7 @@ view GameScreen(id: Text) at "/games/{id}" in Shell {
 
   <title>{@game.settings.title}</title>
   if @game.board is some(board) {
-    play = Play { id, board, own_seat: @game.own_seat, hints: @hints }
+    play = Play { id, board, own_seat: @game.own_seat, hints: @hints, round_ends: @game.round_ends }
     <h1>{@game.settings.title}</h1>
     <BoardView play={play}/>
   } else {

@@ -1,6 +1,6 @@
 // The first screen has a person's games, and the ways to start another.
 import router
-import ../../share/terms { basket_size }
+import ../../share/terms { Pace, basket_size }
 import ../../src/home { ListedGame }
 import ../../src/lobby
 import ./layout { Field, Shell }
@@ -46,6 +46,12 @@ view HostForm() {
     <h2>"Start a new game"</h2>
     <Field label="Name of the game" name="title" value="A walk in the woods" required/>
     <Field label="Rounds" name="last_round" type="number" value="8" required/>
+    <label>
+      "Time for each round"
+      <select name="pace" value="relaxed">
+        for pace in Pace.all { <option value={pace.name}>{pace.label}</option> }
+      </select>
+    </label>
     <button class="primary">"Host a game"</button>
   </form>
 }

@@ -3,7 +3,7 @@ import ../../src/board { Board, Collector, Exhibit }
 import ../../src/fate { Hint }
 import ../../src/market { Seat }
 
-pub data Play { id: Text, board: Board, own_seat: Seat, hints: List<Hint> }
+pub data Play { id: Text, board: Board, own_seat: Seat, hints: List<Hint>, round_ends: Moment? }
 
 pub fn Play.me(self) -> Collector { @board.collectors[@own_seat] }
 

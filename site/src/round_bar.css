@@ -5,6 +5,7 @@
 .pips span { flex: 1; height: 5px; border-radius: 3px; background: color-mix(in srgb, currentColor 18%, transparent) }
 .pips .reached { background: var(--primary) }
 .prompt { display: grid; flex: 1; overflow-wrap: anywhere }
+.round-bar :global(.countdown) { font-size: 1rem }
 h2 { margin: 0 }
 
 /* On a large screen, the bar stays in view while the baskets scroll. */

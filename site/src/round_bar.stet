@@ -1,4 +1,5 @@
 // Which round it is, and whose turns are still to come.
+import ./countdown { Countdown }
 import ./journal
 import ./move_buttons { PassButton }
 import ./play { Play }
@@ -20,6 +21,7 @@ pub view RoundBar(play: Play) {
         <small>"End of round {round - 1}: {journal.outcome(play.board, round - 1)}"</small>
       }
     </div>
+    if play.round_ends is some(end) { <Countdown until={end}/> }
     <PassButton play={play}/>
   </div>
 }

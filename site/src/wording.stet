@@ -3,7 +3,9 @@ import ../../share/terms { blue_payout }
 import ../../src/board { Exhibit }
 import ../../src/game { Settings }
 
-pub fn terms_of(settings: Settings) -> Text { "{settings.last_round} rounds" }
+pub fn terms_of(settings: Settings) -> Text {
+  "{settings.last_round} rounds of up to {settings.pace.label}"
+}
 
 pub fn list_of(names: [Text]) -> Text {
   if names.size < 2 { return names.join("") }

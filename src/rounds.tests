@@ -1,0 +1,73 @@
+// The rounds in these games last three minutes.
+import test_tabs { css }
+import server/scenarios { kill, start, wait }
+import ./board { open_game }
+import ./game { Settings }
+import ./main { play }
+import ./market { Market }
+import ./playing { board_of, dealt, play_round, turn }
+
+test "a round ends when its time runs out, and those who didn't move lose that turn"
+    with scenarios, test_tabs {
+  play(() => {
+    party = dealt()
+    late_pass = turn(party, :pass)
+    party.ann.send(late_pass)
+    wait(170s)
+    tab = open_game(party, party.ann)
+    expect tab.is_visible("Round 1 of 8") and tab.texts(css(".countdown.danger")) == ["0:10"]
+    wait(15_500ms)
+    expect tab.is_visible("Round 2 of 8") and tab.texts(css(".countdown")) == ["2:55"]
+    expect tab.is_visible("Bo ran out of time.") and not tab.is_visible("Ann ran out of time.")
+    expect party.bo.send(late_pass) fails e and e.message.contains("That round ended")
+  })
+}
+
+test "a round that ends early gives the next its full time" with scenarios {
+  play(() => {
+    party = dealt()
+    wait(2m)
+    play_round(party)
+    wait(178s)
+    expect board_of(party).round == 2
+    wait(4s)
+    expect board_of(party).round == 3
+  })
+}
+
+test "a long outage costs only the round that was open" with scenarios {
+  play(() => {
+    party = dealt()
+    kill()
+    wait(2h)
+    start([])
+    wait(1m)
+    expect board_of(party).round == 2
+  })
+}
+
+test "a game that everyone has left ends by itself" with scenarios {
+  play(() => {
+    party = dealt(4)
+    wait(1h)
+    expect board_of(party).round == 5 and party.shown().round_ends is none
+  })
+}
+
+test "a move that comes after the deadline is refused, even if the round hasn't been ended yet" {
+  deadline = Moment.epoch() + 1h
+  settings = Settings { title: "Foray", last_round: 4, pace: :relaxed }
+  game = Game {
+    host_id: "ann",
+    settings,
+    code: "AAAAAA",
+    players: ["ann", "bo"],
+    market: Market(2, 4),
+    round_ends: deadline,
+  }
+
+  passing = Turn { round: 1, seat: 0, move: :pass }
+  var db = State {}
+  expect play_turn(edit db, "game", game, passing, deadline) fails _
+  play_turn(edit db, "game", game, passing, deadline - 1ms)
+}
