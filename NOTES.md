@@ -39,3 +39,4 @@ The game:
 - An asking price is 1 to 10 coins. It stands from round to round, and through a slice, but is dropped when the mushroom is sold or turns blue.
 - Any mushroom can be sold: whole, pale or blue.
 - Collectors who end with the same number of coins share a place.
+- Once a game is over, its collectors see every fate. The hints stay private.

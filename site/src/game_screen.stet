@@ -5,6 +5,7 @@ import ./board_view { BoardView }
 import ./layout { Shell }
 import ./lobby_view { Lobby }
 import ./play { Play }
+import ./result_view { ResultView }
 
 view GameScreen(id: Text) at "/games/{id}" in Shell {
   live game = await Server.game_view.show(id)
@@ -14,7 +15,7 @@ view GameScreen(id: Text) at "/games/{id}" in Shell {
   if @game.board is some(board) {
     play = Play { id, board, own_seat: @game.own_seat, hints: @hints, round_ends: @game.round_ends }
     <h1>{@game.settings.title}</h1>
-    <BoardView play={play}/>
+    if board.is_over { <ResultView play={play}/> } else { <BoardView play={play}/> }
   } else {
     <Lobby game={@game}/>
   }
