@@ -1,17 +1,39 @@
 // The list of a person's games.
 import server/backend { User }
 import ./access
+import ./game { Game }
 import ./market { Seat }
 import ./seating
 import ./state { State }
 
-pub data ListedGame { key id: Text, title: Text, names: List<Text>, own_seat: Seat }
+pub type Progress =
+  | gathering
+  | playing(round: Int, last_round: Int, has_moved: Bool)
+  | finished(place: Int, worth: Int)
+
+pub data ListedGame {
+  key id: Text,
+  title: Text,
+  names: List<Text>,
+  own_seat: Seat,
+  progress: Progress,
+}
 
 export query my_games(user: User, db: State) -> List<ListedGame> {
-  access.own_games(db, user.id).map(((id, game)) => ListedGame {
-    id,
-    title: game.settings.title,
-    names: seating.names(db.names, game),
-    own_seat: game.seat_of(user.id) else panic("the index has only their games"),
+  access.own_games(db, user.id).map(((id, game)) => {
+    own_seat = game.seat_of(user.id) else panic("the index has only their games")
+    ListedGame {
+      id,
+      title: game.settings.title,
+      names: seating.names(db.names, game),
+      own_seat,
+      progress: progress(game, own_seat),
+    }
   })
+}
+
+fn progress(game: Game, seat: Seat) -> Progress {
+  market = game.market else return :gathering
+  if market.is_over() { return :finished(market.place(seat), market.worth(seat)) }
+  :playing(market.round, market.last_round, market.has_moved(seat))
 }

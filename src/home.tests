@@ -1,7 +1,8 @@
 import test_tabs { css, open_tab }
-import server/scenarios
+import server/scenarios { wait }
 import ./account { join_by_form, joined }
 import ./main { play }
+import ./playing { dealt, play_round, turn }
 
 test "a person's games are listed newest first, and nobody else's are" with scenarios, test_tabs {
   play(() => {
@@ -13,6 +14,7 @@ test "a person's games are listed newest first, and nobody else's are" with scen
     }
 
     expect tab.texts(css(".games strong")) == ["Tuesday", "Monday"]
+    expect tab.texts(css(".games .badge")) == ["Not dealt yet", "Not dealt yet"]
     expect joined("Bo").open_tab("/").has_text(css(".empty"), "No games under way")
   })
 }
@@ -35,5 +37,20 @@ test "a sign-out clears every tab" with scenarios, test_tabs {
     expect tab.is_visible("Monday")
     open_tab("/").click("Sign out")
     expect tab.is_visible("Sign in") and not tab.is_visible("Monday")
+  })
+}
+
+test "the list says whose turn it is, and then how each of them did" with scenarios, test_tabs {
+  play(() => {
+    party = dealt(4)
+    play_round(party, ann: :ask(0, 2), bo: :buy(0, 0, 2))
+    party.ann.send(turn(party, :pass))
+    (ann, bo) = (party.ann.open_tab("/"), party.bo.open_tab("/"))
+    expect ann.texts(css(".current .badge")) == ["Round 2 of 4"]
+      and ann.is_visible("Ann, Bo and Cy")
+    expect bo.texts(css(".current .badge")) == ["Your turn in round 2"]
+    wait(10m)
+    expect ann.texts(css(".finished .badge")) == ["Won with 12 coins"]
+    expect bo.texts(css(".games .badge")) == ["Place 3, with 8 coins"]
   })
 }

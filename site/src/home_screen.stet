@@ -1,74 +1,70 @@
 // The first screen has a person's games, and the ways to start another.
-import router
-import ../../share/terms { Pace, basket_size }
-import ../../src/home { ListedGame }
-import ../../src/lobby
-import ./layout { Field, Shell }
-import ./mushroom { Mushroom }
+import ../../share/terms { basket_size }
+import ../../src/home { ListedGame, Progress }
+import ./layout { Shell }
+import ./mushroom { Look, Mushroom }
+import ./start_forms { CodeForm, HostForm }
 import ./wording
 
 view HomeScreen() at "/" in Shell {
   live games = await Server.home.my_games()
+  live current = @games.filter(game => game.progress is not :finished(_, _))
+  live finished = @games.filter(game => game.progress is :finished(_, _))
 
-  <div class="with-side">
-    <div class="stack">
+  <div class="home">
+    <div class="stack current">
       <h1>"Your games"</h1>
-      if @games.is_empty() {
-        <p class="empty">"No games under way. Host one, or ask a friend for their code."</p>
+      if @current.is_empty() {
+        <div class="empty">
+          <div class="bunch">
+            <Mushroom number={0} look={:whole}/>
+            <Mushroom number={17} look={:pale}/>
+            <Mushroom number={6} look={:blue}/>
+          </div>
+          <p>"No games under way. Host one, or ask a friend for their code."</p>
+        </div>
       }
-      <ul class="games">
-        for game in @games { <GameLink game={game}/> }
-      </ul>
+      <GameList games={@current}/>
     </div>
     <aside class="stack"><HostForm/><CodeForm/></aside>
+    if not @finished.is_empty() {
+      <div class="stack finished"><h2>"Finished"</h2><GameList games={@finished}/></div>
+    }
   </div>
 }
 
-view GameLink(game: ListedGame) {
-  <li>
-    <a class="card" href="/games/{game.id}">
-      <Mushroom number={game.own_seat * basket_size} look={:whole}/>
-      <div>
-        <strong>{game.title}</strong><small class="muted">{wording.list_of(game.names)}</small>
-      </div>
-    </a>
-  </li>
-}
-
-view HostForm() {
-  <form
-    class="card"
-    on.submit={
-      id = await Server.lobby.host(form)
-      router.push("/games/{id}")
+view GameList(games: List<ListedGame>) {
+  <ul class="games">
+    for game in games {
+      <li>
+        <a class="card" href="/games/{game.id}">
+          <Mushroom number={game.own_seat * basket_size} look={emblem(game.progress)}/>
+          <div>
+            <strong>{game.title}</strong><small class="muted">{wording.list_of(game.names)}</small>
+          </div>
+          <ProgressBadge progress={game.progress}/>
+        </a>
+      </li>
     }
-  >
-    <h2>"Start a new game"</h2>
-    <Field label="Name of the game" name="title" value="A walk in the woods" required/>
-    <Field label="Rounds" name="last_round" type="number" value="8" required/>
-    <label>
-      "Time for each round"
-      <select name="pace" value="relaxed">
-        for pace in Pace.all { <option value={pace.name}>{pace.label}</option> }
-      </select>
-    </label>
-    <button class="primary">"Host a game"</button>
-  </form>
+  </ul>
 }
 
-view CodeForm() {
-  fn look_up(code: Text) { router.push("/join/{code}") }
+fn emblem(progress: Progress) -> Look {
+  match progress {
+    :gathering => :whole
+    :finished(1, _) => :blue
+    else => :pale
+  }
+}
 
-  <form class="card" on.submit={look_up(form)}>
-    <h2>"Join a friend"</h2>
-    <Field
-      label="Their game's code"
-      name="code"
-      required
-      autocomplete="off"
-      autocapitalize="characters"
-      data-never-store=""
-    />
-    <button>"Find the game"</button>
-  </form>
+view ProgressBadge(progress: Progress) {
+  match progress {
+    :gathering => <span class="badge warning">"Not dealt yet"</span>
+    :playing(round, last, true) => <span class="badge">"Round {round} of {last}"</span>
+    :playing(round, _, false) => <span class="badge primary">"Your turn in round {round}"</span>
+    :finished(1, worth) => <span class="badge success">"Won with {wording.coins(worth)}"</span>
+    :finished(place, worth) => <span class="badge">
+      "Place {place}, with {wording.coins(worth)}"
+    </span>
+  }
 }

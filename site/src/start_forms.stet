@@ -1,0 +1,43 @@
+// The two ways into a game.
+import router
+import ../../share/terms { Pace }
+import ../../src/lobby
+import ./layout { Field }
+
+pub view HostForm() {
+  <form
+    class="card"
+    on.submit={
+      id = await Server.lobby.host(form)
+      router.push("/games/{id}")
+    }
+  >
+    <h2>"Start a new game"</h2>
+    <Field label="Name of the game" name="title" value="A walk in the woods" required/>
+    <Field label="Rounds" name="last_round" type="number" value="8" required/>
+    <label>
+      "Time for each round"
+      <select name="pace" value="relaxed">
+        for pace in Pace.all { <option value={pace.name}>{pace.label}</option> }
+      </select>
+    </label>
+    <button class="primary">"Host a game"</button>
+  </form>
+}
+
+pub view CodeForm() {
+  fn look_up(code: Text) { router.push("/join/{code}") }
+
+  <form class="card" on.submit={look_up(form)}>
+    <h2>"Join a friend"</h2>
+    <Field
+      label="Their game's code"
+      name="code"
+      required
+      autocomplete="off"
+      autocapitalize="characters"
+      data-never-store=""
+    />
+    <button>"Find the game"</button>
+  </form>
+}
