@@ -40,3 +40,4 @@ The game:
 - Any mushroom can be sold: whole, pale or blue.
 - Collectors who end with the same number of coins share a place.
 - Once a game is over, its collectors see every fate. The hints stay private.
+- Whoever first asks to play again hosts the rematch, with the same settings. The others are offered a seat until it's dealt.

@@ -12,6 +12,7 @@ pub data Game {
   players: List<Text>,         // by seat, with the host first
   market: Market? = none,      // none until the deal
   round_ends: Moment? = none,  // none unless it's being played
+  rematch_id: Text? = none,
 }
 
 pub fn Game.seat_of(self, user_id: Str) -> Seat? { @players.find_where(id => id == user_id) }

@@ -4,6 +4,7 @@ import ./access
 import ./board { Board }
 import ./game { Settings }
 import ./market { Seat }
+import ./rematch
 import ./seating
 import ./state { State }
 
@@ -16,6 +17,7 @@ pub data GameView {
   is_host: Bool,
   board: Board?,  // none until the deal
   round_ends: Moment?,
+  has_rematch: Bool,
 }
 
 export query show(user: User, db: State, id: Text) -> GameView {
@@ -30,5 +32,6 @@ export query show(user: User, db: State, id: Text) -> GameView {
     is_host: game.host_id == user.id,
     board: game.market.map(market => Board(market, names)),
     round_ends: game.round_ends,
+    has_rematch: rematch.gathering_after(db, game) is not none,
   }
 }

@@ -21,7 +21,8 @@ NewGame is backend.Change {
   }
 }
 
-fn add_game(edit db: State, edit tx: Tx, settings: Settings, code: Str) -> Text {
+// Returns the id of a new game, which the caller hosts.
+pub fn add_game(edit db: State, edit tx: Tx, settings: Settings, code: Str) -> Text {
   if db.games.find(it => it.code, code) is not none {
     fail calls.invalid("We drew a code that another game has. Please try again.")
   }
@@ -43,13 +44,22 @@ export query invitation(user: User, db: State, code: Text) -> Invitation {
   }
 }
 
-// Returns the game's id. Someone who has a seat keeps it.
+// Returns the game's id.
 export mutation take_seat(edit db: State, edit tx: Tx, code: Text) -> Text {
-  (id, game) = access.invited_game(db, tx.user_id, code)
-  if game.seat_of(tx.user_id) is not none { return id }
-  if game.players.size >= most_collectors { fail calls.invalid("All six seats have been taken.") }
-  db.games.put(id, Game { ..game, players: game.players + [tx.user_id] })
+  seat_by_code(edit db, tx.user_id, code)
+}
+
+// Someone who has a seat keeps it.
+pub fn seat_by_code(edit db: State, user_id: Str, code: Str) -> Text {
+  (id, game) = access.invited_game(db, user_id, code)
+  if game.seat_of(user_id) is none { add_player(edit db, id, game, user_id) }
   id
+}
+
+fn add_player(edit db: State, id: Str, take game: Game, player: Str) {
+  if game.players.size >= most_collectors { fail calls.invalid("All six seats have been taken.") }
+  game.players.push(player)
+  db.games.put(id, game)
 }
 
 export mutation leave(edit db: State, edit tx: Tx, id: Text) {

@@ -8,6 +8,7 @@ import ./home
 import ./lobby
 import ./people
 import ./playing
+import ./rematch
 import ./reset
 import ./rounds
 import ./state { database }
@@ -27,6 +28,7 @@ pub fn add(edit router: backend.Router) {
   lobby.add_routes(edit router)
   people.add_routes(edit router)
   playing.add_routes(edit router)
+  rematch.add_routes(edit router)
   reset.add_routes(edit router)
   rounds.add_routes(edit router)
   backend.add_sign_out(edit router, database)

@@ -1,6 +1,8 @@
 // A game has one address, from the gathering to the result.
+import router
 import ../../src/game_view
 import ../../src/playing
+import ../../src/rematch
 import ./board_view { BoardView }
 import ./layout { Shell }
 import ./lobby_view { Lobby }
@@ -14,9 +16,24 @@ view GameScreen(id: Text) at "/games/{id}" in Shell {
   <title>{@game.settings.title}</title>
   if @game.board is some(board) {
     play = Play { id, board, own_seat: @game.own_seat, hints: @hints, round_ends: @game.round_ends }
-    <h1>{@game.settings.title}</h1>
+    <header>
+      <h1>{@game.settings.title}</h1>
+      if board.is_over { <RematchButton id={id} has_rematch={@game.has_rematch}/> }
+    </header>
     if board.is_over { <ResultView play={play}/> } else { <BoardView play={play}/> }
   } else {
     <Lobby game={@game}/>
   }
+}
+
+view RematchButton(id: Text, has_rematch: Bool) {
+  <button
+    class="primary"
+    on.click={
+      next = await Server.rematch.play_again(id)
+      router.push("/games/{next}")
+    }
+  >
+    if has_rematch { "Join the rematch" } else { "Play again" }
+  </button>
 }

@@ -1,0 +1,40 @@
+import tasks
+import test_tabs { css }
+import server/scenarios { wait }
+import ./account { joined }
+import ./board { open_game }
+import ./main { play }
+import ./playing { dealt, play_round }
+import ./game_view
+
+test "collectors who all ask at once to play again end up in one game" with scenarios {
+  play(() => {
+    party = dealt(4)
+    again = Server.rematch.play_again(party.id)
+    expect party.bo.send(again) fails e and e.message == "This game isn't over yet."
+    for _ in 1..=4 { play_round(party) }
+    expect joined("Mal").send(again) fails e and e.kind is :not_found
+
+    everyone = [party.ann, party.bo, party.cy]
+    simulate(only: [], () => {
+      ids = tasks.map_index(3, i => everyone[i].send(again))
+      expect Set.of(ids).size == 1 and party.ann.send(Server.game_view.show(ids[0])).names.size == 3
+    })
+  })
+}
+
+test "the others are offered a rematch, until it's dealt" with scenarios, test_tabs {
+  play(() => {
+    party = dealt(4)
+    for _ in 1..=4 { play_round(party) }
+    (ann, bo) = (open_game(party, party.ann), open_game(party, party.bo))
+    bo.click("Play again")
+    wait(2s)
+    ann.click("Join the rematch")
+    expect ann.texts(css(".seats strong")) == ["Bo", "Ann"]
+    expect ann.is_visible("4 rounds of up to 3 minutes")
+    wait(2s)
+    bo.click("Deal the mushrooms")
+    expect open_game(party, party.cy).is_visible("Play again")
+  })
+}
