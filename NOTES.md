@@ -41,3 +41,4 @@ The game:
 - Collectors who end with the same number of coins share a place.
 - Once a game is over, its collectors see every fate. The hints stay private.
 - Whoever first asks to play again hosts the rematch, with the same settings. The others are offered a seat until it's dealt.
+- The host can fill seats with computers. They go by the public odds alone, and move after the people have, or ten seconds before the round ends. They aren't carried over to a rematch.

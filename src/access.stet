@@ -13,7 +13,9 @@ pub fn own_games(db: State, user_id: Str) -> List<(Text, Game)> {
 // Returns a game and the user's seat in it. A stranger can't tell whether it exists.
 pub fn own_game(db: State, user_id: Str, id: Str) -> (Game, Seat) {
   claim if succeeds {
-    db.games.row(id) == result.0 and result.0.players[result.1] == user_id
+    db.games.row(id) == result.0
+      and result.0.players[result.1] is :person(seated)
+      and seated == user_id
   }
 
   if db.games.get(id) is some(game) and game.seat_of(user_id) is some(seat) { return (game, seat) }

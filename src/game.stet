@@ -5,17 +5,22 @@ import ./market { Market, Seat }
 // What the host chooses.
 pub data Settings { title: Title, last_round: LastRound, pace: Pace }
 
+pub type Player = person(user_id: Text) | computer(name: Text)
+
 pub data Game {
   host_id: Text,
   settings: Settings,
   code: Text,
-  players: List<Text>,         // by seat, with the host first
-  market: Market? = none,      // none until the deal
-  round_ends: Moment? = none,  // none unless it's being played
+  players: List<Player>,           // by seat, with the host first
+  market: Market? = none,          // none until the deal
+  round_ends: Moment? = none,      // none unless it's being played
+  computer_wakes: Moment? = none,  // none unless a computer has yet to move in this round
   rematch_id: Text? = none,
 }
 
-pub fn Game.seat_of(self, user_id: Str) -> Seat? { @players.find_where(id => id == user_id) }
+pub fn Game.seat_of(self, user_id: Str) -> Seat? {
+  @players.find_where(player => player is :person(id) and id == user_id)
+}
 
 pub fn Game.is_over(self) -> Bool { @market is some(market) and market.is_over() }
 
@@ -24,4 +29,33 @@ pub fn Game.is_out_of_time(self, now: Moment) -> Bool { @round_ends is some(end)
 // This counts from now, and not from the last deadline, so that an outage doesn't use up the game.
 pub fn Game.restart_clock(edit self, now: Moment) {
   @round_ends = if @is_over() { none } else { now + @settings.pace.round_time }
+  @computer_wakes = if @next_computer() is none {
+    none
+  } else {
+    @round_ends.map(end => end - last_call)
+  }
+}
+
+// Computers let people have the first pick of the offers, until this long before a round's end.
+const last_call = 10s
+
+// Call this after a turn that leaves others to come. The pause lets people follow what's happening.
+pub fn Game.wake_computers(edit self, now: Moment) {
+  if @next_computer() is none {
+    @computer_wakes = none
+  } else if @seats_to_move().all(seat => @players[seat] is :computer(_))
+      or (@computer_wakes else now) <= now {
+    @computer_wakes = now + 700ms
+  }
+}
+
+pub fn Game.next_computer(self) -> Seat? {
+  claim if result is some(seat) { @players[seat] is :computer(_) }
+
+  @seats_to_move().first_where(seat => @players[seat] is :computer(_))
+}
+
+fn Game.seats_to_move(self) -> List<Seat> {
+  market = @market else return []
+  List.filled_by(@players.size, seat => Size(seat)).filter(seat => not market.has_moved(seat))
 }

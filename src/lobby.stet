@@ -3,7 +3,7 @@ import calls
 import server/backend { After, Tx, User }
 import ../share/terms { most_collectors }
 import ./access
-import ./game { Game, Settings }
+import ./game { Game, Player, Settings }
 import ./game_code
 import ./seating { Seated }
 import ./state { State }
@@ -28,7 +28,7 @@ pub fn add_game(edit db: State, edit tx: Tx, settings: Settings, code: Str) -> T
   }
 
   id = tx.new_id()
-  db.games.insert(id, Game { host_id: tx.user_id, settings, code, players: [tx.user_id] })
+  db.games.insert(id, Game { host_id: tx.user_id, settings, code, players: [:person(tx.user_id)] })
   id
 }
 
@@ -52,11 +52,20 @@ export mutation take_seat(edit db: State, edit tx: Tx, code: Text) -> Text {
 // Someone who has a seat keeps it.
 pub fn seat_by_code(edit db: State, user_id: Str, code: Str) -> Text {
   (id, game) = access.invited_game(db, user_id, code)
-  if game.seat_of(user_id) is none { add_player(edit db, id, game, user_id) }
+  if game.seat_of(user_id) is none { add_player(edit db, id, game, :person(user_id)) }
   id
 }
 
-fn add_player(edit db: State, id: Str, take game: Game, player: Str) {
+const animals: List<Text> = ["Badger", "Hedgehog", "Magpie", "Toad", "Snail", "Vole"]
+
+export mutation add_computer(edit db: State, edit tx: Tx, id: Text) {
+  game = access.game_to_arrange(db, tx.user_id, id)
+  name = animals.first_where(animal => not game.players.has(:computer(animal)))
+    else panic("there are more animals than seats for them")
+  add_player(edit db, id, game, :computer(name))
+}
+
+fn add_player(edit db: State, id: Str, take game: Game, player: Player) {
   if game.players.size >= most_collectors { fail calls.invalid("All six seats have been taken.") }
   game.players.push(player)
   db.games.put(id, game)
@@ -68,7 +77,7 @@ export mutation leave(edit db: State, edit tx: Tx, id: Text) {
     fail calls.invalid("You're the host, so call the game off instead.")
   }
 
-  game.players.retain(player => player != tx.user_id)
+  game.players.retain(player => player != :person(tx.user_id))
   db.games.put(id, game)
 }
 

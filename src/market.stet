@@ -33,6 +33,7 @@ pub data Market {
 }
 
 pub table Refusal  | message: Str {
+  not_dealt        | "The host hasn't dealt yet."
   game_over        | "This game is over."
   round_over       | "That round ended before your move arrived. Have a look, and choose again."
   already_moved    | "You've already had your turn in this round."

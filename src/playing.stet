@@ -35,7 +35,9 @@ Deal is backend.Change {
 // `round` is the one that the collector was looking at.
 export mutation take_turn(edit db: State, edit tx: Tx, id: Text, round: Size, move: Move) {
   (game, seat) = access.own_game(db, tx.user_id, id)
-  rounds.play_turn(edit db, id, game, Turn { round, seat, move }, tx.now)
+  rounds.play_turn(edit db, id, game, Turn { round, seat, move }, tx.now) catch refusal {
+    fail calls.invalid(refusal.message)
+  }
 }
 
 export query my_hints(user: User, db: State, id: Text) -> List<Hint> {

@@ -1,7 +1,7 @@
 // How a game moves on. A round ends when everyone has moved, or else when its time runs out.
-import calls
 import server/backend { Now, Tx, User }
 import server/jobs
+import ./computer
 import ./dealer
 import ./game { Game }
 import ./market { Refusal, Turn }
@@ -9,11 +9,16 @@ import ./state { State, database }
 
 pub fn play_turn(edit db: State, id: Str, take game: Game, turn: Turn, now: Moment) {
   // The job that ends a round may run late.
-  if game.is_out_of_time(now) { fail calls.invalid(Refusal.round_over.message) }
+  if game.is_out_of_time(now) { fail Refusal.round_over }
 
-  edit market = game.market else fail calls.invalid("The host hasn't dealt yet.")
-  market.take_turn(turn) catch refusal { fail calls.invalid(refusal.message) }
-  if market.has_everyone_moved() { dealer.end_round(db, id, edit game, now) }
+  edit market = game.market else fail Refusal.not_dealt
+  market.take_turn(turn)
+  if market.has_everyone_moved() {
+    dealer.end_round(db, id, edit game, now)
+  } else {
+    game.wake_computers(now)
+  }
+
   db.games.put(id, game)
 }
 
@@ -24,6 +29,15 @@ pub fn keep_time() {
 
 fn move_on(edit db: State, edit tx: Tx, id: Str) {
   var game = db.games.get(id) else panic("a row that's due is there")
+  if not game.is_out_of_time(tx.now)
+      and game.market is some(market)
+      and game.next_computer() is some(seat) {
+    turn = Turn { round: market.round, seat, move: computer.choose_move(market, seat) }
+    return play_turn(edit db, id, game, turn, tx.now) catch refusal {
+      panic("a computer's move was refused: {refusal.message}")
+    }
+  }
+
   dealer.end_round(db, id, edit game, tx.now)
   db.games.put(id, game)
 }

@@ -61,7 +61,7 @@ test "a move that comes after the deadline is refused, even if the round hasn't 
     host_id: "ann",
     settings,
     code: "AAAAAA",
-    players: ["ann", "bo"],
+    players: [:person("ann"), :person("bo")],
     market: Market(2, 4),
     round_ends: deadline,
   }

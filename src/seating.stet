@@ -16,7 +16,11 @@ pub fn changed() -> calls.CallError {
 pub fn names(user_names: store.Table<Text, UserName>, game: Game) -> List<Text> {
   var given = List<Text>()
   for player in game.players {
-    name = user_names.get(player) else panic("joining saves a name")
+    name = match player {
+      :person(user_id) => Text(user_names.get(user_id) else panic("joining saves a name"))
+      :computer(animal) => "{animal} (computer)"
+    }
+
     given.push(unlike(given, name))
   }
 

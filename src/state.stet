@@ -17,8 +17,10 @@ pub data GameIndexes { player: store.Index<Text>, code: store.Index<Text>, due: 
 pub GameIndexes is store.Indexes<Text, Game> {
   fn add_keys(edit self, _id: Text, game: Game) {
     @code.add_unique(game.code)
-    @due.add(game.round_ends)
-    for player in game.players { @player.add(player) }
+    @due.add(game.computer_wakes else game.round_ends)
+    for player in game.players {
+      if player is :person(user_id) { @player.add(user_id) }
+    }
   }
 }
 

@@ -7,7 +7,7 @@ fn anns_game(code: Str = "AAAAAA") -> Game {
     host_id: "ann",
     code,
     settings: Settings { title: "Foray", last_round: 4, pace: :relaxed },
-    players: ["ann", "bo", "cy"],
+    players: [:person("ann"), :person("bo"), :computer("Toad")],
   }
 }
 

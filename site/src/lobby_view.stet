@@ -36,7 +36,12 @@ pub view Lobby(game: GameView) {
         <SeatCard game={game} seated={Seated { seat, name }}/>
       }
       if game.names.size < most_collectors {
-        <li class="empty">"Room for {most_collectors - game.names.size} more"</li>
+        <li class="empty">
+          <p>"Room for {most_collectors - game.names.size} more"</p>
+          if game.is_host {
+            <button on.click={await Server.lobby.add_computer(game.id)}>"Add a computer"</button>
+          }
+        </li>
       }
     </ul>
     <CodeCard code={game.code}/>
