@@ -18,7 +18,12 @@ import ./routes
 import ./state { database }
 
 // Nothing else can look at a saved fate.
-claim never uses private_rows.read_as except [dealer.end_round, dealer.hints_for, dealer.waits_for]
+claim never uses private_rows.read_as except [
+  dealer.end_round,
+  dealer.hints_for,
+  dealer.waits_for,
+  state.State.rules,
+]
 
 fn main() {
   system.private_file_modes()  // so that this machine's other users can't read what it saves

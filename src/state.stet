@@ -6,6 +6,7 @@ import server/saved_state
 import server/store
 import ./fate { Fate }
 import ./game { Game }
+import ./game_rules
 import ./roles { Role }
 
 // A form shows the message that follows each `where`.
@@ -24,11 +25,13 @@ pub GameIndexes is store.Indexes<Text, Game> {
   }
 }
 
+pub type Games = store.Table<Text, Game, store.InMemory, GameIndexes>
+
 pub type State {
   // By user id. Show these to others, and not email addresses.
   pub names: store.Table<Text, UserName> = store.Table(),
-  pub games: store.Table<Text, Game, store.InMemory, GameIndexes> = store.Table(),  // by id
-  pub fates: store.Table<Text, Private<List<Fate>>> = store.Table(),                // by game id
+  pub games: Games = store.Table(),                                   // by id
+  pub fates: store.Table<Text, Private<List<Fate>>> = store.Table(),  // by game id
 }
 
 // No user has this id.
@@ -66,10 +69,61 @@ pub State is saved_state.Stored {
       only_own_name or tx.role >= Role.staff.rank(),
     )
 
-    is_host = games.all_new_values(before.games, game => game.host_id, id => id == tx.user_id)
-    tx.guard_rule("nobody hosts a game in someone else's name", is_host)
+    check_seating(before.games, games, edit tx)
+    check_trading(before.games, games, edit tx)
 
     kept_fates = tx.keeps_rule("a fate never changes", fates.all_old_rows(before.fates, _ => false))
     proved require kept_fates
+
+    is_as_dealt = games.all_changes(before.games, (id, _, game) => {
+      market = game?.market else return true
+      sealed = fates.get(id) else return false
+      dealt = sealed.read(private_rows.read_as(fates_owner)) else return false
+      game_rules.half_turn_blue(dealt) and game_rules.colors_follow_fates(market, dealt)
+    })
+
+    tx.guard_rule("half of each basket turns blue, just when its fate says", is_as_dealt)
   }
+}
+
+fn check_seating(before: Games, after: Games, edit tx: saved_state.Tx) {
+  is_host = after.all_new_values(before, game => game.host_id, id => id == tx.user_id)
+  tx.guard_rule("nobody hosts a game in someone else's name", is_host)
+
+  is_chosen =
+    after.all_changes(before, (_, was, now) => game_rules.seats_are_chosen(was, now, tx.user_id))
+  tx.guard_rule("people seat themselves, and only the host unseats another", is_chosen)
+
+  by_host =
+    after.all_changes(before, (_, was, now) => game_rules.only_host_decides(was, now, tx.user_id))
+  kept_by_host = tx.keeps_rule("only the host deals or calls a game off", by_host)
+  proved require kept_by_host
+
+  is_final = after.all_changes(before, (_, was, now) => game_rules.deal_is_final(was, now))
+  kept_final = tx.keeps_rule("a dealt game keeps its seats and settings", is_final)
+  proved require kept_final
+}
+
+fn check_trading(before: Games, after: Games, edit tx: saved_state.Tx) {
+  own_turn =
+    after.all_changes(before, (_, was, now) => game_rules.turn_is_own(was, now, tx.user_id))
+  kept_own_turn = tx.keeps_rule("each collector takes their own turn, once a round", own_turn)
+  proved require kept_own_turn
+
+  same_total = after.all_changes(before, (_, was, now) => game_rules.keeps_coins(was, now))
+  kept_total = tx.keeps_rule("trading never makes or loses a coin", same_total)
+  proved require kept_total
+
+  own_coins =
+    after.all_changes(before, (_, was, now) => game_rules.spends_only_own(was, now, tx.user_id))
+  kept_own_coins = tx.keeps_rule("nobody spends another's coins", own_coins)
+  proved require kept_own_coins
+
+  is_paid = after.all_changes(before, (_, was, now) => game_rules.sales_are_paid(was, now))
+  kept_paid = tx.keeps_rule("a mushroom is sold once, for its asking price", is_paid)
+  proved require kept_paid
+
+  is_final = after.all_changes(before, (_, was, now) => game_rules.result_is_final(was, now))
+  kept_final = tx.keeps_rule("a result never changes", is_final)
+  proved require kept_final
 }

@@ -1,6 +1,8 @@
 // These tests break each rule in `State.rules` on purpose. The mutations never do, so nothing else
 // would notice if a rule were weakened or removed.
+import ./fate { fates_of }
 import ./game { Settings }
+import ./market { Market, Move, Seat, Slice, Turn, play_move }
 
 fn anns_game(code: Str = "AAAAAA") -> Game {
   Game {
@@ -11,11 +13,28 @@ fn anns_game(code: Str = "AAAAAA") -> Game {
   }
 }
 
+fn sealed(anns_waits: [Int]) -> Private<List<Fate>> {
+  Private(fates_owner, fates_of(anns_waits) + fates_of([1, 1, 0, 0, 1, 1, 0, 0]))
+}
+
+// Ann sliced her first mushroom in the round before, and is asking 4 coins for it. It's due to turn
+// as this round ends.
+fn add_dealt_game(edit current: State, id: Str, round: Size) {
+  var market = Market(3, 4)
+  market.round = round
+  market.specimens[0].slice = Slice { round: round - 1, slicer: 0 }
+  market.specimens[0].price = 4
+  current.games.insert(id, Game { ..anns_game(id), market })
+  current.fates.insert(id, sealed([1, 1, 0, 0]))
+}
+
 // Returns whether the rules let `user_id` make this edit, starting from a State in which Ann has
-// a game.
+// a game that's waiting, one in play and one that's over.
 fn is_allowed(user_id: Str, role: Int = 0, make_edit: fn(edit State)) -> Bool {
   var before = State {}
   before.games.insert("waiting", anns_game())
+  add_dealt_game(edit before, "in play", 2)
+  add_dealt_game(edit before, "over", 5)
   var after = copy before, tx = saved_state.fake_tx(user_id, Moment.epoch(), role)
   make_edit(edit after)
   saved_state.run_rules(before, after, edit tx)
@@ -29,6 +48,93 @@ test "only staff can set someone else's name" {
 }
 
 test "nobody hosts a game in someone else's name" {
-  expect is_allowed("ann", current => current.games.put("new", anns_game("BBBBBB")))
-  expect not is_allowed("bo", current => current.games.put("new", anns_game("BBBBBB")))
+  hosted = Game { ..anns_game("BBBBBB"), players: [] }
+  expect is_allowed("ann", current => current.games.put("new", hosted))
+  expect not is_allowed("bo", current => current.games.put("new", hosted))
+}
+
+fn may_edit_game(user_id: Str, id: Str, make_edit: fn(edit Game)) -> Bool {
+  is_allowed(user_id, current => { _ = current.games.update(id, game => make_edit(edit game)) })
+}
+
+fn may_edit_market(user_id: Str, id: Str = "in play", make_edit: fn(edit Market)) -> Bool {
+  may_edit_game(user_id, id, game => {
+    if edit game.market is some(market) { make_edit(edit market) }
+  })
+}
+
+fn make_move(edit market: Market, seat: Seat, move: Move) {
+  play_move(edit market, seat, move) catch _ { panic("the move was refused") }
+}
+
+test "people seat themselves, and only the host unseats another" {
+  expect may_edit_game("di", "waiting", game => game.players.push(:person("di")))
+  expect not may_edit_game("ann", "waiting", game => game.players.push(:person("di")))
+  expect may_edit_game(each("ann", "bo"), "waiting", game => game.players.remove_range(1, 2))
+  expect not may_edit_game("di", "waiting", game => game.players.remove_range(1, 2))
+}
+
+fn may_deal(user_id: Str, anns_waits: [Int]) -> Bool {
+  is_allowed(user_id, current => {
+    current.games.put("waiting", Game { ..anns_game(), market: Market(3, 4) })
+    current.fates.insert("waiting", sealed(anns_waits))
+  })
+}
+
+test "only the host deals or calls a game off" {
+  expect may_deal("ann", [1, 2, 0, 0]) and not may_deal("bo", [1, 2, 0, 0])
+  expect is_allowed("ann", current => current.games.remove("waiting"))
+  expect not is_allowed("bo", current => current.games.remove("waiting"))
+}
+
+test "a dealt game keeps its seats and settings" {
+  expect not is_allowed("ann", current => current.games.remove("in play"))
+  expect not may_edit_game("ann", "in play", game => game.players.swap(0, 1))
+  expect not may_edit_game("ann", "in play", game => { game.settings.pace = :brisk })
+  expect not may_edit_market("ann", market => { market.last_round = 9 })
+}
+
+test "each collector takes their own turn, once a round" {
+  (user_id, seat) = (each("ann", "bo", ""), each(0, 1, 2))
+  expect may_edit_market(user_id, market => make_move(edit market, seat, :pass))
+    == (user_id == ["ann", "bo", ""][seat])
+
+  passing = Turn { round: 2, seat: 0, move: :pass }
+  expect not may_edit_market("ann", market => market.turns.extend([passing, passing]))
+  expect not may_edit_market("ann", market => market.turns.push(Turn { ..passing, round: 3 }))
+}
+
+test "no coin is made or lost, and nobody spends another's" {
+  expect not may_edit_market("ann", market => { market.coins = [each(9, 11), 10, 10] })
+  expect not may_edit_market("ann", market => { market.coins = [11, 9, 10] })
+}
+
+test "a mushroom is sold once, for its asking price" {
+  expect may_edit_market("bo", market => make_move(edit market, 1, :buy(0, 0, 4)))
+  expect not may_edit_market("bo", market => { market.specimens[1].owner = 1 })
+  expect not may_edit_market("bo", market => {
+    make_move(edit market, 1, :buy(0, 0, 4))
+    if each(true, false) { market.coins = [13, 7, 10] } else { market.specimens[0].price = 4 }
+  })
+}
+
+test "a result never changes" {
+  expect may_edit_game("bo", "over", game => { game.rematch_id = "waiting" })
+  expect not may_edit_market("bo", "over", market => { market.coins = [11, 9, 10] })
+}
+
+test "a fate never changes" {
+  expect not is_allowed("ann", current => current.fates.put("in play", sealed([1, 0, 0, 1])))
+  expect not is_allowed("ann", current => current.fates.remove("in play"))
+}
+
+test "half of each basket turns blue, just when its fate says" {
+  expect not may_deal("ann", [1, 2, 3, 0])
+  (round_ends, turns) = (each(true, false), each(true, false))
+  is_accepted = may_edit_market("", market => {
+    if round_ends { market.round = 3 }
+    if turns { market.specimens[0].blue_in = 2 }
+  })
+
+  expect is_accepted == (round_ends == turns)
 }

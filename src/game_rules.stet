@@ -1,0 +1,113 @@
+// What any change to a saved game has to keep true. `State.rules` applies these. They don't call
+// the code that plays the game, so that they don't share its mistakes.
+import ./fate { Fate }
+import ./game { Game }
+import ./market { Market, Seat }
+
+// `was` is none for a game that's being added, and `now` for one that's being removed.
+pub fn only_host_decides(was: Game?, now: Game?, user_id: Str) -> Bool {
+  before = was else return now?.market is none
+  is_still_waiting = now is some(after) and after.market is none
+  before.market is not none or is_still_waiting or before.host_id == user_id
+}
+
+pub fn seats_are_chosen(was: Game?, now: Game?, user_id: Str) -> Bool {
+  after = now else return true
+  seated = was?.players else []
+  nobody_dragged_in = after.players.all(
+    player => player is not :person(_) or player == :person(user_id) or seated.has(player)
+  )
+  nobody_pushed_out = seated.all(player => player == :person(user_id) or after.players.has(player))
+  nobody_dragged_in and (nobody_pushed_out or was?.host_id == user_id)
+}
+
+pub fn deal_is_final(was: Game?, now: Game?) -> Bool {
+  before = was else return true
+  market = before.market else return true
+  now is some(after)
+    and after.market?.last_round == market.last_round
+    and after.players == before.players
+    and after.settings == before.settings
+}
+
+pub fn result_is_final(was: Game?, now: Game?) -> Bool {
+  before = was?.market else return true
+  before.round <= before.last_round or now?.market == before
+}
+
+pub fn keeps_coins(was: Game?, now: Game?) -> Bool {
+  before = was?.market else return true
+  now?.market is some(after) and total_coins(after) == total_coins(before)
+}
+
+fn total_coins(market: Market) -> Int { market.coins.sum() }
+
+// A change adds at most one turn. It's the caller's own, and their first in the round.
+pub fn turn_is_own(was: Game?, now: Game?, user_id: Str) -> Bool {
+  game = was else return true
+  before = game.market else return true
+  after = now?.market else return false
+  if after.turns == before.turns { return true }
+
+  turn = after.turns.last() else return false
+  after.turns[..after.turns.size - 1] == before.turns
+    and turn.round == before.round
+    and acts_for(game, turn.seat, user_id)
+    and before.turns.all(earlier => earlier.round != turn.round or earlier.seat != turn.seat)
+}
+
+// The server moves for a computer, and it has no user id.
+fn acts_for(game: Game, seat: Seat, user_id: Str) -> Bool {
+  match game.players[seat] {
+    :person(id) => id == user_id
+    :computer(_) => user_id == ""
+  }
+}
+
+pub fn spends_only_own(was: Game?, now: Game?, user_id: Str) -> Bool {
+  game = was else return true
+  before = game.market else return true
+  after = now?.market else return false
+  for seat, coins in before.coins {
+    if after.coins[seat] < coins and not acts_for(game, seat, user_id) { return false }
+  }
+
+  true
+}
+
+// A mushroom only changes hands for its asking price, which goes from its buyer to its seller.
+pub fn sales_are_paid(was: Game?, now: Game?) -> Bool {
+  before = was?.market else return true
+  after = now?.market else return false
+  for number, offered in before.specimens {
+    (seller, buyer) = (offered.owner, after.specimens[number].owner)
+    if buyer == seller { continue }
+
+    is_paid = offered.price is some(price)
+      and after.coins[seller] - before.coins[seller] == price
+      and before.coins[buyer] - after.coins[buyer] == price
+    if not is_paid or after.specimens[number].price is not none { return false }
+  }
+
+  true
+}
+
+pub fn colors_follow_fates(market: Market, fates: [Fate]) -> Bool {
+  if fates.size != market.specimens.size { return false }
+  for number, specimen in market.specimens {
+    var due: Size? = none
+    if specimen.slice is some(slice)
+        and fates[number].wait is some(wait)
+        and slice.round + wait < market.round {
+      due = slice.round + wait
+    }
+
+    if specimen.blue_in != due { return false }
+  }
+
+  true
+}
+
+pub fn half_turn_blue(fates: [Fate]) -> Bool {
+  fates.chunks(4).all(basket => basket.count(fate => fate.wait is not none) == 2)
+}
