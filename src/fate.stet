@@ -98,5 +98,6 @@ spec fn is_fair(hint: Hint, market: Market, fates: [Fate], seat: Seat) -> Bool {
   dealt = fates.get(hint.number) else return false
   slice.slicer == seat
     and slice.round < hint.quiet_round <= slice.round + 4
+    and hint.quiet_round == slice.round + dealt.quiet_wait
     and if dealt.wait is some(wait) { hint.quiet_round != slice.round + wait }
 }

@@ -15,6 +15,7 @@ import server/saved_state
 import ./dealer
 import ./people
 import ./routes
+import ./secrecy  // so that it's proved
 import ./state { database }
 
 // Nothing else can look at a saved fate.
