@@ -1,6 +1,7 @@
 import test_tabs { css, open_tab }
 import server/scenarios { wait }
 import ./account { join_by_form, joined }
+import ./lobby { gather }
 import ./main { play }
 import ./playing { dealt, play_round, turn }
 
@@ -52,5 +53,19 @@ test "the list says whose turn it is, and then how each of them did" with scenar
     wait(10m)
     expect ann.texts(css(".finished .badge")) == ["Won with 12 coins"]
     expect bo.texts(css(".games .badge")) == ["Place 3, with 8 coins"]
+  })
+}
+
+test "a newcomer follows a link, reads the rules, joins and takes a seat"
+    with scenarios, test_tabs {
+  play(() => {
+    party = gather()
+    tab = open_tab("/join/{party.code}")
+    tab.click("Rules")
+    expect tab.texts(css(".fading b")) == ["50%", "43%", "33%", "20%", "0%"]
+    tab.click("Close")
+    join_by_form(tab, "Di")
+    tab.click("Take a seat")
+    expect tab.texts(css(".seats strong")) == ["Ann", "Bo", "Cy", "Di"]
   })
 }

@@ -16,6 +16,7 @@ view GameScreen(id: Text) at "/games/{id}" in Shell {
   <title>{@game.settings.title}</title>
   if @game.board is some(board) {
     play = Play { id, board, own_seat: @game.own_seat, hints: @hints, round_ends: @game.round_ends }
+    if play.may_move() { <title>"Your turn: {@game.settings.title}"</title> }
     <header>
       <h1>{@game.settings.title}</h1>
       if board.is_over { <RematchButton id={id} has_rematch={@game.has_rematch}/> }

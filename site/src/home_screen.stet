@@ -17,9 +17,7 @@ view HomeScreen() at "/" in Shell {
       if @current.is_empty() {
         <div class="empty">
           <div class="bunch">
-            <Mushroom number={0} look={:whole}/>
-            <Mushroom number={17} look={:pale}/>
-            <Mushroom number={6} look={:blue}/>
+            for look in Look.all { <Mushroom number={mushroom.mascot} look={look}/> }
           </div>
           <p>"No games under way. Host one, or ask a friend for their code."</p>
         </div>

@@ -1,11 +1,11 @@
 // What the screens share.
 import avatar { Avatar }
-import icons { Icon }
 import widgets/dialog
 import widgets/toasts
 import widgets/tooltips
 import ../../src/account
 import ./mushroom { Mushroom }
+import ./rules_sheet { RulesButton }
 import ./sign_in { SignInAgain }
 
 // Goes around every screen.
@@ -31,9 +31,13 @@ pub view Shell(children: view()) in Layout {
 
   <div class="shell">
     <header>
-      <a class="brand" href="/"><Mushroom number={17} look={:blue}/>"Will It Turn Blue"</a>
-      <nav><a href="/"><Icon name={icons.trees}/>"Games"</a></nav>
-      <div class="row">
+      <a class="brand" href="/">
+        <Mushroom number={mushroom.mascot} look={:blue}/>
+        <span class="wide-only">"Will It Turn Blue"</span>
+        <span class="narrow-only">"Games"</span>
+      </a>
+      <div class="row end">
+        <RulesButton/>
         <a href="/account" aria-label="Your account"><Avatar name={@name}/></a>
         <button class="ghost small" on.click={Server.sign_out("/")}>"Sign out"</button>
       </div>

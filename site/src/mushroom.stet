@@ -2,6 +2,9 @@
 import ../../share/species { Build, Species }
 import ../../src/board { Exhibit }
 
+// The Stout Rubydome, which stands for any mushroom.
+pub const mascot = 17
+
 pub type Look = whole | pale | blue
 
 pub fn look_of(exhibit: Exhibit) -> Look {

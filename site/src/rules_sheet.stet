@@ -1,0 +1,84 @@
+// How to play. It opens over the current screen, so that nobody has to leave a game to read it.
+import icons { Icon }
+import widgets/dialog
+import ../../share/chance { Chance }
+import ../../share/terms { blue_payout, longest_wait, starting_coins }
+import ./mushroom { Look, Mushroom }
+
+pub view RulesButton() {
+  var is_open = false
+
+  <button class="ghost small" on.click={@is_open = true}>
+    <Icon name={icons.book_open}/>"Rules"
+  </button>
+  if @is_open {
+    <dialog.Sheet side={:right} aria-label="How to play" on.close={@is_open = false}>
+      <div class="stack">
+        <div class="row">
+          <h2>"How to play"</h2>
+          <button class="end" on.click={@is_open = false}>"Close"</button>
+        </div>
+        <Steps/>
+        <Trading/>
+        <ReadingTheOdds/>
+        <small class="muted">
+          "These mushrooms are imaginary. Color says nothing about whether a real one is safe."
+        </small>
+      </div>
+    </dialog.Sheet>
+  }
+}
+
+pub view Steps() {
+  <ol class="steps">
+    <Step look={:whole} title="Four mushrooms, and {starting_coins} coins">
+      "Exactly two of each species will turn blue once they're sliced. Nobody knows which."
+    </Step>
+    <Step look={:pale} title="Slice, wait and trade">
+      "The blue comes one to four rounds later, if it comes. The slicer alone learns one round in which it won't."
+    </Step>
+    <Step look={:blue} title="Blue pays {blue_payout} coins">
+      "When the last round ends, the rest pay nothing, and the richest collector wins."
+    </Step>
+  </ol>
+}
+
+view Step(look: Look, title: Str, children: view()) {
+  <li>
+    <Mushroom number={mushroom.mascot} look={look}/>
+    <div><strong>{title}</strong><span class="muted">children()</span></div>
+  </li>
+}
+
+view Trading() {
+  <h3>"One turn in each round"</h3>
+  <p>
+    "Slice one of yours, put a price on one, or buy one that's for sale. You can also pass. Everyone moves when they like, so the first to pay gets the mushroom, and anyone slower keeps their coins and their turn."
+  </p>
+  <p>
+    "A round ends when everyone has moved or its time is up, and that's when colors change. Slice in round 3, and watch the ends of rounds 4 to 7."
+  </p>
+}
+
+view ReadingTheOdds() {
+  <h3>"Reading the odds"</h3>
+  <p>
+    "The big number is the chance of being blue when the game ends. With nothing else to go on, each quiet round lowers it like this:"
+  </p>
+  <ol class="fading">
+    for quiet in 0..=longest_wait {
+      chance = Chance { ways: longest_wait - quiet, out_of: 2 * longest_wait - quiet }
+
+      <li>
+        <b>{chance.percent()}</b>
+        <span style.height="{chance.times(140)}px"></span>
+        <small class="muted">
+          if quiet == 0 { "Fresh" } else { "{quiet} quiet" }
+        </small>
+      </li>
+    }
+  </ol>
+  <p>
+    "As one fades, the others of its species rise. The odds never use a secret, so ask yourself why the slicer is selling."
+  </p>
+}
