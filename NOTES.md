@@ -5,7 +5,7 @@
 - **Half of what turns blue?** We deal each collector four mushrooms, of which exactly two will turn. So nobody is dealt a better basket, and what one mushroom does changes the odds of the other three.
 - **Do turns go round the table?** The spec has two collectors trying to buy at once, so we say no. Everyone has one turn in each round, and takes it when they like.
 - **When is "one round after slicing"?** Colors change as a round ends. A mushroom that's sliced in round 3 can turn as round 4, 5, 6 or 7 ends. A change at the end of the last round counts, and a later one pays nothing.
-- **The odds of what?** Of being blue when the last round ends, since that's what pays. For a whole mushroom, they suppose that it's sliced at its owner's next turn.
+- **The odds of what?** Of being blue when the last round ends, since that's what pays. For a whole mushroom, they suppose that it's sliced at its owner's next turn. Where it's offered to a buyer, they suppose the next round, since buying takes a turn.
 - **May the slicer see odds that use their hint?** We say no. They see the hint beside the same odds as everyone else.
 
 ## Rules that must always hold

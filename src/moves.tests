@@ -99,3 +99,16 @@ test "an offer that's too dear can't be pressed, and its owner can take it back"
     expect cy.texts(css(".offer strong")) == ["Stout Foxcap"]
   })
 }
+
+test "a buyer is told that they couldn't slice a whole mushroom in time" with scenarios, test_tabs {
+  play(() => {
+    party = dealt(4)
+    play_round(party, ann: :ask(0, 1))
+    play_round(party)
+    bo = open_game(party, party.bo)
+    expect bo.title() == "Your turn: Foray" and bo.texts(css("#mushroom-0 .odds b")) == ["13%"]
+    expect bo.texts(css(".offer small")) == ["0% if sliced next round, from Ann"]
+    bo.click(css("#mushroom-0 .buy"))
+    expect bo.has_text(css("dialog"), "Its public odds are 0%")
+  })
+}

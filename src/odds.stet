@@ -11,15 +11,15 @@ pub type Prospect = stayed_pale | turned | may_turn(Chance) | already_blue | aft
 pub data RoundOdds { key round: Int, prospect: Prospect }
 
 // `blue_by_end` is the chance that a mushroom pays, and `rounds` are the four that follow its
-// slicing. A whole one is taken to be sliced at its owner's next turn.
-pub data Odds { blue_by_end: Chance, rounds: List<RoundOdds> }
+// slicing. A whole one is taken to be sliced at its owner's next turn. A buyer couldn't slice it
+// until the next round, so late in a game `blue_if_bought` is lower.
+pub data Odds { blue_by_end: Chance, blue_if_bought: Chance, rounds: List<RoundOdds> }
 
 pub fn for_specimen(market: Market, number: Size) -> Odds {
   specimen = market.specimens[number]
   next_turn = market.round + (if market.has_moved(specimen.owner) { 1 } else { 0 })
   sliced_in = specimen.slice?.round else next_turn
   waits = possible_waits(market, number)
-  in_time = waits.count(it => it is some(wait) and sliced_in + wait <= market.last_round)
 
   var rounds = List<RoundOdds>()
   for wait in 1..=longest_wait {
@@ -32,7 +32,16 @@ pub fn for_specimen(market: Market, number: Size) -> Odds {
     rounds.push(RoundOdds { round, prospect: prospect(market, specimen, round, chance) })
   }
 
-  Odds { blue_by_end: Chance { ways: in_time, out_of: waits.size }, rounds }
+  sliced_by_buyer = specimen.slice?.round else (market.round + 1)
+  Odds {
+    blue_by_end: chance_within(waits, market.last_round - sliced_in),
+    blue_if_bought: chance_within(waits, market.last_round - sliced_by_buyer),
+    rounds,
+  }
+}
+
+fn chance_within(waits: [Wait?], rounds: Int) -> Chance {
+  Chance { ways: waits.count(it => it is some(wait) and wait <= rounds), out_of: waits.size }
 }
 
 fn prospect(market: Market, specimen: Specimen, round: Int, chance: Chance) -> Prospect {

@@ -39,8 +39,9 @@ test "two that stay pale make the others certain" {
 
 test "only a change by the end of the last round counts" {
   var market = played_to(3, [1, 1, 0, 0], 0, last_round: 5)
-  expect percents(market)[0] == "25%"
+  expect percents(market)[0] == "25%" and for_specimen(market, 0).blue_if_bought.percent() == "13%"
   play_move(edit market, 0, :slice(0))
+  expect for_specimen(market, 0).blue_if_bought.percent() == "25%"
   expect percents(market) == ["25%", "13%", "13%", "13%"]  // The others now wait for round 4.
   expect for_specimen(market, 0).rounds.map(it => it.prospect is :after_the_game)
     == [false, false, true, true]

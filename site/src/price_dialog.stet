@@ -23,7 +23,7 @@ pub view PriceDialog(play: Play, exhibit: Exhibit, on.close) {
         <Mushroom number={exhibit.number} look={look_of(exhibit)}/>
         <h2>"Sell the {species.name_of(exhibit.number)}"</h2>
       </div>
-      <p class="muted">{wording.appraisal(exhibit)}</p>
+      <p class="muted">{wording.appraisal(exhibit, exhibit.odds.blue_by_end)}</p>
       <SecretHint play={play} exhibit={exhibit}/>
       <label>
         "Asking price" <input type="range" min="1" max={blue_payout} value={edit @price}/>

@@ -41,7 +41,7 @@ pub view PurchaseDialog(play: Play) {
           <Mushroom number={exhibit.number} look={look_of(exhibit)}/>
           <h2>"Buy the {species.name_of(exhibit.number)} from {play.name_of(exhibit.owner)}?"</h2>
         </div>
-        <p class="muted">{wording.appraisal(exhibit)}</p>
+        <p class="muted">{wording.appraisal(exhibit, exhibit.odds.blue_if_bought)}</p>
         <SecretHint play={play} exhibit={exhibit}/>
         <footer>
           <button type="button" class="ghost" on.click={@considered = none}>"Cancel"</button>

@@ -19,8 +19,8 @@ pub view Stall(play: Play) {
         <div>
           <strong>{species.name_of(exhibit.number)}</strong>
           <small class="muted">
-            {exhibit.odds.blue_by_end.percent()}
-            if exhibit.slice is none { " if sliced" }
+            {exhibit.odds.blue_if_bought.percent()}
+            if exhibit.slice is none { " if sliced next round" }
             if is_own { ", yours" } else { ", from {play.name_of(exhibit.owner)}" }
           </small>
         </div>

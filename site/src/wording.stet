@@ -1,4 +1,5 @@
 // Phrases that several screens use.
+import ../../share/chance { Chance }
 import ../../share/terms { blue_payout }
 import ../../src/board { Exhibit }
 import ../../src/game { Settings }
@@ -15,13 +16,12 @@ pub fn list_of(names: [Text]) -> Text {
 pub fn coins(count: Int) -> Text { count.with_noun("coin", "coins") }
 
 // What a mushroom is worth, for someone who is about to buy or sell it.
-pub fn appraisal(exhibit: Exhibit) -> Text {
+pub fn appraisal(exhibit: Exhibit, chance: Chance) -> Text {
   if exhibit.blue_in is not none {
     return "It's blue, so it pays {coins(blue_payout)} at the end."
   }
 
-  chance = exhibit.odds.blue_by_end
   worth = "Its public odds are {chance.percent()}, so it pays {chance.average_coins()} of the {blue_payout} coins on average."
   if exhibit.slice is not none { return worth }
-  "{worth} That's if it's sliced next. A buyer can't slice it until a later round."
+  "{worth} That's if you slice it at your first chance."
 }
