@@ -32,6 +32,9 @@ test "the host deals, and a mushroom is sliced, priced and bought" with scenario
     bo.click("Pay 7 coins")
     expect bo.texts(css(".purse.warning")) == ["3 coins", "17 coins"]
     expect bo.count(css("#basket-1 #mushroom-1")) == 1 and bo.count(css(".offer")) == 0
+    expect becomes_true(2s, () => ann.is_visible("Bo bought your Stout Foxcap for 7 coins."))
+    ann.reload()
+    expect ann.count(css(".toast")) == 0 and bo.count(css(".toast")) == 0
   })
 }
 

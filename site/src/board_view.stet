@@ -6,11 +6,13 @@ import ./journal { Journal }
 import ./play { Play }
 import ./purchase_dialog { PurchaseDialog }
 import ./round_bar { RoundBar }
+import ./sale_alerts { SaleAlerts }
 import ./stall { Stall }
 import ./wording { coins }
 
 pub view BoardView(play: Play) {
   <RoundBar play={play}/>
+  <SaleAlerts play={play}/>
   <PurchaseDialog play={play}/>
   <div class="board">
     <Stall play={play}/>
