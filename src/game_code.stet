@@ -3,7 +3,9 @@ import clock
 
 // These leave out the letters and digits that look alike.
 const symbols = "ABCDEFGHJKMNPQRSTUVWXYZ23456789"
-const length = 6
+
+// That gives nearly a trillion codes, which are too many to search for an open game.
+const length = 8
 
 pub fn draw() -> Text {
   var code = ""

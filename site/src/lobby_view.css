@@ -2,4 +2,4 @@
 .seats > li { display: grid; gap: 0.25rem; justify-items: center; align-content: start; text-align: center; overflow-wrap: anywhere }
 .seats > .empty { align-content: center; gap: 0.75rem; border: 2px dashed var(--border); border-radius: var(--radius) }
 .seats strong { font: 600 1.25rem var(--font-heading) }
-.game-code { padding: 0.75rem; border-radius: var(--radius); background: var(--muted); font: 700 2rem ui-monospace, monospace; letter-spacing: 0.2em; text-align: center; user-select: all }
+.game-code { padding: 0.75rem; border-radius: var(--radius); background: var(--muted); font: 700 1.75rem ui-monospace, monospace; letter-spacing: 0.2em; text-align: center; user-select: all }
