@@ -18,6 +18,7 @@
 .centered { width: 100%; max-width: 30rem; margin-inline: auto; align-items: center; justify-items: center; text-align: center }
 .bunch { display: flex; justify-content: center }
 .dialog-title { display: flex; align-items: center; gap: 0.75rem; overflow-wrap: anywhere }
+.dialog-title h2 { margin: 0 }
 .brand { --mushroom-size: 2rem; font-family: var(--font-heading) }
 h2 { font-family: var(--font-heading); font-size: 1.25rem }
 h1 { overflow-wrap: anywhere }

@@ -32,6 +32,9 @@ test "the board shows each basket, its coins and its odds" with scenarios, test_
     expect tab.texts(css("#mushroom-0 .rounds small")) == ["R3", "R4", "R5", "R6"]
     expect tab.texts(css("#mushroom-0 .rounds b")) == ["12.5%", "12.5%", "12.5%", "late"]
     expect tab.is_visible("Sliced by Ann in round 2") and tab.count(css(".exhibit svg.pale")) == 1
+    tab.hover(css("#mushroom-0 .rounds li:last-child"))
+    wait(1s)
+    expect tab.texts(css("[role=tooltip]")) == ["The game ends before round 6."]
   })
 }
 

@@ -1,4 +1,4 @@
-.board { display: grid; gap: 1.5rem; grid-template: "stall" "baskets" "journal" / minmax(0, 1fr); align-items: start }
+.board { display: grid; gap: 1.5rem; margin-top: 1.5rem; grid-template: "stall" "baskets" "journal" / minmax(0, 1fr); align-items: start }
 @media (min-width: 62rem) {
   .board { grid-template: "baskets stall" auto "baskets journal" 1fr / minmax(0, 1fr) 20rem }
 }

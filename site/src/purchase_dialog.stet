@@ -1,5 +1,6 @@
 // A buyer is asked first, since another sale can move a button under their pointer.
 import widgets/dialog
+import widgets/toasts
 import ../../share/species
 import ../../share/terms { Price }
 import ../../src/board { Exhibit }
@@ -29,7 +30,12 @@ pub view PurchaseDialog(play: Play) {
       play.id,
       offer.round,
       :buy(offer.exhibit.number, offer.exhibit.owner, offer.price),
-    )
+    ) catch refusal {
+      if refusal.kind is not :invalid { fail refusal }
+
+      // Being beaten is part of the game, so this goes away by itself.
+      toasts.show(refusal.message, kind: :warning, duration: 10s)
+    }
   }
 
   if @considered is some(offer) {

@@ -1,6 +1,6 @@
-.winners { --mushroom-size: 4.5rem; display: grid; gap: 0.5rem; border-color: var(--primary); background: var(--blue-wash); text-align: center; overflow-wrap: anywhere }
+.winners { --mushroom-size: 4.5rem; display: grid; gap: 0.5rem; justify-items: center; border-color: var(--primary); background: var(--blue-wash); text-align: center; overflow-wrap: anywhere }
 .winners .bunch { flex-wrap: wrap }
-.winners h2 { margin: 0; font-size: 1.6rem }
+.winners h2 { margin: 0; font-size: 1.6rem; outline: none }
 
 .fates { display: grid; gap: 0.5rem; grid-template-columns: repeat(2, minmax(0, 1fr)); padding: 0; list-style: none }
 @media (min-width: 48rem) { .fates { grid-template-columns: repeat(4, minmax(0, 1fr)) } }

@@ -23,6 +23,9 @@ pub view ResultView(play: Play) {
 }
 
 view Winners(board: Board) {
+  // The board may have been scrolled far down when the game ended.
+  task bring_into_view { Window.focus("winners") }
+
   winners = board.collectors.filter(collector => collector.place == 1)
   verb = if winners.size == 1 { "wins" } else { "share the win" }
 
@@ -33,7 +36,9 @@ view Winners(board: Board) {
         <Mushroom number={exhibit.number} look={:blue}/>
       }
     </div>
-    <h2>"{wording.list_of(winners.map(it => it.name))} {verb}, with {coins(winners[0].worth)}"</h2>
+    <h2 id="winners" tabindex="-1">
+      "{wording.list_of(winners.map(it => it.name))} {verb}, with {coins(winners[0].worth)}"
+    </h2>
     <p>"End of the last round: {journal.outcome(board, board.last_round)}"</p>
   </div>
 }

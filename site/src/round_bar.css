@@ -8,12 +8,13 @@
 .round-bar :global(.countdown) { font-size: 1rem }
 h2 { margin: 0 }
 
-/* On a large screen, the bar stays in view while the baskets scroll. */
-@media (min-width: 62rem) and (min-height: 40rem) {
-  .round-bar { position: sticky; top: calc(var(--look-bars) + 0.25rem); z-index: 2 }
+/* On a tall screen, the bar stays in view while the baskets scroll. */
+@media (min-height: 40rem) {
+  .round-bar { position: sticky; top: 3.5rem; z-index: 2 }
 }
 
 @media (max-width: 45rem) {
-  .round-bar { column-gap: 0.75rem }
-  .prompt { flex-basis: 100%; order: 1 }
+  .round-bar { gap: 0.35rem 0.75rem; padding: 0.5rem 0.75rem }
+  .prompt { flex-basis: 100%; order: 1; font-size: 0.78rem }
+  .prompt small { font-size: inherit }
 }

@@ -27,9 +27,7 @@ pub view RoundBar(play: Play) {
 }
 
 fn prompt(play: Play) -> Text {
-  if play.may_move() {
-    return "Your turn: slice a mushroom, name a price, or buy one."
-  }
+  if play.may_move() { return "Your turn: slice, price or buy a mushroom." }
 
   to_move = play.board.collectors.filter(it => not it.has_moved).map(it => it.name)
   "Waiting for {wording.list_of(to_move)}."

@@ -38,7 +38,7 @@ pub view Steps() {
       "The blue comes one to four rounds later, if it comes. The slicer alone learns one round in which it won't."
     </Step>
     <Step look={:blue} title="Blue pays {blue_payout} coins">
-      "When the last round ends, the rest pay nothing, and the richest collector wins."
+      "That's when the last round ends. The rest pay nothing, and the richest collector wins."
     </Step>
   </ol>
 }
