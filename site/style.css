@@ -15,7 +15,8 @@
 .with-side { display: grid; gap: 1.5rem; grid-template-columns: minmax(0, 1fr); align-items: start }
 @media (min-width: 62rem) { .with-side { grid-template-columns: minmax(0, 1fr) 20rem } }
 
-.centered { width: 100%; max-width: 30rem; margin-inline: auto; align-items: center; justify-items: center; text-align: center }
+.centered { width: 100%; max-width: 30rem; margin-inline: auto; text-align: center }
+.centered > * { align-self: center; justify-self: center }
 .bunch { display: flex; justify-content: center }
 .dialog-title { display: flex; align-items: center; gap: 0.75rem; overflow-wrap: anywhere }
 .dialog-title h2 { margin: 0 }

@@ -19,7 +19,7 @@ pub view Lobby(game: GameView) {
     if game.is_host {
       <HostButtons game={game}/>
     } else {
-      <p class="status">"Waiting for {game.names[0]} to deal"</p>
+      <span class="status">"Waiting for {game.names[0]} to deal"</span>
       <button
         on.click={
           await Server.lobby.leave(game.id)
