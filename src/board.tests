@@ -61,6 +61,8 @@ test "a pale mushroom's odds fall alike for everyone, and only its slicer sees t
         expect (tab.count(css("{card} svg.blue")) == 1) == is_blue
       }
 
+      expect (ann.count(css(".hint")) == 1)
+        == (not is_blue and board_of(party).round <= quiet_round)
       expect ann.texts(css("{card} .rounds b")) == bo.texts(css("{card} .rounds b"))
     }
 
@@ -93,5 +95,23 @@ test "the field notes tell what happened, latest first" with scenarios, test_tab
       "Bo asked 1 coin for Little Plumbell.",
       "Ann asked 3 coins for Stout Foxcap.",
     ]
+  })
+}
+
+test "a mushroom's rounds show what has happened, and what still may" with scenarios, test_tabs {
+  number = each(0, 1, 2, 3)
+  play(() => {
+    party = dealt()
+    play_round(party, bo: :slice(4 + number))
+    for _ in 2..=3 { play_round(party) }
+    tab = open_game(party, party.cy)
+    (cells, current, history) = match board_of(party).exhibits[4 + number].blue_in {
+      none => ("pale pale 16.7% 16.7%", "R4", "Sliced by Bo in round 1")
+      some(2) => ("blue · · ·", "", "Turned in round 2")
+      else => ("pale blue · ·", "", "Turned in round 3")
+    }
+
+    expect tab.texts(css(".rounds b")).join(" ") == cells and tab.is_visible(history)
+    expect tab.texts(css(".rounds .current small")).join(" ") == current
   })
 }
