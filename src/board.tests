@@ -63,6 +63,7 @@ test "a pale mushroom's odds fall alike for everyone, and only its slicer sees t
 
       expect (ann.count(css(".hint")) == 1)
         == (not is_blue and board_of(party).round <= quiet_round)
+      expect bo.texts(css(".prompt small"))[0].ends_with(bo.texts(css(".outcome"))[0])
       expect ann.texts(css("{card} .rounds b")) == bo.texts(css("{card} .rounds b"))
     }
 
@@ -113,5 +114,17 @@ test "a mushroom's rounds show what has happened, and what still may" with scena
 
     expect tab.texts(css(".rounds b")).join(" ") == cells and tab.is_visible(history)
     expect tab.texts(css(".rounds .current small")).join(" ") == current
+  })
+}
+
+test "a mushroom that has been sold still names its slicer, who keeps the hint"
+    with scenarios, test_tabs {
+  play(() => {
+    party = dealt()
+    play_round(party, ann: :ask(0, 4))
+    play_round(party, ann: :slice(0), bo: :buy(0, 0, 4))
+    (ann, bo) = (open_game(party, party.ann), open_game(party, party.bo))
+    expect bo.is_visible("Sliced by Ann in round 2") and bo.count(css(".hint")) == 0
+    expect ann.is_visible("Sliced by you in round 2") and ann.count(css("#basket-1 .hint")) == 1
   })
 }

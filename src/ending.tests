@@ -1,9 +1,10 @@
 // The end of a game, through the page.
 import test_tabs { css }
 import server/scenarios { wait }
+import ../share/species
 import ./board { open_game }
 import ./main { play }
-import ./playing { dealt, play_round }
+import ./playing { board_of, dealt, play_round }
 
 test "the result adds ten coins for each blue mushroom, and ranks the collectors"
     with scenarios, test_tabs {
@@ -43,6 +44,25 @@ test "a tie is shared, and the result tells what would have happened" with scena
         some(rounds) if number == place => "Would have turned in round {4 + rounds}"
         some(rounds) => "Needed a slice and {rounds} round"
       })
+    }
+  })
+}
+
+test "the result says when each blue one turned, and which did at the very end"
+    with scenarios, test_tabs {
+  first = each(0, 1, 2, 3)
+  play(() => {
+    party = dealt(4)
+    for step in 0..4 {
+      place = (first + step) % 4
+      play_round(party, :slice(place), :slice(4 + place), :slice(8 + place))
+    }
+
+    tab = open_game(party, party.ann)
+    (stories, last_news) = (tab.texts(css(".fate")), tab.texts(css(".winners p"))[0])
+    for number, exhibit in board_of(party).exhibits {
+      expect last_news.contains(species.name_of(number)) == (exhibit.blue_in == 4)
+      if exhibit.blue_in is some(round) { expect stories[number] == "Turned blue in round {round}" }
     }
   })
 }

@@ -115,3 +115,16 @@ test "a buyer is told that they couldn't slice a whole mushroom in time" with sc
     expect bo.has_text(css("dialog"), "Its public odds are 0%")
   })
 }
+
+test "a buyer doesn't pay for last round's odds" with scenarios, test_tabs {
+  play(() => {
+    party = dealt()
+    play_round(party, ann: :ask(0, 4))
+    bo = open_game(party, party.bo)
+    bo.click(css(".stall .buy"))
+    wait(4m)
+    bo.click("Pay 4 coins")
+    expect bo.has_text(css("body"), "That round ended before your move arrived.")
+    expect board_of(party).collectors[1].coins == 10
+  })
+}
