@@ -1,5 +1,6 @@
 // These tests break each rule in `State.rules` on purpose. The mutations never do, so nothing else
-// would notice if a rule were weakened or removed.
+// would notice if a rule were weakened or removed. Rules overlap, so each test names the one that
+// it expects to be broken first.
 import ./fate { fates_of }
 import ./game { Settings }
 import ./market { Market, Move, Seat, Slice, Turn, play_move }
@@ -28,9 +29,9 @@ fn add_dealt_game(edit current: State, id: Str, round: Size) {
   current.fates.insert(id, sealed([1, 1, 0, 0]))
 }
 
-// Returns whether the rules let `user_id` make this edit, starting from a State in which Ann has
+// Returns the first rule that `user_id` breaks by this edit, starting from a State in which Ann has
 // a game that's waiting, one in play and one that's over.
-fn is_allowed(user_id: Str, role: Int = 0, make_edit: fn(edit State)) -> Bool {
+fn broken_by(user_id: Str, role: Int = 0, make_edit: fn(edit State)) -> Text? {
   var before = State {}
   before.games.insert("waiting", anns_game())
   add_dealt_game(edit before, "in play", 2)
@@ -38,27 +39,29 @@ fn is_allowed(user_id: Str, role: Int = 0, make_edit: fn(edit State)) -> Bool {
   var after = copy before, tx = saved_state.fake_tx(user_id, Moment.epoch(), role)
   make_edit(edit after)
   saved_state.run_rules(before, after, edit tx)
-  tx.broken_rule is none  // It's an Error, whose text() is the rule's message, or else its name.
+  tx.broken_rule.map(broken => "{broken.text()}")
 }
 
 test "only staff can set someone else's name" {
-  expect is_allowed("ann", current => current.names.put("ann", "Ann"))
-  expect not is_allowed("bo", current => current.names.put("ann", "Ann"))
-  expect is_allowed("bo", Role.staff.rank(), current => current.names.put("ann", "Ann"))
+  rule = "only staff can set someone else's name"
+  expect broken_by("ann", current => current.names.put("ann", "Ann")) is none
+  expect broken_by("bo", current => current.names.put("ann", "Ann")) == rule
+  expect broken_by("bo", Role.staff.rank(), current => current.names.put("ann", "Ann")) is none
 }
 
 test "nobody hosts a game in someone else's name" {
+  rule = "nobody hosts a game in someone else's name"
   hosted = Game { ..anns_game("BBBBBB"), players: [] }
-  expect is_allowed("ann", current => current.games.put("new", hosted))
-  expect not is_allowed("bo", current => current.games.put("new", hosted))
+  expect broken_by("ann", current => current.games.put("new", hosted)) is none
+  expect broken_by("bo", current => current.games.put("new", hosted)) == rule
 }
 
-fn may_edit_game(user_id: Str, id: Str, make_edit: fn(edit Game)) -> Bool {
-  is_allowed(user_id, current => { _ = current.games.update(id, game => make_edit(edit game)) })
+fn broken_in_game(user_id: Str, id: Str, make_edit: fn(edit Game)) -> Text? {
+  broken_by(user_id, current => { _ = current.games.update(id, game => make_edit(edit game)) })
 }
 
-fn may_edit_market(user_id: Str, id: Str = "in play", make_edit: fn(edit Market)) -> Bool {
-  may_edit_game(user_id, id, game => {
+fn broken_in_market(user_id: Str, id: Str = "in play", make_edit: fn(edit Market)) -> Text? {
+  broken_in_game(user_id, id, game => {
     if edit game.market is some(market) { make_edit(edit market) }
   })
 }
@@ -68,73 +71,85 @@ fn make_move(edit market: Market, seat: Seat, move: Move) {
 }
 
 test "people seat themselves, and only the host unseats another" {
-  expect may_edit_game("di", "waiting", game => game.players.push(:person("di")))
-  expect not may_edit_game("ann", "waiting", game => game.players.push(:person("di")))
-  expect may_edit_game(each("ann", "bo"), "waiting", game => game.players.remove_range(1, 2))
-  expect not may_edit_game("di", "waiting", game => game.players.remove_range(1, 2))
+  rule = "people seat themselves, and only the host unseats another"
+  expect broken_in_game("di", "waiting", game => game.players.push(:person("di"))) is none
+  expect broken_in_game("ann", "waiting", game => game.players.push(:person("di"))) == rule
+  expect broken_in_game(each("ann", "bo"), "waiting", game => game.players.remove_range(1, 2))
+    is none
+  expect broken_in_game("di", "waiting", game => game.players.remove_range(1, 2)) == rule
 }
 
-fn may_deal(user_id: Str, anns_waits: [Int]) -> Bool {
-  is_allowed(user_id, current => {
+fn broken_by_deal(user_id: Str, anns_waits: [Int]) -> Text? {
+  broken_by(user_id, current => {
     current.games.put("waiting", Game { ..anns_game(), market: Market(3, 4) })
     current.fates.insert("waiting", sealed(anns_waits))
   })
 }
 
 test "only the host deals or calls a game off" {
-  expect may_deal("ann", [1, 2, 0, 0]) and not may_deal("bo", [1, 2, 0, 0])
-  expect is_allowed("ann", current => current.games.remove("waiting"))
-  expect not is_allowed("bo", current => current.games.remove("waiting"))
+  rule = "only the host deals or calls a game off"
+  expect broken_by_deal("ann", [1, 2, 0, 0]) is none
+  expect broken_by_deal("bo", [1, 2, 0, 0]) == rule
+  expect broken_by("ann", current => current.games.remove("waiting")) is none
+  expect broken_by("bo", current => current.games.remove("waiting")) == rule
 }
 
 test "a dealt game keeps its seats and settings" {
-  expect not is_allowed("ann", current => current.games.remove("in play"))
-  expect not may_edit_game("ann", "in play", game => game.players.swap(0, 1))
-  expect not may_edit_game("ann", "in play", game => { game.settings.pace = :brisk })
-  expect not may_edit_market("ann", market => { market.last_round = 9 })
+  rule = "a dealt game keeps its seats and settings"
+  expect broken_by("ann", current => current.games.remove("in play")) == rule
+  expect broken_in_game("ann", "in play", game => game.players.swap(0, 1)) == rule
+  expect broken_in_game("ann", "in play", game => { game.settings.pace = :brisk }) == rule
+  expect broken_in_market("ann", market => { market.last_round = 9 }) == rule
 }
 
 test "each collector takes their own turn, once a round" {
+  rule = "each collector takes their own turn, once a round"
   (user_id, seat) = (each("ann", "bo", ""), each(0, 1, 2))
-  expect may_edit_market(user_id, market => make_move(edit market, seat, :pass))
-    == (user_id == ["ann", "bo", ""][seat])
+  broken = broken_in_market(user_id, market => make_move(edit market, seat, :pass))
+  expect if user_id == ["ann", "bo", ""][seat] { broken is none } else { broken == rule }
 
   passing = Turn { round: 2, seat: 0, move: :pass }
-  expect not may_edit_market("ann", market => market.turns.extend([passing, passing]))
-  expect not may_edit_market("ann", market => market.turns.push(Turn { ..passing, round: 3 }))
+  expect broken_in_market("ann", market => market.turns.extend([passing, passing])) == rule
+  expect broken_in_market("ann", market => market.turns.push(Turn { ..passing, round: 3 })) == rule
 }
 
 test "no coin is made or lost, and nobody spends another's" {
-  expect not may_edit_market("ann", market => { market.coins = [each(9, 11), 10, 10] })
-  expect not may_edit_market("ann", market => { market.coins = [11, 9, 10] })
+  expect broken_in_market("ann", market => { market.coins = [each(9, 11), 10, 10] })
+    == "trading never makes or loses a coin"
+  expect broken_in_market("ann", market => { market.coins = [11, 9, 10] })
+    == "nobody spends another's coins"
 }
 
 test "a mushroom is sold once, for its asking price" {
-  expect may_edit_market("bo", market => make_move(edit market, 1, :buy(0, 0, 4)))
-  expect not may_edit_market("bo", market => { market.specimens[1].owner = 1 })
-  expect not may_edit_market("bo", market => {
+  rule = "a mushroom is sold once, for its asking price"
+  expect broken_in_market("bo", market => make_move(edit market, 1, :buy(0, 0, 4))) is none
+  expect broken_in_market("bo", market => { market.specimens[1].owner = 1 }) == rule
+  expect broken_in_market("bo", market => {
     make_move(edit market, 1, :buy(0, 0, 4))
     if each(true, false) { market.coins = [13, 7, 10] } else { market.specimens[0].price = 4 }
-  })
+  }) == rule
 }
 
 test "a result never changes" {
-  expect may_edit_game("bo", "over", game => { game.rematch_id = "waiting" })
-  expect not may_edit_market("bo", "over", market => { market.coins = [11, 9, 10] })
+  rule = "a result never changes"
+  expect broken_in_game("bo", "over", game => { game.rematch_id = "waiting" }) is none
+  expect broken_in_market("bo", "over", market => { market.coins = [11, 9, 10] }) == rule
 }
 
 test "a fate never changes" {
-  expect not is_allowed("ann", current => current.fates.put("in play", sealed([1, 0, 0, 1])))
-  expect not is_allowed("ann", current => current.fates.remove("in play"))
+  rule = "a fate never changes"
+  expect broken_by("ann", current => current.fates.put("in play", sealed([1, 0, 0, 1]))) == rule
+  expect broken_by("ann", current => current.fates.remove("in play")) == rule
 }
 
 test "half of each basket turns blue, just when its fate says" {
-  expect not may_deal("ann", [1, 2, 3, 0])
+  rule = "half of each basket turns blue, just when its fate says"
+  expect broken_by_deal("ann", [1, 2, 3, 0]) == rule
   (round_ends, turns) = (each(true, false), each(true, false))
-  is_accepted = may_edit_market("", market => {
+  broken = broken_in_market("", market => {
     if round_ends { market.round = 3 }
     if turns { market.specimens[0].blue_in = 2 }
   })
 
-  expect is_accepted == (round_ends == turns)
+  expect if round_ends == turns { broken is none } else { broken == rule }
 }
