@@ -2,7 +2,7 @@
 // the code that plays the game, so that they don't share its mistakes.
 import ./fate { Fate }
 import ./game { Game }
-import ./market { Market, Seat }
+import ./market { Market, Seat, Slice, Specimen, Turn }
 
 // `was` is none for a game that's being added, and `now` for one that's being removed.
 pub fn only_host_decides(was: Game?, now: Game?, user_id: Str) -> Bool {
@@ -90,6 +90,56 @@ pub fn sales_are_paid(was: Game?, now: Game?) -> Bool {
   }
 
   true
+}
+
+// The turn that a change records, if any. `turn_is_own` says whose that can be.
+fn added_turn(before: Market, after: Market) -> Turn? { after.turns.get(before.turns.size) }
+
+// A price is just what the mushroom's owner asked in a turn. It stands until they take it back in
+// another, or the mushroom is sold or turns blue.
+pub fn owners_set_prices(was: Game?, now: Game?) -> Bool {
+  before = was?.market else return true
+  after = now?.market else return false
+  turn = added_turn(before, after)
+  every number, specimen in before.specimens {
+    price_follows(turn, before.round, number, specimen, after.specimens[number])
+  }
+}
+
+fn price_follows(turn: Turn?, round: Size, number: Int, before: Specimen, after: Specimen) -> Bool {
+  is_repriced = turn?.move is some(:ask(named, _) | :withdraw(named)) and named == number
+  if is_repriced and turn?.seat != before.owner { return false }
+
+  asked = match turn?.move {
+    some(:ask(_, price)) if is_repriced => some(price)
+    some(:withdraw(_)) if is_repriced => none
+    else => before.price
+  }
+
+  stands = after.price == asked and after.blue_in == before.blue_in
+  is_dropped = after.price is none and (after.owner != before.owner or after.blue_in == round)
+  stands or is_dropped
+}
+
+// A mushroom is sliced just when its owner spends a turn on that. Its slicer, who gets the hint,
+// and the round, from which its wait counts, never change afterward.
+pub fn owners_slice_once(was: Game?, now: Game?) -> Bool {
+  before = was?.market else return true
+  after = now?.market else return false
+  turn = added_turn(before, after)
+  every number, specimen in before.specimens {
+    slice_follows(turn, number, specimen, after.specimens[number])
+  }
+}
+
+fn slice_follows(added: Turn?, number: Int, before: Specimen, after: Specimen) -> Bool {
+  if added is some(turn) and turn.move == :slice(number) {
+    return before.owner == turn.seat
+      and before.slice is none
+      and after.slice == Slice { round: turn.round, slicer: turn.seat }
+  }
+
+  after.slice == before.slice
 }
 
 pub fn colors_follow_fates(market: Market, fates: [Fate]) -> Bool {

@@ -71,6 +71,7 @@ pub State is saved_state.Stored {
 
     check_seating(before.games, games, edit tx)
     check_trading(before.games, games, edit tx)
+    check_moves(before.games, games, edit tx)
 
     kept_fates = tx.keeps_rule("a fate never changes", fates.all_old_rows(before.fates, _ => false))
     proved require kept_fates
@@ -126,4 +127,15 @@ fn check_trading(before: Games, after: Games, edit tx: saved_state.Tx) {
   is_final = after.all_changes(before, (_, was, now) => game_rules.result_is_final(was, now))
   kept_final = tx.keeps_rule("a result never changes", is_final)
   proved require kept_final
+}
+
+// These tie a change to the turn that it records.
+fn check_moves(before: Games, after: Games, edit tx: saved_state.Tx) {
+  own_price = after.all_changes(before, (_, was, now) => game_rules.owners_set_prices(was, now))
+  kept_own_price = tx.keeps_rule("only its owner prices a mushroom, in a turn", own_price)
+  proved require kept_own_price
+
+  own_slice = after.all_changes(before, (_, was, now) => game_rules.owners_slice_once(was, now))
+  kept_own_slice = tx.keeps_rule("only its owner slices a mushroom, once, in a turn", own_slice)
+  proved require kept_own_slice
 }

@@ -130,6 +130,69 @@ test "a mushroom is sold once, for its asking price" {
   }) == rule
 }
 
+// Records a turn without carrying it out.
+fn record(edit market: Market, seat: Seat, move: Move) {
+  market.turns.push(Turn { round: market.round, seat, move })
+}
+
+test "only its owner prices a mushroom, in a turn" {
+  rule = "only its owner prices a mushroom, in a turn"
+  for move in [Move.ask(0, 6), :ask(1, 2), :withdraw(0)] {
+    expect broken_in_market("ann", market => make_move(edit market, 0, move)) is none
+    expect broken_in_market("ann", market => record(edit market, 0, move)) == rule
+  }
+
+  expect broken_in_market("ann", market => { market.specimens[0].price = 1 }) == rule
+  expect broken_in_market("ann", market => { market.specimens[0].price = none }) == rule
+  expect broken_in_market("bo", market => {
+    record(edit market, 1, :ask(0, 1))
+    market.specimens[0].price = 1
+  }) == rule
+
+  expect broken_in_market("bo", market => {
+    record(edit market, 1, :withdraw(0))
+    market.specimens[0].price = none
+  }) == rule
+
+  expect broken_in_market("ann", market => {
+    make_move(edit market, 0, :ask(1, 2))
+    market.specimens[2].price = 2
+  }) == rule
+
+  // A blue mushroom isn't left on sale at the price of a pale one.
+  expect broken_in_market("", market => {
+    market.round = 3
+    market.specimens[0].blue_in = 2
+  }) == rule
+}
+
+test "only its owner slices a mushroom, once, in a turn" {
+  rule = "only its owner slices a mushroom, once, in a turn"
+  (by_ann, by_bo) = (Slice { round: 2, slicer: 0 }, Slice { round: 2, slicer: 1 })
+  expect broken_in_market("ann", market => make_move(edit market, 0, :slice(1))) is none
+  expect broken_in_market("ann", market => record(edit market, 0, :slice(1))) == rule
+  expect broken_in_market("ann", market => { market.specimens[1].slice = by_ann }) == rule
+  expect broken_in_market("ann", market => { market.specimens[0].slice = none }) == rule
+  expect broken_in_market("bo", market => {
+    record(edit market, 1, :slice(1))
+    market.specimens[1].slice = by_bo
+  }) == rule
+
+  // A second slice, a slice in Bo's name, and one that's dated early.
+  for (number, slice) in [(0, by_ann), (1, by_bo), (1, Slice { round: 1, slicer: 0 })] {
+    expect broken_in_market("ann", market => {
+      record(edit market, 0, :slice(number))
+      market.specimens[number].slice = slice
+    }) == rule
+  }
+
+  // A buyer doesn't become the slicer, which would give them the hint.
+  expect broken_in_market("bo", market => {
+    make_move(edit market, 1, :buy(0, 0, 4))
+    market.specimens[0].slice = Slice { round: 1, slicer: 1 }
+  }) == rule
+}
+
 test "a result never changes" {
   rule = "a result never changes"
   expect broken_in_game("bo", "over", game => { game.rematch_id = "waiting" }) is none
@@ -148,7 +211,10 @@ test "half of each basket turns blue, just when its fate says" {
   (round_ends, turns) = (each(true, false), each(true, false))
   broken = broken_in_market("", market => {
     if round_ends { market.round = 3 }
-    if turns { market.specimens[0].blue_in = 2 }
+    if turns {
+      market.specimens[0].blue_in = 2
+      market.specimens[0].price = none
+    }
   })
 
   expect if round_ends == turns { broken is none } else { broken == rule }
