@@ -1,5 +1,6 @@
 // What any change to a saved game has to keep true. `State.rules` applies these. They don't call
 // the code that plays the game, so that they don't share its mistakes.
+import ../share/terms { Price }
 import ./fate { Fate }
 import ./game { Game }
 import ./market { Market, Seat, Slice, Specimen, Turn }
@@ -140,6 +141,42 @@ fn slice_follows(added: Turn?, number: Int, before: Specimen, after: Specimen) -
   }
 
   after.slice == before.slice
+}
+
+// Coins and mushrooms change hands just as the recorded turn says. So each sale uses up its buyer's
+// turn, and one payment buys one mushroom.
+pub fn trades_are_turns(was: Game?, now: Game?) -> Bool {
+  before = was?.market else return true
+  after = now?.market else return false
+  if added_turn(before, after) is some(turn) and turn.move is :buy(bought, seller, price) {
+    return is_purchase(before, after, turn.seat, bought, seller, price)
+  }
+
+  after.coins == before.coins
+    and every number, specimen in before.specimens {
+      after.specimens[number].owner == specimen.owner
+    }
+}
+
+fn is_purchase(
+  before: Market,
+  after: Market,
+  buyer: Seat,
+  bought: Int,
+  seller: Seat,
+  price: Price,
+) -> Bool {
+  offered = before.specimens.get(bought) else return false
+  is_handed_over = every number, specimen in before.specimens {
+    after.specimens[number].owner == if number == bought { buyer } else { specimen.owner }
+  }
+
+  is_paid = every seat, coins in before.coins {
+    after.coins[seat] - coins
+      == if seat == buyer { -price } else if seat == seller { Int(price) } else { 0 }
+  }
+
+  offered.owner == seller and offered.price == price and buyer != seller and is_handed_over and is_paid
 }
 
 pub fn colors_follow_fates(market: Market, fates: [Fate]) -> Bool {

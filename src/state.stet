@@ -138,4 +138,8 @@ fn check_moves(before: Games, after: Games, edit tx: saved_state.Tx) {
   own_slice = after.all_changes(before, (_, was, now) => game_rules.owners_slice_once(was, now))
   kept_own_slice = tx.keeps_rule("only its owner slices a mushroom, once, in a turn", own_slice)
   proved require kept_own_slice
+
+  is_bought = after.all_changes(before, (_, was, now) => game_rules.trades_are_turns(was, now))
+  kept_bought = tx.keeps_rule("only a purchase moves coins, and one mushroom", is_bought)
+  proved require kept_bought
 }

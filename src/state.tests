@@ -3,7 +3,7 @@
 // it expects to be broken first.
 import ./fate { fates_of }
 import ./game { Settings }
-import ./market { Market, Move, Seat, Slice, Turn, play_move }
+import ./market { Market, Move, Seat, Slice, Specimen, Turn, play_move }
 
 fn anns_game(code: Str = "AAAAAA") -> Game {
   Game {
@@ -19,12 +19,13 @@ fn sealed(anns_waits: [Int]) -> Private<List<Fate>> {
 }
 
 // Ann sliced her first mushroom in the round before, and is asking 4 coins for it. It's due to turn
-// as this round ends.
+// as this round ends. She's asking the same for her last one.
 fn add_dealt_game(edit current: State, id: Str, round: Size) {
   var market = Market(3, 4)
   market.round = round
   market.specimens[0].slice = Slice { round: round - 1, slicer: 0 }
   market.specimens[0].price = 4
+  market.specimens[3].price = 4
   current.games.insert(id, Game { ..anns_game(id), market })
   current.fates.insert(id, sealed([1, 1, 0, 0]))
 }
@@ -190,6 +191,36 @@ test "only its owner slices a mushroom, once, in a turn" {
   expect broken_in_market("bo", market => {
     make_move(edit market, 1, :buy(0, 0, 4))
     market.specimens[0].slice = Slice { round: 1, slicer: 1 }
+  }) == rule
+}
+
+test "only a purchase moves coins, and one mushroom" {
+  rule = "only a purchase moves coins, and one mushroom"
+
+  // A gift, with a turn or without one.
+  expect broken_in_market("bo", market => {
+    if each(true, false) { make_move(edit market, 1, :pass) }
+    market.coins = [14, 6, 10]
+  }) == rule
+
+  // A purchase that uses no turn, and one that's recorded as something else.
+  for recorded in [none, some(Move.pass), :buy(3, 0, 4), :buy(0, 0, 3), :buy(0, 2, 4)] {
+    expect broken_in_market("bo", market => {
+      make_move(edit market, 1, :buy(0, 0, 4))
+      market.turns.clear()
+      if recorded is some(move) { record(edit market, 1, move) }
+    }) == rule
+  }
+
+  // Two mushrooms for one payment, none for a payment, and a turn that gets nothing.
+  expect broken_in_market("bo", market => {
+    make_move(edit market, 1, :buy(0, 0, 4))
+    market.specimens[3] = Specimen { owner: 1 }
+  }) == rule
+
+  expect broken_in_market("bo", market => {
+    record(edit market, 1, :buy(0, 0, 4))
+    if each(true, false) { market.coins = [14, 6, 10] }
   }) == rule
 }
 
