@@ -20,9 +20,8 @@ fn fates_of(db: State, id: Str) -> List<Fate> {
 pub fn end_round(db: State, id: Str, edit game: Game, now: Moment) {
   if edit game.market is some(market) and not market.is_over() {
     fate.end_round(edit market, fates_of(db, id))
+    game.restart_clock(now)
   }
-
-  game.restart_clock(now)
 }
 
 pub fn hints_for(db: State, user_id: Str, id: Str) -> List<Hint> {

@@ -152,10 +152,9 @@ pub fn trades_are_turns(was: Game?, now: Game?) -> Bool {
     return is_purchase(before, after, turn.seat, bought, seller, price)
   }
 
-  after.coins == before.coins
-    and every number, specimen in before.specimens {
-      after.specimens[number].owner == specimen.owner
-    }
+  after.coins == before.coins and every number, specimen in before.specimens {
+    after.specimens[number].owner == specimen.owner
+  }
 }
 
 fn is_purchase(
@@ -176,7 +175,49 @@ fn is_purchase(
       == if seat == buyer { -price } else if seat == seller { Int(price) } else { 0 }
   }
 
-  offered.owner == seller and offered.price == price and buyer != seller and is_handed_over and is_paid
+  offered.owner == seller
+    and offered.price == price
+    and buyer != seller
+    and is_handed_over
+    and is_paid
+}
+
+// The round only goes forward, by one, when everyone has moved or its time is up. The last turn of
+// a round always ends it.
+pub fn rounds_end_when_due(was: Game?, now: Game?, time: Moment) -> Bool {
+  game = was else return true
+  before = game.market else return true
+  after = now?.market else return false
+  all_moved = all_have_turns(before.coins.size, before.round, after.turns)
+  if after.round == before.round { return added_turn(before, after) is none or not all_moved }
+  after.round - before.round == 1 and (all_moved or is_late(game, time))
+}
+
+fn all_have_turns(seat_count: Size, round: Size, turns: [Turn]) -> Bool {
+  every seat in 0..seat_count { has_turn(seat, round, turns) }
+}
+
+fn has_turn(seat: Seat, round: Size, turns: [Turn]) -> Bool {
+  claim result == any turn in turns { turn.round == round and turn.seat == seat }
+
+  turns.any(turn => turn.round == round and turn.seat == seat)
+}
+
+pub fn turn_is_in_time(was: Game?, now: Game?, time: Moment) -> Bool {
+  game = was else return true
+  before = game.market else return true
+  now?.market?.turns == before.turns or not is_late(game, time)
+}
+
+fn is_late(game: Game, time: Moment) -> Bool { game.round_ends is some(end) and end <= time }
+
+// A round's deadline is set as it begins, and never moved. A game that's over has none.
+pub fn rounds_get_full_time(was: Game?, now: Game?, time: Moment) -> Bool {
+  game = now else return true
+  market = game.market else return true
+  if was?.market?.round == market.round { return game.round_ends == was?.round_ends }
+  if market.round > market.last_round { return game.round_ends is none }
+  game.round_ends == time + game.settings.pace.round_time
 }
 
 pub fn colors_follow_fates(market: Market, fates: [Fate]) -> Bool {

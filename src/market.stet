@@ -64,7 +64,11 @@ pub fn Market.has_moved(self, seat: Seat) -> Bool {
 }
 
 pub fn Market.has_everyone_moved(self) -> Bool {
-  @turns.count(turn => turn.round == @round) == @coins.size
+  claim result == every seat in 0..@coins.size {
+    any turn in @turns { turn.round == @round and turn.seat == seat }
+  }
+
+  every seat in 0..@coins.size { @has_moved(seat) }
 }
 
 pub fn Market.take_turn(edit self, turn: Turn) {

@@ -29,17 +29,15 @@ pub fn keep_time() {
 
 fn move_on(edit db: State, edit tx: Tx, id: Str) {
   var game = db.games.get(id) else panic("a row that's due is there")
-  if not game.is_out_of_time(tx.now)
-      and game.market is some(market)
-      and game.next_computer() is some(seat) {
+  if game.is_out_of_time(tx.now) {
+    dealer.end_round(db, id, edit game, tx.now)
+    db.games.put(id, game)
+  } else if game.market is some(market) and game.next_computer() is some(seat) {
     turn = Turn { round: market.round, seat, move: computer.choose_move(market, seat) }
-    return play_turn(edit db, id, game, turn, tx.now) catch refusal {
+    play_turn(edit db, id, game, turn, tx.now) catch refusal {
       panic("a computer's move was refused: {refusal.message}")
     }
   }
-
-  dealer.end_round(db, id, edit game, tx.now)
-  db.games.put(id, game)
 }
 
 // The page counts down by this, since a device's own clock may be wrong.

@@ -1,7 +1,9 @@
 // The rounds in these games last three minutes.
 import test_tabs { css }
+import server/saved_state
 import server/scenarios { kill, start, wait }
 import ./board { open_game }
+import ./fate { fates_of }
 import ./game { Settings }
 import ./main { play }
 import ./market { Market }
@@ -54,20 +56,31 @@ test "a game that everyone has left ends by itself" with scenarios {
   })
 }
 
-test "a move that comes after the deadline is refused, even if the round hasn't been ended yet" {
-  deadline = Moment.epoch() + 1h
-  settings = Settings { title: "Foray", last_round: 4, pace: :relaxed }
-  game = Game {
+const deadline = Moment.epoch() + 1h
+
+fn in_first_round() -> Game {
+  Game {
     host_id: "ann",
-    settings,
+    settings: Settings { title: "Foray", last_round: 4, pace: :relaxed },
     code: "AAAAAA",
     players: [:person("ann"), :person("bo")],
     market: Market(2, 4),
     round_ends: deadline,
   }
+}
 
+test "a move that comes after the deadline is refused, even if the round hasn't been ended yet" {
   passing = Turn { round: 1, seat: 0, move: :pass }
   var db = State {}
-  expect play_turn(edit db, "game", game, passing, deadline) fails _
-  play_turn(edit db, "game", game, passing, deadline - 1ms)
+  expect play_turn(edit db, "game", in_first_round(), passing, deadline) fails _
+  play_turn(edit db, "game", in_first_round(), passing, deadline - 1ms)
+}
+
+test "the timekeeper doesn't end a round before its deadline, even if it's woken early" {
+  time = each(deadline - 1ms, deadline)
+  var db = State {}, tx = saved_state.fake_tx("", time)
+  db.games.insert("game", in_first_round())
+  dealer.seal(edit db, "game", fates_of([1, 1, 0, 0, 1, 1, 0, 0]))
+  move_on(edit db, edit tx, "game")
+  expect db.games.get("game")?.market?.round == if time == deadline { 2 } else { 1 }
 }

@@ -72,6 +72,7 @@ pub State is saved_state.Stored {
     check_seating(before.games, games, edit tx)
     check_trading(before.games, games, edit tx)
     check_moves(before.games, games, edit tx)
+    check_clock(before.games, games, edit tx)
 
     kept_fates = tx.keeps_rule("a fate never changes", fates.all_old_rows(before.fates, _ => false))
     proved require kept_fates
@@ -142,4 +143,20 @@ fn check_moves(before: Games, after: Games, edit tx: saved_state.Tx) {
   is_bought = after.all_changes(before, (_, was, now) => game_rules.trades_are_turns(was, now))
   kept_bought = tx.keeps_rule("only a purchase moves coins, and one mushroom", is_bought)
   proved require kept_bought
+}
+
+fn check_clock(before: Games, after: Games, edit tx: saved_state.Tx) {
+  in_time = after.all_changes(before, (_, was, now) => game_rules.turn_is_in_time(was, now, tx.now))
+  kept_in_time = tx.keeps_rule("no turn is taken after its round's deadline", in_time)
+  proved require kept_in_time
+
+  is_due =
+    after.all_changes(before, (_, was, now) => game_rules.rounds_end_when_due(was, now, tx.now))
+  kept_due = tx.keeps_rule("a round ends when everyone has moved, or its time is up", is_due)
+  proved require kept_due
+
+  is_full =
+    after.all_changes(before, (_, was, now) => game_rules.rounds_get_full_time(was, now, tx.now))
+  kept_full = tx.keeps_rule("each round gets the time that the host chose", is_full)
+  proved require kept_full
 }

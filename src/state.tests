@@ -18,26 +18,38 @@ fn sealed(anns_waits: [Int]) -> Private<List<Fate>> {
   Private(fates_owner, fates_of(anns_waits) + fates_of([1, 1, 0, 0, 1, 1, 0, 0]))
 }
 
+// The games in play began their round at `start`, which is also when an edit is made, by default.
+const start = Moment.epoch()
+const deadline = start + 3m
+
 // Ann sliced her first mushroom in the round before, and is asking 4 coins for it. It's due to turn
 // as this round ends. She's asking the same for her last one.
-fn add_dealt_game(edit current: State, id: Str, round: Size) {
+fn add_dealt_game(edit current: State, id: Str, round: Size, passed: [Seat] = []) {
   var market = Market(3, 4)
   market.round = round
+  market.turns = passed.map(seat => Turn { round, seat, move: :pass })
   market.specimens[0].slice = Slice { round: round - 1, slicer: 0 }
   market.specimens[0].price = 4
   market.specimens[3].price = 4
-  current.games.insert(id, Game { ..anns_game(id), market })
+  round_ends = if round <= 4 { some(deadline) } else { none }
+  current.games.insert(id, Game { ..anns_game(id), market, round_ends })
   current.fates.insert(id, sealed([1, 1, 0, 0]))
 }
 
 // Returns the first rule that `user_id` breaks by this edit, starting from a State in which Ann has
-// a game that's waiting, one in play and one that's over.
-fn broken_by(user_id: Str, role: Int = 0, make_edit: fn(edit State)) -> Text? {
+// a game that's waiting, two in play and one that's over.
+fn broken_by(
+  user_id: Str,
+  role: Int = 0,
+  time: Moment = start,
+  make_edit: fn(edit State),
+) -> Text? {
   var before = State {}
   before.games.insert("waiting", anns_game())
   add_dealt_game(edit before, "in play", 2)
+  add_dealt_game(edit before, "Ann to move", 2, passed: [1, 2])
   add_dealt_game(edit before, "over", 5)
-  var after = copy before, tx = saved_state.fake_tx(user_id, Moment.epoch(), role)
+  var after = copy before, tx = saved_state.fake_tx(user_id, time, role)
   make_edit(edit after)
   saved_state.run_rules(before, after, edit tx)
   tx.broken_rule.map(broken => "{broken.text()}")
@@ -62,9 +74,24 @@ fn broken_in_game(user_id: Str, id: Str, make_edit: fn(edit Game)) -> Text? {
 }
 
 fn broken_in_market(user_id: Str, id: Str = "in play", make_edit: fn(edit Market)) -> Text? {
-  broken_in_game(user_id, id, game => {
-    if edit game.market is some(market) { make_edit(edit market) }
+  broken_at(start, user_id, id, make_edit)
+}
+
+// Edits a market at `time`, and starts its clock again if that changed the round.
+fn broken_at(time: Moment, user_id: Str, id: Str = "in play", make_edit: fn(edit Market)) -> Text? {
+  broken_by(user_id, time: time, current => {
+    _ = current.games.update(id, game => {
+      round = game.market?.round
+      if edit game.market is some(market) { make_edit(edit market) }
+      if game.market?.round != round { game.round_ends = time + 3m }
+    })
   })
+}
+
+fn end_round_2(edit market: Market) {
+  market.round = 3
+  market.specimens[0].blue_in = 2
+  market.specimens[0].price = none
 }
 
 fn make_move(edit market: Market, seat: Seat, move: Move) {
@@ -82,7 +109,7 @@ test "people seat themselves, and only the host unseats another" {
 
 fn broken_by_deal(user_id: Str, anns_waits: [Int]) -> Text? {
   broken_by(user_id, current => {
-    current.games.put("waiting", Game { ..anns_game(), market: Market(3, 4) })
+    current.games.put("waiting", Game { ..anns_game(), market: Market(3, 4), round_ends: deadline })
     current.fates.insert("waiting", sealed(anns_waits))
   })
 }
@@ -112,6 +139,8 @@ test "each collector takes their own turn, once a round" {
   passing = Turn { round: 2, seat: 0, move: :pass }
   expect broken_in_market("ann", market => market.turns.extend([passing, passing])) == rule
   expect broken_in_market("ann", market => market.turns.push(Turn { ..passing, round: 3 })) == rule
+  expect broken_in_market("bo", "Ann to move", market => record(edit market, 1, :pass)) == rule
+  expect broken_in_market("bo", "Ann to move", market => market.turns.remove_range(0, 1)) == rule
 }
 
 test "no coin is made or lost, and nobody spends another's" {
@@ -161,7 +190,7 @@ test "only its owner prices a mushroom, in a turn" {
   }) == rule
 
   // A blue mushroom isn't left on sale at the price of a pale one.
-  expect broken_in_market("", market => {
+  expect broken_at(deadline, "", market => {
     market.round = 3
     market.specimens[0].blue_in = 2
   }) == rule
@@ -224,6 +253,43 @@ test "only a purchase moves coins, and one mushroom" {
   }) == rule
 }
 
+test "no turn is taken after its round's deadline" {
+  rule = "no turn is taken after its round's deadline"
+  expect broken_at(deadline - 1ms, "bo", market => record(edit market, 1, :pass)) is none
+  expect broken_at(deadline, "bo", market => record(edit market, 1, :pass)) == rule
+}
+
+test "a round ends when everyone has moved, or its time is up" {
+  rule = "a round ends when everyone has moved, or its time is up"
+  expect broken_at(deadline, "", end_round_2) is none
+  expect broken_at(deadline - 1ms, each("", "ann"), end_round_2) == rule
+  expect broken_at(deadline, "", market => { market.round = each(1, 4) }) == rule
+
+  // Ann's is the last turn of the round in one game, and the first in the other.
+  (id, round_ends) = (each("Ann to move", "in play"), each(true, false))
+  broken = broken_at(start + 1m, "ann", id, market => {
+    record(edit market, 0, :pass)
+    if round_ends { end_round_2(edit market) }
+  })
+
+  expect if round_ends == (id == "Ann to move") { broken is none } else { broken == rule }
+}
+
+test "each round gets the time that the host chose" {
+  rule = "each round gets the time that the host chose"
+  for round_ends in [none, some(deadline - 1s), deadline + 1s] {
+    expect broken_in_game("ann", "in play", game => { game.round_ends = round_ends }) == rule
+    expect broken_in_game("ann", "Ann to move", game => {
+      if edit game.market is some(market) {
+        record(edit market, 0, :pass)
+        end_round_2(edit market)
+      }
+
+      game.round_ends = round_ends
+    }) == rule
+  }
+}
+
 test "a result never changes" {
   rule = "a result never changes"
   expect broken_in_game("bo", "over", game => { game.rematch_id = "waiting" }) is none
@@ -240,12 +306,9 @@ test "half of each basket turns blue, just when its fate says" {
   rule = "half of each basket turns blue, just when its fate says"
   expect broken_by_deal("ann", [1, 2, 3, 0]) == rule
   (round_ends, turns) = (each(true, false), each(true, false))
-  broken = broken_in_market("", market => {
-    if round_ends { market.round = 3 }
-    if turns {
-      market.specimens[0].blue_in = 2
-      market.specimens[0].price = none
-    }
+  broken = broken_at(deadline, "", market => {
+    if turns { end_round_2(edit market) }
+    market.round = if round_ends { 3 } else { 2 }
   })
 
   expect if round_ends == turns { broken is none } else { broken == rule }
