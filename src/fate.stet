@@ -31,11 +31,19 @@ fn with_one_more(basket: BasketWaits) -> List<BasketWaits> {
 
 // Returns the fates of a new game's mushrooms, by number.
 pub fn draw_fates(basket_count: Size) -> List<Fate> {
+  claim result.size == 4 * basket_count
+
   var fates = List<Fate>()
-  for _ in 0..basket_count {
-    for wait in draw(possible_baskets) {
-      fates.push(Fate { wait, quiet_wait: draw(all_waits.filter(other => wait != other)) })
-    }
+  for _ in 0..basket_count { fates.append(draw_basket()) }
+  fates
+}
+
+fn draw_basket() -> List<Fate> {
+  claim result.size == 4
+
+  var fates = List<Fate>()
+  for wait in draw(possible_baskets) {
+    fates.push(Fate { wait, quiet_wait: draw(all_waits.filter(other => wait != other)) })
   }
 
   fates

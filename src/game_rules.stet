@@ -2,7 +2,7 @@
 // the code that plays the game, so that they don't share its mistakes.
 import ../share/terms { Price }
 import ./fate { Fate }
-import ./game { Game }
+import ./game { Game, Player }
 import ./market { Market, Seat, Slice, Specimen, Turn }
 
 // `was` is none for a game that's being added, and `now` for one that's being removed.
@@ -22,11 +22,42 @@ pub fn seats_are_chosen(was: Game?, now: Game?, user_id: Str) -> Bool {
   nobody_dragged_in and (nobody_pushed_out or was?.host_id == user_id)
 }
 
+pub fn keeps_host(was: Game?, now: Game?) -> Bool {
+  was is none or now is none or now?.host_id == was?.host_id
+}
+
+// A second seat would be a second turn in each round.
+pub fn nobody_gains_a_second_seat(was: Game?, now: Game?) -> Bool {
+  after = now else return true
+  are_distinct(after.players) or (was is some(before) and not are_distinct(before.players))
+}
+
+fn are_distinct(players: [Player]) -> Bool {
+  every seat, player in players { every earlier in 0..seat { players[earlier] != player } }
+}
+
+// Two to six collectors begin round 1 with ten coins and four whole mushrooms each.
+pub fn deal_is_equal(was: Game?, now: Game?) -> Bool {
+  if was?.market is not none { return true }
+  game = now else return true
+  market = game.market else return true
+  2 <= game.players.size <= 6
+    and market.last_round == game.settings.last_round
+    and market.round == 1
+    and market.turns.is_empty()
+    and market.coins.size == game.players.size
+    and market.coins.all(coins => coins == 10)
+    and market.specimens.size == 4 * game.players.size
+    and every number, specimen in market.specimens { specimen == Specimen { owner: number / 4 } }
+}
+
 pub fn deal_is_final(was: Game?, now: Game?) -> Bool {
   before = was else return true
   market = before.market else return true
   now is some(after)
     and after.market?.last_round == market.last_round
+    and after.market?.coins.size == market.coins.size
+    and after.market?.specimens.size == market.specimens.size
     and after.players == before.players
     and after.settings == before.settings
 }

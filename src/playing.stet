@@ -16,7 +16,8 @@ export mutation deal(_user: User, id: Text, seen_names: List<Text>) -> After<Dea
   After(Deal { id, seen_names, fates: fate.draw_fates(most_collectors) })
 }
 
-data Deal { id: Text, seen_names: List<Text>, fates: List<Fate> }
+type Deal { id: Text, seen_names: List<Text>, fates: List<Fate> }
+  claim @fates.size == most_collectors * basket_size
 
 Deal is backend.Change {
   fn save(self, _user: User, edit db: State, edit tx: Tx) {

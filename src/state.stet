@@ -90,16 +90,32 @@ pub State is saved_state.Stored {
 
 fn check_seating(before: Games, after: Games, edit tx: saved_state.Tx) {
   is_host = after.all_new_values(before, game => game.host_id, id => id == tx.user_id)
-  tx.guard_rule("nobody hosts a game in someone else's name", is_host)
+  kept_host = tx.keeps_rule("nobody hosts a game in someone else's name", is_host)
+  proved require kept_host
+
+  same_host = after.all_changes(before, (_, was, now) => game_rules.keeps_host(was, now))
+  kept_same_host = tx.keeps_rule("a game keeps its host", same_host)
+  proved require kept_same_host
 
   is_chosen =
     after.all_changes(before, (_, was, now) => game_rules.seats_are_chosen(was, now, tx.user_id))
-  tx.guard_rule("people seat themselves, and only the host unseats another", is_chosen)
+  kept_chosen =
+    tx.keeps_rule("people seat themselves, and only the host unseats another", is_chosen)
+  proved require kept_chosen
+
+  one_seat =
+    after.all_changes(before, (_, was, now) => game_rules.nobody_gains_a_second_seat(was, now))
+  kept_one_seat = tx.keeps_rule("nobody has two seats in a game", one_seat)
+  proved require kept_one_seat
 
   by_host =
     after.all_changes(before, (_, was, now) => game_rules.only_host_decides(was, now, tx.user_id))
   kept_by_host = tx.keeps_rule("only the host deals or calls a game off", by_host)
   proved require kept_by_host
+
+  is_equal = after.all_changes(before, (_, was, now) => game_rules.deal_is_equal(was, now))
+  kept_equal = tx.keeps_rule("everyone is dealt ten coins and four whole mushrooms", is_equal)
+  proved require kept_equal
 
   is_final = after.all_changes(before, (_, was, now) => game_rules.deal_is_final(was, now))
   kept_final = tx.keeps_rule("a dealt game keeps its seats and settings", is_final)

@@ -2,7 +2,7 @@
 // would notice if a rule were weakened or removed. Rules overlap, so each test names the one that
 // it expects to be broken first.
 import ./fate { fates_of }
-import ./game { Settings }
+import ./game { Player, Settings }
 import ./market { Market, Move, Seat, Slice, Specimen, Turn, play_move }
 
 fn anns_game(code: Str = "AAAAAA") -> Game {
@@ -107,9 +107,15 @@ test "people seat themselves, and only the host unseats another" {
   expect broken_in_game("di", "waiting", game => game.players.remove_range(1, 2)) == rule
 }
 
-fn broken_by_deal(user_id: Str, anns_waits: [Int]) -> Text? {
+test "a game keeps its host, and nobody has two seats in it" {
+  expect broken_in_game("bo", "waiting", game => { game.host_id = "bo" }) == "a game keeps its host"
+  expect broken_in_game("bo", "waiting", game => game.players.push(:person(each("ann", "bo"))))
+    == "nobody has two seats in a game"
+}
+
+fn broken_by_deal(user_id: Str, anns_waits: [Int], market: Market = Market(3, 4)) -> Text? {
   broken_by(user_id, current => {
-    current.games.put("waiting", Game { ..anns_game(), market: Market(3, 4), round_ends: deadline })
+    current.games.put("waiting", Game { ..anns_game(), market, round_ends: deadline })
     current.fates.insert("waiting", sealed(anns_waits))
   })
 }
@@ -122,12 +128,43 @@ test "only the host deals or calls a game off" {
   expect broken_by("bo", current => current.games.remove("waiting")) == rule
 }
 
+test "everyone is dealt ten coins and four whole mushrooms" {
+  var market = Market(3, 4)
+  match each(0..7) {
+    0 => market.coins = [11, 9, 10]
+    1 => market.coins.push(10)
+    2 => market.specimens[4].owner = 0
+    3 => market.specimens[4].price = 1
+    4 => market.round = 2
+    5 => market.last_round = 5
+    else => record(edit market, 1, :pass)
+  }
+
+  expect broken_by_deal("ann", [1, 2, 0, 0], market)
+    == "everyone is dealt ten coins and four whole mushrooms"
+}
+
+test "a game is dealt to two to six collectors" {
+  count = Size(each(1, 2, 6, 7))
+  broken = broken_by("ann", current => {
+    players = List.filled_by(count, seat => Player.computer("Toad {seat}"))
+    game = Game { ..anns_game(), players, market: Market(count, 4), round_ends: deadline }
+    current.games.put("waiting", game)
+    current.fates.insert("waiting", Private(fates_owner, fate.draw_fates(count)))
+  })
+
+  rule = "everyone is dealt ten coins and four whole mushrooms"
+  expect if count is 2 | 6 { broken is none } else { broken == rule }
+}
+
 test "a dealt game keeps its seats and settings" {
   rule = "a dealt game keeps its seats and settings"
   expect broken_by("ann", current => current.games.remove("in play")) == rule
   expect broken_in_game("ann", "in play", game => game.players.swap(0, 1)) == rule
   expect broken_in_game("ann", "in play", game => { game.settings.pace = :brisk }) == rule
   expect broken_in_market("ann", market => { market.last_round = 9 }) == rule
+  expect broken_in_market("ann", market => market.coins.push(0)) == rule
+  expect broken_in_market("ann", market => market.specimens.push(Specimen { owner: 0 })) == rule
 }
 
 test "each collector takes their own turn, once a round" {
