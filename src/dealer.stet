@@ -6,10 +6,13 @@ import server/private_rows { Private }
 import ./access
 import ./fate { Fate, Hint, Wait }
 import ./game { Game }
+import ./game_rules
 import ./state { State }
 
 pub fn seal(edit db: State, id: Str, fates: List<Fate>) {
-  db.fates.insert(id, Private(state.fates_owner, fates))
+  proved require game_rules.half_turn_blue(fates)
+
+  db.fates.insert(id, state.fates_row(fates))
 }
 
 fn fates_of(db: State, id: Str) -> List<Fate> {

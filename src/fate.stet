@@ -32,6 +32,9 @@ fn with_one_more(basket: BasketWaits) -> List<BasketWaits> {
 // Returns the fates of a new game's mushrooms, by number.
 pub fn draw_fates(basket_count: Size) -> List<Fate> {
   claim result.size == 4 * basket_count
+  claim every basket in 0..basket_count {
+    result[4 * basket..4 * basket + 4].count(fate => fate.wait is not none) == 2
+  }
 
   var fates = List<Fate>()
   for _ in 0..basket_count { fates.append(draw_basket()) }
@@ -39,10 +42,17 @@ pub fn draw_fates(basket_count: Size) -> List<Fate> {
 }
 
 fn draw_basket() -> List<Fate> {
-  claim result.size == 4
+  claim result.size == 4 and result.count(fate => fate.wait is not none) == 2
 
   var fates = List<Fate>()
-  for wait in draw(possible_baskets) {
+  waits = draw(possible_baskets)
+  prove waits.size == 4
+  prove waits.count(wait => wait is not none) == 2
+  for place, wait in waits {
+    invariant fates.size == place
+    invariant fates.count(fate => fate.wait is not none)
+      == waits[..place].count(it => it is not none)
+
     fates.push(Fate { wait, quiet_wait: draw(all_waits.filter(other => wait != other)) })
   }
 

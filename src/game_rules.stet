@@ -1,7 +1,7 @@
 // What any change to a saved game has to keep true. `State.rules` applies these. They don't call
 // the code that plays the game, so that they don't share its mistakes.
 import ../share/terms { Price }
-import ./fate { Fate }
+import ./fate { Fate, Wait }
 import ./game { Game, Player }
 import ./market { Market, Seat, Slice, Specimen, Turn }
 
@@ -33,7 +33,9 @@ pub fn nobody_gains_a_second_seat(was: Game?, now: Game?) -> Bool {
 }
 
 fn are_distinct(players: [Player]) -> Bool {
-  every seat, player in players { every earlier in 0..seat { players[earlier] != player } }
+  every seat, player in players {
+    every earlier in 0..seat { players[earlier] != player }
+  }
 }
 
 // Two to six collectors begin round 1 with ten coins and four whole mushrooms each.
@@ -252,21 +254,22 @@ pub fn rounds_get_full_time(was: Game?, now: Game?, time: Moment) -> Bool {
 }
 
 pub fn colors_follow_fates(market: Market, fates: [Fate]) -> Bool {
-  if fates.size != market.specimens.size { return false }
-  for number, specimen in market.specimens {
-    var due: Size? = none
-    if specimen.slice is some(slice)
-        and fates[number].wait is some(wait)
-        and slice.round + wait < market.round {
-      due = slice.round + wait
-    }
+  fates.size == market.specimens.size and every number, specimen in market.specimens {
+    color_follows(specimen, fates[number].wait, market.round)
+  }
+}
 
-    if specimen.blue_in != due { return false }
+// Whether this is how a mushroom with that wait has to look during `round`.
+pub fn color_follows(specimen: Specimen, fated: Wait?, round: Size) -> Bool {
+  if specimen.slice is some(slice) and fated is some(wait) and slice.round + wait < round {
+    return specimen.blue_in is some(blue_in) and blue_in == slice.round + wait
   }
 
-  true
+  specimen.blue_in is none
 }
 
 pub fn half_turn_blue(fates: [Fate]) -> Bool {
-  fates.chunks(4).all(basket => basket.count(fate => fate.wait is not none) == 2)
+  fates.size % 4 == 0 and every basket in 0..fates.size / 4 {
+    fates[4 * basket..4 * basket + 4].count(fate => fate.wait is not none) == 2
+  }
 }

@@ -24,6 +24,7 @@ claim never uses private_rows.read_as except [
   dealer.hints_for,
   dealer.waits_for,
   state.State.rules,
+  state.State.invariants,
 ]
 
 fn main() {

@@ -5,6 +5,7 @@ import ../share/terms { basket_size, fewest_collectors, most_collectors }
 import ./access
 import ./dealer
 import ./fate { Fate, Hint, Wait }
+import ./game_rules
 import ./market { Market, Move, Turn }
 import ./rounds
 import ./seating
@@ -17,7 +18,7 @@ export mutation deal(_user: User, id: Text, seen_names: List<Text>) -> After<Dea
 }
 
 type Deal { id: Text, seen_names: List<Text>, fates: List<Fate> }
-  claim @fates.size == most_collectors * basket_size
+  claim @fates.size == most_collectors * basket_size and game_rules.half_turn_blue(@fates)
 
 Deal is backend.Change {
   fn save(self, _user: User, edit db: State, edit tx: Tx) {

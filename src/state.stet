@@ -77,15 +77,53 @@ pub State is saved_state.Stored {
     kept_fates = tx.keeps_rule("a fate never changes", fates.all_old_rows(before.fates, _ => false))
     proved require kept_fates
 
-    is_as_dealt = games.all_changes(before.games, (id, _, game) => {
-      market = game?.market else return true
-      sealed = fates.get(id) else return false
-      dealt = sealed.read(private_rows.read_as(fates_owner)) else return false
-      game_rules.half_turn_blue(dealt) and game_rules.colors_follow_fates(market, dealt)
-    })
+    is_half = fates.all_changes(before.fates, (_, _, sealed) => is_half_blue(sealed))
+    kept_half = tx.keeps_rule("half of each basket is dealt to turn blue", is_half)
+    proved require kept_half
 
-    tx.guard_rule("half of each basket turns blue, just when its fate says", is_as_dealt)
+    is_as_fated = games.all_changes(before.games, (id, _, game) => is_as_dealt(game, fates.get(id)))
+    tx.guard_rule("a mushroom turns blue just when its fate says", is_as_fated)
+    if not tx.skips_proof {
+      proved require if before.is_valid() { is_as_fated }
+    }
   }
+
+  // The proof about colors starts from a valid State. These make sure of that, even if another
+  // release saved its rows, since a start tests them all.
+  fn invariants(before: State, after: State, edit checks: saved_state.Checks) {
+    State { names: _, games, fates } = after
+
+    games_agree = games.all_changes(before.games, (id, _, game) => is_as_dealt(game, fates.get(id)))
+    fates_agree =
+      fates.all_changes(before.fates, (id, _, sealed) => is_as_dealt(games.get(id), sealed))
+    checks.guard_rule("saved colors agree with the fates", games_agree and fates_agree)
+    proved require if before.is_valid() and checks.have_passed() { after.is_valid() }
+  }
+}
+
+pub spec fn State.is_valid(self) -> Bool {
+  every id: Text { is_as_dealt(@games.row(id), @fates.row(id)) }
+}
+
+pub proof fn new_state_is_valid() { claim State {}.is_valid() }
+
+// The row that a game's fates are saved in.
+pub fn fates_row(fates: List<Fate>) -> Private<List<Fate>> {
+  claim if game_rules.half_turn_blue(fates) { is_half_blue(result) }
+
+  Private(fates_owner, fates)
+}
+
+fn is_half_blue(sealed: Private<List<Fate>>?) -> Bool {
+  row = sealed else return true
+  row.read(private_rows.read_as(fates_owner)) is some(dealt) and game_rules.half_turn_blue(dealt)
+}
+
+fn is_as_dealt(game: Game?, sealed: Private<List<Fate>>?) -> Bool {
+  market = game?.market else return true
+  row = sealed else return false
+  row.read(private_rows.read_as(fates_owner)) is some(dealt)
+    and game_rules.colors_follow_fates(market, dealt)
 }
 
 fn check_seating(before: Games, after: Games, edit tx: saved_state.Tx) {

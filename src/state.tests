@@ -339,9 +339,14 @@ test "a fate never changes" {
   expect broken_by("ann", current => current.fates.remove("in play")) == rule
 }
 
-test "half of each basket turns blue, just when its fate says" {
-  rule = "half of each basket turns blue, just when its fate says"
-  expect broken_by_deal("ann", [1, 2, 3, 0]) == rule
+test "half of each basket is dealt to turn blue" {
+  expect broken_by_deal("ann", each([1, 2, 3, 0], [1, 0, 0, 0]))
+    == "half of each basket is dealt to turn blue"
+}
+
+test "a mushroom turns blue just when its fate says" {
+  rule = "a mushroom turns blue just when its fate says"
+  expect broken_in_market("ann", market => { market.specimens[1].blue_in = 2 }) == rule
   (round_ends, turns) = (each(true, false), each(true, false))
   broken = broken_at(deadline, "", market => {
     if turns { end_round_2(edit market) }
