@@ -101,14 +101,23 @@ pub fn hints(market: Market, fates: [Fate], seat: Seat) -> List<Hint> {
   // A collector is only told about what they sliced, and it's one of its four rounds, and true.
   claim every hint in result { is_fair(hint, market, fates, seat) }
 
-  var found = List<Hint>()
-  for number, specimen in market.specimens {
-    if specimen.slice is some(slice) and slice.slicer == seat {
-      found.push(Hint { number, quiet_round: slice.round + fates[number].quiet_wait })
+  // They're told about everything that they sliced.
+  claim every number, specimen in market.specimens {
+    if specimen.slice?.slicer == seat {
+      any hint in result { hint.number == number }
     }
   }
 
-  found
+  numbers = List.filled_by(market.specimens.size, number => Int(number))
+  sliced = numbers.filter(number => market.specimens[number].slice?.slicer == seat)
+  prove every number, specimen in market.specimens {
+    if specimen.slice?.slicer == seat { sliced.has(numbers[number]) }
+  }
+
+  sliced.map(number => {
+    slice = market.specimens[number].slice else panic("these were sliced")
+    Hint { number, quiet_round: slice.round + fates[number].quiet_wait }
+  })
 }
 
 spec fn is_fair(hint: Hint, market: Market, fates: [Fate], seat: Seat) -> Bool {

@@ -32,7 +32,7 @@ pub fn nobody_gains_a_second_seat(was: Game?, now: Game?) -> Bool {
   are_distinct(after.players) or (was is some(before) and not are_distinct(before.players))
 }
 
-fn are_distinct(players: [Player]) -> Bool {
+pub fn are_distinct(players: [Player]) -> Bool {
   every seat, player in players {
     every earlier in 0..seat { players[earlier] != player }
   }

@@ -5,6 +5,7 @@ import ../share/terms { basket_size, fewest_collectors, most_collectors }
 import ./access
 import ./dealer
 import ./fate { Fate, Hint, Wait }
+import ./game { Game, Player }
 import ./game_rules
 import ./market { Market, Move, Turn }
 import ./rounds
@@ -43,7 +44,34 @@ export mutation take_turn(edit db: State, edit tx: Tx, id: Text, round: Size, mo
 }
 
 export query my_hints(user: User, db: State, id: Text) -> List<Hint> {
+  // A collector is never refused, and gets a hint for just those mushrooms that they sliced.
+  claim succeeds == (db.games.row(id) is some(game) and game.players.has(:person(user.id)))
+  claim if succeeds and db.games.row(id) is some(game) {
+    every hint in result { sliced_by(game, hint.number) == :person(user.id) }
+  }
+
+  claim if succeeds and db.games.row(id) is some(game) and game_rules.are_distinct(game.players) {
+    every number: Int {
+      if sliced_by(game, number) == :person(user.id) {
+        any hint in result { hint.number == number }
+      }
+    }
+  }
+
+  // No mushroom is ever seen to turn in the round that its hint ruled out.
+  claim if succeeds and db.is_valid() and db.games.row(id)?.market is some(market) {
+    every hint in result {
+      (market.specimens[hint.number].blue_in else 0) != hint.quiet_round
+    }
+  }
+
   dealer.hints_for(db, user.id, id)
+}
+
+pub spec fn sliced_by(game: Game, number: Int) -> Player? {
+  market = try game.market
+  slice = try market.specimens.get(number)?.slice
+  game.players.get(slice.slicer)
 }
 
 export query final_waits(user: User, db: State, id: Text) -> List<Wait?> {
