@@ -14,6 +14,8 @@ import server/private_rows
 import server/saved_state
 import ./dealer
 import ./people
+import ./playing
+import ./rounds
 import ./routes
 import ./secrecy  // so that it's proved
 import ./state { database }
@@ -25,6 +27,19 @@ claim never uses private_rows.read_as except [
   dealer.waits_for,
   state.State.rules,
   state.State.invariants,
+]
+
+claim never uses private_rows.Private.read_for_index
+
+// The dealer trusts its callers, who could name another user, or end rounds on a copy of a game to
+// see what turns. So it has only these, which secrecy.stet covers, and the timekeeper.
+claim never uses dealer.hints_for except [playing.my_hints]
+claim never uses dealer.waits_for except [playing.final_waits]
+
+claim never uses dealer.end_round except [
+  playing.take_turn,
+  rounds.keep_time,
+  secrecy.round_end_shows_only_colors,
 ]
 
 fn main() {

@@ -1,11 +1,16 @@
 // Proofs that the secrets are kept. Each makes a reply, changes a secret, and makes the reply
 // again. Nothing calls them.
-import server/backend { User }
+import calls { CallError }
+import error
+import server/backend { Tx, User }
 import server/private_rows { Private }
+import ./dealer
 import ./fate { Fate }
+import ./game { Game }
 import ./game_view
 import ./home
 import ./lobby
+import ./market { Move, Specimen }
 import ./playing { sliced_by }
 import ./state { State }
 
@@ -106,4 +111,83 @@ pub fn ending_hides_hints(
     and market.round > market.last_round
   spec waits_agree = one.map(it => it.wait) == other.map(it => it.wait)
   proof_only(if waits_agree or not may_see_waits { identical(before, after) })
+}
+
+// Whether a turn is refused, and why, doesn't depend on any fate or hint. Nor does the game that it
+// leaves, unless it ends the round.
+pub fn turns_hide_fates(
+  db: State,
+  edit tx: Tx,
+  id: Text,
+  round: Size,
+  move: Move,
+  one: List<Fate>,
+  other: List<Fate>,
+) -> ProofOnly<Bool> fails nothing {
+  claim result
+
+  (first_refusal, first) = try_turn(copy db, edit tx, id, round, move, one)
+  (second_refusal, second) = try_turn(copy db, edit tx, id, round, move, other)
+
+  spec round_goes_on = first?.market?.round == db.games.row(id)?.market?.round
+  proof_only(identical(first_refusal, second_refusal) and if round_goes_on { first == second })
+}
+
+type TurnRefusal = by_game(CallError) | by_store(error.Error)
+
+// Takes a turn in a game that has these fates. Returns any refusal, and the game afterward.
+fn try_turn(
+  take db: State,
+  edit tx: Tx,
+  id: Text,
+  round: Size,
+  move: Move,
+  fates: List<Fate>,
+) -> (TurnRefusal?, Game?) {
+  // allow(lost-edit): this is a dry run.
+  db.fates.put(id, state.fates_row(fates))
+  playing.take_turn(edit db, edit tx, id, round, move) catch refusal {
+    match refusal {
+      CallError(reason) => return (:by_game(reason), db.games.get(id))
+      error.Error(reason) => return (:by_store(reason), db.games.get(id))
+    }
+  }
+
+  (none, db.games.get(id))
+}
+
+// The end of a round, by a turn or by the clock, shows which mushrooms turn, and nothing more.
+pub fn round_end_shows_only_colors(
+  edit db: State,
+  id: Text,
+  game: Game,
+  now: Moment,
+  one: List<Fate>,
+  other: List<Fate>,
+) -> ProofOnly<Bool> fails nothing {
+  claim result
+
+  var first = copy game, second = copy game
+  db.fates.put(id, state.fates_row(one))
+  dealer.end_round(db, id, edit first, now)
+  db.fates.put(id, state.fates_row(other))
+  dealer.end_round(db, id, edit second, now)
+
+  spec same_ones_turn = if game.market is some(market) {
+    every number, specimen in market.specimens {
+      is_due(specimen, one.get(number), market.round)
+        == is_due(specimen, other.get(number), market.round)
+    }
+  }
+
+  prove if same_ones_turn and first.market is some(a) and second.market is some(b) {
+    a.specimens.size == b.specimens.size
+      and every number, specimen in a.specimens { specimen == b.specimens[number] }
+  }
+
+  proof_only(if same_ones_turn { first == second })
+}
+
+spec fn is_due(specimen: Specimen, dealt: Fate?, round: Size) -> Bool {
+  specimen.slice is some(slice) and dealt?.wait is some(wait) and slice.round + wait == round
 }
