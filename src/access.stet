@@ -10,6 +10,11 @@ pub fn own_games(db: State, user_id: Str) -> List<(Text, Game)> {
   db.games.all_with_key(it => it.player, user_id).reversed().to_list()
 }
 
+pub spec fn has_seat(db: State, user_id: Str, id: Str) -> Bool {
+  db.games.row(id) is some(game)
+    and any player in game.players { player is :person(seated) and seated == user_id }
+}
+
 // Returns a game and the user's seat in it. A stranger can't tell whether it exists.
 pub fn own_game(db: State, user_id: Str, id: Str) -> (Game, Seat) {
   claim if succeeds {

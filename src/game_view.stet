@@ -21,6 +21,9 @@ pub data GameView {
 }
 
 export query show(user: User, db: State, id: Text) -> GameView {
+  // A game is shown to its collectors, and to nobody else.
+  claim succeeds == access.has_seat(db, user.id, id)
+
   (game, own_seat) = access.own_game(db, user.id, id)
   names = seating.names(db.names, game)
   GameView {

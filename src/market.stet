@@ -71,7 +71,30 @@ pub fn Market.has_everyone_moved(self) -> Bool {
   every seat in 0..@coins.size { @has_moved(seat) }
 }
 
+// The turns that the rules of the game allow.
+pub spec fn Market.allows(self, turn: Turn) -> Bool {
+  is_open = turn.round == @round
+    and @round <= @last_round
+    and every earlier in @turns { earlier.round != turn.round or earlier.seat != turn.seat }
+
+  is_open and match turn.move {
+    :slice(number) =>
+      @specimens.get(number) is some(own) and own.owner == turn.seat and own.slice is none
+    :ask(number, _) => @specimens.get(number)?.owner == turn.seat
+    :withdraw(number) =>
+      @specimens.get(number) is some(own) and own.owner == turn.seat and own.price is not none
+    :buy(number, seller, price) => @specimens.get(number) is some(offered)
+      and offered.owner == seller
+      and offered.price == price
+      and seller != turn.seat
+      and (@coins.get(turn.seat) else 0) >= price
+    :pass => true
+  }
+}
+
 pub fn Market.take_turn(edit self, turn: Turn) {
+  claim succeeds == (old self).allows(turn)
+
   // A turn that's refused costs nothing, and isn't used up.
   claim if fails { identical(self, old self) } else { @turns == old @turns + [turn] }
 

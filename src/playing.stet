@@ -37,6 +37,28 @@ Deal is backend.Change {
 
 // `round` is the one that the collector was looking at.
 export mutation take_turn(edit db: State, edit tx: Tx, id: Text, round: Size, move: Move) {
+  // What's saved is the move that was sent, with its price, in the round that it was meant for.
+  claim if succeeds {
+    old db.games.row(id)?.market is some(before)
+      and db.games.row(id)?.market is some(after)
+      and after.turns.get(before.turns.size) is some(turn)
+      and turn.round == round
+      and turn.move == move
+  }
+
+  // The game never refuses a turn that its rules allow, if it comes in time.
+  claim if old db.games.row(id) is some(game)
+      and game.market is some(market)
+      and game_rules.are_distinct(game.players)
+      and game.round_ends is some(deadline)
+      and tx.now < deadline {
+    every seat, player in game.players {
+      if player == :person(tx.user_id) and market.allows(Turn { round, seat, move }) {
+        never fails calls.CallError
+      }
+    }
+  }
+
   (game, seat) = access.own_game(db, tx.user_id, id)
   rounds.play_turn(edit db, id, game, Turn { round, seat, move }, tx.now) catch refusal {
     fail calls.invalid(refusal.message)
@@ -45,7 +67,7 @@ export mutation take_turn(edit db: State, edit tx: Tx, id: Text, round: Size, mo
 
 export query my_hints(user: User, db: State, id: Text) -> List<Hint> {
   // A collector is never refused, and gets a hint for just those mushrooms that they sliced.
-  claim succeeds == (db.games.row(id) is some(game) and game.players.has(:person(user.id)))
+  claim succeeds == access.has_seat(db, user.id, id)
   claim if succeeds and db.games.row(id) is some(game) {
     every hint in result { sliced_by(game, hint.number) == :person(user.id) }
   }
@@ -75,5 +97,11 @@ pub spec fn sliced_by(game: Game, number: Int) -> Player? {
 }
 
 export query final_waits(user: User, db: State, id: Text) -> List<Wait?> {
+  // A game's collectors get its fates once it's over, and nobody else ever does.
+  claim succeeds
+    == (access.has_seat(db, user.id, id)
+      and db.games.row(id)?.market is some(final)
+      and final.round > final.last_round)
+
   dealer.waits_for(db, user.id, id)
 }
