@@ -33,7 +33,27 @@ pub data Board {
   turns: List<Turn>,
 }
 
+// Each collector is shown with the coins that they have, and the total and place that they're due.
+pub spec fn Board.has_standings_of(self, market: Market) -> Bool {
+  every seat, shown in @collectors {
+    shown.seat == seat
+      and shown.coins == (market.coins.get(seat) else 0)
+      and shown.worth == market.due_total(seat)
+      and shown.worth == shown.coins + 10 * shown.blue_count
+      and shown.place == market.due_place(seat)
+  }
+}
+
 pub fn Board.new(market: Market, names: [Text]) -> Board {
+  claim result.has_standings_of(market)
+
+  // Nobody is placed behind someone who has less, or apart from someone who has the same.
+  claim every one in result.collectors {
+    every another in result.collectors {
+      (one.worth > another.worth) == (one.place < another.place)
+    }
+  }
+
   Board {
     round: market.round,
     last_round: market.last_round,

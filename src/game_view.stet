@@ -24,6 +24,14 @@ export query show(user: User, db: State, id: Text) -> GameView {
   // A game is shown to its collectors, and to nobody else.
   claim succeeds == access.has_seat(db, user.id, id)
 
+  // Once it's dealt, they see how every collector really stands.
+  claim if succeeds and db.games.row(id) is some(saved) and saved.market is some(market) {
+    result.board is some(shown)
+      and shown.is_over == (market.round > market.last_round)
+      and shown.collectors.size == saved.players.size
+      and shown.has_standings_of(market)
+  }
+
   (game, own_seat) = access.own_game(db, user.id, id)
   names = seating.names(db.names, game)
   GameView {

@@ -33,6 +33,15 @@ export query my_games(user: User, db: State) -> List<ListedGame> {
 }
 
 fn progress(game: Game, seat: Seat) -> Progress {
+  // The list gives the same result as the board does.
+  claim if game.market is some(final) and final.round > final.last_round {
+    result is :finished(place, worth)
+      and place == final.due_place(seat)
+      and worth == final.due_total(seat)
+  } else {
+    result is not :finished(_, _)
+  }
+
   market = game.market else return :gathering
   if market.is_over() { return :finished(market.place(seat), market.worth(seat)) }
   :playing(market.round, market.last_round, market.has_moved(seat))

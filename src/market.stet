@@ -188,6 +188,19 @@ pub fn Market.worth(self, seat: Seat) -> Int {
 
 // Collectors who are worth the same share a place.
 pub fn Market.place(self, seat: Seat) -> Int {
+  claim result == @due_place(seat)
+
   worths = List.filled_by(@coins.size, other => @worth(other))
   1 + worths.count(worth => worth > worths[seat])
+}
+
+// What a collector is due by the rules: their coins, and ten for each blue mushroom that they hold.
+pub spec fn Market.due_total(self, seat: Int) -> Int {
+  (@coins.get(seat) else 0)
+    + 10 * @specimens.count(it => it.owner == seat and it.blue_in is not none)
+}
+
+// One more than the number of collectors who are due more.
+pub spec fn Market.due_place(self, seat: Int) -> Int {
+  1 + range_list(0, @coins.size).count(other => @due_total(other) > @due_total(seat))
 }
