@@ -3,6 +3,7 @@
 import ../share/terms { Price }
 import ./market { Market, Seat, Slice, Specimen, Turn }
 import ./odds { Odds }
+import ./true_odds
 
 // `worth` counts what their blue mushrooms will pay, and `place` goes by that.
 pub data Collector {
@@ -41,6 +42,19 @@ pub spec fn Board.has_standings_of(self, market: Market) -> Bool {
       and shown.worth == market.due_total(seat)
       and shown.worth == shown.coins + 10 * shown.blue_count
       and shown.place == market.due_place(seat)
+  }
+}
+
+pub spec fn Board.has_exhibits_of(self, market: Market) -> Bool {
+  @exhibits.size == market.specimens.size and every number, shown in @exhibits {
+    shown.number == number
+      and market.specimens[number] == Specimen {
+        owner: shown.owner,
+        slice: shown.slice,
+        blue_in: shown.blue_in,
+        price: shown.price,
+      }
+      and true_odds.are_right(shown.odds, market, number)
   }
 }
 

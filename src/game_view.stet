@@ -32,6 +32,11 @@ export query show(user: User, db: State, id: Text) -> GameView {
       and shown.has_standings_of(market)
   }
 
+  // Each mushroom is shown with its real owner, slice, color and price, and its true odds.
+  claim if succeeds and db.is_valid() and db.games.row(id)?.market is some(market) {
+    result.board is some(shown) and shown.has_exhibits_of(market)
+  }
+
   (game, own_seat) = access.own_game(db, user.id, id)
   names = seating.names(db.names, game)
   GameView {

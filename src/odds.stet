@@ -4,6 +4,7 @@ import ../share/chance { Chance }
 import ../share/terms { basket_size, longest_wait }
 import ./fate { BasketWaits, Wait, possible_baskets }
 import ./market { Market, Specimen }
+import ./true_odds
 
 // What's known about the end of one round.
 pub type Prospect = stayed_pale | turned | may_turn(Chance) | already_blue | after_the_game
@@ -16,6 +17,11 @@ pub data RoundOdds { key round: Int, prospect: Prospect }
 pub data Odds { blue_by_end: Chance, blue_if_bought: Chance, rounds: List<RoundOdds> }
 
 pub fn for_specimen(market: Market, number: Size) -> Odds {
+  claim if true_odds.has_possible_colors(market) { true_odds.are_right(result, market, number) }
+
+  // A buyer is never promised more than the seller has.
+  claim result.blue_if_bought.ways <= result.blue_by_end.ways
+
   specimen = market.specimens[number]
   next_turn = market.round + (if market.has_moved(specimen.owner) { 1 } else { 0 })
   sliced_in = specimen.slice?.round else next_turn
@@ -55,14 +61,32 @@ fn prospect(market: Market, specimen: Specimen, round: Int, chance: Chance) -> P
 
 // This mushroom's wait in each basket that fits all four of the mushrooms that it was dealt among.
 fn possible_waits(market: Market, number: Size) -> List<Wait?> {
+  claim if true_odds.has_possible_colors(market) {
+    result == true_odds.lookalikes(market, number).map(basket => basket.get(number % 4) else none)
+  }
+
   place = number % basket_size
   dealt_together = market.specimens[number - place..number - place + basket_size]
-  possible_baskets
-    .filter(basket => basket_fits(basket, dealt_together, market.round))
-    .map(basket => basket[place])
+  fitting = possible_baskets.filter(basket => basket_fits(basket, dealt_together, market.round))
+
+  prove every basket in possible_baskets { basket.size == 4 }
+  prove every basket in possible_baskets {
+    if true_odds.has_possible_colors(market) {
+      basket_fits(basket, dealt_together, market.round)
+        == true_odds.looks_alike(basket, market, number - place)
+    }
+  }
+
+  prove if true_odds.has_possible_colors(market) { fitting == true_odds.lookalikes(market, number) }
+
+  fitting.map(basket => basket[place])
 }
 
 fn basket_fits(basket: BasketWaits, specimens: [Specimen], round: Size) -> Bool {
+  claim if basket.size == specimens.size {
+    result == every place, specimen in specimens { wait_fits(basket[place], specimen, round) }
+  }
+
   for place, specimen in specimens {
     if not wait_fits(basket[place], specimen, round) { return false }
   }

@@ -71,10 +71,16 @@ test "the odds are the share of lookalike games in which a mushroom ends up blue
 
     for market, ends in endings {
       for number, specimen in market.specimens {
-        if specimen.slice is none { continue }
+        // A whole mushroom's odds suppose that it's sliced next.
+        if specimen.slice is none and Int(plan.get(round + 1) else 5) != number { continue }
         paid = ends.count(end => end.specimens[number].blue_in is not none)
-        chance = for_specimen(market, number).blue_by_end
-        expect chance.ways * ends.size == paid * chance.out_of
+        odds = for_specimen(market, number)
+        expect odds.blue_by_end.ways * ends.size == paid * odds.blue_by_end.out_of
+        for entry in odds.rounds {
+          :may_turn(chance) = entry.prospect else continue
+          turned = ends.count(end => (end.specimens[number].blue_in else 0) == entry.round)
+          expect chance.ways * ends.size == turned * chance.out_of
+        }
       }
     }
   }
