@@ -2,13 +2,15 @@ import server/access_test { Customer }
 import server/request_search
 import server/scenarios { TestClient, anonymous }
 import server/two_worlds
+import ../share/terms { LastRound }
 import ./account { joined, signed_in }
 import ./game { Settings }
 import ./game_view
-import ./lobby { gather }
-import ./main { play }
+import ./lobby { Party, gather }
+import ./main { play, play_stacked, stacked_waits }
+import ./market { Move }
 import ./people { invited }
-import ./playing { play_round, turn }
+import ./playing { board_of, play_round, turn }
 import ./rematch
 import ./seating { Seated }
 
@@ -35,29 +37,56 @@ test "only staff can tell what a member's email address is" with scenarios {
       () => admin.post_call(Server.people.invite("Ann", "ann@example.com", :member)),
       () => admin.post_call(Server.people.invite("Ann", "amy@example.com", :member)),
     )
+
+    play_games("bo", bo, joined("friend-bo"))
   })
 }
 
-// In the second world, a deal that's refused uses up some random numbers, so the fates differ.
 test "only its slicer can tell what a hint is" with scenarios {
   set_time_limit(5m)
   two_worlds.run(play, worlds => {
-    party = gather()
-    dealing = Server.playing.deal(party.id, ["Ann", "Bo", "Cy"])
-    _ = worlds.secretly_either(
-      owner: party.ann,
-      outsiders: [party.bo, signed_in("admin")],
-      () => party.ann.post_call(dealing),
-      () => {
-        _ = party.ann.post_call(Server.playing.deal(party.id, []))
-        party.ann.post_call(dealing)
-      },
-    )
-
+    party = deal_two_ways(edit worlds)
     play_round(party, ann: :ask(0, 4))
     party.ann.send(turn(party, :slice(0)))
     party.bo.send(turn(party, :buy(0, 0, 4)))
+    play_games("Bo", party.bo, joined("friend-Bo"))
   })
+}
+
+// Both worlds have the same fates here, or their colors would differ.
+test "a hint stays private while its mushroom is sold and turns, and after the game"
+    with scenarios {
+  set_time_limit(5m)
+  two_worlds.run(play_stacked, worlds => {
+    party = deal_two_ways(edit worlds, last_round: 4)
+    play_round(party, ann: :slice(0))
+    play_round(party, ann: :ask(0, 4), bo: :buy(0, 0, 4))
+    expect party.bo.send(turn(party, :slice(0))) fails e
+      and e.message.contains("already been sliced")
+    play_round(party, ann: :slice(1), bo: :ask(0, 5), cy: :buy(0, 1, 5))
+    play_round(party, ann: :slice(2))
+    expect board_of(party).exhibits[0].blue_in == 3
+    expect party.bo.send(Server.playing.final_waits(party.id))[..4] == stacked_waits
+    _ = party.bo.send(Server.rematch.play_again(party.id))
+  })
+}
+
+// In the second world, a deal that's refused uses up some random numbers, so the secrets differ.
+fn deal_two_ways(edit worlds: two_worlds.Worlds, last_round: LastRound = 8) -> Party {
+  party = gather(last_round)
+  dealing = Server.playing.deal(party.id, ["Ann", "Bo", "Cy"])
+  _ = worlds.secretly_either(
+    owner: party.ann,
+    outsiders: [party.bo, signed_in("admin"), anonymous()],
+    () => party.ann.post_call(dealing),
+    () => {
+      _ = party.ann.post_call(Server.playing.deal(party.id, []))
+      party.ann.post_call(dealing)
+    },
+  )
+
+  _ = invited("di")  // so that a visitor has set a password
+  party
 }
 
 // List what a lower role may use after `except`, so that a route that's added later is refused too.
@@ -75,6 +104,7 @@ fn set_up_users(name: Str) -> Customer {
     (invited("clerk-{name}", :staff), invited("left-{name}", :staff))
   friend = joined("friend-{name}")
   play_games(name, user, friend)
+  manage_people(name, admin)
   Customer {
     people: [user, friend],
     staff: [copy admin, copy clerk],  // They may see every user's data.
@@ -84,22 +114,35 @@ fn set_up_users(name: Str) -> Customer {
   }
 }
 
+// Invites two people, and withdraws one invitation. The other is left for a search to work on.
+fn manage_people(name: Str, admin: TestClient) {
+  for guest in ["spare-{name}", "guest-{name}"] {
+    admin.send(Server.people.invite(guest, "{guest}@example.com", :member))
+  }
+
+  admin.send(Server.people.set_role(people.id_of(admin, "spare-{name}"), :staff))
+  admin.send(Server.people.withdraw(people.id_of(admin, "guest-{name}")))
+}
+
 // Leaves a game at each stage, and uses every export on the way.
 fn play_games(name: Str, host: TestClient, friend: TestClient) {
-  for rounds_played in [4, 1] {
+  // The host's move and the friend's, by round.
+  moves: List<(Move, Move)> = [
+    (:ask(0, 1), :slice(4)),
+    (:slice(1), :buy(0, 0, 1)),
+    (:ask(2, 1), :ask(4, 1)),
+    (:withdraw(2), :pass),
+  ]
+
+  for rounds_played in [4, 3] {
     id = seat_both(name, host, friend)
     host.send(Server.playing.deal(id, [name, "friend-{name}"]))
-    for round in 1..=rounds_played {
-      host.send(Server.playing.take_turn(id, round, :ask(round - 1, 1)))
-      friend.send(
-        Server.playing.take_turn(
-          id,
-          round,
-          if round == 1 { :slice(4) } else { :buy(round - 1, 0, 1) },
-        )
-      )
+    for at, (hosts_move, friends_move) in moves[..rounds_played] {
+      host.send(Server.playing.take_turn(id, at + 1, hosts_move))
+      friend.send(Server.playing.take_turn(id, at + 1, friends_move))
     }
 
+    expect host.send(Server.playing.my_hints(id)).map(hint => hint.number) == [1]
     if rounds_played == 4 {
       _ = host.send(Server.playing.final_waits(id))
       _ = host.send(Server.rematch.play_again(id))
