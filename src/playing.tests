@@ -2,7 +2,7 @@
 import calls { ExportCall }
 import tasks
 import server/scenarios { TestClient, kill, start }
-import ../share/terms { LastRound }
+import ../share/terms { LastRound, Price }
 import ./account { joined }
 import ./board { Board }
 import ./lobby { Party, gather }
@@ -74,6 +74,45 @@ test "when two collectors buy the same mushroom at once, only one gets it and pa
       expect coins(party) == if loser == 1 { [14, 6, 10] } else { [14, 10, 6] }
       expect board_of(party).exhibits[0].owner == 2 - loser
       buyers[loser].send(turn(party, :pass))
+    })
+  })
+}
+
+test "a buyer who races a change of price pays what they saw, or nothing" with scenarios {
+  change = each(Move.ask(0, 9), :withdraw(0))
+  new_price: Price? = if change is :ask(_, price) { price } else { none }
+  play(() => {
+    party = dealt()
+    play_round(party, ann: :ask(0, 4))
+    (callers, moves) = ([party.bo, party.ann], [turn(party, :buy(0, 0, 4)), turn(party, change)])
+    simulate(only: [], () => {
+      statuses = tasks.map_index(2, i => callers[i].post_call(moves[i]).status())
+      board = board_of(party)
+      outcome = (statuses[1], board.exhibits[0].owner, board.collectors.map(it => it.coins))
+      if statuses[0] == 200 {
+        expect outcome == (400, 1, [14, 6, 10]) and board.exhibits[0].price is none
+      } else {
+        expect outcome == (200, 0, [10, 10, 10]) and board.exhibits[0].price == new_price
+      }
+
+      expect board.collectors.map(it => it.has_moved)
+        == [statuses[1] == 200, statuses[0] == 200, false]
+    })
+  })
+}
+
+test "someone who buys two mushrooms at once gets one, and pays for that one" with scenarios {
+  play(() => {
+    party = dealt()
+    play_round(party, ann: :ask(0, 4), cy: :ask(8, 5))
+    purchases = [turn(party, :buy(0, 0, 4)), turn(party, :buy(8, 2, 5))]
+    simulate(only: [], () => {
+      replies = tasks.map_index(2, i => party.bo.post_call(purchases[i]))
+      refused = if replies[0].status() == 200 { 1 } else { 0 }
+      expect replies[refused].contains("You've already had your turn in this round.")
+      expect coins(party) == if refused == 1 { [14, 6, 10] } else { [10, 5, 15] }
+      expect board_of(party).exhibits.filter(it => it.owner == 1).map(it => it.number)
+        == if refused == 1 { [0, 4, 5, 6, 7] } else { [4, 5, 6, 7, 8] }
     })
   })
 }

@@ -37,6 +37,26 @@ test "a round that ends early gives the next its full time" with scenarios {
   })
 }
 
+test "a last turn that races the deadline ends one round, and counts only in that" with scenarios {
+  lead = each(0ms, 1ms, 2ms, 5ms, 50ms)
+  play(() => {
+    party = dealt()
+    passing = turn(party, :pass)
+    for collector in [party.ann, party.bo] { collector.send(passing) }
+    round_ends = party.shown().round_ends else panic("it's being played")
+    wait(round_ends - lead - Clock.now())
+    simulate(only: [], () => {
+      reply = party.cy.post_call(passing)
+      is_counted = reply.status() == 200
+      expect is_counted or reply.contains("That round ended")
+      wait(2s)
+      board = board_of(party)
+      expect board.round == 2 and board.turns.all(it => it.round == 1)
+      expect board.turns.size == if is_counted { 3 } else { 2 }
+    })
+  })
+}
+
 test "a long outage costs only the round that was open" with scenarios {
   play(() => {
     party = dealt()
