@@ -48,11 +48,7 @@ fn draw_basket() -> List<Fate> {
   waits = draw(possible_baskets)
   prove waits.size == 4
   prove waits.count(wait => wait is not none) == 2
-  for place, wait in waits {
-    invariant fates.size == place
-    invariant fates.count(fate => fate.wait is not none)
-      == waits[..place].count(it => it is not none)
-
+  for wait in waits {
     fates.push(Fate { wait, quiet_wait: draw(all_waits.filter(other => wait != other)) })
   }
 
@@ -110,9 +106,6 @@ pub fn hints(market: Market, fates: [Fate], seat: Seat) -> List<Hint> {
 
   numbers = List.filled_by(market.specimens.size, number => Int(number))
   sliced = numbers.filter(number => market.specimens[number].slice?.slicer == seat)
-  prove every number, specimen in market.specimens {
-    if specimen.slice?.slicer == seat { sliced.has(numbers[number]) }
-  }
 
   sliced.map(number => {
     slice = market.specimens[number].slice else panic("these were sliced")

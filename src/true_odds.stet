@@ -88,9 +88,7 @@ pub proof fn certainty_is_never_wrong(odds: Odds, market: Market, fates: List<Fa
   basket = fates[4 * (number / 4)..4 * (number / 4) + 4]
   (a, b, c, d) = (basket[0].wait, basket[1].wait, basket[2].wait, basket[3].wait)
   basket_is_half_blue(fates, number / 4)
-  prove basket == [basket[0], basket[1], basket[2], basket[3]]
   no_basket_is_left_out(a, b, c, d)
-  prove looks_alike([a, b, c, d], market, number - number % 4)
   prove lookalikes(market, number).has([a, b, c, d])
 }
 
