@@ -15,6 +15,7 @@ Who may see and do what:
 - A visitor can read how to play, create an account and sign in.
 - Anyone who is signed in can host a game, or take a seat with a game's code. The code shows them its name, its settings and who is seated.
 - Only a game's collectors can see it or play in it. Staff and admins look after accounts, and have no more rights in a game than anyone else.
+- A game keeps its host, and nobody has two seats in it.
 - Only the host can deal, call the game off, or take away someone else's seat. After the deal, nobody can change the seats or the settings.
 
 The game:
@@ -22,9 +23,12 @@ The game:
 - A mushroom's fate is fixed at the deal, and it turns blue just when that fate says.
 - Half of every basket is dealt to turn blue, one to four rounds after slicing.
 - Nobody can find out a fate before it shows or the game ends, not even the host.
-- A hint is always true, and only the slicer ever sees it, even if the mushroom is sold.
+- A hint is always true, and only the slicer ever sees it, even if the mushroom is sold or the game is over.
 - The odds use only public facts, and are the same for everyone.
 - Nobody gets two turns in a round, and nobody takes another person's turn.
+- Only its owner prices or slices a mushroom. It's sliced once, and its slicer never changes.
+- Coins and mushrooms only change hands in a purchase, which takes the buyer's turn and moves one mushroom.
+- The round only goes forward, by one, when everyone has moved or its time is up. No turn counts after its round's deadline.
 - When two collectors try to buy the same mushroom, only one gets it and pays. The other keeps their coins and their turn.
 - Nobody loses a mushroom without being paid what they asked for it.
 - Nobody pays a price that they didn't see, or has a move counted in a later round than the one they saw.

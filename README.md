@@ -12,25 +12,42 @@ It needs no settings and no data. Anyone can create an account, unless share/joi
 
 ## What's proved, and what's only tested
 
-**Proved of every change that the server can save** (src/state.stet and src/game_rules.stet):
-- A mushroom only changes hands for its asking price, paid by its buyer to its seller, and that ends the offer. So two buyers can't both get it.
-- Once a game is dealt, trading never makes or loses a coin, and nobody spends another's.
-- Each turn that's recorded is its collector's own, and their first in that round.
-- Only the host deals or calls a game off. After the deal, its fates, seats and settings never change, and after the last round nor do its coins or mushrooms.
+**Proved of every change that the server can save,** and checked again as it's saved (src/state.stet and src/game_rules.stet):
+- People host in their own name and seat themselves, once. A game keeps its host, and only the host unseats another, deals or calls it off.
+- Two to six collectors are dealt ten coins and four whole mushrooms each, of which two are fated to turn blue. After the deal, the fates, seats and settings never change, and after the last round nor do the coins or mushrooms.
+- Each turn that's recorded is its collector's own, their first in that round, and before its deadline.
+- Only its owner prices a mushroom or takes it off sale, and that takes a turn. A price otherwise stands until the mushroom is sold or turns blue.
+- Only its owner slices a mushroom, once, and that takes a turn. Who sliced it, and when, never changes.
+- Coins and mushrooms only change hands in a purchase, which takes the buyer's turn, moves one mushroom, pays its seller the asking price and ends the offer. So two buyers can't both get it, no coin is made or lost, and nobody spends another's.
+- The round only goes forward, by one, when everyone has moved or its time is up. Its deadline is the host's chosen time after it began, and is never moved.
+- A mushroom turns blue just when its fate says.
 
-**Proved of the functions that decide:**
-- A turn that's refused costs nothing and isn't used up. A collector's purchase, on a turn that they may take, goes through just when the offer still stands and they can afford it (src/market.stet).
-- The board with its odds, the list of games and an invitation are the same whatever the fates and hints are, and all of a game's collectors get the same board (src/secrecy.stet).
-- A seat's hints are true, and are only about what that seat sliced (src/fate.stet). That each person is sent their own seat's hints, and all of them, is only tested.
-- The list of fates is refused until the game is over (src/dealer.stet).
+**Proved of what the server answers:**
+- The game accepts any turn that its rules allow, if it's in time, and saves the move, the price and the round that were sent. One that it refuses costs nothing and isn't used up (src/playing.stet and src/market.stet).
+- A game's screen and its hints are given to its collectors, and refused to anyone else. So is the list of fates, but only once the game is over.
+- Each person gets a true hint for every mushroom that they sliced, and for no other.
+- The board has each mushroom's real owner, slicer, color and price. It gives each collector their coins plus ten for each blue mushroom, and a place by that total, which ties share. A result in the list of games is worked out the same way (src/game_view.stet and src/home.stet).
+- Every chance on the board is exact: it's the share that it says, of the possible deals that would have given that basket the colors seen so far. No possible deal is left out, so a sliced mushroom with no chance isn't fated to pay, and a certain one is (src/true_odds.stet). That each deal is listed once, and is drawn as often as the others, is only tested.
 
-**Checked on every change, and not proved of all of them:** half of each basket is dealt to turn blue, colors agree with the fates, and people seat themselves and host in their own name.
+**Proved about the secrets,** at every stage of a game and after it, and of refusals too (src/secrecy.stet):
+- The board with its odds, the list of games and an invitation are the same whatever the fates and hints are, and all of a game's collectors get the same board.
+- Someone's list of hints depends on no fate, and on nobody else's hint. The list of fates depends on no hint.
+- Whether a turn is refused, and why, depends on no fate or hint, and nor does what it saves while the round goes on. The end of a round depends only on which mushrooms turn then.
+- Apart from the saved rules, only those two lists, a turn and the timekeeper can open a saved fate. The compiler checks that (src/main.stet).
 
-**Only tested:** that the odds are right, against sums done by hand and against playing out all 96 deals of a basket; that the deal is even; that strangers are kept out; the payout that's shown, and the places; the clock; the computers; rematches; races, lost replies and crashes; and everything on the page.
+**Where the proofs stop.** They cover calls that return, so they don't rule out a panic or a failed save. They trust Stet's store and its sign-in, and say nothing of how long a reply takes. They end at the server's reply, before the page rounds a chance or draws anything. They wouldn't notice new code that compared a sealed row with a guess, or a deal that copied a fate somewhere before sealing it, which are left to the leak search. Of the rows that another release saved, a start only checks that colors agree with the fates.
+
+**Only checked on every change:** that nobody but staff sets someone else's name.
+
+**Only tested:**
+- That the timekeeper does end a round whose time is up, how computers play, and rematches.
+- That hosting, joining and dealing are accepted, what a code shows, and which games are in someone's list.
+- Accounts, races, lost replies, crashes, and everything on the page.
+- That no other route leaks a hint, or lets a stranger in. src/access.tests searches for both, during a game and after it, and for a request that panics.
 
 ## Reading the code
 
-- src/market.stet has the public facts and the turns, src/fate.stet the secrets, and src/odds.stet the odds.
+- src/market.stet has the public facts and the turns, src/fate.stet the secrets, and src/odds.stet the odds. src/true_odds.stet and src/secrecy.stet are only for proofs.
 - src/state.stet is what's saved. src/access.stet says who may see and do what, and src/dealer.stet is the only way that a fate gets out.
 - The page calls lobby, playing, rounds, rematch, game_view and home.stet in src/. It starts in site/src/app.stet, and share/ has what both sides use.
 
