@@ -5,6 +5,8 @@ import ../share/terms { LastRound }
 import ./account { joined, signed_in }
 import ./game_view { GameView }
 import ./main { play }
+import ./playing { dealt, play_round }
+import ./rematch
 
 // A game that Ann hosts, and in which Bo and Cy have the next seats.
 pub data Party { id: Text, code: Text, ann: TestClient, bo: TestClient, cy: TestClient }
@@ -26,6 +28,28 @@ test "a code gives one seat, however it's typed and however often" with scenario
     expect party.shown().names == ["Ann", "Bo", "Cy"]
     expect party.bo.send(Server.lobby.take_seat("")) fails e
       and e.message.contains("No game has that code")
+  })
+}
+
+test "someone can host 200 games in a day, and no more, even by asking for several at once"
+    with scenarios {
+  set_time_limit(2m)
+  play(() => {
+    party = dealt(4)
+    for _ in 1..=4 { play_round(party) }
+    hosting = Server.lobby.host(Settings { title: "More", last_round: 4, pace: :daily })
+    for _ in 2..=198 { _ = party.ann.send(hosting) }
+    replies = tasks.map_index(4, _ => party.ann.post_call(hosting))
+    expect replies.count(reply => reply.status() == 200) == 2
+    expect replies.count(reply => reply.contains("You've hosted 200 games today")) == 2
+
+    // That goes for a rematch too, but she can still join someone else's.
+    again = Server.rematch.play_again(party.id)
+    expect party.ann.send(again) fails e and e.message.contains("You've hosted 200 games today")
+    expect party.bo.send(again) == party.ann.send(again)
+
+    wait(24h)
+    _ = party.ann.send(hosting)
   })
 }
 
