@@ -1,4 +1,5 @@
 // A game as it's saved. All of its collectors may know everything that's here.
+import time
 import ../share/terms { LastRound, Pace, Title }
 import ./market { Market, Seat }
 
@@ -16,6 +17,7 @@ pub data Game {
   round_ends: Moment? = none,      // none unless it's being played
   computer_wakes: Moment? = none,  // none unless a computer has yet to move in this round
   rematch_id: Text? = none,
+  hosted_on: time.Date = time.date(Moment.epoch()),  // in UTC
 }
 
 pub fn Game.seat_of(self, user_id: Str) -> Seat? {

@@ -1,5 +1,6 @@
 // Gathering collectors for a game, before the deal.
 import calls
+import time
 import server/backend { After, Tx, User }
 import ../share/terms { most_collectors }
 import ./access
@@ -28,7 +29,14 @@ pub fn add_game(edit db: State, edit tx: Tx, settings: Settings, code: Str) -> T
   }
 
   id = tx.new_id()
-  db.games.insert(id, Game { host_id: tx.user_id, settings, code, players: [:person(tx.user_id)] })
+  db.games.insert(id, Game {
+    host_id: tx.user_id,
+    settings,
+    code,
+    players: [:person(tx.user_id)],
+    hosted_on: time.date(tx.now),
+  })
+
   id
 }
 

@@ -1,5 +1,6 @@
 // What the server saves, and the rules that it follows. Rows are held in memory, and each change is
 // synced to a log on disk before the reply is sent.
+import time
 import server/members
 import server/private_rows { Private }
 import server/saved_state
@@ -13,11 +14,21 @@ import ./roles { Role }
 pub type UserName = Text
   where not it.is_blank() and it.char_count() <= 100, "Enter a name of up to 100 characters."
 
-pub data GameIndexes { player: store.Index<Text>, code: store.Index<Text>, due: store.Due }
+pub data GameIndexes {
+  player: store.Index<Text>,
+  code: store.Index<Text>,
+  due: store.Due,
+  hosting: store.Index<(Text, time.Date)>,
+}
 
 pub GameIndexes is store.Indexes<Text, Game> {
   fn add_keys(edit self, _id: Text, game: Game) {
+    claim every key: (Text, time.Date) {
+      @hosting.has(key) == ((old @hosting).has(key) or key == (game.host_id, game.hosted_on))
+    }
+
     @code.add_unique(game.code)
+    @hosting.add((game.host_id, game.hosted_on))
     @due.add(game.computer_wakes else game.round_ends)
     for player in game.players {
       if player is :person(user_id) { @player.add(user_id) }
@@ -69,6 +80,7 @@ pub State is saved_state.Stored {
       only_own_name or tx.role >= Role.staff.rank(),
     )
 
+    check_hosting(before.games, games, edit tx)
     check_seating(before.games, games, edit tx)
     check_trading(before.games, games, edit tx)
     check_moves(before.games, games, edit tx)
@@ -124,6 +136,19 @@ fn is_as_dealt(game: Game?, sealed: Private<List<Fate>>?) -> Bool {
   row = sealed else return false
   row.read(private_rows.read_as(fates_owner)) is some(dealt)
     and game_rules.colors_follow_fates(market, dealt)
+}
+
+// Games are kept in memory for good, so without a limit one account could fill the server.
+fn check_hosting(before: Games, after: Games, edit tx: saved_state.Tx) {
+  is_dated = after.all_new_values(before, game => game.hosted_on, day => day == time.date(tx.now))
+  is_few = after.all_new_values(
+    before,
+    game => (game.host_id, game.hosted_on),
+    key => after.count_by(it => it.hosting, key) <= 200,
+  )
+
+  kept_few = tx.keeps_rule("nobody hosts more than 200 games in a day", is_dated and is_few)
+  proved require kept_few
 }
 
 fn check_seating(before: Games, after: Games, edit tx: saved_state.Tx) {

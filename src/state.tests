@@ -69,6 +69,21 @@ test "nobody hosts a game in someone else's name" {
   expect broken_by("bo", current => current.games.put("new", hosted)) == rule
 }
 
+// Ann hosted the four games that are there at `start`.
+test "nobody hosts more than 200 games in a day" {
+  rule = "nobody hosts more than 200 games in a day"
+  (count, now, dated) = (each(196, 197), each(start, start + 24h), each(start, start + 24h))
+  broken = broken_by("ann", time: now, current => {
+    for number in 0..count {
+      game = Game { ..anns_game("{number}"), players: [], hosted_on: time.date(dated) }
+      current.games.insert(game.code, game)
+    }
+  })
+
+  is_allowed = dated == now and (count == 196 or now > start)
+  expect if is_allowed { broken is none } else { broken == rule }
+}
+
 fn broken_in_game(user_id: Str, id: Str, make_edit: fn(edit Game)) -> Text? {
   broken_by(user_id, current => { _ = current.games.update(id, game => make_edit(edit game)) })
 }
