@@ -22,8 +22,18 @@ NewGame is backend.Change {
   }
 }
 
+// At two minutes a game, these take nearly seven hours to play.
+const most_games_a_day = 200
+
 // Returns the id of a new game, which the caller hosts.
 pub fn add_game(edit db: State, edit tx: Tx, settings: Settings, code: Str) -> Text {
+  today = time.date(tx.now)
+  if db.games.count_by(it => it.hosting, (tx.user_id, today)) >= most_games_a_day {
+    fail calls.invalid(
+      "You've hosted {most_games_a_day} games today. You can still join a friend's."
+    )
+  }
+
   if db.games.find(it => it.code, code) is not none {
     fail calls.invalid("We drew a code that another game has. Please try again.")
   }
@@ -34,7 +44,7 @@ pub fn add_game(edit db: State, edit tx: Tx, settings: Settings, code: Str) -> T
     settings,
     code,
     players: [:person(tx.user_id)],
-    hosted_on: time.date(tx.now),
+    hosted_on: today,
   })
 
   id
