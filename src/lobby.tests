@@ -2,7 +2,7 @@ import tasks
 import test_tabs { css }
 import server/scenarios { TestClient, anonymous, becomes_true, wait }
 import ../share/terms { LastRound }
-import ./account { joined, signed_in }
+import ./account { joined, joined_as, signed_in }
 import ./game_view { GameView }
 import ./main { play }
 import ./playing { dealt, play_round }
@@ -136,5 +136,20 @@ test "the host removes someone, and then calls the game off" with scenarios, tes
     ann.click("Call it off")
     wait(2s)
     expect ann.address() == "/" and cy.has_text(css("h1"), "called off")
+  })
+}
+
+test "a press that was meant for one Cy isn't applied to another" with scenarios, test_tabs {
+  button = each("Remove Cy", "Deal the mushrooms")
+  play(() => {
+    (party, other_cy) = (gather(), joined_as("other-cy", "Cy"))
+    ann = party.ann.open_tab("/games/{party.id}")
+    ann.set_network(:late_request(2s))
+    ann.click(button)
+    party.cy.send(Server.lobby.leave(party.id))
+    _ = other_cy.send(Server.lobby.take_seat(party.code))
+    wait(10s)
+    expect party.shown().names == ["Ann", "Bo", "Cy"] and party.shown().board is none
+    expect ann.has_text(css("body"), "The seats have changed")
   })
 }
