@@ -153,3 +153,43 @@ test "a press that was meant for one Cy isn't applied to another" with scenarios
     expect ann.has_text(css("body"), "The seats have changed")
   })
 }
+
+type Guest = Int where 0 <= it <= 2
+type Press = Int where 0 <= it <= 2  // to remove that guest, or else to deal
+
+// All three guests are called Sam. The first two are seated when Ann presses, and each of `comings`
+// then takes a seat or leaves it before her press arrives.
+test "whoever comes and goes, the host's press applies to just the people that they saw" (
+  comings: [Guest?; 4],
+  press: Press,
+) with scenarios, test_tabs {
+  set_time_limit(2m)
+  play(() => {
+    (ann, guests) = (joined("Ann"), List.filled_by(3, i => joined_as("sam-{i}", "Sam")))
+    id = ann.send(Server.lobby.host(Settings { title: "Foray", last_round: 4, pace: :daily }))
+    showing = Server.game_view.show(id)
+    joining = Server.lobby.take_seat(ann.send(showing).code)
+    var seated: List<Int> = [0, 1]
+    for guest in seated { _ = guests[guest].send(joining) }
+
+    tab = ann.open_tab("/games/{id}")
+    tab.set_network(:late_request(2s))
+    tab.click(["Remove Sam", "Remove Sam (2)", "Deal the mushrooms"][press])
+    for guest in comings.filter_map(it => it) {
+      if seated.find(guest) is some(at) {
+        guests[guest].send(Server.lobby.leave(id))
+        _ = seated.remove(at)
+      } else {
+        _ = guests[guest].send(joining)
+        seated.push(guest)
+      }
+    }
+
+    wait(10s)
+    expect (ann.send(showing).board is not none) == (press == 2 and seated == [0, 1])
+    for guest, client in guests {
+      is_removed = press < 2 and guest == press
+      expect (client.post_call(showing).status() == 200) == (seated.has(guest) and not is_removed)
+    }
+  })
+}
