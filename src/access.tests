@@ -12,7 +12,6 @@ import ./market { Move }
 import ./people { invited }
 import ./playing { board_of, play_round, turn }
 import ./rematch
-import ./seating { Seated }
 
 // This fails if a user can see or change what's another's, or use what's only for staff. It finds
 // each export by itself. If the app is meant to share something, list that here.
@@ -67,14 +66,14 @@ test "a hint stays private while its mushroom is sold and turns, and after the g
     play_round(party, ann: :slice(2))
     expect board_of(party).exhibits[0].blue_in == 3
     expect party.bo.send(Server.playing.final_waits(party.id))[..4] == stacked_waits
-    _ = party.bo.send(Server.rematch.play_again(party.id))
+    remove_guests(party.bo, party.bo.send(Server.rematch.play_again(party.id)))
   })
 }
 
 // In the second world, a deal that's refused uses up some random numbers, so the secrets differ.
 fn deal_two_ways(edit worlds: two_worlds.Worlds, last_round: LastRound = 8) -> Party {
   party = gather(last_round)
-  dealing = Server.playing.deal(party.id, ["Ann", "Bo", "Cy"])
+  dealing = Server.playing.deal(party.id, party.shown().players)
   _ = worlds.secretly_either(
     owner: party.ann,
     outsiders: [party.bo, signed_in("admin"), anonymous()],
@@ -136,7 +135,7 @@ fn play_games(name: Str, host: TestClient, friend: TestClient) {
 
   for rounds_played in [4, 3] {
     id = seat_both(name, host, friend)
-    host.send(Server.playing.deal(id, [name, "friend-{name}"]))
+    host.send(Server.playing.deal(id, host.send(Server.game_view.show(id)).players))
     for at, (hosts_move, friends_move) in moves[..rounds_played] {
       host.send(Server.playing.take_turn(id, at + 1, hosts_move))
       friend.send(Server.playing.take_turn(id, at + 1, friends_move))
@@ -150,10 +149,15 @@ fn play_games(name: Str, host: TestClient, friend: TestClient) {
   }
 
   friend.send(Server.lobby.leave(seat_both(name, host, friend)))
-  host.send(Server.lobby.remove(seat_both(name, host, friend), Seated {
-    seat: 1,
-    name: "friend-{name}",
-  }))
+  remove_guests(host, seat_both(name, host, friend))
+}
+
+// Adds a computer, and then removes everyone but the host.
+fn remove_guests(host: TestClient, id: Str) {
+  host.send(Server.lobby.add_computer(id))
+  for guest in host.send(Server.game_view.show(id)).players[1..] {
+    host.send(Server.lobby.remove(id, guest))
+  }
 }
 
 // Returns the id of a new game.

@@ -71,7 +71,7 @@ test "only the host adds computers, and they don't lose their turns to someone w
     expect party.bo.send(adding) fails e and e.kind is :forbidden
     for _ in 0..3 { party.ann.send(adding) }
     expect party.ann.send(adding) fails e and e.message == "All six seats have been taken."
-    party.ann.send(Server.playing.deal(party.id, party.shown().names))
+    party.ann.send(Server.playing.deal(party.id, party.shown().players))
     expect party.ann.send(adding) fails e and e.message.contains("already been dealt")
     wait(181s)
     expect board_of(party).round == 2 and board_of(party).turns.map(it => it.seat) == [3, 4, 5]

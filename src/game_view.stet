@@ -2,7 +2,7 @@
 import server/backend { User }
 import ./access
 import ./board { Board }
-import ./game { Settings }
+import ./game { Player, Settings }
 import ./market { Seat }
 import ./rematch
 import ./seating
@@ -12,7 +12,8 @@ pub data GameView {
   id: Text,
   settings: Settings,
   code: Text,
-  names: List<Text>,  // by seat
+  players: List<Player>,  // by seat
+  names: List<Text>,      // by seat
   own_seat: Seat,
   is_host: Bool,
   board: Board?,  // none until the deal
@@ -43,6 +44,7 @@ export query show(user: User, db: State, id: Text) -> GameView {
     id,
     settings: game.settings,
     code: game.code,
+    players: game.players,
     names,
     own_seat,
     is_host: game.host_id == user.id,

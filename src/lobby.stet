@@ -6,7 +6,7 @@ import ../share/terms { most_collectors }
 import ./access
 import ./game { Game, Player, Settings }
 import ./game_code
-import ./seating { Seated }
+import ./seating
 import ./state { State }
 
 // Returns the new game's id.
@@ -99,16 +99,22 @@ export mutation leave(edit db: State, edit tx: Tx, id: Text) {
   db.games.put(id, game)
 }
 
-// Seats move up as people leave, so this is told the name that the host saw in the seat.
-export mutation remove(edit db: State, edit tx: Tx, id: Text, seen: Seated) {
+// Seats move up as people leave, and names can be shared, so this is told who it is.
+export mutation remove(edit db: State, edit tx: Tx, id: Text, seen: Player) {
+  // That collector loses their seat, and nobody else does.
+  claim if succeeds {
+    old db.games.row(id) is some(before)
+      and db.games.row(id)?.players == before.players.filter(player => player != seen)
+  }
+
   var game = access.game_to_arrange(db, tx.user_id, id)
-  if seen.seat == 0 {
+  if seen == :person(game.host_id) {
     fail calls.invalid("You're the host, so call the game off instead.")
   }
 
-  if seating.names(db.names, game).get(seen.seat) != seen.name { fail seating.changed() }
+  if not game.players.has(seen) { fail seating.changed() }
 
-  _ = game.players.remove(seen.seat)
+  game.players.retain(player => player != seen)
   db.games.put(id, game)
 }
 

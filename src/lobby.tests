@@ -68,12 +68,12 @@ test "five people race for the last three seats, and three get one" with scenari
 test "only the host removes someone or calls the game off, and the host can't leave"
     with scenarios {
   play(() => {
-    Party { id, ann, bo, .. } = gather()
-    expect bo.send(Server.lobby.remove(id, Seated { seat: 2, name: "Cy" })) fails e
-      and e.kind is :forbidden
+    party = gather()
+    (id, ann, bo, players) = (party.id, party.ann, party.bo, party.shown().players)
+    expect bo.send(Server.lobby.remove(id, players[2])) fails e and e.kind is :forbidden
     expect bo.send(Server.lobby.call_off(id)) fails e and e.kind is :forbidden
     expect ann.send(Server.lobby.leave(id)) fails e and e.message.contains("You're the host")
-    expect ann.send(Server.lobby.remove(id, Seated { seat: 0, name: "Ann" })) fails e
+    expect ann.send(Server.lobby.remove(id, players[0])) fails e
       and e.message.contains("You're the host")
     ann.send(Server.lobby.call_off(id))
     expect bo.send(Server.game_view.show(id)) fails e and e.kind is :not_found
@@ -83,8 +83,8 @@ test "only the host removes someone or calls the game off, and the host can't le
 test "a host whose screen is behind doesn't remove the wrong person" with scenarios {
   play(() => {
     party = gather()
+    removing = Server.lobby.remove(party.id, party.shown().players[1])
     party.bo.send(Server.lobby.leave(party.id))
-    removing = Server.lobby.remove(party.id, Seated { seat: each(1, 2), name: "Bo" })
     expect party.ann.send(removing) fails e and e.message.contains("The seats have changed")
     expect party.shown().names == ["Ann", "Cy"]
   })

@@ -12,20 +12,22 @@ import ./rounds
 import ./seating
 import ./state { State }
 
-// `seen_names` are the collectors that the host saw, so nobody slips in as they press the button.
+// `seen` are the collectors that the host saw, so nobody slips in as they press the button.
 // A transaction can't draw random numbers, so this draws enough for a full table.
-export mutation deal(_user: User, id: Text, seen_names: List<Text>) -> After<Deal, ()> {
-  After(Deal { id, seen_names, fates: fate.draw_fates(most_collectors) })
+export mutation deal(_user: User, id: Text, seen: List<Player>) -> After<Deal, ()> {
+  After(Deal { id, seen, fates: fate.draw_fates(most_collectors) })
 }
 
-type Deal { id: Text, seen_names: List<Text>, fates: List<Fate> }
+type Deal { id: Text, seen: List<Player>, fates: List<Fate> }
   claim @fates.size == most_collectors * basket_size and game_rules.half_turn_blue(@fates)
 
 Deal is backend.Change {
   fn save(self, _user: User, edit db: State, edit tx: Tx) {
+    claim if succeeds { db.games.row(@id)?.players == @seen }
+
     var game = access.game_to_arrange(db, tx.user_id, @id)
     count = game.players.size
-    if seating.names(db.names, game) != @seen_names { fail seating.changed() }
+    if game.players != @seen { fail seating.changed() }
     if count < fewest_collectors { fail calls.invalid("It takes two collectors to trade.") }
 
     game.market = Market(count, game.settings.last_round)

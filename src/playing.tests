@@ -7,11 +7,10 @@ import ./account { joined }
 import ./board { Board }
 import ./lobby { Party, gather }
 import ./main { play }
-import ./seating { Seated }
 
 pub fn dealt(last_round: LastRound = 8) -> Party {
   party = gather(last_round)
-  party.ann.send(Server.playing.deal(party.id, ["Ann", "Bo", "Cy"]))
+  party.ann.send(Server.playing.deal(party.id, party.shown().players))
   party
 }
 
@@ -32,23 +31,26 @@ fn coins(party: Party) -> List<Int> { board_of(party).collectors.map(it => it.co
 
 test "only the host deals, to the collectors that they saw, and not alone" with scenarios {
   play(() => {
-    Party { id, ann, bo, cy, .. } = gather()
-    dealing = Server.playing.deal(id, ["Ann", "Bo", "Cy"])
+    party = gather()
+    Party { id, ann, bo, cy, .. } = party
+    dealing = Server.playing.deal(id, party.shown().players)
     expect bo.send(Server.playing.take_turn(id, 1, :pass)) fails e
       and e.message == "The host hasn't dealt yet."
     expect bo.send(dealing) fails e and e.kind is :forbidden
     for guest in [bo, cy] { guest.send(Server.lobby.leave(id)) }
     expect ann.send(dealing) fails e and e.message.contains("The seats have changed")
-    expect ann.send(Server.playing.deal(id, ["Ann"])) fails e and e.message.contains("It takes two")
+    expect ann.send(Server.playing.deal(id, party.shown().players)) fails e
+      and e.message.contains("It takes two")
   })
 }
 
 test "after the deal, nobody can deal again or change the seats" with scenarios {
   play(() => {
-    Party { id, code, ann, bo, .. } = dealt()
+    party = dealt()
+    Party { id, code, ann, bo, .. } = party
     late_calls = [
-      Server.playing.deal(id, ["Ann", "Bo", "Cy"]),
-      Server.lobby.remove(id, Seated { seat: 1, name: "Bo" }),
+      Server.playing.deal(id, party.shown().players),
+      Server.lobby.remove(id, party.shown().players[1]),
       Server.lobby.call_off(id),
     ]
     for call in late_calls {

@@ -2,10 +2,7 @@
 import calls
 import server/store
 import ./game { Game }
-import ./market { Seat }
 import ./state { UserName }
-
-pub data Seated { seat: Seat, name: Text }
 
 // The refusal for a host whose screen was behind.
 pub fn changed() -> calls.CallError {

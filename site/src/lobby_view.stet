@@ -8,8 +8,8 @@ import ../../share/species { Species }
 import ../../share/terms { basket_size, fewest_collectors, most_collectors }
 import ../../src/game_view { GameView }
 import ../../src/lobby
+import ../../src/market { Seat }
 import ../../src/playing
-import ../../src/seating { Seated }
 import ./mushroom { Mushroom }
 import ./wording
 
@@ -32,9 +32,7 @@ pub view Lobby(game: GameView) {
   </header>
   <div class="with-side">
     <ul class="seats">
-      for seat, name in game.names key seat {
-        <SeatCard game={game} seated={Seated { seat, name }}/>
-      }
+      for seat, player in game.players key player { <SeatCard game={game} seat={seat}/> }
       if game.names.size < most_collectors {
         <li class="empty">
           <p>"Room for {most_collectors - game.names.size} more"</p>
@@ -67,29 +65,31 @@ view HostButtons(game: GameView) {
   <button
     class="primary"
     disabled={game.names.size < fewest_collectors}
-    on.click={await Server.playing.deal(game.id, game.names)}
+    on.click={await Server.playing.deal(game.id, game.players)}
   >
     "Deal the mushrooms"
   </button>
 }
 
-view SeatCard(game: GameView, seated: Seated) {
+view SeatCard(game: GameView, seat: Seat) {
+  name = game.names[seat]
+
   <li class="card">
     <div class="bunch">
       for place in 0..basket_size {
-        <Mushroom number={seated.seat * basket_size + place} look={:whole}/>
+        <Mushroom number={seat * basket_size + place} look={:whole}/>
       }
     </div>
-    <strong>{seated.name}</strong>
+    <strong>{name}</strong>
     <small class="muted">
-      if seated.seat == 0 { "Hosts, and brings" } else { "Brings" }
-      " the {Species.all[seated.seat].title}s"
+      if seat == 0 { "Hosts, and brings" } else { "Brings" }
+      " the {Species.all[seat].title}s"
     </small>
-    if game.is_host and seated.seat != game.own_seat {
+    if game.is_host and seat != game.own_seat {
       <button
         class="ghost small"
-        aria-label="Remove {seated.name}"
-        on.click={await Server.lobby.remove(game.id, seated)}
+        aria-label="Remove {name}"
+        on.click={await Server.lobby.remove(game.id, game.players[seat])}
       >
         "Remove"
       </button>
