@@ -193,3 +193,13 @@ test "whoever comes and goes, the host's press applies to just the people that t
     }
   })
 }
+
+test "a second Bo is told from the first, even with a space after their name"
+    with scenarios, test_tabs {
+  play(() => {
+    party = gather()
+    _ = joined_as("other-bo", "Bo ").send(Server.lobby.take_seat(party.code))
+    tab = party.ann.open_tab("/games/{party.id}")
+    expect tab.texts(css(".seats strong")) == ["Ann", "Bo", "Cy", "Bo (2)"]
+  })
+}
