@@ -1,5 +1,6 @@
 // What a game's collectors are called.
 import calls
+import unicode
 import server/store
 import ./game { Game }
 import ./state { UserName }
@@ -26,7 +27,7 @@ pub fn names(user_names: store.Table<Text, UserName>, game: Game) -> List<Text> 
 
 fn unlike(taken: [Text], name: Str) -> Text {
   var candidate = Text(name), count = 1
-  while taken.has(candidate) {
+  while taken.any(other => reading(other) == reading(candidate)) {
     count += 1
     candidate = "{name} ({count})"
   }
@@ -34,5 +35,16 @@ fn unlike(taken: [Text], name: Str) -> Text {
   candidate
 }
 
+// This is the same for names that differ only in case, in spacing or in what can't be seen.
+fn reading(name: Str) -> Text {
+  var visible = ""
+  for char in name.chars {
+    if not unicode.is_default_ignorable(char) { visible.push_char(char) }
+  }
+
+  unicode.name_key(unicode.words(visible).join(" "))
+}
+
 expect unlike(["Ann"], "Sam") == "Sam"
+expect unlike(["Sam"], "sam") == "sam (2)"
 expect unlike(["Sam", "Sam (2)"], "Sam") == "Sam (3)"
