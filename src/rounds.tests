@@ -1,7 +1,7 @@
 // The rounds in these games last three minutes.
 import test_tabs { css }
 import server/saved_state
-import server/scenarios { kill, start, wait }
+import server/scenarios { becomes_true, kill, start, wait }
 import ./board { open_game }
 import ./fate { fates_of }
 import ./game { Settings }
@@ -103,4 +103,16 @@ test "the timekeeper doesn't end a round before its deadline, even if it's woken
   dealer.seal(edit db, "game", fates_of([1, 1, 0, 0, 1, 1, 0, 0]))
   move_on(edit db, edit tx, "game")
   expect db.games.get("game")?.market?.round == if time == deadline { 2 } else { 1 }
+}
+
+test "the title of a tab in the background says when it's your turn again"
+    with scenarios, test_tabs {
+  play(() => {
+    party = dealt()
+    tab = open_game(party, party.ann)
+    tab.click("Pass")
+    tab.hide()
+    for other in [party.bo, party.cy] { other.send(turn(party, :pass)) }
+    expect becomes_true(10s, () => tab.title() == "Your turn: Foray")
+  })
 }
