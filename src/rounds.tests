@@ -5,6 +5,7 @@ import server/scenarios { becomes_true, kill, start, wait }
 import ./board { open_game }
 import ./fate { fates_of }
 import ./game { Settings }
+import ./lobby { gather }
 import ./main { play }
 import ./market { Market }
 import ./playing { board_of, dealt, play_round, turn }
@@ -114,5 +115,34 @@ test "the title of a tab in the background says when it's your turn again"
     tab.hide()
     for other in [party.bo, party.cy] { other.send(turn(party, :pass)) }
     expect becomes_true(10s, () => tab.title() == "Your turn: Foray")
+  })
+}
+
+type Happening = ann_moves | the_others_move | time_runs_out
+
+// Ann hides the tab before the deal, and makes her own moves from another device.
+test "a hidden tab's title follows a game through whatever happens" (happenings: [Happening; 6])
+    with scenarios, test_tabs {
+  set_time_limit(2m)
+  play(() => {
+    party = gather(4)
+    tab = open_game(party, party.ann)
+    tab.hide()
+    party.ann.send(Server.playing.deal(party.id, party.shown().players))
+    for happening in happenings {
+      wait(6s)
+      board = board_of(party)
+      is_awaited = not board.is_over and not board.collectors[0].has_moved
+      expect tab.title() == if is_awaited { "Your turn: Foray" } else { "Foray" }
+      if board.is_over { return }
+
+      match happening {
+        :ann_moves => if is_awaited { party.ann.send(turn(party, :pass)) }
+        :the_others_move => if not board.collectors[1].has_moved {
+          for other in [party.bo, party.cy] { other.send(turn(party, :pass)) }
+        }
+        :time_runs_out => wait((party.shown().round_ends else panic("it's on")) - Clock.now())
+      }
+    }
   })
 }
