@@ -41,6 +41,7 @@ The game:
 - A second Sam in a game is shown as "Sam (2)", even if their name differs in case or spacing. Letters of other alphabets that only look alike aren't caught.
 - A person can host 200 games in a day, by UTC, including rematches. One that's called off doesn't count.
 - A round ends when everyone has moved, or when the time that the host chose runs out: 45 seconds, 3 minutes or a day. Whoever hasn't moved loses that turn. An outage of the server costs only the round that was open.
+- A game's tab says "Your turn" in its title. In the background it looks every five seconds, though a browser may slow that to once a minute, and a phone may stop it.
 - A turn can also be passed, or spent on taking a mushroom off sale.
 - An asking price is 1 to 10 coins. It stands from round to round, and through a slice, but is dropped when the mushroom is sold or turns blue.
 - Any mushroom can be sold: whole, pale or blue.

@@ -1,5 +1,6 @@
 // A game has one address, from the gathering to the result.
 import router
+import tab
 import ../../src/game_view
 import ../../src/playing
 import ../../src/rematch
@@ -12,6 +13,16 @@ import ./result_view { ResultView }
 view GameScreen(id: Text) at "/games/{id}" in Shell {
   live game = await Server.game_view.show(id)
   live hints = await Server.playing.my_hints(id)
+
+  // A hidden page doesn't follow changes by itself, and that's when its title is needed.
+  task watch_for_turns {
+    run while not tab.visible and @game.board?.is_over != true
+
+    loop {
+      await sleep(5s)
+      Server.refresh()
+    }
+  }
 
   <title>{@game.settings.title}</title>
   if @game.board is some(board) {
