@@ -128,3 +128,20 @@ test "a buyer doesn't pay for last round's odds" with scenarios, test_tabs {
     expect board_of(party).collectors[1].coins == 10
   })
 }
+
+test "a buyer who is deciding on a whole mushroom is told if its owner slices it"
+    with scenarios, test_tabs {
+  play(() => {
+    party = dealt()
+    play_round(party, ann: :ask(0, 4))
+    bo = open_game(party, party.bo)
+    bo.click(css(".stall .buy"))
+    expect bo.has_text(css("dialog"), "if you slice it") and bo.count(css("dialog svg.whole")) == 1
+    party.ann.send(turn(party, :slice(0)))
+    wait(2s)
+    expect not bo.has_text(css("dialog"), "if you slice it")
+    expect bo.is_visible("Ann has just sliced it, so you won't get its secret.")
+    bo.click("Pay 4 coins")
+    expect board_of(party).exhibits[0].owner == 1
+  })
+}
