@@ -1,9 +1,10 @@
 // Taking turns through the page.
 import test_tabs { css }
-import server/scenarios { becomes_true, wait }
+import server/scenarios { TestClient, becomes_true, wait }
 import ./board { open_game }
 import ./lobby { gather }
 import ./main { play }
+import ./market { Move }
 import ./playing { board_of, dealt, play_round, turn }
 
 test "the host deals, and a mushroom is sliced, priced and bought" with scenarios, test_tabs {
@@ -143,5 +144,45 @@ test "a buyer who is deciding on a whole mushroom is told if its owner slices it
     expect bo.is_visible("Ann has just sliced it, so you won't get its secret.")
     bo.click("Pay 4 coins")
     expect board_of(party).exhibits[0].owner == 1
+  })
+}
+
+type Meanwhile = sliced | repriced | withdrawn | bought_by_cy | round_ends
+
+test "a buyer's question keeps its seller and price, and has the board's picture and odds" (
+  events: [Meanwhile; 4],
+) with scenarios, test_tabs {
+  set_time_limit(2m)
+  play(() => {
+    party = dealt(6)
+    play_round(party, ann: :ask(0, 4))
+    bo = open_game(party, party.bo)
+    bo.click(css(".stall .buy"))
+    for event in events {
+      moves: List<(TestClient, Move)> = match event {
+        :sliced => [(party.ann, :slice(0))]
+        :repriced => [(party.ann, :ask(0, 9))]
+        :withdrawn => [(party.ann, :withdraw(0))]
+        :bought_by_cy => [(party.cy, :buy(0, 0, 4))]
+        :round_ends => [(party.ann, :pass), (party.cy, :pass), (party.bo, :pass)]
+      }
+
+      // Some of these are refused, as a second turn in a round is.
+      for (collector, move) in moves { _ = collector.post_call(turn(party, move)) }
+      wait(2s)
+      exhibit = board_of(party).exhibits[0]
+      expect bo.attribute(css("dialog svg"), "class")
+        == bo.attribute(css("#mushroom-0 .mushroom"), "class")
+      expect bo.has_text(
+        css("dialog"),
+        if exhibit.blue_in is none {
+          "Its public odds are {exhibit.odds.blue_if_bought.percent()}"
+        } else {
+          "It's blue"
+        },
+      )
+
+      expect bo.is_visible("Pay 4 coins") and bo.is_visible("Buy the Tall Foxcap from Ann?")
+    }
   })
 }
