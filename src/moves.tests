@@ -2,6 +2,8 @@
 import test_tabs { css }
 import server/scenarios { TestClient, becomes_true, wait }
 import ./board { open_game }
+import ./game { Settings }
+import ./game_view
 import ./lobby { gather }
 import ./main { play }
 import ./market { Move }
@@ -184,5 +186,22 @@ test "a buyer's question keeps its seller and price, and has the board's picture
 
       expect bo.is_visible("Pay 4 coins") and bo.is_visible("Buy the Tall Foxcap from Ann?")
     }
+  })
+}
+
+test "a question that was left open doesn't follow a buyer to another game"
+    with scenarios, test_tabs {
+  play(() => {
+    party = dealt()
+    play_round(party, cy: :ask(8, 3))
+    id = party.ann.send(Server.lobby.host(Settings { title: "Duel", last_round: 4, pace: :daily }))
+    party.ann.send(Server.lobby.add_computer(id))
+    party.ann.send(Server.playing.deal(id, party.ann.send(Server.game_view.show(id)).players))
+    ann = party.ann.open_tab("/")
+    ann.click(css("a.card", showing: "Foray"))
+    ann.click(css(".stall .buy"))
+    ann.back()
+    ann.click(css("a.card", showing: "Duel"))
+    expect ann.is_visible("Round 1 of 4") and ann.count(css("dialog")) == 0
   })
 }

@@ -38,13 +38,20 @@ pub view OwnerButtons(play: Play, exhibit: Exhibit) {
 
 pub view BuyButton(play: Play, exhibit: Exhibit, price: Price) {
   can_afford = play.me().coins >= price
+  offer = Offer {
+    round: play.board.round,
+    number: exhibit.number,
+    seller: exhibit.owner,
+    price,
+    was_whole: exhibit.slice is none,
+  }
 
   <button
     class="small buy"
     class.primary={can_afford}
     aria-label="Buy {species.name_of(exhibit.number)} for {price}"
     disabled={not (play.may_move() and can_afford)}
-    on.click={purchase_dialog.consider(Offer { round: play.board.round, exhibit, price })}
+    on.click={purchase_dialog.consider(offer)}
   >
     if can_afford { "Buy for {price}" } else { "You need {price}" }
   </button>

@@ -3,15 +3,16 @@ import widgets/dialog
 import widgets/toasts
 import ../../share/species
 import ../../share/terms { Price }
-import ../../src/board { Exhibit }
+import ../../src/market { Seat }
 import ../../src/playing
 import ./exhibit_card { SecretHint }
 import ./mushroom { Mushroom, look_of }
 import ./play { Play }
 import ./wording { coins }
 
-// An offer as it stood when the buyer pressed Buy.
-pub data Offer { round: Size, exhibit: Exhibit, price: Price }
+// An offer as it stood when the buyer pressed Buy. The mushroom itself is drawn from the board,
+// since a price stands through a slice.
+pub data Offer { round: Size, number: Int, seller: Seat, price: Price, was_whole: Bool }
 
 // This outlives the Buy button, so that a buyer who has been beaten is told so.
 var considered: Offer? = none
@@ -29,7 +30,7 @@ pub view PurchaseDialog(play: Play) {
     await Server.playing.take_turn(
       play.id,
       offer.round,
-      :buy(offer.exhibit.number, offer.exhibit.owner, offer.price),
+      :buy(offer.number, offer.seller, offer.price),
     ) catch refusal {
       if refusal.kind is not :invalid { fail refusal }
 
@@ -39,15 +40,18 @@ pub view PurchaseDialog(play: Play) {
   }
 
   if @considered is some(offer) {
-    exhibit = offer.exhibit
+    exhibit = play.board.exhibits[offer.number]
 
     <dialog.Dialog aria-label="Buy a mushroom" on.close={@considered = none}>
       <form on.submit={pay(offer)}>
         <div class="dialog-title">
           <Mushroom number={exhibit.number} look={look_of(exhibit)}/>
-          <h2>"Buy the {species.name_of(exhibit.number)} from {play.name_of(exhibit.owner)}?"</h2>
+          <h2>"Buy the {species.name_of(exhibit.number)} from {play.name_of(offer.seller)}?"</h2>
         </div>
         <p class="muted">{wording.appraisal(exhibit, exhibit.odds.blue_if_bought)}</p>
+        if offer.was_whole and exhibit.slice is some(slice) {
+          <p role="alert">"{play.name_of(slice.slicer)} has just sliced it, so you won't get its secret."</p>
+        }
         <SecretHint play={play} exhibit={exhibit}/>
         <footer>
           <button type="button" class="ghost" on.click={@considered = none}>"Cancel"</button>
