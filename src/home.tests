@@ -69,3 +69,16 @@ test "a newcomer follows a link, reads the rules, joins and takes a seat"
     expect tab.texts(css(".seats strong")) == ["Ann", "Bo", "Cy", "Di"]
   })
 }
+
+test "a code is found when it's pasted with a no-break space, and dots are refused as no code"
+    with scenarios, test_tabs {
+  is_pasted = each(true, false)
+  play(() => {
+    (party, tab) = (gather(), joined("Di").open_tab("/"))
+    tab.type("Their game's code", if is_pasted { "{party.code}\u{a0}" } else { ".." })
+    tab.click("Find the game")
+    expect tab.is_visible(
+      if is_pasted { "Take a seat" } else { "Enter the code that your host gave you." }
+    )
+  })
+}
