@@ -82,3 +82,21 @@ test "a code is found when it's pasted with a no-break space, and dots are refus
     )
   })
 }
+
+const clutter: List<Text> = ["", " ", "\u{a0}", "\u{200b}", ".", "-", "/", "“"]
+
+test "whatever is typed round a code or within it, its letters and digits decide" (
+  picks: [u8; 3],
+  has_code: Bool,
+) with scenarios, test_tabs {
+  set_time_limit(2m)
+  play(() => {
+    (party, tab) = (gather(), joined("Di").open_tab("/"))
+    code: Text = if has_code { party.code.lower_ascii() } else { "" }
+    around = picks.map(pick => clutter[Int(pick) % clutter.size])
+    typed = around[0] + code[..code.size / 2] + around[1] + code[code.size / 2..] + around[2]
+    tab.type("Their game's code", typed)
+    tab.click("Find the game")
+    expect tab.is_visible("Take a seat") == has_code and (tab.address() == "/") == not has_code
+  })
+}
