@@ -38,6 +38,7 @@ The game:
 ## Other rules
 
 - A game has two to six collectors, who start with ten coins each, and lasts 4 to 16 rounds.
+- Only the letters and digits of a game's code count, in either case.
 - A second Sam in a game is shown as "Sam (2)", even if their name differs in case or spacing. Letters of other alphabets that only look alike aren't caught.
 - A person can host 200 games in a day, by UTC, including rematches. One that's called off doesn't count.
 - A round ends when everyone has moved, or when the time that the host chose runs out: 45 seconds, 3 minutes or a day. Whoever hasn't moved loses that turn. An outage of the server costs only the round that was open.

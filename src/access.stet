@@ -1,7 +1,7 @@
 // Who may see and do what. Queries and mutations get their rows from these functions.
 import calls
+import ../share/typed_code
 import ./game { Game }
-import ./game_code
 import ./market { Seat }
 import ./state { State }
 
@@ -43,7 +43,7 @@ pub fn game_to_arrange(db: State, user_id: Str, id: Str) -> Game {
 
 // Returns the game that a code is for, and its id. After the deal, a code is no use to a newcomer.
 pub fn invited_game(db: State, user_id: Str, code: Str) -> (Text, Game) {
-  (id, game) = db.games.find(it => it.code, game_code.tidy(code))
+  (id, game) = db.games.find(it => it.code, typed_code.tidy(code))
     else fail calls.not_found("No game has that code. Check it with your host.")
   if game.market is not none and game.seat_of(user_id) is none { fail already_dealt() }
   (id, game)

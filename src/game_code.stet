@@ -12,8 +12,3 @@ pub fn draw() -> Text {
   for _ in 0..length { code.push(symbols[clock.random_id(symbols.size)]) }
   code
 }
-
-// Forgives the case and the spaces in a code that someone has typed.
-pub fn tidy(typed: Str) -> Text { typed.trim().upper_ascii().replace(" ", "") }
-
-expect tidy(" abc 234\n") == "ABC234"

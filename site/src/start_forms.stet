@@ -1,6 +1,7 @@
 // The two ways into a game.
 import router
 import ../../share/terms { Pace }
+import ../../share/typed_code { TypedCode }
 import ../../src/lobby
 import ./layout { Field }
 
@@ -26,7 +27,7 @@ pub view HostForm() {
 }
 
 pub view CodeForm() {
-  fn look_up(code: Text) { router.push("/join/{code}") }
+  fn look_up(code: TypedCode) { router.push("/join/{typed_code.tidy(code)}") }
 
   <form class="card" on.submit={look_up(form)}>
     <h2>"Join a friend"</h2>
