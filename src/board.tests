@@ -128,3 +128,14 @@ test "a mushroom that has been sold still names its slicer, who keeps the hint"
     expect ann.is_visible("Sliced by you in round 2") and ann.count(css("#basket-1 .hint")) == 1
   })
 }
+
+test "someone with only a keyboard can find out what a late round is" with scenarios, test_tabs {
+  play(() => {
+    party = dealt(4)
+    play_round(party, ann: :slice(0))
+    tab = open_game(party, party.bo)
+    expect tab.texts(css(".rounds b")).has("late")
+    tab.press_in("Rules", "enter")
+    expect tab.has_text(css("dialog"), "The game ends before")
+  })
+}
