@@ -4,7 +4,7 @@ import test_tabs { BrowserTab, css }
 import server/scenarios { TestClient, wait }
 import ../share/species
 import ./lobby { Party }
-import ./main { play }
+import ./main { play, play_stacked }
 import ./playing { board_of, dealt, play_round, turn }
 
 pub fn open_game(party: Party, collector: TestClient) -> BrowserTab {
@@ -137,5 +137,29 @@ test "someone with only a keyboard can find out what a late round is" with scena
     expect tab.texts(css(".rounds b")).has("late")
     tab.press_in("Rules", "enter")
     expect tab.has_text(css("dialog"), "The game ends before")
+  })
+}
+
+fn without_numbers(text: Str) -> Text {
+  text.words().list().filter(word => not word.bytes.any(byte => byte.is_digit())).join(" ")
+}
+
+test "whatever a tooltip on the board says, the rules say too" with scenarios, test_tabs {
+  play_stacked(() => {
+    party = dealt(5)
+    play_round(party, ann: :slice(0))
+    play_round(party, ann: :slice(1))
+    play_round(party)
+    tab = open_game(party, party.bo)
+    marks = tab.texts(css("[data-tip] b")).map(without_numbers)
+    meanings = tab.texts(css("[data-tip] .sr-only")).map(without_numbers)
+    expect marks.size == tab.count(css("[data-tip]")) and Set.of(marks).size == 5
+
+    tab.press_in("Rules", "enter")
+    key = tab.texts(css("dialog dt, dialog dd"))
+      .map(without_numbers)
+      .chunks(2)
+      .map(it => (it[0], it[1]))
+    for at, mark in marks { expect key.has((mark, meanings[at])) }
   })
 }
