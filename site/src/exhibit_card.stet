@@ -74,7 +74,7 @@ fn history(play: Play, exhibit: Exhibit) -> Text {
 }
 
 view RoundCell(entry: RoundOdds, ...li) {
-  (mark, meaning) = describe(entry)
+  (mark, meaning) = wording.round_cell(entry)
 
   <li
     class.open={entry.prospect is :may_turn(_)}
@@ -86,19 +86,4 @@ view RoundCell(entry: RoundOdds, ...li) {
     <b aria-hidden="true">{mark}</b>
     <span class="sr-only">{meaning}</span>
   </li>
-}
-
-// Returns what a round's cell shows, and what that means.
-fn describe(entry: RoundOdds) -> (Text, Text) {
-  round = entry.round
-  match entry.prospect {
-    :stayed_pale => ("pale", "It stayed pale in round {round}.")
-    :turned => ("blue", "It turned blue as round {round} ended.")
-    :already_blue => ("·", "It stays blue in round {round}.")
-    :after_the_game => ("late", "The game ends before round {round}.")
-    :may_turn(chance) => (
-      chance.fine_percent(),
-      "The chance that it turns as round {round} ends is {chance.fine_percent()}.",
-    )
-  }
 }

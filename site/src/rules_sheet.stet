@@ -3,7 +3,9 @@ import icons { Icon }
 import widgets/dialog
 import ../../share/chance { Chance }
 import ../../share/terms { blue_payout, longest_wait, starting_coins }
+import ../../src/odds { RoundOdds }
 import ./mushroom { Look, Mushroom }
+import ./wording
 
 pub view RulesButton() {
   var is_open = false
@@ -21,6 +23,7 @@ pub view RulesButton() {
         <Steps/>
         <Trading/>
         <ReadingTheOdds/>
+        <KeyToRounds/>
         <small class="muted">
           "These mushrooms are imaginary. Color says nothing about whether a real one is safe."
         </small>
@@ -81,4 +84,25 @@ view ReadingTheOdds() {
   <p>
     "As one fades, the others of its species rise. The odds never use a secret, so ask yourself why the slicer is selling."
   </p>
+}
+
+const sample_rounds: List<RoundOdds> = [
+  RoundOdds { round: 3, prospect: :may_turn(Chance { ways: 1, out_of: 8 }) },
+  RoundOdds { round: 4, prospect: :stayed_pale },
+  RoundOdds { round: 5, prospect: :turned },
+  RoundOdds { round: 6, prospect: :already_blue },
+  RoundOdds { round: 7, prospect: :after_the_game },
+]
+
+// The board's tooltips need a mouse. A tab stop for each cell would add up to 96 to a timed round.
+view KeyToRounds() {
+  <p>"Under a sliced mushroom are the four rounds in which it could turn. For example:"</p>
+  <dl class="key">
+    for entry in sample_rounds {
+      (mark, meaning) = wording.round_cell(entry)
+
+      <dt>{mark}</dt>
+      <dd>{meaning}</dd>
+    }
+  </dl>
 }

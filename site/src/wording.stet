@@ -3,6 +3,7 @@ import ../../share/chance { Chance }
 import ../../share/terms { blue_payout }
 import ../../src/board { Exhibit }
 import ../../src/game { Settings }
+import ../../src/odds { RoundOdds }
 
 pub fn terms_of(settings: Settings) -> Text {
   "{settings.last_round} rounds of up to {settings.pace.label}"
@@ -24,4 +25,19 @@ pub fn appraisal(exhibit: Exhibit, chance: Chance) -> Text {
   worth = "Its public odds are {chance.percent()}, so it pays {chance.average_coins()} of the {blue_payout} coins on average."
   if exhibit.slice is not none { return worth }
   "{worth} That's if you slice it at your first chance."
+}
+
+// Returns what a round's cell shows, and what that means.
+pub fn round_cell(entry: RoundOdds) -> (Text, Text) {
+  round = entry.round
+  match entry.prospect {
+    :stayed_pale => ("pale", "It stayed pale in round {round}.")
+    :turned => ("blue", "It turned blue as round {round} ended.")
+    :already_blue => ("·", "It stays blue in round {round}.")
+    :after_the_game => ("late", "The game ends before round {round}.")
+    :may_turn(chance) => (
+      chance.fine_percent(),
+      "The chance that it turns as round {round} ends is {chance.fine_percent()}.",
+    )
+  }
 }
