@@ -15,7 +15,7 @@
 .with-side { display: grid; gap: 1.5rem; grid-template-columns: minmax(0, 1fr); align-items: start }
 @media (min-width: 62rem) { .with-side { grid-template-columns: minmax(0, 1fr) 20rem } }
 
-.centered { width: 100%; max-width: 30rem; margin-inline: auto; text-align: center }
+.centered { width: 100%; max-width: 30rem; margin-inline: auto; text-align: center; overflow-wrap: anywhere }
 .centered > * { align-self: center; justify-self: center }
 .bunch { display: flex; justify-content: center }
 .dialog-title { display: flex; align-items: center; gap: 0.75rem; overflow-wrap: anywhere }
@@ -23,6 +23,9 @@
 .brand { --mushroom-size: 2rem; font-family: var(--font-heading) }
 h2 { font-family: var(--font-heading); font-size: 1.25rem }
 h1 { overflow-wrap: anywhere }
+
+/* These can hold long names. A dialog that's drawn in the top bar would inherit its single line. */
+dialog, .status { white-space: normal; overflow-wrap: anywhere }
 
 .sign-in { width: 100%; max-width: 24rem; margin-inline: auto }
 .signed-out { visibility: hidden }
