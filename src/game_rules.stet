@@ -22,6 +22,15 @@ pub fn seats_are_chosen(was: Game?, now: Game?, user_id: Str) -> Bool {
   nobody_dragged_in and (nobody_pushed_out or was?.host_id == user_id)
 }
 
+// `seats_are_chosen` covers people, and who may remove a computer.
+pub fn only_host_arranges(was: Game?, now: Game?, user_id: Str) -> Bool {
+  before = was else return true
+  after = now else return true
+  before.host_id == user_id or (after.settings == before.settings
+    and after.code == before.code
+    and after.players.all(player => player is :person(_) or before.players.has(player)))
+}
+
 pub fn keeps_host(was: Game?, now: Game?) -> Bool {
   was is none or now is none or now?.host_id == was?.host_id
 }

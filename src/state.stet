@@ -166,6 +166,12 @@ fn check_seating(before: Games, after: Games, edit tx: saved_state.Tx) {
     tx.keeps_rule("people seat themselves, and only the host unseats another", is_chosen)
   proved require kept_chosen
 
+  is_arranged =
+    after.all_changes(before, (_, was, now) => game_rules.only_host_arranges(was, now, tx.user_id))
+  kept_arranged =
+    tx.keeps_rule("only the host adds a computer, or changes the settings or the code", is_arranged)
+  proved require kept_arranged
+
   one_seat =
     after.all_changes(before, (_, was, now) => game_rules.nobody_gains_a_second_seat(was, now))
   kept_one_seat = tx.keeps_rule("nobody has two seats in a game", one_seat)

@@ -128,6 +128,18 @@ test "a game keeps its host, and nobody has two seats in it" {
     == "nobody has two seats in a game"
 }
 
+test "only the host adds a computer, or changes the settings or the code" {
+  rule = "only the host adds a computer, or changes the settings or the code"
+  user_id = each("ann", "bo", "di")
+  broken = broken_in_game(user_id, "waiting", game => match each(0..3) {
+    0 => game.players.push(:computer("Vole"))
+    1 => { game.settings.last_round = 16 }
+    else => { game.code = "BBBBBB" }
+  })
+
+  expect if user_id == "ann" { broken is none } else { broken == rule }
+}
+
 fn broken_by_deal(user_id: Str, anns_waits: [Int], market: Market = Market(3, 4)) -> Text? {
   broken_by(user_id, current => {
     current.games.put("waiting", Game { ..anns_game(), market, round_ends: deadline })
