@@ -26,9 +26,10 @@ pub fn seats_are_chosen(was: Game?, now: Game?, user_id: Str) -> Bool {
 pub fn only_host_arranges(was: Game?, now: Game?, user_id: Str) -> Bool {
   before = was else return true
   after = now else return true
-  before.host_id == user_id or (after.settings == before.settings
-    and after.code == before.code
-    and after.players.all(player => player is :person(_) or before.players.has(player)))
+  before.host_id == user_id
+    or (after.settings == before.settings
+      and after.code == before.code
+      and after.players.all(player => player is :person(_) or before.players.has(player)))
 }
 
 pub fn keeps_host(was: Game?, now: Game?) -> Bool {

@@ -50,7 +50,9 @@ pub view PurchaseDialog(play: Play) {
         </div>
         <p class="muted">{wording.appraisal(exhibit, exhibit.odds.blue_if_bought)}</p>
         if offer.was_whole and exhibit.slice is some(slice) {
-          <p role="alert">"{play.name_of(slice.slicer)} has just sliced it, so you won't get its secret."</p>
+          <p role="alert">
+            "{play.name_of(slice.slicer)} has just sliced it, so you won't get its secret."
+          </p>
         }
         <SecretHint play={play} exhibit={exhibit}/>
         <footer>
