@@ -34,7 +34,8 @@ pub data Board {
   turns: List<Turn>,
 }
 
-// Each collector is shown with the coins that they have, and the total and place that they're due.
+// Each collector is shown with the coins that they have, the total and place that they're due, and
+// whether they've had their turn.
 pub spec fn Board.has_standings_of(self, market: Market) -> Bool {
   every seat, shown in @collectors {
     shown.seat == seat
@@ -42,6 +43,8 @@ pub spec fn Board.has_standings_of(self, market: Market) -> Bool {
       and shown.worth == market.due_total(seat)
       and shown.worth == shown.coins + 10 * shown.blue_count
       and shown.place == market.due_place(seat)
+      and shown.has_moved
+        == any turn in market.turns { turn.round == market.round and turn.seat == seat }
   }
 }
 

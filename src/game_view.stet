@@ -25,10 +25,20 @@ export query show(user: User, db: State, id: Text) -> GameView {
   // A game is shown to its collectors, and to nobody else.
   claim succeeds == access.has_seat(db, user.id, id)
 
+  // Each of them is shown their own seat, and the real collectors and deadline.
+  claim if succeeds and db.games.row(id) is some(saved) {
+    saved.players.get(result.own_seat) == :person(user.id)
+      and result.players == saved.players
+      and result.round_ends == saved.round_ends
+  }
+
   // Once it's dealt, they see how every collector really stands.
   claim if succeeds and db.games.row(id) is some(saved) and saved.market is some(market) {
     result.board is some(shown)
       and shown.is_over == (market.round > market.last_round)
+      and shown.round == market.round
+      and shown.last_round == market.last_round
+      and shown.turns == market.turns
       and shown.collectors.size == saved.players.size
       and shown.has_standings_of(market)
   }
