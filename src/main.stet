@@ -32,7 +32,7 @@ claim never uses private_rows.read_as except [
 claim never uses private_rows.Private.read_for_index
 
 // The dealer trusts its callers, who could name another user, or end rounds on a copy of a game to
-// see what turns. So it has only these, which secrecy.stet covers, and the timekeeper.
+// see what turns. So it has only these, which secrecy.stet covers.
 claim never uses dealer.hints_for except [playing.my_hints]
 claim never uses dealer.waits_for except [playing.final_waits]
 
@@ -40,6 +40,7 @@ claim never uses dealer.end_round except [
   playing.take_turn,
   rounds.keep_time,
   secrecy.round_end_shows_only_colors,
+  secrecy.timekeeper_hides_fates,
 ]
 
 fn main() {

@@ -27,7 +27,7 @@ pub fn keep_time() {
   jobs.when_due(database, db => db.games.times(it => it.due), move_on)
 }
 
-fn move_on(edit db: State, edit tx: Tx, id: Str) {
+pub fn move_on(edit db: State, edit tx: Tx, id: Str) {
   var game = db.games.get(id) else panic("a row that's due is there")
   if game.is_out_of_time(tx.now) {
     dealer.end_round(db, id, edit game, tx.now)

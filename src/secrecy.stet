@@ -12,6 +12,7 @@ import ./home
 import ./lobby
 import ./market { Move, Specimen }
 import ./playing { sliced_by }
+import ./rounds
 import ./state { State }
 
 type Outcome<T, E> = replied(T) | refused(E)
@@ -114,7 +115,7 @@ pub fn ending_hides_hints(
 }
 
 // Whether a turn is refused, and why, doesn't depend on any fate or hint. Nor does the game that it
-// leaves, unless it ends the round.
+// leaves, apart from its mushrooms if it ends the round.
 pub fn turns_hide_fates(
   db: State,
   edit tx: Tx,
@@ -129,8 +130,22 @@ pub fn turns_hide_fates(
   (first_refusal, first) = try_turn(copy db, edit tx, id, round, move, one)
   (second_refusal, second) = try_turn(copy db, edit tx, id, round, move, other)
 
-  spec round_goes_on = first?.market?.round == db.games.row(id)?.market?.round
-  proof_only(identical(first_refusal, second_refusal) and if round_goes_on { first == second })
+  proof_only(
+    identical(first_refusal, second_refusal) and look_alike(db.games.row(id), first, second)
+  )
+}
+
+// Compares two games that `before` could become. If its round has ended, their mushrooms may
+// differ. The saved rules then tie those to the turn that was taken, and to which ones were due to
+// turn.
+spec fn look_alike(before: Game?, first: Game?, second: Game?) -> Bool {
+  if first?.market?.round == before?.market?.round { return first == second }
+  first is some(one)
+    and second is some(other)
+    and Game { ..one, market: none } == Game { ..other, market: none }
+    and one.market?.round == other.market?.round
+    and one.market?.coins == other.market?.coins
+    and one.market?.turns == other.market?.turns
 }
 
 type TurnRefusal = by_game(CallError) | by_store(error.Error)
@@ -154,6 +169,29 @@ fn try_turn(
   }
 
   (none, db.games.get(id))
+}
+
+// The same goes for the timekeeper, so a computer's move owes nothing to a fate or a hint.
+pub fn timekeeper_hides_fates(
+  db: State,
+  edit tx: Tx,
+  id: Text,
+  one: List<Fate>,
+  other: List<Fate>,
+) -> ProofOnly<Bool> fails nothing {
+  claim result
+
+  first = try_moving_on(copy db, edit tx, id, one)
+  second = try_moving_on(copy db, edit tx, id, other)
+  proof_only(look_alike(db.games.row(id), first, second))
+}
+
+// Wakes the timekeeper for a game that has these fates, and returns the game afterward.
+fn try_moving_on(take db: State, edit tx: Tx, id: Text, fates: List<Fate>) -> Game? {
+  // allow(lost-edit): this is a dry run.
+  db.fates.put(id, state.fates_row(fates))
+  rounds.move_on(edit db, edit tx, id)
+  db.games.get(id)
 }
 
 // The end of a round, by a turn or by the clock, shows which mushrooms turn, and nothing more.
