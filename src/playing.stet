@@ -18,10 +18,10 @@ export mutation deal(_user: User, id: Text, seen: List<Player>) -> After<Deal, (
   After(Deal { id, seen, fates: fate.draw_fates(most_collectors) })
 }
 
-type Deal { id: Text, seen: List<Player>, fates: List<Fate> }
+pub type Deal { pub readonly id: Text, pub readonly seen: List<Player>, fates: List<Fate> }
   claim @fates.size == most_collectors * basket_size and game_rules.half_turn_blue(@fates)
 
-Deal is backend.Change {
+pub Deal is backend.Change {
   fn save(self, _user: User, edit db: State, edit tx: Tx) {
     claim if succeeds { db.games.row(@id)?.players == @seen }
 

@@ -11,7 +11,7 @@ import ./game_view
 import ./home
 import ./lobby
 import ./market { Move, Specimen }
-import ./playing { sliced_by }
+import ./playing { Deal, sliced_by }
 import ./rounds
 import ./state { State }
 
@@ -112,6 +112,32 @@ pub fn ending_hides_hints(
     and market.round > market.last_round
   spec waits_agree = one.map(it => it.wait) == other.map(it => it.wait)
   proof_only(if waits_agree or not may_see_waits { identical(before, after) })
+}
+
+// Whatever fates are drawn, a deal leaves the same games and names. So it copies none of them
+// there.
+pub fn deal_hides_fates(
+  db: State,
+  user: User,
+  edit tx: Tx,
+  one: Deal,
+  other: Deal,
+) -> ProofOnly<Bool> fails nothing {
+  claim if one.id == other.id and one.seen == other.seen { result }
+
+  var first = copy db, second = copy db
+
+  // allow(lost-edit): this is a dry run.
+  first_reply = outcome(() => one.save(user, edit first, edit tx))
+
+  // allow(lost-edit): so is this.
+  second_reply = outcome(() => other.save(user, edit second, edit tx))
+  proof_only(
+    identical(first_reply, second_reply) and every key: Text {
+      first.games.row(key) == second.games.row(key)
+        and first.names.row(key) == second.names.row(key)
+    }
+  )
 }
 
 // Whether a turn is refused, and why, doesn't depend on any fate or hint. Nor does the game that it
