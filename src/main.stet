@@ -31,6 +31,19 @@ claim never uses private_rows.read_as except [
 
 claim never uses private_rows.Private.read_for_index
 
+// Nor can anything else seal a guess, to compare it with a saved row.
+claim never uses private_rows.Private.new except [state.fates_row]
+claim never uses dealer.seal except [playing.Deal.save]
+
+claim never uses state.fates_row except [
+  dealer.seal,
+  secrecy.ending_hides_hints,
+  secrecy.hints_hide_the_rest,
+  secrecy.round_end_shows_only_colors,
+  secrecy.timekeeper_hides_fates,
+  secrecy.turns_hide_fates,
+]
+
 // The dealer trusts its callers, who could name another user, or end rounds on a copy of a game to
 // see what turns. So it has only these, which secrecy.stet covers.
 claim never uses dealer.hints_for except [playing.my_hints]
