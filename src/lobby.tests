@@ -1,7 +1,7 @@
 import tasks
 import test_tabs { css }
 import server/scenarios { TestClient, anonymous, becomes_true, wait }
-import ../share/terms { LastRound }
+import ../share/terms { LastRound, Pace }
 import ./account { joined, joined_as, signed_in }
 import ./game_view { GameView }
 import ./main { play }
@@ -11,9 +11,9 @@ import ./rematch
 // A game that Ann hosts, and in which Bo and Cy have the next seats.
 pub data Party { id: Text, code: Text, ann: TestClient, bo: TestClient, cy: TestClient }
 
-pub fn gather(last_round: LastRound = 8) -> Party {
+pub fn gather(last_round: LastRound = 8, pace: Pace = :relaxed) -> Party {
   (ann, bo, cy) = (joined("Ann"), joined("Bo"), joined("Cy"))
-  id = ann.send(Server.lobby.host(Settings { title: "Foray", last_round, pace: :relaxed }))
+  id = ann.send(Server.lobby.host(Settings { title: "Foray", last_round, pace }))
   code = ann.send(Server.game_view.show(id)).code
   for guest in [bo, cy] { _ = guest.send(Server.lobby.take_seat(code)) }
   Party { id, code, ann, bo, cy }

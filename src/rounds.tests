@@ -1,4 +1,4 @@
-// The rounds in these games last three minutes.
+// The rounds in these games last three minutes, unless they're brisk.
 import test_tabs { css }
 import server/saved_state
 import server/scenarios { becomes_true, kill, start, wait }
@@ -125,7 +125,7 @@ test "a hidden tab's title follows a game through whatever happens" (happenings:
     with scenarios, test_tabs {
   set_time_limit(2m)
   play(() => {
-    party = gather(4)
+    party = gather(4, :brisk)
     tab = open_game(party, party.ann)
     tab.hide()
     party.ann.send(Server.playing.deal(party.id, party.shown().players))
