@@ -12,27 +12,31 @@ pub fn changed() -> calls.CallError {
 
 // Returns the names by seat. A second Sam is "Sam (2)", so that it's plain who did what.
 pub fn names(user_names: store.Table<Text, UserName>, game: Game) -> List<Text> {
-  var given = List<Text>()
+  var given = List<Text>(), taken = List<Text>()
   for player in game.players {
     name = match player {
       :person(user_id) => Text(user_names.get(user_id) else panic("joining saves a name"))
       :computer(animal) => "{animal} (computer)"
     }
 
-    given.push(unlike(given, name))
+    plain = reading(name)
+    number = free_number(taken, plain)
+    taken.push(plain + number)
+    given.push(name + number)
   }
 
   given
 }
 
-fn unlike(taken: [Text], name: Str) -> Text {
-  var candidate = Text(name), count = 1
-  while taken.any(other => reading(other) == reading(candidate)) {
+// What has to follow a name so that it isn't one of those that are taken.
+fn free_number(taken: [Text], name: Str) -> Text {
+  var number = "", count = 1
+  while taken.has("{name}{number}") {
     count += 1
-    candidate = "{name} ({count})"
+    number = " ({count})"
   }
 
-  candidate
+  number
 }
 
 // This is the same for names that differ only in case, in spacing or in what can't be seen.
@@ -45,6 +49,6 @@ fn reading(name: Str) -> Text {
   unicode.name_key(unicode.words(visible).join(" "))
 }
 
-expect unlike(["Ann"], "Sam") == "Sam"
-expect unlike(["Sam"], "sam") == "sam (2)"
-expect unlike(["Sam", "Sam (2)"], "Sam") == "Sam (3)"
+expect free_number(["Ann"], "Sam") == ""
+expect free_number(["Sam", "Sam (2)"], "Sam") == " (3)"
+expect reading("Sam") == reading("sam")
