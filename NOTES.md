@@ -7,6 +7,10 @@
 - **When is "one round after slicing"?** Colors change as a round ends. A mushroom that's sliced in round 3 can turn as round 4, 5, 6 or 7 ends. A change at the end of the last round counts, and a later one pays nothing.
 - **The odds of what?** Of being blue when the last round ends, since that's what pays. For a whole mushroom, they suppose that it's sliced at its owner's next turn. Where it's offered to a buyer, they suppose the next round, since buying takes a turn.
 - **May the slicer see odds that use their hint?** We say no. They see the hint beside the same odds as everyone else.
+- **Should a purchase go through if the mushroom has just been sliced?** We say yes, since a price stands through a slice. A buyer who is still deciding is told. But if the slice lands while their payment is on its way, they get a sliced mushroom, and its seller has the hint. The alternative is to refuse that purchase, as for a changed price.
+- **May a hint name a round after the last?** We say yes, since it's fixed at the deal. So a late slice can earn a hint that says little. The alternative is a hint that's chosen at the slice, which could give a fate away when few rounds are left.
+- **Can someone whom the host has removed come back?** We say yes, since the code still works for them, as does the offer of a rematch. The host's only way to keep them out is a new game. The alternative is a new code, or a ban, at each removal.
+- **How long is a finished game kept?** For good, and a person's list has all of theirs. We limit each account to 200 new games a day, but someone with many email addresses can still fill the server. The alternative is to delete old games, or to join only by invitation.
 
 ## Rules that must always hold
 
@@ -16,7 +20,7 @@ Who may see and do what:
 - Anyone who is signed in can host a game, or take a seat with a game's code. The code shows them its name, its settings and who is seated.
 - Only a game's collectors can see it or play in it. Staff and admins look after accounts, and have no more rights in a game than anyone else.
 - A game keeps its host, and nobody has two seats in it.
-- Only the host can deal, call the game off, or take away someone else's seat. After the deal, nobody can change the seats or the settings.
+- Only the host can add a computer, deal, call the game off, or take away someone else's seat. They never remove or deal to someone whom they didn't see, even a namesake. After the deal, nobody can change the seats or the settings.
 
 The game:
 

@@ -5,7 +5,7 @@ A trading game for two to six friends. Each collector has ten coins and four ima
 A host picks the number of rounds and their length, and passes round a code. Computers can fill seats, so you can try it alone. NOTES.md has the rules in full.
 
     stet run --watch    # serves it at http://127.0.0.1:8081, and prints the sign-up codes that it would mail
-    stet test           # runs the tests, which need Node 22.15 or later, as --watch does
+    stet test           # runs the tests, which need Chromium, and Node 22.15 or later, as --watch does
     stet prove          # proves the claims
 
 It needs no settings and no data. Anyone can create an account, unless share/joining.stet says otherwise. Staff can invite members and disable them. Admins also give roles, and can demote or disable each other. Neither can look into a game, though whoever can read the server's disk can read the fates.
@@ -13,7 +13,7 @@ It needs no settings and no data. Anyone can create an account, unless share/joi
 ## What's proved, and what's only tested
 
 **Proved of every change that the server can save,** and checked again as it's saved (src/state.stet and src/game_rules.stet):
-- People host in their own name and seat themselves, once. A game keeps its host, and only the host unseats another, deals or calls it off.
+- People host in their own name and seat themselves, once. A game keeps its host, and only the host unseats another, adds a computer, deals or calls it off. Nobody hosts more than 200 games in a day, not counting those that were called off.
 - Two to six collectors are dealt ten coins and four whole mushrooms each, of which two are fated to turn blue. After the deal, the fates, seats and settings never change, and after the last round nor do the coins or mushrooms.
 - Each turn that's recorded is its collector's own, their first in that round, and before its deadline.
 - Only its owner prices a mushroom or takes it off sale, and that takes a turn. A price otherwise stands until the mushroom is sold or turns blue.
@@ -24,23 +24,26 @@ It needs no settings and no data. Anyone can create an account, unless share/joi
 
 **Proved of what the server answers:**
 - The game accepts any turn that its rules allow, if it's in time, and saves the move, the price and the round that were sent. One that it refuses costs nothing and isn't used up (src/playing.stet and src/market.stet).
+- A removal unseats just the collector that the host named, and a deal is to just those that they named (src/lobby.stet and src/playing.stet).
 - A game's screen and its hints are given to its collectors, and refused to anyone else. So is the list of fates, but only once the game is over.
 - Each person gets a true hint for every mushroom that they sliced, and for no other.
-- The board has each mushroom's real owner, slicer, color and price. It gives each collector their coins plus ten for each blue mushroom, and a place by that total, which ties share. A result in the list of games is worked out the same way (src/game_view.stet and src/home.stet).
+- The screen has its reader's own seat, and the real round, deadline and turns. The board has each mushroom's real owner, slicer, color and price. It gives each collector their coins plus ten for each blue mushroom, and a place by that total, which ties share. A result in the list of games is worked out the same way (src/game_view.stet and src/home.stet).
 - Every chance on the board is exact: it's the share that it says, of the possible deals that would have given that basket the colors seen so far. No possible deal is left out, so a sliced mushroom with no chance isn't fated to pay, and a certain one is (src/true_odds.stet). That each deal is listed once, and is drawn as often as the others, is only tested.
 
 **Proved about the secrets,** at every stage of a game and after it, and of refusals too (src/secrecy.stet):
 - The board with its odds, the list of games and an invitation are the same whatever the fates and hints are, and all of a game's collectors get the same board.
 - Someone's list of hints depends on no fate, and on nobody else's hint. The list of fates depends on no hint.
-- Whether a turn is refused, and why, depends on no fate or hint, and nor does what it saves while the round goes on. The end of a round depends only on which mushrooms turn then.
-- Apart from the saved rules, only those two lists, a turn and the timekeeper can open a saved fate. The compiler checks that (src/main.stet).
+- A deal leaves the same games and names, whatever fates it draws.
+- Whether a turn is refused, and why, depends on no fate or hint. Nor does the game that a turn or the timekeeper saves, including a computer's move, apart from which mushrooms turn as a round ends.
+- Apart from the saved rules, only those two lists, a turn and the timekeeper can open a saved fate, and only the deal can seal one, so no other code can make a guess to compare with a saved row. The compiler checks that (src/main.stet).
 
-**Where the proofs stop.** They cover calls that return, so they don't rule out a panic or a failed save. They trust Stet's store and its sign-in, and say nothing of how long a reply takes. They end at the server's reply, before the page rounds a chance or draws anything. They wouldn't notice new code that compared a sealed row with a guess, or a deal that copied a fate somewhere before sealing it, which are left to the leak search. Of the rows that another release saved, a start only checks that colors agree with the fates.
+**Where the proofs stop.** They cover calls that return, so they don't rule out a panic or a failed save. They trust Stet's store and its sign-in, and say nothing of how long a reply takes. They end at the server's reply, before the page rounds a chance or draws anything. They wouldn't notice a turn or a timekeeper that copied a fate into some other row, or a new mutation that tried turns or deals on a copy of the store, which are left to review and the leak search. Of the rows that another release saved, a start only checks that colors agree with the fates.
 
 **Only checked on every change:** that nobody but staff sets someone else's name.
 
 **Only tested:**
-- That the timekeeper does end a round whose time is up, how computers play, and rematches.
+- That the timekeeper does end a round whose time is up, that computers do move and how well, and rematches.
+- That the list of fates is the one that was dealt, and that collectors' names are told apart.
 - That hosting, joining and dealing are accepted, what a code shows, and which games are in someone's list.
 - Accounts, races, lost replies, crashes, and everything on the page.
 - That no other route leaks a hint, or lets a stranger in. src/access.tests searches for both, during a game and after it, and for a request that panics.
@@ -59,6 +62,7 @@ Stet's pages are experimental, and `stet doc KNOWN.pages` lists their known bugs
 For a hosting service, run `stet release --verify --target x86_64-linux-gnu` and then `stet deploy docker`, which adds a Dockerfile and out/backup. Ship everything in out/, and give it these settings. `stet doc DEPLOY BACKUPS` has the rest.
 - HOST=0.0.0.0 serves other machines, and PORT is 8080 by default. HOSTS lists the names that people call it by, separated by commas, such as notes.example.com or a router's nas.lan or nas.fritz.box. The server refuses any other, apart from an address or a local name such as localhost.
 - STET_BEHIND_PROXY=https says that a proxy in front of it handles TLS. With no proxy, as on a local network, set it to `none`. Passwords and cookies then travel unencrypted.
+- Finished games are kept for good, in memory, and anyone can create an account. If strangers can reach it, watch its memory, or turn off joining in share/joining.stet.
 - DATA is the folder that it saves in, which has to be on a disk that lasts. After the first start, set DATA_THERE=1, so that it won't start empty if that disk is missing. Back it up with `out/backup --from FOLDER --to NEW_FOLDER`, and never with cp.
 - ADMIN_EMAIL and ADMIN_PASSWORD add an admin. Use an address that's yours, since its mail can reset the password. If no admin can sign in, a new address adds another.
 - SMTP is the mail relay's HOST:PORT, and SMTP_LOGIN is user:password@HOST if it needs a login. MAIL_FROM is the sender's address, and SITE_URL is where a mail's links lead.
