@@ -2,15 +2,8 @@
 
 ## Open questions about the spec
 
-- **Half of what turns blue?** We deal each collector four mushrooms, of which exactly two will turn. So nobody is dealt a better basket, and what one mushroom does changes the odds of the other three.
-- **Do turns go round the table?** The spec has two collectors trying to buy at once, so we say no. Everyone has one turn in each round, and takes it when they like.
-- **When is "one round after slicing"?** Colors change as a round ends. A mushroom that's sliced in round 3 can turn as round 4, 5, 6 or 7 ends. A change at the end of the last round counts, and a later one pays nothing.
-- **The odds of what?** Of being blue when the last round ends, since that's what pays. For a whole mushroom, they suppose that it's sliced at its owner's next turn. Where it's offered to a buyer, they suppose the next round, since buying takes a turn.
-- **May the slicer see odds that use their hint?** We say no. They see the hint beside the same odds as everyone else.
-- **Should a purchase go through if the mushroom has just been sliced?** We say yes, since a price stands through a slice. A buyer who is still deciding is told. But if the slice lands while their payment is on its way, they get a sliced mushroom, and its seller has the hint. The alternative is to refuse that purchase, as for a changed price.
-- **May a hint name a round after the last?** We say yes, since it's fixed at the deal. So a late slice can earn a hint that says little. The alternative is a hint that's chosen at the slice, which could give a fate away when few rounds are left.
-- **Can someone whom the host has removed come back?** We say yes, since the code still works for them, as does the offer of a rematch. The host's only way to keep them out is a new game. The alternative is a new code, or a ban, at each removal.
-- **How long is a finished game kept?** For good, and a person's list has all of theirs. We limit each account to 200 new games a day, but someone with many email addresses can still fill the server. The alternative is to delete old games, or to join only by invitation.
+- **Should a bid be placed if its mushroom was sold or sliced while the bid was on its way?** We say no, since it would have been dropped had it come a moment sooner. It's refused, and doesn't count as one of the three. The alternative is to place it, as a purchase goes through a slice.
+- **Is a computer's "board's chance" the exact one, or the rounded percentage?** The exact one. At one in three, a mushroom that could add to its bonus is worth just 5 coins, so it declines 5, although 33% of 15 is less.
 
 ## Rules that must always hold
 
@@ -29,24 +22,35 @@ The game:
 - Nobody can find out a fate before it shows or the game ends, not even the host.
 - A hint is always true, and only the slicer ever sees it, even if the mushroom is sold or the game is over.
 - The odds use only public facts, and are the same for everyone.
-- Nobody gets two turns in a round, and nobody takes another person's turn.
+- Nobody gets two turns in a round. Nobody takes another person's turn, except by accepting their bid.
 - Only its owner prices or slices a mushroom. It's sliced once, and its slicer never changes.
 - Coins and mushrooms only change hands in a purchase, which takes the buyer's turn and moves one mushroom.
 - The round only goes forward, by one, when everyone has moved or its time is up. No turn counts after its round's deadline.
 - When two collectors try to buy the same mushroom, only one gets it and pays. The other keeps their coins and their turn.
-- Nobody loses a mushroom without being paid what they asked for it.
+- Nobody loses a mushroom without being paid what they asked for it, or a bid that they accepted.
+- A bid sells a mushroom only if its bidder offered, and its owner accepted, that very amount in that round. However requests race, one buyer gets it, and nobody overspends or gets two turns.
+- A bid that isn't accepted costs no coin and no turn.
 - Nobody pays a price that they didn't see, or has a move counted in a later round than the one they saw.
 - Nobody spends coins that they don't have, and trading never makes or loses a coin.
-- When the last round ends, each blue mushroom pays its owner ten coins, and the result never changes.
+- A total is exactly the coins in hand, ten for each blue mushroom, and the bonus. Once the last round ends, the result never changes.
 
 ## Other rules
 
 - A game has two to six collectors, who start with ten coins each, and lasts 4 to 16 rounds.
+- Each collector is dealt four mushrooms of one species, of which exactly two will turn.
+- Everyone has one turn in each round, and takes it when they like.
+- Colors change as a round ends. A mushroom that's sliced in round 3 can turn as round 4, 5, 6 or 7 ends. A change after the last round pays nothing.
+- The odds are of being blue when the last round ends. For a whole mushroom, they suppose that it's sliced at its owner's next turn, or in the next round where it's offered to a buyer or a bidder. A slicer sees their hint beside the same odds as everyone else.
+- A hint is fixed at the deal, so it can name a round after the last.
+- A purchase goes through even if the mushroom has just been sliced. A buyer who is still deciding is told.
+- Someone whom the host has removed can come back with the code, or to a rematch.
+- A finished game is kept for good, and a person's list has all of theirs.
+- Whoever can read the server's disk can read the fates, and any admin can demote another.
 - Only the letters and digits of a game's code count, in either case.
 - A second Sam in a game is shown as "Sam (2)", even if their name differs in case or spacing. Letters of other alphabets that only look alike aren't caught.
 - A person can host 200 games in a day, by UTC, including rematches. One that's called off doesn't count.
 - A round ends when everyone has moved, or when the time that the host chose runs out: 45 seconds, 3 minutes or a day. Whoever hasn't moved loses that turn. An outage of the server costs only the round that was open.
-- A game's tab says "Your turn" in its title. In the background it looks every five seconds, though a browser may slow that to once a minute, and a phone may stop it.
+- A game's tab says in its title when it's your turn, and when a bid awaits your answer. In the background it looks every five seconds, though a browser may slow that to once a minute, and a phone may stop it.
 - A turn can also be passed, or spent on taking a mushroom off sale.
 - An asking price is 1 to 10 coins. It stands from round to round, and through a slice, but is dropped when the mushroom is sold or turns blue.
 - Any mushroom can be sold: whole, pale or blue.
@@ -54,3 +58,22 @@ The game:
 - Once a game is over, its collectors see every fate. The hints stay private.
 - Whoever first asks to play again hosts the rematch, with the same settings. The others are offered a seat until it's dealt.
 - The host can fill seats with computers. They go by the public odds alone, and move after the people have, or ten seconds before the round ends. They aren't carried over to a rematch.
+
+The variety bonus:
+
+- When the last round ends, a collector gets 5 coins for each species of which they hold a blue mushroom, except the one that they were dealt. The totals that are shown during play count it too.
+- It's a host's setting, which is on by default, shown in the lobby and the invitation, and kept by a rematch. Games that were hosted before it existed don't have it, and so nor do their rematches.
+- The standings have a column for it, in a game that has it.
+- A mushroom could add to someone's bonus if the game has the bonus, it isn't of their dealt species, and they hold no other blue one of its species. They're told so before they buy or bid, whatever its odds.
+- To a computer, a mushroom is worth the board's chance of ending blue times ten, or times fifteen if it could add to its bonus. It goes by that when it buys, prices or answers a bid, and doesn't offer one that's worth ten coins or more to it.
+
+Bids, in every game:
+
+- A collector who hasn't moved in this round may bid 1 to 10 coins, and no more than they hold, for anyone else's mushroom. If it has an asking price, the bid must be lower. Pricing it afterward leaves the bid open.
+- Each collector has one open bid at most, and a new one replaces it. They can make three in a round, whatever becomes of them. A refused request doesn't count.
+- Bidding, withdrawing a bid and answering one take no turn, and don't extend the round's time. None of them is allowed after the deadline.
+- Everyone in the game sees each open bid on its mushroom, with the bidder and the amount, and the owner is alerted.
+- The owner may accept or decline a bid, before or after their own turn. An answer or a withdrawal is for the bid that was seen, and is refused if that has gone, even if another of the same amount has taken its place.
+- An accepted bid is the bidder's purchase, at the bid's amount. It takes the bidder's turn and ends any asking price, and it ends the round if everyone has then moved. The field notes show it as an accepted bid.
+- A bid is dropped when its bidder takes another turn, when the mushroom is sold or sliced, or when the round ends. The bidder is told if it's accepted, declined or dropped, and their field notes keep that.
+- A computer answers a bid within three seconds, and accepts just when the bid is more than the mushroom is worth to it. Computers don't bid.
