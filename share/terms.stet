@@ -1,6 +1,7 @@
 // The numbers and choices of the game, which the server enforces and the page explains.
 
 pub const blue_payout = 10
+pub const variety_bonus = 5
 pub const starting_coins = 10
 pub const basket_size = 4
 pub const longest_wait = 4

@@ -5,12 +5,13 @@ import ./market { Market, Seat, Slice, Specimen, Turn }
 import ./odds { Odds }
 import ./true_odds
 
-// `worth` counts what their blue mushrooms will pay, and `place` goes by that.
+// `worth` counts what their blue mushrooms will pay and their bonus, and `place` goes by that.
 pub data Collector {
   key seat: Seat,
   name: Text,
   coins: Int,
   blue_count: Int,
+  bonus: Int,
   worth: Int,
   place: Int,
   has_moved: Bool,
@@ -23,12 +24,14 @@ pub data Exhibit {
   blue_in: Size?,
   price: Price?,
   odds: Odds,
+  could_add_to_bonus: List<Bool>,  // by seat
 }
 
 pub data Board {
   round: Size,
   last_round: Int,
   is_over: Bool,
+  has_bonus: Bool,
   collectors: List<Collector>,  // by seat
   exhibits: List<Exhibit>,      // by number
   turns: List<Turn>,
@@ -41,7 +44,8 @@ pub spec fn Board.has_standings_of(self, market: Market) -> Bool {
     shown.seat == seat
       and shown.coins == (market.coins.get(seat) else 0)
       and shown.worth == market.due_total(seat)
-      and shown.worth == shown.coins + 10 * shown.blue_count
+      and shown.bonus == market.due_bonus(seat)
+      and shown.worth == shown.coins + 10 * shown.blue_count + shown.bonus
       and shown.place == market.due_place(seat)
       and shown.has_moved
         == any turn in market.turns { turn.round == market.round and turn.seat == seat }
@@ -58,6 +62,10 @@ pub spec fn Board.has_exhibits_of(self, market: Market) -> Bool {
         price: shown.price,
       }
       and true_odds.are_right(shown.odds, market, number)
+      and shown.could_add_to_bonus.size == market.coins.size
+      and every seat, could_add in shown.could_add_to_bonus {
+        could_add == market.is_new_variety(seat, number)
+      }
   }
 }
 
@@ -75,6 +83,7 @@ pub fn Board.new(market: Market, names: [Text]) -> Board {
     round: market.round,
     last_round: market.last_round,
     is_over: market.is_over(),
+    has_bonus: market.has_bonus,
     collectors: List.filled_by(names.size, seat => Collector(market, seat, names[seat])),
     exhibits: List.filled_by(market.specimens.size, number => Exhibit(market, number)),
     turns: market.turns,
@@ -87,6 +96,7 @@ fn Collector.new(market: Market, seat: Seat, name: Str) -> Collector {
     name,
     coins: market.coins[seat],
     blue_count: market.blue_count(seat),
+    bonus: market.bonus(seat),
     worth: market.worth(seat),
     place: market.place(seat),
     has_moved: market.has_moved(seat),
@@ -95,5 +105,6 @@ fn Collector.new(market: Market, seat: Seat, name: Str) -> Collector {
 
 fn Exhibit.new(market: Market, number: Size) -> Exhibit {
   Specimen { owner, slice, blue_in, price } = market.specimens[number]
-  Exhibit { number, owner, slice, blue_in, price, odds: odds.for_specimen(market, number) }
+  could_add_to_bonus = List.filled_by(market.coins.size, seat => market.could_add_to_bonus(seat, number))
+  Exhibit { number, owner, slice, blue_in, price, odds: odds.for_specimen(market, number), could_add_to_bonus }
 }

@@ -55,6 +55,7 @@ pub fn deal_is_equal(was: Game?, now: Game?) -> Bool {
   market = game.market else return true
   2 <= game.players.size <= 6
     and market.last_round == game.settings.last_round
+    and market.has_bonus == game.settings.has_bonus
     and market.round == 1
     and market.turns.is_empty()
     and market.coins.size == game.players.size
@@ -68,6 +69,7 @@ pub fn deal_is_final(was: Game?, now: Game?) -> Bool {
   market = before.market else return true
   now is some(after)
     and after.market?.last_round == market.last_round
+    and after.market?.has_bonus == market.has_bonus
     and after.market?.coins.size == market.coins.size
     and after.market?.specimens.size == market.specimens.size
     and after.players == before.players

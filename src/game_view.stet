@@ -38,6 +38,7 @@ export query show(user: User, db: State, id: Text) -> GameView {
       and shown.is_over == (market.round > market.last_round)
       and shown.round == market.round
       and shown.last_round == market.last_round
+      and shown.has_bonus == market.has_bonus
       and shown.turns == market.turns
       and shown.collectors.size == saved.players.size
       and shown.has_standings_of(market)

@@ -30,7 +30,7 @@ pub Deal is backend.Change {
     if game.players != @seen { fail seating.changed() }
     if count < fewest_collectors { fail calls.invalid("It takes two collectors to trade.") }
 
-    game.market = Market(count, game.settings.last_round)
+    game.market = Market(count, game.settings.last_round, game.settings.has_bonus)
     game.restart_clock(tx.now)
     dealer.seal(edit db, @id, @fates[..count * basket_size])
     db.games.put(@id, game)

@@ -157,13 +157,14 @@ test "only the host deals or calls a game off" {
 
 test "everyone is dealt ten coins and four whole mushrooms" {
   var market = Market(3, 4)
-  match each(0..7) {
+  match each(0..8) {
     0 => market.coins = [11, 9, 10]
     1 => market.coins.push(10)
     2 => market.specimens[4].owner = 0
     3 => market.specimens[4].price = 1
     4 => market.round = 2
     5 => market.last_round = 5
+    6 => market.has_bonus = true
     else => record(edit market, 1, :pass)
   }
 
@@ -190,6 +191,7 @@ test "a dealt game keeps its seats and settings" {
   expect broken_in_game("ann", "in play", game => game.players.swap(0, 1)) == rule
   expect broken_in_game("ann", "in play", game => { game.settings.pace = :brisk }) == rule
   expect broken_in_market("ann", market => { market.last_round = 9 }) == rule
+  expect broken_in_market("ann", market => { market.has_bonus = true }) == rule
   expect broken_in_market("ann", market => market.coins.push(0)) == rule
   expect broken_in_market("ann", market => market.specimens.push(Specimen { owner: 0 })) == rule
 }
