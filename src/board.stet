@@ -105,6 +105,15 @@ fn Collector.new(market: Market, seat: Seat, name: Str) -> Collector {
 
 fn Exhibit.new(market: Market, number: Size) -> Exhibit {
   Specimen { owner, slice, blue_in, price } = market.specimens[number]
-  could_add_to_bonus = List.filled_by(market.coins.size, seat => market.could_add_to_bonus(seat, number))
-  Exhibit { number, owner, slice, blue_in, price, odds: odds.for_specimen(market, number), could_add_to_bonus }
+  could_add_to_bonus =
+    List.filled_by(market.coins.size, seat => market.could_add_to_bonus(seat, number))
+  Exhibit {
+    number,
+    owner,
+    slice,
+    blue_in,
+    price,
+    odds: odds.for_specimen(market, number),
+    could_add_to_bonus,
+  }
 }

@@ -9,7 +9,7 @@ import ./playing { board_of, dealt, play_round }
 test "the result adds ten coins for each blue mushroom, and ranks the collectors"
     with scenarios, test_tabs {
   play(() => {
-    party = dealt()
+    party = dealt(has_bonus: false)
     for place in 0..4 { play_round(party, :slice(place), :slice(4 + place)) }
 
     // Cy sells a mushroom that nobody slices, so only the price matters.

@@ -11,9 +11,9 @@ import ./rematch
 // A game that Ann hosts, and in which Bo and Cy have the next seats.
 pub data Party { id: Text, code: Text, ann: TestClient, bo: TestClient, cy: TestClient }
 
-pub fn gather(last_round: LastRound = 8, pace: Pace = :relaxed) -> Party {
+pub fn gather(last_round: LastRound = 8, pace: Pace = :relaxed, has_bonus: Bool = true) -> Party {
   (ann, bo, cy) = (joined("Ann"), joined("Bo"), joined("Cy"))
-  id = ann.send(Server.lobby.host(Settings { title: "Foray", last_round, pace }))
+  id = ann.send(Server.lobby.host(Settings { title: "Foray", last_round, pace, has_bonus }))
   code = ann.send(Server.game_view.show(id)).code
   for guest in [bo, cy] { _ = guest.send(Server.lobby.take_seat(code)) }
   Party { id, code, ann, bo, cy }

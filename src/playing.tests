@@ -8,8 +8,8 @@ import ./board { Board }
 import ./lobby { Party, gather }
 import ./main { play }
 
-pub fn dealt(last_round: LastRound = 8) -> Party {
-  party = gather(last_round)
+pub fn dealt(last_round: LastRound = 8, has_bonus: Bool = true) -> Party {
+  party = gather(last_round, has_bonus: has_bonus)
   party.ann.send(Server.playing.deal(party.id, party.shown().players))
   party
 }

@@ -37,7 +37,9 @@ view Basket(play: Play, collector: Collector) {
       <span class="badge warning purse"><Icon name={icons.coins}/>{coins(collector.coins)}</span>
       if collector.blue_count > 0 {
         <span class="badge primary purse">
-          "{collector.blue_count} blue, so {collector.worth} in all"
+          "{collector.blue_count} blue"
+          if collector.bonus > 0 { " and a bonus of {collector.bonus}" }
+          ", so {collector.worth} in all"
         </span>
       }
     </div>

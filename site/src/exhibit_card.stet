@@ -1,7 +1,7 @@
 // One mushroom: how it looks, its public odds, and what its slicer alone knows.
 import icons { Icon }
 import ../../share/species
-import ../../share/terms { blue_payout }
+import ../../share/terms { blue_payout, variety_bonus }
 import ../../src/board { Exhibit }
 import ../../src/odds { RoundOdds }
 import ./move_buttons { BuyButton, OwnerButtons }
@@ -63,6 +63,15 @@ pub view SecretHint(play: Play, exhibit: Exhibit) {
       and play.quiet_round(exhibit.number) is some(round)
       and round >= play.board.round {
     <p class="hint"><Icon name={icons.lock}/>"Your secret: not in round {round}"</p>
+  }
+}
+
+// For someone who is about to trade this mushroom.
+pub view BonusNote(play: Play, exhibit: Exhibit) {
+  if exhibit.could_add_to_bonus[play.own_seat] {
+    <p class="primary bonus-note">
+      "It could add {coins(variety_bonus)} to your variety bonus, since you hold no other blue {species.of(exhibit.number).title}."
+    </p>
   }
 }
 

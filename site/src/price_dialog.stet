@@ -4,7 +4,7 @@ import ../../share/species
 import ../../share/terms { Price, blue_payout }
 import ../../src/board { Exhibit }
 import ../../src/playing
-import ./exhibit_card { SecretHint }
+import ./exhibit_card { BonusNote, SecretHint }
 import ./mushroom { Mushroom, look_of }
 import ./play { Play }
 import ./wording { coins }
@@ -24,6 +24,7 @@ pub view PriceDialog(play: Play, exhibit: Exhibit, on.close) {
         <h2>"Sell the {species.name_of(exhibit.number)}"</h2>
       </div>
       <p class="muted">{wording.appraisal(exhibit, exhibit.odds.blue_by_end)}</p>
+      <BonusNote play={play} exhibit={exhibit}/>
       <SecretHint play={play} exhibit={exhibit}/>
       <label>
         "Asking price" <input type="range" min="1" max={blue_payout} value={edit @price}/>

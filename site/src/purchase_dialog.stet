@@ -5,7 +5,7 @@ import ../../share/species
 import ../../share/terms { Price }
 import ../../src/market { Seat }
 import ../../src/playing
-import ./exhibit_card { SecretHint }
+import ./exhibit_card { BonusNote, SecretHint }
 import ./mushroom { Mushroom, look_of }
 import ./play { Play }
 import ./wording { coins }
@@ -49,6 +49,7 @@ pub view PurchaseDialog(play: Play) {
           <h2>"Buy the {species.name_of(exhibit.number)} from {play.name_of(offer.seller)}?"</h2>
         </div>
         <p class="muted">{wording.appraisal(exhibit, exhibit.odds.blue_if_bought)}</p>
+        <BonusNote play={play} exhibit={exhibit}/>
         if offer.was_whole and exhibit.slice is some(slice) {
           <p role="alert">
             "{play.name_of(slice.slicer)} has just sliced it, so you won't get its secret."

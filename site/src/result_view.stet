@@ -15,7 +15,7 @@ pub view ResultView(play: Play) {
   <div class="with-side">
     <div class="stack">
       <Winners board={play.board}/>
-      <Standings collectors={play.board.collectors}/>
+      <Standings collectors={play.board.collectors} has_bonus={play.board.has_bonus}/>
       <Fates play={play}/>
     </div>
     <aside><Journal play={play}/></aside>
@@ -43,16 +43,17 @@ view Winners(board: Board) {
   </div>
 }
 
-data Standing { place: Int, name: Text, coins: Int, blue_count: Int, worth: Int }
+data Standing { place: Int, name: Text, coins: Int, blue_count: Int, bonus: Int, worth: Int }
 
 Standing is fields.Fields
 
-view Standings(collectors: List<Collector>) {
+view Standings(collectors: List<Collector>, has_bonus: Bool) {
   live rows = collectors.map(it => Standing {
     place: it.place,
     name: it.name,
     coins: it.coins,
     blue_count: it.blue_count,
+    bonus: it.bonus,
     worth: it.worth,
   })
 
@@ -61,8 +62,9 @@ view Standings(collectors: List<Collector>) {
     data_table.column("place", "Place"),
     data_table.column("coins", "Coins in hand"),
     data_table.column("blue_count", "Blue, at {blue_payout} each"),
+    data_table.column("bonus", "Variety bonus"),
     data_table.column("worth", "Total"),
-  ]
+  ].filter(column => has_bonus or column.field != "bonus")
   live table = data_table.table(@rows, row => row.name, @columns, default_sort: "place")
 
   <data_table.Table table={@table} label="Standings"/>

@@ -2,7 +2,7 @@
 import icons { Icon }
 import widgets/dialog
 import ../../share/chance { Chance }
-import ../../share/terms { blue_payout, longest_wait, starting_coins }
+import ../../share/terms { blue_payout, longest_wait, starting_coins, variety_bonus }
 import ../../src/odds { RoundOdds }
 import ./mushroom { Look, Mushroom }
 import ./wording
@@ -22,6 +22,7 @@ pub view RulesButton() {
         </div>
         <Steps/>
         <Trading/>
+        <VarietyBonus/>
         <ReadingTheOdds/>
         <KeyToRounds/>
         <small class="muted">
@@ -60,6 +61,13 @@ view Trading() {
   </p>
   <p>
     "A round ends when everyone has moved or its time is up, and that's when colors change. Slice in round 3, and watch the ends of rounds 4 to 7."
+  </p>
+}
+
+view VarietyBonus() {
+  <h3>"The variety bonus"</h3>
+  <p>
+    "When the last round ends, you get {variety_bonus} extra coins for each species of which you hold a blue mushroom, except the species that you were dealt. A second blue one of a species adds no more. The host can turn the bonus off, and the lobby says whether it's on."
   </p>
 }
 

@@ -1,6 +1,6 @@
 // The two ways into a game.
 import router
-import ../../share/terms { Pace }
+import ../../share/terms { Pace, variety_bonus }
 import ../../share/typed_code { TypedCode }
 import ../../src/lobby
 import ./layout { Field }
@@ -22,6 +22,8 @@ pub view HostForm() {
         for pace in Pace.all { <option value={pace.name}>{pace.label}</option> }
       </select>
     </label>
+    <label><input name="has_bonus" type="checkbox" checked/> "Variety bonus"</label>
+    <small class="muted">"{variety_bonus} extra coins for each other species that you hold in blue."</small>
     <button class="primary">"Host a game"</button>
   </form>
 }

@@ -1,12 +1,17 @@
 // Phrases that several screens use.
 import ../../share/chance { Chance }
-import ../../share/terms { blue_payout }
+import ../../share/terms { blue_payout, variety_bonus }
 import ../../src/board { Exhibit }
 import ../../src/game { Settings }
 import ../../src/odds { RoundOdds }
 
 pub fn terms_of(settings: Settings) -> Text {
   "{settings.last_round} rounds of up to {settings.pace.label}"
+}
+
+pub fn bonus_of(settings: Settings) -> Text {
+  if not settings.has_bonus { return "No variety bonus" }
+  "Variety bonus: {coins(variety_bonus)} for each other species that you hold in blue"
 }
 
 pub fn list_of(names: [Text]) -> Text {
