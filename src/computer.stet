@@ -1,6 +1,6 @@
 // How a computer collector plays. It's given only the public facts, so it can't cheat, and a
 // person who makes good use of their hints can beat it.
-import ../share/terms { Price, blue_payout }
+import ../share/terms { Price, blue_payout, variety_bonus }
 import ./market { Market, Move, Seat, Specimen }
 import ./odds
 
@@ -10,7 +10,7 @@ data Idea { move: Move, gain: Int }
 pub fn choose_move(market: Market, seat: Seat) -> Move {
   var best = Idea { move: :pass, gain: 0 }
   for number, specimen in market.specimens {
-    value = odds.for_specimen(market, number).blue_by_end.times(10 * blue_payout)
+    value = odds.for_specimen(market, number).blue_by_end.times(10 * payout(market, seat, number))
     found = if specimen.owner == seat {
       as_owner(specimen, number, value)
     } else {
@@ -23,10 +23,17 @@ pub fn choose_move(market: Market, seat: Seat) -> Move {
   best.move
 }
 
+// What a mushroom brings this collector if it ends blue.
+fn payout(market: Market, seat: Seat, number: Size) -> Int {
+  blue_payout + (if market.could_add_to_bonus(seat, number) { variety_bonus } else { 0 })
+}
+
 fn as_owner(specimen: Specimen, number: Int, value: Int) -> Idea? {
   if value == 0 { return none }
   if specimen.slice is none { return Idea { move: :slice(number), gain: 15 } }
-  if value == 10 * blue_payout {
+
+  // No price could bring in more than it's worth.
+  if value >= 10 * blue_payout {
     return Idea { move: :withdraw(number), gain: value - 10 * (try specimen.price) }
   }
 

@@ -5,7 +5,7 @@ import ./account { joined }
 import ./fate { draw_fates, end_round }
 import ./lobby { gather }
 import ./main { play }
-import ./market { play_move }
+import ./market { Slice, play_move }
 import ./playing { board_of }
 
 type Count = Int where 2 <= it <= 6
@@ -13,9 +13,10 @@ type Count = Int where 2 <= it <= 6
 test "computers only make moves that are allowed, to the end of any game" (
   count: Count,
   last_round: LastRound,
+  has_bonus: Bool,
 ) {
   set_time_limit(2m)
-  var market = Market(count, last_round)
+  var market = Market(count, last_round, has_bonus)
   fates = draw_fates(count)
   while not market.is_over() {
     for seat in 0..count { play_move(edit market, seat, choose_move(market, seat)) }
@@ -35,6 +36,38 @@ test "a computer takes a bargain that it can afford, and otherwise gets on with 
   expect choose_move(market, 1) == :buy(0, 0, 2)
   market.coins[1] = 1
   expect choose_move(market, 1) == :slice(4)
+}
+
+test "a computer pays more for a mushroom that could add to its bonus" {
+  has_bonus = each(true, false)
+  var market = Market(2, 8, has_bonus)
+  play_move(edit market, 0, :slice(0))
+  market.specimens[0].price = 6  // At 50%, it's worth 7.5 coins with the bonus, and 5 without.
+  expect choose_move(market, 1) == if has_bonus { :buy(0, 0, 6) } else { :slice(4) }
+}
+
+// The computer, in seat 1, holds only Tall Foxcap, which was sliced in round 1. It's round 2.
+fn holding_a_foxcap(has_bonus: Bool) -> Market {
+  var market = Market(2, 8, has_bonus)
+  market.round = 2
+  market.specimens = List.filled(8, Specimen { owner: 0 })
+  market.specimens[0] = Specimen { owner: 1, slice: Slice { round: 1, slicer: 0 } }
+  market
+}
+
+test "a computer asks more for a mushroom that could add to its bonus" {
+  expect choose_move(holding_a_foxcap(true), 1) == :ask(0, 7)
+  expect choose_move(holding_a_foxcap(false), 1) == :ask(0, 4)
+}
+
+test "a computer doesn't leave on sale, even at ten coins, a mushroom that's worth fifteen to it" {
+  has_bonus = each(true, false)
+  var market = holding_a_foxcap(has_bonus)
+  market.round = 3
+  market.specimens[0].blue_in = 2
+  expect choose_move(market, 1) == :pass
+  market.specimens[0].price = 10
+  expect choose_move(market, 1) == if has_bonus { :withdraw(0) } else { :pass }
 }
 
 test "someone plays alone against computers, which move after them" with scenarios, test_tabs {
