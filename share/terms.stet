@@ -7,6 +7,7 @@ pub const basket_size = 4
 pub const longest_wait = 4
 pub const fewest_collectors = 2
 pub const most_collectors = 6
+pub const bids_a_round = 3
 
 // A form shows the message that follows each `where`.
 pub type Title = Text

@@ -4,6 +4,7 @@ import server/scenarios { TestClient, anonymous }
 import server/two_worlds
 import ../share/terms { LastRound }
 import ./account { joined, signed_in }
+import ./bids { Lot }
 import ./game { Settings }
 import ./game_view
 import ./lobby { Party, gather }
@@ -12,6 +13,7 @@ import ./market { Move }
 import ./people { invited }
 import ./playing { board_of, play_round, turn }
 import ./rematch
+import ./bidding
 
 // This fails if a user can see or change what's another's, or use what's only for staff. It finds
 // each export by itself. If the app is meant to share something, list that here.
@@ -145,11 +147,25 @@ fn play_games(name: Str, host: TestClient, friend: TestClient) {
     if rounds_played == 4 {
       _ = host.send(Server.playing.final_waits(id))
       _ = host.send(Server.rematch.play_again(id))
+    } else {
+      haggle(id, host, friend)
     }
   }
 
   friend.send(Server.lobby.leave(seat_both(name, host, friend)))
   remove_guests(host, seat_both(name, host, friend))
+}
+
+// In round 4, each ends a bid in both ways, and is left with one that's open.
+fn haggle(id: Str, host: TestClient, friend: TestClient) {
+  for at, (bidder, owner) in [(friend, host), (host, friend)] {
+    lot = Lot { round: 4, number: 4 * at + 3, seller: at, is_sliced: false }
+    bidder.send(Server.bidding.place(id, lot, 1))
+    bidder.send(Server.bidding.withdraw(id, 3 * at))
+    bidder.send(Server.bidding.place(id, lot, 2))
+    owner.send(Server.bidding.decline(id, 3 * at + 1))
+    bidder.send(Server.bidding.place(id, lot, 3))
+  }
 }
 
 // Adds a computer, and then removes everyone but the host.

@@ -1,6 +1,7 @@
 // What the screen shows of a game in play. It's made from the public facts alone, so it's the same
 // for every collector.
 import ../share/terms { Price }
+import ./bids { Bid }
 import ./market { Market, Seat, Slice, Specimen, Turn }
 import ./odds { Odds }
 import ./true_odds
@@ -35,6 +36,7 @@ pub data Board {
   collectors: List<Collector>,  // by seat
   exhibits: List<Exhibit>,      // by number
   turns: List<Turn>,
+  bids: List<Bid>,  // by id
 }
 
 // Each collector is shown with the coins that they have, the total and place that they're due, and
@@ -87,6 +89,7 @@ pub fn Board.new(market: Market, names: [Text]) -> Board {
     collectors: List.filled_by(names.size, seat => Collector(market, seat, names[seat])),
     exhibits: List.filled_by(market.specimens.size, number => Exhibit(market, number)),
     turns: market.turns,
+    bids: market.bids,
   }
 }
 

@@ -1,5 +1,6 @@
 // What the deal decides about each mushroom, and how that shows as the rounds end.
 import ../share/terms { basket_size, longest_wait }
+import ./bids
 import ./market { Market, Seat, Specimen }
 
 // A number of rounds after slicing.
@@ -57,9 +58,16 @@ fn draw_basket() -> List<Fate> {
 
 fn draw<T: Copy>(choices: [T]) -> T { choices[Random.below(choices.size)] }
 
-// Turns blue the mushrooms whose time has come, and moves on to the next round.
+// Turns blue the mushrooms whose time has come, drops the open bids, and moves on to the next
+// round.
 pub fn end_round(edit market: Market, fates: [Fate]) {
-  claim identical(market, Market { ..old market, round: market.round, specimens: market.specimens })
+  claim identical(market, Market {
+    ..old market,
+    round: market.round,
+    specimens: market.specimens,
+    bids: market.bids,
+  })
+
   claim market.round == old market.round + 1 and market.specimens.size == old market.specimens.size
 
   // A mushroom turns just when its fate says, and nothing else about it changes but its price.
@@ -77,6 +85,7 @@ pub fn end_round(edit market: Market, fates: [Fate]) {
     after_round(market.specimens[number], fates[number], market.round)
   })
 
+  market.bids = bids.end_open(market.bids, :dropped, _ => true)
   market.round += 1
 }
 

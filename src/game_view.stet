@@ -40,6 +40,7 @@ export query show(user: User, db: State, id: Text) -> GameView {
       and shown.last_round == market.last_round
       and shown.has_bonus == market.has_bonus
       and shown.turns == market.turns
+      and shown.bids == market.bids
       and shown.collectors.size == saved.players.size
       and shown.has_standings_of(market)
   }

@@ -1,6 +1,7 @@
 // A game in play: the coins, the mushrooms and the turns that have been taken. These are the public
 // facts. Fates and hints are kept elsewhere, and nothing in this file can reach them.
 import ../share/terms { LastRound, Price, basket_size, blue_payout, starting_coins, variety_bonus }
+import ./bids { Bid }
 
 // A collector is known by their seat, and a mushroom by its number. Both count from 0.
 pub type Seat = Size
@@ -31,6 +32,7 @@ pub data Market {
   specimens: List<Specimen>,  // by number, so the first four were dealt to seat 0
   turns: List<Turn> = [],
   has_bonus: Bool = false,
+  bids: List<Bid> = [],  // by id, including those that have ended
 }
 
 pub table Refusal  | message: Str {
@@ -46,6 +48,11 @@ pub table Refusal  | message: Str {
   not_for_sale     | "That mushroom isn't for sale now."
   price_changed    | "Its price has changed since you saw it. You still have your coins and your turn."
   too_few_coins    | "You don't have enough coins for that."
+  lot_changed      | "That mushroom has just been sold or sliced, so your bid wasn't made. Have another look."
+  not_below_price  | "A bid has to be lower than the asking price."
+  out_of_bids      | "You've made your three bids for this round."
+  bid_gone         | "That bid has changed or gone since you saw it."
+  not_your_bid     | "That isn't your bid."
 }
 
 pub fn Market.new(collector_count: Size, last_round: LastRound, has_bonus: Bool = false) -> Market {
@@ -111,10 +118,7 @@ pub fn Market.take_turn(edit self, turn: Turn) {
   claim @coins.sum() == (old @coins).sum()
   claim every seat, coins in old @coins { seat == turn.seat or @coins[seat] >= coins }
 
-  if @is_over() { fail Refusal.game_over }
-  if turn.round != @round { fail Refusal.round_over }
-  if @has_moved(turn.seat) { fail Refusal.already_moved }
-
+  @check_may_move(turn.seat, turn.round)
   match turn.move {
     :slice(number) => @slice(turn.seat, number)
     :ask(number, price) => @ask(turn.seat, number, price)
@@ -123,6 +127,23 @@ pub fn Market.take_turn(edit self, turn: Turn) {
     :pass => {}
   }
 
+  @record(turn)
+}
+
+pub fn Market.check_may_move(self, seat: Seat, round: Size) {
+  if @is_over() { fail Refusal.game_over }
+  if round != @round { fail Refusal.round_over }
+  if @has_moved(seat) { fail Refusal.already_moved }
+}
+
+// A turn drops its collector's bid, and every bid for a mushroom that it sells or slices.
+fn Market.record(edit self, turn: Turn) {
+  changed: Int? = match turn.move {
+    :slice(number) | :buy(number, _, _) => number
+    :ask(_, _) | :withdraw(_) | :pass => none
+  }
+
+  @bids = bids.end_open(@bids, :dropped, bid => bid.bidder == turn.seat or bid.number == changed)
   @turns.push(turn)
 }
 

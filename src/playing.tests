@@ -27,7 +27,7 @@ pub fn play_round(party: Party, ann: Move = :pass, bo: Move = :pass, cy: Move = 
   party.cy.send(turn(party, cy))
 }
 
-fn coins(party: Party) -> List<Int> { board_of(party).collectors.map(it => it.coins) }
+pub fn coins(party: Party) -> List<Int> { board_of(party).collectors.map(it => it.coins) }
 
 test "only the host deals, to the collectors that they saw, and not alone" with scenarios {
   play(() => {

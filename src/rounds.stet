@@ -4,7 +4,7 @@ import server/jobs
 import ./computer
 import ./dealer
 import ./game { Game }
-import ./market { Refusal, Turn }
+import ./market { Market, Refusal, Turn }
 import ./state { State, database }
 
 pub fn play_turn(edit db: State, id: Str, take game: Game, turn: Turn, now: Moment) {
@@ -19,6 +19,21 @@ pub fn play_turn(edit db: State, id: Str, take game: Game, turn: Turn, now: Mome
     game.wake_computers(now)
   }
 
+  db.games.put(id, game)
+}
+
+// Makes, withdraws or declines a bid, which takes no turn.
+pub fn change_bids(
+  edit db: State,
+  id: Str,
+  take game: Game,
+  now: Moment,
+  change: fn(edit Market) fails Refusal,
+) {
+  if game.is_out_of_time(now) { fail Refusal.round_over }
+
+  edit market = game.market else fail Refusal.not_dealt
+  change(edit market)
   db.games.put(id, game)
 }
 

@@ -3,6 +3,7 @@ import server/backend
 import server/http
 import ./account
 import ./account_mail
+import ./bidding
 import ./game_view
 import ./home
 import ./lobby
@@ -22,6 +23,7 @@ pub fn config() -> http.Config {
 // A file's add_routes serves its queries and mutations.
 pub fn add(edit router: backend.Router) {
   account.add_routes(edit router)
+  bidding.add_routes(edit router)
   game_view.add_routes(edit router)
   home.add_routes(edit router)
   lobby.add_routes(edit router)

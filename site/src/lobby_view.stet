@@ -15,7 +15,11 @@ import ./wording
 
 pub view Lobby(game: GameView) {
   <header>
-    <hgroup><h1>{game.settings.title}</h1><p>{wording.terms_of(game.settings)}</p><p>{wording.bonus_of(game.settings)}</p></hgroup>
+    <hgroup>
+      <h1>{game.settings.title}</h1>
+      <p>{wording.terms_of(game.settings)}</p>
+      <p>{wording.bonus_of(game.settings)}</p>
+    </hgroup>
     if game.is_host {
       <HostButtons game={game}/>
     } else {

@@ -23,7 +23,9 @@ pub view HostForm() {
       </select>
     </label>
     <label><input name="has_bonus" type="checkbox" checked/> "Variety bonus"</label>
-    <small class="muted">"{variety_bonus} extra coins for each other species that you hold in blue."</small>
+    <small class="muted">
+      "{variety_bonus} extra coins for each other species that you hold in blue."
+    </small>
     <button class="primary">"Host a game"</button>
   </form>
 }

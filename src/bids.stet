@@ -1,0 +1,58 @@
+// Bids for other collectors' mushrooms. A bid's id is its place in `Market.bids`, and only its
+// status ever changes, so an id always means the same offer.
+import ../share/terms { Price, bids_a_round }
+import ./market { Market, Refusal, Seat }
+
+pub type Status = open | accepted | declined | withdrawn | replaced | dropped
+
+pub data Bid {
+  round: Size,
+  bidder: Seat,
+  number: Int,
+  seller: Seat,
+  amount: Price,
+  status: Status = :open,
+}
+
+// A mushroom as its bidder saw it. A sale or a slice drops a bid, so it also stops one that's on
+// its way.
+pub data Lot { round: Size, number: Int, seller: Seat, is_sliced: Bool }
+
+pub fn place(edit market: Market, bidder: Seat, lot: Lot, amount: Price) {
+  market.check_may_move(bidder, lot.round)
+  specimen = market.specimens.get(lot.number) else fail Refusal.no_such_mushroom
+  if specimen.owner == bidder { fail Refusal.already_yours }
+  if specimen.owner != lot.seller or (specimen.slice is not none) != lot.is_sliced {
+    fail Refusal.lot_changed
+  }
+
+  if specimen.price is some(price) and amount >= price { fail Refusal.not_below_price }
+  if market.coins[bidder] < amount { fail Refusal.too_few_coins }
+  if market.bids.count(bid => bid.round == lot.round and bid.bidder == bidder) >= bids_a_round {
+    fail Refusal.out_of_bids
+  }
+
+  market.bids = end_open(market.bids, :replaced, bid => bid.bidder == bidder)
+  market.bids.push(Bid { round: lot.round, bidder, number: lot.number, seller: lot.seller, amount })
+}
+
+pub fn withdraw(edit market: Market, seat: Seat, bid_id: Int) {
+  if open_bid(market, bid_id).bidder != seat { fail Refusal.not_your_bid }
+  market.bids[bid_id].status = :withdrawn
+}
+
+pub fn decline(edit market: Market, seat: Seat, bid_id: Int) {
+  if open_bid(market, bid_id).seller != seat { fail Refusal.not_yours }
+  market.bids[bid_id].status = :declined
+}
+
+fn open_bid(market: Market, bid_id: Int) -> Bid {
+  bid = market.bids.get(bid_id) else fail Refusal.bid_gone
+  if bid.status is not :open { fail Refusal.bid_gone }
+  bid
+}
+
+// Gives this status to the open bids that `is_ended` picks.
+pub fn end_open(all: [Bid], status: Status, is_ended: fn(Bid) -> Bool) -> List<Bid> {
+  all.map(bid => if bid.status is :open and is_ended(bid) { Bid { ..bid, status } } else { bid })
+}
