@@ -13,7 +13,7 @@ import ./market { Move }
 import ./people { invited }
 import ./playing { board_of, play_round, turn }
 import ./rematch
-import ./bidding
+import ./bidding { bid }
 
 // This fails if a user can see or change what's another's, or use what's only for staff. It finds
 // each export by itself. If the app is meant to share something, list that here.
@@ -60,7 +60,14 @@ test "a hint stays private while its mushroom is sold and turns, and after the g
   set_time_limit(5m)
   two_worlds.run(play_stacked, worlds => {
     party = deal_two_ways(edit worlds, last_round: 4)
-    play_round(party, ann: :slice(0))
+    party.bo.send(bid(party, 0, 1))
+    party.bo.send(Server.bidding.withdraw(party.id, 0))
+    party.cy.send(bid(party, 4, 1))
+    party.bo.send(Server.bidding.decline(party.id, 1))
+    party.cy.send(bid(party, 4, 2))
+    party.bo.send(Server.bidding.accept(party.id, 2))
+    party.ann.send(turn(party, :slice(0)))
+    party.bo.send(turn(party, :pass))
     play_round(party, ann: :ask(0, 4), bo: :buy(0, 0, 4))
     expect party.bo.send(turn(party, :slice(0))) fails e
       and e.message.contains("already been sliced")
@@ -152,6 +159,8 @@ fn play_games(name: Str, host: TestClient, friend: TestClient) {
     }
   }
 
+  sell_by_bids(name, host, friend)
+
   friend.send(Server.lobby.leave(seat_both(name, host, friend)))
   remove_guests(host, seat_both(name, host, friend))
 }
@@ -165,6 +174,17 @@ fn haggle(id: Str, host: TestClient, friend: TestClient) {
     bidder.send(Server.bidding.place(id, lot, 2))
     owner.send(Server.bidding.decline(id, 3 * at + 1))
     bidder.send(Server.bidding.place(id, lot, 3))
+  }
+}
+
+fn sell_by_bids(name: Str, host: TestClient, friend: TestClient) {
+  id = seat_both(name, host, friend)
+  host.send(Server.playing.deal(id, host.send(Server.game_view.show(id)).players))
+  for at, (bidder, owner) in [(friend, host), (host, friend)] {
+    bidder.send(
+      Server.bidding.place(id, Lot { round: 1, number: 4 * at, seller: at, is_sliced: false }, 1)
+    )
+    owner.send(Server.bidding.accept(id, at))
   }
 }
 

@@ -1,7 +1,7 @@
 // Bids for other collectors' mushrooms. A bid's id is its place in `Market.bids`, and only its
 // status ever changes, so an id always means the same offer.
 import ../share/terms { Price, bids_a_round }
-import ./market { Market, Refusal, Seat }
+import ./market { Market, Refusal, Seat, Turn }
 
 pub type Status = open | accepted | declined | withdrawn | replaced | dropped
 
@@ -44,6 +44,19 @@ pub fn withdraw(edit market: Market, seat: Seat, bid_id: Int) {
 pub fn decline(edit market: Market, seat: Seat, bid_id: Int) {
   if open_bid(market, bid_id).seller != seat { fail Refusal.not_yours }
   market.bids[bid_id].status = :declined
+}
+
+pub fn accept(edit market: Market, seat: Seat, bid_id: Int) {
+  bid = open_bid(market, bid_id)
+  if bid.seller != seat { fail Refusal.not_yours }
+
+  // An open bid always passes these, since it would have been dropped otherwise.
+  market.check_may_move(bid.bidder, bid.round)
+  if market.specimens.get(bid.number)?.owner != seat or bid.bidder == seat { fail Refusal.bid_gone }
+
+  market.hand_over(bid.number, bid.bidder, bid.amount)
+  market.bids[bid_id].status = :accepted
+  market.record(Turn { round: bid.round, seat: bid.bidder, move: :accepted_bid(bid_id) })
 }
 
 fn open_bid(market: Market, bid_id: Int) -> Bid {

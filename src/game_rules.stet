@@ -1,6 +1,7 @@
 // What any change to a saved game has to keep true. `State.rules` applies these. They don't call
 // the code that plays the game, so that they don't share its mistakes.
 import ../share/terms { Price }
+import ./bids { Bid }
 import ./fate { Fate, Wait }
 import ./game { Game, Player }
 import ./market { Market, Seat, Slice, Specimen, Turn }
@@ -58,6 +59,7 @@ pub fn deal_is_equal(was: Game?, now: Game?) -> Bool {
     and market.has_bonus == game.settings.has_bonus
     and market.round == 1
     and market.turns.is_empty()
+    and market.bids.is_empty()
     and market.coins.size == game.players.size
     and market.coins.all(coins => coins == 10)
     and market.specimens.size == 4 * game.players.size
@@ -88,7 +90,8 @@ pub fn keeps_coins(was: Game?, now: Game?) -> Bool {
 
 fn total_coins(market: Market) -> Int { market.coins.sum() }
 
-// A change adds at most one turn. It's the caller's own, and their first in the round.
+// A change adds at most one turn, which is that collector's first in the round. It's the caller's
+// own, unless they're accepting a bid.
 pub fn turn_is_own(was: Game?, now: Game?, user_id: Str) -> Bool {
   game = was else return true
   before = game.market else return true
@@ -98,30 +101,46 @@ pub fn turn_is_own(was: Game?, now: Game?, user_id: Str) -> Bool {
   turn = after.turns.last() else return false
   after.turns[..after.turns.size - 1] == before.turns
     and turn.round == before.round
-    and acts_for(game, turn.seat, user_id)
+    and may_take(game, before, turn, user_id)
     and before.turns.all(earlier => earlier.round != turn.round or earlier.seat != turn.seat)
 }
 
+// Both sides have to agree to a sale by a bid. Its bidder offered it in this round, and it's still
+// open, and it's the mushroom's owner who accepts.
+fn may_take(game: Game, market: Market, turn: Turn, user_id: Str) -> Bool {
+  :accepted_bid(bid_id) = turn.move else return acts_for(game, turn.seat, user_id)
+  market.bids.get(bid_id) is some(bid)
+    and bid.status is :open
+    and bid.round == turn.round
+    and bid.bidder == turn.seat
+    and market.specimens.get(bid.number) is some(specimen)
+    and acts_for(game, specimen.owner, user_id)
+}
+
 // The server moves for a computer, and it has no user id.
-fn acts_for(game: Game, seat: Seat, user_id: Str) -> Bool {
+pub fn acts_for(game: Game, seat: Seat, user_id: Str) -> Bool {
   match game.players[seat] {
     :person(id) => id == user_id
     :computer(_) => user_id == ""
   }
 }
 
+// Nobody loses a coin by another's request, except what they bid.
 pub fn spends_only_own(was: Game?, now: Game?, user_id: Str) -> Bool {
   game = was else return true
   before = game.market else return true
   after = now?.market else return false
+  accepted = accepted_bid(before, after)
   for seat, coins in before.coins {
-    if after.coins[seat] < coins and not acts_for(game, seat, user_id) { return false }
+    offered = if accepted is some(bid) and bid.bidder == seat { Int(bid.amount) } else { 0 }
+    if after.coins[seat] < coins - offered and not acts_for(game, seat, user_id) { return false }
   }
 
   true
 }
 
-// A mushroom only changes hands for its asking price, which goes from its buyer to its seller.
+// A mushroom only changes hands for its asking price or an accepted bid, which goes from its buyer
+// to its seller.
 pub fn sales_are_paid(was: Game?, now: Game?) -> Bool {
   before = was?.market else return true
   after = now?.market else return false
@@ -129,7 +148,13 @@ pub fn sales_are_paid(was: Game?, now: Game?) -> Bool {
     (seller, buyer) = (offered.owner, after.specimens[number].owner)
     if buyer == seller { continue }
 
-    is_paid = offered.price is some(price)
+    agreed = if accepted_bid(before, after) is some(bid) and bid.number == number {
+      some(bid.amount)
+    } else {
+      offered.price
+    }
+
+    is_paid = agreed is some(price)
       and after.coins[seller] - before.coins[seller] == price
       and before.coins[buyer] - after.coins[buyer] == price
     if not is_paid or after.specimens[number].price is not none { return false }
@@ -139,7 +164,13 @@ pub fn sales_are_paid(was: Game?, now: Game?) -> Bool {
 }
 
 // The turn that a change records, if any. `turn_is_own` says whose that can be.
-fn added_turn(before: Market, after: Market) -> Turn? { after.turns.get(before.turns.size) }
+pub fn added_turn(before: Market, after: Market) -> Turn? { after.turns.get(before.turns.size) }
+
+// The bid that a change records as accepted, if any. `turn_is_own` says who can do that.
+fn accepted_bid(before: Market, after: Market) -> Bid? {
+  :accepted_bid(bid_id) = (try added_turn(before, after)).move else return none
+  before.bids.get(bid_id)
+}
 
 // A price is just what the mushroom's owner asked in a turn. It stands until they take it back in
 // another, or the mushroom is sold or turns blue.
@@ -194,7 +225,12 @@ pub fn trades_are_turns(was: Game?, now: Game?) -> Bool {
   before = was?.market else return true
   after = now?.market else return false
   if added_turn(before, after) is some(turn) and turn.move is :buy(bought, seller, price) {
-    return is_purchase(before, after, turn.seat, bought, seller, price)
+    return before.specimens.get(bought)?.price == price
+      and is_purchase(before, after, turn.seat, bought, seller, price)
+  }
+
+  if accepted_bid(before, after) is some(bid) {
+    return is_purchase(before, after, bid.bidder, bid.number, bid.seller, bid.amount)
   }
 
   after.coins == before.coins and every number, specimen in before.specimens {
@@ -220,11 +256,7 @@ fn is_purchase(
       == if seat == buyer { -price } else if seat == seller { Int(price) } else { 0 }
   }
 
-  offered.owner == seller
-    and offered.price == price
-    and buyer != seller
-    and is_handed_over
-    and is_paid
+  offered.owner == seller and buyer != seller and is_handed_over and is_paid
 }
 
 // The round only goes forward, by one, when everyone has moved or its time is up. The last turn of
@@ -254,7 +286,7 @@ pub fn turn_is_in_time(was: Game?, now: Game?, time: Moment) -> Bool {
   now?.market?.turns == before.turns or not is_late(game, time)
 }
 
-fn is_late(game: Game, time: Moment) -> Bool { game.round_ends is some(end) and end <= time }
+pub fn is_late(game: Game, time: Moment) -> Bool { game.round_ends is some(end) and end <= time }
 
 // A round's deadline is set as it begins, and never moved. A game that's over has none.
 pub fn rounds_get_full_time(was: Game?, now: Game?, time: Moment) -> Bool {

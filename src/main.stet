@@ -12,6 +12,7 @@ import server/earlier_pages
 import server/http
 import server/private_rows
 import server/saved_state
+import ./bidding
 import ./dealer
 import ./people
 import ./playing
@@ -50,6 +51,7 @@ claim never uses dealer.hints_for except [playing.my_hints]
 claim never uses dealer.waits_for except [playing.final_waits]
 
 claim never uses dealer.end_round except [
+  bidding.accept,
   playing.take_turn,
   rounds.keep_time,
   secrecy.round_end_shows_only_colors,

@@ -15,13 +15,15 @@ pub data Specimen {
   price: Price? = none,   // what its owner is asking
 }
 
-// A purchase names the seller and the price that the buyer saw.
+// A purchase names the seller and the price that the buyer saw. Nobody can choose `accepted_bid`,
+// which is recorded as a bidder's turn when the owner accepts.
 pub type Move =
   | slice(number: Int)
   | ask(number: Int, price: Price)
   | withdraw(number: Int)
   | buy(number: Int, seller: Seat, price: Price)
   | pass
+  | accepted_bid(bid_id: Int)
 
 pub data Turn { round: Size, seat: Seat, move: Move }
 
@@ -53,6 +55,7 @@ pub table Refusal  | message: Str {
   out_of_bids      | "You've made your three bids for this round."
   bid_gone         | "That bid has changed or gone since you saw it."
   not_your_bid     | "That isn't your bid."
+  not_accepted     | "Only a mushroom's owner can accept a bid for it."
 }
 
 pub fn Market.new(collector_count: Size, last_round: LastRound, has_bonus: Bool = false) -> Market {
@@ -98,6 +101,7 @@ pub spec fn Market.allows(self, turn: Turn) -> Bool {
       and seller != turn.seat
       and (@coins.get(turn.seat) else 0) >= price
     :pass => true
+    :accepted_bid(_) => false
   }
 }
 
@@ -125,6 +129,7 @@ pub fn Market.take_turn(edit self, turn: Turn) {
     :withdraw(number) => @withdraw(turn.seat, number)
     :buy(number, seller, price) => @buy(turn.seat, number, seller, price)
     :pass => {}
+    :accepted_bid(_) => fail Refusal.not_accepted
   }
 
   @record(turn)
@@ -137,9 +142,10 @@ pub fn Market.check_may_move(self, seat: Seat, round: Size) {
 }
 
 // A turn drops its collector's bid, and every bid for a mushroom that it sells or slices.
-fn Market.record(edit self, turn: Turn) {
+pub fn Market.record(edit self, turn: Turn) {
   changed: Int? = match turn.move {
     :slice(number) | :buy(number, _, _) => number
+    :accepted_bid(bid_id) => @bids[bid_id].number
     :ask(_, _) | :withdraw(_) | :pass => none
   }
 
@@ -190,10 +196,15 @@ fn Market.buy(edit self, buyer: Seat, number: Int, seller: Seat, price: Price) {
   if specimen.owner != seller { fail Refusal.sold }
   if specimen.price is none { fail Refusal.not_for_sale }
   if specimen.price != price { fail Refusal.price_changed }
+  @hand_over(number, buyer, price)
+}
+
+pub fn Market.hand_over(edit self, number: Int, buyer: Seat, price: Price) {
   if @coins[buyer] < price { fail Refusal.too_few_coins }
 
+  specimen = @specimens[number]
   @coins[buyer] -= price
-  @coins[seller] += price
+  @coins[specimen.owner] += price
   @specimens[number] = Specimen { ..specimen, owner: buyer, price: none }
 }
 

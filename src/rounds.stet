@@ -1,10 +1,11 @@
 // How a game moves on. A round ends when everyone has moved, or else when its time runs out.
 import server/backend { Now, Tx, User }
 import server/jobs
+import ./bids
 import ./computer
 import ./dealer
 import ./game { Game }
-import ./market { Market, Refusal, Turn }
+import ./market { Market, Refusal, Seat, Turn }
 import ./state { State, database }
 
 pub fn play_turn(edit db: State, id: Str, take game: Game, turn: Turn, now: Moment) {
@@ -13,7 +14,20 @@ pub fn play_turn(edit db: State, id: Str, take game: Game, turn: Turn, now: Mome
 
   edit market = game.market else fail Refusal.not_dealt
   market.take_turn(turn)
-  if market.has_everyone_moved() {
+  finish_turn(edit db, id, game, now)
+}
+
+// `seat` is the owner's, though the turn that this takes is the bidder's.
+pub fn accept_bid(edit db: State, id: Str, take game: Game, seat: Seat, bid_id: Int, now: Moment) {
+  if game.is_out_of_time(now) { fail Refusal.round_over }
+
+  edit market = game.market else fail Refusal.not_dealt
+  bids.accept(edit market, seat, bid_id)
+  finish_turn(edit db, id, game, now)
+}
+
+fn finish_turn(edit db: State, id: Str, take game: Game, now: Moment) {
+  if game.market is some(market) and market.has_everyone_moved() {
     dealer.end_round(db, id, edit game, now)
   } else {
     game.wake_computers(now)

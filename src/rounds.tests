@@ -2,6 +2,7 @@
 import test_tabs { css }
 import server/saved_state
 import server/scenarios { becomes_true, kill, start, wait }
+import ./bids { make_bid }
 import ./board { open_game }
 import ./fate { fates_of }
 import ./game { Settings }
@@ -95,6 +96,20 @@ test "a move that comes after the deadline is refused, even if the round hasn't 
   var db = State {}
   expect play_turn(edit db, "game", in_first_round(), passing, deadline) fails _
   play_turn(edit db, "game", in_first_round(), passing, deadline - 1ms)
+}
+
+test "no bid is made or answered after the deadline, even if the round hasn't been ended yet" {
+  var db = State {}, game = in_first_round()
+  if edit game.market is some(market) { make_bid(edit market, 1, 0, 3) }
+  expect accept_bid(edit db, "game", game, 0, 0, deadline) fails Refusal.round_over
+  expect change_bids(
+    edit db,
+    "game",
+    game,
+    deadline,
+    market => bids.decline(edit market, 0, 0),
+  ) fails Refusal.round_over
+  accept_bid(edit db, "game", game, 0, 0, deadline - 1ms)
 }
 
 test "the timekeeper doesn't end a round before its deadline, even if it's woken early" {

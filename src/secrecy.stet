@@ -4,6 +4,7 @@ import calls { CallError }
 import error
 import server/backend { Tx, User }
 import server/private_rows { Private }
+import ./bidding
 import ./dealer
 import ./fate { Fate }
 import ./game { Game }
@@ -140,21 +141,23 @@ pub fn deal_hides_fates(
   )
 }
 
+// The two requests that record a turn, and so may end a round.
+pub type TurnRequest = own_move(round: Size, move: Move) | acceptance(bid_id: Int)
+
 // Whether a turn is refused, and why, doesn't depend on any fate or hint. Nor does the game that it
 // leaves, apart from its mushrooms if it ends the round.
 pub fn turns_hide_fates(
   db: State,
   edit tx: Tx,
   id: Text,
-  round: Size,
-  move: Move,
+  request: TurnRequest,
   one: List<Fate>,
   other: List<Fate>,
 ) -> ProofOnly<Bool> fails nothing {
   claim result
 
-  (first_refusal, first) = try_turn(copy db, edit tx, id, round, move, one)
-  (second_refusal, second) = try_turn(copy db, edit tx, id, round, move, other)
+  (first_refusal, first) = try_turn(copy db, edit tx, id, request, one)
+  (second_refusal, second) = try_turn(copy db, edit tx, id, request, other)
 
   proof_only(
     identical(first_refusal, second_refusal) and look_alike(db.games.row(id), first, second)
@@ -172,6 +175,8 @@ spec fn look_alike(before: Game?, first: Game?, second: Game?) -> Bool {
     and one.market?.round == other.market?.round
     and one.market?.coins == other.market?.coins
     and one.market?.turns == other.market?.turns
+    and one.market?.bids == other.market?.bids
+    and one.market?.has_bonus == other.market?.has_bonus
 }
 
 type TurnRefusal = by_game(CallError) | by_store(error.Error)
@@ -181,13 +186,15 @@ fn try_turn(
   take db: State,
   edit tx: Tx,
   id: Text,
-  round: Size,
-  move: Move,
+  request: TurnRequest,
   fates: List<Fate>,
 ) -> (TurnRefusal?, Game?) {
   // allow(lost-edit): this is a dry run.
   db.fates.put(id, state.fates_row(fates))
-  playing.take_turn(edit db, edit tx, id, round, move) catch refusal {
+  match request {
+    :own_move(round, move) => playing.take_turn(edit db, edit tx, id, round, move)
+    :acceptance(bid_id) => bidding.accept(edit db, edit tx, id, bid_id)
+  } catch refusal {
     match refusal {
       CallError(reason) => return (:by_game(reason), db.games.get(id))
       error.Error(reason) => return (:by_store(reason), db.games.get(id))

@@ -194,7 +194,10 @@ fn check_seating(before: Games, after: Games, edit tx: saved_state.Tx) {
 fn check_trading(before: Games, after: Games, edit tx: saved_state.Tx) {
   own_turn =
     after.all_changes(before, (_, was, now) => game_rules.turn_is_own(was, now, tx.user_id))
-  kept_own_turn = tx.keeps_rule("each collector takes their own turn, once a round", own_turn)
+  kept_own_turn = tx.keeps_rule(
+    "each collector takes their own turn, once a round, or has their bid accepted",
+    own_turn,
+  )
   proved require kept_own_turn
 
   same_total = after.all_changes(before, (_, was, now) => game_rules.keeps_coins(was, now))
@@ -207,7 +210,8 @@ fn check_trading(before: Games, after: Games, edit tx: saved_state.Tx) {
   proved require kept_own_coins
 
   is_paid = after.all_changes(before, (_, was, now) => game_rules.sales_are_paid(was, now))
-  kept_paid = tx.keeps_rule("a mushroom is sold once, for its asking price", is_paid)
+  kept_paid =
+    tx.keeps_rule("a mushroom is sold once, for its asking price or an accepted bid", is_paid)
   proved require kept_paid
 
   is_final = after.all_changes(before, (_, was, now) => game_rules.result_is_final(was, now))

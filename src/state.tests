@@ -1,6 +1,7 @@
 // These tests break each rule in `State.rules` on purpose. The mutations never do, so nothing else
 // would notice if a rule were weakened or removed. Rules overlap, so each test names the one that
 // it expects to be broken first.
+import ./bids { Bid }
 import ./fate { fates_of }
 import ./game { Player, Settings }
 import ./market { Market, Move, Seat, Slice, Specimen, Turn, play_move }
@@ -36,8 +37,21 @@ fn add_dealt_game(edit current: State, id: Str, round: Size, passed: [Seat] = []
   current.fates.insert(id, sealed([1, 1, 0, 0]))
 }
 
+// Bo has bid 2 for Ann's second mushroom, after a bid of 6 that she declined.
+const bos_bid = Bid { round: 2, bidder: 1, number: 1, seller: 0, amount: 2 }
+
+fn add_game_with_bids(edit current: State) {
+  add_dealt_game(edit current, "bidding", 2)
+  _ = current.games.update("bidding", game => {
+    game.hosted_on = time.date(start + 48h)
+    if edit game.market is some(market) {
+      market.bids = [Bid { ..bos_bid, amount: 6, status: :declined }, bos_bid]
+    }
+  })
+}
+
 // Returns the first rule that `user_id` breaks by this edit, starting from a State in which Ann has
-// a game that's waiting, two in play and one that's over.
+// a game that's waiting, three in play and one that's over.
 fn broken_by(
   user_id: Str,
   role: Int = 0,
@@ -48,6 +62,7 @@ fn broken_by(
   before.games.insert("waiting", anns_game())
   add_dealt_game(edit before, "in play", 2)
   add_dealt_game(edit before, "Ann to move", 2, passed: [1, 2])
+  add_game_with_bids(edit before)
   add_dealt_game(edit before, "over", 5)
   var after = copy before, tx = saved_state.fake_tx(user_id, time, role)
   make_edit(edit after)
@@ -69,7 +84,7 @@ test "nobody hosts a game in someone else's name" {
   expect broken_by("bo", current => current.games.put("new", hosted)) == rule
 }
 
-// Ann hosted the four games that are there at `start`.
+// Ann hosted four of the games that are there at `start`.
 test "nobody hosts more than 200 games in a day" {
   rule = "nobody hosts more than 200 games in a day"
   (count, now, dated) = (each(196, 197), each(start, start + 24h), each(start, start + 24h))
@@ -157,7 +172,7 @@ test "only the host deals or calls a game off" {
 
 test "everyone is dealt ten coins and four whole mushrooms" {
   var market = Market(3, 4)
-  match each(0..8) {
+  match each(0..9) {
     0 => market.coins = [11, 9, 10]
     1 => market.coins.push(10)
     2 => market.specimens[4].owner = 0
@@ -165,6 +180,7 @@ test "everyone is dealt ten coins and four whole mushrooms" {
     4 => market.round = 2
     5 => market.last_round = 5
     6 => market.has_bonus = true
+    7 => market.bids = [bos_bid]
     else => record(edit market, 1, :pass)
   }
 
@@ -197,7 +213,7 @@ test "a dealt game keeps its seats and settings" {
 }
 
 test "each collector takes their own turn, once a round" {
-  rule = "each collector takes their own turn, once a round"
+  rule = "each collector takes their own turn, once a round, or has their bid accepted"
   (user_id, seat) = (each("ann", "bo", ""), each(0, 1, 2))
   broken = broken_in_market(user_id, market => make_move(edit market, seat, :pass))
   expect if user_id == ["ann", "bo", ""][seat] { broken is none } else { broken == rule }
@@ -217,7 +233,7 @@ test "no coin is made or lost, and nobody spends another's" {
 }
 
 test "a mushroom is sold once, for its asking price" {
-  rule = "a mushroom is sold once, for its asking price"
+  rule = "a mushroom is sold once, for its asking price or an accepted bid"
   expect broken_in_market("bo", market => make_move(edit market, 1, :buy(0, 0, 4))) is none
   expect broken_in_market("bo", market => { market.specimens[1].owner = 1 }) == rule
   expect broken_in_market("bo", market => {
@@ -317,6 +333,53 @@ test "only a purchase moves coins, and one mushroom" {
     record(edit market, 1, :buy(0, 0, 4))
     if each(true, false) { market.coins = [14, 6, 10] }
   }) == rule
+}
+
+fn accept_bos_bid(edit market: Market) {
+  bids.accept(edit market, 0, 1) catch _ { panic("the answer was refused") }
+}
+
+test "only the owner accepts a bid, while it's open, and it takes just its bidder's turn" {
+  rule = "each collector takes their own turn, once a round, or has their bid accepted"
+  expect broken_in_market("ann", "bidding", accept_bos_bid) is none
+  expect broken_in_market(each("bo", ""), "bidding", accept_bos_bid) == rule
+  cases: List<(Seat, Int)> = [(1, 0), (1, 2), (0, 1), (2, 1)]
+  for (seat, bid_id) in cases {
+    expect broken_in_market(
+      "ann",
+      "bidding",
+      market => record(edit market, seat, :accepted_bid(bid_id)),
+    ) == rule
+  }
+}
+
+test "an accepted bid moves just its amount and its mushroom, in time" {
+  sold_once = "a mushroom is sold once, for its asking price or an accepted bid"
+  cases: List<(List<Size>, Str)> = [
+    ([16, 4, 10], "nobody spends another's coins"),
+    ([12, 10, 8], "nobody spends another's coins"),
+    ([11, 9, 10], sold_once),
+  ]
+
+  for (coins, rule) in cases {
+    expect broken_in_market("ann", "bidding", market => {
+      accept_bos_bid(edit market)
+      market.coins = coins
+    }) == rule
+  }
+
+  expect broken_in_market("ann", "bidding", market => {
+    accept_bos_bid(edit market)
+    market.specimens[2].owner = 1
+  }) == sold_once
+
+  expect broken_in_market("ann", "bidding", market => {
+    accept_bos_bid(edit market)
+    market.specimens[1].owner = 0
+  }) == "only a purchase moves coins, and one mushroom"
+
+  expect broken_at(deadline, "ann", "bidding", accept_bos_bid)
+    == "no turn is taken after its round's deadline"
 }
 
 test "no turn is taken after its round's deadline" {

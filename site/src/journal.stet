@@ -51,6 +51,10 @@ fn describe(play: Play, turn: Turn) -> Text {
     :buy(number, seller, price) =>
       "bought {species.name_of(number)} from {play.name_of(seller)} for {coins(price)}"
     :pass => "passed"
+    :accepted_bid(bid_id) => {
+      bid = play.board.bids[bid_id]
+      "bid {coins(bid.amount)} for {species.name_of(bid.number)}, and {play.name_of(bid.seller)} accepted"
+    }
   }
 
   "{play.name_of(turn.seat)} {deed}."
