@@ -5,6 +5,7 @@ import server/members
 import server/private_rows { Private }
 import server/saved_state
 import server/store
+import ./bid_rules
 import ./fate { Fate }
 import ./game { Game }
 import ./game_rules
@@ -85,6 +86,7 @@ pub State is saved_state.Stored {
     check_trading(before.games, games, edit tx)
     check_moves(before.games, games, edit tx)
     check_clock(before.games, games, edit tx)
+    check_bids(before.games, games, edit tx)
 
     kept_fates = tx.keeps_rule("a fate never changes", fates.all_old_rows(before.fates, _ => false))
     proved require kept_fates
@@ -248,4 +250,23 @@ fn check_clock(before: Games, after: Games, edit tx: saved_state.Tx) {
     after.all_changes(before, (_, was, now) => game_rules.rounds_get_full_time(was, now, tx.now))
   kept_full = tx.keeps_rule("each round gets the time that the host chose", is_full)
   proved require kept_full
+}
+
+fn check_bids(before: Games, after: Games, edit tx: saved_state.Tx) {
+  is_own =
+    after.all_changes(before, (_, was, now) => bid_rules.bid_is_own(was, now, tx.user_id, tx.now))
+  kept_own = tx.keeps_rule("people make their own bids, within the limits", is_own)
+  proved require kept_own
+
+  is_due = after.all_changes(
+    before,
+    (_, was, now) => bid_rules.bids_end_when_due(was, now, tx.user_id, tx.now),
+  )
+  kept_due = tx.keeps_rule("a bid keeps its terms, and ends just when the rules say", is_due)
+  proved require kept_due
+
+  are_good = after.all_changes(before, (_, was, now) => bid_rules.open_bids_stay_good(was, now))
+  kept_good =
+    tx.keeps_rule("each collector has one open bid at most, which can be accepted", are_good)
+  proved require kept_good
 }

@@ -1,7 +1,7 @@
 // These tests break each rule in `State.rules` on purpose. The mutations never do, so nothing else
 // would notice if a rule were weakened or removed. Rules overlap, so each test names the one that
 // it expects to be broken first.
-import ./bids { Bid }
+import ./bids { Bid, Status }
 import ./fate { fates_of }
 import ./game { Player, Settings }
 import ./market { Market, Move, Seat, Slice, Specimen, Turn, play_move }
@@ -380,6 +380,87 @@ test "an accepted bid moves just its amount and its mushroom, in time" {
 
   expect broken_at(deadline, "ann", "bidding", accept_bos_bid)
     == "no turn is taken after its round's deadline"
+}
+
+test "people make their own bids, within the limits" {
+  rule = "people make their own bids, within the limits"
+  expect broken_in_market("bo", market => market.bids.push(bos_bid)) is none
+  expect broken_in_market("ann", market => market.bids.push(bos_bid)) == rule
+  expect broken_in_market("", market => market.bids.push(Bid { ..bos_bid, bidder: 2 })) == rule
+  expect broken_in_market("bo", market => market.bids.extend([bos_bid, bos_bid])) == rule
+  expect broken_in_market("bo", "Ann to move", market => market.bids.push(bos_bid)) == rule
+  expect broken_in_market("bo", "bidding", market => market.bids.clear()) == rule
+  expect broken_at(deadline, "bo", market => market.bids.push(bos_bid)) == rule
+  expect broken_in_market("bo", market => {
+    market.bids.push(bos_bid)
+    record(edit market, 1, :pass)
+  }) == rule
+
+  for bid in [
+    Bid { ..bos_bid, round: 3 },
+    Bid { ..bos_bid, seller: 2 },
+    Bid { ..bos_bid, status: :accepted },
+    Bid { ..bos_bid, number: 4, seller: 1 },
+    Bid { ..bos_bid, number: 0, amount: 4 },
+  ] {
+    expect broken_in_market("bo", market => market.bids.push(bid)) == rule
+  }
+
+  var market = Market(3, 4)
+  market.round = 2
+  (coins, earlier) = (Size(each(1, 2)), each(2, 3))
+  market.coins[1] = coins
+  market.bids = List.filled(earlier, Bid { ..bos_bid, status: :withdrawn })
+  expect bid_rules.may_bid(market, bos_bid) == (coins == 2 and earlier == 2)
+}
+
+test "a bid keeps its terms, and ends just when the rules say" {
+  rule = "a bid keeps its terms, and ends just when the rules say"
+  for status in Status.all {
+    for user_id in ["ann", "bo"] {
+      broken = broken_in_market(user_id, "bidding", market => { market.bids[1].status = status })
+      is_allowed = status is :open
+        or status == if user_id == "ann" { :declined } else { :withdrawn }
+      expect if is_allowed { broken is none } else { broken == rule }
+    }
+  }
+
+  expect broken_at(deadline, "ann", "bidding", market => { market.bids[1].status = :declined })
+    == rule
+  expect broken_in_market("ann", "bidding", market => { market.bids[1].amount = 9 }) == rule
+  expect broken_in_market("ann", "bidding", market => { market.bids[0].status = :open }) == rule
+
+  // Each of these has to end Bo's bid.
+  expect broken_in_market("bo", "bidding", market => record(edit market, 1, :pass)) == rule
+  expect broken_in_market("bo", "bidding", market => market.bids.push(bos_bid)) == rule
+  expect broken_at(deadline, "", "bidding", end_round_2) == rule
+  expect broken_in_market("ann", "bidding", market => {
+    if each(true, false) {
+      make_move(edit market, 0, :slice(1))
+    } else {
+      accept_bos_bid(edit market)
+    }
+
+    market.bids[1].status = :open
+  }) == rule
+}
+
+// The other rules leave no way to break this one, so it's called directly.
+test "each collector has one open bid at most, which can be accepted" {
+  var market = Market(3, 4)
+  market.round = 2
+  market.bids = [bos_bid]
+  before = Game { ..anns_game(), market }
+  expect bid_rules.open_bids_stay_good(before, before)
+  match each(0..5) {
+    0 => market.bids.push(bos_bid)
+    1 => market.coins[1] = 1
+    2 => market.specimens[1].owner = 2
+    3 => market.round = 3
+    else => record(edit market, 1, :pass)
+  }
+
+  expect not bid_rules.open_bids_stay_good(before, Game { ..before, market })
 }
 
 test "no turn is taken after its round's deadline" {
