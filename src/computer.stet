@@ -1,6 +1,7 @@
 // How a computer collector plays. It's given only the public facts, so it can't cheat, and a
 // person who makes good use of their hints can beat it.
 import ../share/terms { Price, blue_payout, variety_bonus }
+import ./bids { Bid }
 import ./market { Market, Move, Seat, Specimen }
 import ./odds
 
@@ -21,6 +22,12 @@ pub fn choose_move(market: Market, seat: Seat) -> Move {
   }
 
   best.move
+}
+
+// It accepts just when the bid is more than the mushroom is worth to it.
+pub fn accepts(market: Market, bid: Bid) -> Bool {
+  chance = odds.for_specimen(market, bid.number).blue_by_end
+  bid.amount * chance.out_of > payout(market, bid.seller, bid.number) * chance.ways
 }
 
 // What a mushroom brings this collector if it ends blue.

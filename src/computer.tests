@@ -1,12 +1,14 @@
+import tasks
 import test_tabs { css }
-import server/scenarios { wait }
+import server/scenarios { kill, start, wait }
 import ../share/terms { LastRound }
 import ./account { joined }
+import ./bidding { bid, statuses }
 import ./fate { draw_fates, end_round }
-import ./lobby { gather }
+import ./lobby { Party, gather }
 import ./main { play }
 import ./market { Slice, play_move }
-import ./playing { board_of }
+import ./playing { board_of, coins, turn }
 
 type Count = Int where 2 <= it <= 6
 
@@ -108,5 +110,99 @@ test "only the host adds computers, and they don't lose their turns to someone w
     expect party.ann.send(adding) fails e and e.message.contains("already been dealt")
     wait(181s)
     expect board_of(party).round == 2 and board_of(party).turns.map(it => it.seat) == [3, 4, 5]
+  })
+}
+
+fn least_accepted(market: Market) -> Price? {
+  all_amounts: List<Price> = [1, 2, 3, 4, 5, 6, 7, 8, 9, 10]
+  all_amounts.first_where(amount => {
+    accepts(market, Bid { round: market.round, bidder: 0, number: 0, seller: 1, amount })
+  })
+}
+
+test "a computer accepts just a bid of more than its chance times ten, or fifteen with the bonus" {
+  var plain = holding_a_foxcap(false), with_bonus = holding_a_foxcap(true)
+
+  // The chances are 1/2, 3/7, 1/3, 1/5 and 0.
+  cases: List<(Size, Price, Price)> = [(2, 6, 8), (3, 5, 7), (4, 4, 6), (5, 3, 4), (6, 1, 1)]
+  for (round, least, least_with_bonus) in cases {
+    plain.round = round
+    with_bonus.round = round
+    expect least_accepted(plain) == least and least_accepted(with_bonus) == least_with_bonus
+  }
+
+  plain.specimens[0].blue_in = 2
+  expect least_accepted(plain) is none
+
+  // Once it has a blue Foxcap, another can't add to its bonus.
+  with_bonus.specimens[1] = plain.specimens[0]
+  with_bonus.specimens[0].slice = none
+  with_bonus.last_round = 16
+  expect least_accepted(with_bonus) == 4
+}
+
+// Deals to Ann, to Bo and Cy unless she's alone, and then to a computer.
+pub fn dealt_with_computer(is_alone: Bool) -> Party {
+  party = gather()
+  if is_alone {
+    for guest in [party.bo, party.cy] { guest.send(Server.lobby.leave(party.id)) }
+  }
+
+  party.ann.send(Server.lobby.add_computer(party.id))
+  party.ann.send(Server.playing.deal(party.id, party.shown().players))
+  party
+}
+
+test "a computer answers within three seconds, and still takes its own turn" with scenarios {
+  play(() => {
+    party = dealt_with_computer(true)
+    party.ann.send(bid(party, 4, 5))
+    wait(3s)
+    expect statuses(party) == [:declined] and board_of(party).turns.is_empty()
+    party.ann.send(bid(party, 4, 6))
+    wait(3s)
+    expect statuses(party) == [:declined, :accepted] and coins(party) == [4, 16]
+    expect board_of(party).turns.map(it => (it.round, it.seat)) == [(1, 0), (1, 1)]
+    expect party.ann.send(bid(party, 5, 5)) fails e and e.message.contains("enough coins")
+  })
+}
+
+test "a computer answers several bids at once, before its turn, after it and at the last moment"
+    with scenarios {
+  (time_left, has_moved) = each((2m, false), (10s, true), (5s, true), (400ms, true))
+  play(() => {
+    party = dealt_with_computer(false)
+    bidders = [party.ann, party.bo, party.cy]
+    requests = [bid(party, 13, 1), bid(party, 14, 2), bid(party, 15, 9)]
+    round_ends = party.shown().round_ends else panic("it's being played")
+    wait(round_ends - time_left - Clock.now())
+    _ = tasks.map_index(3, i => bidders[i].send(requests[i]))
+    wait(3s)
+    board = board_of(party)
+    expect board.bids.sorted_by(it => it.bidder).map(it => it.status)
+      == [:declined, :declined, :accepted]
+    expect board.turns.any(it => it.seat == 3) == has_moved
+  })
+}
+
+test "a computer answers a bid that was made just before a crash" with scenarios {
+  play(() => {
+    party = dealt_with_computer(false)
+    party.ann.send(bid(party, 12, 9))
+    kill()
+    start([])
+    wait(3s)
+    expect statuses(party) == [:accepted]
+  })
+}
+
+test "a computer's acceptance can end the round" with scenarios {
+  play(() => {
+    party = dealt_with_computer(false)
+    for other in [party.bo, party.cy] { other.send(turn(party, :pass)) }
+    wait(172s)
+    party.ann.send(bid(party, 15, 9))
+    wait(3s)
+    expect board_of(party).round == 2 and coins(party) == [1, 10, 10, 19]
   })
 }

@@ -48,6 +48,7 @@ pub fn change_bids(
 
   edit market = game.market else fail Refusal.not_dealt
   change(edit market)
+  game.wake_computers(now)
   db.games.put(id, game)
 }
 
@@ -61,6 +62,21 @@ pub fn move_on(edit db: State, edit tx: Tx, id: Str) {
   if game.is_out_of_time(tx.now) {
     dealer.end_round(db, id, edit game, tx.now)
     db.games.put(id, game)
+  } else if game.market is some(market) and game.bid_for_computer() is some(bid_id) {
+    bid = market.bids[bid_id]
+    (if computer.accepts(market, bid) {
+      accept_bid(edit db, id, game, bid.seller, bid_id, tx.now)
+    } else {
+      change_bids(
+        edit db,
+        id,
+        game,
+        tx.now,
+        changed => bids.decline(edit changed, bid.seller, bid_id),
+      )
+    }) catch refusal {
+      panic("a computer's answer was refused: {refusal.message}")
+    }
   } else if game.market is some(market) and game.next_computer() is some(seat) {
     turn = Turn { round: market.round, seat, move: computer.choose_move(market, seat) }
     play_turn(edit db, id, game, turn, tx.now) catch refusal {

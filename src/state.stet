@@ -30,7 +30,7 @@ pub GameIndexes is store.Indexes<Text, Game> {
 
     @code.add_unique(game.code)
     @hosting.add((game.host_id, game.hosted_on))
-    @due.add(game.computer_wakes else game.round_ends)
+    @due.add(game.computer_answers else game.computer_wakes else game.round_ends)
     for player in game.players {
       if player is :person(user_id) { @player.add(user_id) }
     }
