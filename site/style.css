@@ -5,6 +5,7 @@
 :root {
   --background: light-dark(#faf6ec, #171613);
   --blue-wash: light-dark(#e8eeff, #1b2646);
+  --bid-wash: light-dark(#fcefc4, #42350f);
   --secret: light-dark(#772d86, #ebb9f5);
   --secret-wash: light-dark(#f7e7fa, #38213e);
   --radius: 12px;

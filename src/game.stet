@@ -13,10 +13,10 @@ pub data Game {
   host_id: Text,
   settings: Settings,
   code: Text,
-  players: List<Player>,           // by seat, with the host first
-  market: Market? = none,          // none until the deal
-  round_ends: Moment? = none,      // none unless it's being played
-  computer_wakes: Moment? = none,  // none unless a computer has yet to move in this round
+  players: List<Player>,             // by seat, with the host first
+  market: Market? = none,            // none until the deal
+  round_ends: Moment? = none,        // none unless it's being played
+  computer_wakes: Moment? = none,    // none unless a computer has yet to move in this round
   computer_answers: Moment? = none,  // none unless a computer has a bid to answer
   rematch_id: Text? = none,
   hosted_on: time.Date = time.date(Moment.epoch()),  // in UTC
@@ -44,8 +44,9 @@ pub fn Game.restart_clock(edit self, now: Moment) {
 // Computers let people have the first pick of the offers, until this long before a round's end.
 const last_call = 10s
 
-// Call this after a turn that leaves others to come, or a change to the bids. The pause before a turn
-// lets people follow what's happening. A bid is answered at once, since the round may be about to end.
+// Call this after a turn that leaves others to come, or a change to the bids. The pause before a
+// turn lets people follow what's happening. A bid is answered at once, since the round may be about
+// to end.
 pub fn Game.wake_computers(edit self, now: Moment) {
   // The timekeeper has to leave a later time than the one that woke it.
   @computer_answers = if @bid_for_computer() is none { none } else { now + 1ms }

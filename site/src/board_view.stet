@@ -1,6 +1,8 @@
 // A game in play.
 import icons { Icon }
 import ../../src/board { Collector }
+import ./answer_dialog { AnswerDialog }
+import ./bid_dialog { BidDialog }
 import ./exhibit_card { ExhibitCard }
 import ./journal { Journal }
 import ./play { Play }
@@ -14,6 +16,8 @@ pub view BoardView(play: Play) {
   <RoundBar play={play}/>
   <SaleAlerts play={play}/>
   <PurchaseDialog play={play}/>
+  <BidDialog play={play}/>
+  <AnswerDialog play={play}/>
   <div class="board">
     <Stall play={play}/>
     <div class="baskets">

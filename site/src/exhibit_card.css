@@ -22,7 +22,7 @@ h3 { font-size: 0.95rem }
 .rounds .open.quiet, .hint { background: var(--secret-wash); color: var(--secret) }
 .hint { display: flex; align-items: center; gap: 0.35rem; padding: 0.25rem 0.4rem; border-radius: 5px; font-size: 0.72rem }
 
-.moves { display: flex; gap: 0.4rem; margin-top: auto }
+.moves { display: flex; flex-wrap: wrap; gap: 0.4rem; margin-top: auto }
 .moves > :global(button) { flex: 1 }
 
 @media (max-width: 30rem) {

@@ -4,8 +4,10 @@ import ../../share/species
 import ../../share/terms { blue_payout, variety_bonus }
 import ../../src/board { Exhibit }
 import ../../src/odds { RoundOdds }
+import ./bid_dialog { BidButton }
 import ./move_buttons { BuyButton, OwnerButtons }
 import ./mushroom { Mushroom, look_of }
+import ./open_bid { OpenBid }
 import ./play { Play }
 import ./wording { coins }
 
@@ -49,11 +51,27 @@ pub view ExhibitCard(play: Play, exhibit: Exhibit) {
       </ol>
     }
     <SecretHint play={play} exhibit={exhibit}/>
-    if exhibit.owner == play.own_seat {
-      <div class="moves"><OwnerButtons play={play} exhibit={exhibit}/></div>
-    } else if exhibit.price is some(price) {
-      <div class="moves"><BuyButton play={play} exhibit={exhibit} price={price}/></div>
+    for bid_id in play.bid_ids(bid => bid.status is :open and bid.number == exhibit.number) {
+      bid = play.board.bids[bid_id]
+
+      <OpenBid play={play} bid_id={bid_id}>
+        if bid.bidder == play.own_seat {
+          "You bid {bid.amount}"
+        } else {
+          "{play.name_of(bid.bidder)} bids {bid.amount}"
+        }
+      </OpenBid>
     }
+    <div class="moves">
+      if exhibit.owner == play.own_seat {
+        <OwnerButtons play={play} exhibit={exhibit}/>
+      } else {
+        if exhibit.price is some(price) {
+          <BuyButton play={play} exhibit={exhibit} price={price}/>
+        }
+        <BidButton play={play} exhibit={exhibit}/>
+      }
+    </div>
   </li>
 }
 

@@ -27,7 +27,7 @@ pub view RoundBar(play: Play) {
 }
 
 fn prompt(play: Play) -> Text {
-  if play.may_move() { return "Your turn: slice, price or buy a mushroom." }
+  if play.may_move() { return "Your turn: slice, price, buy or bid." }
 
   to_move = play.board.collectors.filter(it => not it.has_moved).map(it => it.name)
   "Waiting for {wording.list_of(to_move)}."

@@ -1,0 +1,104 @@
+// Where a collector bids for someone else's mushroom.
+import widgets/dialog
+import ../../share/species
+import ../../share/terms { Price, bids_a_round, blue_payout }
+import ../../src/bidding
+import ../../src/bids { Lot }
+import ../../src/board { Exhibit }
+import ./exhibit_card { BonusNote, SecretHint }
+import ./mushroom { Mushroom, look_of }
+import ./play { Play }
+import ./wording { coins }
+
+// The mushroom as it was when the bidder pressed Bid. This outlives the button, which goes to
+// another basket if the mushroom is sold.
+var considered: Lot? = none
+
+fn lot_of(play: Play, exhibit: Exhibit) -> Lot {
+  Lot {
+    round: play.board.round,
+    number: exhibit.number,
+    seller: exhibit.owner,
+    is_sliced: exhibit.slice is not none,
+  }
+}
+
+// This is none if the bidder has no coins, or the owner is asking just one.
+fn highest_bid(play: Play, exhibit: Exhibit) -> Price? {
+  Price.of(min(play.me().coins, exhibit.price.map(price => price - 1) else blue_payout))
+}
+
+pub view BidButton(play: Play, exhibit: Exhibit) {
+  <button
+    class="small"
+    aria-label="Bid for {species.name_of(exhibit.number)}"
+    disabled={not play.may_move() or play.bids_left() == 0 or highest_bid(play, exhibit) is none}
+    on.click={@considered = lot_of(play, exhibit)}
+  >
+    if play.bids_left() == 0 { "No bids left" } else { "Bid" }
+  </button>
+}
+
+pub view BidDialog(play: Play) {
+  // The board may have gone while the dialog was last open.
+  task start_closed { @considered = none }
+
+  // It closes when its round ends, since the odds have moved.
+  if @considered is some(first_seen) and first_seen.round == play.board.round and play.may_move() {
+    exhibit = play.board.exhibits.get(first_seen.number) else return
+
+    <dialog.Dialog aria-label="Bid for a mushroom" on.close={@considered = none}>
+      <BidForm key={exhibit.number} play={play} exhibit={exhibit} first_seen={first_seen}/>
+    </dialog.Dialog>
+  }
+}
+
+view BidForm(play: Play, exhibit: Exhibit, first_seen: Lot) {
+  // The slider starts at what the public odds suggest.
+  var chosen: Price = Price.of(exhibit.odds.blue_if_bought.times(blue_payout)) else 1
+
+  // The owner may name a lower price while this is open.
+  live highest = highest_bid(play, exhibit)
+  live amount: Price = min(@chosen, @highest else 1)
+
+  <form
+    data-never-store=""
+    on.submit={
+      await Server.bidding.place(play.id, lot_of(play, exhibit), @amount)
+      @considered = none
+    }
+  >
+    <div class="dialog-title">
+      <Mushroom number={exhibit.number} look={look_of(exhibit)}/>
+      <h2>"Bid for {play.name_of(exhibit.owner)}'s {species.name_of(exhibit.number)}"</h2>
+    </div>
+    <p class="muted">
+      {wording.appraisal(exhibit, exhibit.odds.blue_if_bought)}
+      if exhibit.price is some(price) { " A bid has to be under its asking price of {price}." }
+    </p>
+    <BonusNote play={play} exhibit={exhibit}/>
+    if exhibit.owner != first_seen.seller {
+      <p role="alert">"{play.name_of(exhibit.owner)} has just bought it."</p>
+    }
+    if not first_seen.is_sliced and exhibit.slice is some(slice) {
+      <p role="alert">
+        "{play.name_of(slice.slicer)} has just sliced it, so you won't get its secret."
+      </p>
+    }
+    <SecretHint play={play} exhibit={exhibit}/>
+    <label>
+      "Your bid"
+      <input type="range" min="1" max={@highest else 1} value={@amount} on.input={@chosen = value}/>
+    </label>
+    <small class="muted">
+      "You have {play.bids_left()} of this round's {bids_a_round} bids left. This only takes your turn if it's accepted."
+      if play.own_bids_in(play.board.round).any(bid_id => play.board.bids[bid_id].status is :open) {
+        " It replaces your open bid."
+      }
+    </small>
+    <footer>
+      <button type="button" class="ghost" on.click={@considered = none}>"Cancel"</button>
+      <button class="primary" disabled={@highest is none}>"Bid {coins(@amount)}"</button>
+    </footer>
+  </form>
+}

@@ -1,0 +1,134 @@
+// Making and answering bids through the page.
+import test_tabs { css }
+import server/scenarios { wait }
+import ./bidding { bid, statuses }
+import ./board { open_game }
+import ./main { play }
+import ./playing { board_of, coins, dealt, play_round, turn }
+
+test "a bid is made, seen by everyone, accepted and noted" with scenarios, test_tabs {
+  play(() => {
+    party = dealt()
+    party.bo.send(turn(party, :slice(4)))
+    (ann, bo, cy) =
+      (open_game(party, party.ann), open_game(party, party.bo), open_game(party, party.cy))
+    expect bo.is_disabled("Bid for Tall Foxcap") and not bo.is_visible("Bid for Tall Plumbell")
+    ann.click("Bid for Tall Plumbell")
+    expect ann.value("Your bid") == "5" and ann.attribute("Your bid", "max") == "10"
+    expect ann.has_text(css("dialog"), "It could add 5 coins to your variety bonus")
+    ann.type("Your bid", "6")
+    ann.click("Bid 6 coins")
+    wait(2s)
+    expect ann.count(css("dialog")) == 0
+      and ann.texts(css("#mushroom-4 .open-bid span")) == ["You bid 6"]
+    expect cy.texts(css("#mushroom-4 .open-bid")) == ["Ann bids 6"]
+      and cy.count(css(".open-bid")) == 1
+
+    bo.click(css("#mushroom-4 .open-bid button"))
+    expect bo.is_visible("Sell the Tall Plumbell to Ann for 6 coins?")
+      and bo.count(css("dialog .hint")) == 1
+    bo.click("Accept 6 coins")
+    wait(2s)
+    expect ann.texts(css(".purse")) == ["4 coins", "16 coins", "10 coins"]
+    expect ann.count(css("#basket-0 .exhibit")) == 5 and ann.is_visible("Waiting for Cy.")
+    expect [ann, bo, cy].map(tab => tab.count(css(".hint"))) == [0, 1, 0]
+    expect [ann, bo, cy].all(tab => tab.count(css(".open-bid, dialog")) == 0)
+    expect cy.is_visible("Ann bid 6 coins for Tall Plumbell, and Bo accepted.")
+  })
+}
+
+test "a bid is replaced, withdrawn or declined, until there are none left"
+    with scenarios, test_tabs {
+  play(() => {
+    party = dealt(has_bonus: false)
+    party.cy.send(bid(party, 4, 3))
+    (ann, cy) = (open_game(party, party.ann), open_game(party, party.cy))
+    cy.click("Bid for Tall Foxcap")
+    expect cy.has_text(css("dialog"), "You have 2 of this round's 3 bids left.")
+    expect cy.has_text(css("dialog"), "It replaces your open bid.")
+      and not cy.has_text(css("dialog"), "bonus")
+    cy.click("Bid 5 coins")
+    cy.click(css("#mushroom-0 .open-bid button"))
+    cy.click("Bid for Tall Foxcap")
+    expect not cy.has_text(css("dialog"), "It replaces")
+    cy.click("Bid 5 coins")
+    wait(2s)
+    ann.click(css("#mushroom-0 .open-bid button"))
+    ann.click("Decline")
+    wait(2s)
+    expect statuses(party) == [:replaced, :withdrawn, :declined]
+    expect cy.is_disabled("Bid for Tall Foxcap")
+      and cy.texts(css("#mushroom-0 button")) == ["No bids left"]
+    expect cy.is_enabled("Slice Tall Mossgill") and ann.is_enabled("Pass")
+  })
+}
+
+test "the slider stays within the bidder's coins, and under the asking price"
+    with scenarios, test_tabs {
+  play(() => {
+    party = dealt()
+    play_round(party, ann: :ask(0, 6), bo: :buy(0, 0, 6), cy: :ask(8, 1))
+    bo = open_game(party, party.bo)
+    expect bo.is_disabled("Bid for Tall Mossgill")
+    bo.click("Bid for Stout Foxcap")
+    expect bo.attribute("Your bid", "max") == "4" and bo.is_visible("Bid 4 coins")
+    party.ann.send(turn(party, :ask(1, 3)))
+    wait(2s)
+    expect bo.attribute("Your bid", "max") == "2"
+      and bo.has_text(css("dialog"), "under its asking price of 3.")
+    bo.click("Bid 2 coins")
+    expect board_of(party).bids.map(it => it.amount) == [2]
+  })
+}
+
+test "a bidder who is deciding is told of a slice and a sale, and stops when the round ends"
+    with scenarios, test_tabs {
+  play(() => {
+    party = dealt()
+    play_round(party, ann: :ask(0, 7))
+    bo = open_game(party, party.bo)
+    bo.click("Bid for Tall Foxcap")
+    party.ann.send(turn(party, :slice(0)))
+    party.cy.send(turn(party, :buy(0, 0, 7)))
+    wait(2s)
+    expect bo.is_visible("Bid for Cy's Tall Foxcap") and bo.is_visible("Cy has just bought it.")
+    expect bo.is_visible("Ann has just sliced it, so you won't get its secret.")
+    bo.click("Bid 5 coins")
+    expect board_of(party).bids.map(it => it.seller) == [2]
+    bo.click("Bid for Stout Foxcap")
+    wait(3m)
+    expect bo.is_visible("Round 3 of 8") and bo.count(css("dialog")) == 0
+  })
+}
+
+test "an owner never accepts a bid that took the place of the one that they saw"
+    with scenarios, test_tabs {
+  is_in_flight = each(true, false)  // Otherwise, Ann is still reading the question.
+  play(() => {
+    party = dealt()
+    party.bo.send(bid(party, 0, 6))
+    ann = open_game(party, party.ann)
+    ann.click(css("#mushroom-0 .open-bid button"))
+    if is_in_flight {
+      ann.set_network(:late_request(2s))
+      ann.click("Accept 6 coins")
+    }
+
+    party.bo.send(bid(party, 0, 2))
+    wait(10s)
+    expect ann.is_visible("This bid has been replaced.") and ann.is_disabled("Accept 6 coins")
+    expect statuses(party) == [:replaced, :open] and coins(party) == [10, 10, 10]
+  })
+}
+
+test "a bid counts once, whatever the network does" with scenarios, test_tabs {
+  play(() => {
+    party = dealt()
+    bo = open_game(party, party.bo)
+    bo.click("Bid for Tall Foxcap")
+    bo.set_network(each(:lost_request(1), :lost_reply(1), :repeat(5s)))
+    bo.click("Bid 5 coins")
+    wait(30s)
+    expect statuses(party) == [:open]
+  })
+}
