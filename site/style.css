@@ -28,6 +28,9 @@ h1 { overflow-wrap: anywhere }
 /* These can hold long names. A dialog that's drawn in the top bar would inherit its single line. */
 dialog, .status { white-space: normal; overflow-wrap: anywhere }
 
+/* On a phone, a toast at the bottom could cover a dialog's buttons. */
+@media (max-width: 45rem) { html:has(dialog[open]) .toasts { --toasts-inset: 0.5rem 0.5rem auto auto } }
+
 .sign-in { width: 100%; max-width: 24rem; margin-inline: auto }
 .signed-out { visibility: hidden }
 .sign-in-again { width: 26rem; border: 0; background: none; box-shadow: none }

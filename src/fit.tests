@@ -2,6 +2,8 @@
 import test_tabs { BrowserTab, css }
 import server/scenarios { wait }
 import ./account { joined, joined_as }
+import ./bidding
+import ./bids { Lot }
 import ./game { Settings }
 import ./game_view
 import ./lobby
@@ -24,7 +26,7 @@ test "a game's screens and dialogs fit the window, even with the longest names"
   width = each(390, 1280)
   play(() => {
     (host, guest) = (joined_as("host", "W".repeat(100)), joined_as("guest", "M".repeat(100)))
-    settings = Settings { title: "W".repeat(60), last_round: 4, pace: :daily }
+    settings = Settings { title: "W".repeat(60), last_round: 4, pace: :daily, has_bonus: true }
     id = host.send(Server.lobby.host(settings))
     showing = Server.game_view.show(id)
     tab = guest.open_tab("/join/{host.send(showing).code}")
@@ -41,11 +43,21 @@ test "a game's screens and dialogs fit the window, even with the longest names"
     wait(2s)
     tab.click("Slice Tall Plumbell")
     wait(2s)
-    for button in [css(".stall .buy"), "Price Tall Plumbell"] {
+    for button in [css(".stall .buy"), "Price Tall Plumbell", "Bid for Tall Foxcap"] {
       tab.click(button)
       expect fits(tab)
       tab.click("Cancel")
     }
+
+    guest.send(
+      Server.bidding.place(id, Lot { round: 2, number: 0, seller: 0, is_sliced: false }, 2)
+    )
+    host.send(Server.bidding.place(id, Lot { round: 2, number: 4, seller: 1, is_sliced: true }, 10))
+    wait(2s)
+    expect tab.count(css(".open-bid")) == 4 and fits(tab)
+    tab.click(css("#mushroom-4 .open-bid button"))
+    expect fits(tab)
+    tab.click("Decline")
 
     tab.click("Pass")
     expect fits(tab)

@@ -1,8 +1,9 @@
 // Making and answering bids through the page.
 import test_tabs { css }
-import server/scenarios { wait }
+import server/scenarios { becomes_true, wait }
 import ./bidding { bid, statuses }
 import ./board { open_game }
+import ./computer { dealt_with_computer }
 import ./main { play }
 import ./playing { board_of, coins, dealt, play_round, turn }
 
@@ -130,5 +131,101 @@ test "a bid counts once, whatever the network does" with scenarios, test_tabs {
     bo.click("Bid 5 coins")
     wait(30s)
     expect statuses(party) == [:open]
+  })
+}
+
+test "only the owner is alerted to a bid, and can answer the highest from the round's bar"
+    with scenarios, test_tabs {
+  play(() => {
+    party = dealt()
+    (ann, cy) = (open_game(party, party.ann), open_game(party, party.cy))
+    party.bo.send(bid(party, 1, 4))
+    wait(2s)
+    expect ann.has_text(css(".toast"), "Bo bids 4 coins for your Stout Foxcap.")
+    expect cy.count(css(".toast, .bid-notices *")) == 0 and cy.title() == "Your turn: Foray"
+    party.cy.send(bid(party, 1, 6))
+    wait(10s)
+    ann.reload()
+    expect ann.count(css(".toast")) == 0
+      and ann.texts(css("#mushroom-1 .open-bid span")) == ["Bo bids 4", "Cy bids 6"]
+    expect ann.texts(css(".bid-notices span"))
+      == ["Cy bids 6 coins for your Stout Foxcap. You have 2 bids to answer."]
+    expect cy.texts(css(".bid-notices span"))
+      == ["Your bid of 6 coins for Stout Foxcap is open. Taking your turn would drop it."]
+    ann.click(css(".bid-notices button"))
+    ann.click("Decline")
+    expect ann.texts(css(".bid-notices span")) == ["Bo bids 4 coins for your Stout Foxcap."]
+  })
+}
+
+test "the title of a tab in the background says when there's a bid to answer"
+    with scenarios, test_tabs {
+  play(() => {
+    party = dealt()
+    tab = open_game(party, party.ann)
+    tab.hide()
+    party.bo.send(bid(party, 0, 4))
+    expect becomes_true(10s, () => tab.title() == "A bid, and your turn: Foray")
+    party.ann.send(turn(party, :pass))
+    expect becomes_true(10s, () => tab.title() == "A bid for you: Foray")
+    party.bo.send(Server.bidding.withdraw(party.id, 0))
+    expect becomes_true(10s, () => tab.title() == "Foray")
+  })
+}
+
+test "a bidder is told what became of their bid, even if they were away" with scenarios, test_tabs {
+  ending = each("accepted", "declined", "dropped")
+  news = "Your bid of 4 coins for Stout Foxcap was {ending}."
+  play(() => {
+    party = dealt()
+    party.bo.send(bid(party, 1, 4))
+    (bo, cy) = (open_game(party, party.bo), open_game(party, party.cy))
+    party.ann.send(match ending {
+      "accepted" => Server.bidding.accept(party.id, 0)
+      "declined" => Server.bidding.decline(party.id, 0)
+      else => turn(party, :slice(1))
+    })
+
+    wait(2s)
+    expect bo.has_text(css(".toast"), news) and not cy.has_text(css("body"), "Your bid")
+    bo.reload()
+    expect bo.count(css(".toast")) == 0 and bo.texts(css(".bid-news")) == [news]
+    expect bo.has_text(css(".pages"), if ending == "accepted" { "and Ann accepted." } else { news })
+  })
+}
+
+test "a bidder is told of a bid that ends with the game" with scenarios, test_tabs {
+  is_accepted = each(true, false)
+  play(() => {
+    party = dealt(4)
+    for _ in 1..=3 { play_round(party) }
+    for other in [party.ann, party.cy] { other.send(turn(party, :pass)) }
+    party.bo.send(bid(party, 1, 4))
+    wait(177s)
+    bo = open_game(party, party.bo)
+    if is_accepted { party.ann.send(Server.bidding.accept(party.id, 0)) }
+    wait(4s)
+    expect bo.is_visible("Play again")
+    expect bo.has_text(css(".toast"), if is_accepted { "was accepted." } else { "was dropped." })
+  })
+}
+
+test "a computer's answer is shown, though it comes at once" with scenarios, test_tabs {
+  play(() => {
+    party = dealt_with_computer(true)
+    ann = open_game(party, party.ann)
+    ann.click("Bid for Tall Plumbell")
+    ann.click("Bid 5 coins")
+    wait(3s)
+    expect ann.has_text(css(".toast"), "Your bid of 5 coins for Tall Plumbell was declined.")
+  })
+}
+
+test "the rules explain bids" with scenarios, test_tabs {
+  play(() => {
+    party = dealt()
+    tab = open_game(party, party.ann)
+    tab.click("Rules")
+    expect tab.has_text(css("dialog"), "You get 3 bids in a round")
   })
 }

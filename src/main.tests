@@ -1,6 +1,7 @@
 // Scenes run the real main on a simulated network, disk and clock.
 import server/scenarios
 import ./account { joined }   // so that stet eval has it
+import ./bidding { bid }      // so that stet eval has it
 import ./board { open_game }  // so that stet eval has it
 import ./fate { BasketWaits, possible_baskets }
 import ./lobby { gather }               // so that stet eval has it

@@ -87,7 +87,7 @@ pub view SecretHint(play: Play, exhibit: Exhibit) {
 // For someone who is about to trade this mushroom.
 pub view BonusNote(play: Play, exhibit: Exhibit) {
   if exhibit.could_add_to_bonus[play.own_seat] {
-    <p class="primary bonus-note">
+    <p class="primary">
       "It could add {coins(variety_bonus)} to your variety bonus, since you hold no other blue {species.of(exhibit.number).title}."
     </p>
   }

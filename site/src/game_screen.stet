@@ -4,6 +4,7 @@ import tab
 import ../../src/game_view
 import ../../src/playing
 import ../../src/rematch
+import ./bid_alerts { BidToasts }
 import ./board_view { BoardView }
 import ./layout { Shell }
 import ./lobby_view { Lobby }
@@ -27,7 +28,8 @@ view GameScreen(id: Text) at "/games/{id}" in Shell {
   <title>{@game.settings.title}</title>
   if @game.board is some(board) {
     play = Play { id, board, own_seat: @game.own_seat, hints: @hints, round_ends: @game.round_ends }
-    if play.may_move() { <title>"Your turn: {@game.settings.title}"</title> }
+    if call_to_act(play) is some(call) { <title>"{call}: {@game.settings.title}"</title> }
+    <BidToasts play={play}/>
     <header>
       <h1>{@game.settings.title}</h1>
       if board.is_over { <RematchButton id={id} has_rematch={@game.has_rematch}/> }
@@ -36,6 +38,14 @@ view GameScreen(id: Text) at "/games/{id}" in Shell {
   } else {
     <Lobby game={@game}/>
   }
+}
+
+fn call_to_act(play: Play) -> Text? {
+  if play.bids_to_answer().is_empty() {
+    return if play.may_move() { "Your turn" } else { none }
+  }
+
+  if play.may_move() { "A bid, and your turn" } else { "A bid for you" }
 }
 
 view RematchButton(id: Text, has_rematch: Bool) {

@@ -2,6 +2,7 @@
 import ../../share/species
 import ../../src/board { Board }
 import ../../src/market { Turn }
+import ./bid_alerts
 import ./play { Play }
 import ./wording { coins }
 
@@ -26,6 +27,14 @@ pub view Journal(play: Play) {
           <p class="muted">"Nobody has moved yet."</p>
         }
         for turn in turns.reversed() key turn.seat { <p>{describe(play, turn)}</p> }
+        for bid_id in play.own_bids_in(round).reversed() {
+          bid = board.bids[bid_id]
+
+          // One that was accepted is among the turns.
+          if bid.status is not :accepted and bid_alerts.outcome(bid) is some(news) {
+            <p class="muted">{news}</p>
+          }
+        }
       }
     </div>
   </div>

@@ -6,6 +6,8 @@
 .pips .reached { background: var(--primary) }
 .prompt { display: grid; flex: 1; overflow-wrap: anywhere }
 .round-bar :global(.countdown) { font-size: 1rem }
+.bid-notices { display: contents }
+.bid-notices > :global(*) { flex-basis: 100%; order: 2 }
 h2 { margin: 0 }
 
 /* On a tall screen, the bar stays in view while the baskets scroll. */

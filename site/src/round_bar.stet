@@ -1,4 +1,5 @@
 // Which round it is, and whose turns are still to come.
+import ./bid_alerts { BidNotices }
 import ./countdown { Countdown }
 import ./journal
 import ./move_buttons { PassButton }
@@ -23,6 +24,7 @@ pub view RoundBar(play: Play) {
     </div>
     if play.round_ends is some(end) { <Countdown until={end}/> }
     <PassButton play={play}/>
+    <div class="bid-notices"><BidNotices play={play}/></div>
   </div>
 }
 

@@ -2,7 +2,7 @@
 import icons { Icon }
 import widgets/dialog
 import ../../share/chance { Chance }
-import ../../share/terms { blue_payout, longest_wait, starting_coins, variety_bonus }
+import ../../share/terms { bids_a_round, blue_payout, longest_wait, starting_coins, variety_bonus }
 import ../../src/odds { RoundOdds }
 import ./mushroom { Look, Mushroom }
 import ./wording
@@ -22,6 +22,7 @@ pub view RulesButton() {
         </div>
         <Steps/>
         <Trading/>
+        <Bidding/>
         <VarietyBonus/>
         <ReadingTheOdds/>
         <KeyToRounds/>
@@ -61,6 +62,19 @@ view Trading() {
   </p>
   <p>
     "A round ends when everyone has moved or its time is up, and that's when colors change. Slice in round 3, and watch the ends of rounds 4 to 7."
+  </p>
+}
+
+view Bidding() {
+  <h3>"Bids"</h3>
+  <p>
+    "Before you take your turn, you can bid 1 to {blue_payout} of your coins for anyone else's mushroom. If it has an asking price, your bid has to be lower. You get {bids_a_round} bids in a round, and each replaces the one before. Bidding and withdrawing take no turn."
+  </p>
+  <p>
+    "The owner can accept or decline, before or after their own turn. If they accept, you've bought it for that amount, and that's your turn. Otherwise it costs you nothing."
+  </p>
+  <p>
+    "A bid is dropped when you take another turn, when the mushroom is sold or sliced, or when the round ends. Computers answer at once, and don't bid."
   </p>
 }
 
