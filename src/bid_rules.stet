@@ -62,13 +62,18 @@ fn forced_status(before: Market, after: Market, bid_id: Int, bid: Bid) -> Status
   turn = added_turn(before, after)
   if turn?.move == :accepted_bid(bid_id) { return :accepted }
 
-  (wanted, later) = (before.specimens.get(bid.number), after.specimens.get(bid.number))
-  is_sold_or_sliced = later?.owner != wanted?.owner or later?.slice != wanted?.slice
-  if turn?.seat == bid.bidder or is_sold_or_sliced or after.round != before.round {
+  if turn?.seat == bid.bidder
+      or is_sold_or_sliced(before, after, bid.number)
+      or after.round != before.round {
     return :dropped
   }
 
   if after.bids.get(before.bids.size)?.bidder == bid.bidder { :replaced } else { none }
+}
+
+pub fn is_sold_or_sliced(before: Market, after: Market, number: Int) -> Bool {
+  (was, now) = (before.specimens.get(number), after.specimens.get(number))
+  now?.owner != was?.owner or now?.slice != was?.slice
 }
 
 fn may_end(game: Game, bid: Bid, status: Status, user_id: Str) -> Bool {

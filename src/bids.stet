@@ -1,6 +1,7 @@
 // Bids for other collectors' mushrooms. A bid's id is its place in `Market.bids`, and only its
 // status ever changes, so an id always means the same offer.
 import ../share/terms { Price, bids_a_round }
+import ./bid_rules
 import ./market { Market, Refusal, Seat, Turn }
 
 pub type Status = open | accepted | declined | withdrawn | replaced | dropped
@@ -18,7 +19,26 @@ pub data Bid {
 // its way.
 pub data Lot { round: Size, number: Int, seller: Seat, is_sliced: Bool }
 
+pub spec fn is_allowed(market: Market, bidder: Seat, lot: Lot, amount: Price) -> Bool {
+  bid_rules.may_bid(market, Bid {
+    round: lot.round,
+    bidder,
+    number: lot.number,
+    seller: lot.seller,
+    amount,
+  }) and (market.specimens.get(lot.number)?.slice is not none) == lot.is_sliced
+}
+
+// Nothing but the bids has changed, so no coin, mushroom or turn has.
+pub spec fn is_free(before: Market, after: Market) -> Bool {
+  after == Market { ..before, bids: after.bids }
+}
+
 pub fn place(edit market: Market, bidder: Seat, lot: Lot, amount: Price) {
+  claim succeeds == is_allowed(old market, bidder, lot, amount)
+  claim is_free(old market, market)
+  claim if fails { identical(market, old market) }
+
   market.check_may_move(bidder, lot.round)
   specimen = market.specimens.get(lot.number) else fail Refusal.no_such_mushroom
   if specimen.owner == bidder { fail Refusal.already_yours }
@@ -37,16 +57,37 @@ pub fn place(edit market: Market, bidder: Seat, lot: Lot, amount: Price) {
 }
 
 pub fn withdraw(edit market: Market, seat: Seat, bid_id: Int) {
+  claim succeeds
+    == ((old market.bids).get(bid_id) is some(bid)
+      and bid.status is :open
+      and bid.bidder == seat
+      and not market.is_over())
+  claim is_free(old market, market)
+
   if open_bid(market, bid_id).bidder != seat { fail Refusal.not_your_bid }
   market.bids[bid_id].status = :withdrawn
 }
 
 pub fn decline(edit market: Market, seat: Seat, bid_id: Int) {
+  claim succeeds
+    == ((old market.bids).get(bid_id) is some(bid)
+      and bid.status is :open
+      and bid.seller == seat
+      and not market.is_over())
+  claim is_free(old market, market)
+
   if open_bid(market, bid_id).seller != seat { fail Refusal.not_yours }
   market.bids[bid_id].status = :declined
 }
 
 pub fn accept(edit market: Market, seat: Seat, bid_id: Int) {
+  claim succeeds
+    == ((old market.bids).get(bid_id) is some(bid)
+      and bid.status is :open
+      and bid.seller == seat
+      and bid_rules.could_be_accepted(old market, bid))
+  claim if fails { identical(market, old market) }
+
   bid = open_bid(market, bid_id)
   if bid.seller != seat { fail Refusal.not_yours }
 
@@ -60,6 +101,7 @@ pub fn accept(edit market: Market, seat: Seat, bid_id: Int) {
 }
 
 fn open_bid(market: Market, bid_id: Int) -> Bid {
+  if market.is_over() { fail Refusal.game_over }
   bid = market.bids.get(bid_id) else fail Refusal.bid_gone
   if bid.status is not :open { fail Refusal.bid_gone }
   bid

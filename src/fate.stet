@@ -1,6 +1,6 @@
 // What the deal decides about each mushroom, and how that shows as the rounds end.
 import ../share/terms { basket_size, longest_wait }
-import ./bids
+import ./bids { Bid }
 import ./market { Market, Seat, Specimen }
 
 // A number of rounds after slicing.
@@ -79,6 +79,11 @@ pub fn end_round(edit market: Market, fates: [Fate]) {
     } else {
       market.specimens[number] == was
     }
+  }
+
+  // No bid outlasts its round.
+  claim market.bids.size == old market.bids.size and every bid_id, bid in old market.bids {
+    market.bids[bid_id] == if bid.status is :open { Bid { ..bid, status: :dropped } } else { bid }
   }
 
   market.specimens = List.filled_by(market.specimens.size, number => {

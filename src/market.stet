@@ -1,6 +1,7 @@
 // A game in play: the coins, the mushrooms and the turns that have been taken. These are the public
 // facts. Fates and hints are kept elsewhere, and nothing in this file can reach them.
 import ../share/terms { LastRound, Price, basket_size, blue_payout, starting_coins, variety_bonus }
+import ./bid_rules
 import ./bids { Bid }
 
 // A collector is known by their seat, and a mushroom by its number. Both count from 0.
@@ -121,6 +122,24 @@ pub fn Market.take_turn(edit self, turn: Turn) {
   // No coin is made or lost, and nobody's turn spends anyone else's.
   claim @coins.sum() == (old @coins).sum()
   claim every seat, coins in old @coins { seat == turn.seat or @coins[seat] >= coins }
+
+  // No color changes, and a slice is only ever added, in this round.
+  claim @specimens.size == (old @specimens).size and every number, was in old @specimens {
+    @specimens[number].blue_in == was.blue_in
+      and (@specimens[number].slice == was.slice
+        or (was.slice is none and @specimens[number].slice?.round == @round))
+  }
+
+  // It drops just its collector's bid, and those for a mushroom that it sells or slices.
+  claim @bids.size == (old @bids).size and every bid_id, bid in old @bids {
+    if succeeds
+        and bid.status is :open
+        and (bid.bidder == turn.seat or bid_rules.is_sold_or_sliced(old self, self, bid.number)) {
+      @bids[bid_id] == Bid { ..bid, status: :dropped }
+    } else {
+      @bids[bid_id] == bid
+    }
+  }
 
   @check_may_move(turn.seat, turn.round)
   match turn.move {
