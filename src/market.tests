@@ -1,4 +1,5 @@
 // Ann, Bo and Cy have the seats 0, 1 and 2, and so the mushrooms 0 to 3, 4 to 7 and 8 to 11.
+import ./game { Settings }
 
 pub fn play_move(edit market: Market, seat: Seat, move: Move) {
   market.take_turn(Turn { round: market.round, seat, move })
@@ -104,6 +105,14 @@ fn standings(market: Market) -> List<(Int, Int, Int)> {
 test "the bonus is five for each blue species but one's own, and can change who wins" {
   expect standings(after_trading(true)) == [(10, 44, 1), (5, 42, 2), (0, 19, 3)]
   expect standings(after_trading(false)) == [(0, 34, 2), (0, 37, 1), (0, 19, 3)]
+}
+
+// `stet accept` records the defaults with which older rows are read.
+test "a game that was saved before there was a bonus keeps its totals and places" {
+  Market { last_round, coins, specimens, .. } = after_trading(true)
+  saved = Market { last_round, round: 9, coins, specimens }
+  expect standings(saved) == [(0, 34, 2), (0, 37, 1), (0, 19, 3)]
+  expect not Settings { title: "Foray", last_round, pace: :daily }.has_bonus
 }
 
 fn could_add(market: Market, seat: Seat) -> List<Size> {
