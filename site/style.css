@@ -29,7 +29,7 @@ h1 { overflow-wrap: anywhere }
 dialog, .status { white-space: normal; overflow-wrap: anywhere }
 
 /* On a phone, a toast at the bottom could cover a dialog's buttons. */
-@media (max-width: 45rem) { html:has(dialog[open]) .toasts { --toasts-inset: 0.5rem 0.5rem auto auto } }
+@media (max-width: 45rem) { dialog .toasts { --toasts-inset: 0.5rem 0.5rem auto auto } }
 
 .sign-in { width: 100%; max-width: 24rem; margin-inline: auto }
 .signed-out { visibility: hidden }
