@@ -2,8 +2,8 @@
 
 ## Open questions about the spec
 
-- **Should a bid be placed if its mushroom was sold or sliced while the bid was on its way?** We say no, since it would have been dropped had it come a moment sooner. It's refused, and doesn't count as one of the three. The alternative is to place it, as a purchase goes through a slice.
-- **Is a computer's "board's chance" the exact one, or the rounded percentage?** The exact one. At one in three, a mushroom that could add to its bonus is worth just 5 coins, so it declines 5, although 33% of 15 is less.
+- **Does "nothing more can turn blue" go by the public odds, or by the hidden fates?** By the public odds. They differ when every mushroom that's still fated to turn needs more rounds than are left. The game then plays on, since finishing early would give those fates away.
+- **Should the list of games count to an early last round for someone who has yet to move?** We say yes, so it reads "Your turn in round 5 of 5". In any other round it's still just "Your turn in round 5".
 
 ## Rules that must always hold
 
@@ -33,6 +33,9 @@ The game:
 - Nobody pays a price that they didn't see, or has a move counted in a later round than the one they saw.
 - Nobody spends coins that they don't have, and trading never makes or loses a coin.
 - A total is exactly the coins in hand, ten for each blue mushroom, and the bonus. Once the last round ends, the result never changes.
+- Finishing early never stops a mushroom from turning blue that could have done so by the host's last round.
+- An early last round is announced as it begins, gets its full time, and stays the last.
+- A game without "Finish early" plays every round that its host chose.
 
 ## Other rules
 
@@ -65,11 +68,20 @@ The variety bonus:
 - It's a host's setting, which is on by default, shown in the lobby and the invitation, and kept by a rematch. Games that were hosted before it existed don't have it, and so nor do their rematches.
 - The standings have a column for it, in a game that has it.
 - A mushroom could add to someone's bonus if the game has the bonus, it isn't of their dealt species, and they hold no other blue one of its species. They're told so before they buy or bid, whatever its odds.
-- To a computer, a mushroom is worth the board's chance of ending blue times ten, or times fifteen if it could add to its bonus. It goes by that when it buys, prices or answers a bid, and doesn't offer one that's worth ten coins or more to it.
+- To a computer, a mushroom is worth the board's chance of ending blue times ten, or times fifteen if it could add to its bonus. That's the exact chance, and not the rounded percentage. It goes by that when it buys, prices or answers a bid, and doesn't offer one that's worth ten coins or more to it.
+
+Finishing early:
+
+- "Finish early" is a host's setting, which is on by default, shown in the lobby and the invitation, and kept by a rematch. Games that were hosted before it existed don't have it, even if they're dealt afterward, and so nor do their rematches.
+- With it, when a round ends and nothing more can turn blue in the rounds that are left, the round that then begins is the last. A whole mushroom counts, if it can still be sliced and turn in time. That comes to waiting until two of every species are blue.
+- That last round is an ordinary one, with turns and bids. When it ends, the game is over, however it ended.
+- During it the board says "Last round: nothing more can turn blue.", and the board and the list of games count to it, as in "Round 5 of 5". The result says "Finished early, after 5 of 12 rounds." Neither message is shown if that round was to be the last anyway.
+- The field notes show only the rounds that were played, and a rematch has the number of rounds that the host chose.
 
 Bids, in every game:
 
 - A collector who hasn't moved in this round may bid 1 to 10 coins, and no more than they hold, for anyone else's mushroom. If it has an asking price, the bid must be lower. Pricing it afterward leaves the bid open.
+- A bid is refused if its mushroom was sold or sliced while the bid was on its way.
 - Each collector has one open bid at most, and a new one replaces it. They can make three in a round, whatever becomes of them. A refused request doesn't count.
 - Bidding, withdrawing a bid and answering one take no turn, and don't extend the round's time. None of them is allowed after the deadline.
 - Everyone in the game sees each open bid on its mushroom, with the bidder and the amount, and the owner is alerted.
