@@ -23,6 +23,7 @@ fn fates_of(db: State, id: Str) -> List<Fate> {
 pub fn end_round(db: State, id: Str, edit game: Game, now: Moment) {
   if edit game.market is some(market) and not market.is_over() {
     fate.end_round(edit market, fates_of(db, id))
+    if game.settings.finishes_early { market.finish_early_if_dry() }
     game.restart_clock(now)
   }
 }

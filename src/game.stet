@@ -3,9 +3,15 @@ import time
 import ../share/terms { LastRound, Pace, Title }
 import ./market { Market, Seat }
 
-// What the host chooses. Games that were saved before there was a variety bonus get this default.
-// The host's form has its own.
-pub data Settings { title: Title, last_round: LastRound, pace: Pace, has_bonus: Bool = false }
+// What the host chooses. Games that were saved before a setting existed get its default here. The
+// host's form has its own.
+pub data Settings {
+  title: Title,
+  last_round: LastRound,
+  pace: Pace,
+  has_bonus: Bool = false,
+  finishes_early: Bool = false,
+}
 
 pub type Player = person(user_id: Text) | computer(name: Text)
 

@@ -66,11 +66,11 @@ pub fn deal_is_equal(was: Game?, now: Game?) -> Bool {
     and every number, specimen in market.specimens { specimen == Specimen { owner: number / 4 } }
 }
 
+// `last_round_moves_when_due` covers the last round.
 pub fn deal_is_final(was: Game?, now: Game?) -> Bool {
   before = was else return true
   market = before.market else return true
   now is some(after)
-    and after.market?.last_round == market.last_round
     and after.market?.has_bonus == market.has_bonus
     and after.market?.coins.size == market.coins.size
     and after.market?.specimens.size == market.specimens.size
@@ -295,6 +295,27 @@ pub fn rounds_get_full_time(was: Game?, now: Game?, time: Moment) -> Bool {
   if was?.market?.round == market.round { return game.round_ends == was?.round_ends }
   if market.round > market.last_round { return game.round_ends is none }
   game.round_ends == time + game.settings.pace.round_time
+}
+
+// The last round only moves in a game that finishes early, and then just to the first round that
+// begins with nothing left to turn. It's never put back, so it moves once at most.
+pub fn last_round_moves_when_due(was: Game?, now: Game?) -> Bool {
+  game = was else return true
+  before = game.market else return true
+  after = now?.market else return false
+  if game.settings.finishes_early
+      and before.round < after.round < before.last_round
+      and half_are_blue(after.specimens) {
+    return after.last_round == after.round
+  }
+
+  after.last_round == before.last_round
+}
+
+pub fn half_are_blue(specimens: [Specimen]) -> Bool {
+  every basket in 0..specimens.size / 4 {
+    specimens[4 * basket..4 * basket + 4].count(specimen => specimen.blue_in is not none) == 2
+  }
 }
 
 pub fn colors_follow_fates(market: Market, fates: [Fate]) -> Bool {

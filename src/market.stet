@@ -29,7 +29,7 @@ pub type Move =
 pub data Turn { round: Size, seat: Seat, move: Move }
 
 pub data Market {
-  last_round: LastRound,
+  last_round: LastRound,  // the host's choice, unless the game is finishing early
   round: Size = 1,
   coins: List<Size>,          // by seat
   specimens: List<Specimen>,  // by number, so the first four were dealt to seat 0
@@ -71,6 +71,20 @@ pub fn Market.new(collector_count: Size, last_round: LastRound, has_bonus: Bool 
 }
 
 pub fn Market.is_over(self) -> Bool { @round > @last_round }
+
+// Call this as a round begins, to make it the last if nothing more can turn blue. That's when two of
+// each species are blue. Until then one is whole or within its four rounds, and for all that anyone
+// may know, it could turn in time.
+pub fn Market.finish_early_if_dry(edit self) {
+  is_dry = every species in 0..@specimens.size / basket_size {
+    @specimens[species * basket_size..(species + 1) * basket_size]
+      .count(specimen => specimen.blue_in is not none) == basket_size / 2
+  }
+
+  if is_dry and @round < @last_round {
+    @last_round = LastRound.of(@round) else panic("two slices each and a wait take three rounds")
+  }
+}
 
 pub fn Market.has_moved(self, seat: Seat) -> Bool {
   @turns.any(turn => turn.round == @round and turn.seat == seat)

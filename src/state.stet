@@ -250,6 +250,11 @@ fn check_clock(before: Games, after: Games, edit tx: saved_state.Tx) {
     after.all_changes(before, (_, was, now) => game_rules.rounds_get_full_time(was, now, tx.now))
   kept_full = tx.keeps_rule("each round gets the time that the host chose", is_full)
   proved require kept_full
+
+  is_last =
+    after.all_changes(before, (_, was, now) => game_rules.last_round_moves_when_due(was, now))
+  kept_last = tx.keeps_rule("a game finishes early just when it's set to, and has run dry", is_last)
+  proved require kept_last
 }
 
 fn check_bids(before: Games, after: Games, edit tx: saved_state.Tx) {

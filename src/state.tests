@@ -1,6 +1,7 @@
 // These tests break each rule in `State.rules` on purpose. The mutations never do, so nothing else
 // would notice if a rule were weakened or removed. Rules overlap, so each test names the one that
 // it expects to be broken first.
+import ../share/terms { LastRound }
 import ./bids { Bid, Status }
 import ./fate { fates_of }
 import ./game { Player, Settings }
@@ -206,7 +207,7 @@ test "a dealt game keeps its seats and settings" {
   expect broken_by("ann", current => current.games.remove("in play")) == rule
   expect broken_in_game("ann", "in play", game => game.players.swap(0, 1)) == rule
   expect broken_in_game("ann", "in play", game => { game.settings.pace = :brisk }) == rule
-  expect broken_in_market("ann", market => { market.last_round = 9 }) == rule
+  expect broken_in_game("ann", "in play", game => { game.settings.finishes_early = true }) == rule
   expect broken_in_market("ann", market => { market.has_bonus = true }) == rule
   expect broken_in_market("ann", market => market.coins.push(0)) == rule
   expect broken_in_market("ann", market => market.specimens.push(Specimen { owner: 0 })) == rule
@@ -498,6 +499,67 @@ test "each round gets the time that the host chose" {
       game.round_ends = round_ends
     }) == rule
   }
+}
+
+const last_round_rule = "a game finishes early just when it's set to, and has run dry"
+
+// Two of each species were sliced, in rounds 1 and 2. Most were blue by round 4, but Ann's second
+// has this wait.
+fn add_drying_game(
+  edit current: State,
+  finishes_early: Bool,
+  wait: Int,
+  round: Size,
+  last: LastRound,
+) {
+  var market = Market(3, last)
+  market.round = round
+  for number, edit specimen in market.specimens {
+    if number % 4 >= 2 { continue }
+    slice = Slice { round: number % 4 + 1, slicer: specimen.owner }
+    turns_in: Size = slice.round + (if number == 1 { wait } else { 1 })
+    specimen.slice = slice
+    if turns_in < round { specimen.blue_in = turns_in }
+  }
+
+  settings = Settings { ..anns_game().settings, last_round: 12, finishes_early }
+  round_ends = if round <= last { some(start + 3m * round) } else { none }
+  current.games.put("drying", Game { ..anns_game(), settings, market, round_ends })
+}
+
+// Returns the first rule that's broken if such a game goes from one round and last round to
+// another, as a round's time runs out.
+fn broken_by_drying(
+  finishes_early: Bool,
+  wait: Int,
+  from: (Size, LastRound),
+  to: (Size, LastRound),
+) -> Text? {
+  var before = State {}
+  before.fates.insert("drying", sealed([1, wait, 0, 0]))
+  var after = copy before, tx = saved_state.fake_tx("", start + 3m * from.0)
+  add_drying_game(edit before, finishes_early, wait, from.0, from.1)
+  add_drying_game(edit after, finishes_early, wait, to.0, to.1)
+  saved_state.run_rules(before, after, edit tx)
+  tx.broken_rule.map(broken => "{broken.text()}")
+}
+
+test "a game finishes early just when it's set to, and has run dry" {
+  expect broken_in_market("ann", market => { market.last_round = 9 }) == last_round_rule
+
+  // With a wait of 2, the last one turns as round 4 ends.
+  (finishes_early, wait) = (each(true, false), each(2, 3))
+  last_round: LastRound = each(4, 5, 6, 12, 13)
+  broken = broken_by_drying(finishes_early, wait, (4, 12), (5, last_round))
+  due = if finishes_early and wait == 2 { 5 } else { 12 }
+  expect if last_round == due { broken is none } else { broken == last_round_rule }
+}
+
+test "an early last round is only announced as it begins, and stays the last" {
+  expect broken_by_drying(true, 2, (5, 12), (5, 5)) == last_round_rule
+  expect broken_by_drying(true, 2, (5, 5), (5, 12)) == last_round_rule
+  expect broken_by_drying(true, 2, (5, 5), (6, 6)) == last_round_rule
+  expect broken_by_drying(true, 2, (5, 5), (6, 5)) is none
 }
 
 test "a result never changes" {
