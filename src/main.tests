@@ -13,6 +13,10 @@ pub fn play(scene: fn()) { play_program(main, scene) }
 // Like `play`, but every basket is dealt `stacked_waits`. The hints are still random.
 pub fn play_stacked(scene: fn()) { play_program(stacked_main, scene) }
 
+// Like `play_stacked`, but each Tall mushroom turns one round after it's sliced, each Stout one two
+// rounds after, and the others never.
+pub fn play_quick(scene: fn()) { play_program(quick_main, scene) }
+
 // Put any settings that the server needs here, as in "LIMIT=5".
 fn play_program(program: concurrent fn() -> u8, scene: fn()) {
   settings: [Str] = [
@@ -29,16 +33,20 @@ fn play_program(program: concurrent fn() -> u8, scene: fn()) {
 pub const stacked_waits: BasketWaits = [2, none, 4, none]
 
 fn stacked_main() -> u8 {
-  with Random = StackedDeal {} { main() }
+  with Random = StackedDeal { waits: stacked_waits } { main() }
 }
 
-shared type StackedDeal {}
+fn quick_main() -> u8 {
+  with Random = StackedDeal { waits: [1, 2, none, none] } { main() }
+}
+
+shared type StackedDeal { waits: BasketWaits }
 
 StackedDeal is Random {
   forward bytes
 
   fn below(self, n: Int) -> Int {
     if n != possible_baskets.size { return Random.below(n) }
-    possible_baskets.find(stacked_waits) else panic("that's a possible basket")
+    possible_baskets.find(@waits) else panic("that's a possible basket")
   }
 }

@@ -19,6 +19,7 @@ view JoinScreen(code: Text) at "/join/{code}" in Shell {
     <h1>{@invitation.settings.title}</h1>
     <p class="muted">{wording.terms_of(@invitation.settings)}</p>
     <p class="muted">{wording.bonus_of(@invitation.settings)}</p>
+    <p class="muted">{wording.finish_of(@invitation.settings)}</p>
     <p>"At the table: {wording.list_of(@invitation.names)}"</p>
     if @invitation.own_game_id is some(id) {
       <a class="button primary" href="/games/{id}">"Go to your seat"</a>

@@ -19,6 +19,7 @@ pub view Lobby(game: GameView) {
       <h1>{game.settings.title}</h1>
       <p>{wording.terms_of(game.settings)}</p>
       <p>{wording.bonus_of(game.settings)}</p>
+      <p>{wording.finish_of(game.settings)}</p>
     </hgroup>
     if game.is_host {
       <HostButtons game={game}/>

@@ -24,6 +24,7 @@ pub view RulesButton() {
         <Trading/>
         <Bidding/>
         <VarietyBonus/>
+        <FinishingEarly/>
         <ReadingTheOdds/>
         <KeyToRounds/>
         <small class="muted">
@@ -82,6 +83,13 @@ view VarietyBonus() {
   <h3>"The variety bonus"</h3>
   <p>
     "When the last round ends, you get {variety_bonus} extra coins for each species of which you hold a blue mushroom, except the species that you were dealt. A second blue one of a species adds no more. The host can turn the bonus off, and the lobby says whether it's on."
+  </p>
+}
+
+view FinishingEarly() {
+  <h3>"Finishing early"</h3>
+  <p>
+    "When a round ends and nothing more can turn blue, even by slicing a whole mushroom, the next round is the last, and you can trade in it as usual. The host can turn this off, and the lobby says whether it's on."
   </p>
 }
 

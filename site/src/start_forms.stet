@@ -26,6 +26,8 @@ pub view HostForm() {
     <small class="muted">
       "{variety_bonus} extra coins for each other species that you hold in blue."
     </small>
+    <label><input name="finishes_early" type="checkbox" checked/> "Finish early"</label>
+    <small class="muted">"Once nothing more can turn blue, there's just one more round."</small>
     <button class="primary">"Host a game"</button>
   </form>
 }

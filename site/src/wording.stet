@@ -14,6 +14,11 @@ pub fn bonus_of(settings: Settings) -> Text {
   "Variety bonus: {coins(variety_bonus)} for each other species that you hold in blue"
 }
 
+pub fn finish_of(settings: Settings) -> Text {
+  if not settings.finishes_early { return "No early finish: every round is played" }
+  "Finish early: just one more round once nothing more can turn blue"
+}
+
 pub fn list_of(names: [Text]) -> Text {
   if names.size < 2 { return names.join("") }
   "{names[..names.size - 1].join(", ")} and {names[names.size - 1]}"
