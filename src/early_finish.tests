@@ -1,14 +1,36 @@
 // Finishing early, through the page. Ann has the mushrooms 0 to 3, and Bo 4 to 7. In a quick deal,
 // each Tall one turns one round after it's sliced, each Stout one two rounds after, and no others.
-import test_tabs { css }
+import test_tabs { BrowserTab, css }
 import server/scenarios { TestClient, wait }
+import ../share/terms { LastRound }
 import ./account { joined }
+import ./bidding
+import ./bids { Lot }
+import ./game { Settings }
+import ./lobby
 import ./game_view
 import ./main { play, play_quick }
 import ./market { Move }
 import ./playing
 
 data Duel { id: Text, ann: TestClient, bo: TestClient }
+
+fn settings_for(last_round: LastRound) -> Settings {
+  Settings { title: "Duel", last_round, pace: :relaxed, has_bonus: true, finishes_early: true }
+}
+
+fn deal_duel(settings: Settings = settings_for(12)) -> Duel {
+  (ann, bo) = (joined("Ann"), joined("Bo"))
+  id = ann.send(Server.lobby.host(settings))
+  showing = Server.game_view.show(id)
+  _ = bo.send(Server.lobby.take_seat(ann.send(showing).code))
+  ann.send(Server.playing.deal(id, ann.send(showing).players))
+  Duel { id, ann, bo }
+}
+
+fn Duel.open_tabs(self) -> (BrowserTab, BrowserTab) {
+  (@ann.open_tab("/games/{@id}"), @bo.open_tab("/games/{@id}"))
+}
 
 fn Duel.play_round(self, round: Size, ann: Move = :pass, bo: Move = :pass) {
   @ann.send(Server.playing.take_turn(@id, round, ann))
@@ -59,5 +81,111 @@ test "the rules explain finishing early" with scenarios, test_tabs {
     tab = joined("Ann").open_tab("/")
     tab.click("Rules")
     expect tab.has_text(css("dialog"), "the next round is the last")
+  })
+}
+
+const last_call = "Last round: nothing more can turn blue."
+const tie = "Ann and Bo share the win, with 30 coins"
+
+fn shows_ordinary_round(tab: BrowserTab, heading: Str) -> Bool {
+  wait(2s)
+  tab.is_visible(heading) and not tab.is_visible(last_call)
+}
+
+fn shows_early_last_round(tab: BrowserTab, heading: Str) -> Bool {
+  wait(2s)
+  tab.is_visible(heading) and tab.is_visible(last_call)
+}
+
+test "the round after the last one turns is the last, although some are still whole"
+    with scenarios, test_tabs {
+  play_quick(() => {
+    duel = deal_duel()
+    (ann, bo) = duel.open_tabs()
+    duel.play_through(2)
+    expect shows_ordinary_round(ann, "Round 3 of 12") and ann.count(css(".exhibit.blue")) == 2
+    duel.play_round(3)
+    expect shows_ordinary_round(ann, "Round 4 of 12")
+    duel.play_round(4)
+    for tab in [ann, bo] {
+      expect shows_early_last_round(tab, "Round 5 of 5") and tab.count(css(".exhibit.whole")) == 4
+      expect tab.count(css(".pips span")) == 5
+    }
+
+    expect duel.ann.send(Server.playing.final_waits(duel.id)) fails e and e.kind is :forbidden
+    for tab in [ann, bo] { tab.click("Pass") }
+    wait(2s)
+    for tab in [ann, bo] {
+      expect tab.is_visible(tie) and tab.is_visible("Finished early, after 5 of 12 rounds.")
+      expect tab.count(css(".fate")) == 8 and not tab.is_visible(last_call)
+      expect tab.texts(css(".pages h3")) == [5, 4, 3, 2, 1].map(round => "Round {round}")
+    }
+
+    for call in [
+      Server.playing.take_turn(duel.id, 6, :pass),
+      Server.bidding.place(duel.id, Lot { round: 6, number: 4, seller: 1, is_sliced: true }, 1),
+    ] {
+      expect duel.ann.send(call) fails e and e.message == "This game is over."
+    }
+  })
+}
+
+test "the list of games counts to an early last round, before a turn and after it"
+    with scenarios, test_tabs {
+  play_quick(() => {
+    duel = deal_duel()
+    duel.play_through(3)
+    tab = duel.ann.open_tab("/")
+    expect tab.texts(css(".games .badge")) == ["Your turn in round 4"]
+    duel.play_round(4)
+    wait(2s)
+    expect tab.texts(css(".games .badge")) == ["Your turn in round 5 of 5"]
+    duel.ann.send(Server.playing.take_turn(duel.id, 5, :pass))
+    wait(2s)
+    expect tab.texts(css(".games .badge")) == ["Round 5 of 5"]
+  })
+}
+
+test "a mushroom that's sliced late keeps the game going until it has turned"
+    with scenarios, test_tabs {
+  play_quick(() => {
+    duel = deal_duel()
+    duel.play_round(1, :slice(0), :slice(4))
+    duel.play_round(2, ann: :slice(1))
+    for round in 3..=4 { duel.play_round(round) }
+    (ann, _) = duel.open_tabs()
+    for round in 5..=8 {
+      expect shows_ordinary_round(ann, "Round {round} of 12")
+      expect ann.count(css(".exhibit.blue")) == 3
+      duel.play_round(round, bo: if round == 6 { :slice(5) } else { :pass })
+    }
+
+    expect shows_early_last_round(ann, "Round 9 of 9")
+    duel.play_round(9)
+    wait(2s)
+    expect ann.is_visible(tie) and ann.is_visible("Finished early, after 9 of 12 rounds.")
+  })
+}
+
+// The third is as an older game's settings are read, since `stet accept` records their defaults.
+test "nothing is said if the game was to end then anyway, lacks the setting, or is older than it"
+    with scenarios, test_tabs {
+  settings = each(
+    settings_for(5),
+    Settings { ..settings_for(12), finishes_early: false },
+    Settings { title: "Duel", last_round: 12, pace: :relaxed, has_bonus: true },
+  )
+
+  play_quick(() => {
+    duel = deal_duel(settings)
+    duel.play_through(4)
+    (ann, _) = duel.open_tabs()
+    for round in 5..=settings.last_round {
+      expect shows_ordinary_round(ann, "Round {round} of {settings.last_round}")
+      duel.play_round(round)
+    }
+
+    wait(2s)
+    expect ann.is_visible(tie) and not ann.screen().contains("Finished early")
   })
 }

@@ -8,7 +8,7 @@ import ./state { State }
 
 pub type Progress =
   | gathering
-  | playing(round: Int, last_round: Int, has_moved: Bool)
+  | playing(round: Int, last_round: Int, has_moved: Bool, is_cut_short: Bool)
   | finished(place: Int, worth: Int)
 
 pub data ListedGame {
@@ -44,5 +44,6 @@ fn progress(game: Game, seat: Seat) -> Progress {
 
   market = game.market else return :gathering
   if market.is_over() { return :finished(market.place(seat), market.worth(seat)) }
-  :playing(market.round, market.last_round, market.has_moved(seat))
+  is_cut_short = market.last_round < game.settings.last_round
+  :playing(market.round, market.last_round, market.has_moved(seat), is_cut_short)
 }

@@ -58,8 +58,10 @@ fn emblem(progress: Progress) -> Look {
 view ProgressBadge(progress: Progress) {
   match progress {
     :gathering => <span class="badge warning">"Not dealt yet"</span>
-    :playing(round, last, true) => <span class="badge">"Round {round} of {last}"</span>
-    :playing(round, _, false) => <span class="badge primary">"Your turn in round {round}"</span>
+    :playing(round, last, true, _) => <span class="badge">"Round {round} of {last}"</span>
+    :playing(round, last, false, is_cut_short) => <span class="badge primary">
+      if is_cut_short { "Your turn in round {round} of {last}" } else { "Your turn in round {round}" }
+    </span>
     :finished(1, worth) => <span class="badge success">"Won with {wording.coins(worth)}"</span>
     :finished(place, worth) => <span class="badge">
       "Place {place}, with {wording.coins(worth)}"

@@ -5,7 +5,17 @@ import ../../src/board { Board, Collector, Exhibit }
 import ../../src/fate { Hint }
 import ../../src/market { Seat }
 
-pub data Play { id: Text, board: Board, own_seat: Seat, hints: List<Hint>, round_ends: Moment? }
+pub data Play {
+  id: Text,
+  board: Board,
+  own_seat: Seat,
+  hints: List<Hint>,
+  round_ends: Moment?,
+  chosen_rounds: Int,  // by the host
+}
+
+// Whether this is an early last round, or the game has ended with one.
+pub fn Play.is_cut_short(self) -> Bool { @board.last_round < @chosen_rounds }
 
 pub fn Play.me(self) -> Collector { @board.collectors[@own_seat] }
 

@@ -3,7 +3,7 @@ import fields
 import extra/data_table
 import ../../share/species
 import ../../share/terms { blue_payout }
-import ../../src/board { Board, Collector, Exhibit }
+import ../../src/board { Collector, Exhibit }
 import ../../src/fate { Wait }
 import ../../src/playing
 import ./journal { Journal }
@@ -14,7 +14,7 @@ import ./wording { coins }
 pub view ResultView(play: Play) {
   <div class="with-side">
     <div class="stack">
-      <Winners board={play.board}/>
+      <Winners play={play}/>
       <Standings collectors={play.board.collectors} has_bonus={play.board.has_bonus}/>
       <Fates play={play}/>
     </div>
@@ -22,10 +22,11 @@ pub view ResultView(play: Play) {
   </div>
 }
 
-view Winners(board: Board) {
+view Winners(play: Play) {
   // The board may have been scrolled far down when the game ended.
   task bring_into_view { Window.focus("winners") }
 
+  board = play.board
   winners = board.collectors.filter(collector => collector.place == 1)
   verb = if winners.size == 1 { "wins" } else { "share the win" }
 
@@ -39,6 +40,9 @@ view Winners(board: Board) {
     <h2 id="winners" tabindex="-1">
       "{wording.list_of(winners.map(it => it.name))} {verb}, with {coins(winners[0].worth)}"
     </h2>
+    if play.is_cut_short() {
+      <p>"Finished early, after {board.last_round} of {play.chosen_rounds} rounds."</p>
+    }
     <p>"End of the last round: {journal.outcome(board, board.last_round)}"</p>
   </div>
 }

@@ -5,6 +5,7 @@
 .pips span { flex: 1; height: 5px; border-radius: 3px; background: color-mix(in srgb, currentColor 18%, transparent) }
 .pips .reached { background: var(--primary) }
 .prompt { display: grid; flex: 1; overflow-wrap: anywhere }
+.last-round { color: var(--primary) }
 .round-bar :global(.countdown) { font-size: 1rem }
 .bid-notices { display: contents }
 .bid-notices > :global(*) { flex-basis: 100%; order: 2 }

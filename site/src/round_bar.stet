@@ -17,6 +17,9 @@ pub view RoundBar(play: Play) {
       </div>
     </div>
     <div class="prompt" role="status">
+      if play.is_cut_short() {
+        <strong class="last-round">"Last round: nothing more can turn blue."</strong>
+      }
       <strong>{prompt(play)}</strong>
       if round > 1 {
         <small>"End of round {round - 1}: {journal.outcome(play.board, round - 1)}"</small>
