@@ -1,14 +1,16 @@
 // Finishing early, through the page. Ann has the mushrooms 0 to 3, and Bo 4 to 7. In a quick deal,
 // each Tall one turns one round after it's sliced, each Stout one two rounds after, and no others.
+import tasks
 import test_tabs { BrowserTab, css }
-import server/scenarios { TestClient, wait }
+import server/scenarios { TestClient, kill, start, wait }
 import ../share/terms { LastRound }
 import ./account { joined }
 import ./bidding
 import ./bids { Lot }
+import ./board { Board }
 import ./game { Settings }
 import ./lobby
-import ./game_view
+import ./game_view { GameView }
 import ./main { play, play_quick }
 import ./market { Move }
 import ./playing
@@ -27,6 +29,12 @@ fn deal_duel(settings: Settings = settings_for(12)) -> Duel {
   ann.send(Server.playing.deal(id, ann.send(showing).players))
   Duel { id, ann, bo }
 }
+
+fn Duel.shown(self) -> GameView { @ann.send(Server.game_view.show(@id)) }
+
+fn Duel.board(self) -> Board { @shown().board else panic("it has been dealt") }
+
+fn Duel.time_left(self) -> Duration { (@shown().round_ends else panic("it's on")) - Clock.now() }
 
 fn Duel.open_tabs(self) -> (BrowserTab, BrowserTab) {
   (@ann.open_tab("/games/{@id}"), @bo.open_tab("/games/{@id}"))
@@ -187,5 +195,95 @@ test "nothing is said if the game was to end then anyway, lacks the setting, or 
 
     wait(2s)
     expect ann.is_visible(tie) and not ann.screen().contains("Finished early")
+  })
+}
+
+const tall_foxcap = Lot { round: 5, number: 0, seller: 0, is_sliced: true }
+const tall_plumbell = Lot { round: 5, number: 4, seller: 1, is_sliced: true }
+
+test "collectors trade for the bonus in an early last round, and an acceptance ends the game"
+    with scenarios, test_tabs {
+  play_quick(() => {
+    duel = deal_duel()
+    Duel { id, ann, bo } = duel
+    duel.play_through(4)
+    ann.send(Server.bidding.place(id, tall_plumbell, 10))
+    bo.send(Server.bidding.accept(id, 0))
+    (tab, _) = duel.open_tabs()
+    expect shows_early_last_round(tab, "Round 5 of 5") and tab.is_visible("Waiting for Bo.")
+
+    bo.send(Server.bidding.place(id, tall_foxcap, 10))
+    ann.send(Server.bidding.accept(id, 1))
+    wait(2s)
+    expect tab.is_visible("Finished early, after 5 of 12 rounds.")
+    expect tab.texts(css("tbody tr > *")).join(" ") == "Ann 1 10 2 5 35 Bo 1 10 2 5 35"
+    tab.visit("/")
+    expect tab.texts(css(".finished .badge")) == ["Won with 35 coins"]
+  })
+}
+
+test "an early last round gets its full time, and is still the last after a restart"
+    with scenarios, test_tabs {
+  play_quick(() => {
+    duel = deal_duel()
+    duel.play_through(3)
+    wait(duel.time_left() + 1s)
+    expect 178s < duel.time_left() < 180s
+    round_ends = duel.shown().round_ends
+    wait(1m)
+    kill()
+    start([])
+    (tab, _) = duel.open_tabs()
+    expect shows_early_last_round(tab, "Round 5 of 5") and duel.shown().round_ends == round_ends
+
+    duel.ann.send(Server.bidding.place(duel.id, tall_plumbell, 4))
+    wait(duel.time_left() - 3s)
+    expect shows_early_last_round(tab, "Round 5 of 5") and duel.board().bids[0].status is :open
+    wait(3s)
+    expect tab.is_visible(tie) and tab.is_visible("Finished early, after 5 of 12 rounds.")
+    expect duel.board().bids.map(bid => bid.status) == [:dropped]
+  })
+}
+
+test "turns that race each other and the deadline begin one early last round, with its full time"
+    with scenarios {
+  lead = each(0ms, 2ms, 50ms)
+  play_quick(() => {
+    duel = deal_duel()
+    duel.play_through(3)
+    (collectors, passing) = ([duel.ann, duel.bo], Server.playing.take_turn(duel.id, 4, :pass))
+    wait(duel.time_left() - lead)
+    simulate(only: [], () => {
+      _ = tasks.map_index(2, i => collectors[i].post_call(passing))
+      wait(2s)
+      board = duel.board()
+      expect (board.round, board.last_round, board.is_over) == (5, 5, false)
+      expect board.turns.all(turn => turn.round <= 4) and duel.time_left() > 175s
+    })
+  })
+}
+
+test "a computer takes its turn in an early last round, and the game is then over"
+    with scenarios, test_tabs {
+  play_quick(() => {
+    ann = joined("Ann")
+    id = ann.send(Server.lobby.host(settings_for(12)))
+    ann.send(Server.lobby.add_computer(id))
+    ann.send(Server.playing.deal(id, ann.send(Server.game_view.show(id)).players))
+    tab = ann.open_tab("/games/{id}")
+    for at, button in ["Slice Tall Foxcap", "Slice Stout Foxcap", "Pass", "Pass"] {
+      expect shows_ordinary_round(tab, "Round {at + 1} of 12")
+      tab.click(button)
+      wait(2s)
+    }
+
+    expect shows_early_last_round(tab, "Round 5 of 5")
+    tab.click("Pass")
+    wait(4s)
+    expect tab.is_visible("Finished early, after 5 of 12 rounds.")
+    board = ann.send(Server.game_view.show(id)).board else panic("it has been dealt")
+    its_turns = board.turns.filter(turn => turn.seat == 1)
+    expect its_turns.map(turn => turn.round) == [1, 2, 3, 4, 5]
+    expect its_turns[..2].map(turn => turn.move) == [:slice(4), :slice(5)]
   })
 }
