@@ -25,9 +25,10 @@ export query show(user: User, db: State, id: Text) -> GameView {
   // A game is shown to its collectors, and to nobody else.
   claim succeeds == access.has_seat(db, user.id, id)
 
-  // Each of them is shown their own seat, and the real collectors and deadline.
+  // Each of them is shown their own seat, and the real settings, collectors and deadline.
   claim if succeeds and db.games.row(id) is some(saved) {
     saved.players.get(result.own_seat) == :person(user.id)
+      and result.settings == saved.settings
       and result.players == saved.players
       and result.round_ends == saved.round_ends
   }

@@ -42,6 +42,14 @@ fn progress(game: Game, seat: Seat) -> Progress {
     result is not :finished(_, _)
   }
 
+  // It counts to the real last round, and says whether that's sooner than the host chose.
+  claim if game.market is some(market) and market.round <= market.last_round {
+    result is :playing(round, last_round, _, is_cut_short)
+      and round == market.round
+      and last_round == market.last_round
+      and is_cut_short == (last_round < game.settings.last_round)
+  }
+
   market = game.market else return :gathering
   if market.is_over() { return :finished(market.place(seat), market.worth(seat)) }
   is_cut_short = market.last_round < game.settings.last_round

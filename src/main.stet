@@ -18,7 +18,8 @@ import ./people
 import ./playing
 import ./rounds
 import ./routes
-import ./secrecy  // so that it's proved
+import ./running_dry  // so that it's proved
+import ./secrecy      // so that it's proved
 import ./state { database }
 
 // Nothing else can look at a saved fate.

@@ -3,6 +3,7 @@
 import ../share/terms { LastRound, Price, basket_size, blue_payout, starting_coins, variety_bonus }
 import ./bid_rules
 import ./bids { Bid }
+import ./game_rules
 
 // A collector is known by their seat, and a mushroom by its number. Both count from 0.
 pub type Seat = Size
@@ -72,17 +73,31 @@ pub fn Market.new(collector_count: Size, last_round: LastRound, has_bonus: Bool 
 
 pub fn Market.is_over(self) -> Bool { @round > @last_round }
 
-// Call this as a round begins, to make it the last if nothing more can turn blue. That's when two of
-// each species are blue. Until then one is whole or within its four rounds, and for all that anyone
-// may know, it could turn in time.
+// Call this as a round begins, to make it the last if nothing more can turn blue.
 pub fn Market.finish_early_if_dry(edit self) {
-  is_dry = every species in 0..@specimens.size / basket_size {
-    @specimens[species * basket_size..(species + 1) * basket_size]
-      .count(specimen => specimen.blue_in is not none) == basket_size / 2
+  claim identical(self, Market { ..old self, last_round: @last_round })
+  claim if @round < old @last_round and game_rules.half_are_blue(@specimens) {
+    @last_round == @round
+  } else {
+    @last_round == old @last_round
   }
 
-  if is_dry and @round < @last_round {
+  // The round that has begun is always played.
+  claim @is_over() == (old self).is_over()
+
+  if @round < @last_round and @is_dry() {
     @last_round = LastRound.of(@round) else panic("two slices each and a wait take three rounds")
+  }
+}
+
+// Two of each species are blue. Until then, one is whole or within its four rounds, and for all
+// that anyone may know, it could turn in time.
+fn Market.is_dry(self) -> Bool {
+  claim result == game_rules.half_are_blue(@specimens)
+
+  every species in 0..@specimens.size / basket_size {
+    basket = @specimens[species * basket_size..(species + 1) * basket_size]
+    basket.count(specimen => specimen.blue_in is not none) == basket_size / 2
   }
 }
 

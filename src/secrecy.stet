@@ -165,8 +165,8 @@ pub fn turns_hide_fates(
 }
 
 // Compares two games that `before` could become. If its round has ended, their mushrooms may
-// differ. The saved rules then tie those to the turn that was taken, and to which ones were due to
-// turn.
+// differ, and so may their last round. The saved rules then tie the mushrooms to the turn that was
+// taken and to which ones were due to turn, and the last round to the colors.
 spec fn look_alike(before: Game?, first: Game?, second: Game?) -> Bool {
   if first?.market?.round == before?.market?.round { return first == second }
   first is some(one)
@@ -227,7 +227,8 @@ fn try_moving_on(take db: State, edit tx: Tx, id: Text, fates: List<Fate>) -> Ga
   db.games.get(id)
 }
 
-// The end of a round, by a turn or by the clock, shows which mushrooms turn, and nothing more.
+// The end of a round, by a turn or by the clock, shows which mushrooms turn, and nothing more. So
+// finishing early, or playing on, gives no other fate away.
 pub fn round_end_shows_only_colors(
   edit db: State,
   id: Text,

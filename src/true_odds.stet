@@ -92,7 +92,7 @@ pub proof fn certainty_is_never_wrong(odds: Odds, market: Market, fates: List<Fa
   prove lookalikes(market, number).has([a, b, c, d])
 }
 
-proof fn basket_is_half_blue(fates: List<Fate>, basket: Int) {
+pub proof fn basket_is_half_blue(fates: List<Fate>, basket: Int) {
   require game_rules.half_turn_blue(fates) and 0 <= basket < fates.size / 4
 
   claim fates[4 * basket..4 * basket + 4].count(fate => fate.wait is not none) == 2

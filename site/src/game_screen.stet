@@ -27,7 +27,14 @@ view GameScreen(id: Text) at "/games/{id}" in Shell {
 
   <title>{@game.settings.title}</title>
   if @game.board is some(board) {
-    play = Play { id, board, own_seat: @game.own_seat, hints: @hints, round_ends: @game.round_ends, chosen_rounds: @game.settings.last_round }
+    play = Play {
+      id,
+      board,
+      own_seat: @game.own_seat,
+      hints: @hints,
+      round_ends: @game.round_ends,
+      chosen_rounds: @game.settings.last_round,
+    }
     if call_to_act(play) is some(call) { <title>"{call}: {@game.settings.title}"</title> }
     <BidToasts play={play}/>
     <header>

@@ -60,7 +60,11 @@ view ProgressBadge(progress: Progress) {
     :gathering => <span class="badge warning">"Not dealt yet"</span>
     :playing(round, last, true, _) => <span class="badge">"Round {round} of {last}"</span>
     :playing(round, last, false, is_cut_short) => <span class="badge primary">
-      if is_cut_short { "Your turn in round {round} of {last}" } else { "Your turn in round {round}" }
+      if is_cut_short {
+        "Your turn in round {round} of {last}"
+      } else {
+        "Your turn in round {round}"
+      }
     </span>
     :finished(1, worth) => <span class="badge success">"Won with {wording.coins(worth)}"</span>
     :finished(place, worth) => <span class="badge">
