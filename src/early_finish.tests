@@ -287,3 +287,19 @@ test "a computer takes its turn in an early last round, and the game is then ove
     expect its_turns[..2].map(turn => turn.move) == [:slice(4), :slice(5)]
   })
 }
+
+// This measures the page, so it runs in Chromium.
+test "the news of an early finish fits a phone, even with the longest title"
+    with scenarios, test_tabs {
+  set_time_limit(2m)
+  play_quick(() => {
+    duel = deal_duel(Settings { ..settings_for(16), title: "W".repeat(60) })
+    duel.play_through(4)
+    tab = duel.ann.open_tab("/")
+    tab.resize(390, 800)
+    expect tab.is_visible("Your turn in round 5 of 5")
+      and not tab.overflows_horizontally(css("html"))
+    tab.visit("/games/{duel.id}")
+    expect tab.is_visible(last_call) and not tab.overflows_horizontally(css("html"))
+  })
+}
