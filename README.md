@@ -2,7 +2,7 @@
 
 A trading game for two to six friends. Each collector has ten coins and four imaginary mushrooms, of which two will turn blue, one to four rounds after they're sliced. The slicer alone learns one round in which theirs won't. In each round you slice, name a price or buy, while everyone watches the same odds rise and fall. You can also bid for anyone else's mushroom, which only takes your turn if they accept. When the last round ends, each blue mushroom pays ten coins, and a variety bonus adds five for each other species that you hold in blue.
 
-A host picks the number of rounds, their length and whether there's a bonus, and passes round a code. Computers can fill seats, so you can try it alone. NOTES.md has the rules in full.
+A host picks the number of rounds, their length, whether there's a bonus, and whether to finish early once nothing more can turn blue. They then pass round a code. Computers can fill seats, so you can try it alone. NOTES.md has the rules in full.
 
     stet run --watch    # serves it at http://127.0.0.1:8081, and prints the sign-up codes that it would mail
     stet test           # runs the tests, which need Chromium, and Node 22.15 or later, as --watch does
@@ -22,7 +22,12 @@ It needs no settings and no data. Anyone can create an account, unless share/joi
 - A person makes their own bids, up to three in a round, before their turn and the deadline. Each is for someone else's mushroom, within their coins and under any asking price. Computers make none.
 - A bid's terms never change. It's replaced by its bidder's next, and dropped just when they take another turn, the mushroom is sold or sliced, or the round ends. Only its bidder withdraws it and only the owner declines it, before the deadline. So nobody has two open bids, and each open one is backed by its bidder's coins and turn.
 - The round only goes forward, by one, when everyone has moved or its time is up. Its deadline is the host's chosen time after it began, and is never moved.
+- A game is dealt with the last round that its host chose, and without "Finish early" that never moves. With it, the first round to begin with two of every species blue becomes the last, if that's sooner, and stays the last.
 - A mushroom turns blue just when its fate says.
+
+**Proved of finishing early,** from those rules (src/running_dry.stet):
+- It only happens when every mushroom that was fated to turn is already blue.
+- Two of every species are blue just when the board's odds give no other mushroom a chance, as any round before the last begins.
 
 **Proved of what the server answers:**
 - The game accepts any turn that its rules allow, if it's in time, and saves the move, the price and the round that were sent. One that it refuses costs nothing and isn't used up (src/playing.stet and src/market.stet).
@@ -30,14 +35,14 @@ It needs no settings and no data. Anyone can create an account, unless share/joi
 - A removal unseats just the collector that the host named, and a deal is to just those that they named (src/lobby.stet and src/playing.stet).
 - A game's screen and its hints are given to its collectors, and refused to anyone else. So is the list of fates, but only once the game is over.
 - Each person gets a true hint for every mushroom that they sliced, and for no other.
-- The screen has its reader's own seat, and the real round, deadline, turns and bids. The board has each mushroom's real owner, slicer, color and price, and says just whose bonus it could add to. It gives each collector their coins, plus ten for each blue mushroom, plus their bonus, and a place by that total, which ties share. A result in the list of games is worked out the same way (src/game_view.stet and src/home.stet).
+- The screen has its reader's own seat, and the real settings, round, last round, deadline, turns and bids. The board has each mushroom's real owner, slicer, color and price, and says just whose bonus it could add to. It gives each collector their coins, plus ten for each blue mushroom, plus their bonus, and a place by that total, which ties share. The list of games has the real round and last round, and works out a result in the same way (src/game_view.stet and src/home.stet).
 - Every chance on the board is exact: it's the share that it says, of the possible deals that would have given that basket the colors seen so far. No possible deal is left out, so a sliced mushroom with no chance isn't fated to pay, and a certain one is (src/true_odds.stet). That each deal is listed once, and is drawn as often as the others, is only tested.
 
 **Proved about the secrets,** at every stage of a game and after it, and of refusals too (src/secrecy.stet):
 - The board with its odds, the list of games and an invitation are the same whatever the fates and hints are, and all of a game's collectors get the same board.
 - Someone's list of hints depends on no fate, and on nobody else's hint. The list of fates depends on no hint.
 - A deal leaves the same games and names, whatever fates it draws.
-- Whether a turn or an acceptance is refused, and why, depends on no fate or hint. Nor does the game that either of those or the timekeeper saves, including a computer's move or answer, apart from which mushrooms turn as a round ends.
+- Whether a turn or an acceptance is refused, and why, depends on no fate or hint. Nor does the game that either of those or the timekeeper saves, including a computer's move or answer, apart from which mushrooms turn as a round ends. Whether it finishes early follows from those colors, and from no other fate.
 - Apart from the saved rules, only those two lists, a turn, an acceptance and the timekeeper can open a saved fate, and only the deal can seal one, so no other code can make a guess to compare with a saved row. The compiler checks that (src/main.stet).
 
 **Where the proofs stop.** They cover calls that return, so they don't rule out a panic or a failed save. They trust Stet's store and its sign-in, and say nothing of how long a reply takes. They end at the server's reply, before the page rounds a chance or draws anything. They wouldn't notice a turn, an acceptance or a timekeeper that copied a fate into some other row, or a new mutation that tried turns or deals on a copy of the store, which are left to review and the leak search. Of the rows that another release saved, a start only checks that colors agree with the fates.
@@ -47,13 +52,13 @@ It needs no settings and no data. Anyone can create an account, unless share/joi
 **Only tested:**
 - That the timekeeper does end a round whose time is up, that computers do move and how well, which bids they accept and how soon, and rematches.
 - That the list of fates is the one that was dealt, and that collectors' names are told apart.
-- That hosting, joining, dealing, and declining or withdrawing a bid are accepted, that older games have no bonus, what a code shows, and which games are in someone's list.
-- Accounts, races, lost replies, crashes, and everything on the page.
+- That hosting, joining, dealing, and declining or withdrawing a bid are accepted, that older games have no bonus and don't finish early, what a code shows, and which games are in someone's list.
+- Accounts, races, lost replies, crashes, and everything on the page, including its announcement of an early last round.
 - That no other route leaks a hint, or lets a stranger in. src/access.tests searches for both, during a game and after it, and for a request that panics.
 
 ## Reading the code
 
-- src/market.stet has the public facts and the turns, src/bids.stet the bids, src/fate.stet the secrets, and src/odds.stet the odds. src/true_odds.stet and src/secrecy.stet are only for proofs.
+- src/market.stet has the public facts and the turns, src/bids.stet the bids, src/fate.stet the secrets, and src/odds.stet the odds. src/true_odds.stet, src/running_dry.stet and src/secrecy.stet are only for proofs.
 - src/state.stet is what's saved. src/access.stet says who may see and do what, and src/dealer.stet is the only way that a fate gets out.
 - The page calls lobby, playing, bidding, rounds, rematch, game_view and home.stet in src/. It starts in site/src/app.stet, and share/ has what both sides use.
 
