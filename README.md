@@ -13,46 +13,51 @@ It needs no settings and no data. Anyone can create an account, unless share/joi
 ## What's proved, and what's only tested
 
 **Proved of every change that the server can save,** and checked again as it's saved (src/state.stet, src/game_rules.stet and src/bid_rules.stet):
-- People host in their own name and seat themselves, once. A game keeps its host, and only the host unseats another, adds a computer, deals or calls it off. Nobody hosts more than 200 games in a day, not counting those that were called off.
-- Two to six collectors are dealt ten coins and four whole mushrooms each, of which two are fated to turn blue. The game has the bonus just if its settings say so. After the deal, the fates, seats and settings never change, and after the last round nor do the coins or mushrooms.
-- Each turn that's recorded is its collector's first in that round, and before its deadline. They took it themselves, or else the mushroom's owner accepted a bid of theirs from that round, which was still open.
+- Nobody is made a host or given a seat by someone else, and nobody has two seats in a game. A game keeps its host, and only the host unseats another, adds a computer, deals or calls it off. Nobody hosts more than 200 games in a day, not counting those that were called off.
+- Two to six collectors are dealt ten coins and four whole mushrooms each, of which two are fated to turn blue. The game has the bonus if its settings say so, and not otherwise. After the deal, the fates, seats and settings never change. After the last round, the result never does.
+- Nobody has two turns in a round, or one after its deadline. Nobody takes another person's turn, except by accepting their open bid from that round.
 - Only its owner prices a mushroom or takes it off sale, and that takes a turn. A price otherwise stands until the mushroom is sold or turns blue.
 - Only its owner slices a mushroom, once, and that takes a turn. Who sliced it, and when, never changes.
 - Coins and mushrooms only change hands in a purchase, which takes the buyer's turn, moves one mushroom, pays its seller the asking price or the accepted bid, and ends any asking price. So two buyers can't both get it, no coin is made or lost, nobody overspends, and a bid that isn't accepted costs no coin and no turn.
 - A person makes their own bids, up to three in a round, before their turn and the deadline. Each is for someone else's mushroom, within their coins and under any asking price. Computers make none.
-- A bid's terms never change. It's replaced by its bidder's next, and dropped just when they take another turn, the mushroom is sold or sliced, or the round ends. Only its bidder withdraws it and only the owner declines it, before the deadline. So nobody has two open bids, and each open one is backed by its bidder's coins and turn.
+- A bid's terms never change. It's replaced by its bidder's next bid. It's dropped when, and only when, they take another turn, the mushroom is sold or sliced, or the round ends. Only its bidder withdraws it and only the owner declines it, before the deadline. So nobody has two open bids, and each open one is backed by its bidder's coins and turn.
 - The round only goes forward, by one, when everyone has moved or its time is up. Its deadline is the host's chosen time after it began, and is never moved.
-- A game is dealt with the last round that its host chose, and without "Finish early" that never moves. With it, the first round to begin with two of every species blue becomes the last, if that's sooner, and stays the last.
+- A game is dealt with the last round that its host chose, and without "Finish early" that never moves. With it, once two of every species are blue, the next round is the last, and stays the last. That never makes a game longer.
 - A mushroom turns blue just when its fate says.
 
 **Proved of finishing early,** from those rules (src/running_dry.stet):
 - It only happens when every mushroom that was fated to turn is already blue.
-- Two of every species are blue just when the board's odds give no other mushroom a chance, as any round before the last begins.
+- It agrees with the board. In an early last round, the odds give no other mushroom a chance. If an earlier round begins without two of every species blue, they still give one a chance.
 
 **Proved of what the server answers:**
 - The game accepts any turn that its rules allow, if it's in time, and saves the move, the price and the round that were sent. One that it refuses costs nothing and isn't used up (src/playing.stet and src/market.stet).
 - The game takes any bid that its rules allow, and any owner's acceptance of an open bid, if they're in time. It saves the bid that was sent, and an answer or a withdrawal applies to the bid that was named (src/bidding.stet and src/bids.stet).
 - A removal unseats just the collector that the host named, and a deal is to just those that they named (src/lobby.stet and src/playing.stet).
-- A game's screen and its hints are given to its collectors, and refused to anyone else. So is the list of fates, but only once the game is over.
+- A game's collectors can see it, and nobody else can. They get the list of fates once it's over, and not before.
 - Each person gets a true hint for every mushroom that they sliced, and for no other.
-- The screen has its reader's own seat, and the real settings, round, last round, deadline, turns and bids. The board has each mushroom's real owner, slicer, color and price, and says just whose bonus it could add to. It gives each collector their coins, plus ten for each blue mushroom, plus their bonus, and a place by that total, which ties share. The list of games has the real round and last round, and works out a result in the same way (src/game_view.stet and src/home.stet).
-- Every chance on the board is exact: it's the share that it says, of the possible deals that would have given that basket the colors seen so far. No possible deal is left out, so a sliced mushroom with no chance isn't fated to pay, and a certain one is (src/true_odds.stet). That each deal is listed once, and is drawn as often as the others, is only tested.
+- The screen has its reader's own seat, and the real settings, round, last round, deadline, turns and bids. The board has each mushroom's real owner, slicer, color and price, and says whose bonus it could add to (src/game_view.stet).
+- Each collector's total on the board is their coins, plus ten for each blue mushroom, plus their bonus. Places go by that total, and ties share one.
+- The list of games works out a seat's result in the same way, and has the real round and last round (src/home.stet). That it picks the reader's own games and seat, and says whose turn it is, is only tested.
+- Every chance on the board is an exact count of the possible deals that fit the colors seen so far. For a whole mushroom, it supposes that it's sliced as soon as it can be. No possible deal is left out, so a sliced mushroom with no chance won't pay, and a certain one will (src/true_odds.stet). That each deal is counted once, and is as likely as any other, is only tested.
 
 **Proved about the secrets,** at every stage of a game and after it, and of refusals too (src/secrecy.stet):
-- The board with its odds, the list of games and an invitation are the same whatever the fates and hints are, and all of a game's collectors get the same board.
-- Someone's list of hints depends on no fate, and on nobody else's hint. The list of fates depends on no hint.
-- A deal leaves the same games and names, whatever fates it draws.
-- Whether a turn or an acceptance is refused, and why, depends on no fate or hint. Nor does the game that either of those or the timekeeper saves, including a computer's move or answer, apart from which mushrooms turn as a round ends. Whether it finishes early follows from those colors, and from no other fate.
-- Apart from the saved rules, only those two lists, a turn, an acceptance and the timekeeper can open a saved fate, and only the deal can seal one, so no other code can make a guess to compare with a saved row. The compiler checks that (src/main.stet).
+- The board with its odds, the list of games and an invitation give away no hint, and nothing of a fate but the colors so far. All of a game's collectors get the same board.
+- Someone's list of hints tells them their own hints, and nothing else. That each hint is picked evenly from the rounds in which its mushroom won't change, and so gives away no more than it should, is only tested.
+- The list of fates gives away no hint.
+- A deal copies no fate into a game or a name.
+- No fate or hint affects whether a turn or an acceptance is refused, or why, or how a computer moves or answers a bid.
+- The fates only affect a game through which mushrooms turn as a round ends. So finishing early, or playing on, gives no other fate away.
+- The only code that can read a saved fate is for the saved rules, the lists of hints and fates, a turn, an acceptance, and the timekeeper, which ends rounds and moves computers. Other code can't even test a guess against one. The compiler checks that (src/main.stet).
 
-**Where the proofs stop.** They cover calls that return, so they don't rule out a panic or a failed save. They trust Stet's store and its sign-in, and say nothing of how long a reply takes. They end at the server's reply, before the page rounds a chance or draws anything. They wouldn't notice a turn, an acceptance or a timekeeper that copied a fate into some other row, or a new mutation that tried turns or deals on a copy of the store, which are left to review and the leak search. Of the rows that another release saved, a start only checks that colors agree with the fates.
+**Where the proofs stop.** They cover calls that return, so they don't rule out a panic or a failed save. They trust Stet's store, sign-in and random numbers, and say nothing of how long a reply takes. They begin at the request and end at the reply. So they don't show that the page sends the amount and the round that a person saw, and REVIEWS.md has two cases where it doesn't. Nor do they cover how it rounds a chance or draws anything. They wouldn't notice a turn, an acceptance or a timekeeper that copied a fate into some other row, or a new mutation that tried turns or deals on a copy of the store, which are left to review and the leak search. Of the rows that another release saved, a start only checks that colors agree with the fates.
 
 **Only checked on every change:** that nobody but staff sets someone else's name.
 
 **Only tested:**
 - That the timekeeper does end a round whose time is up, that computers do move and how well, which bids they accept and how soon, and rematches.
-- That the list of fates is the one that was dealt, and that collectors' names are told apart.
-- That hosting, joining, dealing, and declining or withdrawing a bid are accepted, that older games have no bonus and don't finish early, what a code shows, and which games are in someone's list.
+- That the list of fates is the one that was dealt, and that each seat has the right name, told apart from the others.
+- That a game is saved with the settings that its host picked, and that older games have no bonus and don't finish early.
+- That the server lets people host, join, deal, and decline or withdraw a bid when they should be able to, and what a code shows.
 - Accounts, races, lost replies, crashes, and everything on the page, including its announcement of an early last round.
 - That no other route leaks a hint, or lets a stranger in. src/access.tests searches for both, during a game and after it, and for a request that panics.
 
