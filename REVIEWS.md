@@ -22,7 +22,7 @@
 ### Gaps for the owner to decide
 
 NOTES.md or README.md allows each of these, or doesn't rule it out. I tried each.
-- **A host can't keep anyone out.** Someone who was removed took a seat again at once with the same code. The only remedy is to call the game off.
+- **A host can't keep anyone out.** Someone who was removed took a seat again at once with the same code. The code never changes.
 - **A buyer can pay for a whole mushroom and get a sliced one, without its hint.** Ann sliced hers while Bo's "Pay 5 coins" was on its way, and he paid. A bid is refused in that case.
 - **An outage can decide a game.** The server was down over the last round's deadline. The game was over once it restarted, and two of the three collectors never had their last turn.
 - **A hint can name a round that's never played.** A slicer in the last round of 4 was given round 7. The spec promises a round in which the mushroom won't change, and in a short game that's often one after the end.
