@@ -34,3 +34,40 @@ NOTES.md or README.md allows each of these, or doesn't rule it out. I tried each
 - 200 random games on the built server, 24 at a time, with two to six seats, computers, racing purchases and bids, and seven kills with repeated requests. A separate model agreed on the chance of ending blue, the totals, places, hints and early last rounds. No acknowledged turn was lost or doubled, and a stranger got 404.
 - Negative and huge numbers in moves and bids, the 201st game of a day, and a journal that was cut short, on which the server refuses to start.
 - On the page: a double click on the last Pass of a round, two slices on a slow line, lost replies with a restart for hosting and for a rematch, a purchase left open into a smaller rematch, random steps, and pictures of six seats on a phone and a desktop.
+
+## 2027-01-08, a second look, at ad6a9fc
+
+The code hasn't changed since the review above, so its bugs still stand. This one tried what that didn't.
+
+### Bugs, worst first
+
+**1. A host deals to someone whom they never saw, and can't undo it.**
+- Input, on a phone of 390 by 800: Ann hosts, and sees Ann, Bo and Cy under "Deal the mushrooms". Mal takes a seat with the code. Three seconds later, Ann taps Deal.
+- Input, on a desktop: Ann and Bo are seated. Ann puts the mouse down on Deal, Mal takes a seat, and she lets go 0.15 s later.
+- Right: Ann is shown Mal first, or the deal is refused with "The seats have changed". NOTES.md says that hosts "never remove or deal to someone whom they didn't see".
+- Seen, in Chromium against the built server: both games were dealt with Mal in them, and no warning. The phone's screen was the same before and after he came, pixel for pixel, since a fourth seat is below its edge. A dealt game can't be called off.
+
+**2. One collector's name can turn the game's sentences backward for everyone else, or pass for another's.**
+- Input: someone joins as "Zed" followed by U+202E, the right-to-left override, which the form accepts. He and Ann pass through a game of 4 rounds.
+- Right: Ann reads "Ann and Zed share the win, with 10 coins", or the name is refused. A name shouldn't change the words and numbers beside it.
+- Seen, in Chromium against the built server: "Ann and Zedsnioc 01 htiw ,niw eht erahs", with "Zed.dessap" in the field notes. A bid from such a "Mal" asked its owner "Sell the Tall Foxcap to Mal?nioc 1 rof". No screen lets anyone change a name, and finished games are kept.
+- Also seen: U+202E, "nnA", U+202C sat beside Ann, and the lobby showed two seats as "Ann", with no "(2)". NOTES.md only excuses letters of other alphabets, and these are Latin.
+
+### Gaps for the owner to decide
+
+I tried each.
+- **A computer's old price stands on a mushroom that has become certain.** It moves after the people, so they can always buy first. In 9 of 150 games against one computer, I only passed, and then bought one at 100% for 6 or 7 coins. NOTES.md says that it "doesn't offer one that's worth ten coins or more to it", which holds only as it takes its turn.
+- **Whoever asks first can block a rematch for good.** Fay asked to play again, and her account was then disabled. Ann couldn't deal, and after leaving was only put back in Fay's lobby. The same goes for a host who walks away. The others have to host a new game by hand.
+- **Someone who is late for a rematch hosts an empty one.** Cy asked to join just after the deal, and became the host of a new game with no explanation. The others were then offered that one.
+- **The Price dialog gives a whole mushroom odds that pricing takes away.** In round 3 of 4 it said 13%, "if you slice it at your first chance". Asking took that turn, and the mushroom went on sale at 0%.
+- **A pasted link isn't taken as a code.** The lobby's only copy button gives a link, and "Join a friend" answers that with "No game has that code".
+- **The smallest phones are cramped.** At 320 by 568, the page is 8 pixels too wide, the odds in a mushroom's cells overlap, and the toasts for two bids hide which mushroom the open Answer dialog would sell. They cover part of that title at 667 by 375 too.
+
+### Tried, with nothing found
+- Upgrades from the builds of 1e7b2c3, a8cbbfe and 60e8433, each with a lobby, a game in play, a finished game and open tabs. Totals, hints and an open bid were kept. Old games and their rematches gained no setting.
+- A release build at nas.lan over plain http, from signing in to playing. Back, Forward, and Back after signing out.
+- 2,000 games of five computers, all due together. No computer lost a turn, and another game's bids were answered within 60 ms.
+- Accounts: inviting a member's address, joining with an invited one, deleting or disabling a member, and a session that ends under an open dialog with a hint in it.
+- On the page: a press on Remove or Slice as the cards shift, a dialog that closes under a tap, a double press on Bid, paying while offline, the countdown after hiding the tab or an outage, markup in names and titles, Hebrew names, and odd addresses.
+
+I couldn't try backups or the Dockerfile, since `stet deploy docker` needs a tool that this copy of Stet lacks.
