@@ -5,7 +5,8 @@ import ./bidding { bid, statuses }
 import ./board { open_game }
 import ./computer { dealt_with_computer }
 import ./main { play }
-import ./playing { board_of, coins, dealt, play_round, turn }
+import ./market { Move }
+import ./playing { board_of, coins, dealt, dealt_to_two, play_round, turn }
 
 test "a bid is made, seen by everyone, accepted and noted" with scenarios, test_tabs {
   play(() => {
@@ -79,6 +80,51 @@ test "the slider stays within the bidder's coins, and under the asking price"
       and bo.has_text(css("dialog"), "under its asking price of 3.")
     bo.click("Bid 2 coins")
     expect board_of(party).bids.map(it => it.amount) == [2]
+  })
+}
+
+// This measures the page, so it runs in Chromium.
+test "a bid doesn't go up with the price, unless its bidder raises it" with scenarios, test_tabs {
+  set_time_limit(3m)
+  (change, is_raised) = (each(Move.ask(0, 10), :withdraw(0)), each(false, true))
+  play(() => {
+    party = dealt_to_two()
+    party.ann.send(turn(party, :ask(0, 2)))
+    party.bo.send(turn(party, :pass))
+    bo = open_game(party, party.bo)
+    bo.click("Bid for Tall Foxcap")
+    bo.hover("Bid 1 coin")
+    if not is_raised { bo.pointer_down() }
+    before = bo.bounding_box("Bid 1 coin")
+    party.ann.send(turn(party, change))
+    wait(2s)
+    expect bo.is_visible("Bid 1 coin") and bo.bounding_box("Bid 1 coin").overlaps(before)
+    if is_raised {
+      bo.type("Your bid", "7")
+      bo.click("Bid 7 coins")
+    } else {
+      bo.pointer_up()
+    }
+
+    party.ann.send(Server.bidding.accept(party.id, 0))
+    expect coins(party) == if is_raised { [17, 3] } else { [11, 9] }
+  })
+}
+
+test "a bid that came down under a price stays down once the price has gone"
+    with scenarios, test_tabs {
+  play(() => {
+    party = dealt()
+    bo = open_game(party, party.bo)
+    bo.click("Bid for Tall Foxcap")
+    expect bo.is_visible("Bid 5 coins")
+    party.ann.send(turn(party, :ask(0, 3)))
+    wait(2s)
+    expect bo.is_visible("Bid 2 coins")
+    party.cy.send(turn(party, :buy(0, 0, 3)))
+    wait(2s)
+    expect bo.is_visible("Cy has just bought it.") and bo.attribute("Your bid", "max") == "10"
+    expect bo.is_visible("Bid 2 coins") and bo.value("Your bid") == "2"
   })
 }
 

@@ -2,7 +2,7 @@
 import calls { ExportCall }
 import tasks
 import server/scenarios { TestClient, kill, start }
-import ../share/terms { LastRound, Price }
+import ../share/terms { LastRound, Pace, Price }
 import ./account { joined }
 import ./board { Board }
 import ./lobby { Party, gather }
@@ -10,6 +10,14 @@ import ./main { play }
 
 pub fn dealt(last_round: LastRound = 8, has_bonus: Bool = true) -> Party {
   party = gather(last_round, has_bonus: has_bonus)
+  party.ann.send(Server.playing.deal(party.id, party.shown().players))
+  party
+}
+
+// Cy leaves before the deal.
+pub fn dealt_to_two(last_round: LastRound = 8, pace: Pace = :relaxed) -> Party {
+  party = gather(last_round, pace)
+  party.cy.send(Server.lobby.leave(party.id))
   party.ann.send(Server.playing.deal(party.id, party.shown().players))
   party
 }
