@@ -1,9 +1,11 @@
 // Making and answering bids through the page.
 import test_tabs { css }
 import server/scenarios { becomes_true, wait }
+import ../share/terms { Price }
 import ./bidding { bid, statuses }
 import ./board { open_game }
 import ./computer { dealt_with_computer }
+import ./lobby { Party }
 import ./main { play }
 import ./market { Move }
 import ./playing { board_of, coins, dealt, dealt_to_two, play_round, turn }
@@ -126,6 +128,61 @@ test "a bid that came down under a price stays down once the price has gone"
     expect bo.is_visible("Cy has just bought it.") and bo.attribute("Your bid", "max") == "10"
     expect bo.is_visible("Bid 2 coins") and bo.value("Your bid") == "2"
   })
+}
+
+type Meanwhile = repriced(Price) | taken_off_sale | bought_by_cy | bo_is_paid | bo_slides(Price)
+
+// Bo has `purse` coins as he starts to decide, and a mushroom that Cy will pay 5 for.
+test "whatever happens while a bidder decides, only they raise the amount" (
+  first_price: Price,
+  purse: Price,
+  events: [Meanwhile; 4],
+) with scenarios, test_tabs {
+  set_time_limit(2m)
+  play(() => {
+    party = dealt()
+    play_round(party, ann: :ask(0, max(first_price, 2)), bo: :ask(4, 5))
+    if purse < 10 {
+      play_round(party, cy: :ask(8, 10 - purse))
+      play_round(party, bo: :buy(8, 2, 10 - purse))
+    }
+
+    bo = open_game(party, party.bo)
+    bo.click("Bid for Tall Foxcap")
+    var amount = bo.value("Your bid").to_int() else panic("a slider holds a number")
+    for event in events {
+      price = board_of(party).exhibits[0].price else 1
+
+      // Some of these are refused, as a second turn in a round is.
+      match event {
+        :repriced(new_price) => _ = party.ann.post_call(turn(party, :ask(0, new_price)))
+        :taken_off_sale => _ = party.ann.post_call(turn(party, :withdraw(0)))
+        :bought_by_cy => _ = party.cy.post_call(turn(party, :buy(0, 0, price)))
+        :bo_is_paid => _ = party.cy.post_call(turn(party, :buy(4, 1, 5)))
+        :bo_slides(to) => {
+          amount = min(to, slider_top(party))
+          bo.type("Your bid", "{amount}")
+        }
+      }
+
+      wait(2s)
+      amount = min(amount, slider_top(party))
+      expect bo.value("Your bid") == "{amount}"
+        and bo.attribute("Your bid", "max") == "{slider_top(party)}"
+      expect bo.texts(css("dialog button.primary")) == ["Bid {amount.with_noun("coin", "coins")}"]
+    }
+
+    if board_of(party).exhibits[0].price == 1 { return }
+
+    bo.click(css("dialog button.primary"))
+    expect board_of(party).bids.map(it => Int(it.amount)) == [amount]
+  })
+}
+
+// The most that Bo may bid for the Tall Foxcap. The slider still shows 1 if he can't bid at all.
+fn slider_top(party: Party) -> Int {
+  board = board_of(party)
+  max(1, min(board.collectors[1].coins, (board.exhibits[0].price else 11) - 1))
 }
 
 test "a bidder who is deciding is told of a slice and a sale, and stops when the round ends"
