@@ -30,6 +30,7 @@ The game:
 - Nobody loses a mushroom without being paid what they asked for it, or a bid that they accepted.
 - A bid sells a mushroom only if its bidder offered, and its owner accepted, that very amount in that round. However requests race, one buyer gets it, and nobody overspends or gets two turns.
 - A bid that isn't accepted costs no coin and no turn.
+- Nobody bids more than they were shown as their press began.
 - Nobody pays a price that they didn't see, or has a move counted in a later round than the one they saw.
 - Nobody spends coins that they don't have, and trading never makes or loses a coin.
 - A total is exactly the coins in hand, ten for each blue mushroom, and the bonus. Once the last round ends, the result never changes.
@@ -81,6 +82,7 @@ Finishing early:
 Bids, in every game:
 
 - A collector who hasn't moved in this round may bid 1 to 10 coins, and no more than they hold, for anyone else's mushroom. If it has an asking price, the bid must be lower. Pricing it afterward leaves the bid open.
+- The amount in an open bid dialog goes up only when the bidder raises it. It comes down to stay under a new price, and then stays down. The slider's top follows the price and the bidder's coins.
 - A bid is refused if its mushroom was sold or sliced while the bid was on its way.
 - Each collector has one open bid at most, and a new one replaces it. They can make three in a round, whatever becomes of them. A refused request doesn't count.
 - Bidding, withdrawing a bid and answering one take no turn, and don't extend the round's time. None of them is allowed after the deadline.

@@ -61,6 +61,13 @@ view BidForm(play: Play, exhibit: Exhibit, first_seen: Lot) {
   live highest = highest_bid(play, exhibit)
   live amount: Price = min(@chosen, @highest else 1)
 
+  // An amount that has come down stays down, since only the bidder may raise it.
+  task stay_down {
+    restart on @amount
+
+    @chosen = @amount
+  }
+
   <form
     data-never-store=""
     on.submit={
