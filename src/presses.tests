@@ -1,0 +1,88 @@
+// Presses that begin before the page has changed, or too soon afterward.
+import test_tabs { BrowserTab, css }
+import server/scenarios { becomes_true, wait }
+import ./bidding { bid }
+import ./board { open_game }
+import ./lobby { Party }
+import ./main { play }
+import ./market { Move }
+import ./playing { board_of, dealt_to_two, turn }
+
+type Input = mouse | finger | space_bar
+
+fn begin_press(tab: BrowserTab, input: Input, button: Str) {
+  match input {
+    :mouse => {
+      tab.hover(button)
+      tab.pointer_down()
+    }
+    :finger => tab.finger_down(button, 20.0, 12.0)
+    :space_bar => {
+      tab.focus(button)
+      tab.key_down("space")
+    }
+  }
+}
+
+fn end_press(tab: BrowserTab, input: Input) {
+  match input {
+    :mouse => tab.pointer_up()
+    :finger => tab.finger_up()
+    :space_bar => tab.key_up("space")
+  }
+}
+
+fn press(tab: BrowserTab, input: Input, button: Str) {
+  begin_press(tab, input, button)
+  end_press(tab, input)
+}
+
+// ## Pass and Slice
+
+fn is_told_of_new_round(tab: BrowserTab) -> Bool {
+  tab.has_text(css("body"), "A new round has begun. Have another look.")
+}
+
+// Bo's turns, each with its round.
+fn bos_turns(party: Party) -> List<(Int, Move)> {
+  board_of(party).turns.filter(it => it.seat == 1).map(it => (Int(it.round), it.move))
+}
+
+test "a press on Pass that's held over the deadline takes no turn, and the next one does"
+    with scenarios, test_tabs {
+  set_time_limit(3m)
+  input = each(Input.mouse, :finger, :space_bar)
+  play(() => {
+    party = dealt_to_two(pace: :brisk)
+    for collector in [party.ann, party.bo, party.ann] { collector.send(turn(party, :pass)) }
+    bo = open_game(party, party.bo)
+    expect becomes_true(45s, () => bo.texts(css(".countdown")) == ["0:01"])
+    begin_press(bo, input, "Pass")
+    expect becomes_true(3s, () => bo.is_visible("Round 3 of 8"))
+    wait(2s)
+    end_press(bo, input)
+    expect bos_turns(party) == [(1, :pass)] and is_told_of_new_round(bo)
+    press(bo, input, "Pass")
+    expect bos_turns(party) == [(1, :pass), (3, :pass)] and not is_told_of_new_round(bo)
+  })
+}
+
+test "a click on Slice just after an accepted bid has ended the round takes no turn"
+    with scenarios, test_tabs {
+  play(() => {
+    party = dealt_to_two()
+    party.ann.send(turn(party, :pass))
+    party.bo.send(bid(party, 0, 3))
+    bo = open_game(party, party.bo)
+    party.ann.send(Server.bidding.accept(party.id, 0))
+    expect becomes_true(2s, () => bo.is_visible("Round 2 of 8"))
+    wait(100ms)
+    bo.click("Slice Tall Plumbell")
+    expect board_of(party).exhibits[4].slice is none and is_told_of_new_round(bo)
+    expect bo.count(css(".hint")) == 0 and bo.is_enabled("Pass")
+    wait(900ms)
+    bo.click("Slice Tall Plumbell")
+    expect bos_turns(party) == [(1, :accepted_bid(0)), (2, :slice(4))]
+    expect bo.count(css(".hint")) == 1
+  })
+}
