@@ -86,3 +86,76 @@ test "a click on Slice just after an accepted bid has ended the round takes no t
     expect bo.count(css(".hint")) == 1
   })
 }
+
+// When a press begins: before the page changes, or this many milliseconds after.
+type Start = before | after(Delay)
+type Delay = Int where 0 <= it <= 1_000
+type Hold = Int where 0 <= it <= 2_000  // in milliseconds
+
+fn Start.is_too_soon(self) -> Bool {
+  match self {
+    :before => true
+    :after(delay) => delay <= 500
+  }
+}
+
+// Presses a button while `change` is made. That has to return as soon as the page shows it.
+fn press_around(
+  tab: BrowserTab,
+  input: Input,
+  button: Str,
+  start: Start,
+  hold: Hold,
+  change: fn(),
+) {
+  if start is :before { begin_press(tab, input, button) }
+  change()
+  if start is :after(delay) {
+    wait(Duration.from_ms(delay))
+    begin_press(tab, input, button)
+  }
+
+  wait(Duration.from_ms(hold))
+  end_press(tab, input)
+}
+
+// If Ann moves last, Bo has moved, so his buttons are disabled until the page changes.
+type Ending = time_runs_out | bid_is_accepted | ann_moves_last | bo_moves_elsewhere
+
+test "however a round ends, a press takes a turn just if it began over half a second later" (
+  input: Input,
+  ending: Ending,
+  is_slice: Bool,
+  start: Start,
+  hold: Hold,
+) with scenarios, test_tabs {
+  set_time_limit(3m)
+  (button, move) = if is_slice { ("Slice Tall Plumbell", Move.slice(4)) } else { ("Pass", :pass) }
+  play(() => {
+    party = dealt_to_two(pace: :brisk)
+    bo = open_game(party, party.bo)
+    bo.focus(button)
+    (if ending is :ann_moves_last { party.bo } else { party.ann }).send(turn(party, :pass))
+    if ending is :bid_is_accepted { party.bo.send(bid(party, 0, 3)) }
+    wait(2s)
+    press_around(bo, input, button, start, hold, () => {
+      match ending {
+        :time_runs_out => {}
+        :bid_is_accepted => party.ann.send(Server.bidding.accept(party.id, 0))
+        :ann_moves_last => party.ann.send(turn(party, :pass))
+        :bo_moves_elsewhere => party.bo.send(turn(party, :pass))
+      }
+
+      expect becomes_true(45s, () => bo.is_visible("Round 2 of 8"))
+    })
+
+    expect bos_turns(party).has((2, move)) == not start.is_too_soon()
+    expect is_told_of_new_round(bo) == start.is_too_soon()
+    if start.is_too_soon() {
+      wait(1s)
+      press(bo, input, button)
+    }
+
+    expect bos_turns(party).last() == (2, move)
+  })
+}
