@@ -2,6 +2,7 @@
 
 ## Open questions about the spec
 
+- **Does the deal count as the page changing to a new round?** We say yes, so a press on Pass or Slice in the first half second of round 1 takes no turn, for someone who was watching the lobby. A tap that was meant for "Leave" could otherwise pass.
 - **Does "nothing more can turn blue" go by the public odds, or by the hidden fates?** By the public odds. They differ when every mushroom that's still fated to turn needs more rounds than are left. The game then plays on, since finishing early would give those fates away.
 - **Should the list of games count to an early last round for someone who has yet to move?** We say yes, so it reads "Your turn in round 5 of 5". In any other round it's still just "Your turn in round 5".
 
@@ -55,6 +56,7 @@ The game:
 - A person can host 200 games in a day, by UTC, including rematches. One that's called off doesn't count.
 - A round ends when everyone has moved, or when the time that the host chose runs out: 45 seconds, 3 minutes or a day. Whoever hasn't moved loses that turn. An outage of the server costs only the round that was open.
 - A game's tab says in its title when it's your turn, and when a bid awaits your answer. In the background it looks every five seconds, though a browser may slow that to once a minute, and a phone may stop it.
+- A press on Pass or Slice takes no turn if it began before the page changed to the current round, or within half a second after, however the round ended. That goes for a mouse, a finger or a key. The page says "A new round has begun. Have another look.", and a later press counts. Opening or reloading a game's page isn't a change.
 - A turn can also be passed, or spent on taking a mushroom off sale.
 - An asking price is 1 to 10 coins. It stands from round to round, and through a slice, but is dropped when the mushroom is sold or turns blue.
 - Any mushroom can be sold: whole, pale or blue.

@@ -16,6 +16,7 @@ test "the host deals, and a mushroom is sliced, priced and bought" with scenario
     (ann, bo) = (open_game(party, party.ann), open_game(party, party.bo))
     expect bo.is_visible("Waiting for Ann to deal") and not bo.is_visible("Deal the mushrooms")
     ann.click("Deal the mushrooms")
+    wait(1s)
     ann.click("Slice Stout Foxcap")
     expect ann.is_visible("Waiting for Bo.") and ann.count(css("#mushroom-1 .hint")) == 1
     expect ["Pass", "Slice Tall Foxcap", "Price Tall Foxcap"].all(button => ann.is_disabled(button))

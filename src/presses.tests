@@ -3,7 +3,7 @@ import test_tabs { BrowserTab, css }
 import server/scenarios { becomes_true, wait }
 import ./bidding { bid }
 import ./board { open_game }
-import ./lobby { Party }
+import ./lobby { Party, gather }
 import ./main { play }
 import ./market { Move }
 import ./playing { board_of, dealt_to_two, turn }
@@ -13,7 +13,7 @@ type Input = mouse | finger | space_bar
 fn begin_press(tab: BrowserTab, input: Input, button: Str) {
   match input {
     :mouse => {
-      tab.hover(button)
+      tab.point_at(button, 20.0, 12.0)
       tab.pointer_down()
     }
     :finger => tab.finger_down(button, 20.0, 12.0)
@@ -34,6 +34,53 @@ fn end_press(tab: BrowserTab, input: Input) {
 
 fn press(tab: BrowserTab, input: Input, button: Str) {
   begin_press(tab, input, button)
+  end_press(tab, input)
+}
+
+// Returns within 10 ms of the page's showing this. `becomes_true` can be far later.
+fn wait_to_see(tab: BrowserTab, target: Str) {
+  for _ in 0..300 {
+    if tab.is_visible(target) { return }
+    wait(10ms)
+  }
+
+  expect tab.is_visible(target)
+}
+
+// When a press begins, by the page's change.
+table Start      | delay: Duration? | is_too_soon: Bool {
+  before         | none             | true
+  just_too_soon  | 450ms            | true
+  just_in_time   | 510ms            | false
+  at_once        | 100ms            | true
+  a_second_later | 1s               | false
+}
+
+type Hold = Int where 0 <= it <= 2_000  // in milliseconds
+
+// Presses a button while `change` is made. That has to return as soon as the page shows it.
+fn press_around(
+  tab: BrowserTab,
+  input: Input,
+  button: Str,
+  start: Start,
+  hold: Hold,
+  change: fn(),
+) {
+  if start is :before { begin_press(tab, input, button) }
+  change()
+  if start.delay is some(delay) {
+    due = Clock.now() + delay
+
+    // Otherwise a step can wait half a second for the page's next look at the server.
+    tab.set_network(:offline, optional: true)
+    wait(due - Clock.now())
+    begin_press(tab, input, button)
+    expect Clock.now() - due < 20ms
+    tab.set_network(:ok)
+  }
+
+  wait(Duration.from_ms(hold))
   end_press(tab, input)
 }
 
@@ -58,7 +105,7 @@ test "a press on Pass that's held over the deadline takes no turn, and the next 
     bo = open_game(party, party.bo)
     expect becomes_true(45s, () => bo.texts(css(".countdown")) == ["0:01"])
     begin_press(bo, input, "Pass")
-    expect becomes_true(3s, () => bo.is_visible("Round 3 of 8"))
+    wait_to_see(bo, "Round 3 of 8")
     wait(2s)
     end_press(bo, input)
     expect bos_turns(party) == [(1, :pass)] and is_told_of_new_round(bo)
@@ -75,7 +122,7 @@ test "a click on Slice just after an accepted bid has ended the round takes no t
     party.bo.send(bid(party, 0, 3))
     bo = open_game(party, party.bo)
     party.ann.send(Server.bidding.accept(party.id, 0))
-    expect becomes_true(2s, () => bo.is_visible("Round 2 of 8"))
+    wait_to_see(bo, "Round 2 of 8")
     wait(100ms)
     bo.click("Slice Tall Plumbell")
     expect board_of(party).exhibits[4].slice is none and is_told_of_new_round(bo)
@@ -85,38 +132,6 @@ test "a click on Slice just after an accepted bid has ended the round takes no t
     expect bos_turns(party) == [(1, :accepted_bid(0)), (2, :slice(4))]
     expect bo.count(css(".hint")) == 1
   })
-}
-
-// When a press begins: before the page changes, or this many milliseconds after.
-type Start = before | after(Delay)
-type Delay = Int where 0 <= it <= 1_000
-type Hold = Int where 0 <= it <= 2_000  // in milliseconds
-
-fn Start.is_too_soon(self) -> Bool {
-  match self {
-    :before => true
-    :after(delay) => delay <= 500
-  }
-}
-
-// Presses a button while `change` is made. That has to return as soon as the page shows it.
-fn press_around(
-  tab: BrowserTab,
-  input: Input,
-  button: Str,
-  start: Start,
-  hold: Hold,
-  change: fn(),
-) {
-  if start is :before { begin_press(tab, input, button) }
-  change()
-  if start is :after(delay) {
-    wait(Duration.from_ms(delay))
-    begin_press(tab, input, button)
-  }
-
-  wait(Duration.from_ms(hold))
-  end_press(tab, input)
 }
 
 // If Ann moves last, Bo has moved, so his buttons are disabled until the page changes.
@@ -129,33 +144,106 @@ test "however a round ends, a press takes a turn just if it began over half a se
   start: Start,
   hold: Hold,
 ) with scenarios, test_tabs {
+  // A step can't aim at a button that's disabled, so the next test has this case.
+  if ending is :ann_moves_last and start is :before { return }
+
   set_time_limit(3m)
   (button, move) = if is_slice { ("Slice Tall Plumbell", Move.slice(4)) } else { ("Pass", :pass) }
   play(() => {
     party = dealt_to_two(pace: :brisk)
     bo = open_game(party, party.bo)
-    bo.focus(button)
     (if ending is :ann_moves_last { party.bo } else { party.ann }).send(turn(party, :pass))
     if ending is :bid_is_accepted { party.bo.send(bid(party, 0, 3)) }
     wait(2s)
     press_around(bo, input, button, start, hold, () => {
       match ending {
-        :time_runs_out => {}
+        :time_runs_out => wait((party.shown().round_ends else panic("it's on")) - Clock.now())
         :bid_is_accepted => party.ann.send(Server.bidding.accept(party.id, 0))
         :ann_moves_last => party.ann.send(turn(party, :pass))
         :bo_moves_elsewhere => party.bo.send(turn(party, :pass))
       }
 
-      expect becomes_true(45s, () => bo.is_visible("Round 2 of 8"))
+      wait_to_see(bo, "Round 2 of 8")
     })
 
-    expect bos_turns(party).has((2, move)) == not start.is_too_soon()
-    expect is_told_of_new_round(bo) == start.is_too_soon()
-    if start.is_too_soon() {
+    expect bos_turns(party).has((2, move)) == not start.is_too_soon
+    expect is_told_of_new_round(bo) == start.is_too_soon
+    if start.is_too_soon {
       wait(1s)
       press(bo, input, button)
     }
 
     expect bos_turns(party).last() == (2, move)
+  })
+}
+
+test "a press that began while Pass was disabled takes no turn" with scenarios, test_tabs {
+  set_time_limit(3m)
+  input = each(Input.mouse, :finger)
+  play(() => {
+    party = dealt_to_two()
+    party.bo.send(turn(party, :pass))
+    bo = open_game(party, party.bo)
+    (bar, pass) = (bo.bounding_box(css(".round-bar")), bo.bounding_box("Pass"))
+    (x, y) = (pass.x - bar.x + 20.0, pass.y - bar.y + 20.0)
+    if input is :finger {
+      bo.finger_down(css(".round-bar"), x, y)
+    } else {
+      bo.point_at(css(".round-bar"), x, y)
+      bo.pointer_down()
+    }
+
+    party.ann.send(turn(party, :pass))
+    wait(2s)
+    end_press(bo, input)
+    expect bos_turns(party) == [(1, :pass)] and is_told_of_new_round(bo)
+  })
+}
+
+test "the deal begins a round too, and Enter is judged by itself, not by the press before it"
+    with scenarios, test_tabs {
+  play(() => {
+    party = gather()
+    bo = open_game(party, party.bo)
+    party.ann.send(Server.playing.deal(party.id, party.shown().players))
+    wait_to_see(bo, "Round 1 of 8")
+    bo.press_in("Pass", "enter")
+    expect bos_turns(party).is_empty() and is_told_of_new_round(bo)
+    begin_press(bo, :mouse, "Pass")
+    wait(2s)
+    end_press(bo, :mouse)
+    expect bos_turns(party).is_empty()
+    bo.press_in("Pass", "enter")
+    expect bos_turns(party) == [(1, :pass)]
+  })
+}
+
+test "a press takes no turn just after Back has found that the round is over"
+    with scenarios, test_tabs {
+  play(() => {
+    party = dealt_to_two()
+    bo = open_game(party, party.bo)
+    bo.click(css(".brand"))
+    for collector in [party.ann, party.bo] { collector.send(turn(party, :pass)) }
+    bo.back()
+    wait_to_see(bo, "Round 2 of 8")
+    bo.press_in("Pass", "enter")
+    expect bos_turns(party) == [(1, :pass)] and is_told_of_new_round(bo)
+  })
+}
+
+test "someone is told why, even if the new round moves Slice from under their finger"
+    with scenarios, test_tabs {
+  set_time_limit(3m)
+  play(() => {
+    party = dealt_to_two()
+    party.ann.send(turn(party, :pass))
+    party.bo.send(bid(party, 0, 3))
+    bo = open_game(party, party.bo)
+    begin_press(bo, :finger, "Slice Tall Plumbell")
+    party.ann.send(Server.bidding.accept(party.id, 0))
+    wait(2s)
+    end_press(bo, :finger)
+    expect bos_turns(party) == [(1, :accepted_bid(0))] and is_told_of_new_round(bo)
   })
 }

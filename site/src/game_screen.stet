@@ -9,6 +9,7 @@ import ./board_view { BoardView }
 import ./layout { Shell }
 import ./lobby_view { Lobby }
 import ./play { Play }
+import ./presses { ChangeWatch }
 import ./result_view { ResultView }
 
 view GameScreen(id: Text) at "/games/{id}" in Shell {
@@ -26,6 +27,7 @@ view GameScreen(id: Text) at "/games/{id}" in Shell {
   }
 
   <title>{@game.settings.title}</title>
+  <ChangeWatch game={@game}/>
   if @game.board is some(board) {
     play = Play {
       id,

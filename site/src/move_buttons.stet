@@ -2,8 +2,10 @@
 import ../../share/species
 import ../../share/terms { Price }
 import ../../src/board { Exhibit }
+import ../../src/market { Move }
 import ../../src/playing
 import ./play { Play }
+import ./presses { WaryButton }
 import ./price_dialog { PriceDialog }
 import ./purchase_dialog { Offer }
 
@@ -14,14 +16,9 @@ pub view OwnerButtons(play: Play, exhibit: Exhibit) {
   var pricing_in: Size? = none
 
   if exhibit.slice is none {
-    <button
-      class="small"
-      aria-label="Slice {@name}"
-      disabled={not play.may_move()}
-      on.click={await Server.playing.take_turn(play.id, play.board.round, :slice(exhibit.number))}
-    >
+    <TurnButton play={play} move={:slice(exhibit.number)} class="small" aria-label="Slice {@name}">
       "Slice"
-    </button>
+    </TurnButton>
   }
   <button
     class="small"
@@ -57,11 +54,15 @@ pub view BuyButton(play: Play, exhibit: Exhibit, price: Price) {
   </button>
 }
 
-pub view PassButton(play: Play) {
-  <button
+pub view PassButton(play: Play) {<TurnButton play={play} move={:pass}>"Pass"</TurnButton>}
+
+// One press takes the turn, with no dialog to tie it to a round.
+view TurnButton(play: Play, move: Move, children: view(), ...button) {
+  <WaryButton
     disabled={not play.may_move()}
-    on.click={await Server.playing.take_turn(play.id, play.board.round, :pass)}
+    on.press={await Server.playing.take_turn(play.id, play.board.round, move)}
+    ...
   >
-    "Pass"
-  </button>
+    children()
+  </WaryButton>
 }

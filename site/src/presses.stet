@@ -1,0 +1,92 @@
+// A press that began before the page changed was meant for what it showed then. So, most likely,
+// was one that began just afterward, since nobody can read that fast.
+import browser
+import calls
+import ../../src/game_view { GameView }
+
+const time_to_look = 500ms
+
+// A button that refuses a press which began too soon after a change of round, and says why.
+pub view WaryButton(on.press, children: view(), ...button) {
+  <button
+    on.click={
+      check_press()
+      await on.press()
+    }
+    on.pointerdown={
+      // The change may move the button away, and there's then no click to refuse.
+      await Window.wait_for(["pointerup", "pointercancel"])
+      check_press()
+    }
+    ...
+  >
+    children()
+  </button>
+}
+
+fn check_press() {
+  if @round_changed_at is some(change) and start_of_press() - change <= time_to_look {
+    fail calls.invalid("A new round has begun. Have another look.")
+  }
+}
+
+// ## When the page changed
+
+data Shown { game_id: Text, round: Size? }
+
+// These outlive the screen, which starts over if Back finds that the game has moved on.
+var last_shown: Shown? = none
+var round_changed_at: MonotonicTime? = none
+
+// Draw this with the game, whatever stage it's at.
+pub view ChangeWatch(game: GameView) {
+  live shown = Shown { game_id: game.id, round: game.board?.round }
+
+  task note_change {
+    restart on @shown
+
+    await next_draw()
+    if @last_shown is some(before) and before.game_id == @shown.game_id {
+      if before.round != @shown.round { @round_changed_at = Clock.monotonic() }
+    }
+
+    @last_shown = @shown
+  }
+}
+
+// ## When a press began
+
+data Press { began: MonotonicTime, ended: MonotonicTime }
+
+var held_since = Map<Text, MonotonicTime>()  // by pointer or key
+var last_press: Press? = none
+
+// The whole page is listened to, since a button may be disabled or elsewhere as its press begins.
+task listen {
+  document.on_pointerdown(it => hold("pointer {it.pointer_id}"), capture: true)
+  document.on_pointerup(it => release("pointer {it.pointer_id}"), capture: true)
+  document.on_pointercancel(it => release("pointer {it.pointer_id}"), capture: true)
+  document.on_keydown(it => if not it.repeat { hold(it.code) }, capture: true)
+  document.on_keyup(it => release(it.code), capture: true)
+  await sleep(forever)
+}
+
+fn hold(input: Str) {
+  @held_since[input] = Clock.monotonic()
+  @last_press = none
+}
+
+fn release(input: Str) {
+  began = @held_since.swap_remove(input) else return
+  @last_press = Press { began, ended: Clock.monotonic() }
+}
+
+// A phone may hold a click back this long, to see whether the tap is a double one.
+const longest_click_delay = 400ms
+
+// A click by Enter or by a screen reader follows no release, and is the whole of its press.
+fn start_of_press() -> MonotonicTime {
+  now = Clock.monotonic()
+  if @last_press is some(press) and now - press.ended <= longest_click_delay { return press.began }
+  now
+}
