@@ -1,6 +1,7 @@
 // Presses that begin before the page has changed, or too soon afterward.
 import test_tabs { BrowserTab, css }
 import server/scenarios { becomes_true, wait }
+import ./account { joined }
 import ./bidding { bid }
 import ./board { open_game }
 import ./lobby { Party, gather }
@@ -245,5 +246,61 @@ test "someone is told why, even if the new round moves Slice from under their fi
     wait(2s)
     end_press(bo, :finger)
     expect bos_turns(party) == [(1, :accepted_bid(0))] and is_told_of_new_round(bo)
+  })
+}
+
+// ## Deal
+
+const deal = "Deal the mushrooms"
+
+fn is_told_of_new_seats(tab: BrowserTab) -> Bool {
+  tab.has_text(css("body"), "The seats have changed since you saw them. Have another look.")
+}
+
+test "a press on Deal as someone takes a seat deals nothing, and the host can press again"
+    with scenarios, test_tabs {
+  set_time_limit(3m)
+  start = each(Start.before, :at_once)
+  play(() => {
+    (party, mal) = (gather(), joined("Mal"))
+    party.cy.send(Server.lobby.leave(party.id))
+    ann = open_game(party, party.ann)
+    press_around(ann, :mouse, deal, start, 50, () => {
+      _ = mal.send(Server.lobby.take_seat(party.code))
+      wait_to_see(ann, "Remove Mal")
+    })
+
+    expect party.shown().board is none and is_told_of_new_seats(ann)
+    ann.click("Remove Mal")
+    wait(1s)
+    ann.click(deal)
+    expect board_of(party).collectors.map(it => it.name) == ["Ann", "Bo"]
+  })
+}
+
+// Whether the host can read this beside Deal without scrolling, in a window that's 800 high.
+fn is_beside_deal(tab: BrowserTab, text: Str) -> Bool {
+  if not tab.is_visible(text) { return false }
+  (words, button) = (tab.bounding_box(text), tab.bounding_box(deal))
+  words.y < button.y + button.height + 20.0
+    and button.y < words.y + words.height + 20.0
+    and max(words.y + words.height, button.y + button.height) <= 800.0
+}
+
+test "on a phone, the host can read beside Deal who would be dealt in" with scenarios, test_tabs {
+  set_time_limit(3m)
+  (latecomers, shown): (List<Text>, Text) = each(
+    (["Mal"], "4 collectors: Ann, Bo, Cy and Mal"),
+    (["Mal", "Di", "Ed"], "6 collectors: Ann, Bo, Cy, Mal, Di and Ed"),
+  )
+  play(() => {
+    party = gather()
+    ann = open_game(party, party.ann)
+    ann.resize(390, 800)
+    for name in latecomers { _ = joined(name).send(Server.lobby.take_seat(party.code)) }
+    wait(3s)
+    expect is_beside_deal(ann, shown)
+    ann.tap(deal)
+    expect board_of(party).collectors.map(it => it.name) == ["Ann", "Bo", "Cy"] + latecomers
   })
 }
