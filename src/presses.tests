@@ -1,7 +1,7 @@
 // Presses that begin before the page has changed, or too soon afterward.
 import test_tabs { BrowserTab, css }
 import server/scenarios { becomes_true, wait }
-import ./account { joined }
+import ./account { joined, joined_as }
 import ./bidding { bid }
 import ./board { open_game }
 import ./lobby { Party, gather }
@@ -38,14 +38,14 @@ fn press(tab: BrowserTab, input: Input, button: Str) {
   end_press(tab, input)
 }
 
-// Returns within 10 ms of the page's showing this. `becomes_true` can be far later.
-fn wait_to_see(tab: BrowserTab, target: Str) {
+// Returns within 10 ms of this coming true. `becomes_true` can be far later.
+fn wait_for(condition: fn() -> Bool) {
   for _ in 0..300 {
-    if tab.is_visible(target) { return }
+    if condition() { return }
     wait(10ms)
   }
 
-  expect tab.is_visible(target)
+  expect condition()
 }
 
 // When a press begins, by the page's change.
@@ -106,7 +106,7 @@ test "a press on Pass that's held over the deadline takes no turn, and the next 
     bo = open_game(party, party.bo)
     expect becomes_true(45s, () => bo.texts(css(".countdown")) == ["0:01"])
     begin_press(bo, input, "Pass")
-    wait_to_see(bo, "Round 3 of 8")
+    wait_for(() => bo.is_visible("Round 3 of 8"))
     wait(2s)
     end_press(bo, input)
     expect bos_turns(party) == [(1, :pass)] and is_told_of_new_round(bo)
@@ -123,7 +123,7 @@ test "a click on Slice just after an accepted bid has ended the round takes no t
     party.bo.send(bid(party, 0, 3))
     bo = open_game(party, party.bo)
     party.ann.send(Server.bidding.accept(party.id, 0))
-    wait_to_see(bo, "Round 2 of 8")
+    wait_for(() => bo.is_visible("Round 2 of 8"))
     wait(100ms)
     bo.click("Slice Tall Plumbell")
     expect board_of(party).exhibits[4].slice is none and is_told_of_new_round(bo)
@@ -164,7 +164,7 @@ test "however a round ends, a press takes a turn just if it began over half a se
         :bo_moves_elsewhere => party.bo.send(turn(party, :pass))
       }
 
-      wait_to_see(bo, "Round 2 of 8")
+      wait_for(() => bo.is_visible("Round 2 of 8"))
     })
 
     expect bos_turns(party).has((2, move)) == not start.is_too_soon
@@ -207,7 +207,7 @@ test "the deal begins a round too, and Enter is judged by itself, not by the pre
     party = gather()
     bo = open_game(party, party.bo)
     party.ann.send(Server.playing.deal(party.id, party.shown().players))
-    wait_to_see(bo, "Round 1 of 8")
+    wait_for(() => bo.is_visible("Round 1 of 8"))
     bo.press_in("Pass", "enter")
     expect bos_turns(party).is_empty() and is_told_of_new_round(bo)
     begin_press(bo, :mouse, "Pass")
@@ -227,7 +227,7 @@ test "a press takes no turn just after Back has found that the round is over"
     bo.click(css(".brand"))
     for collector in [party.ann, party.bo] { collector.send(turn(party, :pass)) }
     bo.back()
-    wait_to_see(bo, "Round 2 of 8")
+    wait_for(() => bo.is_visible("Round 2 of 8"))
     bo.press_in("Pass", "enter")
     expect bos_turns(party) == [(1, :pass)] and is_told_of_new_round(bo)
   })
@@ -267,7 +267,7 @@ test "a press on Deal as someone takes a seat deals nothing, and the host can pr
     ann = open_game(party, party.ann)
     press_around(ann, :mouse, deal, start, 50, () => {
       _ = mal.send(Server.lobby.take_seat(party.code))
-      wait_to_see(ann, "Remove Mal")
+      wait_for(() => ann.is_visible("Remove Mal"))
     })
 
     expect party.shown().board is none and is_told_of_new_seats(ann)
@@ -275,6 +275,52 @@ test "a press on Deal as someone takes a seat deals nothing, and the host can pr
     wait(1s)
     ann.click(deal)
     expect board_of(party).collectors.map(it => it.name) == ["Ann", "Bo"]
+  })
+}
+
+// Ann, Bo and Cy are seated at first. If Cy comes back, he has left before the press begins.
+table Reseating     | is_arrival: Bool | names: List<Text> {
+  mal_comes         | true             | ["Ann", "Bo", "Cy", "Mal"]
+  namesake_replaces | true             | ["Ann", "Cy", "Bo"]
+  cy_comes_back     | true             | ["Ann", "Bo", "Cy"]
+  bo_leaves         | false            | ["Ann", "Cy"]
+  computer_is_added | false            | ["Ann", "Bo", "Cy", "Badger (computer)"]
+}
+
+test "however the seats change, a press deals unless it began too soon after a person came" (
+  input: Input,
+  reseating: Reseating,
+  start: Start,
+  hold: Hold,
+) with scenarios, test_tabs {
+  set_time_limit(3m)
+  play(() => {
+    party = gather()
+    newcomer = joined_as("newcomer", if reseating is :mal_comes { "Mal" } else { "Bo" })
+    (joining, leaving) = (Server.lobby.take_seat(party.code), Server.lobby.leave(party.id))
+    ann = open_game(party, party.ann)
+    if reseating is :cy_comes_back { party.cy.send(leaving) }
+    wait(2s)
+    press_around(ann, input, deal, start, hold, () => {
+      if reseating is :namesake_replaces | :bo_leaves { party.bo.send(leaving) }
+      match reseating {
+        :mal_comes | :namesake_replaces => _ = newcomer.send(joining)
+        :cy_comes_back => _ = party.cy.send(joining)
+        :bo_leaves => {}
+        :computer_is_added => party.ann.send(Server.lobby.add_computer(party.id))
+      }
+
+      wait_for(() => ann.texts(css(".seats strong")) == reseating.names)
+    })
+
+    is_refused = reseating.is_arrival and start.is_too_soon
+    expect (party.shown().board is none) == is_refused and is_told_of_new_seats(ann) == is_refused
+    if is_refused {
+      wait(1s)
+      press(ann, input, deal)
+    }
+
+    expect board_of(party).collectors.map(it => it.name) == reseating.names
   })
 }
 
