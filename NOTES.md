@@ -48,6 +48,8 @@ The game:
 - The odds are of being blue when the last round ends. For a whole mushroom, they suppose that it's sliced at its owner's next turn, or in the next round where it's offered to a buyer or a bidder. A slicer sees their hint beside the same odds as everyone else.
 - A hint is fixed at the deal, so it can name a round after the last.
 - A purchase goes through even if the mushroom has just been sliced. A buyer who is still deciding is told.
+- Next to "Deal the mushrooms", the lobby gives the number and the names of all who would be dealt in, on a phone too.
+- A press on it deals nothing if it began before the page showed a person who has just taken a seat, or within half a second after. The host is told that the seats have changed, and a later press counts. Someone's leaving doesn't stop a press, and nor does a computer that the host has added.
 - Someone whom the host has removed can come back with the code, or to a rematch.
 - A finished game is kept for good, and a person's list has all of theirs.
 - Whoever can read the server's disk can read the fates, and any admin can demote another.

@@ -24,3 +24,6 @@ pub table Pace | round_time: Duration | label: Str {
   relaxed      | 3m                   | "3 minutes"
   daily        | 24h                  | "1 day"
 }
+
+// Both the server and the page refuse a host's press with this.
+pub const seats_changed = "The seats have changed since you saw them. Have another look."

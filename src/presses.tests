@@ -4,6 +4,8 @@ import server/scenarios { becomes_true, wait }
 import ./account { joined, joined_as }
 import ./bidding { bid }
 import ./board { open_game }
+import ./game { Settings }
+import ./game_view
 import ./lobby { Party, gather }
 import ./main { play }
 import ./market { Move }
@@ -327,7 +329,7 @@ test "however the seats change, a press deals unless it began too soon after a p
 // Whether the host can read this beside Deal without scrolling, in a window that's 800 high.
 fn is_beside_deal(tab: BrowserTab, text: Str) -> Bool {
   if not tab.is_visible(text) { return false }
-  (words, button) = (tab.bounding_box(text), tab.bounding_box(deal))
+  (words, button) = (tab.bounding_box(css("p", text: text)), tab.bounding_box(deal))
   words.y < button.y + button.height + 20.0
     and button.y < words.y + words.height + 20.0
     and max(words.y + words.height, button.y + button.height) <= 800.0
@@ -348,5 +350,24 @@ test "on a phone, the host can read beside Deal who would be dealt in" with scen
     expect is_beside_deal(ann, shown)
     ann.tap(deal)
     expect board_of(party).collectors.map(it => it.name) == ["Ann", "Bo", "Cy"] + latecomers
+  })
+}
+
+test "six of the longest names fit beside Deal, and don't move it as they come"
+    with scenarios, test_tabs {
+  set_time_limit(3m)
+  width = each(390, 800, 1280)
+  names = List.filled_by(6, seat => "{"W".repeat(99)}{seat}")
+  play(() => {
+    host = joined_as("host", names[0])
+    id = host.send(Server.lobby.host(Settings { title: "Foray", last_round: 4, pace: :daily }))
+    joining = Server.lobby.take_seat(host.send(Server.game_view.show(id)).code)
+    tab = host.open_tab("/games/{id}")
+    tab.resize(width, 800)
+    place = tab.bounding_box(deal)
+    for at, name in names[1..] { _ = joined_as("guest-{at}", name).send(joining) }
+    wait(3s)
+    expect is_beside_deal(tab, "6 collectors: {names[..5].join(", ")} and {names[5]}")
+    expect tab.bounding_box(deal) == place and not tab.overflows_horizontally(css("html"))
   })
 }

@@ -2,13 +2,12 @@
 import calls
 import unicode
 import server/store
+import ../share/terms { seats_changed }
 import ./game { Game }
 import ./state { UserName }
 
 // The refusal for a host whose screen was behind.
-pub fn changed() -> calls.CallError {
-  calls.invalid("The seats have changed since you saw them. Have another look.")
-}
+pub fn changed() -> calls.CallError { calls.invalid(seats_changed) }
 
 // Returns the names by seat. A second Sam is "Sam (2)", so that it's plain who did what.
 pub fn names(user_names: store.Table<Text, UserName>, game: Game) -> List<Text> {

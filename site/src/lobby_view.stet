@@ -11,6 +11,7 @@ import ../../src/lobby
 import ../../src/market { Seat }
 import ../../src/playing
 import ./mushroom { Mushroom }
+import ./presses { WaryButton }
 import ./wording
 
 pub view Lobby(game: GameView) {
@@ -22,7 +23,12 @@ pub view Lobby(game: GameView) {
       <p>{wording.finish_of(game.settings)}</p>
     </hgroup>
     if game.is_host {
-      <HostButtons game={game}/>
+      <div class="dealing">
+        <div class="row"><HostButtons game={game}/></div>
+        <p role="status">
+          "{game.names.size.with_noun("collector", "collectors")}: {wording.list_of(game.names)}"
+        </p>
+      </div>
     } else {
       <span class="status">"Waiting for {game.names[0]} to deal"</span>
       <button
@@ -67,13 +73,14 @@ view HostButtons(game: GameView) {
   >
     "Call off"
   </button>
-  <button
+  <WaryButton
+    minding={:new_person}
     class="primary"
     disabled={game.names.size < fewest_collectors}
-    on.click={await Server.playing.deal(game.id, game.players)}
+    on.press={await Server.playing.deal(game.id, game.players)}
   >
     "Deal the mushrooms"
-  </button>
+  </WaryButton>
 }
 
 view SeatCard(game: GameView, seat: Seat) {

@@ -59,6 +59,7 @@ pub view PassButton(play: Play) {<TurnButton play={play} move={:pass}>"Pass"</Tu
 // One press takes the turn, with no dialog to tie it to a round.
 view TurnButton(play: Play, move: Move, children: view(), ...button) {
   <WaryButton
+    minding={:new_round}
     disabled={not play.may_move()}
     on.press={await Server.playing.take_turn(play.id, play.board.round, move)}
     ...

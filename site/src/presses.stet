@@ -2,21 +2,30 @@
 // was one that began just afterward, since nobody can read that fast.
 import browser
 import calls
+import ../../share/terms { seats_changed }
+import ../../src/game { Player }
 import ../../src/game_view { GameView }
 
 const time_to_look = 500ms
 
-// A button that refuses a press which began too soon after a change of round, and says why.
-pub view WaryButton(on.press, children: view(), ...button) {
+pub type Change = new_round | new_person
+
+table refusal(change: Change) -> Str {
+  :new_round  => "A new round has begun. Have another look."
+  :new_person => seats_changed
+}
+
+// A button that refuses a press which began too soon after that change, and says why.
+pub view WaryButton(minding: Change, on.press, children: view(), ...button) {
   <button
     on.click={
-      check_press()
+      check_press(minding)
       await on.press()
     }
     on.pointerdown={
       // The change may move the button away, and there's then no click to refuse.
       await Window.wait_for(["pointerup", "pointercancel"])
-      check_press()
+      check_press(minding)
     }
     ...
   >
@@ -24,33 +33,39 @@ pub view WaryButton(on.press, children: view(), ...button) {
   </button>
 }
 
-fn check_press() {
-  if @round_changed_at is some(change) and start_of_press() - change <= time_to_look {
-    fail calls.invalid("A new round has begun. Have another look.")
+fn check_press(change: Change) {
+  if @shown_at.get(change) is some(shown) and start_of_press() - shown <= time_to_look {
+    fail calls.invalid(refusal(change))
   }
 }
 
 // ## When the page changed
 
-data Shown { game_id: Text, round: Size? }
+data Sight { game_id: Text, round: Size?, people: List<Player> }
 
 // These outlive the screen, which starts over if Back finds that the game has moved on.
-var last_shown: Shown? = none
-var round_changed_at: MonotonicTime? = none
+var last_sight: Sight? = none
+var shown_at = Map<Change, MonotonicTime>()  // the latest of each
 
 // Draw this with the game, whatever stage it's at.
 pub view ChangeWatch(game: GameView) {
-  live shown = Shown { game_id: game.id, round: game.board?.round }
+  live sight = Sight {
+    game_id: game.id,
+    round: game.board?.round,
+    people: game.players.filter(player => player is :person(_)),
+  }
 
-  task note_change {
-    restart on @shown
+  task note_changes {
+    restart on @sight
 
     await next_draw()
-    if @last_shown is some(before) and before.game_id == @shown.game_id {
-      if before.round != @shown.round { @round_changed_at = Clock.monotonic() }
+    if @last_sight is some(before) and before.game_id == @sight.game_id {
+      now = Clock.monotonic()
+      if @sight.round != before.round { @shown_at[:new_round] = now }
+      if @sight.people.any(it => not before.people.has(it)) { @shown_at[:new_person] = now }
     }
 
-    @last_shown = @shown
+    @last_sight = @sight
   }
 }
 
