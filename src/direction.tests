@@ -1,7 +1,10 @@
 // Names and titles that have characters which set the direction of text.
 import test_tabs { BrowserTab, css, open_tab }
-import server/scenarios { TestClient, anonymous, wait }
+import unicode
+import server/scenarios { TestClient, wait }
 import ./account { joined, joined_as, signed_in }
+import ./bidding
+import ./bids { Lot }
 import ./game { Settings }
 import ./game_view
 import ./lobby
@@ -73,5 +76,108 @@ test "a new name or title that only sets a direction is refused, like a blank on
     dan.type("Name of the game", typed)
     dan.click("Host a game")
     expect dan.texts(css(".field-error")) == ["Name the game, in up to 60 characters."]
+  })
+}
+
+// Every character with Unicode's Bidi_Control property.
+const controls =
+  "\u{61c}\u{200e}\u{200f}\u{202a}\u{202b}\u{202c}\u{202d}\u{202e}\u{2066}\u{2067}\u{2068}\u{2069}"
+
+// These end a paragraph, and with it any isolate that's open.
+const paragraph_ends = "\u{1c}\u{1d}\u{1e}\u{85}\u{2029}"
+
+// Hebrew, Arabic, an Arabic digit, Hebrew and Arabic presentation forms, Phoenician and Adlam.
+const right_to_left = "דןعلي٣\u{fb4b}\u{fefb}\u{10900}\u{1e900}"
+
+// Whether a browser lays this out from left to right, apart from the insides of its isolates. By
+// Unicode's rules, what's between U+2068 and U+2069 takes its own direction, and affects nothing
+// else.
+fn is_undisturbed(text: Str) -> Bool {
+  var is_isolated = false
+  for char in text.chars {
+    if char == (if is_isolated { '\u{2069}' } else { '\u{2068}' }) {
+      is_isolated = not is_isolated
+    } else if controls.contains("{char}")
+        or (if is_isolated { paragraph_ends } else { right_to_left }).contains("{char}") {
+      return false
+    }
+  }
+
+  not is_isolated
+}
+
+// The avatar holds nothing but initials.
+fn reads_properly(tab: BrowserTab) -> Bool {
+  wait(2s)
+  (tab.texts(css("main, dialog, .toast")) + [tab.title()]).all(text => is_undisturbed(text))
+    and tab.texts(css(".avatar")).all(initials => not has_any_of(initials, controls))
+}
+
+fn has_any_of(text: Str, chars: Str) -> Bool { chars_of(chars).any(char => text.contains(char)) }
+
+fn chars_of(text: Str) -> List<Text> {
+  var chars = List<Text>()
+  for char in text.chars { chars.push("{char}") }
+  chars
+}
+
+// The letters and digits, in the order in which they were typed.
+fn letters_of(text: Str) -> Text {
+  var letters = ""
+  for char in text.chars {
+    if unicode.is_letter(char) or unicode.is_digit(char) { letters.push_char(char) }
+  }
+
+  letters
+}
+
+// Picks a kind of character, and then one of that kind.
+fn spell(picks: [(u8, u8)]) -> Text {
+  kinds = [controls, right_to_left, paragraph_ends, "Zé7 (!"].map(kind => chars_of(kind))
+  chars = picks.map(((kind, which)) => {
+    choices = kinds[Int(kind) % kinds.size]
+    copy choices[Int(which) % choices.size]
+  })
+
+  // One letter keeps it from being refused.
+  chars[..2].join("") + "q" + chars[2..].join("")
+}
+
+test "whatever is in a name or a title, it's shown in full, and disturbs no screen" (
+  name_picks: [(u8, u8); 4],
+  title_picks: [(u8, u8); 4],
+) with scenarios, test_tabs {
+  set_time_limit(3m)
+  (name, title) = (spell(name_picks), spell(title_picks))
+  play(() => {
+    (host, namesake) = (joined_as("host", name), joined_as("namesake", name))
+    (id, code) = host_game(host, title)
+    tab = namesake.open_tab("/join/{code}")
+    expect reads_properly(tab) and letters_of(tab.texts(css("h1"))[0]) == letters_of(title)
+    tab.click("Take a seat")
+    expect reads_properly(tab)
+    expect tab.texts(css(".seats strong")).map(it => letters_of(it))
+      == [letters_of(name), letters_of(name) + "2"]
+
+    hosts_tab = host.open_tab("/games/{id}")
+    hosts_tab.click("Call off")
+    expect reads_properly(hosts_tab)
+    hosts_tab.close()
+
+    deal(host, id)
+    expect reads_properly(tab)
+    host.send(Server.bidding.place(id, Lot { round: 1, number: 4, seller: 1, is_sliced: false }, 3))
+    expect reads_properly(tab) and tab.count(css(".toast")) == 1
+    tab.click(css(".bid-notices button"))
+    expect reads_properly(tab)
+
+    pass_through(id, [host, namesake])
+    expect reads_properly(tab) and tab.is_visible("Play again")
+    tab.visit("/")
+    expect reads_properly(tab)
+      and letters_of(tab.texts(css(".games strong"))[0]) == letters_of(title)
+
+    people = signed_in("admin").open_tab("/people")
+    expect people.texts(css("main li")).all(row => is_undisturbed(row))
   })
 }
