@@ -15,6 +15,7 @@ Who may see and do what:
 - Only a game's collectors can see it or play in it. Staff and admins look after accounts, and have no more rights in a game than anyone else.
 - A game keeps its host, and nobody has two seats in it.
 - Only the host can add a computer, deal, call the game off, or take away someone else's seat. They never remove or deal to someone whom they didn't see, even a namesake. After the deal, nobody can change the seats or the settings.
+- No name or title changes the words or numbers around it.
 
 The game:
 
@@ -55,6 +56,8 @@ The game:
 - Whoever can read the server's disk can read the fates, and any admin can demote another.
 - Only the letters and digits of a game's code count, in either case.
 - A second Sam in a game is shown as "Sam (2)", even if their name differs in case or spacing. Letters of other alphabets that only look alike aren't caught.
+- Invisible characters that set the direction of text have no effect in a person's name or a game's title, wherever it's shown, and whenever it was saved. Hebrew and Arabic ones read in their own direction, and keep their place in a sentence or a list.
+- A new name or title that has nothing but those characters is refused, like a blank one. One that was already saved shows as nothing, and a rematch keeps such a title.
 - A person can host 200 games in a day, by UTC, including rematches. One that's called off doesn't count.
 - A round ends when everyone has moved, or when the time that the host chose runs out: 45 seconds, 3 minutes or a day. Whoever hasn't moved loses that turn. An outage of the server costs only the round that was open.
 - A game's tab says in its title when it's your turn, and when a bid awaits your answer. In the background it looks every five seconds, though a browser may slow that to once a minute, and a phone may stop it.

@@ -1,5 +1,6 @@
 // The list of a person's games.
 import server/backend { User }
+import ../share/direction
 import ./access
 import ./game { Game }
 import ./market { Seat }
@@ -24,7 +25,7 @@ export query my_games(user: User, db: State) -> List<ListedGame> {
     own_seat = game.seat_of(user.id) else panic("the index has only their games")
     ListedGame {
       id,
-      title: game.settings.title,
+      title: direction.shown(game.settings.title),
       names: seating.names(db.names, game),
       own_seat,
       progress: progress(game, own_seat),

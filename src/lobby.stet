@@ -2,6 +2,7 @@
 import calls
 import time
 import server/backend { After, Tx, User }
+import ../share/direction
 import ../share/terms { most_collectors }
 import ./access
 import ./game { Game, Player, Settings }
@@ -11,6 +12,11 @@ import ./state { State }
 
 // Returns the new game's id.
 export mutation host(_user: User, settings: Settings) -> After<NewGame, Text> {
+  // Title allows this, since a saved game may have one, which its rematch keeps.
+  if direction.is_blank(settings.title) {
+    fail calls.invalid("Name the game, in up to 60 characters.", field: "title")
+  }
+
   After(NewGame { settings, code: game_code.draw() })
 }
 

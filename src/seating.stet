@@ -2,6 +2,7 @@
 import calls
 import unicode
 import server/store
+import ../share/direction
 import ../share/terms { seats_changed }
 import ./game { Game }
 import ./state { UserName }
@@ -14,7 +15,8 @@ pub fn names(user_names: store.Table<Text, UserName>, game: Game) -> List<Text> 
   var given = List<Text>(), taken = List<Text>()
   for player in game.players {
     name = match player {
-      :person(user_id) => Text(user_names.get(user_id) else panic("joining saves a name"))
+      :person(user_id) =>
+        direction.shown(user_names.get(user_id) else panic("joining saves a name"))
       :computer(animal) => "{animal} (computer)"
     }
 

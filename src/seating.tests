@@ -37,3 +37,12 @@ test "no two collectors' names read the same, and only a repeated name is number
     on_screen.push(readings[seat] + number)
   }
 }
+
+test "a saved name that only sets a direction is still valid, and shows as nothing" {
+  var user_names = store.Table<Text, UserName>()
+  user_names.insert("0", "\u{202e}")
+  user_names.insert("1", "\u{2067}")
+  settings = Settings { title: "\u{202e}", last_round: 4, pace: :daily }
+  game = Game { host_id: "0", settings, code: "", players: [:person("0"), :person("1")] }
+  expect names(user_names, game) == ["", " (2)"]
+}

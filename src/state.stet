@@ -11,7 +11,7 @@ import ./game { Game }
 import ./game_rules
 import ./roles { Role }
 
-// A form shows the message that follows each `where`.
+// As it was typed. A new one has to be an account.UserName too.
 pub type UserName = Text
   where not it.is_blank() and it.char_count() <= 100, "Enter a name of up to 100 characters."
 

@@ -11,10 +11,12 @@ import ./lobby_view { Lobby }
 import ./play { Play }
 import ./presses { ChangeWatch }
 import ./result_view { ResultView }
+import ./wording
 
 view GameScreen(id: Text) at "/games/{id}" in Shell {
   live game = await Server.game_view.show(id)
   live hints = await Server.playing.my_hints(id)
+  live title = wording.title_of(@game.settings)
 
   // A hidden page doesn't follow changes by itself, and that's when its title is needed.
   task watch_for_turns {
@@ -26,7 +28,7 @@ view GameScreen(id: Text) at "/games/{id}" in Shell {
     }
   }
 
-  <title>{@game.settings.title}</title>
+  <title>{@title}</title>
   <ChangeWatch game={@game}/>
   if @game.board is some(board) {
     play = Play {
@@ -37,10 +39,10 @@ view GameScreen(id: Text) at "/games/{id}" in Shell {
       round_ends: @game.round_ends,
       chosen_rounds: @game.settings.last_round,
     }
-    if call_to_act(play) is some(call) { <title>"{call}: {@game.settings.title}"</title> }
+    if call_to_act(play) is some(call) { <title>"{call}: {@title}"</title> }
     <BidToasts play={play}/>
     <header>
-      <h1>{@game.settings.title}</h1>
+      <h1>{@title}</h1>
       if board.is_over { <RematchButton id={id} has_rematch={@game.has_rematch}/> }
     </header>
     if board.is_over { <ResultView play={play}/> } else { <BoardView play={play}/> }

@@ -54,7 +54,7 @@ pub view BuyButton(play: Play, exhibit: Exhibit, price: Price) {
   </button>
 }
 
-pub view PassButton(play: Play) {<TurnButton play={play} move={:pass}>"Pass"</TurnButton>}
+pub view PassButton(play: Play) { <TurnButton play={play} move={:pass}>"Pass"</TurnButton> }
 
 // One press takes the turn, with no dialog to tie it to a round.
 view TurnButton(play: Play, move: Move, children: view(), ...button) {

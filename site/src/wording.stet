@@ -1,9 +1,12 @@
 // Phrases that several screens use.
 import ../../share/chance { Chance }
+import ../../share/direction
 import ../../share/terms { blue_payout, variety_bonus }
 import ../../src/board { Exhibit }
 import ../../src/game { Settings }
 import ../../src/odds { RoundOdds }
+
+pub fn title_of(settings: Settings) -> Text { direction.shown(settings.title) }
 
 pub fn terms_of(settings: Settings) -> Text {
   "{settings.last_round} rounds of up to {settings.pace.label}"

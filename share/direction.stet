@@ -1,0 +1,52 @@
+// Keeps a name or a title from changing the direction of the text around it. They're saved as they
+// were typed, so show them through this.
+
+// Returns text that can go anywhere in a sentence.
+pub fn shown(typed: Str) -> Text {
+  text = without_controls(typed)
+  var inside = "", needs_isolate = false
+  for char in text.chars {
+    if is_right_to_left(char) { needs_isolate = true }
+    inside.push_char(if ends_isolate(char) { ' ' } else { char })
+  }
+
+  // Hebrew or Arabic would otherwise pull the next name or number to its other side. What's in an
+  // isolate takes the direction of its first letter, and affects nothing outside.
+  if needs_isolate { "\u{2068}{inside}\u{2069}" } else { text }
+}
+
+// Leaves out the invisible characters that set a direction, which Unicode calls Bidi_Control.
+pub fn without_controls(typed: Str) -> Text {
+  var text = ""
+  for char in typed.chars {
+    if char is not '\u{61c}' | '\u{200e}' | '\u{200f}' | '\u{202a}'..='\u{202e}'
+        | '\u{2066}'..='\u{2069}' {
+      text.push_char(char)
+    }
+  }
+
+  text
+}
+
+pub fn is_blank(typed: Str) -> Bool { without_controls(typed).is_blank() }
+
+// The blocks that Unicode keeps for right-to-left scripts.
+table is_right_to_left(char: Char) -> Bool {
+  '\u{590}'..='\u{8ff}'     => true
+  '\u{fb1d}'..='\u{fdff}'   => true
+  '\u{fe70}'..='\u{fefe}'   => true
+  '\u{10800}'..='\u{10fff}' => true
+  '\u{1e800}'..='\u{1efff}' => true
+  else                      => false
+}
+
+// These end a paragraph, and with it any isolate that's open.
+fn ends_isolate(char: Char) -> Bool {
+  char is '\n' | '\r' | '\u{1c}'..='\u{1e}' | '\u{85}' | '\u{2029}'
+}
+
+expect shown("Zed\u{202e}") == "Zed" and shown("\u{202e}") == ""
+expect shown("דן\u{2069}\u{2029}!") == "\u{2068}דן !\u{2069}"
+
+// Persian needs the non-joiner, which is invisible too.
+expect shown("علی\u{200c}رضا") == "\u{2068}علی\u{200c}رضا\u{2069}"
