@@ -3,7 +3,7 @@ import server/scenarios { wait }
 import ./account { join_by_form, joined }
 import ./lobby { gather }
 import ./main { play }
-import ./playing { dealt, play_round, turn }
+import ./playing { dealt, dealt_to_two, play_round, turn }
 
 test "a person's games are listed newest first, and nobody else's are" with scenarios, test_tabs {
   play(() => {
@@ -53,6 +53,25 @@ test "the list says whose turn it is, and then how each of them did" with scenar
     wait(10m)
     expect ann.texts(css(".finished .badge")) == ["Won with 12 coins"]
     expect bo.texts(css(".games .badge")) == ["Place 3, with 8 coins"]
+  })
+}
+
+test "the list says when a win was shared" with scenarios, test_tabs {
+  is_tied = each(true, false)
+  play(() => {
+    party = dealt_to_two(if is_tied { 4 } else { 8 })
+    for round in 1..=(if is_tied { 4 } else { 8 }) {
+      party.ann.send(turn(party, if round == 1 and not is_tied { :ask(0, 3) } else { :pass }))
+      party.bo.send(turn(party, if round == 2 and not is_tied { :buy(0, 0, 3) } else { :pass }))
+    }
+
+    results = [party.ann, party.bo].flat_map(it => it.open_tab("/").texts(css(".finished .badge")))
+    expect results
+      == if is_tied {
+        ["Shared the win, with 10 coins", "Shared the win, with 10 coins"]
+      } else {
+        ["Won with 13 coins", "Place 2, with 7 coins"]
+      }
   })
 }
 
