@@ -10,7 +10,7 @@ import ./state { State }
 pub type Progress =
   | gathering
   | playing(round: Int, last_round: Int, has_moved: Bool, is_cut_short: Bool)
-  | finished(place: Int, worth: Int)
+  | finished(place: Int, worth: Int, is_shared: Bool)
 
 pub data ListedGame {
   key id: Text,
@@ -34,13 +34,16 @@ export query my_games(user: User, db: State) -> List<ListedGame> {
 }
 
 fn progress(game: Game, seat: Seat) -> Progress {
-  // The list gives the same result as the board does.
+  // The list gives the same result as the board does, and says whether anyone else did just as
+  // well.
   claim if game.market is some(final) and final.round > final.last_round {
-    result is :finished(place, worth)
+    result is :finished(place, worth, is_shared)
       and place == final.due_place(seat)
       and worth == final.due_total(seat)
+      and is_shared
+        == any other in 0..final.coins.size { other != seat and final.due_total(other) == worth }
   } else {
-    result is not :finished(_, _)
+    result is not :finished(_, _, _)
   }
 
   // It counts to the real last round, and says whether that's sooner than the host chose.
@@ -52,7 +55,10 @@ fn progress(game: Game, seat: Seat) -> Progress {
   }
 
   market = game.market else return :gathering
-  if market.is_over() { return :finished(market.place(seat), market.worth(seat)) }
+  if market.is_over() {
+    return :finished(market.place(seat), market.worth(seat), false)
+  }
+
   is_cut_short = market.last_round < game.settings.last_round
   :playing(market.round, market.last_round, market.has_moved(seat), is_cut_short)
 }

@@ -8,8 +8,8 @@ import ./wording
 
 view HomeScreen() at "/" in Shell {
   live games = await Server.home.my_games()
-  live current = @games.filter(game => game.progress is not :finished(_, _))
-  live finished = @games.filter(game => game.progress is :finished(_, _))
+  live current = @games.filter(game => game.progress is not :finished(_, _, _))
+  live finished = @games.filter(game => game.progress is :finished(_, _, _))
 
   <div class="home">
     <div class="stack current">
@@ -50,7 +50,7 @@ view GameList(games: List<ListedGame>) {
 fn emblem(progress: Progress) -> Look {
   match progress {
     :gathering => :whole
-    :finished(1, _) => :blue
+    :finished(1, _, _) => :blue
     else => :pale
   }
 }
@@ -66,8 +66,8 @@ view ProgressBadge(progress: Progress) {
         "Your turn in round {round}"
       }
     </span>
-    :finished(1, worth) => <span class="badge success">"Won with {wording.coins(worth)}"</span>
-    :finished(place, worth) => <span class="badge">
+    :finished(1, worth, _) => <span class="badge success">"Won with {wording.coins(worth)}"</span>
+    :finished(place, worth, _) => <span class="badge">
       "Place {place}, with {wording.coins(worth)}"
     </span>
   }
