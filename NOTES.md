@@ -65,7 +65,7 @@ The game:
 - A turn can also be passed, or spent on taking a mushroom off sale.
 - An asking price is 1 to 10 coins. It stands from round to round, and through a slice, but is dropped when the mushroom is sold or turns blue.
 - Any mushroom can be sold: whole, pale or blue.
-- Collectors who end with the same number of coins share a place.
+- Collectors who end with the same number of coins share a place. The list of games says "Shared the win, with 10 coins" for a shared first place, and doesn't mark any other tie.
 - Once a game is over, its collectors see every fate. The hints stay private.
 - Whoever first asks to play again hosts the rematch, with the same settings. The others are offered a seat until it's dealt.
 - The host can fill seats with computers. They go by the public odds alone, and move after the people have, or ten seconds before the round ends. They aren't carried over to a rematch.

@@ -34,8 +34,7 @@ export query my_games(user: User, db: State) -> List<ListedGame> {
 }
 
 fn progress(game: Game, seat: Seat) -> Progress {
-  // The list gives the same result as the board does, and says whether anyone else did just as
-  // well.
+  // The list gives the same result as the board does, and says whether it was a tie.
   claim if game.market is some(final) and final.round > final.last_round {
     result is :finished(place, worth, is_shared)
       and place == final.due_place(seat)
@@ -56,7 +55,7 @@ fn progress(game: Game, seat: Seat) -> Progress {
 
   market = game.market else return :gathering
   if market.is_over() {
-    return :finished(market.place(seat), market.worth(seat), false)
+    return :finished(market.place(seat), market.worth(seat), market.is_tied(seat))
   }
 
   is_cut_short = market.last_round < game.settings.last_round

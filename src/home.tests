@@ -75,6 +75,17 @@ test "the list says when a win was shared" with scenarios, test_tabs {
   })
 }
 
+test "a tie for second place reads as any other place does" with scenarios, test_tabs {
+  play(() => {
+    party = dealt(4)
+    play_round(party, ann: :ask(0, 2), bo: :buy(0, 0, 2))
+    play_round(party, ann: :ask(1, 2), cy: :buy(1, 0, 2))
+    for _ in 3..=4 { play_round(party) }
+    expect party.ann.open_tab("/").texts(css(".finished .badge")) == ["Won with 14 coins"]
+    expect party.bo.open_tab("/").texts(css(".finished .badge")) == ["Place 2, with 8 coins"]
+  })
+}
+
 test "a newcomer follows a link, reads the rules, joins and takes a seat"
     with scenarios, test_tabs {
   play(() => {

@@ -300,6 +300,15 @@ pub fn Market.place(self, seat: Seat) -> Int {
   1 + worths.count(worth => worth > worths[seat])
 }
 
+// Whether another collector shares their place.
+pub fn Market.is_tied(self, seat: Seat) -> Bool {
+  for other in 0..@coins.size {
+    if other != seat and @worth(other) == @worth(seat) { return true }
+  }
+
+  false
+}
+
 // What a collector is due by the rules: their coins, ten for each blue mushroom that they hold, and
 // their bonus.
 pub spec fn Market.due_total(self, seat: Int) -> Int {

@@ -66,7 +66,12 @@ view ProgressBadge(progress: Progress) {
         "Your turn in round {round}"
       }
     </span>
-    :finished(1, worth, _) => <span class="badge success">"Won with {wording.coins(worth)}"</span>
+    :finished(1, worth, true) => <span class="badge success">
+      "Shared the win, with {wording.coins(worth)}"
+    </span>
+    :finished(1, worth, false) => <span class="badge success">
+      "Won with {wording.coins(worth)}"
+    </span>
     :finished(place, worth, _) => <span class="badge">
       "Place {place}, with {wording.coins(worth)}"
     </span>
