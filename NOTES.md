@@ -3,8 +3,6 @@
 ## Open questions about the spec
 
 - **Does the deal count as the page changing to a new round?** We say yes, so a press on Pass or Slice in the first half second of round 1 takes no turn, for someone who was watching the lobby. A tap that was meant for "Leave" could otherwise pass.
-- **Does "nothing more can turn blue" go by the public odds, or by the hidden fates?** By the public odds. They differ when every mushroom that's still fated to turn needs more rounds than are left. The game then plays on, since finishing early would give those fates away.
-- **Should the list of games count to an early last round for someone who has yet to move?** We say yes, so it reads "Your turn in round 5 of 5". In any other round it's still just "Your turn in round 5".
 
 ## Rules that must always hold
 
@@ -81,16 +79,16 @@ The variety bonus:
 Finishing early:
 
 - "Finish early" is a host's setting, which is on by default, shown in the lobby and the invitation, and kept by a rematch. Games that were hosted before it existed don't have it, even if they're dealt afterward, and so nor do their rematches.
-- With it, when a round ends and nothing more can turn blue in the rounds that are left, the round that then begins is the last. A whole mushroom counts, if it can still be sliced and turn in time. That comes to waiting until two of every species are blue.
+- With it, when a round ends and nothing more can turn blue in the rounds that are left, the round that then begins is the last. That goes by the public odds, and not by the hidden fates, which it would give away. A whole mushroom counts, if it can still be sliced and turn in time. That comes to waiting until two of every species are blue.
 - That last round is an ordinary one, with turns and bids. When it ends, the game is over, however it ended.
-- During it the board says "Last round: nothing more can turn blue.", and the board and the list of games count to it, as in "Round 5 of 5". The result says "Finished early, after 5 of 12 rounds." Neither message is shown if that round was to be the last anyway.
+- During it the board says "Last round: nothing more can turn blue.", and the board and the list of games count to it, as in "Round 5 of 5". For someone who has yet to move, the list reads "Your turn in round 5 of 5", where in any other round it's just "Your turn in round 5". The result says "Finished early, after 5 of 12 rounds." Neither message is shown if that round was to be the last anyway.
 - The field notes show only the rounds that were played, and a rematch has the number of rounds that the host chose.
 
 Bids, in every game:
 
 - A collector who hasn't moved in this round may bid 1 to 10 coins, and no more than they hold, for anyone else's mushroom. If it has an asking price, the bid must be lower. Pricing it afterward leaves the bid open.
 - The amount in an open bid dialog goes up only when the bidder raises it. It comes down to stay under a new price, and then stays down. The slider's top follows the price and the bidder's coins.
-- A bid is refused if its mushroom was sold or sliced while the bid was on its way.
+- A bid is refused if its mushroom was sold or sliced while the bid was on its way. It may stand if the mushroom was sold and then sold back, unsliced meanwhile.
 - Each collector has one open bid at most, and a new one replaces it. They can make three in a round, whatever becomes of them. A refused request doesn't count.
 - Bidding, withdrawing a bid and answering one take no turn, and don't extend the round's time. None of them is allowed after the deadline.
 - Everyone in the game sees each open bid on its mushroom, with the bidder and the amount, and the owner is alerted.

@@ -4,6 +4,8 @@ A trading game for two to six friends. Each collector has ten coins and four ima
 
 A host picks the number of rounds, their length, whether there's a bonus, and whether to finish early once nothing more can turn blue. They then pass round a code. Computers can fill seats, so you can try it alone. NOTES.md has the rules in full.
 
+A press on Pass or Slice takes no turn if it began before the page changed to the current round, or within half a second after. A press on "Deal the mushrooms" deals nothing if it began before the page showed someone who has just taken a seat, or within half a second after. Half a second is the whole rule: a later press counts, whether or not its maker has noticed the change.
+
     stet run --watch    # serves it at http://127.0.0.1:8081, and prints the sign-up codes that it would mail
     stet test           # runs the tests, which need Chromium, and Node 22.15 or later, as --watch does
     stet prove          # proves the claims
@@ -37,7 +39,7 @@ It needs no settings and no data. Anyone can create an account, unless share/joi
 - Each person gets a true hint for every mushroom that they sliced, and for no other.
 - The screen has its reader's own seat, and the real settings, round, last round, deadline, turns and bids. The board has each mushroom's real owner, slicer, color and price, and says whose bonus it could add to (src/game_view.stet).
 - Each collector's total on the board is their coins, plus ten for each blue mushroom, plus their bonus. Places go by that total, and ties share one.
-- The list of games works out a seat's result in the same way, and has the real round and last round (src/home.stet). That it picks the reader's own games and seat, and says whose turn it is, is only tested.
+- The list of games works out a seat's result in the same way, says whether its place is shared, and has the real round and last round (src/home.stet). That it picks the reader's own games and seat, and says whose turn it is, is only tested.
 - Every chance on the board is an exact count of the possible deals that fit the colors seen so far. For a whole mushroom, it supposes that it's sliced as soon as it can be. No possible deal is left out, so a sliced mushroom with no chance won't pay, and a certain one will (src/true_odds.stet). That each deal is counted once, and is as likely as any other, is only tested.
 
 **Proved about the secrets,** at every stage of a game and after it, and of refusals too (src/secrecy.stet):
@@ -49,13 +51,15 @@ It needs no settings and no data. Anyone can create an account, unless share/joi
 - The fates only affect a game through which mushrooms turn as a round ends. So finishing early, or playing on, gives no other fate away.
 - The only code that can read a saved fate is for the saved rules, the lists of hints and fates, a turn, an acceptance, and the timekeeper, which ends rounds and moves computers. Other code can't even test a guess against one. The compiler checks that (src/main.stet).
 
-**Where the proofs stop.** They cover calls that return, so they don't rule out a panic or a failed save. They trust Stet's store, sign-in and random numbers, and say nothing of how long a reply takes. They begin at the request and end at the reply. So they don't show that the page sends the amount and the round that a person saw, and REVIEWS.md has two cases where it doesn't. Nor do they cover how it rounds a chance or draws anything. They wouldn't notice a turn, an acceptance or a timekeeper that copied a fate into some other row, or a new mutation that tried turns or deals on a copy of the store, which are left to review and the leak search. Of the rows that another release saved, a start only checks that colors agree with the fates.
+**Where the proofs stop.** They cover calls that return, so they don't rule out a panic or a failed save. They trust Stet's store, sign-in and random numbers, and say nothing of how long a reply takes. They begin at the request and end at the reply. So they don't show that the page sends the amount, the round and the seats that a person saw, which is only tested. Nor do they cover how it rounds a chance or draws anything. They wouldn't notice a turn, an acceptance or a timekeeper that copied a fate into some other row, or a new mutation that tried turns or deals on a copy of the store, which are left to review and the leak search. Of the rows that another release saved, a start only checks that colors agree with the fates.
 
 **Only checked on every change:** that nobody but staff sets someone else's name.
 
 **Only tested:**
 - That the timekeeper does end a round whose time is up, that computers do move and how well, which bids they accept and how soon, and rematches.
 - That the list of fates is the one that was dealt, and that each seat has the right name, told apart from the others.
+- That no name or title turns the text around it, and that a new one has something besides direction controls (src/direction.tests).
+- That only its bidder raises a bid's amount (src/haggling.tests), which presses count as the round or the seats change, and that a host can read who would be dealt in (src/presses.tests). On a short screen, very long names can need scrolling, but their number comes first.
 - That a game is saved with the settings that its host picked, and that older games have no bonus and don't finish early.
 - That the server lets people host, join, deal, and decline or withdraw a bid when they should be able to, and what a code shows.
 - Accounts, races, lost replies, crashes, and everything on the page, including its announcement of an early last round.
@@ -66,6 +70,7 @@ It needs no settings and no data. Anyone can create an account, unless share/joi
 - src/market.stet has the public facts and the turns, src/bids.stet the bids, src/fate.stet the secrets, and src/odds.stet the odds. src/true_odds.stet, src/running_dry.stet and src/secrecy.stet are only for proofs.
 - src/state.stet is what's saved. src/access.stet says who may see and do what, and src/dealer.stet is the only way that a fate gets out.
 - The page calls lobby, playing, bidding, rounds, rematch, game_view and home.stet in src/. It starts in site/src/app.stet, and share/ has what both sides use.
+- site/src/presses.stet has the half-second rule, and share/direction.stet makes a name or a title safe to show.
 
 The page uses Stet's look, icons, avatar, dialogs, toasts and tooltips, and extra/data_table for the standings. It leaves out widgets/tabs, since a trader needs the baskets and the offers in view together. The offers, the bids and the list of games are short lists with one button or link each, so they aren't data tables.
 

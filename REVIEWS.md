@@ -1,5 +1,7 @@
 # Reviews
 
+The bugs below have since been fixed, apart from the late bid for a mushroom that was sold back, which NOTES.md now allows. The owner has left the gaps as they are.
+
 ## 2027-01-08, at b2d0322
 
 ### Bugs, worst first
