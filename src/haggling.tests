@@ -130,6 +130,21 @@ test "a bid that came down under a price stays down once the price has gone"
   })
 }
 
+test "a slider that's nudged during a press doesn't raise that press's bid"
+    with scenarios, test_tabs {
+  play(() => {
+    party = dealt()
+    bo = open_game(party, party.bo)
+    bo.click("Bid for Tall Foxcap")
+    bo.hover("Bid 5 coins")
+    bo.pointer_down()
+    bo.press_in("Your bid", "right")
+    expect bo.is_visible("Bid 6 coins")
+    bo.pointer_up()
+    expect board_of(party).bids.map(it => it.amount) == [5]
+  })
+}
+
 type Meanwhile = repriced(Price) | taken_off_sale | bought_by_cy | bo_is_paid | bo_slides(Price)
 
 // Bo has `purse` coins as he starts to decide, and a mushroom that Cy will pay 5 for.
