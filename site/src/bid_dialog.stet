@@ -61,6 +61,9 @@ view BidForm(play: Play, exhibit: Exhibit, first_seen: Lot) {
   live highest = highest_bid(play, exhibit)
   live amount: Price = min(@chosen, @highest else 1)
 
+  // A key or another finger can move the slider while the pointer is down on the button.
+  var amount_pressed: Price = blue_payout
+
   // An amount that has come down stays down, since only the bidder may raise it.
   task stay_down {
     restart on @amount
@@ -105,7 +108,14 @@ view BidForm(play: Play, exhibit: Exhibit, first_seen: Lot) {
     </small>
     <footer>
       <button type="button" class="ghost" on.click={@considered = none}>"Cancel"</button>
-      <button class="primary" disabled={@highest is none}>"Bid {coins(@amount)}"</button>
+      <button
+        class="primary"
+        disabled={@highest is none}
+        on.pointerdown={@amount_pressed = @amount}
+        on.click={if event.click_count > 0 { @chosen = min(@chosen, @amount_pressed) }}
+      >
+        "Bid {coins(@amount)}"
+      </button>
     </footer>
   </form>
 }
