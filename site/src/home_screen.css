@@ -10,3 +10,6 @@
 .games a:hover { border-color: var(--primary) }
 .games a > div { display: grid; flex: 1; overflow-wrap: anywhere }
 .games strong { font: 600 1.15rem var(--font-heading) }
+
+/* On one line, this would leave a phone no room for the game's title. */
+@media (max-width: 45rem) { .shared-win { max-width: 8rem; height: auto; white-space: normal } }

@@ -66,7 +66,7 @@ view ProgressBadge(progress: Progress) {
         "Your turn in round {round}"
       }
     </span>
-    :finished(1, worth, true) => <span class="badge success">
+    :finished(1, worth, true) => <span class="badge success shared-win">
       "Shared the win, with {wording.coins(worth)}"
     </span>
     :finished(1, worth, false) => <span class="badge success">
