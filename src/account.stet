@@ -8,9 +8,8 @@ import ./roles { Role }
 import ./state { database, State }
 
 // A new name. One that's already saved may have nothing but direction controls.
-pub type UserName = Text
-  where not direction.is_blank(it) and it.char_count() <= 100,
-    "Enter a name of up to 100 characters."
+pub type UserName = state.UserName
+  where not direction.is_blank(it), "Enter a name of up to 100 characters."
 
 pub fn name_of(db: State, user_id: Str) -> Text { db.names.get(user_id) else "" }
 
