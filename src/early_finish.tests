@@ -218,7 +218,7 @@ test "collectors trade for the bonus in an early last round, and an acceptance e
     expect tab.is_visible("Finished early, after 5 of 12 rounds.")
     expect tab.texts(css("tbody tr > *")).join(" ") == "Ann 1 10 2 5 35 Bo 1 10 2 5 35"
     tab.visit("/")
-    expect tab.texts(css(".finished .badge")) == ["Won with 35 coins"]
+    expect tab.texts(css(".finished .badge")) == ["Shared the win, with 35 coins"]
   })
 }
 
