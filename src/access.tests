@@ -7,13 +7,14 @@ import ./account { joined, signed_in }
 import ./bids { Lot }
 import ./game { Settings }
 import ./game_view
-import ./lobby { Party, gather }
+import ./lobby
 import ./main { play, play_stacked, stacked_waits }
 import ./market { Move }
 import ./people { invited }
-import ./playing { board_of, play_round, turn }
+import ./playing
 import ./rematch
-import ./bidding { bid }
+import ./bidding
+import ./party { Party, gather }
 
 // This fails if a user can see or change what's another's, or use what's only for staff. It finds
 // each export by itself. If the app is meant to share something, list that here.
@@ -47,9 +48,9 @@ test "only its slicer can tell what a hint is" with scenarios {
   set_time_limit(5m)
   two_worlds.run(play, worlds => {
     party = deal_two_ways(edit worlds)
-    play_round(party, ann: :ask(0, 4))
-    party.ann.send(turn(party, :slice(0)))
-    party.bo.send(turn(party, :buy(0, 0, 4)))
+    party.play_round(ann: :ask(0, 4))
+    party.ann.send(party.turn(:slice(0)))
+    party.bo.send(party.turn(:buy(0, 0, 4)))
     play_games("Bo", party.bo, joined("friend-Bo"))
   })
 }
@@ -60,20 +61,20 @@ test "a hint stays private while its mushroom is sold and turns, and after the g
   set_time_limit(5m)
   two_worlds.run(play_stacked, worlds => {
     party = deal_two_ways(edit worlds, last_round: 4)
-    party.bo.send(bid(party, 0, 1))
+    party.bo.send(party.bid(0, 1))
     party.bo.send(Server.bidding.withdraw(party.id, 0))
-    party.cy.send(bid(party, 4, 1))
+    party.cy.send(party.bid(4, 1))
     party.bo.send(Server.bidding.decline(party.id, 1))
-    party.cy.send(bid(party, 4, 2))
+    party.cy.send(party.bid(4, 2))
     party.bo.send(Server.bidding.accept(party.id, 2))
-    party.ann.send(turn(party, :slice(0)))
-    party.bo.send(turn(party, :pass))
-    play_round(party, ann: :ask(0, 4), bo: :buy(0, 0, 4))
-    expect party.bo.send(turn(party, :slice(0))) fails e
+    party.ann.send(party.turn(:slice(0)))
+    party.bo.send(party.turn(:pass))
+    party.play_round(ann: :ask(0, 4), bo: :buy(0, 0, 4))
+    expect party.bo.send(party.turn(:slice(0))) fails e
       and e.message.contains("already been sliced")
-    play_round(party, ann: :slice(1), bo: :ask(0, 5), cy: :buy(0, 1, 5))
-    play_round(party, ann: :slice(2))
-    expect board_of(party).exhibits[0].blue_in == 3
+    party.play_round(ann: :slice(1), bo: :ask(0, 5), cy: :buy(0, 1, 5))
+    party.play_round(ann: :slice(2))
+    expect party.board().exhibits[0].blue_in == 3
     expect party.bo.send(Server.playing.final_waits(party.id))[..4] == stacked_waits
     remove_guests(party.bo, party.bo.send(Server.rematch.play_again(party.id)))
   })

@@ -3,22 +3,18 @@
 import test_tabs { BrowserTab, css }
 import server/scenarios { TestClient, wait }
 import ../share/species
-import ./lobby { Party }
 import ./main { play, play_stacked }
-import ./playing { board_of, dealt, play_round, turn }
-
-pub fn open_game(party: Party, collector: TestClient) -> BrowserTab {
-  collector.open_tab("/games/{party.id}")
-}
+import ./party { dealt }
+import ./playing
 
 test "the board shows each basket, its coins and its odds" with scenarios, test_tabs {
   play(() => {
     party = dealt(5)
-    play_round(party, ann: :ask(1, 3))
-    play_round(party, ann: :slice(0), bo: :buy(1, 0, 3), cy: :ask(8, 6))
-    party.bo.send(turn(party, :pass))
+    party.play_round(ann: :ask(1, 3))
+    party.play_round(ann: :slice(0), bo: :buy(1, 0, 3), cy: :ask(8, 6))
+    party.bo.send(party.turn(:pass))
 
-    tab = open_game(party, party.bo)
+    tab = party.open_game(party.bo)
     expect tab.is_visible("Round 3 of 5") and tab.count(css(".pips .reached")) == 3
     expect tab.is_visible("Waiting for Ann and Cy.")
     expect tab.texts(css(".basket h2")) == ["Your basket", "Ann's basket", "Cy's basket"]
@@ -43,31 +39,29 @@ test "a pale mushroom's odds fall alike for everyone, and only its slicer sees t
   number = each(0, 1, 2, 3)  // Two of these turn, and two don't.
   play(() => {
     party = dealt()
-    play_round(party, ann: :slice(number))
-    (ann, bo, card) =
-      (open_game(party, party.ann), open_game(party, party.bo), "#mushroom-{number}")
+    party.play_round(ann: :slice(number))
+    (ann, bo, card) = (party.open_game(party.ann), party.open_game(party.bo), "#mushroom-{number}")
     quiet_round = party.ann.send(Server.playing.my_hints(party.id))[0].quiet_round
     expect ann.texts(css("{card} .hint")) == ["Your secret: not in round {quiet_round}"]
     expect ann.texts(css(".quiet small")) == ["R{quiet_round}"]
     expect bo.count(css(".hint, .quiet")) == 0
 
     for while_pale in ["43%", "33%", "20%", "0%"] {
-      play_round(party)
+      party.play_round()
       wait(2s)
-      is_blue = board_of(party).exhibits[number].blue_in is not none
+      is_blue = party.board().exhibits[number].blue_in is not none
       for tab in [ann, bo] {
         expect tab.texts(css("{card} .odds b")) == [if is_blue { "Blue!" } else { while_pale }]
         expect tab.is_visible("1 blue, so 20 in all") == is_blue
         expect (tab.count(css("{card} svg.blue")) == 1) == is_blue
       }
 
-      expect (ann.count(css(".hint")) == 1)
-        == (not is_blue and board_of(party).round <= quiet_round)
+      expect (ann.count(css(".hint")) == 1) == (not is_blue and party.board().round <= quiet_round)
       expect bo.texts(css(".prompt small"))[0].ends_with(bo.texts(css(".outcome"))[0])
       expect ann.texts(css("{card} .rounds b")) == bo.texts(css("{card} .rounds b"))
     }
 
-    blue_in = board_of(party).exhibits[number].blue_in else 0
+    blue_in = party.board().exhibits[number].blue_in else 0
     expect bo.texts(css(".outcome")) == [5, 4, 3, 2, 1].map(round => {
       if round == blue_in {
         "{species.name_of(number)} turned blue!"
@@ -81,10 +75,10 @@ test "a pale mushroom's odds fall alike for everyone, and only its slicer sees t
 test "the field notes tell what happened, latest first" with scenarios, test_tabs {
   play(() => {
     party = dealt()
-    play_round(party, ann: :ask(1, 3), bo: :ask(7, 1), cy: :slice(10))
-    party.cy.send(turn(party, :buy(1, 0, 3)))
-    party.bo.send(turn(party, :withdraw(7)))
-    tab = open_game(party, party.ann)
+    party.play_round(ann: :ask(1, 3), bo: :ask(7, 1), cy: :slice(10))
+    party.cy.send(party.turn(:buy(1, 0, 3)))
+    party.bo.send(party.turn(:withdraw(7)))
+    tab = party.open_game(party.ann)
     expect tab.is_visible("End of round 1: Nothing turned blue.")
     expect tab.texts(css(".pages > *")) == [
       "Round 2",
@@ -103,10 +97,10 @@ test "a mushroom's rounds show what has happened, and what still may" with scena
   number = each(0, 1, 2, 3)
   play(() => {
     party = dealt()
-    play_round(party, bo: :slice(4 + number))
-    for _ in 2..=3 { play_round(party) }
-    tab = open_game(party, party.cy)
-    (cells, current, history) = match board_of(party).exhibits[4 + number].blue_in {
+    party.play_round(bo: :slice(4 + number))
+    for _ in 2..=3 { party.play_round() }
+    tab = party.open_game(party.cy)
+    (cells, current, history) = match party.board().exhibits[4 + number].blue_in {
       none => ("pale pale 16.7% 16.7%", "R4", "Sliced by Bo in round 1")
       some(2) => ("blue · · ·", "", "Turned in round 2")
       else => ("pale blue · ·", "", "Turned in round 3")
@@ -121,9 +115,9 @@ test "a mushroom that has been sold still names its slicer, who keeps the hint"
     with scenarios, test_tabs {
   play(() => {
     party = dealt()
-    play_round(party, ann: :ask(0, 4))
-    play_round(party, ann: :slice(0), bo: :buy(0, 0, 4))
-    (ann, bo) = (open_game(party, party.ann), open_game(party, party.bo))
+    party.play_round(ann: :ask(0, 4))
+    party.play_round(ann: :slice(0), bo: :buy(0, 0, 4))
+    (ann, bo) = (party.open_game(party.ann), party.open_game(party.bo))
     expect bo.is_visible("Sliced by Ann in round 2") and bo.count(css(".hint")) == 0
     expect ann.is_visible("Sliced by you in round 2") and ann.count(css("#basket-1 .hint")) == 1
   })
@@ -132,8 +126,8 @@ test "a mushroom that has been sold still names its slicer, who keeps the hint"
 test "someone with only a keyboard can find out what a late round is" with scenarios, test_tabs {
   play(() => {
     party = dealt(4)
-    play_round(party, ann: :slice(0))
-    tab = open_game(party, party.bo)
+    party.play_round(ann: :slice(0))
+    tab = party.open_game(party.bo)
     expect tab.texts(css(".rounds b")).has("late")
     tab.press_in("Rules", "enter")
     expect tab.has_text(css("dialog"), "The game ends before")
@@ -147,10 +141,10 @@ fn without_numbers(text: Str) -> Text {
 test "whatever a tooltip on the board says, the rules say too" with scenarios, test_tabs {
   play_stacked(() => {
     party = dealt(5)
-    play_round(party, ann: :slice(0))
-    play_round(party, ann: :slice(1))
-    play_round(party)
-    tab = open_game(party, party.bo)
+    party.play_round(ann: :slice(0))
+    party.play_round(ann: :slice(1))
+    party.play_round()
+    tab = party.open_game(party.bo)
     marks = tab.texts(css("[data-tip] b")).map(without_numbers)
     meanings = tab.texts(css("[data-tip] .sr-only")).map(without_numbers)
     expect marks.size == tab.count(css("[data-tip]")) and Set.of(marks).size == 5

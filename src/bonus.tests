@@ -3,10 +3,8 @@
 import test_tabs { css }
 import server/scenarios { wait }
 import ./account { joined }
-import ./board { open_game }
-import ./lobby { Party }
 import ./main { play, play_stacked }
-import ./playing { dealt, play_round }
+import ./party { Party, dealt }
 
 const bonus_is_on = "Variety bonus: 5 coins for each other species that you hold in blue"
 
@@ -40,15 +38,15 @@ test "the bonus is on unless the host turns it off, and is shown, and kept by a 
 // and a pale Mossgill, and Cy with 9 and a blue Mossgill. One round remains.
 fn trade_all_round(has_bonus: Bool) -> Party {
   party = dealt(10, has_bonus)
-  play_round(party, :slice(0), :slice(4), :slice(8))
-  play_round(party, :slice(2), :slice(6), :slice(10))
-  play_round(party, ann: :ask(1, 3), cy: :buy(1, 0, 3))
-  play_round(party, ann: :ask(0, 1), bo: :buy(0, 0, 1), cy: :slice(9))
-  play_round(party, ann: :ask(2, 1), bo: :buy(2, 0, 1))
-  play_round(party, bo: :ask(4, 5), cy: :ask(8, 1))
-  play_round(party, ann: :buy(4, 1, 5), bo: :ask(6, 5), cy: :ask(9, 1))
-  play_round(party, ann: :buy(8, 2, 1), bo: :buy(9, 2, 1))
-  play_round(party, ann: :buy(6, 1, 5))
+  party.play_round(:slice(0), :slice(4), :slice(8))
+  party.play_round(:slice(2), :slice(6), :slice(10))
+  party.play_round(ann: :ask(1, 3), cy: :buy(1, 0, 3))
+  party.play_round(ann: :ask(0, 1), bo: :buy(0, 0, 1), cy: :slice(9))
+  party.play_round(ann: :ask(2, 1), bo: :buy(2, 0, 1))
+  party.play_round(bo: :ask(4, 5), cy: :ask(8, 1))
+  party.play_round(ann: :buy(4, 1, 5), bo: :ask(6, 5), cy: :ask(9, 1))
+  party.play_round(ann: :buy(8, 2, 1), bo: :buy(9, 2, 1))
+  party.play_round(ann: :buy(6, 1, 5))
   party
 }
 
@@ -56,7 +54,7 @@ test "the standings, the winner and the list of games count the bonus" with scen
   has_bonus = each(true, false)
   play_stacked(() => {
     party = trade_all_round(has_bonus)
-    tab = open_game(party, party.ann)
+    tab = party.open_game(party.ann)
     expect tab.texts(css(".purse.primary"))
       == if has_bonus {
         [
@@ -68,7 +66,7 @@ test "the standings, the winner and the list of games count the bonus" with scen
         ["3 blue, so 34 in all", "2 blue, so 37 in all", "1 blue, so 19 in all"]
       }
 
-    play_round(party)
+    party.play_round()
     wait(2s)
     (winner, standings, listed) = if has_bonus {
       (
@@ -90,10 +88,10 @@ test "a buyer is told if a mushroom could add to their bonus" with scenarios, te
   has_bonus = each(true, false)
   play_stacked(() => {
     party = dealt(has_bonus: has_bonus)
-    play_round(party, ann: :slice(0))
-    play_round(party, ann: :ask(0, 2), bo: :buy(0, 0, 2))
-    play_round(party, ann: :ask(1, 2))
-    play_round(party, bo: :ask(0, 9))
+    party.play_round(ann: :slice(0))
+    party.play_round(ann: :ask(0, 2), bo: :buy(0, 0, 2))
+    party.play_round(ann: :ask(1, 2))
+    party.play_round(bo: :ask(0, 9))
 
     // Bo already has a blue Foxcap, and Ann was dealt them.
     for (buyer, number, could_add) in [
@@ -101,7 +99,7 @@ test "a buyer is told if a mushroom could add to their bonus" with scenarios, te
       (party.bo, 1, false),
       (party.ann, 0, false),
     ] {
-      tab = open_game(party, buyer)
+      tab = party.open_game(buyer)
       tab.click(css("#mushroom-{number} .buy"))
       expect tab.is_visible(
         "It could add 5 coins to your variety bonus, since you hold no other blue Foxcap."

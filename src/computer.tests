@@ -3,12 +3,11 @@ import test_tabs { css }
 import server/scenarios { kill, start, wait }
 import ../share/terms { LastRound }
 import ./account { joined }
-import ./bidding { bid, statuses }
 import ./fate { draw_fates, end_round }
-import ./lobby { Party, gather }
+import ./lobby
 import ./main { play }
 import ./market { Slice, play_move }
-import ./playing { board_of, coins, turn }
+import ./party { dealt_with_computer, gather }
 
 type Count = Int where 2 <= it <= 6
 
@@ -106,10 +105,10 @@ test "only the host adds computers, and they don't lose their turns to someone w
     expect party.bo.send(adding) fails e and e.kind is :forbidden
     for _ in 0..3 { party.ann.send(adding) }
     expect party.ann.send(adding) fails e and e.message == "All six seats have been taken."
-    party.ann.send(Server.playing.deal(party.id, party.shown().players))
+    party.deal()
     expect party.ann.send(adding) fails e and e.message.contains("already been dealt")
     wait(181s)
-    expect board_of(party).round == 2 and board_of(party).turns.map(it => it.seat) == [3, 4, 5]
+    expect party.board().round == 2 and party.board().turns.map(it => it.seat) == [3, 4, 5]
   })
 }
 
@@ -141,29 +140,17 @@ test "a computer accepts just a bid of more than its chance times ten, or fiftee
   expect least_accepted(with_bonus) == 4
 }
 
-// Deals to Ann, to Bo and Cy unless she's alone, and then to a computer.
-pub fn dealt_with_computer(is_alone: Bool) -> Party {
-  party = gather()
-  if is_alone {
-    for guest in [party.bo, party.cy] { guest.send(Server.lobby.leave(party.id)) }
-  }
-
-  party.ann.send(Server.lobby.add_computer(party.id))
-  party.ann.send(Server.playing.deal(party.id, party.shown().players))
-  party
-}
-
 test "a computer answers within three seconds, and still takes its own turn" with scenarios {
   play(() => {
     party = dealt_with_computer(true)
-    party.ann.send(bid(party, 4, 5))
+    party.ann.send(party.bid(4, 5))
     wait(3s)
-    expect statuses(party) == [:declined] and board_of(party).turns.is_empty()
-    party.ann.send(bid(party, 4, 6))
+    expect party.statuses() == [:declined] and party.board().turns.is_empty()
+    party.ann.send(party.bid(4, 6))
     wait(3s)
-    expect statuses(party) == [:declined, :accepted] and coins(party) == [4, 16]
-    expect board_of(party).turns.map(it => (it.round, it.seat)) == [(1, 0), (1, 1)]
-    expect party.ann.send(bid(party, 5, 5)) fails e and e.message.contains("enough coins")
+    expect party.statuses() == [:declined, :accepted] and party.coins() == [4, 16]
+    expect party.board().turns.map(it => (it.round, it.seat)) == [(1, 0), (1, 1)]
+    expect party.ann.send(party.bid(5, 5)) fails e and e.message.contains("enough coins")
   })
 }
 
@@ -173,12 +160,12 @@ test "a computer answers several bids at once, before its turn, after it and at 
   play(() => {
     party = dealt_with_computer(false)
     bidders = [party.ann, party.bo, party.cy]
-    requests = [bid(party, 13, 1), bid(party, 14, 2), bid(party, 15, 9)]
+    requests = [party.bid(13, 1), party.bid(14, 2), party.bid(15, 9)]
     round_ends = party.shown().round_ends else panic("it's being played")
     wait(round_ends - time_left - Clock.now())
     _ = tasks.map_index(3, i => bidders[i].send(requests[i]))
     wait(3s)
-    board = board_of(party)
+    board = party.board()
     expect board.bids.sorted_by(it => it.bidder).map(it => it.status)
       == [:declined, :declined, :accepted]
     expect board.turns.any(it => it.seat == 3) == has_moved
@@ -188,21 +175,21 @@ test "a computer answers several bids at once, before its turn, after it and at 
 test "a computer answers a bid that was made just before a crash" with scenarios {
   play(() => {
     party = dealt_with_computer(false)
-    party.ann.send(bid(party, 12, 9))
+    party.ann.send(party.bid(12, 9))
     kill()
     start([])
     wait(3s)
-    expect statuses(party) == [:accepted]
+    expect party.statuses() == [:accepted]
   })
 }
 
 test "a computer's acceptance can end the round" with scenarios {
   play(() => {
     party = dealt_with_computer(false)
-    for other in [party.bo, party.cy] { other.send(turn(party, :pass)) }
+    for other in [party.bo, party.cy] { other.send(party.turn(:pass)) }
     wait(172s)
-    party.ann.send(bid(party, 15, 9))
+    party.ann.send(party.bid(15, 9))
     wait(3s)
-    expect board_of(party).round == 2 and coins(party) == [1, 10, 10, 19]
+    expect party.board().round == 2 and party.coins() == [1, 10, 10, 19]
   })
 }

@@ -2,22 +2,22 @@
 import test_tabs { css }
 import server/scenarios { wait }
 import ../share/species
-import ./board { open_game }
 import ./main { play }
-import ./playing { board_of, dealt, play_round }
+import ./party { dealt }
+import ./playing
 
 test "the result adds ten coins for each blue mushroom, and ranks the collectors"
     with scenarios, test_tabs {
   play(() => {
     party = dealt(has_bonus: false)
-    for place in 0..4 { play_round(party, :slice(place), :slice(4 + place)) }
+    for place in 0..4 { party.play_round(:slice(place), :slice(4 + place)) }
 
     // Cy sells a mushroom that nobody slices, so only the price matters.
-    play_round(party, cy: :ask(8, 3))
-    play_round(party, ann: :buy(8, 2, 3))
-    play_round(party)
-    tab = open_game(party, party.cy)
-    play_round(party)
+    party.play_round(cy: :ask(8, 3))
+    party.play_round(ann: :buy(8, 2, 3))
+    party.play_round()
+    tab = party.open_game(party.cy)
+    party.play_round()
     wait(2s)
 
     expect tab.is_visible("Bo wins, with 30 coins") and not tab.is_visible("Pass")
@@ -32,9 +32,9 @@ test "a tie is shared, and the result tells what would have happened" with scena
   place = each(0, 1, 2, 3)
   play(() => {
     party = dealt(4)
-    for _ in 1..=3 { play_round(party) }
-    play_round(party, ann: :slice(place))
-    tab = open_game(party, party.bo)
+    for _ in 1..=3 { party.play_round() }
+    party.play_round(ann: :slice(place))
+    tab = party.open_game(party.bo)
     expect tab.is_visible("Ann, Bo and Cy share the win, with 10 coins")
 
     stories = tab.texts(css(".fate"))
@@ -55,12 +55,12 @@ test "the result says when each blue one turned, and which did at the very end"
     party = dealt(4)
     for step in 0..4 {
       place = (first + step) % 4
-      play_round(party, :slice(place), :slice(4 + place), :slice(8 + place))
+      party.play_round(:slice(place), :slice(4 + place), :slice(8 + place))
     }
 
-    tab = open_game(party, party.ann)
+    tab = party.open_game(party.ann)
     (stories, last_news) = (tab.texts(css(".fate")), tab.texts(css(".winners p"))[0])
-    for number, exhibit in board_of(party).exhibits {
+    for number, exhibit in party.board().exhibits {
       expect last_news.contains(species.name_of(number)) == (exhibit.blue_in == 4)
       if exhibit.blue_in is some(round) { expect stories[number] == "Turned blue in round {round}" }
     }

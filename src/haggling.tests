@@ -2,20 +2,17 @@
 import test_tabs { css }
 import server/scenarios { becomes_true, wait }
 import ../share/terms { Price }
-import ./bidding { bid, statuses }
-import ./board { open_game }
-import ./computer { dealt_with_computer }
-import ./lobby { Party }
+import ./bidding
 import ./main { play }
 import ./market { Move }
-import ./playing { board_of, coins, dealt, dealt_to_two, play_round, turn }
+import ./party { Party, dealt, dealt_to_two, dealt_with_computer }
 
 test "a bid is made, seen by everyone, accepted and noted" with scenarios, test_tabs {
   play(() => {
     party = dealt()
-    party.bo.send(turn(party, :slice(4)))
+    party.bo.send(party.turn(:slice(4)))
     (ann, bo, cy) =
-      (open_game(party, party.ann), open_game(party, party.bo), open_game(party, party.cy))
+      (party.open_game(party.ann), party.open_game(party.bo), party.open_game(party.cy))
     expect bo.is_disabled("Bid for Tall Foxcap") and not bo.is_visible("Bid for Tall Plumbell")
     ann.click("Bid for Tall Plumbell")
     expect ann.value("Your bid") == "5" and ann.attribute("Your bid", "max") == "10"
@@ -45,8 +42,8 @@ test "a bid is replaced, withdrawn or declined, until there are none left"
     with scenarios, test_tabs {
   play(() => {
     party = dealt(has_bonus: false)
-    party.cy.send(bid(party, 4, 3))
-    (ann, cy) = (open_game(party, party.ann), open_game(party, party.cy))
+    party.cy.send(party.bid(4, 3))
+    (ann, cy) = (party.open_game(party.ann), party.open_game(party.cy))
     cy.click("Bid for Tall Foxcap")
     expect cy.has_text(css("dialog"), "You have 2 of this round's 3 bids left.")
     expect cy.has_text(css("dialog"), "It replaces your open bid.")
@@ -60,7 +57,7 @@ test "a bid is replaced, withdrawn or declined, until there are none left"
     ann.click(css("#mushroom-0 .open-bid button"))
     ann.click("Decline")
     wait(2s)
-    expect statuses(party) == [:replaced, :withdrawn, :declined]
+    expect party.statuses() == [:replaced, :withdrawn, :declined]
     expect cy.is_disabled("Bid for Tall Foxcap")
       and cy.texts(css("#mushroom-0 button")) == ["No bids left"]
     expect cy.is_enabled("Slice Tall Mossgill") and ann.is_enabled("Pass")
@@ -71,17 +68,17 @@ test "the slider stays within the bidder's coins, and under the asking price"
     with scenarios, test_tabs {
   play(() => {
     party = dealt()
-    play_round(party, ann: :ask(0, 6), bo: :buy(0, 0, 6), cy: :ask(8, 1))
-    bo = open_game(party, party.bo)
+    party.play_round(ann: :ask(0, 6), bo: :buy(0, 0, 6), cy: :ask(8, 1))
+    bo = party.open_game(party.bo)
     expect bo.is_disabled("Bid for Tall Mossgill")
     bo.click("Bid for Stout Foxcap")
     expect bo.attribute("Your bid", "max") == "4" and bo.is_visible("Bid 4 coins")
-    party.ann.send(turn(party, :ask(1, 3)))
+    party.ann.send(party.turn(:ask(1, 3)))
     wait(2s)
     expect bo.attribute("Your bid", "max") == "2"
       and bo.has_text(css("dialog"), "under its asking price of 3.")
     bo.click("Bid 2 coins")
-    expect board_of(party).bids.map(it => it.amount) == [2]
+    expect party.board().bids.map(it => it.amount) == [2]
   })
 }
 
@@ -91,14 +88,14 @@ test "a bid doesn't go up with the price, unless its bidder raises it" with scen
   (change, is_raised) = (each(Move.ask(0, 10), :withdraw(0)), each(false, true))
   play(() => {
     party = dealt_to_two()
-    party.ann.send(turn(party, :ask(0, 2)))
-    party.bo.send(turn(party, :pass))
-    bo = open_game(party, party.bo)
+    party.ann.send(party.turn(:ask(0, 2)))
+    party.bo.send(party.turn(:pass))
+    bo = party.open_game(party.bo)
     bo.click("Bid for Tall Foxcap")
     bo.hover("Bid 1 coin")
     if not is_raised { bo.pointer_down() }
     before = bo.bounding_box("Bid 1 coin")
-    party.ann.send(turn(party, change))
+    party.ann.send(party.turn(change))
     wait(2s)
     expect bo.is_visible("Bid 1 coin") and bo.bounding_box("Bid 1 coin").overlaps(before)
     if is_raised {
@@ -109,7 +106,7 @@ test "a bid doesn't go up with the price, unless its bidder raises it" with scen
     }
 
     party.ann.send(Server.bidding.accept(party.id, 0))
-    expect coins(party) == if is_raised { [17, 3] } else { [11, 9] }
+    expect party.coins() == if is_raised { [17, 3] } else { [11, 9] }
   })
 }
 
@@ -117,13 +114,13 @@ test "a bid that came down under a price stays down once the price has gone"
     with scenarios, test_tabs {
   play(() => {
     party = dealt()
-    bo = open_game(party, party.bo)
+    bo = party.open_game(party.bo)
     bo.click("Bid for Tall Foxcap")
     expect bo.is_visible("Bid 5 coins")
-    party.ann.send(turn(party, :ask(0, 3)))
+    party.ann.send(party.turn(:ask(0, 3)))
     wait(2s)
     expect bo.is_visible("Bid 2 coins")
-    party.cy.send(turn(party, :buy(0, 0, 3)))
+    party.cy.send(party.turn(:buy(0, 0, 3)))
     wait(2s)
     expect bo.is_visible("Cy has just bought it.") and bo.attribute("Your bid", "max") == "10"
     expect bo.is_visible("Bid 2 coins") and bo.value("Your bid") == "2"
@@ -134,14 +131,14 @@ test "a slider that's nudged during a press doesn't raise that press's bid"
     with scenarios, test_tabs {
   play(() => {
     party = dealt()
-    bo = open_game(party, party.bo)
+    bo = party.open_game(party.bo)
     bo.click("Bid for Tall Foxcap")
     bo.hover("Bid 5 coins")
     bo.pointer_down()
     bo.press_in("Your bid", "right")
     expect bo.is_visible("Bid 6 coins")
     bo.pointer_up()
-    expect board_of(party).bids.map(it => it.amount) == [5]
+    expect party.board().bids.map(it => it.amount) == [5]
   })
 }
 
@@ -156,24 +153,24 @@ test "whatever happens while a bidder decides, only they raise the amount" (
   set_time_limit(2m)
   play(() => {
     party = dealt()
-    play_round(party, ann: :ask(0, max(first_price, 2)), bo: :ask(4, 5))
+    party.play_round(ann: :ask(0, max(first_price, 2)), bo: :ask(4, 5))
     if purse < 10 {
-      play_round(party, cy: :ask(8, 10 - purse))
-      play_round(party, bo: :buy(8, 2, 10 - purse))
+      party.play_round(cy: :ask(8, 10 - purse))
+      party.play_round(bo: :buy(8, 2, 10 - purse))
     }
 
-    bo = open_game(party, party.bo)
+    bo = party.open_game(party.bo)
     bo.click("Bid for Tall Foxcap")
     var amount = bo.value("Your bid").to_int() else panic("a slider holds a number")
     for event in events {
-      price = board_of(party).exhibits[0].price else 1
+      price = party.board().exhibits[0].price else 1
 
       // Some of these are refused, as a second turn in a round is.
       match event {
-        :repriced(new_price) => _ = party.ann.post_call(turn(party, :ask(0, new_price)))
-        :taken_off_sale => _ = party.ann.post_call(turn(party, :withdraw(0)))
-        :bought_by_cy => _ = party.cy.post_call(turn(party, :buy(0, 0, price)))
-        :bo_is_paid => _ = party.cy.post_call(turn(party, :buy(4, 1, 5)))
+        :repriced(new_price) => _ = party.ann.post_call(party.turn(:ask(0, new_price)))
+        :taken_off_sale => _ = party.ann.post_call(party.turn(:withdraw(0)))
+        :bought_by_cy => _ = party.cy.post_call(party.turn(:buy(0, 0, price)))
+        :bo_is_paid => _ = party.cy.post_call(party.turn(:buy(4, 1, 5)))
         :bo_slides(to) => {
           amount = min(to, slider_top(party))
           bo.type("Your bid", "{amount}")
@@ -187,16 +184,16 @@ test "whatever happens while a bidder decides, only they raise the amount" (
       expect bo.texts(css("dialog button.primary")) == ["Bid {amount.with_noun("coin", "coins")}"]
     }
 
-    if board_of(party).exhibits[0].price == 1 { return }
+    if party.board().exhibits[0].price == 1 { return }
 
     bo.click(css("dialog button.primary"))
-    expect board_of(party).bids.map(it => Int(it.amount)) == [amount]
+    expect party.board().bids.map(it => Int(it.amount)) == [amount]
   })
 }
 
 // The most that Bo may bid for the Tall Foxcap. The slider still shows 1 if he can't bid at all.
 fn slider_top(party: Party) -> Int {
-  board = board_of(party)
+  board = party.board()
   max(1, min(board.collectors[1].coins, (board.exhibits[0].price else 11) - 1))
 }
 
@@ -204,16 +201,16 @@ test "a bidder who is deciding is told of a slice and a sale, and stops when the
     with scenarios, test_tabs {
   play(() => {
     party = dealt()
-    play_round(party, ann: :ask(0, 7))
-    bo = open_game(party, party.bo)
+    party.play_round(ann: :ask(0, 7))
+    bo = party.open_game(party.bo)
     bo.click("Bid for Tall Foxcap")
-    party.ann.send(turn(party, :slice(0)))
-    party.cy.send(turn(party, :buy(0, 0, 7)))
+    party.ann.send(party.turn(:slice(0)))
+    party.cy.send(party.turn(:buy(0, 0, 7)))
     wait(2s)
     expect bo.is_visible("Bid for Cy's Tall Foxcap") and bo.is_visible("Cy has just bought it.")
     expect bo.is_visible("Ann has just sliced it, so you won't get its secret.")
     bo.click("Bid 5 coins")
-    expect board_of(party).bids.map(it => it.seller) == [2]
+    expect party.board().bids.map(it => it.seller) == [2]
     bo.click("Bid for Stout Foxcap")
     wait(3m)
     expect bo.is_visible("Round 3 of 8") and bo.count(css("dialog")) == 0
@@ -225,30 +222,30 @@ test "an owner never accepts a bid that took the place of the one that they saw"
   is_in_flight = each(true, false)  // Otherwise, Ann is still reading the question.
   play(() => {
     party = dealt()
-    party.bo.send(bid(party, 0, 6))
-    ann = open_game(party, party.ann)
+    party.bo.send(party.bid(0, 6))
+    ann = party.open_game(party.ann)
     ann.click(css("#mushroom-0 .open-bid button"))
     if is_in_flight {
       ann.set_network(:late_request(2s))
       ann.click("Accept 6 coins")
     }
 
-    party.bo.send(bid(party, 0, 2))
+    party.bo.send(party.bid(0, 2))
     wait(10s)
     expect ann.is_visible("This bid has been replaced.") and ann.is_disabled("Accept 6 coins")
-    expect statuses(party) == [:replaced, :open] and coins(party) == [10, 10, 10]
+    expect party.statuses() == [:replaced, :open] and party.coins() == [10, 10, 10]
   })
 }
 
 test "a bid counts once, whatever the network does" with scenarios, test_tabs {
   play(() => {
     party = dealt()
-    bo = open_game(party, party.bo)
+    bo = party.open_game(party.bo)
     bo.click("Bid for Tall Foxcap")
     bo.set_network(each(:lost_request(1), :lost_reply(1), :repeat(5s)))
     bo.click("Bid 5 coins")
     wait(30s)
-    expect statuses(party) == [:open]
+    expect party.statuses() == [:open]
   })
 }
 
@@ -256,12 +253,12 @@ test "only the owner is alerted to a bid, and can answer the highest from the ro
     with scenarios, test_tabs {
   play(() => {
     party = dealt()
-    (ann, cy) = (open_game(party, party.ann), open_game(party, party.cy))
-    party.bo.send(bid(party, 1, 4))
+    (ann, cy) = (party.open_game(party.ann), party.open_game(party.cy))
+    party.bo.send(party.bid(1, 4))
     wait(2s)
     expect ann.has_text(css(".toast"), "Bo bids 4 coins for your Stout Foxcap.")
     expect cy.count(css(".toast, .bid-notices *")) == 0 and cy.title() == "Your turn: Foray"
-    party.cy.send(bid(party, 1, 6))
+    party.cy.send(party.bid(1, 6))
     wait(10s)
     ann.reload()
     expect ann.count(css(".toast")) == 0
@@ -280,11 +277,11 @@ test "the title of a tab in the background says when there's a bid to answer"
     with scenarios, test_tabs {
   play(() => {
     party = dealt()
-    tab = open_game(party, party.ann)
+    tab = party.open_game(party.ann)
     tab.hide()
-    party.bo.send(bid(party, 0, 4))
+    party.bo.send(party.bid(0, 4))
     expect becomes_true(10s, () => tab.title() == "A bid, and your turn: Foray")
-    party.ann.send(turn(party, :pass))
+    party.ann.send(party.turn(:pass))
     expect becomes_true(10s, () => tab.title() == "A bid for you: Foray")
     party.bo.send(Server.bidding.withdraw(party.id, 0))
     expect becomes_true(10s, () => tab.title() == "Foray")
@@ -296,12 +293,12 @@ test "a bidder is told what became of their bid, even if they were away" with sc
   news = "Your bid of 4 coins for Stout Foxcap was {ending}."
   play(() => {
     party = dealt()
-    party.bo.send(bid(party, 1, 4))
-    (bo, cy) = (open_game(party, party.bo), open_game(party, party.cy))
+    party.bo.send(party.bid(1, 4))
+    (bo, cy) = (party.open_game(party.bo), party.open_game(party.cy))
     party.ann.send(match ending {
       "accepted" => Server.bidding.accept(party.id, 0)
       "declined" => Server.bidding.decline(party.id, 0)
-      else => turn(party, :slice(1))
+      else => party.turn(:slice(1))
     })
 
     wait(2s)
@@ -316,11 +313,11 @@ test "a bidder is told of a bid that ends with the game" with scenarios, test_ta
   is_accepted = each(true, false)
   play(() => {
     party = dealt(4)
-    for _ in 1..=3 { play_round(party) }
-    for other in [party.ann, party.cy] { other.send(turn(party, :pass)) }
-    party.bo.send(bid(party, 1, 4))
+    for _ in 1..=3 { party.play_round() }
+    for other in [party.ann, party.cy] { other.send(party.turn(:pass)) }
+    party.bo.send(party.bid(1, 4))
     wait(177s)
-    bo = open_game(party, party.bo)
+    bo = party.open_game(party.bo)
     if is_accepted { party.ann.send(Server.bidding.accept(party.id, 0)) }
     wait(4s)
     expect bo.is_visible("Play again")
@@ -331,7 +328,7 @@ test "a bidder is told of a bid that ends with the game" with scenarios, test_ta
 test "a computer's answer is shown, though it comes at once" with scenarios, test_tabs {
   play(() => {
     party = dealt_with_computer(true)
-    ann = open_game(party, party.ann)
+    ann = party.open_game(party.ann)
     ann.click("Bid for Tall Plumbell")
     ann.click("Bid 5 coins")
     wait(3s)
@@ -342,7 +339,7 @@ test "a computer's answer is shown, though it comes at once" with scenarios, tes
 test "the rules explain bids" with scenarios, test_tabs {
   play(() => {
     party = dealt()
-    tab = open_game(party, party.ann)
+    tab = party.open_game(party.ann)
     tab.click("Rules")
     expect tab.has_text(css("dialog"), "You get 3 bids in a round")
   })

@@ -1,9 +1,8 @@
 import test_tabs { css, open_tab }
 import server/scenarios { wait }
 import ./account { join_by_form, joined }
-import ./lobby { gather }
 import ./main { play }
-import ./playing { dealt, dealt_to_two, play_round, turn }
+import ./party { dealt, dealt_to_two, gather }
 
 test "a person's games are listed newest first, and nobody else's are" with scenarios, test_tabs {
   play(() => {
@@ -44,8 +43,8 @@ test "a sign-out clears every tab" with scenarios, test_tabs {
 test "the list says whose turn it is, and then how each of them did" with scenarios, test_tabs {
   play(() => {
     party = dealt(4)
-    play_round(party, ann: :ask(0, 2), bo: :buy(0, 0, 2))
-    party.ann.send(turn(party, :pass))
+    party.play_round(ann: :ask(0, 2), bo: :buy(0, 0, 2))
+    party.ann.send(party.turn(:pass))
     (ann, bo) = (party.ann.open_tab("/"), party.bo.open_tab("/"))
     expect ann.texts(css(".current .badge")) == ["Round 2 of 4"]
       and ann.is_visible("Ann, Bo and Cy")
@@ -61,8 +60,8 @@ test "the list says when a win was shared" with scenarios, test_tabs {
   play(() => {
     party = dealt_to_two(if is_tied { 4 } else { 8 })
     for round in 1..=(if is_tied { 4 } else { 8 }) {
-      party.ann.send(turn(party, if round == 1 and not is_tied { :ask(0, 3) } else { :pass }))
-      party.bo.send(turn(party, if round == 2 and not is_tied { :buy(0, 0, 3) } else { :pass }))
+      party.ann.send(party.turn(if round == 1 and not is_tied { :ask(0, 3) } else { :pass }))
+      party.bo.send(party.turn(if round == 2 and not is_tied { :buy(0, 0, 3) } else { :pass }))
     }
 
     results = [party.ann, party.bo].flat_map(it => it.open_tab("/").texts(css(".finished .badge")))
@@ -78,9 +77,9 @@ test "the list says when a win was shared" with scenarios, test_tabs {
 test "a tie for second place reads as any other place does" with scenarios, test_tabs {
   play(() => {
     party = dealt(4)
-    play_round(party, ann: :ask(0, 2), bo: :buy(0, 0, 2))
-    play_round(party, ann: :ask(1, 2), cy: :buy(1, 0, 2))
-    for _ in 3..=4 { play_round(party) }
+    party.play_round(ann: :ask(0, 2), bo: :buy(0, 0, 2))
+    party.play_round(ann: :ask(1, 2), cy: :buy(1, 0, 2))
+    for _ in 3..=4 { party.play_round() }
     expect party.ann.open_tab("/").texts(css(".finished .badge")) == ["Won with 14 coins"]
     expect party.bo.open_tab("/").texts(css(".finished .badge")) == ["Place 2, with 8 coins"]
   })

@@ -1,25 +1,11 @@
 import tasks
 import test_tabs { css }
 import server/scenarios { TestClient, anonymous, becomes_true, wait }
-import ../share/terms { LastRound, Pace }
 import ./account { joined, joined_as, signed_in }
 import ./game_view { GameView }
 import ./main { play }
-import ./playing { dealt, play_round }
+import ./party { dealt, gather }
 import ./rematch
-
-// A game that Ann hosts, and in which Bo and Cy have the next seats.
-pub data Party { id: Text, code: Text, ann: TestClient, bo: TestClient, cy: TestClient }
-
-pub fn gather(last_round: LastRound = 8, pace: Pace = :relaxed, has_bonus: Bool = true) -> Party {
-  (ann, bo, cy) = (joined("Ann"), joined("Bo"), joined("Cy"))
-  id = ann.send(Server.lobby.host(Settings { title: "Foray", last_round, pace, has_bonus }))
-  code = ann.send(Server.game_view.show(id)).code
-  for guest in [bo, cy] { _ = guest.send(Server.lobby.take_seat(code)) }
-  Party { id, code, ann, bo, cy }
-}
-
-pub fn Party.shown(self) -> GameView { @ann.send(Server.game_view.show(@id)) }
 
 test "a code gives one seat, however it's typed and however often" with scenarios {
   play(() => {
@@ -36,7 +22,7 @@ test "someone can host 200 games in a day, and no more, even by asking for sever
   set_time_limit(2m)
   play(() => {
     party = dealt(4)
-    for _ in 1..=4 { play_round(party) }
+    for _ in 1..=4 { party.play_round() }
     hosting = Server.lobby.host(Settings { title: "More", last_round: 4, pace: :daily })
     for _ in 2..=198 { _ = party.ann.send(hosting) }
     replies = tasks.map_index(4, _ => party.ann.post_call(hosting))

@@ -1,11 +1,8 @@
 // Scenes run the real main on a simulated network, disk and clock.
 import server/scenarios
-import ./account { joined }   // so that stet eval has it
-import ./bidding { bid }      // so that stet eval has it
-import ./board { open_game }  // so that stet eval has it
+import ./account { joined }  // so that stet eval has it
 import ./fate { BasketWaits, possible_baskets }
-import ./lobby { gather }               // so that stet eval has it
-import ./playing { dealt, play_round }  // so that stet eval has them
+import ./party { dealt, gather }  // so that stet eval has them
 
 // Starts the server and runs a scene.
 pub fn play(scene: fn()) { play_program(main, scene) }

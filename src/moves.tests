@@ -1,19 +1,19 @@
 // Taking turns through the page.
 import test_tabs { css }
 import server/scenarios { TestClient, becomes_true, wait }
-import ./board { open_game }
 import ./game { Settings }
 import ./game_view
-import ./lobby { gather }
+import ./lobby
 import ./main { play }
 import ./market { Move }
-import ./playing { board_of, dealt, play_round, turn }
+import ./party { dealt, gather }
+import ./playing
 
 test "the host deals, and a mushroom is sliced, priced and bought" with scenarios, test_tabs {
   play(() => {
     party = gather()
     party.cy.send(Server.lobby.leave(party.id))
-    (ann, bo) = (open_game(party, party.ann), open_game(party, party.bo))
+    (ann, bo) = (party.open_game(party.ann), party.open_game(party.bo))
     expect bo.is_visible("Waiting for Ann to deal") and not bo.is_visible("Deal the mushrooms")
     ann.click("Deal the mushrooms")
     wait(1s)
@@ -46,15 +46,15 @@ test "the slower of two buyers is told so, and can still move" with scenarios, t
   is_in_flight = each(true, false)  // Otherwise, Cy is still reading the question.
   play(() => {
     party = dealt()
-    play_round(party, ann: :ask(0, 4))
-    cy = open_game(party, party.cy)
+    party.play_round(ann: :ask(0, 4))
+    cy = party.open_game(party.cy)
     cy.click(css("#mushroom-0 .buy"))
     if is_in_flight {
       cy.set_network(:late_request(2s))
       cy.click("Pay 4 coins")
     }
 
-    party.bo.send(turn(party, :buy(0, 0, 4)))
+    party.bo.send(party.turn(:buy(0, 0, 4)))
     wait(1s)
     if not is_in_flight { cy.click("Pay 4 coins") }
     expect becomes_true(5s, () => cy.has_text(css("body"), "Someone else bought it first."))
@@ -65,14 +65,14 @@ test "the slower of two buyers is told so, and can still move" with scenarios, t
 test "a buyer doesn't pay a price that went up while they were deciding" with scenarios, test_tabs {
   play(() => {
     party = dealt()
-    play_round(party, ann: :ask(0, 4))
-    bo = open_game(party, party.bo)
+    party.play_round(ann: :ask(0, 4))
+    bo = party.open_game(party.bo)
     bo.click(css(".stall .buy"))
-    party.ann.send(turn(party, :ask(0, 9)))
+    party.ann.send(party.turn(:ask(0, 9)))
     wait(2s)
     bo.click("Pay 4 coins")
     expect bo.has_text(css("body"), "Its price has changed since you saw it.")
-    expect board_of(party).collectors[1].coins == 10
+    expect party.board().collectors[1].coins == 10
   })
 }
 
@@ -80,14 +80,12 @@ test "the last pass of a round isn't counted in the next, whatever the network d
     with scenarios, test_tabs {
   play(() => {
     party = dealt()
-    for other in [party.ann, party.cy] { other.send(turn(party, :pass)) }
-    bo = open_game(party, party.bo)
+    for other in [party.ann, party.cy] { other.send(party.turn(:pass)) }
+    bo = party.open_game(party.bo)
     bo.set_network(each(:lost_request(1), :lost_reply(1), :repeat(5s)))
     bo.click("Pass")
     wait(30s)
-    expect bo.is_visible("Round 2 of 8")
-      and bo.is_enabled("Pass")
-      and board_of(party).turns.size == 3
+    expect bo.is_visible("Round 2 of 8") and bo.is_enabled("Pass") and party.board().turns.size == 3
   })
 }
 
@@ -95,9 +93,9 @@ test "an offer that's too dear can't be pressed, and its owner can take it back"
     with scenarios, test_tabs {
   play(() => {
     party = dealt()
-    play_round(party, ann: :ask(0, 4), bo: :buy(0, 0, 4), cy: :ask(8, 7))
-    play_round(party, ann: :ask(1, 6))
-    (bo, cy) = (open_game(party, party.bo), open_game(party, party.cy))
+    party.play_round(ann: :ask(0, 4), bo: :buy(0, 0, 4), cy: :ask(8, 7))
+    party.play_round(ann: :ask(1, 6))
+    (bo, cy) = (party.open_game(party.bo), party.open_game(party.cy))
     expect bo.texts(css(".stall .buy")) == ["Buy for 6", "You need 7"]
     expect bo.is_enabled(css("#mushroom-1 .buy")) and bo.is_disabled(css("#mushroom-8 .buy"))
     cy.click("Price Tall Mossgill")
@@ -110,9 +108,9 @@ test "an offer that's too dear can't be pressed, and its owner can take it back"
 test "a buyer is told that they couldn't slice a whole mushroom in time" with scenarios, test_tabs {
   play(() => {
     party = dealt(4)
-    play_round(party, ann: :ask(0, 1))
-    play_round(party)
-    bo = open_game(party, party.bo)
+    party.play_round(ann: :ask(0, 1))
+    party.play_round()
+    bo = party.open_game(party.bo)
     expect bo.title() == "Your turn: Foray" and bo.texts(css("#mushroom-0 .odds b")) == ["13%"]
     expect bo.texts(css(".offer small")) == ["0% if sliced next round, from Ann"]
     bo.click(css("#mushroom-0 .buy"))
@@ -123,13 +121,13 @@ test "a buyer is told that they couldn't slice a whole mushroom in time" with sc
 test "a buyer doesn't pay for last round's odds" with scenarios, test_tabs {
   play(() => {
     party = dealt()
-    play_round(party, ann: :ask(0, 4))
-    bo = open_game(party, party.bo)
+    party.play_round(ann: :ask(0, 4))
+    bo = party.open_game(party.bo)
     bo.click(css(".stall .buy"))
     wait(4m)
     bo.click("Pay 4 coins")
     expect bo.has_text(css("body"), "That round ended before your move arrived.")
-    expect board_of(party).collectors[1].coins == 10
+    expect party.board().collectors[1].coins == 10
   })
 }
 
@@ -137,16 +135,16 @@ test "a buyer who is deciding on a whole mushroom is told if its owner slices it
     with scenarios, test_tabs {
   play(() => {
     party = dealt()
-    play_round(party, ann: :ask(0, 4))
-    bo = open_game(party, party.bo)
+    party.play_round(ann: :ask(0, 4))
+    bo = party.open_game(party.bo)
     bo.click(css(".stall .buy"))
     expect bo.has_text(css("dialog"), "if you slice it") and bo.count(css("dialog svg.whole")) == 1
-    party.ann.send(turn(party, :slice(0)))
+    party.ann.send(party.turn(:slice(0)))
     wait(2s)
     expect not bo.has_text(css("dialog"), "if you slice it")
     expect bo.is_visible("Ann has just sliced it, so you won't get its secret.")
     bo.click("Pay 4 coins")
-    expect board_of(party).exhibits[0].owner == 1
+    expect party.board().exhibits[0].owner == 1
   })
 }
 
@@ -158,8 +156,8 @@ test "a buyer's question keeps its seller and price, and has the board's picture
   set_time_limit(2m)
   play(() => {
     party = dealt(6)
-    play_round(party, ann: :ask(0, 4))
-    bo = open_game(party, party.bo)
+    party.play_round(ann: :ask(0, 4))
+    bo = party.open_game(party.bo)
     bo.click(css(".stall .buy"))
     for event in events {
       moves: List<(TestClient, Move)> = match event {
@@ -171,9 +169,9 @@ test "a buyer's question keeps its seller and price, and has the board's picture
       }
 
       // Some of these are refused, as a second turn in a round is.
-      for (collector, move) in moves { _ = collector.post_call(turn(party, move)) }
+      for (collector, move) in moves { _ = collector.post_call(party.turn(move)) }
       wait(2s)
-      exhibit = board_of(party).exhibits[0]
+      exhibit = party.board().exhibits[0]
       expect bo.attribute(css("dialog svg"), "class")
         == bo.attribute(css("#mushroom-0 .mushroom"), "class")
       expect bo.has_text(
@@ -194,7 +192,7 @@ test "a question that was left open doesn't follow a buyer to another game"
     with scenarios, test_tabs {
   play(() => {
     party = dealt()
-    play_round(party, cy: :ask(8, 3))
+    party.play_round(cy: :ask(8, 3))
     id = party.ann.send(Server.lobby.host(Settings { title: "Duel", last_round: 4, pace: :daily }))
     party.ann.send(Server.lobby.add_computer(id))
     party.ann.send(Server.playing.deal(id, party.ann.send(Server.game_view.show(id)).players))

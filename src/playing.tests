@@ -4,38 +4,9 @@ import tasks
 import server/scenarios { TestClient, kill, start }
 import ../share/terms { LastRound, Pace, Price }
 import ./account { joined }
-import ./board { Board }
-import ./lobby { Party, gather }
+import ./lobby
 import ./main { play }
-
-pub fn dealt(last_round: LastRound = 8, has_bonus: Bool = true) -> Party {
-  party = gather(last_round, has_bonus: has_bonus)
-  party.ann.send(Server.playing.deal(party.id, party.shown().players))
-  party
-}
-
-// Cy leaves before the deal.
-pub fn dealt_to_two(last_round: LastRound = 8, pace: Pace = :relaxed) -> Party {
-  party = gather(last_round, pace)
-  party.cy.send(Server.lobby.leave(party.id))
-  party.ann.send(Server.playing.deal(party.id, party.shown().players))
-  party
-}
-
-pub fn board_of(party: Party) -> Board { party.shown().board else panic("it hasn't been dealt") }
-
-// The call that makes a move in the current round.
-pub fn turn(party: Party, move: Move) -> ExportCall<()> {
-  Server.playing.take_turn(party.id, board_of(party).round, move)
-}
-
-pub fn play_round(party: Party, ann: Move = :pass, bo: Move = :pass, cy: Move = :pass) {
-  party.ann.send(turn(party, ann))
-  party.bo.send(turn(party, bo))
-  party.cy.send(turn(party, cy))
-}
-
-pub fn coins(party: Party) -> List<Int> { board_of(party).collectors.map(it => it.coins) }
+import ./party { Party, dealt, gather }
 
 test "only the host deals, to the collectors that they saw, and not alone" with scenarios {
   play(() => {
@@ -75,15 +46,15 @@ test "after the deal, nobody can deal again or change the seats" with scenarios 
 test "when two collectors buy the same mushroom at once, only one gets it and pays" with scenarios {
   play(() => {
     party = dealt()
-    play_round(party, ann: :ask(0, 4))
-    (buyers, buying) = ([party.bo, party.cy], turn(party, :buy(0, 0, 4)))
+    party.play_round(ann: :ask(0, 4))
+    (buyers, buying) = ([party.bo, party.cy], party.turn(:buy(0, 0, 4)))
     simulate(only: [], () => {
       replies = tasks.map_index(2, i => buyers[i].post_call(buying))
       loser = if replies[0].status() == 200 { 1 } else { 0 }
       expect replies[loser].contains("Someone else bought it first.")
-      expect coins(party) == if loser == 1 { [14, 6, 10] } else { [14, 10, 6] }
-      expect board_of(party).exhibits[0].owner == 2 - loser
-      buyers[loser].send(turn(party, :pass))
+      expect party.coins() == if loser == 1 { [14, 6, 10] } else { [14, 10, 6] }
+      expect party.board().exhibits[0].owner == 2 - loser
+      buyers[loser].send(party.turn(:pass))
     })
   })
 }
@@ -93,11 +64,11 @@ test "a buyer who races a change of price pays what they saw, or nothing" with s
   new_price: Price? = if change is :ask(_, price) { price } else { none }
   play(() => {
     party = dealt()
-    play_round(party, ann: :ask(0, 4))
-    (callers, moves) = ([party.bo, party.ann], [turn(party, :buy(0, 0, 4)), turn(party, change)])
+    party.play_round(ann: :ask(0, 4))
+    (callers, moves) = ([party.bo, party.ann], [party.turn(:buy(0, 0, 4)), party.turn(change)])
     simulate(only: [], () => {
       statuses = tasks.map_index(2, i => callers[i].post_call(moves[i]).status())
-      board = board_of(party)
+      board = party.board()
       outcome = (statuses[1], board.exhibits[0].owner, board.collectors.map(it => it.coins))
       if statuses[0] == 200 {
         expect outcome == (400, 1, [14, 6, 10]) and board.exhibits[0].price is none
@@ -114,14 +85,14 @@ test "a buyer who races a change of price pays what they saw, or nothing" with s
 test "someone who buys two mushrooms at once gets one, and pays for that one" with scenarios {
   play(() => {
     party = dealt()
-    play_round(party, ann: :ask(0, 4), cy: :ask(8, 5))
-    purchases = [turn(party, :buy(0, 0, 4)), turn(party, :buy(8, 2, 5))]
+    party.play_round(ann: :ask(0, 4), cy: :ask(8, 5))
+    purchases = [party.turn(:buy(0, 0, 4)), party.turn(:buy(8, 2, 5))]
     simulate(only: [], () => {
       replies = tasks.map_index(2, i => party.bo.post_call(purchases[i]))
       refused = if replies[0].status() == 200 { 1 } else { 0 }
       expect replies[refused].contains("You've already had your turn in this round.")
-      expect coins(party) == if refused == 1 { [14, 6, 10] } else { [10, 5, 15] }
-      expect board_of(party).exhibits.filter(it => it.owner == 1).map(it => it.number)
+      expect party.coins() == if refused == 1 { [14, 6, 10] } else { [10, 5, 15] }
+      expect party.board().exhibits.filter(it => it.owner == 1).map(it => it.number)
         == if refused == 1 { [0, 4, 5, 6, 7] } else { [4, 5, 6, 7, 8] }
     })
   })
@@ -130,12 +101,11 @@ test "someone who buys two mushrooms at once gets one, and pays for that one" wi
 test "a purchase is paid for once, even if the server crashes or its disk fails" with scenarios {
   play(() => {
     party = dealt()
-    play_round(party, ann: :ask(0, 4))
-    (same_call, buying) =
-      (party.bo.with_header("idempotency-key", "k1"), turn(party, :buy(0, 0, 4)))
+    party.play_round(ann: :ask(0, 4))
+    (same_call, buying) = (party.bo.with_header("idempotency-key", "k1"), party.turn(:buy(0, 0, 4)))
     _ = simulate(() => same_call.post_call(buying))
     same_call.send(buying)
-    expect coins(party) == [14, 6, 10]
+    expect party.coins() == [14, 6, 10]
   })
 }
 
@@ -143,9 +113,9 @@ test "a hint stays with its slicer, through a sale and a restart" with scenarios
   play(() => {
     party = dealt()
     asking = Server.playing.my_hints(party.id)
-    play_round(party, ann: :ask(2, 4))
+    party.play_round(ann: :ask(2, 4))
     expect party.ann.send(asking).is_empty()
-    play_round(party, ann: :slice(2), bo: :buy(2, 0, 4))
+    party.play_round(ann: :slice(2), bo: :buy(2, 0, 4))
     hints = party.ann.send(asking)
     expect hints is [hint] and hint.number == 2 and 3 <= hint.quiet_round <= 6
     kill()
@@ -158,15 +128,15 @@ test "a whole game goes as its fates say, and they're only shown at the end" wit
   play(() => {
     party = dealt()
     for place in 0..4 {
-      play_round(party, :slice(place), :slice(4 + place), :slice(8 + place))
+      party.play_round(:slice(place), :slice(4 + place), :slice(8 + place))
     }
 
     for _ in 5..=8 {
       expect party.ann.send(Server.playing.final_waits(party.id)) fails e and e.kind is :forbidden
-      play_round(party)
+      party.play_round()
     }
 
-    (board, waits) = (board_of(party), party.bo.send(Server.playing.final_waits(party.id)))
+    (board, waits) = (party.board(), party.bo.send(Server.playing.final_waits(party.id)))
     for number, wait in waits {
       expect board.exhibits[number].blue_in == wait.map(rounds => Size(number % 4 + 1 + rounds))
     }
@@ -176,7 +146,7 @@ test "a whole game goes as its fates say, and they're only shown at the end" wit
     }
 
     expect board.is_over and board.collectors.all(it => it.worth == 30 and it.place == 1)
-    expect party.ann.send(turn(party, :pass)) fails e and e.message == "This game is over."
+    expect party.ann.send(party.turn(:pass)) fails e and e.message == "This game is over."
   })
 }
 
@@ -184,8 +154,8 @@ test "a stranger can't deal, move, or ask for hints or fates" with scenarios {
   play(() => {
     (party, stranger) = (dealt(4), joined("Mal"))
     expect stranger.send(Server.playing.deal(party.id, [])) fails e and e.kind is :not_found
-    expect stranger.send(turn(party, :pass)) fails e and e.kind is :not_found
-    for _ in 1..=4 { play_round(party) }
+    expect stranger.send(party.turn(:pass)) fails e and e.kind is :not_found
+    for _ in 1..=4 { party.play_round() }
     expect stranger.send(Server.playing.my_hints(party.id)) fails e and e.kind is :not_found
     expect stranger.send(Server.playing.final_waits(party.id)) fails e and e.kind is :not_found
   })

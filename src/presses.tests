@@ -2,14 +2,13 @@
 import test_tabs { BrowserTab, css }
 import server/scenarios { becomes_true, wait }
 import ./account { joined, joined_as }
-import ./bidding { bid }
-import ./board { open_game }
+import ./bidding
 import ./game { Settings }
 import ./game_view
-import ./lobby { Party, gather }
+import ./lobby
 import ./main { play }
 import ./market { Move }
-import ./playing { board_of, dealt_to_two, turn }
+import ./party { Party, dealt_to_two, gather }
 
 type Input = mouse | finger | space_bar
 
@@ -95,7 +94,7 @@ fn is_told_of_new_round(tab: BrowserTab) -> Bool {
 
 // Bo's turns, each with its round.
 fn bos_turns(party: Party) -> List<(Int, Move)> {
-  board_of(party).turns.filter(it => it.seat == 1).map(it => (Int(it.round), it.move))
+  party.board().turns.filter(it => it.seat == 1).map(it => (Int(it.round), it.move))
 }
 
 test "a press on Pass that's held over the deadline takes no turn, and the next one does"
@@ -104,8 +103,8 @@ test "a press on Pass that's held over the deadline takes no turn, and the next 
   input = each(Input.mouse, :finger, :space_bar)
   play(() => {
     party = dealt_to_two(pace: :brisk)
-    for collector in [party.ann, party.bo, party.ann] { collector.send(turn(party, :pass)) }
-    bo = open_game(party, party.bo)
+    for collector in [party.ann, party.bo, party.ann] { collector.send(party.turn(:pass)) }
+    bo = party.open_game(party.bo)
     expect becomes_true(45s, () => bo.texts(css(".countdown")) == ["0:01"])
     begin_press(bo, input, "Pass")
     wait_for(() => bo.is_visible("Round 3 of 8"))
@@ -121,14 +120,14 @@ test "a click on Slice just after an accepted bid has ended the round takes no t
     with scenarios, test_tabs {
   play(() => {
     party = dealt_to_two()
-    party.ann.send(turn(party, :pass))
-    party.bo.send(bid(party, 0, 3))
-    bo = open_game(party, party.bo)
+    party.ann.send(party.turn(:pass))
+    party.bo.send(party.bid(0, 3))
+    bo = party.open_game(party.bo)
     party.ann.send(Server.bidding.accept(party.id, 0))
     wait_for(() => bo.is_visible("Round 2 of 8"))
     wait(100ms)
     bo.click("Slice Tall Plumbell")
-    expect board_of(party).exhibits[4].slice is none and is_told_of_new_round(bo)
+    expect party.board().exhibits[4].slice is none and is_told_of_new_round(bo)
     expect bo.count(css(".hint")) == 0 and bo.is_enabled("Pass")
     wait(900ms)
     bo.click("Slice Tall Plumbell")
@@ -154,16 +153,16 @@ test "however a round ends, a press takes a turn just if it began over half a se
   (button, move) = if is_slice { ("Slice Tall Plumbell", Move.slice(4)) } else { ("Pass", :pass) }
   play(() => {
     party = dealt_to_two(pace: :brisk)
-    bo = open_game(party, party.bo)
-    (if ending is :ann_moves_last { party.bo } else { party.ann }).send(turn(party, :pass))
-    if ending is :bid_is_accepted { party.bo.send(bid(party, 0, 3)) }
+    bo = party.open_game(party.bo)
+    (if ending is :ann_moves_last { party.bo } else { party.ann }).send(party.turn(:pass))
+    if ending is :bid_is_accepted { party.bo.send(party.bid(0, 3)) }
     wait(2s)
     press_around(bo, input, button, start, hold, () => {
       match ending {
         :time_runs_out => wait((party.shown().round_ends else panic("it's on")) - Clock.now())
         :bid_is_accepted => party.ann.send(Server.bidding.accept(party.id, 0))
-        :ann_moves_last => party.ann.send(turn(party, :pass))
-        :bo_moves_elsewhere => party.bo.send(turn(party, :pass))
+        :ann_moves_last => party.ann.send(party.turn(:pass))
+        :bo_moves_elsewhere => party.bo.send(party.turn(:pass))
       }
 
       wait_for(() => bo.is_visible("Round 2 of 8"))
@@ -185,8 +184,8 @@ test "a press that began while Pass was disabled takes no turn" with scenarios, 
   input = each(Input.mouse, :finger)
   play(() => {
     party = dealt_to_two()
-    party.bo.send(turn(party, :pass))
-    bo = open_game(party, party.bo)
+    party.bo.send(party.turn(:pass))
+    bo = party.open_game(party.bo)
     (bar, pass) = (bo.bounding_box(css(".round-bar")), bo.bounding_box("Pass"))
     (x, y) = (pass.x - bar.x + 20.0, pass.y - bar.y + 20.0)
     if input is :finger {
@@ -196,7 +195,7 @@ test "a press that began while Pass was disabled takes no turn" with scenarios, 
       bo.pointer_down()
     }
 
-    party.ann.send(turn(party, :pass))
+    party.ann.send(party.turn(:pass))
     wait(2s)
     end_press(bo, input)
     expect bos_turns(party) == [(1, :pass)] and is_told_of_new_round(bo)
@@ -207,8 +206,8 @@ test "the deal begins a round too, and Enter is judged by itself, not by the pre
     with scenarios, test_tabs {
   play(() => {
     party = gather()
-    bo = open_game(party, party.bo)
-    party.ann.send(Server.playing.deal(party.id, party.shown().players))
+    bo = party.open_game(party.bo)
+    party.deal()
     wait_for(() => bo.is_visible("Round 1 of 8"))
     bo.press_in("Pass", "enter")
     expect bos_turns(party).is_empty() and is_told_of_new_round(bo)
@@ -225,9 +224,9 @@ test "a press takes no turn just after Back has found that the round is over"
     with scenarios, test_tabs {
   play(() => {
     party = dealt_to_two()
-    bo = open_game(party, party.bo)
+    bo = party.open_game(party.bo)
     bo.click(css(".brand"))
-    for collector in [party.ann, party.bo] { collector.send(turn(party, :pass)) }
+    for collector in [party.ann, party.bo] { collector.send(party.turn(:pass)) }
     bo.back()
     wait_for(() => bo.is_visible("Round 2 of 8"))
     bo.press_in("Pass", "enter")
@@ -240,9 +239,9 @@ test "someone is told why, even if the new round moves Slice from under their fi
   set_time_limit(3m)
   play(() => {
     party = dealt_to_two()
-    party.ann.send(turn(party, :pass))
-    party.bo.send(bid(party, 0, 3))
-    bo = open_game(party, party.bo)
+    party.ann.send(party.turn(:pass))
+    party.bo.send(party.bid(0, 3))
+    bo = party.open_game(party.bo)
     begin_press(bo, :finger, "Slice Tall Plumbell")
     party.ann.send(Server.bidding.accept(party.id, 0))
     wait(2s)
@@ -266,7 +265,7 @@ test "a press on Deal as someone takes a seat deals nothing, and the host can pr
   play(() => {
     (party, mal) = (gather(), joined("Mal"))
     party.cy.send(Server.lobby.leave(party.id))
-    ann = open_game(party, party.ann)
+    ann = party.open_game(party.ann)
     press_around(ann, :mouse, deal, start, 50, () => {
       _ = mal.send(Server.lobby.take_seat(party.code))
       wait_for(() => ann.is_visible("Remove Mal"))
@@ -276,7 +275,7 @@ test "a press on Deal as someone takes a seat deals nothing, and the host can pr
     ann.click("Remove Mal")
     wait(1s)
     ann.click(deal)
-    expect board_of(party).collectors.map(it => it.name) == ["Ann", "Bo"]
+    expect party.board().collectors.map(it => it.name) == ["Ann", "Bo"]
   })
 }
 
@@ -300,7 +299,7 @@ test "however the seats change, a press deals unless it began too soon after a p
     party = gather()
     newcomer = joined_as("newcomer", if reseating is :mal_comes { "Mal" } else { "Bo" })
     (joining, leaving) = (Server.lobby.take_seat(party.code), Server.lobby.leave(party.id))
-    ann = open_game(party, party.ann)
+    ann = party.open_game(party.ann)
     if reseating is :cy_comes_back { party.cy.send(leaving) }
     wait(2s)
     press_around(ann, input, deal, start, hold, () => {
@@ -322,7 +321,7 @@ test "however the seats change, a press deals unless it began too soon after a p
       press(ann, input, deal)
     }
 
-    expect board_of(party).collectors.map(it => it.name) == reseating.names
+    expect party.board().collectors.map(it => it.name) == reseating.names
   })
 }
 
@@ -343,13 +342,13 @@ test "on a phone, the host can read beside Deal who would be dealt in" with scen
   )
   play(() => {
     party = gather()
-    ann = open_game(party, party.ann)
+    ann = party.open_game(party.ann)
     ann.resize(390, 800)
     for name in latecomers { _ = joined(name).send(Server.lobby.take_seat(party.code)) }
     wait(3s)
     expect is_beside_deal(ann, shown)
     ann.tap(deal)
-    expect board_of(party).collectors.map(it => it.name) == ["Ann", "Bo", "Cy"] + latecomers
+    expect party.board().collectors.map(it => it.name) == ["Ann", "Bo", "Cy"] + latecomers
   })
 }
 

@@ -2,17 +2,16 @@ import tasks
 import test_tabs { css }
 import server/scenarios { wait }
 import ./account { joined }
-import ./board { open_game }
 import ./main { play }
-import ./playing { dealt, play_round }
 import ./game_view
+import ./party { dealt }
 
 test "collectors who all ask at once to play again end up in one game" with scenarios {
   play(() => {
     party = dealt(4)
     again = Server.rematch.play_again(party.id)
     expect party.bo.send(again) fails e and e.message == "This game isn't over yet."
-    for _ in 1..=4 { play_round(party) }
+    for _ in 1..=4 { party.play_round() }
     expect joined("Mal").send(again) fails e and e.kind is :not_found
 
     everyone = [party.ann, party.bo, party.cy]
@@ -26,8 +25,8 @@ test "collectors who all ask at once to play again end up in one game" with scen
 test "the others are offered a rematch, until it's dealt" with scenarios, test_tabs {
   play(() => {
     party = dealt(4)
-    for _ in 1..=4 { play_round(party) }
-    (ann, bo) = (open_game(party, party.ann), open_game(party, party.bo))
+    for _ in 1..=4 { party.play_round() }
+    (ann, bo) = (party.open_game(party.ann), party.open_game(party.bo))
     bo.click("Play again")
     wait(2s)
     ann.click("Join the rematch")
@@ -35,6 +34,6 @@ test "the others are offered a rematch, until it's dealt" with scenarios, test_t
     expect ann.is_visible("4 rounds of up to 3 minutes")
     wait(2s)
     bo.click("Deal the mushrooms")
-    expect open_game(party, party.cy).is_visible("Play again")
+    expect party.open_game(party.cy).is_visible("Play again")
   })
 }

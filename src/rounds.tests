@@ -3,22 +3,20 @@ import test_tabs { css }
 import server/saved_state
 import server/scenarios { becomes_true, kill, start, wait }
 import ./bids { make_bid }
-import ./board { open_game }
 import ./fate { fates_of }
 import ./game { Settings }
-import ./lobby { gather }
 import ./main { play }
 import ./market { Market }
-import ./playing { board_of, dealt, play_round, turn }
+import ./party { dealt, gather }
 
 test "a round ends when its time runs out, and those who didn't move lose that turn"
     with scenarios, test_tabs {
   play(() => {
     party = dealt()
-    late_pass = turn(party, :pass)
+    late_pass = party.turn(:pass)
     party.ann.send(late_pass)
     wait(170s)
-    tab = open_game(party, party.ann)
+    tab = party.open_game(party.ann)
     expect tab.is_visible("Round 1 of 8") and tab.texts(css(".countdown.danger")) == ["0:10"]
     wait(15_500ms)
     expect tab.is_visible("Round 2 of 8") and tab.texts(css(".countdown")) == ["2:55"]
@@ -31,11 +29,11 @@ test "a round that ends early gives the next its full time" with scenarios {
   play(() => {
     party = dealt()
     wait(2m)
-    play_round(party)
+    party.play_round()
     wait(178s)
-    expect board_of(party).round == 2
+    expect party.board().round == 2
     wait(4s)
-    expect board_of(party).round == 3
+    expect party.board().round == 3
   })
 }
 
@@ -43,7 +41,7 @@ test "a last turn that races the deadline ends one round, and counts only in tha
   lead = each(0ms, 1ms, 2ms, 5ms, 50ms)
   play(() => {
     party = dealt()
-    passing = turn(party, :pass)
+    passing = party.turn(:pass)
     for collector in [party.ann, party.bo] { collector.send(passing) }
     round_ends = party.shown().round_ends else panic("it's being played")
     wait(round_ends - lead - Clock.now())
@@ -52,7 +50,7 @@ test "a last turn that races the deadline ends one round, and counts only in tha
       is_counted = reply.status() == 200
       expect is_counted or reply.contains("That round ended")
       wait(2s)
-      board = board_of(party)
+      board = party.board()
       expect board.round == 2 and board.turns.all(it => it.round == 1)
       expect board.turns.size == if is_counted { 3 } else { 2 }
     })
@@ -66,7 +64,7 @@ test "a long outage costs only the round that was open" with scenarios {
     wait(2h)
     start([])
     wait(1m)
-    expect board_of(party).round == 2
+    expect party.board().round == 2
   })
 }
 
@@ -74,7 +72,7 @@ test "a game that everyone has left ends by itself" with scenarios {
   play(() => {
     party = dealt(4)
     wait(1h)
-    expect board_of(party).round == 5 and party.shown().round_ends is none
+    expect party.board().round == 5 and party.shown().round_ends is none
   })
 }
 
@@ -125,10 +123,10 @@ test "the title of a tab in the background says when it's your turn again"
     with scenarios, test_tabs {
   play(() => {
     party = dealt()
-    tab = open_game(party, party.ann)
+    tab = party.open_game(party.ann)
     tab.click("Pass")
     tab.hide()
-    for other in [party.bo, party.cy] { other.send(turn(party, :pass)) }
+    for other in [party.bo, party.cy] { other.send(party.turn(:pass)) }
     expect becomes_true(10s, () => tab.title() == "Your turn: Foray")
   })
 }
@@ -141,20 +139,20 @@ test "a hidden tab's title follows a game through whatever happens" (happenings:
   set_time_limit(2m)
   play(() => {
     party = gather(4, :brisk)
-    tab = open_game(party, party.ann)
+    tab = party.open_game(party.ann)
     tab.hide()
-    party.ann.send(Server.playing.deal(party.id, party.shown().players))
+    party.deal()
     for happening in happenings {
       wait(6s)
-      board = board_of(party)
+      board = party.board()
       is_awaited = not board.is_over and not board.collectors[0].has_moved
       expect tab.title() == if is_awaited { "Your turn: Foray" } else { "Foray" }
       if board.is_over { return }
 
       match happening {
-        :ann_moves => if is_awaited { party.ann.send(turn(party, :pass)) }
+        :ann_moves => if is_awaited { party.ann.send(party.turn(:pass)) }
         :the_others_move => if not board.collectors[1].has_moved {
-          for other in [party.bo, party.cy] { other.send(turn(party, :pass)) }
+          for other in [party.bo, party.cy] { other.send(party.turn(:pass)) }
         }
         :time_runs_out => wait((party.shown().round_ends else panic("it's on")) - Clock.now())
       }
