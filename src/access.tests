@@ -14,7 +14,7 @@ import ./people { invited }
 import ./playing
 import ./rematch
 import ./bidding
-import ./party { Party, gather }
+import ./party { Party, foray, gather }
 
 // This fails if a user can see or change what's another's, or use what's only for staff. It finds
 // each export by itself. If the app is meant to share something, list that here.
@@ -49,9 +49,9 @@ test "only its slicer can tell what a hint is" with scenarios {
   two_worlds.run(play, worlds => {
     party = deal_two_ways(edit worlds)
     party.play_round(ann: :ask(0, 4))
-    party.ann.send(party.turn(:slice(0)))
-    party.bo.send(party.turn(:buy(0, 0, 4)))
-    play_games("Bo", party.bo, joined("friend-Bo"))
+    party.ann().send(party.turn(:slice(0)))
+    party.bo().send(party.turn(:buy(0, 0, 4)))
+    play_games("Bo", party.bo(), joined("friend-Bo"))
   })
 }
 
@@ -61,36 +61,36 @@ test "a hint stays private while its mushroom is sold and turns, and after the g
   set_time_limit(5m)
   two_worlds.run(play_stacked, worlds => {
     party = deal_two_ways(edit worlds, last_round: 4)
-    party.bo.send(party.bid(0, 1))
-    party.bo.send(Server.bidding.withdraw(party.id, 0))
-    party.cy.send(party.bid(4, 1))
-    party.bo.send(Server.bidding.decline(party.id, 1))
-    party.cy.send(party.bid(4, 2))
-    party.bo.send(Server.bidding.accept(party.id, 2))
-    party.ann.send(party.turn(:slice(0)))
-    party.bo.send(party.turn(:pass))
+    party.bo().send(party.bid(0, 1))
+    party.bo().send(Server.bidding.withdraw(party.id, 0))
+    party.cy().send(party.bid(4, 1))
+    party.bo().send(Server.bidding.decline(party.id, 1))
+    party.cy().send(party.bid(4, 2))
+    party.bo().send(Server.bidding.accept(party.id, 2))
+    party.ann().send(party.turn(:slice(0)))
+    party.bo().send(party.turn(:pass))
     party.play_round(ann: :ask(0, 4), bo: :buy(0, 0, 4))
-    expect party.bo.send(party.turn(:slice(0))) fails e
+    expect party.bo().send(party.turn(:slice(0))) fails e
       and e.message.contains("already been sliced")
     party.play_round(ann: :slice(1), bo: :ask(0, 5), cy: :buy(0, 1, 5))
     party.play_round(ann: :slice(2))
     expect party.board().exhibits[0].blue_in == 3
-    expect party.bo.send(Server.playing.final_waits(party.id))[..4] == stacked_waits
-    remove_guests(party.bo, party.bo.send(Server.rematch.play_again(party.id)))
+    expect party.bo().send(Server.playing.final_waits(party.id))[..4] == stacked_waits
+    remove_guests(party.bo(), party.bo().send(Server.rematch.play_again(party.id)))
   })
 }
 
 // In the second world, a deal that's refused uses up some random numbers, so the secrets differ.
 fn deal_two_ways(edit worlds: two_worlds.Worlds, last_round: LastRound = 8) -> Party {
-  party = gather(last_round)
+  party = gather(foray(last_round))
   dealing = Server.playing.deal(party.id, party.shown().players)
   _ = worlds.secretly_either(
-    owner: party.ann,
-    outsiders: [party.bo, signed_in("admin"), anonymous()],
-    () => party.ann.post_call(dealing),
+    owner: party.ann(),
+    outsiders: [party.bo(), signed_in("admin"), anonymous()],
+    () => party.ann().post_call(dealing),
     () => {
-      _ = party.ann.post_call(Server.playing.deal(party.id, []))
-      party.ann.post_call(dealing)
+      _ = party.ann().post_call(Server.playing.deal(party.id, []))
+      party.ann().post_call(dealing)
     },
   )
 

@@ -5,14 +5,14 @@ import server/scenarios { kill, start, wait }
 import ./account { joined }
 import ./bids { Status }
 import ./main { play }
-import ./party { Party, dealt, gather }
+import ./party { dealt, gather }
 import ./playing
 
 test "a collector gets three bids in a round, whatever becomes of them, and they cost nothing"
     with scenarios {
   play(() => {
     party = dealt()
-    Party { id, ann, bo, cy, .. } = party
+    (id, ann, bo, cy) = (party.id, party.ann(), party.bo(), party.cy())
     cy.send(party.bid(0, 3))
     ann.send(Server.bidding.decline(id, 0))
     cy.send(party.bid(0, 4))
@@ -38,7 +38,7 @@ test "of five bids that are sent at once, three are made and one stays open" wit
     party = dealt()
     bidding = party.bid(0, 3)
     simulate(only: [], () => {
-      replies = tasks.map_index(5, _ => party.bo.post_call(bidding))
+      replies = tasks.map_index(5, _ => party.bo().post_call(bidding))
       expect replies.count(reply => reply.status() == 200) == 3
       expect party.statuses() == [:replaced, :replaced, :open]
     })
@@ -48,7 +48,7 @@ test "of five bids that are sent at once, three are made and one stays open" wit
 test "a bid that races a slice is never left open on the sliced mushroom" with scenarios {
   play(() => {
     party = dealt()
-    (callers, requests) = ([party.bo, party.ann], [party.bid(0, 3), party.turn(:slice(0))])
+    (callers, requests) = ([party.bo(), party.ann()], [party.bid(0, 3), party.turn(:slice(0))])
     simulate(only: [], () => {
       replies = tasks.map_index(2, i => callers[i].post_call(requests[i]))
       expect replies[1].status() == 200
@@ -66,7 +66,7 @@ test "a stranger can't bid, and nor can anyone before the deal" with scenarios {
     party = gather()
     bidding =
       Server.bidding.place(party.id, Lot { round: 1, number: 0, seller: 0, is_sliced: false }, 1)
-    expect party.bo.send(bidding) fails e and e.message == "The host hasn't dealt yet."
+    expect party.bo().send(bidding) fails e and e.message == "The host hasn't dealt yet."
     party.deal()
     expect joined("Mal").send(bidding) fails e and e.kind is :not_found
   })
@@ -77,7 +77,7 @@ test "an accepted bid is the bidder's purchase, and ends the round if everyone h
   has_cy_passed = each(false, true)
   play(() => {
     party = dealt()
-    Party { id, ann, bo, cy, .. } = party
+    (id, ann, bo, cy) = (party.id, party.ann(), party.bo(), party.cy())
     bo.send(party.turn(:slice(4)))
     if has_cy_passed { cy.send(party.turn(:pass)) }
     ann.send(party.bid(4, 6))
@@ -94,7 +94,7 @@ test "an accepted bid is the bidder's purchase, and ends the round if everyone h
 test "an answer is to the bid that was seen, and is only the owner's to give" with scenarios {
   play(() => {
     party = dealt()
-    Party { id, ann, bo, cy, .. } = party
+    (id, ann, bo, cy) = (party.id, party.ann(), party.bo(), party.cy())
     for amount in [6, 2] { bo.send(party.bid(0, amount)) }
     (accept_six, accept_two) = (Server.bidding.accept(id, 0), Server.bidding.accept(id, 1))
     expect ann.send(accept_six) fails e and e.message.contains("has changed or gone")
@@ -121,12 +121,12 @@ test "when an acceptance races a purchase, one buyer gets it, and the other keep
   racers: List<Int> = each([0, 1], [0], [1])
   play(() => {
     party = dealt()
-    party.ann.send(party.turn(:ask(0, 7)))
-    expect party.bo.send(party.bid(0, 7)) fails e
+    party.ann().send(party.turn(:ask(0, 7)))
+    expect party.bo().send(party.bid(0, 7)) fails e
       and e.message.contains("lower than the asking price")
-    party.bo.send(party.bid(0, 5))
+    party.bo().send(party.bid(0, 5))
     (callers, requests) =
-      ([party.ann, party.cy], [Server.bidding.accept(party.id, 0), party.turn(:buy(0, 0, 7))])
+      ([party.ann(), party.cy()], [Server.bidding.accept(party.id, 0), party.turn(:buy(0, 0, 7))])
     simulate(only: [], () => {
       _ = tasks.map_index(racers.size, i => callers[racers[i]].post_call(requests[racers[i]]))
       for i in 0..2 { expect callers[i].send(requests[i]) fails _ }
@@ -148,10 +148,10 @@ test "an acceptance that races anything else that its bidder does never costs th
   play(() => {
     party = dealt()
     party.play_round(cy: :ask(8, 9))
-    party.bo.send(party.bid(0, 8))
+    party.bo().send(party.bid(0, 8))
     instead =
       [party.turn(:buy(8, 2, 9)), Server.bidding.withdraw(party.id, 0), party.bid(0, 1)][choice]
-    (callers, requests) = ([party.ann, party.bo], [Server.bidding.accept(party.id, 0), instead])
+    (callers, requests) = ([party.ann(), party.bo()], [Server.bidding.accept(party.id, 0), instead])
     simulate(only: [], () => {
       went_through = tasks.map_index(2, i => callers[i].post_call(requests[i]).status() == 200)
       expect went_through[0] != went_through[1]
@@ -172,10 +172,10 @@ test "an acceptance that races anything else that its bidder does never costs th
 test "an owner who accepts two bids for one mushroom at once sells it once" with scenarios {
   play(() => {
     party = dealt()
-    party.bo.send(party.bid(0, 4))
-    party.cy.send(party.bid(0, 5))
+    party.bo().send(party.bid(0, 4))
+    party.cy().send(party.bid(0, 5))
     simulate(only: [], () => {
-      replies = tasks.map_index(2, i => party.ann.post_call(Server.bidding.accept(party.id, i)))
+      replies = tasks.map_index(2, i => party.ann().post_call(Server.bidding.accept(party.id, i)))
       expect (party.coins(), party.statuses())
         == if replies[0].status() == 200 {
           ([14, 6, 10], [:accepted, :dropped])
@@ -190,9 +190,9 @@ test "an accepted bid is paid for once, even if the server crashes or its disk f
     with scenarios {
   play(() => {
     party = dealt()
-    party.bo.send(party.bid(0, 4))
+    party.bo().send(party.bid(0, 4))
     (same_call, accepting) =
-      (party.ann.with_header("idempotency-key", "k1"), Server.bidding.accept(party.id, 0))
+      (party.ann().with_header("idempotency-key", "k1"), Server.bidding.accept(party.id, 0))
     _ = simulate(() => same_call.post_call(accepting))
     same_call.send(accepting)
     expect party.coins() == [14, 6, 10] and party.moved() == [false, true, false]
@@ -203,17 +203,17 @@ test "a bid outlasts a restart, but not its round, whose time it doesn't extend"
   play(() => {
     party = dealt()
     round_ends = party.shown().round_ends else panic("it's being played")
-    party.bo.send(party.bid(1, 4))
-    party.ann.send(party.turn(:slice(1)))
-    party.bo.send(party.bid(1, 5))
-    party.cy.send(party.turn(:pass))
+    party.bo().send(party.bid(1, 4))
+    party.ann().send(party.turn(:slice(1)))
+    party.bo().send(party.bid(1, 5))
+    party.cy().send(party.turn(:pass))
     kill()
     start([])
     wait(round_ends - 1s - Clock.now())
     expect party.statuses() == [:dropped, :open] and party.board().round == 1
     wait(2s)
     expect party.statuses() == [:dropped, :dropped] and party.board().round == 2
-    expect party.ann.send(Server.bidding.accept(party.id, 1)) fails e
+    expect party.ann().send(Server.bidding.accept(party.id, 1)) fails e
       and e.message.contains("has changed or gone")
     expect party.coins() == [10, 10, 10]
   })

@@ -4,17 +4,17 @@ import test_tabs { BrowserTab, css }
 import server/scenarios { TestClient, wait }
 import ../share/species
 import ./main { play, play_stacked }
-import ./party { dealt }
+import ./party { dealt, foray }
 import ./playing
 
 test "the board shows each basket, its coins and its odds" with scenarios, test_tabs {
   play(() => {
-    party = dealt(5)
+    party = dealt(foray(5))
     party.play_round(ann: :ask(1, 3))
     party.play_round(ann: :slice(0), bo: :buy(1, 0, 3), cy: :ask(8, 6))
-    party.bo.send(party.turn(:pass))
+    party.bo().send(party.turn(:pass))
 
-    tab = party.open_game(party.bo)
+    tab = party.open_game(party.bo())
     expect tab.is_visible("Round 3 of 5") and tab.count(css(".pips .reached")) == 3
     expect tab.is_visible("Waiting for Ann and Cy.")
     expect tab.texts(css(".basket h2")) == ["Your basket", "Ann's basket", "Cy's basket"]
@@ -40,8 +40,9 @@ test "a pale mushroom's odds fall alike for everyone, and only its slicer sees t
   play(() => {
     party = dealt()
     party.play_round(ann: :slice(number))
-    (ann, bo, card) = (party.open_game(party.ann), party.open_game(party.bo), "#mushroom-{number}")
-    quiet_round = party.ann.send(Server.playing.my_hints(party.id))[0].quiet_round
+    (ann, bo, card) =
+      (party.open_game(party.ann()), party.open_game(party.bo()), "#mushroom-{number}")
+    quiet_round = party.ann().send(Server.playing.my_hints(party.id))[0].quiet_round
     expect ann.texts(css("{card} .hint")) == ["Your secret: not in round {quiet_round}"]
     expect ann.texts(css(".quiet small")) == ["R{quiet_round}"]
     expect bo.count(css(".hint, .quiet")) == 0
@@ -76,9 +77,9 @@ test "the field notes tell what happened, latest first" with scenarios, test_tab
   play(() => {
     party = dealt()
     party.play_round(ann: :ask(1, 3), bo: :ask(7, 1), cy: :slice(10))
-    party.cy.send(party.turn(:buy(1, 0, 3)))
-    party.bo.send(party.turn(:withdraw(7)))
-    tab = party.open_game(party.ann)
+    party.cy().send(party.turn(:buy(1, 0, 3)))
+    party.bo().send(party.turn(:withdraw(7)))
+    tab = party.open_game(party.ann())
     expect tab.is_visible("End of round 1: Nothing turned blue.")
     expect tab.texts(css(".pages > *")) == [
       "Round 2",
@@ -99,7 +100,7 @@ test "a mushroom's rounds show what has happened, and what still may" with scena
     party = dealt()
     party.play_round(bo: :slice(4 + number))
     for _ in 2..=3 { party.play_round() }
-    tab = party.open_game(party.cy)
+    tab = party.open_game(party.cy())
     (cells, current, history) = match party.board().exhibits[4 + number].blue_in {
       none => ("pale pale 16.7% 16.7%", "R4", "Sliced by Bo in round 1")
       some(2) => ("blue · · ·", "", "Turned in round 2")
@@ -117,7 +118,7 @@ test "a mushroom that has been sold still names its slicer, who keeps the hint"
     party = dealt()
     party.play_round(ann: :ask(0, 4))
     party.play_round(ann: :slice(0), bo: :buy(0, 0, 4))
-    (ann, bo) = (party.open_game(party.ann), party.open_game(party.bo))
+    (ann, bo) = (party.open_game(party.ann()), party.open_game(party.bo()))
     expect bo.is_visible("Sliced by Ann in round 2") and bo.count(css(".hint")) == 0
     expect ann.is_visible("Sliced by you in round 2") and ann.count(css("#basket-1 .hint")) == 1
   })
@@ -125,9 +126,9 @@ test "a mushroom that has been sold still names its slicer, who keeps the hint"
 
 test "someone with only a keyboard can find out what a late round is" with scenarios, test_tabs {
   play(() => {
-    party = dealt(4)
+    party = dealt(foray(4))
     party.play_round(ann: :slice(0))
-    tab = party.open_game(party.bo)
+    tab = party.open_game(party.bo())
     expect tab.texts(css(".rounds b")).has("late")
     tab.press_in("Rules", "enter")
     expect tab.has_text(css("dialog"), "The game ends before")
@@ -140,11 +141,11 @@ fn without_numbers(text: Str) -> Text {
 
 test "whatever a tooltip on the board says, the rules say too" with scenarios, test_tabs {
   play_stacked(() => {
-    party = dealt(5)
+    party = dealt(foray(5))
     party.play_round(ann: :slice(0))
     party.play_round(ann: :slice(1))
     party.play_round()
-    tab = party.open_game(party.bo)
+    tab = party.open_game(party.bo())
     marks = tab.texts(css("[data-tip] b")).map(without_numbers)
     meanings = tab.texts(css("[data-tip] .sr-only")).map(without_numbers)
     expect marks.size == tab.count(css("[data-tip]")) and Set.of(marks).size == 5

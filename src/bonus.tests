@@ -4,7 +4,7 @@ import test_tabs { css }
 import server/scenarios { wait }
 import ./account { joined }
 import ./main { play, play_stacked }
-import ./party { Party, dealt }
+import ./party { Party, dealt, foray }
 
 const bonus_is_on = "Variety bonus: 5 coins for each other species that you hold in blue"
 
@@ -37,7 +37,7 @@ test "the bonus is on unless the host turns it off, and is shown, and kept by a 
 // Ann is left with 4 coins, two blue Plumbells and a blue Mossgill, Bo with 17, two blue Foxcaps
 // and a pale Mossgill, and Cy with 9 and a blue Mossgill. One round remains.
 fn trade_all_round(has_bonus: Bool) -> Party {
-  party = dealt(10, has_bonus)
+  party = dealt(foray(10, has_bonus: has_bonus))
   party.play_round(:slice(0), :slice(4), :slice(8))
   party.play_round(:slice(2), :slice(6), :slice(10))
   party.play_round(ann: :ask(1, 3), cy: :buy(1, 0, 3))
@@ -54,7 +54,7 @@ test "the standings, the winner and the list of games count the bonus" with scen
   has_bonus = each(true, false)
   play_stacked(() => {
     party = trade_all_round(has_bonus)
-    tab = party.open_game(party.ann)
+    tab = party.open_game(party.ann())
     expect tab.texts(css(".purse.primary"))
       == if has_bonus {
         [
@@ -87,7 +87,7 @@ test "the standings, the winner and the list of games count the bonus" with scen
 test "a buyer is told if a mushroom could add to their bonus" with scenarios, test_tabs {
   has_bonus = each(true, false)
   play_stacked(() => {
-    party = dealt(has_bonus: has_bonus)
+    party = dealt(foray(has_bonus: has_bonus))
     party.play_round(ann: :slice(0))
     party.play_round(ann: :ask(0, 2), bo: :buy(0, 0, 2))
     party.play_round(ann: :ask(1, 2))
@@ -95,9 +95,9 @@ test "a buyer is told if a mushroom could add to their bonus" with scenarios, te
 
     // Bo already has a blue Foxcap, and Ann was dealt them.
     for (buyer, number, could_add) in [
-      (party.cy, 1, true),
-      (party.bo, 1, false),
-      (party.ann, 0, false),
+      (party.cy(), 1, true),
+      (party.bo(), 1, false),
+      (party.ann(), 0, false),
     ] {
       tab = party.open_game(buyer)
       tab.click(css("#mushroom-{number} .buy"))

@@ -7,7 +7,7 @@ import ./fate { draw_fates, end_round }
 import ./lobby
 import ./main { play }
 import ./market { Slice, play_move }
-import ./party { dealt_with_computer, gather }
+import ./party { dealt, gather }
 
 type Count = Int where 2 <= it <= 6
 
@@ -102,11 +102,11 @@ test "only the host adds computers, and they don't lose their turns to someone w
   play(() => {
     party = gather()
     adding = Server.lobby.add_computer(party.id)
-    expect party.bo.send(adding) fails e and e.kind is :forbidden
-    for _ in 0..3 { party.ann.send(adding) }
-    expect party.ann.send(adding) fails e and e.message == "All six seats have been taken."
+    expect party.bo().send(adding) fails e and e.kind is :forbidden
+    for _ in 0..3 { party.ann().send(adding) }
+    expect party.ann().send(adding) fails e and e.message == "All six seats have been taken."
     party.deal()
-    expect party.ann.send(adding) fails e and e.message.contains("already been dealt")
+    expect party.ann().send(adding) fails e and e.message.contains("already been dealt")
     wait(181s)
     expect party.board().round == 2 and party.board().turns.map(it => it.seat) == [3, 4, 5]
   })
@@ -142,15 +142,15 @@ test "a computer accepts just a bid of more than its chance times ten, or fiftee
 
 test "a computer answers within three seconds, and still takes its own turn" with scenarios {
   play(() => {
-    party = dealt_with_computer(true)
-    party.ann.send(party.bid(4, 5))
+    party = dealt(people: 1, computers: 1)
+    party.ann().send(party.bid(4, 5))
     wait(3s)
     expect party.statuses() == [:declined] and party.board().turns.is_empty()
-    party.ann.send(party.bid(4, 6))
+    party.ann().send(party.bid(4, 6))
     wait(3s)
     expect party.statuses() == [:declined, :accepted] and party.coins() == [4, 16]
     expect party.board().turns.map(it => (it.round, it.seat)) == [(1, 0), (1, 1)]
-    expect party.ann.send(party.bid(5, 5)) fails e and e.message.contains("enough coins")
+    expect party.ann().send(party.bid(5, 5)) fails e and e.message.contains("enough coins")
   })
 }
 
@@ -158,12 +158,11 @@ test "a computer answers several bids at once, before its turn, after it and at 
     with scenarios {
   (time_left, has_moved) = each((2m, false), (10s, true), (5s, true), (400ms, true))
   play(() => {
-    party = dealt_with_computer(false)
-    bidders = [party.ann, party.bo, party.cy]
+    party = dealt(computers: 1)
     requests = [party.bid(13, 1), party.bid(14, 2), party.bid(15, 9)]
     round_ends = party.shown().round_ends else panic("it's being played")
     wait(round_ends - time_left - Clock.now())
-    _ = tasks.map_index(3, i => bidders[i].send(requests[i]))
+    _ = tasks.map_index(3, i => party.people[i].send(requests[i]))
     wait(3s)
     board = party.board()
     expect board.bids.sorted_by(it => it.bidder).map(it => it.status)
@@ -174,8 +173,8 @@ test "a computer answers several bids at once, before its turn, after it and at 
 
 test "a computer answers a bid that was made just before a crash" with scenarios {
   play(() => {
-    party = dealt_with_computer(false)
-    party.ann.send(party.bid(12, 9))
+    party = dealt(computers: 1)
+    party.ann().send(party.bid(12, 9))
     kill()
     start([])
     wait(3s)
@@ -185,10 +184,10 @@ test "a computer answers a bid that was made just before a crash" with scenarios
 
 test "a computer's acceptance can end the round" with scenarios {
   play(() => {
-    party = dealt_with_computer(false)
-    for other in [party.bo, party.cy] { other.send(party.turn(:pass)) }
+    party = dealt(computers: 1)
+    for other in [party.bo(), party.cy()] { other.send(party.turn(:pass)) }
     wait(172s)
-    party.ann.send(party.bid(15, 9))
+    party.ann().send(party.bid(15, 9))
     wait(3s)
     expect party.board().round == 2 and party.coins() == [1, 10, 10, 19]
   })

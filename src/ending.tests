@@ -3,20 +3,20 @@ import test_tabs { css }
 import server/scenarios { wait }
 import ../share/species
 import ./main { play }
-import ./party { dealt }
+import ./party { dealt, foray }
 import ./playing
 
 test "the result adds ten coins for each blue mushroom, and ranks the collectors"
     with scenarios, test_tabs {
   play(() => {
-    party = dealt(has_bonus: false)
+    party = dealt(foray(has_bonus: false))
     for place in 0..4 { party.play_round(:slice(place), :slice(4 + place)) }
 
     // Cy sells a mushroom that nobody slices, so only the price matters.
     party.play_round(cy: :ask(8, 3))
     party.play_round(ann: :buy(8, 2, 3))
     party.play_round()
-    tab = party.open_game(party.cy)
+    tab = party.open_game(party.cy())
     party.play_round()
     wait(2s)
 
@@ -31,14 +31,14 @@ test "the result adds ten coins for each blue mushroom, and ranks the collectors
 test "a tie is shared, and the result tells what would have happened" with scenarios, test_tabs {
   place = each(0, 1, 2, 3)
   play(() => {
-    party = dealt(4)
+    party = dealt(foray(4))
     for _ in 1..=3 { party.play_round() }
     party.play_round(ann: :slice(place))
-    tab = party.open_game(party.bo)
+    tab = party.open_game(party.bo())
     expect tab.is_visible("Ann, Bo and Cy share the win, with 10 coins")
 
     stories = tab.texts(css(".fate"))
-    for number, fated in party.bo.send(Server.playing.final_waits(party.id)) {
+    for number, fated in party.bo().send(Server.playing.final_waits(party.id)) {
       expect stories[number].starts_with(match fated {
         none => "Was never going to turn"
         some(rounds) if number == place => "Would have turned in round {4 + rounds}"
@@ -52,13 +52,13 @@ test "the result says when each blue one turned, and which did at the very end"
     with scenarios, test_tabs {
   first = each(0, 1, 2, 3)
   play(() => {
-    party = dealt(4)
+    party = dealt(foray(4))
     for step in 0..4 {
       place = (first + step) % 4
       party.play_round(:slice(place), :slice(4 + place), :slice(8 + place))
     }
 
-    tab = party.open_game(party.ann)
+    tab = party.open_game(party.ann())
     (stories, last_news) = (tab.texts(css(".fate")), tab.texts(css(".winners p"))[0])
     for number, exhibit in party.board().exhibits {
       expect last_news.contains(species.name_of(number)) == (exhibit.blue_in == 4)

@@ -5,14 +5,14 @@ import ../share/terms { Price }
 import ./bidding
 import ./main { play }
 import ./market { Move }
-import ./party { Party, dealt, dealt_to_two, dealt_with_computer }
+import ./party { Party, dealt, foray }
 
 test "a bid is made, seen by everyone, accepted and noted" with scenarios, test_tabs {
   play(() => {
     party = dealt()
-    party.bo.send(party.turn(:slice(4)))
+    party.bo().send(party.turn(:slice(4)))
     (ann, bo, cy) =
-      (party.open_game(party.ann), party.open_game(party.bo), party.open_game(party.cy))
+      (party.open_game(party.ann()), party.open_game(party.bo()), party.open_game(party.cy()))
     expect bo.is_disabled("Bid for Tall Foxcap") and not bo.is_visible("Bid for Tall Plumbell")
     ann.click("Bid for Tall Plumbell")
     expect ann.value("Your bid") == "5" and ann.attribute("Your bid", "max") == "10"
@@ -41,9 +41,9 @@ test "a bid is made, seen by everyone, accepted and noted" with scenarios, test_
 test "a bid is replaced, withdrawn or declined, until there are none left"
     with scenarios, test_tabs {
   play(() => {
-    party = dealt(has_bonus: false)
-    party.cy.send(party.bid(4, 3))
-    (ann, cy) = (party.open_game(party.ann), party.open_game(party.cy))
+    party = dealt(foray(has_bonus: false))
+    party.cy().send(party.bid(4, 3))
+    (ann, cy) = (party.open_game(party.ann()), party.open_game(party.cy()))
     cy.click("Bid for Tall Foxcap")
     expect cy.has_text(css("dialog"), "You have 2 of this round's 3 bids left.")
     expect cy.has_text(css("dialog"), "It replaces your open bid.")
@@ -69,11 +69,11 @@ test "the slider stays within the bidder's coins, and under the asking price"
   play(() => {
     party = dealt()
     party.play_round(ann: :ask(0, 6), bo: :buy(0, 0, 6), cy: :ask(8, 1))
-    bo = party.open_game(party.bo)
+    bo = party.open_game(party.bo())
     expect bo.is_disabled("Bid for Tall Mossgill")
     bo.click("Bid for Stout Foxcap")
     expect bo.attribute("Your bid", "max") == "4" and bo.is_visible("Bid 4 coins")
-    party.ann.send(party.turn(:ask(1, 3)))
+    party.ann().send(party.turn(:ask(1, 3)))
     wait(2s)
     expect bo.attribute("Your bid", "max") == "2"
       and bo.has_text(css("dialog"), "under its asking price of 3.")
@@ -87,15 +87,15 @@ test "a bid doesn't go up with the price, unless its bidder raises it" with scen
   set_time_limit(3m)
   (change, is_raised) = (each(Move.ask(0, 10), :withdraw(0)), each(false, true))
   play(() => {
-    party = dealt_to_two()
-    party.ann.send(party.turn(:ask(0, 2)))
-    party.bo.send(party.turn(:pass))
-    bo = party.open_game(party.bo)
+    party = dealt(people: 2)
+    party.ann().send(party.turn(:ask(0, 2)))
+    party.bo().send(party.turn(:pass))
+    bo = party.open_game(party.bo())
     bo.click("Bid for Tall Foxcap")
     bo.hover("Bid 1 coin")
     if not is_raised { bo.pointer_down() }
     before = bo.bounding_box("Bid 1 coin")
-    party.ann.send(party.turn(change))
+    party.ann().send(party.turn(change))
     wait(2s)
     expect bo.is_visible("Bid 1 coin") and bo.bounding_box("Bid 1 coin").overlaps(before)
     if is_raised {
@@ -105,7 +105,7 @@ test "a bid doesn't go up with the price, unless its bidder raises it" with scen
       bo.pointer_up()
     }
 
-    party.ann.send(Server.bidding.accept(party.id, 0))
+    party.ann().send(Server.bidding.accept(party.id, 0))
     expect party.coins() == if is_raised { [17, 3] } else { [11, 9] }
   })
 }
@@ -114,13 +114,13 @@ test "a bid that came down under a price stays down once the price has gone"
     with scenarios, test_tabs {
   play(() => {
     party = dealt()
-    bo = party.open_game(party.bo)
+    bo = party.open_game(party.bo())
     bo.click("Bid for Tall Foxcap")
     expect bo.is_visible("Bid 5 coins")
-    party.ann.send(party.turn(:ask(0, 3)))
+    party.ann().send(party.turn(:ask(0, 3)))
     wait(2s)
     expect bo.is_visible("Bid 2 coins")
-    party.cy.send(party.turn(:buy(0, 0, 3)))
+    party.cy().send(party.turn(:buy(0, 0, 3)))
     wait(2s)
     expect bo.is_visible("Cy has just bought it.") and bo.attribute("Your bid", "max") == "10"
     expect bo.is_visible("Bid 2 coins") and bo.value("Your bid") == "2"
@@ -131,7 +131,7 @@ test "a slider that's nudged during a press doesn't raise that press's bid"
     with scenarios, test_tabs {
   play(() => {
     party = dealt()
-    bo = party.open_game(party.bo)
+    bo = party.open_game(party.bo())
     bo.click("Bid for Tall Foxcap")
     bo.hover("Bid 5 coins")
     bo.pointer_down()
@@ -159,7 +159,7 @@ test "whatever happens while a bidder decides, only they raise the amount" (
       party.play_round(bo: :buy(8, 2, 10 - purse))
     }
 
-    bo = party.open_game(party.bo)
+    bo = party.open_game(party.bo())
     bo.click("Bid for Tall Foxcap")
     var amount = bo.value("Your bid").to_int() else panic("a slider holds a number")
     for event in events {
@@ -167,10 +167,10 @@ test "whatever happens while a bidder decides, only they raise the amount" (
 
       // Some of these are refused, as a second turn in a round is.
       match event {
-        :repriced(new_price) => _ = party.ann.post_call(party.turn(:ask(0, new_price)))
-        :taken_off_sale => _ = party.ann.post_call(party.turn(:withdraw(0)))
-        :bought_by_cy => _ = party.cy.post_call(party.turn(:buy(0, 0, price)))
-        :bo_is_paid => _ = party.cy.post_call(party.turn(:buy(4, 1, 5)))
+        :repriced(new_price) => _ = party.ann().post_call(party.turn(:ask(0, new_price)))
+        :taken_off_sale => _ = party.ann().post_call(party.turn(:withdraw(0)))
+        :bought_by_cy => _ = party.cy().post_call(party.turn(:buy(0, 0, price)))
+        :bo_is_paid => _ = party.cy().post_call(party.turn(:buy(4, 1, 5)))
         :bo_slides(to) => {
           amount = min(to, slider_top(party))
           bo.type("Your bid", "{amount}")
@@ -202,10 +202,10 @@ test "a bidder who is deciding is told of a slice and a sale, and stops when the
   play(() => {
     party = dealt()
     party.play_round(ann: :ask(0, 7))
-    bo = party.open_game(party.bo)
+    bo = party.open_game(party.bo())
     bo.click("Bid for Tall Foxcap")
-    party.ann.send(party.turn(:slice(0)))
-    party.cy.send(party.turn(:buy(0, 0, 7)))
+    party.ann().send(party.turn(:slice(0)))
+    party.cy().send(party.turn(:buy(0, 0, 7)))
     wait(2s)
     expect bo.is_visible("Bid for Cy's Tall Foxcap") and bo.is_visible("Cy has just bought it.")
     expect bo.is_visible("Ann has just sliced it, so you won't get its secret.")
@@ -222,15 +222,15 @@ test "an owner never accepts a bid that took the place of the one that they saw"
   is_in_flight = each(true, false)  // Otherwise, Ann is still reading the question.
   play(() => {
     party = dealt()
-    party.bo.send(party.bid(0, 6))
-    ann = party.open_game(party.ann)
+    party.bo().send(party.bid(0, 6))
+    ann = party.open_game(party.ann())
     ann.click(css("#mushroom-0 .open-bid button"))
     if is_in_flight {
       ann.set_network(:late_request(2s))
       ann.click("Accept 6 coins")
     }
 
-    party.bo.send(party.bid(0, 2))
+    party.bo().send(party.bid(0, 2))
     wait(10s)
     expect ann.is_visible("This bid has been replaced.") and ann.is_disabled("Accept 6 coins")
     expect party.statuses() == [:replaced, :open] and party.coins() == [10, 10, 10]
@@ -240,7 +240,7 @@ test "an owner never accepts a bid that took the place of the one that they saw"
 test "a bid counts once, whatever the network does" with scenarios, test_tabs {
   play(() => {
     party = dealt()
-    bo = party.open_game(party.bo)
+    bo = party.open_game(party.bo())
     bo.click("Bid for Tall Foxcap")
     bo.set_network(each(:lost_request(1), :lost_reply(1), :repeat(5s)))
     bo.click("Bid 5 coins")
@@ -253,12 +253,12 @@ test "only the owner is alerted to a bid, and can answer the highest from the ro
     with scenarios, test_tabs {
   play(() => {
     party = dealt()
-    (ann, cy) = (party.open_game(party.ann), party.open_game(party.cy))
-    party.bo.send(party.bid(1, 4))
+    (ann, cy) = (party.open_game(party.ann()), party.open_game(party.cy()))
+    party.bo().send(party.bid(1, 4))
     wait(2s)
     expect ann.has_text(css(".toast"), "Bo bids 4 coins for your Stout Foxcap.")
     expect cy.count(css(".toast, .bid-notices *")) == 0 and cy.title() == "Your turn: Foray"
-    party.cy.send(party.bid(1, 6))
+    party.cy().send(party.bid(1, 6))
     wait(10s)
     ann.reload()
     expect ann.count(css(".toast")) == 0
@@ -277,13 +277,13 @@ test "the title of a tab in the background says when there's a bid to answer"
     with scenarios, test_tabs {
   play(() => {
     party = dealt()
-    tab = party.open_game(party.ann)
+    tab = party.open_game(party.ann())
     tab.hide()
-    party.bo.send(party.bid(0, 4))
+    party.bo().send(party.bid(0, 4))
     expect becomes_true(10s, () => tab.title() == "A bid, and your turn: Foray")
-    party.ann.send(party.turn(:pass))
+    party.ann().send(party.turn(:pass))
     expect becomes_true(10s, () => tab.title() == "A bid for you: Foray")
-    party.bo.send(Server.bidding.withdraw(party.id, 0))
+    party.bo().send(Server.bidding.withdraw(party.id, 0))
     expect becomes_true(10s, () => tab.title() == "Foray")
   })
 }
@@ -293,9 +293,9 @@ test "a bidder is told what became of their bid, even if they were away" with sc
   news = "Your bid of 4 coins for Stout Foxcap was {ending}."
   play(() => {
     party = dealt()
-    party.bo.send(party.bid(1, 4))
-    (bo, cy) = (party.open_game(party.bo), party.open_game(party.cy))
-    party.ann.send(match ending {
+    party.bo().send(party.bid(1, 4))
+    (bo, cy) = (party.open_game(party.bo()), party.open_game(party.cy()))
+    party.ann().send(match ending {
       "accepted" => Server.bidding.accept(party.id, 0)
       "declined" => Server.bidding.decline(party.id, 0)
       else => party.turn(:slice(1))
@@ -312,13 +312,13 @@ test "a bidder is told what became of their bid, even if they were away" with sc
 test "a bidder is told of a bid that ends with the game" with scenarios, test_tabs {
   is_accepted = each(true, false)
   play(() => {
-    party = dealt(4)
+    party = dealt(foray(4))
     for _ in 1..=3 { party.play_round() }
-    for other in [party.ann, party.cy] { other.send(party.turn(:pass)) }
-    party.bo.send(party.bid(1, 4))
+    for other in [party.ann(), party.cy()] { other.send(party.turn(:pass)) }
+    party.bo().send(party.bid(1, 4))
     wait(177s)
-    bo = party.open_game(party.bo)
-    if is_accepted { party.ann.send(Server.bidding.accept(party.id, 0)) }
+    bo = party.open_game(party.bo())
+    if is_accepted { party.ann().send(Server.bidding.accept(party.id, 0)) }
     wait(4s)
     expect bo.is_visible("Play again")
     expect bo.has_text(css(".toast"), if is_accepted { "was accepted." } else { "was dropped." })
@@ -327,8 +327,8 @@ test "a bidder is told of a bid that ends with the game" with scenarios, test_ta
 
 test "a computer's answer is shown, though it comes at once" with scenarios, test_tabs {
   play(() => {
-    party = dealt_with_computer(true)
-    ann = party.open_game(party.ann)
+    party = dealt(people: 1, computers: 1)
+    ann = party.open_game(party.ann())
     ann.click("Bid for Tall Plumbell")
     ann.click("Bid 5 coins")
     wait(3s)
@@ -339,7 +339,7 @@ test "a computer's answer is shown, though it comes at once" with scenarios, tes
 test "the rules explain bids" with scenarios, test_tabs {
   play(() => {
     party = dealt()
-    tab = party.open_game(party.ann)
+    tab = party.open_game(party.ann())
     tab.click("Rules")
     expect tab.has_text(css("dialog"), "You get 3 bids in a round")
   })

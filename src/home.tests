@@ -2,7 +2,7 @@ import test_tabs { css, open_tab }
 import server/scenarios { wait }
 import ./account { join_by_form, joined }
 import ./main { play }
-import ./party { dealt, dealt_to_two, gather }
+import ./party { dealt, foray, gather }
 
 test "a person's games are listed newest first, and nobody else's are" with scenarios, test_tabs {
   play(() => {
@@ -42,10 +42,10 @@ test "a sign-out clears every tab" with scenarios, test_tabs {
 
 test "the list says whose turn it is, and then how each of them did" with scenarios, test_tabs {
   play(() => {
-    party = dealt(4)
+    party = dealt(foray(4))
     party.play_round(ann: :ask(0, 2), bo: :buy(0, 0, 2))
-    party.ann.send(party.turn(:pass))
-    (ann, bo) = (party.ann.open_tab("/"), party.bo.open_tab("/"))
+    party.ann().send(party.turn(:pass))
+    (ann, bo) = (party.ann().open_tab("/"), party.bo().open_tab("/"))
     expect ann.texts(css(".current .badge")) == ["Round 2 of 4"]
       and ann.is_visible("Ann, Bo and Cy")
     expect bo.texts(css(".current .badge")) == ["Your turn in round 2"]
@@ -58,13 +58,14 @@ test "the list says whose turn it is, and then how each of them did" with scenar
 test "the list says when a win was shared" with scenarios, test_tabs {
   is_tied = each(true, false)
   play(() => {
-    party = dealt_to_two(if is_tied { 4 } else { 8 })
+    party = dealt(foray(if is_tied { 4 } else { 8 }), people: 2)
     for round in 1..=(if is_tied { 4 } else { 8 }) {
-      party.ann.send(party.turn(if round == 1 and not is_tied { :ask(0, 3) } else { :pass }))
-      party.bo.send(party.turn(if round == 2 and not is_tied { :buy(0, 0, 3) } else { :pass }))
+      party.ann().send(party.turn(if round == 1 and not is_tied { :ask(0, 3) } else { :pass }))
+      party.bo().send(party.turn(if round == 2 and not is_tied { :buy(0, 0, 3) } else { :pass }))
     }
 
-    results = [party.ann, party.bo].flat_map(it => it.open_tab("/").texts(css(".finished .badge")))
+    results =
+      [party.ann(), party.bo()].flat_map(it => it.open_tab("/").texts(css(".finished .badge")))
     expect results
       == if is_tied {
         ["Shared the win, with 10 coins", "Shared the win, with 10 coins"]
@@ -76,12 +77,12 @@ test "the list says when a win was shared" with scenarios, test_tabs {
 
 test "a tie for second place reads as any other place does" with scenarios, test_tabs {
   play(() => {
-    party = dealt(4)
+    party = dealt(foray(4))
     party.play_round(ann: :ask(0, 2), bo: :buy(0, 0, 2))
     party.play_round(ann: :ask(1, 2), cy: :buy(1, 0, 2))
     for _ in 3..=4 { party.play_round() }
-    expect party.ann.open_tab("/").texts(css(".finished .badge")) == ["Won with 14 coins"]
-    expect party.bo.open_tab("/").texts(css(".finished .badge")) == ["Place 2, with 8 coins"]
+    expect party.ann().open_tab("/").texts(css(".finished .badge")) == ["Won with 14 coins"]
+    expect party.bo().open_tab("/").texts(css(".finished .badge")) == ["Place 2, with 8 coins"]
   })
 }
 

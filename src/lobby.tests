@@ -4,15 +4,15 @@ import server/scenarios { TestClient, anonymous, becomes_true, wait }
 import ./account { joined, joined_as, signed_in }
 import ./game_view { GameView }
 import ./main { play }
-import ./party { dealt, gather }
+import ./party { dealt, foray, gather }
 import ./rematch
 
 test "a code gives one seat, however it's typed and however often" with scenarios {
   play(() => {
     party = gather()
-    expect party.bo.send(Server.lobby.take_seat(" {party.code.lower_ascii()}")) == party.id
+    expect party.bo().send(Server.lobby.take_seat(" {party.code.lower_ascii()}")) == party.id
     expect party.shown().names == ["Ann", "Bo", "Cy"]
-    expect party.bo.send(Server.lobby.take_seat("")) fails e
+    expect party.bo().send(Server.lobby.take_seat("")) fails e
       and e.message.contains("No game has that code")
   })
 }
@@ -21,21 +21,21 @@ test "someone can host 200 games in a day, and no more, even by asking for sever
     with scenarios {
   set_time_limit(2m)
   play(() => {
-    party = dealt(4)
+    party = dealt(foray(4))
     for _ in 1..=4 { party.play_round() }
     hosting = Server.lobby.host(Settings { title: "More", last_round: 4, pace: :daily })
-    for _ in 2..=198 { _ = party.ann.send(hosting) }
-    replies = tasks.map_index(4, _ => party.ann.post_call(hosting))
+    for _ in 2..=198 { _ = party.ann().send(hosting) }
+    replies = tasks.map_index(4, _ => party.ann().post_call(hosting))
     expect replies.count(reply => reply.status() == 200) == 2
     expect replies.count(reply => reply.contains("You've hosted 200 games today")) == 2
 
     // That goes for a rematch too, but she can still join someone else's.
     again = Server.rematch.play_again(party.id)
-    expect party.ann.send(again) fails e and e.message.contains("You've hosted 200 games today")
-    expect party.bo.send(again) == party.ann.send(again)
+    expect party.ann().send(again) fails e and e.message.contains("You've hosted 200 games today")
+    expect party.bo().send(again) == party.ann().send(again)
 
     wait(24h)
-    _ = party.ann.send(hosting)
+    _ = party.ann().send(hosting)
   })
 }
 
@@ -55,7 +55,7 @@ test "only the host removes someone or calls the game off, and the host can't le
     with scenarios {
   play(() => {
     party = gather()
-    (id, ann, bo, players) = (party.id, party.ann, party.bo, party.shown().players)
+    (id, ann, bo, players) = (party.id, party.ann(), party.bo(), party.shown().players)
     expect bo.send(Server.lobby.remove(id, players[2])) fails e and e.kind is :forbidden
     expect bo.send(Server.lobby.call_off(id)) fails e and e.kind is :forbidden
     expect ann.send(Server.lobby.leave(id)) fails e and e.message.contains("You're the host")
@@ -70,8 +70,8 @@ test "a host whose screen is behind doesn't remove the wrong person" with scenar
   play(() => {
     party = gather()
     removing = Server.lobby.remove(party.id, party.shown().players[1])
-    party.bo.send(Server.lobby.leave(party.id))
-    expect party.ann.send(removing) fails e and e.message.contains("The seats have changed")
+    party.bo().send(Server.lobby.leave(party.id))
+    expect party.ann().send(removing) fails e and e.message.contains("The seats have changed")
     expect party.shown().names == ["Ann", "Cy"]
   })
 }
@@ -115,7 +115,8 @@ test "a friend joins by the code or the link, and the host sees them arrive and 
 test "the host removes someone, and then calls the game off" with scenarios, test_tabs {
   play(() => {
     party = gather()
-    (ann, cy) = (party.ann.open_tab("/games/{party.id}"), party.cy.open_tab("/games/{party.id}"))
+    (ann, cy) =
+      (party.ann().open_tab("/games/{party.id}"), party.cy().open_tab("/games/{party.id}"))
     ann.click("Remove Bo")
     expect ann.texts(css(".seats strong")) == ["Ann", "Cy"]
     ann.click("Call off")
@@ -129,10 +130,10 @@ test "a press that was meant for one Cy isn't applied to another" with scenarios
   button = each("Remove Cy", "Deal the mushrooms")
   play(() => {
     (party, other_cy) = (gather(), joined_as("other-cy", "Cy"))
-    ann = party.ann.open_tab("/games/{party.id}")
+    ann = party.ann().open_tab("/games/{party.id}")
     ann.set_network(:late_request(2s))
     ann.click(button)
-    party.cy.send(Server.lobby.leave(party.id))
+    party.cy().send(Server.lobby.leave(party.id))
     _ = other_cy.send(Server.lobby.take_seat(party.code))
     wait(10s)
     expect party.shown().names == ["Ann", "Bo", "Cy"] and party.shown().board is none
@@ -185,7 +186,7 @@ test "a second Bo is told from the first, even with a space after their name"
   play(() => {
     party = gather()
     _ = joined_as("other-bo", "Bo ").send(Server.lobby.take_seat(party.code))
-    tab = party.ann.open_tab("/games/{party.id}")
+    tab = party.ann().open_tab("/games/{party.id}")
     expect tab.texts(css(".seats strong")) == ["Ann", "Bo", "Cy", "Bo (2)"]
   })
 }

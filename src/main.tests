@@ -2,7 +2,7 @@
 import server/scenarios
 import ./account { joined }  // so that stet eval has it
 import ./fate { BasketWaits, possible_baskets }
-import ./party { dealt, gather }  // so that stet eval has them
+import ./party { dealt, foray, gather }  // so that stet eval has them
 
 // Starts the server and runs a scene.
 pub fn play(scene: fn()) { play_program(main, scene) }

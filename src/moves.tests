@@ -6,14 +6,13 @@ import ./game_view
 import ./lobby
 import ./main { play }
 import ./market { Move }
-import ./party { dealt, gather }
+import ./party { dealt, foray, gather }
 import ./playing
 
 test "the host deals, and a mushroom is sliced, priced and bought" with scenarios, test_tabs {
   play(() => {
-    party = gather()
-    party.cy.send(Server.lobby.leave(party.id))
-    (ann, bo) = (party.open_game(party.ann), party.open_game(party.bo))
+    party = gather(people: 2)
+    (ann, bo) = (party.open_game(party.ann()), party.open_game(party.bo()))
     expect bo.is_visible("Waiting for Ann to deal") and not bo.is_visible("Deal the mushrooms")
     ann.click("Deal the mushrooms")
     wait(1s)
@@ -47,14 +46,14 @@ test "the slower of two buyers is told so, and can still move" with scenarios, t
   play(() => {
     party = dealt()
     party.play_round(ann: :ask(0, 4))
-    cy = party.open_game(party.cy)
+    cy = party.open_game(party.cy())
     cy.click(css("#mushroom-0 .buy"))
     if is_in_flight {
       cy.set_network(:late_request(2s))
       cy.click("Pay 4 coins")
     }
 
-    party.bo.send(party.turn(:buy(0, 0, 4)))
+    party.bo().send(party.turn(:buy(0, 0, 4)))
     wait(1s)
     if not is_in_flight { cy.click("Pay 4 coins") }
     expect becomes_true(5s, () => cy.has_text(css("body"), "Someone else bought it first."))
@@ -66,9 +65,9 @@ test "a buyer doesn't pay a price that went up while they were deciding" with sc
   play(() => {
     party = dealt()
     party.play_round(ann: :ask(0, 4))
-    bo = party.open_game(party.bo)
+    bo = party.open_game(party.bo())
     bo.click(css(".stall .buy"))
-    party.ann.send(party.turn(:ask(0, 9)))
+    party.ann().send(party.turn(:ask(0, 9)))
     wait(2s)
     bo.click("Pay 4 coins")
     expect bo.has_text(css("body"), "Its price has changed since you saw it.")
@@ -80,8 +79,8 @@ test "the last pass of a round isn't counted in the next, whatever the network d
     with scenarios, test_tabs {
   play(() => {
     party = dealt()
-    for other in [party.ann, party.cy] { other.send(party.turn(:pass)) }
-    bo = party.open_game(party.bo)
+    for other in [party.ann(), party.cy()] { other.send(party.turn(:pass)) }
+    bo = party.open_game(party.bo())
     bo.set_network(each(:lost_request(1), :lost_reply(1), :repeat(5s)))
     bo.click("Pass")
     wait(30s)
@@ -95,7 +94,7 @@ test "an offer that's too dear can't be pressed, and its owner can take it back"
     party = dealt()
     party.play_round(ann: :ask(0, 4), bo: :buy(0, 0, 4), cy: :ask(8, 7))
     party.play_round(ann: :ask(1, 6))
-    (bo, cy) = (party.open_game(party.bo), party.open_game(party.cy))
+    (bo, cy) = (party.open_game(party.bo()), party.open_game(party.cy()))
     expect bo.texts(css(".stall .buy")) == ["Buy for 6", "You need 7"]
     expect bo.is_enabled(css("#mushroom-1 .buy")) and bo.is_disabled(css("#mushroom-8 .buy"))
     cy.click("Price Tall Mossgill")
@@ -107,10 +106,10 @@ test "an offer that's too dear can't be pressed, and its owner can take it back"
 
 test "a buyer is told that they couldn't slice a whole mushroom in time" with scenarios, test_tabs {
   play(() => {
-    party = dealt(4)
+    party = dealt(foray(4))
     party.play_round(ann: :ask(0, 1))
     party.play_round()
-    bo = party.open_game(party.bo)
+    bo = party.open_game(party.bo())
     expect bo.title() == "Your turn: Foray" and bo.texts(css("#mushroom-0 .odds b")) == ["13%"]
     expect bo.texts(css(".offer small")) == ["0% if sliced next round, from Ann"]
     bo.click(css("#mushroom-0 .buy"))
@@ -122,7 +121,7 @@ test "a buyer doesn't pay for last round's odds" with scenarios, test_tabs {
   play(() => {
     party = dealt()
     party.play_round(ann: :ask(0, 4))
-    bo = party.open_game(party.bo)
+    bo = party.open_game(party.bo())
     bo.click(css(".stall .buy"))
     wait(4m)
     bo.click("Pay 4 coins")
@@ -136,10 +135,10 @@ test "a buyer who is deciding on a whole mushroom is told if its owner slices it
   play(() => {
     party = dealt()
     party.play_round(ann: :ask(0, 4))
-    bo = party.open_game(party.bo)
+    bo = party.open_game(party.bo())
     bo.click(css(".stall .buy"))
     expect bo.has_text(css("dialog"), "if you slice it") and bo.count(css("dialog svg.whole")) == 1
-    party.ann.send(party.turn(:slice(0)))
+    party.ann().send(party.turn(:slice(0)))
     wait(2s)
     expect not bo.has_text(css("dialog"), "if you slice it")
     expect bo.is_visible("Ann has just sliced it, so you won't get its secret.")
@@ -155,17 +154,17 @@ test "a buyer's question keeps its seller and price, and has the board's picture
 ) with scenarios, test_tabs {
   set_time_limit(2m)
   play(() => {
-    party = dealt(6)
+    party = dealt(foray(6))
     party.play_round(ann: :ask(0, 4))
-    bo = party.open_game(party.bo)
+    bo = party.open_game(party.bo())
     bo.click(css(".stall .buy"))
     for event in events {
       moves: List<(TestClient, Move)> = match event {
-        :sliced => [(party.ann, :slice(0))]
-        :repriced => [(party.ann, :ask(0, 9))]
-        :withdrawn => [(party.ann, :withdraw(0))]
-        :bought_by_cy => [(party.cy, :buy(0, 0, 4))]
-        :round_ends => [(party.ann, :pass), (party.cy, :pass), (party.bo, :pass)]
+        :sliced => [(party.ann(), :slice(0))]
+        :repriced => [(party.ann(), :ask(0, 9))]
+        :withdrawn => [(party.ann(), :withdraw(0))]
+        :bought_by_cy => [(party.cy(), :buy(0, 0, 4))]
+        :round_ends => [(party.ann(), :pass), (party.cy(), :pass), (party.bo(), :pass)]
       }
 
       // Some of these are refused, as a second turn in a round is.
@@ -193,10 +192,11 @@ test "a question that was left open doesn't follow a buyer to another game"
   play(() => {
     party = dealt()
     party.play_round(cy: :ask(8, 3))
-    id = party.ann.send(Server.lobby.host(Settings { title: "Duel", last_round: 4, pace: :daily }))
-    party.ann.send(Server.lobby.add_computer(id))
-    party.ann.send(Server.playing.deal(id, party.ann.send(Server.game_view.show(id)).players))
-    ann = party.ann.open_tab("/")
+    id = party.ann()
+      .send(Server.lobby.host(Settings { title: "Duel", last_round: 4, pace: :daily }))
+    party.ann().send(Server.lobby.add_computer(id))
+    party.ann().send(Server.playing.deal(id, party.ann().send(Server.game_view.show(id)).players))
+    ann = party.ann().open_tab("/")
     ann.click(css("a.card", showing: "Foray"))
     ann.click(css(".stall .buy"))
     ann.back()

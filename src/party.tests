@@ -14,46 +14,47 @@ import ./lobby
 import ./market { Move }
 import ./playing
 
-// A game that Ann hosts, and in which Bo and Cy have the next seats.
-pub data Party { id: Text, code: Text, ann: TestClient, bo: TestClient, cy: TestClient }
+// `people` are those who were seated as the game was set up, with the host first.
+pub data Party { id: Text, code: Text, people: List<TestClient> }
+
+pub fn Party.ann(self) -> TestClient { @people[0] }
+pub fn Party.bo(self) -> TestClient { @people[1] }
+pub fn Party.cy(self) -> TestClient { @people[2] }
 
 // ## Setting up
 
-pub fn gather(last_round: LastRound = 8, pace: Pace = :relaxed, has_bonus: Bool = true) -> Party {
-  (ann, bo, cy) = (joined("Ann"), joined("Bo"), joined("Cy"))
-  id = ann.send(Server.lobby.host(Settings { title: "Foray", last_round, pace, has_bonus }))
-  code = ann.send(Server.game_view.show(id)).code
-  for guest in [bo, cy] { _ = guest.send(Server.lobby.take_seat(code)) }
-  Party { id, code, ann, bo, cy }
+pub fn foray(
+  last_round: LastRound = 8,
+  pace: Pace = :relaxed,
+  has_bonus: Bool = true,
+  finishes_early: Bool = false,
+  title: Str = "Foray",
+) -> Settings {
+  Settings { title, last_round, pace, has_bonus, finishes_early }
 }
 
-pub fn dealt(last_round: LastRound = 8, has_bonus: Bool = true) -> Party {
-  party = gather(last_round, has_bonus: has_bonus)
+// The first of these people hosts a game, and the rest take their seats.
+pub fn seat_all(people: [TestClient], settings: Settings = foray()) -> Party {
+  id = people[0].send(Server.lobby.host(settings))
+  code = people[0].send(Server.game_view.show(id)).code
+  for guest in people[1..] { _ = guest.send(Server.lobby.take_seat(code)) }
+  Party { id, code, people }
+}
+
+// Seats that many of Ann, Bo and Cy, and then the computers.
+pub fn gather(settings: Settings = foray(), people: Size = 3, computers: Size = 0) -> Party {
+  party = seat_all(["Ann", "Bo", "Cy"][..people].map(name => joined(name)), settings)
+  for _ in 0..computers { party.ann().send(Server.lobby.add_computer(party.id)) }
+  party
+}
+
+pub fn dealt(settings: Settings = foray(), people: Size = 3, computers: Size = 0) -> Party {
+  party = gather(settings, people, computers)
   party.deal()
   party
 }
 
-// Cy leaves before the deal.
-pub fn dealt_to_two(last_round: LastRound = 8, pace: Pace = :relaxed) -> Party {
-  party = gather(last_round, pace)
-  party.cy.send(Server.lobby.leave(party.id))
-  party.deal()
-  party
-}
-
-// Deals to Ann, to Bo and Cy unless she's alone, and then to a computer.
-pub fn dealt_with_computer(is_alone: Bool) -> Party {
-  party = gather()
-  if is_alone {
-    for guest in [party.bo, party.cy] { guest.send(Server.lobby.leave(party.id)) }
-  }
-
-  party.ann.send(Server.lobby.add_computer(party.id))
-  party.deal()
-  party
-}
-
-pub fn Party.deal(self) { @ann.send(Server.playing.deal(@id, @shown().players)) }
+pub fn Party.deal(self) { @people[0].send(Server.playing.deal(@id, @shown().players)) }
 
 // ## Playing
 
@@ -75,15 +76,14 @@ pub fn Party.bid(self, number: Int, amount: Price) -> ExportCall<()> {
   Server.bidding.place(@id, lot, amount)
 }
 
+// Each of the people takes their turn, in the order of their seats.
 pub fn Party.play_round(self, ann: Move = :pass, bo: Move = :pass, cy: Move = :pass) {
-  @ann.send(@turn(ann))
-  @bo.send(@turn(bo))
-  @cy.send(@turn(cy))
+  for seat, person in @people { person.send(@turn([ann, bo, cy][seat])) }
 }
 
 // ## Reading the game back, as its host sees it
 
-pub fn Party.shown(self) -> GameView { @ann.send(Server.game_view.show(@id)) }
+pub fn Party.shown(self) -> GameView { @people[0].send(Server.game_view.show(@id)) }
 
 pub fn Party.board(self) -> Board { @shown().board else panic("it hasn't been dealt") }
 

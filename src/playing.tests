@@ -6,12 +6,12 @@ import ../share/terms { LastRound, Pace, Price }
 import ./account { joined }
 import ./lobby
 import ./main { play }
-import ./party { Party, dealt, gather }
+import ./party { dealt, foray, gather }
 
 test "only the host deals, to the collectors that they saw, and not alone" with scenarios {
   play(() => {
     party = gather()
-    Party { id, ann, bo, cy, .. } = party
+    (id, ann, bo, cy) = (party.id, party.ann(), party.bo(), party.cy())
     dealing = Server.playing.deal(id, party.shown().players)
     expect bo.send(Server.playing.take_turn(id, 1, :pass)) fails e
       and e.message == "The host hasn't dealt yet."
@@ -26,7 +26,7 @@ test "only the host deals, to the collectors that they saw, and not alone" with 
 test "after the deal, nobody can deal again or change the seats" with scenarios {
   play(() => {
     party = dealt()
-    Party { id, code, ann, bo, .. } = party
+    (id, code, ann, bo) = (party.id, party.code, party.ann(), party.bo())
     late_calls = [
       Server.playing.deal(id, party.shown().players),
       Server.lobby.remove(id, party.shown().players[1]),
@@ -47,7 +47,7 @@ test "when two collectors buy the same mushroom at once, only one gets it and pa
   play(() => {
     party = dealt()
     party.play_round(ann: :ask(0, 4))
-    (buyers, buying) = ([party.bo, party.cy], party.turn(:buy(0, 0, 4)))
+    (buyers, buying) = ([party.bo(), party.cy()], party.turn(:buy(0, 0, 4)))
     simulate(only: [], () => {
       replies = tasks.map_index(2, i => buyers[i].post_call(buying))
       loser = if replies[0].status() == 200 { 1 } else { 0 }
@@ -65,7 +65,7 @@ test "a buyer who races a change of price pays what they saw, or nothing" with s
   play(() => {
     party = dealt()
     party.play_round(ann: :ask(0, 4))
-    (callers, moves) = ([party.bo, party.ann], [party.turn(:buy(0, 0, 4)), party.turn(change)])
+    (callers, moves) = ([party.bo(), party.ann()], [party.turn(:buy(0, 0, 4)), party.turn(change)])
     simulate(only: [], () => {
       statuses = tasks.map_index(2, i => callers[i].post_call(moves[i]).status())
       board = party.board()
@@ -88,7 +88,7 @@ test "someone who buys two mushrooms at once gets one, and pays for that one" wi
     party.play_round(ann: :ask(0, 4), cy: :ask(8, 5))
     purchases = [party.turn(:buy(0, 0, 4)), party.turn(:buy(8, 2, 5))]
     simulate(only: [], () => {
-      replies = tasks.map_index(2, i => party.bo.post_call(purchases[i]))
+      replies = tasks.map_index(2, i => party.bo().post_call(purchases[i]))
       refused = if replies[0].status() == 200 { 1 } else { 0 }
       expect replies[refused].contains("You've already had your turn in this round.")
       expect party.coins() == if refused == 1 { [14, 6, 10] } else { [10, 5, 15] }
@@ -102,7 +102,8 @@ test "a purchase is paid for once, even if the server crashes or its disk fails"
   play(() => {
     party = dealt()
     party.play_round(ann: :ask(0, 4))
-    (same_call, buying) = (party.bo.with_header("idempotency-key", "k1"), party.turn(:buy(0, 0, 4)))
+    (same_call, buying) =
+      (party.bo().with_header("idempotency-key", "k1"), party.turn(:buy(0, 0, 4)))
     _ = simulate(() => same_call.post_call(buying))
     same_call.send(buying)
     expect party.coins() == [14, 6, 10]
@@ -114,13 +115,13 @@ test "a hint stays with its slicer, through a sale and a restart" with scenarios
     party = dealt()
     asking = Server.playing.my_hints(party.id)
     party.play_round(ann: :ask(2, 4))
-    expect party.ann.send(asking).is_empty()
+    expect party.ann().send(asking).is_empty()
     party.play_round(ann: :slice(2), bo: :buy(2, 0, 4))
-    hints = party.ann.send(asking)
+    hints = party.ann().send(asking)
     expect hints is [hint] and hint.number == 2 and 3 <= hint.quiet_round <= 6
     kill()
     start([])
-    expect party.ann.send(asking) == hints and party.bo.send(asking).is_empty()
+    expect party.ann().send(asking) == hints and party.bo().send(asking).is_empty()
   })
 }
 
@@ -132,27 +133,27 @@ test "a whole game goes as its fates say, and they're only shown at the end" wit
     }
 
     for _ in 5..=8 {
-      expect party.ann.send(Server.playing.final_waits(party.id)) fails e and e.kind is :forbidden
+      expect party.ann().send(Server.playing.final_waits(party.id)) fails e and e.kind is :forbidden
       party.play_round()
     }
 
-    (board, waits) = (party.board(), party.bo.send(Server.playing.final_waits(party.id)))
+    (board, waits) = (party.board(), party.bo().send(Server.playing.final_waits(party.id)))
     for number, wait in waits {
       expect board.exhibits[number].blue_in == wait.map(rounds => Size(number % 4 + 1 + rounds))
     }
 
-    for hint in party.cy.send(Server.playing.my_hints(party.id)) {
+    for hint in party.cy().send(Server.playing.my_hints(party.id)) {
       expect (board.exhibits[hint.number].blue_in else 0) != hint.quiet_round
     }
 
     expect board.is_over and board.collectors.all(it => it.worth == 30 and it.place == 1)
-    expect party.ann.send(party.turn(:pass)) fails e and e.message == "This game is over."
+    expect party.ann().send(party.turn(:pass)) fails e and e.message == "This game is over."
   })
 }
 
 test "a stranger can't deal, move, or ask for hints or fates" with scenarios {
   play(() => {
-    (party, stranger) = (dealt(4), joined("Mal"))
+    (party, stranger) = (dealt(foray(4)), joined("Mal"))
     expect stranger.send(Server.playing.deal(party.id, [])) fails e and e.kind is :not_found
     expect stranger.send(party.turn(:pass)) fails e and e.kind is :not_found
     for _ in 1..=4 { party.play_round() }

@@ -8,7 +8,7 @@ import ./game_view
 import ./lobby
 import ./main { play }
 import ./market { Move }
-import ./party { Party, dealt_to_two, gather }
+import ./party { Party, dealt, foray, gather }
 
 type Input = mouse | finger | space_bar
 
@@ -102,9 +102,9 @@ test "a press on Pass that's held over the deadline takes no turn, and the next 
   set_time_limit(3m)
   input = each(Input.mouse, :finger, :space_bar)
   play(() => {
-    party = dealt_to_two(pace: :brisk)
-    for collector in [party.ann, party.bo, party.ann] { collector.send(party.turn(:pass)) }
-    bo = party.open_game(party.bo)
+    party = dealt(foray(pace: :brisk), people: 2)
+    for collector in [party.ann(), party.bo(), party.ann()] { collector.send(party.turn(:pass)) }
+    bo = party.open_game(party.bo())
     expect becomes_true(45s, () => bo.texts(css(".countdown")) == ["0:01"])
     begin_press(bo, input, "Pass")
     wait_for(() => bo.is_visible("Round 3 of 8"))
@@ -119,11 +119,11 @@ test "a press on Pass that's held over the deadline takes no turn, and the next 
 test "a click on Slice just after an accepted bid has ended the round takes no turn"
     with scenarios, test_tabs {
   play(() => {
-    party = dealt_to_two()
-    party.ann.send(party.turn(:pass))
-    party.bo.send(party.bid(0, 3))
-    bo = party.open_game(party.bo)
-    party.ann.send(Server.bidding.accept(party.id, 0))
+    party = dealt(people: 2)
+    party.ann().send(party.turn(:pass))
+    party.bo().send(party.bid(0, 3))
+    bo = party.open_game(party.bo())
+    party.ann().send(Server.bidding.accept(party.id, 0))
     wait_for(() => bo.is_visible("Round 2 of 8"))
     wait(100ms)
     bo.click("Slice Tall Plumbell")
@@ -152,17 +152,17 @@ test "however a round ends, a press takes a turn just if it began over half a se
   set_time_limit(3m)
   (button, move) = if is_slice { ("Slice Tall Plumbell", Move.slice(4)) } else { ("Pass", :pass) }
   play(() => {
-    party = dealt_to_two(pace: :brisk)
-    bo = party.open_game(party.bo)
-    (if ending is :ann_moves_last { party.bo } else { party.ann }).send(party.turn(:pass))
-    if ending is :bid_is_accepted { party.bo.send(party.bid(0, 3)) }
+    party = dealt(foray(pace: :brisk), people: 2)
+    bo = party.open_game(party.bo())
+    (if ending is :ann_moves_last { party.bo() } else { party.ann() }).send(party.turn(:pass))
+    if ending is :bid_is_accepted { party.bo().send(party.bid(0, 3)) }
     wait(2s)
     press_around(bo, input, button, start, hold, () => {
       match ending {
         :time_runs_out => wait((party.shown().round_ends else panic("it's on")) - Clock.now())
-        :bid_is_accepted => party.ann.send(Server.bidding.accept(party.id, 0))
-        :ann_moves_last => party.ann.send(party.turn(:pass))
-        :bo_moves_elsewhere => party.bo.send(party.turn(:pass))
+        :bid_is_accepted => party.ann().send(Server.bidding.accept(party.id, 0))
+        :ann_moves_last => party.ann().send(party.turn(:pass))
+        :bo_moves_elsewhere => party.bo().send(party.turn(:pass))
       }
 
       wait_for(() => bo.is_visible("Round 2 of 8"))
@@ -183,9 +183,9 @@ test "a press that began while Pass was disabled takes no turn" with scenarios, 
   set_time_limit(3m)
   input = each(Input.mouse, :finger)
   play(() => {
-    party = dealt_to_two()
-    party.bo.send(party.turn(:pass))
-    bo = party.open_game(party.bo)
+    party = dealt(people: 2)
+    party.bo().send(party.turn(:pass))
+    bo = party.open_game(party.bo())
     (bar, pass) = (bo.bounding_box(css(".round-bar")), bo.bounding_box("Pass"))
     (x, y) = (pass.x - bar.x + 20.0, pass.y - bar.y + 20.0)
     if input is :finger {
@@ -195,7 +195,7 @@ test "a press that began while Pass was disabled takes no turn" with scenarios, 
       bo.pointer_down()
     }
 
-    party.ann.send(party.turn(:pass))
+    party.ann().send(party.turn(:pass))
     wait(2s)
     end_press(bo, input)
     expect bos_turns(party) == [(1, :pass)] and is_told_of_new_round(bo)
@@ -206,7 +206,7 @@ test "the deal begins a round too, and Enter is judged by itself, not by the pre
     with scenarios, test_tabs {
   play(() => {
     party = gather()
-    bo = party.open_game(party.bo)
+    bo = party.open_game(party.bo())
     party.deal()
     wait_for(() => bo.is_visible("Round 1 of 8"))
     bo.press_in("Pass", "enter")
@@ -223,10 +223,10 @@ test "the deal begins a round too, and Enter is judged by itself, not by the pre
 test "a press takes no turn just after Back has found that the round is over"
     with scenarios, test_tabs {
   play(() => {
-    party = dealt_to_two()
-    bo = party.open_game(party.bo)
+    party = dealt(people: 2)
+    bo = party.open_game(party.bo())
     bo.click(css(".brand"))
-    for collector in [party.ann, party.bo] { collector.send(party.turn(:pass)) }
+    for collector in [party.ann(), party.bo()] { collector.send(party.turn(:pass)) }
     bo.back()
     wait_for(() => bo.is_visible("Round 2 of 8"))
     bo.press_in("Pass", "enter")
@@ -238,12 +238,12 @@ test "someone is told why, even if the new round moves Slice from under their fi
     with scenarios, test_tabs {
   set_time_limit(3m)
   play(() => {
-    party = dealt_to_two()
-    party.ann.send(party.turn(:pass))
-    party.bo.send(party.bid(0, 3))
-    bo = party.open_game(party.bo)
+    party = dealt(people: 2)
+    party.ann().send(party.turn(:pass))
+    party.bo().send(party.bid(0, 3))
+    bo = party.open_game(party.bo())
     begin_press(bo, :finger, "Slice Tall Plumbell")
-    party.ann.send(Server.bidding.accept(party.id, 0))
+    party.ann().send(Server.bidding.accept(party.id, 0))
     wait(2s)
     end_press(bo, :finger)
     expect bos_turns(party) == [(1, :accepted_bid(0))] and is_told_of_new_round(bo)
@@ -263,9 +263,8 @@ test "a press on Deal as someone takes a seat deals nothing, and the host can pr
   set_time_limit(3m)
   start = each(Start.before, :at_once)
   play(() => {
-    (party, mal) = (gather(), joined("Mal"))
-    party.cy.send(Server.lobby.leave(party.id))
-    ann = party.open_game(party.ann)
+    (party, mal) = (gather(people: 2), joined("Mal"))
+    ann = party.open_game(party.ann())
     press_around(ann, :mouse, deal, start, 50, () => {
       _ = mal.send(Server.lobby.take_seat(party.code))
       wait_for(() => ann.is_visible("Remove Mal"))
@@ -299,16 +298,16 @@ test "however the seats change, a press deals unless it began too soon after a p
     party = gather()
     newcomer = joined_as("newcomer", if reseating is :mal_comes { "Mal" } else { "Bo" })
     (joining, leaving) = (Server.lobby.take_seat(party.code), Server.lobby.leave(party.id))
-    ann = party.open_game(party.ann)
-    if reseating is :cy_comes_back { party.cy.send(leaving) }
+    ann = party.open_game(party.ann())
+    if reseating is :cy_comes_back { party.cy().send(leaving) }
     wait(2s)
     press_around(ann, input, deal, start, hold, () => {
-      if reseating is :namesake_replaces | :bo_leaves { party.bo.send(leaving) }
+      if reseating is :namesake_replaces | :bo_leaves { party.bo().send(leaving) }
       match reseating {
         :mal_comes | :namesake_replaces => _ = newcomer.send(joining)
-        :cy_comes_back => _ = party.cy.send(joining)
+        :cy_comes_back => _ = party.cy().send(joining)
         :bo_leaves => {}
-        :computer_is_added => party.ann.send(Server.lobby.add_computer(party.id))
+        :computer_is_added => party.ann().send(Server.lobby.add_computer(party.id))
       }
 
       wait_for(() => ann.texts(css(".seats strong")) == reseating.names)
@@ -342,7 +341,7 @@ test "on a phone, the host can read beside Deal who would be dealt in" with scen
   )
   play(() => {
     party = gather()
-    ann = party.open_game(party.ann)
+    ann = party.open_game(party.ann())
     ann.resize(390, 800)
     for name in latecomers { _ = joined(name).send(Server.lobby.take_seat(party.code)) }
     wait(3s)

@@ -7,21 +7,21 @@ import ./fate { fates_of }
 import ./game { Settings }
 import ./main { play }
 import ./market { Market }
-import ./party { dealt, gather }
+import ./party { dealt, foray, gather }
 
 test "a round ends when its time runs out, and those who didn't move lose that turn"
     with scenarios, test_tabs {
   play(() => {
     party = dealt()
     late_pass = party.turn(:pass)
-    party.ann.send(late_pass)
+    party.ann().send(late_pass)
     wait(170s)
-    tab = party.open_game(party.ann)
+    tab = party.open_game(party.ann())
     expect tab.is_visible("Round 1 of 8") and tab.texts(css(".countdown.danger")) == ["0:10"]
     wait(15_500ms)
     expect tab.is_visible("Round 2 of 8") and tab.texts(css(".countdown")) == ["2:55"]
     expect tab.is_visible("Bo ran out of time.") and not tab.is_visible("Ann ran out of time.")
-    expect party.bo.send(late_pass) fails e and e.message.contains("That round ended")
+    expect party.bo().send(late_pass) fails e and e.message.contains("That round ended")
   })
 }
 
@@ -42,11 +42,11 @@ test "a last turn that races the deadline ends one round, and counts only in tha
   play(() => {
     party = dealt()
     passing = party.turn(:pass)
-    for collector in [party.ann, party.bo] { collector.send(passing) }
+    for collector in [party.ann(), party.bo()] { collector.send(passing) }
     round_ends = party.shown().round_ends else panic("it's being played")
     wait(round_ends - lead - Clock.now())
     simulate(only: [], () => {
-      reply = party.cy.post_call(passing)
+      reply = party.cy().post_call(passing)
       is_counted = reply.status() == 200
       expect is_counted or reply.contains("That round ended")
       wait(2s)
@@ -70,7 +70,7 @@ test "a long outage costs only the round that was open" with scenarios {
 
 test "a game that everyone has left ends by itself" with scenarios {
   play(() => {
-    party = dealt(4)
+    party = dealt(foray(4))
     wait(1h)
     expect party.board().round == 5 and party.shown().round_ends is none
   })
@@ -123,10 +123,10 @@ test "the title of a tab in the background says when it's your turn again"
     with scenarios, test_tabs {
   play(() => {
     party = dealt()
-    tab = party.open_game(party.ann)
+    tab = party.open_game(party.ann())
     tab.click("Pass")
     tab.hide()
-    for other in [party.bo, party.cy] { other.send(party.turn(:pass)) }
+    for other in [party.bo(), party.cy()] { other.send(party.turn(:pass)) }
     expect becomes_true(10s, () => tab.title() == "Your turn: Foray")
   })
 }
@@ -138,8 +138,8 @@ test "a hidden tab's title follows a game through whatever happens" (happenings:
     with scenarios, test_tabs {
   set_time_limit(2m)
   play(() => {
-    party = gather(4, :brisk)
-    tab = party.open_game(party.ann)
+    party = gather(foray(4, :brisk))
+    tab = party.open_game(party.ann())
     tab.hide()
     party.deal()
     for happening in happenings {
@@ -150,9 +150,9 @@ test "a hidden tab's title follows a game through whatever happens" (happenings:
       if board.is_over { return }
 
       match happening {
-        :ann_moves => if is_awaited { party.ann.send(party.turn(:pass)) }
+        :ann_moves => if is_awaited { party.ann().send(party.turn(:pass)) }
         :the_others_move => if not board.collectors[1].has_moved {
-          for other in [party.bo, party.cy] { other.send(party.turn(:pass)) }
+          for other in [party.bo(), party.cy()] { other.send(party.turn(:pass)) }
         }
         :time_runs_out => wait((party.shown().round_ends else panic("it's on")) - Clock.now())
       }
