@@ -160,8 +160,7 @@ test "a computer answers several bids at once, before its turn, after it and at 
   play(() => {
     party = dealt(computers: 1)
     requests = [party.bid(13, 1), party.bid(14, 2), party.bid(15, 9)]
-    round_ends = party.shown().round_ends else panic("it's being played")
-    wait(round_ends - time_left - Clock.now())
+    wait(party.time_left() - time_left)
     _ = tasks.map_index(3, i => party.people[i].send(requests[i]))
     wait(3s)
     board = party.board()

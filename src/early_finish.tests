@@ -13,43 +13,17 @@ import ./lobby
 import ./game_view { GameView }
 import ./main { play, play_quick }
 import ./market { Move }
+import ./party { Party, dealt, foray }
 import ./playing
 
-data Duel { id: Text, ann: TestClient, bo: TestClient }
-
-fn settings_for(last_round: LastRound) -> Settings {
-  Settings { title: "Duel", last_round, pace: :relaxed, has_bonus: true, finishes_early: true }
-}
-
-fn deal_duel(settings: Settings = settings_for(12)) -> Duel {
-  (ann, bo) = (joined("Ann"), joined("Bo"))
-  id = ann.send(Server.lobby.host(settings))
-  showing = Server.game_view.show(id)
-  _ = bo.send(Server.lobby.take_seat(ann.send(showing).code))
-  ann.send(Server.playing.deal(id, ann.send(showing).players))
-  Duel { id, ann, bo }
-}
-
-fn Duel.shown(self) -> GameView { @ann.send(Server.game_view.show(@id)) }
-
-fn Duel.board(self) -> Board { @shown().board else panic("it has been dealt") }
-
-fn Duel.time_left(self) -> Duration { (@shown().round_ends else panic("it's on")) - Clock.now() }
-
-fn Duel.open_tabs(self) -> (BrowserTab, BrowserTab) {
-  (@ann.open_tab("/games/{@id}"), @bo.open_tab("/games/{@id}"))
-}
-
-fn Duel.play_round(self, round: Size, ann: Move = :pass, bo: Move = :pass) {
-  @ann.send(Server.playing.take_turn(@id, round, ann))
-  @bo.send(Server.playing.take_turn(@id, round, bo))
-}
+const finishing_early = foray(12, finishes_early: true)
 
 // Each slices their Tall one in round 1 and their Stout one in round 2, and they then pass.
-fn Duel.play_through(self, last: Size) {
-  @play_round(1, :slice(0), :slice(4))
-  @play_round(2, :slice(1), :slice(5))
-  for round in 3..=last { @play_round(round) }
+fn play_through(party: Party, last: Size) {
+  party.play_round(:slice(0), :slice(4))
+  party.play_round(:slice(1), :slice(5))
+  for _ in 3..=last { party.play_round() }
+  expect party.board().round == last + 1
 }
 
 const setting_is_on = "Finish early: just one more round once nothing more can turn blue"
@@ -59,20 +33,21 @@ test "finishing early is on unless the host turns it off, and is shown, and kept
   is_on = each(true, false)
   shown = if is_on { setting_is_on } else { "No early finish: every round is played" }
   play_quick(() => {
-    (anns_account, bos_account) = (joined("Ann"), joined("Bo"))
-    ann = anns_account.open_tab("/")
+    people: List<TestClient> = [joined("Ann"), joined("Bo")]
+    ann = people[0].open_tab("/")
     expect ann.is_checked("Finish early")
     if not is_on { ann.click("Finish early") }
     ann.type("Rounds", "12")
     ann.click("Host a game")
-    bo = bos_account.open_tab("/join/{ann.texts(css(".game-code"))[0]}")
+    code = ann.texts(css(".game-code"))[0]
+    bo = people[1].open_tab("/join/{code}")
     expect ann.is_visible(shown) and bo.is_visible(shown)
     bo.click("Take a seat")
     wait(2s)
     ann.click("Deal the mushrooms")
 
     id = ann.address().replace("/games/", "")
-    Duel { id, ann: anns_account, bo: bos_account }.play_through(if is_on { 5 } else { 12 })
+    play_through(Party { id, code, people }, if is_on { 5 } else { 12 })
     wait(2s)
     bo.click("Play again")
     expect bo.is_visible("12 rounds of up to 3 minutes") and bo.is_visible(shown)
@@ -108,19 +83,19 @@ fn shows_early_last_round(tab: BrowserTab, heading: Str) -> Bool {
 test "the round after the last one turns is the last, although some are still whole"
     with scenarios, test_tabs {
   play_quick(() => {
-    duel = deal_duel()
-    (ann, bo) = duel.open_tabs()
-    duel.play_through(2)
+    party = dealt(finishing_early, people: 2)
+    (ann, bo) = (party.open_game(party.ann()), party.open_game(party.bo()))
+    play_through(party, 2)
     expect shows_ordinary_round(ann, "Round 3 of 12") and ann.count(css(".exhibit.blue")) == 2
-    duel.play_round(3)
+    party.play_round()
     expect shows_ordinary_round(ann, "Round 4 of 12")
-    duel.play_round(4)
+    party.play_round()
     for tab in [ann, bo] {
       expect shows_early_last_round(tab, "Round 5 of 5") and tab.count(css(".exhibit.whole")) == 4
       expect tab.count(css(".pips span")) == 5
     }
 
-    expect duel.ann.send(Server.playing.final_waits(duel.id)) fails e and e.kind is :forbidden
+    expect party.ann().send(Server.playing.final_waits(party.id)) fails e and e.kind is :forbidden
     for tab in [ann, bo] { tab.click("Pass") }
     wait(2s)
     for tab in [ann, bo] {
@@ -130,10 +105,10 @@ test "the round after the last one turns is the last, although some are still wh
     }
 
     for call in [
-      Server.playing.take_turn(duel.id, 6, :pass),
-      Server.bidding.place(duel.id, Lot { round: 6, number: 4, seller: 1, is_sliced: true }, 1),
+      Server.playing.take_turn(party.id, 6, :pass),
+      Server.bidding.place(party.id, Lot { round: 6, number: 4, seller: 1, is_sliced: true }, 1),
     ] {
-      expect duel.ann.send(call) fails e and e.message == "This game is over."
+      expect party.ann().send(call) fails e and e.message == "This game is over."
     }
   })
 }
@@ -141,14 +116,14 @@ test "the round after the last one turns is the last, although some are still wh
 test "the list of games counts to an early last round, before a turn and after it"
     with scenarios, test_tabs {
   play_quick(() => {
-    duel = deal_duel()
-    duel.play_through(3)
-    tab = duel.ann.open_tab("/")
+    party = dealt(finishing_early, people: 2)
+    play_through(party, 3)
+    tab = party.ann().open_tab("/")
     expect tab.texts(css(".games .badge")) == ["Your turn in round 4"]
-    duel.play_round(4)
+    party.play_round()
     wait(2s)
     expect tab.texts(css(".games .badge")) == ["Your turn in round 5 of 5"]
-    duel.ann.send(Server.playing.take_turn(duel.id, 5, :pass))
+    party.ann().send(party.turn(:pass))
     wait(2s)
     expect tab.texts(css(".games .badge")) == ["Round 5 of 5"]
   })
@@ -157,19 +132,19 @@ test "the list of games counts to an early last round, before a turn and after i
 test "a mushroom that's sliced late keeps the game going until it has turned"
     with scenarios, test_tabs {
   play_quick(() => {
-    duel = deal_duel()
-    duel.play_round(1, :slice(0), :slice(4))
-    duel.play_round(2, ann: :slice(1))
-    for round in 3..=4 { duel.play_round(round) }
-    (ann, _) = duel.open_tabs()
+    party = dealt(finishing_early, people: 2)
+    party.play_round(:slice(0), :slice(4))
+    party.play_round(ann: :slice(1))
+    for _ in 3..=4 { party.play_round() }
+    ann = party.open_game(party.ann())
     for round in 5..=8 {
       expect shows_ordinary_round(ann, "Round {round} of 12")
       expect ann.count(css(".exhibit.blue")) == 3
-      duel.play_round(round, bo: if round == 6 { :slice(5) } else { :pass })
+      party.play_round(bo: if round == 6 { :slice(5) } else { :pass })
     }
 
     expect shows_early_last_round(ann, "Round 9 of 9")
-    duel.play_round(9)
+    party.play_round()
     wait(2s)
     expect ann.is_visible(tie) and ann.is_visible("Finished early, after 9 of 12 rounds.")
   })
@@ -178,19 +153,20 @@ test "a mushroom that's sliced late keeps the game going until it has turned"
 // The third is as an older game's settings are read, since `stet accept` records their defaults.
 test "nothing is said if the game was to end then anyway, lacks the setting, or is older than it"
     with scenarios, test_tabs {
-  settings = each(
-    settings_for(5),
-    Settings { ..settings_for(12), finishes_early: false },
-    Settings { title: "Duel", last_round: 12, pace: :relaxed, has_bonus: true },
-  )
+  settings = each(foray(5, finishes_early: true), foray(12, finishes_early: false), Settings {
+    title: "Foray",
+    last_round: 12,
+    pace: :relaxed,
+    has_bonus: true,
+  })
 
   play_quick(() => {
-    duel = deal_duel(settings)
-    duel.play_through(4)
-    (ann, _) = duel.open_tabs()
+    party = dealt(settings, people: 2)
+    play_through(party, 4)
+    ann = party.open_game(party.ann())
     for round in 5..=settings.last_round {
       expect shows_ordinary_round(ann, "Round {round} of {settings.last_round}")
-      duel.play_round(round)
+      party.play_round()
     }
 
     wait(2s)
@@ -198,21 +174,18 @@ test "nothing is said if the game was to end then anyway, lacks the setting, or 
   })
 }
 
-const tall_foxcap = Lot { round: 5, number: 0, seller: 0, is_sliced: true }
-const tall_plumbell = Lot { round: 5, number: 4, seller: 1, is_sliced: true }
-
 test "collectors trade for the bonus in an early last round, and an acceptance ends the game"
     with scenarios, test_tabs {
   play_quick(() => {
-    duel = deal_duel()
-    Duel { id, ann, bo } = duel
-    duel.play_through(4)
-    ann.send(Server.bidding.place(id, tall_plumbell, 10))
+    party = dealt(finishing_early, people: 2)
+    (id, ann, bo) = (party.id, party.ann(), party.bo())
+    play_through(party, 4)
+    ann.send(party.bid(4, 10))
     bo.send(Server.bidding.accept(id, 0))
-    (tab, _) = duel.open_tabs()
+    tab = party.open_game(party.ann())
     expect shows_early_last_round(tab, "Round 5 of 5") and tab.is_visible("Waiting for Bo.")
 
-    bo.send(Server.bidding.place(id, tall_foxcap, 10))
+    bo.send(party.bid(0, 10))
     ann.send(Server.bidding.accept(id, 1))
     wait(2s)
     expect tab.is_visible("Finished early, after 5 of 12 rounds.")
@@ -225,23 +198,23 @@ test "collectors trade for the bonus in an early last round, and an acceptance e
 test "an early last round gets its full time, and is still the last after a restart"
     with scenarios, test_tabs {
   play_quick(() => {
-    duel = deal_duel()
-    duel.play_through(3)
-    wait(duel.time_left() + 1s)
-    expect 178s < duel.time_left() < 180s
-    round_ends = duel.shown().round_ends
+    party = dealt(finishing_early, people: 2)
+    play_through(party, 3)
+    wait(party.time_left() + 1s)
+    expect 178s < party.time_left() < 180s
+    round_ends = party.shown().round_ends
     wait(1m)
     kill()
     start([])
-    (tab, _) = duel.open_tabs()
-    expect shows_early_last_round(tab, "Round 5 of 5") and duel.shown().round_ends == round_ends
+    tab = party.open_game(party.ann())
+    expect shows_early_last_round(tab, "Round 5 of 5") and party.shown().round_ends == round_ends
 
-    duel.ann.send(Server.bidding.place(duel.id, tall_plumbell, 4))
-    wait(duel.time_left() - 3s)
-    expect shows_early_last_round(tab, "Round 5 of 5") and duel.board().bids[0].status is :open
+    party.ann().send(party.bid(4, 4))
+    wait(party.time_left() - 3s)
+    expect shows_early_last_round(tab, "Round 5 of 5") and party.board().bids[0].status is :open
     wait(3s)
     expect tab.is_visible(tie) and tab.is_visible("Finished early, after 5 of 12 rounds.")
-    expect duel.board().bids.map(bid => bid.status) == [:dropped]
+    expect party.board().bids.map(bid => bid.status) == [:dropped]
   })
 }
 
@@ -249,16 +222,16 @@ test "turns that race each other and the deadline begin one early last round, wi
     with scenarios {
   lead = each(0ms, 2ms, 50ms)
   play_quick(() => {
-    duel = deal_duel()
-    duel.play_through(3)
-    (collectors, passing) = ([duel.ann, duel.bo], Server.playing.take_turn(duel.id, 4, :pass))
-    wait(duel.time_left() - lead)
+    party = dealt(finishing_early, people: 2)
+    play_through(party, 3)
+    passing = party.turn(:pass)
+    wait(party.time_left() - lead)
     simulate(only: [], () => {
-      _ = tasks.map_index(2, i => collectors[i].post_call(passing))
+      _ = tasks.map_index(2, i => party.people[i].post_call(passing))
       wait(2s)
-      board = duel.board()
+      board = party.board()
       expect (board.round, board.last_round, board.is_over) == (5, 5, false)
-      expect board.turns.all(turn => turn.round <= 4) and duel.time_left() > 175s
+      expect board.turns.all(turn => turn.round <= 4) and party.time_left() > 175s
     })
   })
 }
@@ -266,11 +239,8 @@ test "turns that race each other and the deadline begin one early last round, wi
 test "a computer takes its turn in an early last round, and the game is then over"
     with scenarios, test_tabs {
   play_quick(() => {
-    ann = joined("Ann")
-    id = ann.send(Server.lobby.host(settings_for(12)))
-    ann.send(Server.lobby.add_computer(id))
-    ann.send(Server.playing.deal(id, ann.send(Server.game_view.show(id)).players))
-    tab = ann.open_tab("/games/{id}")
+    party = dealt(finishing_early, people: 1, computers: 1)
+    tab = party.open_game(party.ann())
     for at, button in ["Slice Tall Foxcap", "Slice Stout Foxcap", "Pass", "Pass"] {
       expect shows_ordinary_round(tab, "Round {at + 1} of 12")
       tab.click(button)
@@ -281,8 +251,7 @@ test "a computer takes its turn in an early last round, and the game is then ove
     tab.click("Pass")
     wait(4s)
     expect tab.is_visible("Finished early, after 5 of 12 rounds.")
-    board = ann.send(Server.game_view.show(id)).board else panic("it has been dealt")
-    its_turns = board.turns.filter(turn => turn.seat == 1)
+    its_turns = party.board().turns.filter(turn => turn.seat == 1)
     expect its_turns.map(turn => turn.round) == [1, 2, 3, 4, 5]
     expect its_turns[..2].map(turn => turn.move) == [:slice(4), :slice(5)]
   })
@@ -293,13 +262,13 @@ test "the news of an early finish fits a phone, even with the longest title"
     with scenarios, test_tabs {
   set_time_limit(2m)
   play_quick(() => {
-    duel = deal_duel(Settings { ..settings_for(16), title: "W".repeat(60) })
-    duel.play_through(4)
-    tab = duel.ann.open_tab("/")
+    party = dealt(foray(16, finishes_early: true, title: "W".repeat(60)), people: 2)
+    play_through(party, 4)
+    tab = party.ann().open_tab("/")
     tab.resize(390, 800)
     expect tab.is_visible("Your turn in round 5 of 5")
       and not tab.overflows_horizontally(css("html"))
-    tab.visit("/games/{duel.id}")
+    tab.visit("/games/{party.id}")
     expect tab.is_visible(last_call) and not tab.overflows_horizontally(css("html"))
   })
 }

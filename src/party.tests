@@ -92,3 +92,7 @@ pub fn Party.coins(self) -> List<Int> { @board().collectors.map(it => it.coins) 
 pub fn Party.moved(self) -> List<Bool> { @board().collectors.map(it => it.has_moved) }
 
 pub fn Party.statuses(self) -> List<Status> { @board().bids.map(it => it.status) }
+
+pub fn Party.time_left(self) -> Duration {
+  (@shown().round_ends else panic("it isn't being played")) - Clock.now()
+}

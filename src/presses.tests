@@ -159,7 +159,7 @@ test "however a round ends, a press takes a turn just if it began over half a se
     wait(2s)
     press_around(bo, input, button, start, hold, () => {
       match ending {
-        :time_runs_out => wait((party.shown().round_ends else panic("it's on")) - Clock.now())
+        :time_runs_out => wait(party.time_left())
         :bid_is_accepted => party.ann().send(Server.bidding.accept(party.id, 0))
         :ann_moves_last => party.ann().send(party.turn(:pass))
         :bo_moves_elsewhere => party.bo().send(party.turn(:pass))

@@ -43,8 +43,7 @@ test "a last turn that races the deadline ends one round, and counts only in tha
     party = dealt()
     passing = party.turn(:pass)
     for collector in [party.ann(), party.bo()] { collector.send(passing) }
-    round_ends = party.shown().round_ends else panic("it's being played")
-    wait(round_ends - lead - Clock.now())
+    wait(party.time_left() - lead)
     simulate(only: [], () => {
       reply = party.cy().post_call(passing)
       is_counted = reply.status() == 200
@@ -154,7 +153,7 @@ test "a hidden tab's title follows a game through whatever happens" (happenings:
         :the_others_move => if not board.collectors[1].has_moved {
           for other in [party.bo(), party.cy()] { other.send(party.turn(:pass)) }
         }
-        :time_runs_out => wait((party.shown().round_ends else panic("it's on")) - Clock.now())
+        :time_runs_out => wait(party.time_left())
       }
     }
   })
