@@ -4,17 +4,16 @@ import server/scenarios { TestClient, anonymous }
 import server/two_worlds
 import ../share/terms { LastRound }
 import ./account { joined, signed_in }
+import ./bidding
 import ./bids { Lot }
-import ./game { Settings }
 import ./game_view
 import ./lobby
 import ./main { play, play_stacked, stacked_waits }
 import ./market { Move }
+import ./party { Party, foray, gather, seat_all }
 import ./people { invited }
 import ./playing
 import ./rematch
-import ./bidding
-import ./party { Party, foray, gather }
 
 // This fails if a user can see or change what's another's, or use what's only for staff. It finds
 // each export by itself. If the app is meant to share something, list that here.
@@ -133,7 +132,8 @@ fn manage_people(name: Str, admin: TestClient) {
   admin.send(Server.people.withdraw(people.id_of(admin, "guest-{name}")))
 }
 
-// Leaves a game at each stage, and uses every export on the way.
+// Leaves a game at each stage, and uses every export on the way. The searches replay these
+// requests, so turns and bids are written out. `Party.turn` would add a read of the board to each.
 fn play_games(name: Str, host: TestClient, friend: TestClient) {
   // The host's move and the friend's, by round.
   moves: List<(Move, Move)> = [
@@ -143,49 +143,49 @@ fn play_games(name: Str, host: TestClient, friend: TestClient) {
     (:withdraw(2), :pass),
   ]
 
+  settings = foray(4, :daily, has_bonus: false, title: "{name}'s game")
   for rounds_played in [4, 3] {
-    id = seat_both(name, host, friend)
-    host.send(Server.playing.deal(id, host.send(Server.game_view.show(id)).players))
+    party = seat_all([host, friend], settings)
+    party.deal()
     for at, (hosts_move, friends_move) in moves[..rounds_played] {
-      host.send(Server.playing.take_turn(id, at + 1, hosts_move))
-      friend.send(Server.playing.take_turn(id, at + 1, friends_move))
+      host.send(Server.playing.take_turn(party.id, at + 1, hosts_move))
+      friend.send(Server.playing.take_turn(party.id, at + 1, friends_move))
     }
 
-    expect host.send(Server.playing.my_hints(id)).map(hint => hint.number) == [1]
+    expect host.send(Server.playing.my_hints(party.id)).map(hint => hint.number) == [1]
     if rounds_played == 4 {
-      _ = host.send(Server.playing.final_waits(id))
-      _ = host.send(Server.rematch.play_again(id))
+      _ = host.send(Server.playing.final_waits(party.id))
+      _ = host.send(Server.rematch.play_again(party.id))
     } else {
-      haggle(id, host, friend)
+      haggle(party)
     }
   }
 
-  sell_by_bids(name, host, friend)
+  sell_by_bids(seat_all([host, friend], settings))
 
-  friend.send(Server.lobby.leave(seat_both(name, host, friend)))
-  remove_guests(host, seat_both(name, host, friend))
+  friend.send(Server.lobby.leave(seat_all([host, friend], settings).id))
+  remove_guests(host, seat_all([host, friend], settings).id)
 }
 
 // In round 4, each ends a bid in both ways, and is left with one that's open.
-fn haggle(id: Str, host: TestClient, friend: TestClient) {
-  for at, (bidder, owner) in [(friend, host), (host, friend)] {
-    lot = Lot { round: 4, number: 4 * at + 3, seller: at, is_sliced: false }
+fn haggle(party: Party) {
+  for seat, owner in party.people {
+    (id, bidder) = (party.id, party.people[1 - seat])
+    lot = Lot { round: 4, number: 4 * seat + 3, seller: seat, is_sliced: false }
     bidder.send(Server.bidding.place(id, lot, 1))
-    bidder.send(Server.bidding.withdraw(id, 3 * at))
+    bidder.send(Server.bidding.withdraw(id, 3 * seat))
     bidder.send(Server.bidding.place(id, lot, 2))
-    owner.send(Server.bidding.decline(id, 3 * at + 1))
+    owner.send(Server.bidding.decline(id, 3 * seat + 1))
     bidder.send(Server.bidding.place(id, lot, 3))
   }
 }
 
-fn sell_by_bids(name: Str, host: TestClient, friend: TestClient) {
-  id = seat_both(name, host, friend)
-  host.send(Server.playing.deal(id, host.send(Server.game_view.show(id)).players))
-  for at, (bidder, owner) in [(friend, host), (host, friend)] {
-    bidder.send(
-      Server.bidding.place(id, Lot { round: 1, number: 4 * at, seller: at, is_sliced: false }, 1)
-    )
-    owner.send(Server.bidding.accept(id, at))
+fn sell_by_bids(party: Party) {
+  party.deal()
+  for seat, owner in party.people {
+    lot = Lot { round: 1, number: 4 * seat, seller: seat, is_sliced: false }
+    party.people[1 - seat].send(Server.bidding.place(party.id, lot, 1))
+    owner.send(Server.bidding.accept(party.id, seat))
   }
 }
 
@@ -195,17 +195,6 @@ fn remove_guests(host: TestClient, id: Str) {
   for guest in host.send(Server.game_view.show(id)).players[1..] {
     host.send(Server.lobby.remove(id, guest))
   }
-}
-
-// Returns the id of a new game.
-fn seat_both(name: Str, host: TestClient, friend: TestClient) -> Text {
-  id = host.send(Server.lobby.host(Settings {
-    title: "{name}'s game",
-    last_round: 4,
-    pace: :daily,
-  }))
-
-  friend.send(Server.lobby.take_seat(host.send(Server.game_view.show(id)).code))
 }
 
 test "no request breaks a rule or panics" (seed: request_search.Seed) with scenarios {

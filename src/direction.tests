@@ -3,39 +3,19 @@ import test_tabs { BrowserTab, css, open_tab }
 import unicode
 import server/scenarios { TestClient, wait }
 import ./account { joined, joined_as, signed_in }
-import ./bidding
-import ./bids { Lot }
 import ./game { Settings }
-import ./game_view
-import ./lobby
 import ./main { play }
-import ./playing
+import ./party { foray, seat_all }
 
-// Returns the game's id and its code.
-fn host_game(host: TestClient, title: Str) -> (Text, Text) {
-  id = host.send(Server.lobby.host(Settings { title, last_round: 4, pace: :daily }))
-  (id, host.send(Server.game_view.show(id)).code)
-}
-
-fn deal(host: TestClient, id: Str) {
-  host.send(Server.playing.deal(id, host.send(Server.game_view.show(id)).players))
-}
-
-fn pass_through(id: Str, collectors: [TestClient]) {
-  for round in 1..=4 {
-    for collector in collectors { collector.send(Server.playing.take_turn(id, round, :pass)) }
-  }
-}
+fn titled(title: Str) -> Settings { foray(4, :daily, has_bonus: false, title: title) }
 
 test "a name doesn't turn the result backward" with scenarios, test_tabs {
   name = each("Zed\u{202e}", "Zed\u{2067}")
   play(() => {
-    (ann, zed) = (joined("Ann"), joined_as("zed", name))
-    (id, code) = host_game(ann, "Foray")
-    _ = zed.send(Server.lobby.take_seat(code))
-    deal(ann, id)
-    pass_through(id, [ann, zed])
-    tab = ann.open_tab("/games/{id}")
+    party = seat_all([joined("Ann"), joined_as("zed", name)], titled("Foray"))
+    party.deal()
+    for _ in 1..=4 { party.play_round() }
+    tab = party.open_game(party.ann())
     expect tab.texts(css("#winners")) == ["Ann and Zed share the win, with 10 coins"]
     expect tab.texts(css(".pages p")).has("Zed passed.")
   })
@@ -44,10 +24,9 @@ test "a name doesn't turn the result backward" with scenarios, test_tabs {
 test "a name that's written backward doesn't pass for Ann, and a title keeps its question mark"
     with scenarios, test_tabs {
   play(() => {
-    ann = joined("Ann")
-    (id, code) = host_game(ann, "Foray\u{202e}")
-    _ = joined_as("mal", "\u{202e}nnA\u{202c}").send(Server.lobby.take_seat(code))
-    tab = ann.open_tab("/games/{id}")
+    party =
+      seat_all([joined("Ann"), joined_as("mal", "\u{202e}nnA\u{202c}")], titled("Foray\u{202e}"))
+    tab = party.open_game(party.ann())
     expect tab.texts(css(".seats strong")) == ["Ann", "nnA"]
     tab.click("Call off")
     expect tab.has_text(css("dialog"), "Call off Foray?")
@@ -151,27 +130,28 @@ test "whatever is in a name or a title, it's shown in full, and disturbs no scre
   (name, title) = (spell(name_picks), spell(title_picks))
   play(() => {
     (host, namesake) = (joined_as("host", name), joined_as("namesake", name))
-    (id, code) = host_game(host, title)
-    tab = namesake.open_tab("/join/{code}")
+    var party = seat_all([host], titled(title))
+    tab = namesake.open_tab("/join/{party.code}")
     expect reads_properly(tab) and letters_of(tab.texts(css("h1"))[0]) == letters_of(title)
     tab.click("Take a seat")
+    party.people.push(namesake)
     expect reads_properly(tab)
     expect tab.texts(css(".seats strong")).map(it => letters_of(it))
       == [letters_of(name), letters_of(name) + "2"]
 
-    hosts_tab = host.open_tab("/games/{id}")
+    hosts_tab = party.open_game(host)
     hosts_tab.click("Call off")
     expect reads_properly(hosts_tab)
     hosts_tab.close()
 
-    deal(host, id)
+    party.deal()
     expect reads_properly(tab)
-    host.send(Server.bidding.place(id, Lot { round: 1, number: 4, seller: 1, is_sliced: false }, 3))
+    host.send(party.bid(4, 3))
     expect reads_properly(tab) and tab.count(css(".toast")) == 1
     tab.click(css(".bid-notices button"))
     expect reads_properly(tab)
 
-    pass_through(id, [host, namesake])
+    for _ in 1..=4 { party.play_round() }
     expect reads_properly(tab) and tab.is_visible("Play again")
     tab.visit("/")
     expect reads_properly(tab)

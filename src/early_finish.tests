@@ -3,16 +3,11 @@
 import tasks
 import test_tabs { BrowserTab, css }
 import server/scenarios { TestClient, kill, start, wait }
-import ../share/terms { LastRound }
 import ./account { joined }
 import ./bidding
 import ./bids { Lot }
-import ./board { Board }
 import ./game { Settings }
-import ./lobby
-import ./game_view { GameView }
 import ./main { play, play_quick }
-import ./market { Move }
 import ./party { Party, dealt, foray }
 import ./playing
 

@@ -4,7 +4,7 @@ import server/scenarios { TestClient, anonymous, becomes_true, wait }
 import ./account { joined, joined_as, signed_in }
 import ./game_view { GameView }
 import ./main { play }
-import ./party { dealt, foray, gather }
+import ./party { dealt, foray, gather, seat_all }
 import ./rematch
 
 test "a code gives one seat, however it's typed and however often" with scenarios {
@@ -23,7 +23,7 @@ test "someone can host 200 games in a day, and no more, even by asking for sever
   play(() => {
     party = dealt(foray(4))
     for _ in 1..=4 { party.play_round() }
-    hosting = Server.lobby.host(Settings { title: "More", last_round: 4, pace: :daily })
+    hosting = Server.lobby.host(foray(4, :daily, title: "More"))
     for _ in 2..=198 { _ = party.ann().send(hosting) }
     replies = tasks.map_index(4, _ => party.ann().post_call(hosting))
     expect replies.count(reply => reply.status() == 200) == 2
@@ -115,8 +115,7 @@ test "a friend joins by the code or the link, and the host sees them arrive and 
 test "the host removes someone, and then calls the game off" with scenarios, test_tabs {
   play(() => {
     party = gather()
-    (ann, cy) =
-      (party.ann().open_tab("/games/{party.id}"), party.cy().open_tab("/games/{party.id}"))
+    (ann, cy) = (party.open_game(party.ann()), party.open_game(party.cy()))
     ann.click("Remove Bo")
     expect ann.texts(css(".seats strong")) == ["Ann", "Cy"]
     ann.click("Call off")
@@ -130,7 +129,7 @@ test "a press that was meant for one Cy isn't applied to another" with scenarios
   button = each("Remove Cy", "Deal the mushrooms")
   play(() => {
     (party, other_cy) = (gather(), joined_as("other-cy", "Cy"))
-    ann = party.ann().open_tab("/games/{party.id}")
+    ann = party.open_game(party.ann())
     ann.set_network(:late_request(2s))
     ann.click(button)
     party.cy().send(Server.lobby.leave(party.id))
@@ -153,18 +152,16 @@ test "whoever comes and goes, the host's press applies to just the people that t
   set_time_limit(2m)
   play(() => {
     (ann, guests) = (joined("Ann"), List.filled_by(3, i => joined_as("sam-{i}", "Sam")))
-    id = ann.send(Server.lobby.host(Settings { title: "Foray", last_round: 4, pace: :daily }))
-    showing = Server.game_view.show(id)
-    joining = Server.lobby.take_seat(ann.send(showing).code)
+    party = seat_all([ann, guests[0], guests[1]], foray(4, :daily, has_bonus: false))
+    (showing, joining) = (Server.game_view.show(party.id), Server.lobby.take_seat(party.code))
     var seated: List<Int> = [0, 1]
-    for guest in seated { _ = guests[guest].send(joining) }
 
-    tab = ann.open_tab("/games/{id}")
+    tab = party.open_game(ann)
     tab.set_network(:late_request(2s))
     tab.click(["Remove Sam", "Remove Sam (2)", "Deal the mushrooms"][press])
     for guest in comings.filter_map(it => it) {
       if seated.find(guest) is some(at) {
-        guests[guest].send(Server.lobby.leave(id))
+        guests[guest].send(Server.lobby.leave(party.id))
         _ = seated.remove(at)
       } else {
         _ = guests[guest].send(joining)
@@ -173,7 +170,7 @@ test "whoever comes and goes, the host's press applies to just the people that t
     }
 
     wait(10s)
-    expect (ann.send(showing).board is not none) == (press == 2 and seated == [0, 1])
+    expect (party.shown().board is not none) == (press == 2 and seated == [0, 1])
     for guest, client in guests {
       is_removed = press < 2 and guest == press
       expect (client.post_call(showing).status() == 200) == (seated.has(guest) and not is_removed)
@@ -186,7 +183,7 @@ test "a second Bo is told from the first, even with a space after their name"
   play(() => {
     party = gather()
     _ = joined_as("other-bo", "Bo ").send(Server.lobby.take_seat(party.code))
-    tab = party.ann().open_tab("/games/{party.id}")
+    tab = party.open_game(party.ann())
     expect tab.texts(css(".seats strong")) == ["Ann", "Bo", "Cy", "Bo (2)"]
   })
 }

@@ -1,13 +1,10 @@
 // Taking turns through the page.
 import test_tabs { css }
 import server/scenarios { TestClient, becomes_true, wait }
-import ./game { Settings }
-import ./game_view
 import ./lobby
 import ./main { play }
 import ./market { Move }
-import ./party { dealt, foray, gather }
-import ./playing
+import ./party { dealt, foray, gather, seat_all }
 
 test "the host deals, and a mushroom is sliced, priced and bought" with scenarios, test_tabs {
   play(() => {
@@ -192,10 +189,9 @@ test "a question that was left open doesn't follow a buyer to another game"
   play(() => {
     party = dealt()
     party.play_round(cy: :ask(8, 3))
-    id = party.ann()
-      .send(Server.lobby.host(Settings { title: "Duel", last_round: 4, pace: :daily }))
-    party.ann().send(Server.lobby.add_computer(id))
-    party.ann().send(Server.playing.deal(id, party.ann().send(Server.game_view.show(id)).players))
+    duel = seat_all([party.ann()], foray(4, :daily, has_bonus: false, title: "Duel"))
+    party.ann().send(Server.lobby.add_computer(duel.id))
+    duel.deal()
     ann = party.ann().open_tab("/")
     ann.click(css("a.card", showing: "Foray"))
     ann.click(css(".stall .buy"))

@@ -14,8 +14,11 @@ import ./lobby
 import ./market { Move }
 import ./playing
 
-// `people` are those who were seated as the game was set up, with the host first.
-pub data Party { id: Text, code: Text, people: List<TestClient> }
+pub data Party {
+  id: Text,
+  code: Text,
+  people: List<TestClient>,  // by seat, with the host first
+}
 
 pub fn Party.ann(self) -> TestClient { @people[0] }
 pub fn Party.bo(self) -> TestClient { @people[1] }

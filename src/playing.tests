@@ -1,4 +1,3 @@
-// Ann, Bo and Cy have the seats 0, 1 and 2, and so the mushrooms 0 to 3, 4 to 7 and 8 to 11.
 import calls { ExportCall }
 import tasks
 import server/scenarios { TestClient, kill, start }

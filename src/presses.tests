@@ -3,12 +3,10 @@ import test_tabs { BrowserTab, css }
 import server/scenarios { becomes_true, wait }
 import ./account { joined, joined_as }
 import ./bidding
-import ./game { Settings }
-import ./game_view
 import ./lobby
 import ./main { play }
 import ./market { Move }
-import ./party { Party, dealt, foray, gather }
+import ./party { Party, dealt, foray, gather, seat_all }
 
 type Input = mouse | finger | space_bar
 
@@ -358,9 +356,8 @@ test "six of the longest names fit beside Deal, and don't move it as they come"
   names = List.filled_by(6, seat => "{"W".repeat(99)}{seat}")
   play(() => {
     host = joined_as("host", names[0])
-    id = host.send(Server.lobby.host(Settings { title: "Foray", last_round: 4, pace: :daily }))
-    joining = Server.lobby.take_seat(host.send(Server.game_view.show(id)).code)
-    tab = host.open_tab("/games/{id}")
+    party = seat_all([host], foray(4, :daily, has_bonus: false))
+    (tab, joining) = (party.open_game(host), Server.lobby.take_seat(party.code))
     tab.resize(width, 800)
     place = tab.bounding_box(deal)
     for at, name in names[1..] { _ = joined_as("guest-{at}", name).send(joining) }
