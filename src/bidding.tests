@@ -90,6 +90,18 @@ test "an accepted bid is the bidder's purchase, and ends the round if everyone h
   })
 }
 
+test "a bid can still be accepted at its own amount after the owner has asked less" with scenarios {
+  play(() => {
+    party = dealt()
+    party.bo().send(party.bid(0, 5))
+    party.ann().send(party.turn(:ask(0, 2)))
+    party.ann().send(Server.bidding.accept(party.id, 0))
+    exhibit = party.board().exhibits[0]
+    expect party.coins() == [15, 5, 10] and exhibit.owner == 1 and exhibit.price is none
+    expect party.moved() == [true, true, false]
+  })
+}
+
 test "an answer is to the bid that was seen, and is only the owner's to give" with scenarios {
   play(() => {
     party = dealt()

@@ -124,6 +124,30 @@ test "a mushroom that has been sold still names its slicer, who keeps the hint"
   })
 }
 
+test "someone who has sold out is told so, and can still pass or bid" with scenarios, test_tabs {
+  is_bidding = each(true, false)
+  play(() => {
+    party = dealt()
+    for number in 0..4 {
+      party.play_round(ann: :ask(number, 1), bo: :buy(number, 0, 1))
+    }
+
+    ann = party.open_game(party.ann())
+    expect ann.is_visible("Round 5 of 8")
+      and ann.has_text(css("#basket-0"), "Sold out, with nothing left but coins.")
+    expect ann.texts(css(".purse")) == ["14 coins", "6 coins", "10 coins"]
+    expect ann.count(css("#basket-1 .exhibit")) == 8
+    if is_bidding {
+      ann.click("Bid for Tall Foxcap")
+      ann.click(css("dialog button.primary"))
+      expect party.statuses() == [:open]
+    } else {
+      ann.click("Pass")
+      expect party.moved() == [true, false, false]
+    }
+  })
+}
+
 test "someone with only a keyboard can find out what a late round is" with scenarios, test_tabs {
   play(() => {
     party = dealt(foray(4))

@@ -58,6 +58,22 @@ test "a new name or title that only sets a direction is refused, like a blank on
   })
 }
 
+test "a title's length is counted as it's typed, and it's shown without the control"
+    with scenarios, test_tabs {
+  shown = "Foray{"x".repeat(54)}"
+  play(() => {
+    tab = joined("Ann").open_tab("/")
+    tab.type("Name of the game", "Foray\u{202e}{"x".repeat(55)}")
+    tab.click("Host a game")
+    expect tab.texts(css(".field-error")) == ["Name the game, in up to 60 characters."]
+    tab.type("Name of the game", "Foray\u{202e}{"x".repeat(54)}")
+    tab.click("Host a game")
+    expect tab.texts(css("h1")) == [shown] and tab.title() == shown
+    tab.visit("/")
+    expect tab.texts(css(".games strong")) == [shown]
+  })
+}
+
 // Every character with Unicode's Bidi_Control property.
 const controls =
   "\u{61c}\u{200e}\u{200f}\u{202a}\u{202b}\u{202c}\u{202d}\u{202e}\u{2066}\u{2067}\u{2068}\u{2069}"

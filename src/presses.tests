@@ -232,6 +232,21 @@ test "a press takes no turn just after Back has found that the round is over"
   })
 }
 
+test "a press takes no turn just after the list's link has led back to a later round"
+    with scenarios, test_tabs {
+  play(() => {
+    party = dealt()
+    bo = party.open_game(party.bo())
+    bo.click(css(".brand"))
+    party.play_round()
+    wait(2s)
+    bo.click(css("a.card"))
+    wait_for(() => bo.is_visible("Round 2 of 8"))
+    bo.press_in("Pass", "enter")
+    expect bos_turns(party) == [(1, :pass)] and is_told_of_new_round(bo)
+  })
+}
+
 test "someone is told why, even if the new round moves Slice from under their finger"
     with scenarios, test_tabs {
   set_time_limit(3m)

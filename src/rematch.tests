@@ -37,3 +37,26 @@ test "the others are offered a rematch, until it's dealt" with scenarios, test_t
     expect party.open_game(party.cy()).is_visible("Play again")
   })
 }
+
+test "a rematch leaves out the computers, and once it's called off, anyone can host another"
+    with scenarios, test_tabs {
+  play(() => {
+    party = dealt(foray(4), people: 2, computers: 1)
+    for _ in 1..=4 {
+      party.play_round()
+      wait(2s)
+    }
+
+    (ann, bo) = (party.open_game(party.ann()), party.open_game(party.bo()))
+    bo.click("Play again")
+    expect bo.texts(css(".seats strong")) == ["Bo"]
+    wait(2s)
+    expect ann.is_visible("Join the rematch")
+    bo.click("Call off")
+    bo.click("Call it off")
+    wait(2s)
+    ann.click("Play again")
+    expect ann.texts(css(".seats strong")) == ["Ann"] and ann.is_visible("Call off")
+    expect ann.is_visible("4 rounds of up to 3 minutes")
+  })
+}
