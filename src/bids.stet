@@ -15,8 +15,8 @@ pub data Bid {
   status: Status = :open,
 }
 
-// A mushroom as its bidder saw it. A sale or a slice drops a bid, so it also stops one that's on
-// its way.
+// A mushroom as a bidder or a buyer saw it. A sale or a slice drops a bid, so it also stops one
+// that's on its way.
 pub data Lot { round: Size, number: Int, seller: Seat, is_sliced: Bool }
 
 pub spec fn is_allowed(market: Market, bidder: Seat, lot: Lot, amount: Price) -> Bool {

@@ -3,9 +3,8 @@
 import widgets/dialog
 import ../../share/species
 import ../../src/bidding
-import ./exhibit_card { BonusNote, SecretHint }
-import ./mushroom { Mushroom, look_of }
 import ./play { Play }
+import ./trade_summary { TradeSummary }
 import ./wording { coins }
 
 // A bid's id. This outlives the Answer button, so that an owner whose bid has gone is told so.
@@ -31,15 +30,12 @@ pub view AnswerDialog(play: Play) {
           close_if_showing(bid_id)
         }
       >
-        <div class="dialog-title">
-          <Mushroom number={exhibit.number} look={look_of(exhibit)}/>
-          <h2>
-            "Sell the {species.name_of(bid.number)} to {play.name_of(bid.bidder)} for {coins(bid.amount)}?"
-          </h2>
-        </div>
-        <p class="muted">{wording.appraisal(exhibit, exhibit.odds.blue_by_end)}</p>
-        <BonusNote play={play} exhibit={exhibit}/>
-        <SecretHint play={play} exhibit={exhibit}/>
+        <TradeSummary
+          play={play}
+          exhibit={exhibit}
+          heading="Sell the {species.name_of(bid.number)} to {play.name_of(bid.bidder)} for {coins(bid.amount)}?"
+          chance={exhibit.odds.blue_by_end}
+        />
         if bid.status is :open {
           <small class="muted">"Neither answer takes your turn."</small>
         } else {

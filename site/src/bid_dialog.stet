@@ -5,23 +5,13 @@ import ../../share/terms { Price, bids_a_round, blue_payout }
 import ../../src/bidding
 import ../../src/bids { Lot }
 import ../../src/board { Exhibit }
-import ./exhibit_card { BonusNote, SecretHint }
-import ./mushroom { Mushroom, look_of }
 import ./play { Play }
+import ./trade_summary { SlicedWarning, TradeSummary }
 import ./wording { coins }
 
 // The mushroom as it was when the bidder pressed Bid. This outlives the button, which goes to
 // another basket if the mushroom is sold.
 var considered: Lot? = none
-
-fn lot_of(play: Play, exhibit: Exhibit) -> Lot {
-  Lot {
-    round: play.board.round,
-    number: exhibit.number,
-    seller: exhibit.owner,
-    is_sliced: exhibit.slice is not none,
-  }
-}
 
 // This is none if the bidder has no coins, or the owner is asking just one.
 fn highest_bid(play: Play, exhibit: Exhibit) -> Price? {
@@ -33,7 +23,7 @@ pub view BidButton(play: Play, exhibit: Exhibit) {
     class="small"
     aria-label="Bid for {species.name_of(exhibit.number)}"
     disabled={not play.may_move() or play.bids_left() == 0 or highest_bid(play, exhibit) is none}
-    on.click={@considered = lot_of(play, exhibit)}
+    on.click={@considered = play.lot_of(exhibit)}
   >
     if play.bids_left() == 0 { "No bids left" } else { "Bid" }
   </button>
@@ -74,28 +64,22 @@ view BidForm(play: Play, exhibit: Exhibit, first_seen: Lot) {
   <form
     data-never-store=""
     on.submit={
-      await Server.bidding.place(play.id, lot_of(play, exhibit), @amount)
+      await Server.bidding.place(play.id, play.lot_of(exhibit), @amount)
       @considered = none
     }
   >
-    <div class="dialog-title">
-      <Mushroom number={exhibit.number} look={look_of(exhibit)}/>
-      <h2>"Bid for {play.name_of(exhibit.owner)}'s {species.name_of(exhibit.number)}"</h2>
-    </div>
-    <p class="muted">
-      {wording.appraisal(exhibit, exhibit.odds.blue_if_bought)}
-      if exhibit.price is some(price) { " A bid has to be under its asking price of {price}." }
-    </p>
-    <BonusNote play={play} exhibit={exhibit}/>
-    if exhibit.owner != first_seen.seller {
-      <p role="alert">"{play.name_of(exhibit.owner)} has just bought it."</p>
-    }
-    if not first_seen.is_sliced and exhibit.slice is some(slice) {
-      <p role="alert">
-        "{play.name_of(slice.slicer)} has just sliced it, so you won't get its secret."
-      </p>
-    }
-    <SecretHint play={play} exhibit={exhibit}/>
+    <TradeSummary
+      play={play}
+      exhibit={exhibit}
+      heading="Bid for {play.name_of(exhibit.owner)}'s {species.name_of(exhibit.number)}"
+      chance={exhibit.odds.blue_if_bought}
+      remark={exhibit.price.map(price => "A bid has to be under its asking price of {price}.")}
+    >
+      if exhibit.owner != first_seen.seller {
+        <p role="alert">"{play.name_of(exhibit.owner)} has just bought it."</p>
+      }
+      <SlicedWarning play={play} first_seen={first_seen}/>
+    </TradeSummary>
     <label>
       "Your bid"
       <input type="range" min="1" max={@highest else 1} value={@amount} on.input={@chosen = value}/>

@@ -19,8 +19,7 @@ h3 { font-size: 0.95rem }
 .rounds .open { background: var(--blue-wash); color: var(--primary-text) }
 .rounds .turned { background: var(--primary); color: var(--primary-foreground) }
 .rounds .current { box-shadow: inset 0 0 0 1.5px currentColor }
-.rounds .open.quiet, .hint { background: var(--secret-wash); color: var(--secret) }
-.hint { display: flex; align-items: center; gap: 0.35rem; padding: 0.25rem 0.4rem; border-radius: 5px; font-size: 0.72rem }
+.rounds .open.quiet { background: var(--secret-wash); color: var(--secret) }
 
 .moves { display: flex; flex-wrap: wrap; gap: 0.4rem; margin-top: auto }
 .moves > :global(button) { flex: 1 }

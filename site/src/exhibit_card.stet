@@ -1,7 +1,6 @@
 // One mushroom: how it looks, its public odds, and what its slicer alone knows.
-import icons { Icon }
 import ../../share/species
-import ../../share/terms { blue_payout, variety_bonus }
+import ../../share/terms { blue_payout }
 import ../../src/board { Exhibit }
 import ../../src/odds { RoundOdds }
 import ./bid_dialog { BidButton }
@@ -9,6 +8,7 @@ import ./move_buttons { BuyButton, OwnerButtons }
 import ./mushroom { Mushroom, look_of }
 import ./open_bid { OpenBid }
 import ./play { Play }
+import ./secret_hint { SecretHint }
 import ./wording { coins }
 
 pub view ExhibitCard(play: Play, exhibit: Exhibit) {
@@ -73,24 +73,6 @@ pub view ExhibitCard(play: Play, exhibit: Exhibit) {
       }
     </div>
   </li>
-}
-
-// A hint is shown for as long as it's of any use.
-pub view SecretHint(play: Play, exhibit: Exhibit) {
-  if exhibit.blue_in is none
-      and play.quiet_round(exhibit.number) is some(round)
-      and round >= play.board.round {
-    <p class="hint"><Icon name={icons.lock}/>"Your secret: not in round {round}"</p>
-  }
-}
-
-// For someone who is about to trade this mushroom.
-pub view BonusNote(play: Play, exhibit: Exhibit) {
-  if exhibit.could_add_to_bonus[play.own_seat] {
-    <p class="primary">
-      "It could add {coins(variety_bonus)} to your variety bonus, since you hold no other blue {species.of(exhibit.number).title}."
-    </p>
-  }
 }
 
 fn history(play: Play, exhibit: Exhibit) -> Text {

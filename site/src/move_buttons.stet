@@ -35,13 +35,7 @@ pub view OwnerButtons(play: Play, exhibit: Exhibit) {
 
 pub view BuyButton(play: Play, exhibit: Exhibit, price: Price) {
   can_afford = play.me().coins >= price
-  offer = Offer {
-    round: play.board.round,
-    number: exhibit.number,
-    seller: exhibit.owner,
-    price,
-    was_whole: exhibit.slice is none,
-  }
+  offer = Offer { lot: play.lot_of(exhibit), price }
 
   <button
     class="small buy"

@@ -1,6 +1,6 @@
 // A game in play, from one collector's seat. The board's views all draw from this.
 import ../../share/terms { bids_a_round }
-import ../../src/bids { Bid }
+import ../../src/bids { Bid, Lot }
 import ../../src/board { Board, Collector, Exhibit }
 import ../../src/fate { Hint }
 import ../../src/market { Seat }
@@ -25,6 +25,16 @@ pub fn Play.may_move(self) -> Bool { not @board.is_over and not @me().has_moved 
 
 pub fn Play.basket_of(self, seat: Seat) -> List<Exhibit> {
   @board.exhibits.filter(exhibit => exhibit.owner == seat)
+}
+
+// A mushroom as this collector sees it now.
+pub fn Play.lot_of(self, exhibit: Exhibit) -> Lot {
+  Lot {
+    round: @board.round,
+    number: exhibit.number,
+    seller: exhibit.owner,
+    is_sliced: exhibit.slice is not none,
+  }
 }
 
 // The ids of the bids that are picked, oldest first.

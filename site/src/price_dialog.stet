@@ -4,9 +4,8 @@ import ../../share/species
 import ../../share/terms { Price, blue_payout }
 import ../../src/board { Exhibit }
 import ../../src/playing
-import ./exhibit_card { BonusNote, SecretHint }
-import ./mushroom { Mushroom, look_of }
 import ./play { Play }
+import ./trade_summary { TradeSummary }
 import ./wording { coins }
 
 pub view PriceDialog(play: Play, exhibit: Exhibit, on.close) {
@@ -19,13 +18,12 @@ pub view PriceDialog(play: Play, exhibit: Exhibit, on.close) {
         await Server.playing.take_turn(play.id, play.board.round, :ask(exhibit.number, @price))
       }
     >
-      <div class="dialog-title">
-        <Mushroom number={exhibit.number} look={look_of(exhibit)}/>
-        <h2>"Sell the {species.name_of(exhibit.number)}"</h2>
-      </div>
-      <p class="muted">{wording.appraisal(exhibit, exhibit.odds.blue_by_end)}</p>
-      <BonusNote play={play} exhibit={exhibit}/>
-      <SecretHint play={play} exhibit={exhibit}/>
+      <TradeSummary
+        play={play}
+        exhibit={exhibit}
+        heading="Sell the {species.name_of(exhibit.number)}"
+        chance={exhibit.odds.blue_by_end}
+      />
       <label>
         "Asking price" <input type="range" min="1" max={blue_payout} value={edit @price}/>
       </label>

@@ -3,16 +3,15 @@ import widgets/dialog
 import widgets/toasts
 import ../../share/species
 import ../../share/terms { Price }
-import ../../src/market { Seat }
+import ../../src/bids { Lot }
 import ../../src/playing
-import ./exhibit_card { BonusNote, SecretHint }
-import ./mushroom { Mushroom, look_of }
 import ./play { Play }
+import ./trade_summary { SlicedWarning, TradeSummary }
 import ./wording { coins }
 
 // An offer as it stood when the buyer pressed Buy. The mushroom itself is drawn from the board,
 // since a price stands through a slice.
-pub data Offer { round: Size, number: Int, seller: Seat, price: Price, was_whole: Bool }
+pub data Offer { lot: Lot, price: Price }
 
 // This outlives the Buy button, so that a buyer who has been beaten is told so.
 var considered: Offer? = none
@@ -27,10 +26,11 @@ pub view PurchaseDialog(play: Play) {
     skip if running
 
     @considered = none
+    Lot { round, number, seller, .. } = offer.lot
     await Server.playing.take_turn(
       play.id,
-      offer.round,
-      :buy(offer.number, offer.seller, offer.price),
+      round,
+      :buy(number, seller, offer.price),
     ) catch refusal {
       if refusal.kind is not :invalid { fail refusal }
 
@@ -40,22 +40,18 @@ pub view PurchaseDialog(play: Play) {
   }
 
   if @considered is some(offer) {
-    exhibit = play.board.exhibits[offer.number]
+    exhibit = play.board.exhibits[offer.lot.number]
 
     <dialog.Dialog aria-label="Buy a mushroom" on.close={@considered = none}>
       <form on.submit={pay(offer)}>
-        <div class="dialog-title">
-          <Mushroom number={exhibit.number} look={look_of(exhibit)}/>
-          <h2>"Buy the {species.name_of(exhibit.number)} from {play.name_of(offer.seller)}?"</h2>
-        </div>
-        <p class="muted">{wording.appraisal(exhibit, exhibit.odds.blue_if_bought)}</p>
-        <BonusNote play={play} exhibit={exhibit}/>
-        if offer.was_whole and exhibit.slice is some(slice) {
-          <p role="alert">
-            "{play.name_of(slice.slicer)} has just sliced it, so you won't get its secret."
-          </p>
-        }
-        <SecretHint play={play} exhibit={exhibit}/>
+        <TradeSummary
+          play={play}
+          exhibit={exhibit}
+          heading="Buy the {species.name_of(exhibit.number)} from {play.name_of(offer.lot.seller)}?"
+          chance={exhibit.odds.blue_if_bought}
+        >
+          <SlicedWarning play={play} first_seen={offer.lot}/>
+        </TradeSummary>
         <footer>
           <button type="button" class="ghost" on.click={@considered = none}>"Cancel"</button>
           <button class="primary" autofocus>"Pay {coins(offer.price)}"</button>

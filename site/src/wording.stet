@@ -1,8 +1,6 @@
 // Phrases that several screens use.
-import ../../share/chance { Chance }
 import ../../share/direction
-import ../../share/terms { blue_payout, variety_bonus }
-import ../../src/board { Exhibit }
+import ../../share/terms { variety_bonus }
 import ../../src/game { Settings }
 import ../../src/odds { RoundOdds }
 
@@ -28,17 +26,6 @@ pub fn list_of(names: [Text]) -> Text {
 }
 
 pub fn coins(count: Int) -> Text { count.with_noun("coin", "coins") }
-
-// What a mushroom is worth, for someone who is about to buy or sell it.
-pub fn appraisal(exhibit: Exhibit, chance: Chance) -> Text {
-  if exhibit.blue_in is not none {
-    return "It's blue, so it pays {coins(blue_payout)} at the end."
-  }
-
-  worth = "Its public odds are {chance.percent()}, so it pays {chance.average_coins()} of the {blue_payout} coins on average."
-  if exhibit.slice is not none { return worth }
-  "{worth} That's if you slice it at your first chance."
-}
 
 // Returns what a round's cell shows, and what that means.
 pub fn round_cell(entry: RoundOdds) -> (Text, Text) {
