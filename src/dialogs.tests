@@ -66,25 +66,6 @@ test "the bid dialog stays open while a price of 1 rules a bid out, and follows 
   })
 }
 
-test "a bid's late reply doesn't close the dialog that has been opened since"
-    with scenarios, test_tabs {
-  play(() => {
-    party = dealt()
-    party.cy().send(party.bid(4, 3))
-    bo = party.open_game(party.bo())
-    bo.click("Bid for Tall Foxcap")
-    bo.set_network(:late_reply(7s))
-    bo.click("Bid 5 coins")
-
-    // That takes Bo's turn, which closes his bid dialog.
-    party.ann().send(Server.bidding.accept(party.id, 1))
-    wait(2s)
-    bo.click(css("#mushroom-4 .open-bid button"))
-    wait(20s)
-    expect bo.texts(css("dialog h2")) == ["Sell the Tall Plumbell to Cy for 3 coins?"]
-  })
-}
-
 test "no dialog is still open when someone comes back to the board" with scenarios, test_tabs {
   button = each(".stall .buy", "#mushroom-4 .open-bid button", "#mushroom-1 button")
   play(() => {

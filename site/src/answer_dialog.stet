@@ -3,27 +3,21 @@
 import widgets/dialog
 import ../../share/species
 import ../../src/bidding
+import ./considering
 import ./play { Play }
 import ./trade_summary { TradeSummary }
 import ./wording { coins }
 
-// A bid's id. This outlives the Answer button, so that an owner whose bid has gone is told so.
-var considered: Int? = none
-
-pub fn consider(bid_id: Int) { @considered = bid_id }
-
 fn close_if_showing(bid_id: Int) {
-  if @considered == bid_id { @considered = none }
+  if considering.trade == :answer(bid_id) { considering.close() }
 }
 
+// This stays open if its bid ends in some other way, so that the owner is told so.
 pub view AnswerDialog(play: Play) {
-  // The board may have gone while the dialog was last open.
-  task start_closed { @considered = none }
-
-  if @considered is some(bid_id) and play.board.bids.get(bid_id) is some(bid) {
+  if considering.trade is some(:answer(bid_id)) and play.board.bids.get(bid_id) is some(bid) {
     exhibit = play.board.exhibits[bid.number]
 
-    <dialog.Dialog aria-label="Answer a bid" on.close={@considered = none}>
+    <dialog.Dialog aria-label="Answer a bid" on.close={considering.close()}>
       <form
         on.submit={
           await Server.bidding.accept(play.id, bid_id)
@@ -42,7 +36,7 @@ pub view AnswerDialog(play: Play) {
           <p role="alert">"This bid has been {bid.status.name}."</p>
         }
         <footer>
-          <button type="button" class="ghost" on.click={@considered = none}>"Close"</button>
+          <button type="button" class="ghost" on.click={considering.close()}>"Close"</button>
           <button
             type="button"
             disabled={bid.status is not :open}

@@ -5,13 +5,10 @@ import ../../share/terms { Price, bids_a_round, blue_payout }
 import ../../src/bidding
 import ../../src/bids { Lot }
 import ../../src/board { Exhibit }
+import ./considering
 import ./play { Play }
 import ./trade_summary { SlicedWarning, TradeSummary }
 import ./wording { coins }
-
-// The mushroom as it was when the bidder pressed Bid. This outlives the button, which goes to
-// another basket if the mushroom is sold.
-var considered: Lot? = none
 
 // This is none if the bidder has no coins, or the owner is asking just one.
 fn highest_bid(play: Play, exhibit: Exhibit) -> Price? {
@@ -23,21 +20,21 @@ pub view BidButton(play: Play, exhibit: Exhibit) {
     class="small"
     aria-label="Bid for {species.name_of(exhibit.number)}"
     disabled={not play.may_move() or play.bids_left() == 0 or highest_bid(play, exhibit) is none}
-    on.click={@considered = play.lot_of(exhibit)}
+    on.click={considering.open(:bid(play.lot_of(exhibit)))}
   >
     if play.bids_left() == 0 { "No bids left" } else { "Bid" }
   </button>
 }
 
+// This closes once the bidder has had their turn, or when its round ends, since the odds have
+// moved.
 pub view BidDialog(play: Play) {
-  // The board may have gone while the dialog was last open.
-  task start_closed { @considered = none }
-
-  // It closes when its round ends, since the odds have moved.
-  if @considered is some(first_seen) and first_seen.round == play.board.round and play.may_move() {
+  if considering.trade is some(:bid(first_seen))
+      and first_seen.round == play.board.round
+      and play.may_move() {
     exhibit = play.board.exhibits.get(first_seen.number) else return
 
-    <dialog.Dialog aria-label="Bid for a mushroom" on.close={@considered = none}>
+    <dialog.Dialog aria-label="Bid for a mushroom" on.close={considering.close()}>
       <BidForm key={exhibit.number} play={play} exhibit={exhibit} first_seen={first_seen}/>
     </dialog.Dialog>
   }
@@ -65,7 +62,7 @@ view BidForm(play: Play, exhibit: Exhibit, first_seen: Lot) {
     data-never-store=""
     on.submit={
       await Server.bidding.place(play.id, play.lot_of(exhibit), @amount)
-      @considered = none
+      if considering.trade is some(:bid(_)) { considering.close() }
     }
   >
     <TradeSummary
@@ -91,7 +88,7 @@ view BidForm(play: Play, exhibit: Exhibit, first_seen: Lot) {
       }
     </small>
     <footer>
-      <button type="button" class="ghost" on.click={@considered = none}>"Cancel"</button>
+      <button type="button" class="ghost" on.click={considering.close()}>"Cancel"</button>
       <button
         class="primary"
         disabled={@highest is none}

@@ -3,6 +3,7 @@ import icons { Icon }
 import ../../src/board { Collector }
 import ./answer_dialog { AnswerDialog }
 import ./bid_dialog { BidDialog }
+import ./considering
 import ./exhibit_card { ExhibitCard }
 import ./journal { Journal }
 import ./play { Play }
@@ -13,6 +14,9 @@ import ./stall { Stall }
 import ./wording { coins }
 
 pub view BoardView(play: Play) {
+  // A dialog may have been open when a board was last left, even another game's.
+  task start_closed { considering.close() }
+
   <RoundBar play={play}/>
   <SaleAlerts play={play}/>
   <PurchaseDialog play={play}/>

@@ -4,10 +4,10 @@ import ../../share/terms { Price }
 import ../../src/board { Exhibit }
 import ../../src/market { Move }
 import ../../src/playing
+import ./considering
 import ./play { Play }
 import ./presses { WaryButton }
 import ./price_dialog { PriceDialog }
-import ./purchase_dialog { Offer }
 
 pub view OwnerButtons(play: Play, exhibit: Exhibit) {
   live name = species.name_of(exhibit.number)
@@ -35,14 +35,13 @@ pub view OwnerButtons(play: Play, exhibit: Exhibit) {
 
 pub view BuyButton(play: Play, exhibit: Exhibit, price: Price) {
   can_afford = play.me().coins >= price
-  offer = Offer { lot: play.lot_of(exhibit), price }
 
   <button
     class="small buy"
     class.primary={can_afford}
     aria-label="Buy {species.name_of(exhibit.number)} for {price}"
     disabled={not (play.may_move() and can_afford)}
-    on.click={purchase_dialog.consider(offer)}
+    on.click={considering.open(:purchase(play.lot_of(exhibit), price))}
   >
     if can_afford { "Buy for {price}" } else { "You need {price}" }
   </button>

@@ -1,6 +1,6 @@
 // An open bid, with a button for its bidder or the mushroom's owner.
 import ../../src/bidding
-import ./answer_dialog
+import ./considering
 import ./play { Play }
 
 pub view OpenBid(play: Play, bid_id: Int, children: view()) {
@@ -12,7 +12,7 @@ pub view OpenBid(play: Play, bid_id: Int, children: view()) {
       <button
         class="small primary"
         aria-label="Answer {play.name_of(bid.bidder)}'s bid"
-        on.click={answer_dialog.consider(bid_id)}
+        on.click={considering.open(:answer(bid_id))}
       >
         "Answer"
       </button>

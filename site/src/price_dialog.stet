@@ -8,6 +8,7 @@ import ./play { Play }
 import ./trade_summary { TradeSummary }
 import ./wording { coins }
 
+// `OwnerButtons` draws this, so it closes with its round, with the owner's turn or with a sale.
 pub view PriceDialog(play: Play, exhibit: Exhibit, on.close) {
   var price: Price = first_price(exhibit)
 

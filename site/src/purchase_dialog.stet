@@ -4,34 +4,22 @@ import widgets/toasts
 import ../../share/species
 import ../../share/terms { Price }
 import ../../src/bids { Lot }
+import ../../src/market { Move }
 import ../../src/playing
+import ./considering
 import ./play { Play }
 import ./trade_summary { SlicedWarning, TradeSummary }
 import ./wording { coins }
 
-// An offer as it stood when the buyer pressed Buy. The mushroom itself is drawn from the board,
-// since a price stands through a slice.
-pub data Offer { lot: Lot, price: Price }
-
-// This outlives the Buy button, so that a buyer who has been beaten is told so.
-var considered: Offer? = none
-
-pub fn consider(offer: Offer) { @considered = offer }
-
+// This stays open whatever happens, so that a buyer who has been beaten is told so when they pay.
+// The mushroom itself is drawn from the board, since a price stands through a slice.
 pub view PurchaseDialog(play: Play) {
-  // The board may have gone while the dialog was last open.
-  task start_closed { @considered = none }
-
-  action pay(offer: Offer) {
+  action pay(lot: Lot, price: Price) {
     skip if running
 
-    @considered = none
-    Lot { round, number, seller, .. } = offer.lot
-    await Server.playing.take_turn(
-      play.id,
-      round,
-      :buy(number, seller, offer.price),
-    ) catch refusal {
+    considering.close()
+    buying = Move.buy(lot.number, lot.seller, price)
+    await Server.playing.take_turn(play.id, lot.round, buying) catch refusal {
       if refusal.kind is not :invalid { fail refusal }
 
       // Being beaten is part of the game, so this goes away by itself.
@@ -39,22 +27,22 @@ pub view PurchaseDialog(play: Play) {
     }
   }
 
-  if @considered is some(offer) {
-    exhibit = play.board.exhibits[offer.lot.number]
+  if considering.trade is some(:purchase(lot, price)) {
+    exhibit = play.board.exhibits[lot.number]
 
-    <dialog.Dialog aria-label="Buy a mushroom" on.close={@considered = none}>
-      <form on.submit={pay(offer)}>
+    <dialog.Dialog aria-label="Buy a mushroom" on.close={considering.close()}>
+      <form on.submit={pay(lot, price)}>
         <TradeSummary
           play={play}
           exhibit={exhibit}
-          heading="Buy the {species.name_of(exhibit.number)} from {play.name_of(offer.lot.seller)}?"
+          heading="Buy the {species.name_of(exhibit.number)} from {play.name_of(lot.seller)}?"
           chance={exhibit.odds.blue_if_bought}
         >
-          <SlicedWarning play={play} first_seen={offer.lot}/>
+          <SlicedWarning play={play} first_seen={lot}/>
         </TradeSummary>
         <footer>
-          <button type="button" class="ghost" on.click={@considered = none}>"Cancel"</button>
-          <button class="primary" autofocus>"Pay {coins(offer.price)}"</button>
+          <button type="button" class="ghost" on.click={considering.close()}>"Cancel"</button>
+          <button class="primary" autofocus>"Pay {coins(price)}"</button>
         </footer>
       </form>
     </dialog.Dialog>
