@@ -142,6 +142,22 @@ test "a slider that's nudged during a press doesn't raise that press's bid"
   })
 }
 
+test "a key's bid isn't held to the amount of a pointer's press that was given up"
+    with scenarios, test_tabs {
+  play(() => {
+    party = dealt()
+    bo = party.open_game(party.bo())
+    bo.click("Bid for Tall Foxcap")
+    bo.hover("Bid 5 coins")
+    bo.pointer_down()
+    bo.hover(css("dialog h2"))
+    bo.pointer_up()
+    bo.type("Your bid", "8")
+    bo.press_in("Bid 8 coins", "enter")
+    expect party.board().bids.map(it => it.amount) == [8]
+  })
+}
+
 type Meanwhile = repriced(Price) | taken_off_sale | bought_by_cy | bo_is_paid | bo_slides(Price)
 
 // Bo has `purse` coins as he starts to decide, and a mushroom that Cy will pay 5 for.

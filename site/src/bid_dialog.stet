@@ -41,21 +41,16 @@ pub view BidDialog(play: Play) {
 }
 
 view BidForm(play: Play, exhibit: Exhibit, first_seen: Lot) {
-  // The slider starts at what the public odds suggest.
-  var chosen: Price = Price.of(exhibit.odds.blue_if_bought.times(blue_payout)) else 1
-
-  // The owner may name a lower price while this is open.
+  // It starts at what the public odds suggest.
+  var amount: Price = Price.of(exhibit.odds.blue_if_bought.times(blue_payout)) else 1
   live highest = highest_bid(play, exhibit)
-  live amount: Price = min(@chosen, @highest else 1)
+  live slider_top: Price = @highest else 1
 
-  // A key or another finger can move the slider while the pointer is down on the button.
-  var amount_pressed: Price = blue_payout
+  // A lower price brings the amount down, and it stays down, since only the bidder may raise it.
+  task stay_within_slider {
+    restart on @slider_top
 
-  // An amount that has come down stays down, since only the bidder may raise it.
-  task stay_down {
-    restart on @amount
-
-    @chosen = @amount
+    @amount = min(@amount, @slider_top)
   }
 
   <form
@@ -79,7 +74,7 @@ view BidForm(play: Play, exhibit: Exhibit, first_seen: Lot) {
     </TradeSummary>
     <label>
       "Your bid"
-      <input type="range" min="1" max={@highest else 1} value={@amount} on.input={@chosen = value}/>
+      <input type="range" min="1" max={@slider_top} value={@amount} on.input={@amount = value}/>
     </label>
     <small class="muted">
       "You have {play.bids_left()} of this round's {bids_a_round} bids left. This only takes your turn if it's accepted."
@@ -89,14 +84,26 @@ view BidForm(play: Play, exhibit: Exhibit, first_seen: Lot) {
     </small>
     <footer>
       <button type="button" class="ghost" on.click={considering.close()}>"Cancel"</button>
-      <button
-        class="primary"
-        disabled={@highest is none}
-        on.pointerdown={@amount_pressed = @amount}
-        on.click={if event.click_count > 0 { @chosen = min(@chosen, @amount_pressed) }}
-      >
-        "Bid {coins(@amount)}"
-      </button>
+      <SendButton amount={edit @amount} disabled={@highest is none}/>
     </footer>
   </form>
+}
+
+// This sends no more than it said as a pointer went down on it, though a key or another finger can
+// move the slider before the pointer comes up.
+view SendButton(edit amount: Price, ...button) {
+  var amount_pressed: Price = blue_payout
+
+  <button
+    class="primary"
+    on.pointerdown={@amount_pressed = @amount}
+    on.click={
+      // A key's click has a count of 0, and mustn't be held to what an earlier pointer saw.
+      is_by_pointer = event.click_count > 0
+      if is_by_pointer { @amount = min(@amount, @amount_pressed) }
+    }
+    ...
+  >
+    "Bid {coins(@amount)}"
+  </button>
 }
