@@ -10,9 +10,6 @@ pub const most_collectors = 6
 pub const bids_a_round = 3
 
 // A form shows the message that follows each `where`.
-pub type Title = Text
-  where not it.is_blank() and it.char_count() <= 60, "Name the game, in up to 60 characters."
-
 pub type LastRound = Int where 4 <= it <= 16, "Choose from 4 to 16 rounds."
 
 // No mushroom can be worth more than a blue one pays.

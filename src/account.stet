@@ -1,21 +1,17 @@
 // Joining, signing in, and a user's own account.
 import calls
 import server/backend { Password, Session, User }
-import ../share/direction
 import ../share/joining { anyone_may_join }
+import ../share/naming { NewName }
 import ./account_mail
 import ./roles { Role }
 import ./state { database, State }
 
-// A new name. One that's already saved may have nothing but direction controls.
-pub type UserName = state.UserName
-  where not direction.is_blank(it), "Enter a name of up to 100 characters."
+pub fn typed_name_of(db: State, user_id: Str) -> Text { db.names.get(user_id) else "" }
 
-pub fn name_of(db: State, user_id: Str) -> Text { db.names.get(user_id) else "" }
-
-// This isn't isolated, since the page takes its initials.
+// This is only for the avatar. It isn't ShownText, whose isolate would be taken for an initial.
 export query my_name(user: User, db: State) -> Text {
-  direction.without_controls(name_of(db, user.id))
+  naming.without_controls(typed_name_of(db, user.id))
 }
 
 export query is_staff(user: User) -> Bool { user.role >= Role.staff.rank() }
@@ -27,7 +23,7 @@ export query is_admin(user: User) -> Bool { user.role >= Role.admin.rank() }
 // save rows.
 export mutation join(
   edit session: Session,
-  name: UserName,
+  name: NewName,
   email: Text,
   password: Password,
   code: Text?,

@@ -1,5 +1,6 @@
 // What the screen shows of a game in play. It's made from the public facts alone, so it's the same
 // for every collector.
+import ../share/naming { ShownText }
 import ../share/terms { Price }
 import ./bids { Bid }
 import ./market { Market, Seat, Slice, Specimen, Turn }
@@ -9,7 +10,7 @@ import ./true_odds
 // `worth` counts what their blue mushrooms will pay and their bonus, and `place` goes by that.
 pub data Collector {
   key seat: Seat,
-  name: Text,
+  name: ShownText,
   coins: Int,
   blue_count: Int,
   bonus: Int,
@@ -71,7 +72,7 @@ pub spec fn Board.has_exhibits_of(self, market: Market) -> Bool {
   }
 }
 
-pub fn Board.new(market: Market, names: [Text]) -> Board {
+pub fn Board.new(market: Market, names: [ShownText]) -> Board {
   claim result.has_standings_of(market)
 
   // Nobody is placed behind someone who has less, or apart from someone who has the same.

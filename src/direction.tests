@@ -3,11 +3,12 @@ import test_tabs { BrowserTab, css, open_tab }
 import unicode
 import server/scenarios { TestClient, wait }
 import ./account { joined, joined_as, signed_in }
-import ./game { Settings }
+import ./lobby { NewSettings }
 import ./main { play }
 import ./party { foray, seat_all }
+import ./people
 
-fn titled(title: Str) -> Settings { foray(4, :daily, has_bonus: false, title: title) }
+fn titled(title: Str) -> NewSettings { foray(4, :daily, has_bonus: false, title: title) }
 
 test "a name doesn't turn the result backward" with scenarios, test_tabs {
   name = each("Zed\u{202e}", "Zed\u{2067}")
@@ -55,6 +56,20 @@ test "a new name or title that only sets a direction is refused, like a blank on
     dan.type("Name of the game", typed)
     dan.click("Host a game")
     expect dan.texts(css(".field-error")) == ["Name the game, in up to 60 characters."]
+  })
+}
+
+// The page refuses these before it sends them, so they're written into the requests by hand.
+test "the server refuses such a name or title too" with scenarios {
+  play(() => {
+    admin = signed_in("admin")
+    for (call, message) in [
+      (admin.new_call(Server.people.invite("Zed", "zed@example.com", :member)), "Enter a name"),
+      (admin.new_call(Server.lobby.host(titled("Zed"))), "Name the game"),
+    ] {
+      reply = admin.post(call.path, call.body.replace("Zed", "\u{202e}"))
+      expect reply.status() == 400 and reply.contains(message)
+    }
   })
 }
 

@@ -145,15 +145,16 @@ test "a mushroom that's sliced late keeps the game going until it has turned"
   })
 }
 
-// The third is as an older game's settings are read, since `stet accept` records their defaults.
+// This is how an older game's settings are read, since `stet accept` records their defaults.
+const older = Settings { title: "Foray", last_round: 12, pace: :relaxed, has_bonus: true }
+
 test "nothing is said if the game was to end then anyway, lacks the setting, or is older than it"
     with scenarios, test_tabs {
-  settings = each(foray(5, finishes_early: true), foray(12, finishes_early: false), Settings {
-    title: "Foray",
-    last_round: 12,
-    pace: :relaxed,
-    has_bonus: true,
-  })
+  settings = each(
+    foray(5, finishes_early: true),
+    foray(12, finishes_early: false),
+    foray(12, finishes_early: older.finishes_early),
+  )
 
   play_quick(() => {
     party = dealt(settings, people: 2)

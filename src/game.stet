@@ -1,12 +1,13 @@
 // A game as it's saved. All of its collectors may know everything that's here.
 import time
-import ../share/terms { LastRound, Pace, Title }
+import ../share/naming { TypedTitle }
+import ../share/terms { LastRound, Pace }
 import ./market { Market, Seat }
 
 // What the host chooses. Games that were saved before a setting existed get its default here. The
 // host's form has its own.
 pub data Settings {
-  title: Title,
+  title: TypedTitle,
   last_round: LastRound,
   pace: Pace,
   has_bonus: Bool = false,

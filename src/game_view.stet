@@ -1,5 +1,6 @@
 // What a collector sees when they open a game.
 import server/backend { User }
+import ../share/naming { ShownText }
 import ./access
 import ./board { Board }
 import ./game { Player, Settings }
@@ -10,10 +11,11 @@ import ./state { State }
 
 pub data GameView {
   id: Text,
+  title: ShownText,  // The one in `settings` is as it was typed.
   settings: Settings,
   code: Text,
-  players: List<Player>,  // by seat
-  names: List<Text>,      // by seat
+  players: List<Player>,   // by seat
+  names: List<ShownText>,  // by seat
   own_seat: Seat,
   is_host: Bool,
   board: Board?,  // none until the deal
@@ -55,6 +57,7 @@ export query show(user: User, db: State, id: Text) -> GameView {
   names = seating.names(db.names, game)
   GameView {
     id,
+    title: naming.shown(game.settings.title),
     settings: game.settings,
     code: game.code,
     players: game.players,

@@ -1,6 +1,6 @@
 // The list of a person's games.
 import server/backend { User }
-import ../share/direction
+import ../share/naming { ShownText }
 import ./access
 import ./game { Game }
 import ./market { Seat }
@@ -14,8 +14,8 @@ pub type Progress =
 
 pub data ListedGame {
   key id: Text,
-  title: Text,
-  names: List<Text>,
+  title: ShownText,
+  names: List<ShownText>,
   own_seat: Seat,
   progress: Progress,
 }
@@ -25,7 +25,7 @@ export query my_games(user: User, db: State) -> List<ListedGame> {
     own_seat = game.seat_of(user.id) else panic("the index has only their games")
     ListedGame {
       id,
-      title: direction.shown(game.settings.title),
+      title: naming.shown(game.settings.title),
       names: seating.names(db.names, game),
       own_seat,
       progress: progress(game, own_seat),

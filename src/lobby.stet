@@ -2,22 +2,30 @@
 import calls
 import time
 import server/backend { After, Tx, User }
-import ../share/direction
-import ../share/terms { most_collectors }
+import ../share/naming { NewTitle, ShownText }
+import ../share/terms { LastRound, Pace, most_collectors }
 import ./access
 import ./game { Game, Player, Settings }
 import ./game_code
 import ./seating
 import ./state { State }
 
-// Returns the new game's id.
-export mutation host(_user: User, settings: Settings) -> After<NewGame, Text> {
-  // Title allows this, since a saved game may have one, which its rematch keeps.
-  if direction.is_blank(settings.title) {
-    fail calls.invalid("Name the game, in up to 60 characters.", field: "title")
-  }
+// Settings as the host's form sends them. A rematch doesn't come this way, so it keeps any title.
+pub data NewSettings {
+  title: NewTitle,
+  last_round: LastRound,
+  pace: Pace,
+  has_bonus: Bool = false,
+  finishes_early: Bool = false,
+}
 
-  After(NewGame { settings, code: game_code.draw() })
+// Returns the new game's id.
+export mutation host(_user: User, settings: NewSettings) -> After<NewGame, Text> {
+  NewSettings { title, last_round, pace, has_bonus, finishes_early } = settings
+  After(NewGame {
+    settings: Settings { title, last_round, pace, has_bonus, finishes_early },
+    code: game_code.draw(),
+  })
 }
 
 data NewGame { settings: Settings, code: Text }
@@ -57,11 +65,17 @@ pub fn add_game(edit db: State, edit tx: Tx, settings: Settings, code: Str) -> T
 }
 
 // What a code shows. `own_game_id` is only there for someone who already has a seat.
-pub data Invitation { settings: Settings, names: List<Text>, own_game_id: Text? }
+pub data Invitation {
+  title: ShownText,
+  settings: Settings,
+  names: List<ShownText>,
+  own_game_id: Text?,
+}
 
 export query invitation(user: User, db: State, code: Text) -> Invitation {
   (id, game) = access.invited_game(db, user.id, code)
   Invitation {
+    title: naming.shown(game.settings.title),
     settings: game.settings,
     names: seating.names(db.names, game),
     own_game_id: if game.seat_of(user.id) is none { none } else { id },

@@ -8,9 +8,8 @@ import ./account { joined }
 import ./bidding
 import ./bids { Lot, Status }
 import ./board { Board }
-import ./game { Settings }
 import ./game_view { GameView }
-import ./lobby
+import ./lobby { NewSettings }
 import ./market { Move }
 import ./playing
 
@@ -32,12 +31,12 @@ pub fn foray(
   has_bonus: Bool = true,
   finishes_early: Bool = false,
   title: Str = "Foray",
-) -> Settings {
-  Settings { title, last_round, pace, has_bonus, finishes_early }
+) -> NewSettings {
+  NewSettings { title, last_round, pace, has_bonus, finishes_early }
 }
 
 // The first of these people hosts a game, and the rest take their seats.
-pub fn seat_all(people: [TestClient], settings: Settings = foray()) -> Party {
+pub fn seat_all(people: [TestClient], settings: NewSettings = foray()) -> Party {
   id = people[0].send(Server.lobby.host(settings))
   code = people[0].send(Server.game_view.show(id)).code
   for guest in people[1..] { _ = guest.send(Server.lobby.take_seat(code)) }
@@ -45,13 +44,13 @@ pub fn seat_all(people: [TestClient], settings: Settings = foray()) -> Party {
 }
 
 // Seats that many of Ann, Bo and Cy, and then the computers.
-pub fn gather(settings: Settings = foray(), people: Size = 3, computers: Size = 0) -> Party {
+pub fn gather(settings: NewSettings = foray(), people: Size = 3, computers: Size = 0) -> Party {
   party = seat_all(["Ann", "Bo", "Cy"][..people].map(name => joined(name)), settings)
   for _ in 0..computers { party.ann().send(Server.lobby.add_computer(party.id)) }
   party
 }
 
-pub fn dealt(settings: Settings = foray(), people: Size = 3, computers: Size = 0) -> Party {
+pub fn dealt(settings: NewSettings = foray(), people: Size = 3, computers: Size = 0) -> Party {
   party = gather(settings, people, computers)
   party.deal()
   party

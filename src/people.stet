@@ -7,9 +7,8 @@
 import server/backend { After, Staff, Tx }
 import server/members
 import server/password_reset
-import ../share/direction
+import ../share/naming { NewName, ShownText }
 import ./account
-import ./account { UserName }
 import ./account_mail
 import ./roles
 import ./roles { Role }
@@ -29,7 +28,7 @@ pub fn add_first_admin() {
 
 pub data Person {
   key id: Text,
-  name: Text,
+  name: ShownText,
   email: Text,
   role: Role,
   is_invited: Bool,
@@ -40,7 +39,7 @@ pub data Person {
 export query list(staff: Staff) -> List<Person> {
   database.members().list().items.map(member => Person {
     id: member.id,
-    name: direction.shown(account.name_of(database.state(), member.id)),
+    name: naming.shown(account.typed_name_of(database.state(), member.id)),
     email: member.name,
     role: roles.with_rank(member.role),
     is_invited: member.invited,
@@ -53,12 +52,12 @@ export query list(staff: Staff) -> List<Person> {
 // Adds a member, and mails them a link. Until they've used it, inviting them again sends a new one.
 // Checking the mail settings needs a port, which a transaction can't use. So this returns `After`,
 // and Invitation's `save` is the transaction.
-export mutation invite(_: Staff, name: UserName, email: Text, role: Role) -> After<Invitation, ()> {
+export mutation invite(_: Staff, name: NewName, email: Text, role: Role) -> After<Invitation, ()> {
   account_mail.check_can_send()
   After(Invitation { name, email, role })
 }
 
-data Invitation { name: UserName, email: Text, role: Role }
+data Invitation { name: NewName, email: Text, role: Role }
 
 Invitation is backend.Change {
   fn save(self, staff: Staff, edit db: State, edit tx: Tx) {

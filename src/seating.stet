@@ -2,21 +2,19 @@
 import calls
 import unicode
 import server/store
-import ../share/direction
+import ../share/naming { ShownText, TypedName }
 import ../share/terms { seats_changed }
 import ./game { Game }
-import ./state { UserName }
 
 // The refusal for a host whose screen was behind.
 pub fn changed() -> calls.CallError { calls.invalid(seats_changed) }
 
 // Returns the names by seat. A second Sam is "Sam (2)", so that it's plain who did what.
-pub fn names(user_names: store.Table<Text, UserName>, game: Game) -> List<Text> {
+pub fn names(user_names: store.Table<Text, TypedName>, game: Game) -> List<ShownText> {
   var given = List<Text>(), taken = List<Text>()
   for player in game.players {
     name = match player {
-      :person(user_id) =>
-        direction.shown(user_names.get(user_id) else panic("joining saves a name"))
+      :person(user_id) => naming.shown(user_names.get(user_id) else panic("joining saves a name"))
       :computer(animal) => "{animal} (computer)"
     }
 

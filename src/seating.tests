@@ -14,7 +14,7 @@ const spellings: List<(Text, List<Text>)> = [
 test "no two collectors' names read the same, and only a repeated name is numbered" (
   picks: [(u8, u8); 5],
 ) {
-  var user_names = store.Table<Text, UserName>(), players = List<Player>()
+  var user_names = store.Table<Text, TypedName>(), players = List<Player>()
   var typed = List<Text>(), readings = List<Text>()
   for seat, (which, how) in picks {
     (reading, ways) = spellings[Int(which) % spellings.size]
@@ -39,7 +39,7 @@ test "no two collectors' names read the same, and only a repeated name is number
 }
 
 test "a saved name that only sets a direction is still valid, and shows as nothing" {
-  var user_names = store.Table<Text, UserName>()
+  var user_names = store.Table<Text, TypedName>()
   user_names.insert("0", "\u{202e}")
   user_names.insert("1", "\u{2067}")
   settings = Settings { title: "\u{202e}", last_round: 4, pace: :daily }

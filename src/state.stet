@@ -5,15 +5,12 @@ import server/members
 import server/private_rows { Private }
 import server/saved_state
 import server/store
+import ../share/naming { TypedName }
 import ./bid_rules
 import ./fate { Fate }
 import ./game { Game }
 import ./game_rules
 import ./roles { Role }
-
-// As it was typed. A new one has to be an account.UserName too.
-pub type UserName = Text
-  where not it.is_blank() and it.char_count() <= 100, "Enter a name of up to 100 characters."
 
 pub data GameIndexes {
   player: store.Index<Text>,
@@ -41,7 +38,7 @@ pub type Games = store.Table<Text, Game, store.InMemory, GameIndexes>
 
 pub type State {
   // By user id. Show these to others, and not email addresses.
-  pub names: store.Table<Text, UserName> = store.Table(),
+  pub names: store.Table<Text, TypedName> = store.Table(),
   pub games: Games = store.Table(),                                   // by id
   pub fates: store.Table<Text, Private<List<Fate>>> = store.Table(),  // by game id
 }

@@ -11,12 +11,10 @@ import ./lobby_view { Lobby }
 import ./play { Play }
 import ./presses { ChangeWatch }
 import ./result_view { ResultView }
-import ./wording
 
 view GameScreen(id: Text) at "/games/{id}" in Shell {
   live game = await Server.game_view.show(id)
   live hints = await Server.playing.my_hints(id)
-  live title = wording.title_of(@game.settings)
 
   // A hidden page doesn't follow changes by itself, and that's when its title is needed.
   task watch_for_turns {
@@ -28,7 +26,7 @@ view GameScreen(id: Text) at "/games/{id}" in Shell {
     }
   }
 
-  <title>{@title}</title>
+  <title>{@game.title}</title>
   <ChangeWatch game={@game}/>
   if @game.board is some(board) {
     play = Play {
@@ -39,10 +37,10 @@ view GameScreen(id: Text) at "/games/{id}" in Shell {
       round_ends: @game.round_ends,
       chosen_rounds: @game.settings.last_round,
     }
-    if call_to_act(play) is some(call) { <title>"{call}: {@title}"</title> }
+    if call_to_act(play) is some(call) { <title>"{call}: {@game.title}"</title> }
     <BidToasts play={play}/>
     <header>
-      <h1>{@title}</h1>
+      <h1>{@game.title}</h1>
       if board.is_over { <RematchButton id={id} has_rematch={@game.has_rematch}/> }
     </header>
     if board.is_over { <ResultView play={play}/> } else { <BoardView play={play}/> }

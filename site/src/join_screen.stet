@@ -9,14 +9,14 @@ import ./wording
 view JoinScreen(code: Text) at "/join/{code}" in Shell {
   live invitation = await Server.lobby.invitation(code)
 
-  <title>"Join {wording.title_of(@invitation.settings)}"</title>
+  <title>"Join {@invitation.title}"</title>
   <div class="card stack centered">
     <div class="bunch">
       for seat in 0..@invitation.names.size {
         <Mushroom number={seat * basket_size} look={:whole}/>
       }
     </div>
-    <h1>{wording.title_of(@invitation.settings)}</h1>
+    <h1>{@invitation.title}</h1>
     <p class="muted">{wording.terms_of(@invitation.settings)}</p>
     <p class="muted">{wording.bonus_of(@invitation.settings)}</p>
     <p class="muted">{wording.finish_of(@invitation.settings)}</p>

@@ -17,7 +17,7 @@ import ./wording
 pub view Lobby(game: GameView) {
   <header>
     <hgroup>
-      <h1>{wording.title_of(game.settings)}</h1>
+      <h1>{game.title}</h1>
       <p>{wording.terms_of(game.settings)}</p>
       <p>{wording.bonus_of(game.settings)}</p>
       <p>{wording.finish_of(game.settings)}</p>
@@ -62,7 +62,7 @@ view HostButtons(game: GameView) {
     class="ghost"
     on.click={
       if await dialog.confirm(
-        "Call off {wording.title_of(game.settings)}?",
+        "Call off {game.title}?",
         accept: "Call it off",
         is_destructive: true,
       ) {

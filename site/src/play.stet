@@ -1,4 +1,5 @@
 // A game in play, from one collector's seat. The board's views all draw from this.
+import ../../share/naming { ShownText }
 import ../../share/terms { bids_a_round }
 import ../../src/bids { Bid, Lot }
 import ../../src/board { Board, Collector, Exhibit }
@@ -19,7 +20,7 @@ pub fn Play.is_cut_short(self) -> Bool { @board.last_round < @chosen_rounds }
 
 pub fn Play.me(self) -> Collector { @board.collectors[@own_seat] }
 
-pub fn Play.name_of(self, seat: Seat) -> Text { @board.collectors[seat].name }
+pub fn Play.name_of(self, seat: Seat) -> ShownText { @board.collectors[seat].name }
 
 pub fn Play.may_move(self) -> Bool { not @board.is_over and not @me().has_moved }
 

@@ -1,10 +1,7 @@
 // Phrases that several screens use.
-import ../../share/direction
 import ../../share/terms { variety_bonus }
 import ../../src/game { Settings }
 import ../../src/odds { RoundOdds }
-
-pub fn title_of(settings: Settings) -> Text { direction.shown(settings.title) }
 
 pub fn terms_of(settings: Settings) -> Text {
   "{settings.last_round} rounds of up to {settings.pace.label}"

@@ -1,8 +1,32 @@
-// Keeps a name or a title from changing the direction of the text around it. They're saved as they
-// were typed, so show them through this.
+// People's names and games' titles. What someone types can change the direction of the text around
+// it, so each is saved as it was typed, and the server passes it through `shown` for the page.
 
-// Returns text that can go anywhere in a sentence.
-pub fn shown(typed: Str) -> Text {
+// ## As typed, which isn't safe to show
+
+const longest_name = 100
+const longest_title = 60
+
+// These are what's saved. An older one may have nothing but direction controls.
+pub type TypedName = Text where fits(it, longest_name)
+pub type TypedTitle = Text where fits(it, longest_title)
+
+// These are what a form may send. It shows the message if it's given anything else.
+pub type NewName = Text
+  where fits(it, longest_name) and shows_something(it), "Enter a name of up to 100 characters."
+
+pub type NewTitle = Text
+  where fits(it, longest_title) and shows_something(it), "Name the game, in up to 60 characters."
+
+fn fits(typed: Str, longest: Int) -> Bool { not typed.is_blank() and typed.char_count() <= longest }
+
+fn shows_something(typed: Str) -> Bool { not without_controls(typed).is_blank() }
+
+// ## As shown
+
+// A name or a title that can go anywhere in a sentence.
+pub type ShownText = Text
+
+pub fn shown(typed: Str) -> ShownText {
   text = without_controls(typed)
   var inside = "", needs_isolate = false
   for char in text.chars {
@@ -27,8 +51,6 @@ pub fn without_controls(typed: Str) -> Text {
 
   text
 }
-
-pub fn is_blank(typed: Str) -> Bool { without_controls(typed).is_blank() }
 
 // The blocks that Unicode keeps for right-to-left scripts.
 table is_right_to_left(char: Char) -> Bool {
