@@ -5,6 +5,7 @@ import ../share/terms { Price }
 import ./bids { Bid }
 import ./market { Market, Seat, Slice, Specimen, Turn }
 import ./odds { Odds }
+import ./scoring
 import ./true_odds
 
 // `worth` counts what their blue mushrooms will pay and their bonus, and `place` goes by that.
@@ -46,10 +47,10 @@ pub spec fn Board.has_standings_of(self, market: Market) -> Bool {
   every seat, shown in @collectors {
     shown.seat == seat
       and shown.coins == (market.coins.get(seat) else 0)
-      and shown.worth == market.due_total(seat)
-      and shown.bonus == market.due_bonus(seat)
+      and shown.worth == scoring.due_total(market, seat)
+      and shown.bonus == scoring.due_bonus(market, seat)
       and shown.worth == shown.coins + 10 * shown.blue_count + shown.bonus
-      and shown.place == market.due_place(seat)
+      and shown.place == scoring.due_place(market, seat)
       and shown.has_moved
         == any turn in market.turns { turn.round == market.round and turn.seat == seat }
   }
@@ -67,7 +68,7 @@ pub spec fn Board.has_exhibits_of(self, market: Market) -> Bool {
       and true_odds.are_right(shown.odds, market, number)
       and shown.could_add_to_bonus.size == market.coins.size
       and every seat, could_add in shown.could_add_to_bonus {
-        could_add == market.is_new_variety(seat, number)
+        could_add == scoring.is_new_variety(market, seat, number)
       }
   }
 }
@@ -99,10 +100,10 @@ fn Collector.new(market: Market, seat: Seat, name: Str) -> Collector {
     seat,
     name,
     coins: market.coins[seat],
-    blue_count: market.blue_count(seat),
-    bonus: market.bonus(seat),
-    worth: market.worth(seat),
-    place: market.place(seat),
+    blue_count: scoring.blue_count(market, seat),
+    bonus: scoring.bonus(market, seat),
+    worth: scoring.worth(market, seat),
+    place: scoring.place(market, seat),
     has_moved: market.has_moved(seat),
   }
 }
@@ -110,7 +111,7 @@ fn Collector.new(market: Market, seat: Seat, name: Str) -> Collector {
 fn Exhibit.new(market: Market, number: Size) -> Exhibit {
   Specimen { owner, slice, blue_in, price } = market.specimens[number]
   could_add_to_bonus =
-    List.filled_by(market.coins.size, seat => market.could_add_to_bonus(seat, number))
+    List.filled_by(market.coins.size, seat => scoring.could_add_to_bonus(market, seat, number))
   Exhibit {
     number,
     owner,

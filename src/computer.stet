@@ -4,6 +4,7 @@ import ../share/terms { Price, blue_payout, variety_bonus }
 import ./bids { Bid }
 import ./market { Market, Move, Seat, Specimen }
 import ./odds
+import ./scoring
 
 // `gain` is a rough guess at what a move is worth, in tenths of a coin.
 data Idea { move: Move, gain: Int }
@@ -32,7 +33,7 @@ pub fn accepts(market: Market, bid: Bid) -> Bool {
 
 // What a mushroom brings this collector if it ends blue.
 fn payout(market: Market, seat: Seat, number: Size) -> Int {
-  blue_payout + (if market.could_add_to_bonus(seat, number) { variety_bonus } else { 0 })
+  blue_payout + (if scoring.could_add_to_bonus(market, seat, number) { variety_bonus } else { 0 })
 }
 
 fn as_owner(specimen: Specimen, number: Int, value: Int) -> Idea? {

@@ -1,4 +1,5 @@
 import ./market { play_move }
+import ./scoring
 
 // Fates with these waits, where 0 stands for never.
 pub fn fates_of(waits: [Int]) -> List<Fate> {
@@ -50,7 +51,7 @@ test "a change at the end of the last round pays, and a later one doesn't" {
     end_round(edit market, fates_of([2, 1, 0, 0, 3, 1, 0, 0]))
   }
 
-  expect market.is_over() and market.worth(0) == 20 and market.worth(1) == 10
+  expect market.is_over() and scoring.worth(market, 0) == 20 and scoring.worth(market, 1) == 10
 }
 
 test "an asking price stands while a mushroom is pale, and goes when it turns" {

@@ -4,6 +4,7 @@ import ../share/naming { ShownText }
 import ./access
 import ./game { Game }
 import ./market { Seat }
+import ./scoring
 import ./seating
 import ./state { State }
 
@@ -37,10 +38,11 @@ fn progress(game: Game, seat: Seat) -> Progress {
   // The list gives the same result as the board does, and says whether it was a tie.
   claim if game.market is some(final) and final.round > final.last_round {
     result is :finished(place, worth, is_shared)
-      and place == final.due_place(seat)
-      and worth == final.due_total(seat)
-      and is_shared
-        == any other in 0..final.coins.size { other != seat and final.due_total(other) == worth }
+      and place == scoring.due_place(final, seat)
+      and worth == scoring.due_total(final, seat)
+      and is_shared == any other in 0..final.coins.size {
+        other != seat and scoring.due_total(final, other) == worth
+      }
   } else {
     result is not :finished(_, _, _)
   }
@@ -55,7 +57,11 @@ fn progress(game: Game, seat: Seat) -> Progress {
 
   market = game.market else return :gathering
   if market.is_over() {
-    return :finished(market.place(seat), market.worth(seat), market.is_tied(seat))
+    return :finished(
+      scoring.place(market, seat),
+      scoring.worth(market, seat),
+      scoring.is_tied(market, seat),
+    )
   }
 
   is_cut_short = market.last_round < game.settings.last_round

@@ -1,6 +1,6 @@
 // A game in play: the coins, the mushrooms and the turns that have been taken. These are the public
 // facts. Fates and hints are kept elsewhere, and nothing in this file can reach them.
-import ../share/terms { LastRound, Price, basket_size, blue_payout, starting_coins, variety_bonus }
+import ../share/terms { LastRound, Price, basket_size, starting_coins }
 import ./bid_rules
 import ./bids { Bid }
 import ./game_rules
@@ -254,89 +254,4 @@ pub fn Market.hand_over(edit self, number: Int, buyer: Seat, price: Price) {
   @coins[buyer] -= price
   @coins[specimen.owner] += price
   @specimens[number] = Specimen { ..specimen, owner: buyer, price: none }
-}
-
-pub fn Market.blue_count(self, seat: Seat) -> Int {
-  @specimens.count(specimen => specimen.owner == seat and specimen.blue_in is not none)
-}
-
-// The variety bonus. A species is known by the seat that it was dealt to.
-pub fn Market.bonus(self, seat: Seat) -> Int {
-  claim result == @due_bonus(seat)
-
-  if not @has_bonus { return 0 }
-  all_species = List.filled_by(@specimens.size / basket_size, species => Int(species))
-  variety_bonus * all_species.count(species => species != seat and @holds_blue(seat, species))
-}
-
-pub fn Market.could_add_to_bonus(self, seat: Seat, number: Size) -> Bool {
-  claim result == @is_new_variety(seat, number)
-
-  species = number / basket_size
-  @has_bonus and species != seat and not @holds_blue(seat, species, apart_from: number)
-}
-
-fn Market.holds_blue(self, seat: Seat, species: Int, apart_from: Int? = none) -> Bool {
-  any number in species * basket_size..(species + 1) * basket_size {
-    number != apart_from
-      and @specimens.get(number) is some(specimen)
-      and specimen.owner == seat
-      and specimen.blue_in is not none
-  }
-}
-
-// The coins that a collector would end with if the game stopped now.
-pub fn Market.worth(self, seat: Seat) -> Int {
-  claim result == @due_total(seat)
-
-  @coins[seat] + blue_payout * @blue_count(seat) + @bonus(seat)
-}
-
-// Collectors who are worth the same share a place.
-pub fn Market.place(self, seat: Seat) -> Int {
-  claim result == @due_place(seat)
-
-  worths = List.filled_by(@coins.size, other => @worth(other))
-  1 + worths.count(worth => worth > worths[seat])
-}
-
-// Whether another collector shares their place.
-pub fn Market.is_tied(self, seat: Seat) -> Bool {
-  for other in 0..@coins.size {
-    if other != seat and @worth(other) == @worth(seat) { return true }
-  }
-
-  false
-}
-
-// What a collector is due by the rules: their coins, ten for each blue mushroom that they hold, and
-// their bonus.
-pub spec fn Market.due_total(self, seat: Int) -> Int {
-  (@coins.get(seat) else 0)
-    + 10 * @specimens.count(it => it.owner == seat and it.blue_in is not none)
-    + @due_bonus(seat)
-}
-
-// Five for each species of which they hold a blue mushroom, except the one that they were dealt.
-pub spec fn Market.due_bonus(self, seat: Int) -> Int {
-  varieties = range_list(0, @specimens.size / 4).count(species => {
-    species != seat and any number, it in @specimens {
-      number / 4 == species and it.owner == seat and it.blue_in is not none
-    }
-  })
-
-  if @has_bonus { 5 * varieties } else { 0 }
-}
-
-// The game has the bonus, this mushroom isn't of their dealt species, and they hold no other blue
-// one of its species.
-pub spec fn Market.is_new_variety(self, seat: Int, number: Int) -> Bool {
-  @has_bonus and number / 4 != seat and every other, it in @specimens {
-    other == number or other / 4 != number / 4 or it.owner != seat or it.blue_in is none
-  }
-}
-
-// One more than the number of collectors who are due more.
-pub spec fn Market.due_place(self, seat: Int) -> Int {
-  1 + range_list(0, @coins.size).count(other => @due_total(other) > @due_total(seat))
 }
