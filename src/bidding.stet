@@ -7,9 +7,10 @@ import ./bid_rules
 import ./bids { Bid, Lot, Status }
 import ./game { Game }
 import ./game_rules
-import ./market { Market, Refusal, Seat }
+import ./market { Market, Seat }
 import ./rounds
 import ./state { State }
+import ./refusals { Refusal }
 
 export mutation place(edit db: State, edit tx: Tx, id: Text, lot: Lot, amount: Price) {
   // What's saved is the bid that was sent, in the round that it was meant for.

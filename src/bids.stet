@@ -2,7 +2,8 @@
 // status ever changes, so an id always means the same offer.
 import ../share/terms { Price, bids_a_round }
 import ./bid_rules
-import ./market { Market, Refusal, Seat, Turn }
+import ./market { Market, Seat, Turn }
+import ./refusals { Refusal }
 
 pub type Status = open | accepted | declined | withdrawn | replaced | dropped
 

@@ -1,6 +1,7 @@
 // Ann, Bo and Cy have the seats 0, 1 and 2, and so the mushrooms 0 to 3, 4 to 7 and 8 to 11.
 import ./fate { end_round, fates_of }
 import ./market { Move, Slice, play_move }
+import ./refusals { Refusal }
 
 // Bids for a mushroom as it is now.
 pub fn make_bid(edit market: Market, bidder: Seat, number: Int, amount: Price) {

@@ -4,6 +4,7 @@
 import calls
 import server/private_rows { Private }
 import ./access
+import ./early_finish
 import ./fate { Fate, Hint, Wait }
 import ./game { Game }
 import ./game_rules
@@ -23,7 +24,7 @@ fn fates_of(db: State, id: Str) -> List<Fate> {
 pub fn end_round(db: State, id: Str, edit game: Game, now: Moment) {
   if edit game.market is some(market) and not market.is_over() {
     fate.end_round(edit market, fates_of(db, id))
-    if game.settings.finishes_early { market.finish_early_if_dry() }
+    if game.settings.finishes_early { early_finish.finish_if_dry(edit market) }
     game.restart_clock(now)
   }
 }

@@ -3,7 +3,7 @@
 import ../share/terms { LastRound, Price, basket_size, starting_coins }
 import ./bid_rules
 import ./bids { Bid }
-import ./game_rules
+import ./refusals { Refusal }
 
 // A collector is known by their seat, and a mushroom by its number. Both count from 0.
 pub type Seat = Size
@@ -39,27 +39,6 @@ pub data Market {
   bids: List<Bid> = [],  // by id, including those that have ended
 }
 
-pub table Refusal  | message: Str {
-  not_dealt        | "The host hasn't dealt yet."
-  game_over        | "This game is over."
-  round_over       | "That round ended before your move arrived. Have a look, and choose again."
-  already_moved    | "You've already had your turn in this round."
-  no_such_mushroom | "There's no such mushroom in this game."
-  not_yours        | "That isn't your mushroom."
-  already_sliced   | "That mushroom has already been sliced."
-  already_yours    | "That mushroom is already yours."
-  sold             | "Someone else bought it first. You still have your coins and your turn."
-  not_for_sale     | "That mushroom isn't for sale now."
-  price_changed    | "Its price has changed since you saw it. You still have your coins and your turn."
-  too_few_coins    | "You don't have enough coins for that."
-  lot_changed      | "That mushroom has just been sold or sliced, so your bid wasn't made. Have another look."
-  not_below_price  | "A bid has to be lower than the asking price."
-  out_of_bids      | "You've made your three bids for this round."
-  bid_gone         | "That bid has changed or gone since you saw it."
-  not_your_bid     | "That isn't your bid."
-  not_accepted     | "Only a mushroom's owner can accept a bid for it."
-}
-
 pub fn Market.new(collector_count: Size, last_round: LastRound, has_bonus: Bool = false) -> Market {
   Market {
     last_round,
@@ -72,34 +51,6 @@ pub fn Market.new(collector_count: Size, last_round: LastRound, has_bonus: Bool 
 }
 
 pub fn Market.is_over(self) -> Bool { @round > @last_round }
-
-// Call this as a round begins, to make it the last if nothing more can turn blue.
-pub fn Market.finish_early_if_dry(edit self) {
-  claim identical(self, Market { ..old self, last_round: @last_round })
-  claim if @round < old @last_round and game_rules.half_are_blue(@specimens) {
-    @last_round == @round
-  } else {
-    @last_round == old @last_round
-  }
-
-  // The round that has begun is always played.
-  claim @is_over() == (old self).is_over()
-
-  if @round < @last_round and @is_dry() {
-    @last_round = LastRound.of(@round) else panic("two slices each and a wait take three rounds")
-  }
-}
-
-// Two of each species are blue. Until then, one is whole or within its four rounds, and for all
-// that anyone may know, it could turn in time.
-fn Market.is_dry(self) -> Bool {
-  claim result == game_rules.half_are_blue(@specimens)
-
-  every species in 0..@specimens.size / basket_size {
-    basket = @specimens[species * basket_size..(species + 1) * basket_size]
-    basket.count(specimen => specimen.blue_in is not none) == basket_size / 2
-  }
-}
 
 pub fn Market.has_moved(self, seat: Seat) -> Bool {
   @turns.any(turn => turn.round == @round and turn.seat == seat)

@@ -1,4 +1,5 @@
 // Ann, Bo and Cy have the seats 0, 1 and 2, and so the mushrooms 0 to 3, 4 to 7 and 8 to 11.
+import ./refusals { Refusal }
 
 pub fn play_move(edit market: Market, seat: Seat, move: Move) {
   market.take_turn(Turn { round: market.round, seat, move })

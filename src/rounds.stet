@@ -5,8 +5,9 @@ import ./bids
 import ./computer
 import ./dealer
 import ./game { Game }
-import ./market { Market, Refusal, Seat, Turn }
+import ./market { Market, Seat, Turn }
 import ./state { State, database }
+import ./refusals { Refusal }
 
 pub fn play_turn(edit db: State, id: Str, take game: Game, turn: Turn, now: Moment) {
   // The job that ends a round may run late.

@@ -8,6 +8,7 @@ import ./game { Settings }
 import ./main { play }
 import ./market { Market }
 import ./party { dealt, foray, gather }
+import ./refusals { Refusal }
 
 test "a round ends when its time runs out, and those who didn't move lose that turn"
     with scenarios, test_tabs {
