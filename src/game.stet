@@ -35,6 +35,11 @@ pub fn Game.seat_of(self, user_id: Str) -> Seat? {
 
 pub fn Game.is_over(self) -> Bool { @market is some(market) and market.is_over() }
 
+// Whether it's in an early last round, or has ended with one.
+pub fn Game.is_cut_short(self) -> Bool {
+  @market is some(market) and market.last_round < @settings.last_round
+}
+
 pub fn Game.is_out_of_time(self, now: Moment) -> Bool { @round_ends is some(end) and now >= end }
 
 // This counts from now, and not from the last deadline, so that an outage doesn't use up the game.

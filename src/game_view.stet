@@ -20,6 +20,7 @@ pub data GameView {
   is_host: Bool,
   board: Board?,  // none until the deal
   round_ends: Moment?,
+  is_cut_short: Bool,
   has_rematch: Bool,
 }
 
@@ -41,6 +42,7 @@ export query show(user: User, db: State, id: Text) -> GameView {
       and shown.is_over == (market.round > market.last_round)
       and shown.round == market.round
       and shown.last_round == market.last_round
+      and result.is_cut_short == (market.last_round < saved.settings.last_round)
       and shown.has_bonus == market.has_bonus
       and shown.turns == market.turns
       and shown.bids == market.bids
@@ -66,6 +68,7 @@ export query show(user: User, db: State, id: Text) -> GameView {
     is_host: game.host_id == user.id,
     board: game.market.map(market => Board(market, names)),
     round_ends: game.round_ends,
+    is_cut_short: game.is_cut_short(),
     has_rematch: rematch.gathering_after(db, game) is not none,
   }
 }

@@ -58,12 +58,16 @@ fn progress(game: Game, seat: Seat) -> Progress {
   market = game.market else return :gathering
   if market.is_over() {
     return :finished(
-      scoring.place(market, seat),
-      scoring.worth(market, seat),
-      scoring.is_tied(market, seat),
+      place: scoring.place(market, seat),
+      worth: scoring.worth(market, seat),
+      is_shared: scoring.is_tied(market, seat),
     )
   }
 
-  is_cut_short = market.last_round < game.settings.last_round
-  :playing(market.round, market.last_round, market.has_moved(seat), is_cut_short)
+  :playing(
+    round: market.round,
+    last_round: market.last_round,
+    has_moved: market.has_moved(seat),
+    is_cut_short: game.is_cut_short(),
+  )
 }

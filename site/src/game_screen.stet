@@ -36,6 +36,7 @@ view GameScreen(id: Text) at "/games/{id}" in Shell {
       hints: @hints,
       round_ends: @game.round_ends,
       chosen_rounds: @game.settings.last_round,
+      is_cut_short: @game.is_cut_short,
     }
     if call_to_act(play) is some(call) { <title>"{call}: {@game.title}"</title> }
     <BidToasts play={play}/>

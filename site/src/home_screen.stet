@@ -4,7 +4,7 @@ import ../../src/home { ListedGame, Progress }
 import ./layout { Shell }
 import ./mushroom { Look, Mushroom }
 import ./start_forms { CodeForm, HostForm }
-import ./wording
+import ./wording { coins }
 
 view HomeScreen() at "/" in Shell {
   live games = await Server.home.my_games()
@@ -50,7 +50,7 @@ view GameList(games: List<ListedGame>) {
 fn emblem(progress: Progress) -> Look {
   match progress {
     :gathering => :whole
-    :finished(1, _, _) => :blue
+    :finished(place, _, _) if place == 1 => :blue
     else => :pale
   }
 }
@@ -58,22 +58,19 @@ fn emblem(progress: Progress) -> Look {
 view ProgressBadge(progress: Progress) {
   match progress {
     :gathering => <span class="badge warning">"Not dealt yet"</span>
-    :playing(round, last, true, _) => <span class="badge">"Round {round} of {last}"</span>
-    :playing(round, last, false, is_cut_short) => <span class="badge primary">
-      if is_cut_short {
-        "Your turn in round {round} of {last}"
-      } else {
-        "Your turn in round {round}"
-      }
-    </span>
-    :finished(1, worth, true) => <span class="badge success shared-win">
-      "Shared the win, with {wording.coins(worth)}"
-    </span>
-    :finished(1, worth, false) => <span class="badge success">
-      "Won with {wording.coins(worth)}"
-    </span>
-    :finished(place, worth, _) => <span class="badge">
-      "Place {place}, with {wording.coins(worth)}"
-    </span>
+    :playing(round, last_round, has_moved, is_cut_short) => if has_moved {
+      <span class="badge">"Round {round} of {last_round}"</span>
+    } else if is_cut_short {
+      <span class="badge primary">"Your turn in round {round} of {last_round}"</span>
+    } else {
+      <span class="badge primary">"Your turn in round {round}"</span>
+    }
+    :finished(place, worth, is_shared) => if place > 1 {
+      <span class="badge">"Place {place}, with {coins(worth)}"</span>
+    } else if is_shared {
+      <span class="badge success shared-win">"Shared the win, with {coins(worth)}"</span>
+    } else {
+      <span class="badge success">"Won with {coins(worth)}"</span>
+    }
   }
 }

@@ -13,10 +13,8 @@ pub data Play {
   hints: List<Hint>,
   round_ends: Moment?,
   chosen_rounds: Int,  // by the host
+  is_cut_short: Bool,  // in an early last round, and after it
 }
-
-// Whether this is an early last round, or the game has ended with one.
-pub fn Play.is_cut_short(self) -> Bool { @board.last_round < @chosen_rounds }
 
 pub fn Play.me(self) -> Collector { @board.collectors[@own_seat] }
 

@@ -40,7 +40,7 @@ view Winners(play: Play) {
     <h2 id="winners" tabindex="-1">
       "{wording.list_of(winners.map(it => it.name))} {verb}, with {coins(winners[0].worth)}"
     </h2>
-    if play.is_cut_short() {
+    if play.is_cut_short {
       <p>"Finished early, after {board.last_round} of {play.chosen_rounds} rounds."</p>
     }
     <p>"End of the last round: {journal.outcome(board, board.last_round)}"</p>

@@ -17,7 +17,7 @@ pub view RoundBar(play: Play) {
       </div>
     </div>
     <div class="prompt" role="status">
-      if play.is_cut_short() {
+      if play.is_cut_short {
         <strong class="last-round">"Last round: nothing more can turn blue."</strong>
       }
       <strong>{prompt(play)}</strong>
