@@ -76,7 +76,8 @@ pub spec fn Board.has_exhibits_of(self, market: Market) -> Bool {
 pub fn Board.new(market: Market, names: [ShownText]) -> Board {
   claim result.has_standings_of(market)
 
-  // Nobody is placed behind someone who has less, or apart from someone who has the same.
+  // Nobody is placed behind someone who has less, or apart from someone who has the same. That
+  // follows from the claim above only if `due_place` is right, so this stays as a check on it.
   claim every one in result.collectors {
     every another in result.collectors {
       (one.worth > another.worth) == (one.place < another.place)

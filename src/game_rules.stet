@@ -1,17 +1,20 @@
-// What any change to a saved game has to keep true. `State.rules` applies these. They don't call
-// the code that plays the game, so that they don't share its mistakes.
+// What any change to a saved game has to keep true. `State.rules` applies these, in the same
+// groups. They don't call the code that plays the game, so that they don't share its mistakes.
+//
+// `was` is none for a game that's being added, and `now` for one that's being removed.
 import ../share/terms { Price }
 import ./bids { Bid }
 import ./fate { Fate, Wait }
 import ./game { Game, Player }
 import ./market { Market, Seat, Slice, Specimen, Turn }
 
-// `was` is none for a game that's being added, and `now` for one that's being removed.
-pub fn only_host_decides(was: Game?, now: Game?, user_id: Str) -> Bool {
-  before = was else return now?.market is none
-  is_still_waiting = now is some(after) and after.market is none
-  before.market is not none or is_still_waiting or before.host_id == user_id
+// ## Hosting
+
+pub fn keeps_host(was: Game?, now: Game?) -> Bool {
+  was is none or now is none or now?.host_id == was?.host_id
 }
+
+// ## Seating
 
 pub fn seats_are_chosen(was: Game?, now: Game?, user_id: Str) -> Bool {
   after = now else return true
@@ -33,10 +36,6 @@ pub fn only_host_arranges(was: Game?, now: Game?, user_id: Str) -> Bool {
       and after.players.all(player => player is :person(_) or before.players.has(player)))
 }
 
-pub fn keeps_host(was: Game?, now: Game?) -> Bool {
-  was is none or now is none or now?.host_id == was?.host_id
-}
-
 // A second seat would be a second turn in each round.
 pub fn nobody_gains_a_second_seat(was: Game?, now: Game?) -> Bool {
   after = now else return true
@@ -47,6 +46,14 @@ pub fn are_distinct(players: [Player]) -> Bool {
   every seat, player in players {
     every earlier in 0..seat { players[earlier] != player }
   }
+}
+
+// ## The deal
+
+pub fn only_host_decides(was: Game?, now: Game?, user_id: Str) -> Bool {
+  before = was else return now?.market is none
+  is_still_waiting = now is some(after) and after.market is none
+  before.market is not none or is_still_waiting or before.host_id == user_id
 }
 
 // Two to six collectors begin round 1 with ten coins and four whole mushrooms each.
@@ -78,17 +85,14 @@ pub fn deal_is_final(was: Game?, now: Game?) -> Bool {
     and after.settings == before.settings
 }
 
+// ## The result
+
 pub fn result_is_final(was: Game?, now: Game?) -> Bool {
   before = was?.market else return true
   before.round <= before.last_round or now?.market == before
 }
 
-pub fn keeps_coins(was: Game?, now: Game?) -> Bool {
-  before = was?.market else return true
-  now?.market is some(after) and total_coins(after) == total_coins(before)
-}
-
-fn total_coins(market: Market) -> Int { market.coins.sum() }
+// ## Turns
 
 // A change adds at most one turn, which is that collector's first in the round. It's the caller's
 // own, unless they're accepting a bid.
@@ -125,52 +129,16 @@ pub fn acts_for(game: Game, seat: Seat, user_id: Str) -> Bool {
   }
 }
 
-// Nobody loses a coin by another's request, except what they bid.
-pub fn spends_only_own(was: Game?, now: Game?, user_id: Str) -> Bool {
+pub fn turn_is_in_time(was: Game?, now: Game?, time: Moment) -> Bool {
   game = was else return true
   before = game.market else return true
-  after = now?.market else return false
-  accepted = accepted_bid(before, after)
-  for seat, coins in before.coins {
-    offered = if accepted is some(bid) and bid.bidder == seat { Int(bid.amount) } else { 0 }
-    if after.coins[seat] < coins - offered and not acts_for(game, seat, user_id) { return false }
-  }
-
-  true
+  now?.market?.turns == before.turns or not is_late(game, time)
 }
 
-// A mushroom only changes hands for its asking price or an accepted bid, which goes from its buyer
-// to its seller.
-pub fn sales_are_paid(was: Game?, now: Game?) -> Bool {
-  before = was?.market else return true
-  after = now?.market else return false
-  for number, offered in before.specimens {
-    (seller, buyer) = (offered.owner, after.specimens[number].owner)
-    if buyer == seller { continue }
-
-    agreed = if accepted_bid(before, after) is some(bid) and bid.number == number {
-      some(bid.amount)
-    } else {
-      offered.price
-    }
-
-    is_paid = agreed is some(price)
-      and after.coins[seller] - before.coins[seller] == price
-      and before.coins[buyer] - after.coins[buyer] == price
-    if not is_paid or after.specimens[number].price is not none { return false }
-  }
-
-  true
-}
+pub fn is_late(game: Game, time: Moment) -> Bool { game.round_ends is some(end) and end <= time }
 
 // The turn that a change records, if any. `turn_is_own` says whose that can be.
 pub fn added_turn(before: Market, after: Market) -> Turn? { after.turns.get(before.turns.size) }
-
-// The bid that a change records as accepted, if any. `turn_is_own` says who can do that.
-fn accepted_bid(before: Market, after: Market) -> Bid? {
-  :accepted_bid(bid_id) = (try added_turn(before, after)).move else return none
-  before.bids.get(bid_id)
-}
 
 // A price is just what the mushroom's owner asked in a turn. It stands until they take it back in
 // another, or the mushroom is sold or turns blue.
@@ -219,6 +187,57 @@ fn slice_follows(added: Turn?, number: Int, before: Specimen, after: Specimen) -
   after.slice == before.slice
 }
 
+// ## Trading
+// `trades_are_turns` says exactly what a purchase does, so it covers nearly all of the three rules
+// before it. They stay because each forbids one harm directly, and would catch a slip in it.
+
+// This reads only the coins, so it doesn't rely on a turn being recorded or read rightly.
+pub fn keeps_coins(was: Game?, now: Game?) -> Bool {
+  before = was?.market else return true
+  now?.market is some(after) and total_coins(after) == total_coins(before)
+}
+
+fn total_coins(market: Market) -> Int { market.coins.sum() }
+
+// Nobody loses a coin by another's request, except what they bid. `trades_are_turns` doesn't know
+// who is asking, and only gives this together with `turn_is_own`.
+pub fn spends_only_own(was: Game?, now: Game?, user_id: Str) -> Bool {
+  game = was else return true
+  before = game.market else return true
+  after = now?.market else return false
+  accepted = accepted_bid(before, after)
+  for seat, coins in before.coins {
+    offered = if accepted is some(bid) and bid.bidder == seat { Int(bid.amount) } else { 0 }
+    if after.coins[seat] < coins - offered and not acts_for(game, seat, user_id) { return false }
+  }
+
+  true
+}
+
+// A mushroom only changes hands for its asking price or an accepted bid, which goes from its buyer
+// to its seller. The sale ends the price, which no other rule requires.
+pub fn sales_are_paid(was: Game?, now: Game?) -> Bool {
+  before = was?.market else return true
+  after = now?.market else return false
+  for number, offered in before.specimens {
+    (seller, buyer) = (offered.owner, after.specimens[number].owner)
+    if buyer == seller { continue }
+
+    agreed = if accepted_bid(before, after) is some(bid) and bid.number == number {
+      some(bid.amount)
+    } else {
+      offered.price
+    }
+
+    is_paid = agreed is some(price)
+      and after.coins[seller] - before.coins[seller] == price
+      and before.coins[buyer] - after.coins[buyer] == price
+    if not is_paid or after.specimens[number].price is not none { return false }
+  }
+
+  true
+}
+
 // Coins and mushrooms change hands just as the recorded turn says. So each sale uses up its buyer's
 // turn, and one payment buys one mushroom.
 pub fn trades_are_turns(was: Game?, now: Game?) -> Bool {
@@ -259,6 +278,14 @@ fn is_purchase(
   offered.owner == seller and buyer != seller and is_handed_over and is_paid
 }
 
+// The bid that a change records as accepted, if any. `turn_is_own` says who can do that.
+fn accepted_bid(before: Market, after: Market) -> Bid? {
+  :accepted_bid(bid_id) = (try added_turn(before, after)).move else return none
+  before.bids.get(bid_id)
+}
+
+// ## Rounds
+
 // The round only goes forward, by one, when everyone has moved or its time is up. The last turn of
 // a round always ends it.
 pub fn rounds_end_when_due(was: Game?, now: Game?, time: Moment) -> Bool {
@@ -279,14 +306,6 @@ fn has_turn(seat: Seat, round: Size, turns: [Turn]) -> Bool {
 
   turns.any(turn => turn.round == round and turn.seat == seat)
 }
-
-pub fn turn_is_in_time(was: Game?, now: Game?, time: Moment) -> Bool {
-  game = was else return true
-  before = game.market else return true
-  now?.market?.turns == before.turns or not is_late(game, time)
-}
-
-pub fn is_late(game: Game, time: Moment) -> Bool { game.round_ends is some(end) and end <= time }
 
 // A round's deadline is set as it begins, and never moved. A game that's over has none.
 pub fn rounds_get_full_time(was: Game?, now: Game?, time: Moment) -> Bool {
@@ -317,6 +336,8 @@ pub fn half_are_blue(specimens: [Specimen]) -> Bool {
     specimens[4 * basket..4 * basket + 4].count(specimen => specimen.blue_in is not none) == 2
   }
 }
+
+// ## Fates
 
 pub fn colors_follow_fates(market: Market, fates: [Fate]) -> Bool {
   fates.size == market.specimens.size and every number, specimen in market.specimens {

@@ -69,8 +69,8 @@ pub State is saved_state.Stored {
   // This runs after every change, whichever mutation, job or sign-up made it. If a rule is broken,
   // nothing is saved. To add a rule, copy one of these, and test it in state.tests.
   fn rules(before: State, after: State, edit tx: saved_state.Tx) {
-    // A new table won't compile until it's listed here. Give it a rule, or write `name: _`.
-    State { names, games, fates } = after
+    // A new table won't compile until it's listed here, as a reminder to give it rules.
+    State { names, games, fates: _ } = after
 
     only_own_name = names.all_changes(before.names, (member_id, _, _) => member_id == tx.user_id)
     tx.guard_rule(
@@ -80,23 +80,13 @@ pub State is saved_state.Stored {
 
     check_hosting(before.games, games, edit tx)
     check_seating(before.games, games, edit tx)
+    check_deal(before.games, games, edit tx)
+    check_result(before.games, games, edit tx)
+    check_turns(before.games, games, edit tx)
     check_trading(before.games, games, edit tx)
-    check_moves(before.games, games, edit tx)
-    check_clock(before.games, games, edit tx)
+    check_rounds(before.games, games, edit tx)
     check_bids(before.games, games, edit tx)
-
-    kept_fates = tx.keeps_rule("a fate never changes", fates.all_old_rows(before.fates, _ => false))
-    proved require kept_fates
-
-    is_half = fates.all_changes(before.fates, (_, _, sealed) => is_half_blue(sealed))
-    kept_half = tx.keeps_rule("half of each basket is dealt to turn blue", is_half)
-    proved require kept_half
-
-    is_as_fated = games.all_changes(before.games, (id, _, game) => is_as_dealt(game, fates.get(id)))
-    tx.guard_rule("a mushroom turns blue just when its fate says", is_as_fated)
-    if not tx.skips_proof {
-      proved require if before.is_valid() { is_as_fated }
-    }
+    check_fates(before, after, edit tx)
   }
 
   // The proof about colors starts from a valid State. These make sure of that, even if another
@@ -125,20 +115,10 @@ pub fn fates_row(fates: List<Fate>) -> Private<List<Fate>> {
   Private(fates_owner, fates)
 }
 
-fn is_half_blue(sealed: Private<List<Fate>>?) -> Bool {
-  row = sealed else return true
-  row.read(private_rows.read_as(fates_owner)) is some(dealt) and game_rules.half_turn_blue(dealt)
-}
+// ## The rules, by what they're about
 
-fn is_as_dealt(game: Game?, sealed: Private<List<Fate>>?) -> Bool {
-  market = game?.market else return true
-  row = sealed else return false
-  row.read(private_rows.read_as(fates_owner)) is some(dealt)
-    and game_rules.colors_follow_fates(market, dealt)
-}
-
-// Games are kept in memory for good, so without a limit one account could fill the server.
 fn check_hosting(before: Games, after: Games, edit tx: saved_state.Tx) {
+  // Games are kept in memory for good, so without a limit one account could fill the server.
   is_dated = after.all_new_values(before, game => game.hosted_on, day => day == time.date(tx.now))
   is_few = after.all_new_values(
     before,
@@ -148,9 +128,7 @@ fn check_hosting(before: Games, after: Games, edit tx: saved_state.Tx) {
 
   kept_few = tx.keeps_rule("nobody hosts more than 200 games in a day", is_dated and is_few)
   proved require kept_few
-}
 
-fn check_seating(before: Games, after: Games, edit tx: saved_state.Tx) {
   is_host = after.all_new_values(before, game => game.host_id, id => id == tx.user_id)
   kept_host = tx.keeps_rule("nobody hosts a game in someone else's name", is_host)
   proved require kept_host
@@ -158,7 +136,9 @@ fn check_seating(before: Games, after: Games, edit tx: saved_state.Tx) {
   same_host = after.all_changes(before, (_, was, now) => game_rules.keeps_host(was, now))
   kept_same_host = tx.keeps_rule("a game keeps its host", same_host)
   proved require kept_same_host
+}
 
+fn check_seating(before: Games, after: Games, edit tx: saved_state.Tx) {
   is_chosen =
     after.all_changes(before, (_, was, now) => game_rules.seats_are_chosen(was, now, tx.user_id))
   kept_chosen =
@@ -175,22 +155,31 @@ fn check_seating(before: Games, after: Games, edit tx: saved_state.Tx) {
     after.all_changes(before, (_, was, now) => game_rules.nobody_gains_a_second_seat(was, now))
   kept_one_seat = tx.keeps_rule("nobody has two seats in a game", one_seat)
   proved require kept_one_seat
+}
 
+fn check_deal(before: Games, after: Games, edit tx: saved_state.Tx) {
   by_host =
     after.all_changes(before, (_, was, now) => game_rules.only_host_decides(was, now, tx.user_id))
   kept_by_host = tx.keeps_rule("only the host deals or calls a game off", by_host)
   proved require kept_by_host
 
-  is_equal = after.all_changes(before, (_, was, now) => game_rules.deal_is_equal(was, now))
-  kept_equal = tx.keeps_rule("everyone is dealt ten coins and four whole mushrooms", is_equal)
-  proved require kept_equal
+  equal_shares = after.all_changes(before, (_, was, now) => game_rules.deal_is_equal(was, now))
+  kept_equal_shares =
+    tx.keeps_rule("everyone is dealt ten coins and four whole mushrooms", equal_shares)
+  proved require kept_equal_shares
 
-  is_final = after.all_changes(before, (_, was, now) => game_rules.deal_is_final(was, now))
-  kept_final = tx.keeps_rule("a dealt game keeps its seats and settings", is_final)
-  proved require kept_final
+  same_terms = after.all_changes(before, (_, was, now) => game_rules.deal_is_final(was, now))
+  kept_same_terms = tx.keeps_rule("a dealt game keeps its seats and settings", same_terms)
+  proved require kept_same_terms
 }
 
-fn check_trading(before: Games, after: Games, edit tx: saved_state.Tx) {
+fn check_result(before: Games, after: Games, edit tx: saved_state.Tx) {
+  same_result = after.all_changes(before, (_, was, now) => game_rules.result_is_final(was, now))
+  kept_same_result = tx.keeps_rule("a result never changes", same_result)
+  proved require kept_same_result
+}
+
+fn check_turns(before: Games, after: Games, edit tx: saved_state.Tx) {
   own_turn =
     after.all_changes(before, (_, was, now) => game_rules.turn_is_own(was, now, tx.user_id))
   kept_own_turn = tx.keeps_rule(
@@ -199,6 +188,21 @@ fn check_trading(before: Games, after: Games, edit tx: saved_state.Tx) {
   )
   proved require kept_own_turn
 
+  in_time = after.all_changes(before, (_, was, now) => game_rules.turn_is_in_time(was, now, tx.now))
+  kept_in_time = tx.keeps_rule("no turn is taken after its round's deadline", in_time)
+  proved require kept_in_time
+
+  own_price = after.all_changes(before, (_, was, now) => game_rules.owners_set_prices(was, now))
+  kept_own_price = tx.keeps_rule("only its owner prices a mushroom, in a turn", own_price)
+  proved require kept_own_price
+
+  own_slice = after.all_changes(before, (_, was, now) => game_rules.owners_slice_once(was, now))
+  kept_own_slice = tx.keeps_rule("only its owner slices a mushroom, once, in a turn", own_slice)
+  proved require kept_own_slice
+}
+
+// These overlap on purpose, and game_rules.stet says what each adds.
+fn check_trading(before: Games, after: Games, edit tx: saved_state.Tx) {
   same_total = after.all_changes(before, (_, was, now) => game_rules.keeps_coins(was, now))
   kept_total = tx.keeps_rule("trading never makes or loses a coin", same_total)
   proved require kept_total
@@ -213,62 +217,75 @@ fn check_trading(before: Games, after: Games, edit tx: saved_state.Tx) {
     tx.keeps_rule("a mushroom is sold once, for its asking price or an accepted bid", is_paid)
   proved require kept_paid
 
-  is_final = after.all_changes(before, (_, was, now) => game_rules.result_is_final(was, now))
-  kept_final = tx.keeps_rule("a result never changes", is_final)
-  proved require kept_final
-}
-
-// These tie a change to the turn that it records.
-fn check_moves(before: Games, after: Games, edit tx: saved_state.Tx) {
-  own_price = after.all_changes(before, (_, was, now) => game_rules.owners_set_prices(was, now))
-  kept_own_price = tx.keeps_rule("only its owner prices a mushroom, in a turn", own_price)
-  proved require kept_own_price
-
-  own_slice = after.all_changes(before, (_, was, now) => game_rules.owners_slice_once(was, now))
-  kept_own_slice = tx.keeps_rule("only its owner slices a mushroom, once, in a turn", own_slice)
-  proved require kept_own_slice
-
   is_bought = after.all_changes(before, (_, was, now) => game_rules.trades_are_turns(was, now))
   kept_bought = tx.keeps_rule("only a purchase moves coins, and one mushroom", is_bought)
   proved require kept_bought
 }
 
-fn check_clock(before: Games, after: Games, edit tx: saved_state.Tx) {
-  in_time = after.all_changes(before, (_, was, now) => game_rules.turn_is_in_time(was, now, tx.now))
-  kept_in_time = tx.keeps_rule("no turn is taken after its round's deadline", in_time)
-  proved require kept_in_time
-
-  is_due =
+fn check_rounds(before: Games, after: Games, edit tx: saved_state.Tx) {
+  ends_on_time =
     after.all_changes(before, (_, was, now) => game_rules.rounds_end_when_due(was, now, tx.now))
-  kept_due = tx.keeps_rule("a round ends when everyone has moved, or its time is up", is_due)
-  proved require kept_due
+  kept_ends_on_time =
+    tx.keeps_rule("a round ends when everyone has moved, or its time is up", ends_on_time)
+  proved require kept_ends_on_time
 
-  is_full =
+  full_time =
     after.all_changes(before, (_, was, now) => game_rules.rounds_get_full_time(was, now, tx.now))
-  kept_full = tx.keeps_rule("each round gets the time that the host chose", is_full)
-  proved require kept_full
+  kept_full_time = tx.keeps_rule("each round gets the time that the host chose", full_time)
+  proved require kept_full_time
 
-  is_last =
+  last_round =
     after.all_changes(before, (_, was, now) => game_rules.last_round_moves_when_due(was, now))
-  kept_last = tx.keeps_rule("a game finishes early just when it's set to, and has run dry", is_last)
-  proved require kept_last
+  kept_last_round =
+    tx.keeps_rule("a game finishes early just when it's set to, and has run dry", last_round)
+  proved require kept_last_round
 }
 
 fn check_bids(before: Games, after: Games, edit tx: saved_state.Tx) {
-  is_own =
+  own_bid =
     after.all_changes(before, (_, was, now) => bid_rules.bid_is_own(was, now, tx.user_id, tx.now))
-  kept_own = tx.keeps_rule("people make their own bids, within the limits", is_own)
-  proved require kept_own
+  kept_own_bid = tx.keeps_rule("people make their own bids, within the limits", own_bid)
+  proved require kept_own_bid
 
-  is_due = after.all_changes(
+  ends_by_rule = after.all_changes(
     before,
     (_, was, now) => bid_rules.bids_end_when_due(was, now, tx.user_id, tx.now),
   )
-  kept_due = tx.keeps_rule("a bid keeps its terms, and ends just when the rules say", is_due)
-  proved require kept_due
+  kept_ends_by_rule =
+    tx.keeps_rule("a bid keeps its terms, and ends just when the rules say", ends_by_rule)
+  proved require kept_ends_by_rule
 
   are_good = after.all_changes(before, (_, was, now) => bid_rules.open_bids_stay_good(was, now))
   kept_good =
     tx.keeps_rule("each collector has one open bid at most, which can be accepted", are_good)
   proved require kept_good
+}
+
+fn check_fates(before: State, after: State, edit tx: saved_state.Tx) {
+  State { games, fates, .. } = after
+
+  kept_fates = tx.keeps_rule("a fate never changes", fates.all_old_rows(before.fates, _ => false))
+  proved require kept_fates
+
+  is_half = fates.all_changes(before.fates, (_, _, sealed) => is_half_blue(sealed))
+  kept_half = tx.keeps_rule("half of each basket is dealt to turn blue", is_half)
+  proved require kept_half
+
+  is_as_fated = games.all_changes(before.games, (id, _, game) => is_as_dealt(game, fates.get(id)))
+  tx.guard_rule("a mushroom turns blue just when its fate says", is_as_fated)
+  if not tx.skips_proof {
+    proved require if before.is_valid() { is_as_fated }
+  }
+}
+
+fn is_half_blue(sealed: Private<List<Fate>>?) -> Bool {
+  row = sealed else return true
+  row.read(private_rows.read_as(fates_owner)) is some(dealt) and game_rules.half_turn_blue(dealt)
+}
+
+fn is_as_dealt(game: Game?, sealed: Private<List<Fate>>?) -> Bool {
+  market = game?.market else return true
+  row = sealed else return false
+  row.read(private_rows.read_as(fates_owner)) is some(dealt)
+    and game_rules.colors_follow_fates(market, dealt)
 }
