@@ -70,7 +70,7 @@ pub State is saved_state.Stored {
   // nothing is saved. To add a rule, copy one of these, and test it in state.tests.
   fn rules(before: State, after: State, edit tx: saved_state.Tx) {
     // A new table won't compile until it's listed here, as a reminder to give it rules.
-    State { names, games, fates: _ } = after
+    State { names, games, fates } = after
 
     only_own_name = names.all_changes(before.names, (member_id, _, _) => member_id == tx.user_id)
     tx.guard_rule(
@@ -86,7 +86,21 @@ pub State is saved_state.Stored {
     check_trading(before.games, games, edit tx)
     check_rounds(before.games, games, edit tx)
     check_bids(before.games, games, edit tx)
-    check_fates(before, after, edit tx)
+
+    // The fates' rules stay here. With no `proved require` of its own, this function would be
+    // proved for any change at all, and not for those that the server makes.
+    kept_fates = tx.keeps_rule("a fate never changes", fates.all_old_rows(before.fates, _ => false))
+    proved require kept_fates
+
+    is_half = fates.all_changes(before.fates, (_, _, sealed) => is_half_blue(sealed))
+    kept_half = tx.keeps_rule("half of each basket is dealt to turn blue", is_half)
+    proved require kept_half
+
+    is_as_fated = games.all_changes(before.games, (id, _, game) => is_as_dealt(game, fates.get(id)))
+    tx.guard_rule("a mushroom turns blue just when its fate says", is_as_fated)
+    if not tx.skips_proof {
+      proved require if before.is_valid() { is_as_fated }
+    }
   }
 
   // The proof about colors starts from a valid State. These make sure of that, even if another
@@ -115,7 +129,19 @@ pub fn fates_row(fates: List<Fate>) -> Private<List<Fate>> {
   Private(fates_owner, fates)
 }
 
-// ## The rules, by what they're about
+fn is_half_blue(sealed: Private<List<Fate>>?) -> Bool {
+  row = sealed else return true
+  row.read(private_rows.read_as(fates_owner)) is some(dealt) and game_rules.half_turn_blue(dealt)
+}
+
+fn is_as_dealt(game: Game?, sealed: Private<List<Fate>>?) -> Bool {
+  market = game?.market else return true
+  row = sealed else return false
+  row.read(private_rows.read_as(fates_owner)) is some(dealt)
+    and game_rules.colors_follow_fates(market, dealt)
+}
+
+// ## The rules about games, by subject
 
 fn check_hosting(before: Games, after: Games, edit tx: saved_state.Tx) {
   // Games are kept in memory for good, so without a limit one account could fill the server.
@@ -259,33 +285,4 @@ fn check_bids(before: Games, after: Games, edit tx: saved_state.Tx) {
   kept_good =
     tx.keeps_rule("each collector has one open bid at most, which can be accepted", are_good)
   proved require kept_good
-}
-
-fn check_fates(before: State, after: State, edit tx: saved_state.Tx) {
-  State { games, fates, .. } = after
-
-  kept_fates = tx.keeps_rule("a fate never changes", fates.all_old_rows(before.fates, _ => false))
-  proved require kept_fates
-
-  is_half = fates.all_changes(before.fates, (_, _, sealed) => is_half_blue(sealed))
-  kept_half = tx.keeps_rule("half of each basket is dealt to turn blue", is_half)
-  proved require kept_half
-
-  is_as_fated = games.all_changes(before.games, (id, _, game) => is_as_dealt(game, fates.get(id)))
-  tx.guard_rule("a mushroom turns blue just when its fate says", is_as_fated)
-  if not tx.skips_proof {
-    proved require if before.is_valid() { is_as_fated }
-  }
-}
-
-fn is_half_blue(sealed: Private<List<Fate>>?) -> Bool {
-  row = sealed else return true
-  row.read(private_rows.read_as(fates_owner)) is some(dealt) and game_rules.half_turn_blue(dealt)
-}
-
-fn is_as_dealt(game: Game?, sealed: Private<List<Fate>>?) -> Bool {
-  market = game?.market else return true
-  row = sealed else return false
-  row.read(private_rows.read_as(fates_owner)) is some(dealt)
-    and game_rules.colors_follow_fates(market, dealt)
 }
