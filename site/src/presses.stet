@@ -10,7 +10,7 @@ const time_to_look = 500ms
 
 pub type Change = new_round | new_person
 
-table refusal(change: Change) -> Str {
+table warning(change: Change) -> Str {
   :new_round  => "A new round has begun. Have another look."
   :new_person => seats_changed
 }
@@ -18,26 +18,26 @@ table refusal(change: Change) -> Str {
 // A button that refuses a press which began too soon after that change, and says why.
 pub view WaryButton(minding: Change, on.press, children: view(), ...button) {
   <button
-    on.click={
-      check_press(minding)
-      await on.press()
-    }
-    on.pointerdown={
-      // The change may move the button away, and there's then no click to refuse.
-      await Window.wait_for(["pointerup", "pointercancel"])
-      check_press(minding)
-    }
+    on.click={if began_too_soon(minding) { refuse(minding) } else { await on.press() }}
+    on.pointerdown={await warn_on_release(minding)}
     ...
   >
     children()
   </button>
 }
 
-fn check_press(change: Change) {
-  if @shown_at.get(change) is some(shown) and start_of_press() - shown <= time_to_look {
-    fail calls.invalid(refusal(change))
-  }
+// The change may move the button from under a pointer that's down. No click then comes to be
+// refused, and without this the person wouldn't be told why nothing happened.
+fn warn_on_release(change: Change) {
+  await Window.wait_for(["pointerup", "pointercancel"])
+  if began_too_soon(change) { refuse(change) }
 }
+
+fn began_too_soon(change: Change) -> Bool {
+  @shown_at.get(change) is some(shown) and start_of_press() - shown <= time_to_look
+}
+
+fn refuse(change: Change) { fail calls.invalid(warning(change)) }
 
 // ## When the page changed
 
