@@ -12,7 +12,7 @@ pub const bids_a_round = 3
 // A form shows the message that follows each `where`.
 pub type LastRound = Int where 4 <= it <= 16, "Choose from 4 to 16 rounds."
 
-// No mushroom can be worth more than a blue one pays.
+// A price or a bid stops at what a blue one pays, though the bonus can make one worth 15.
 pub type Price = Int where 1 <= it <= blue_payout, "Ask for 1 to 10 coins."
 
 // Every round has a time limit, so that nobody can hold a game up by leaving.

@@ -1,4 +1,4 @@
-// These read the board back from the page. The fates are random, so they use the rounds in which
+// These read the board back from the page. Where the fates are random, they use the rounds in which
 // nothing can have turned yet, or else go by what did.
 import test_tabs { BrowserTab, css }
 import server/scenarios { TestClient, wait }

@@ -1,6 +1,6 @@
-// The dealer keeps the fates. Apart from `State.rules`, only this file can look at one, and it lets
-// them out in just these ways: as colors when a round ends, as a hint to a slicer, and in full once
-// the game is over.
+// The dealer keeps the fates. Apart from the saved rules, only this file can look at one, and it
+// lets them out in just these ways: as colors when a round ends, as a hint to a slicer, and in full
+// once the game is over.
 import calls
 import server/private_rows { Private }
 import ./access

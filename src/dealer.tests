@@ -44,7 +44,7 @@ fn settings_for(last_round: LastRound, finishes_early: Bool) -> Settings {
   Settings { title: "Foray", last_round, pace: :daily, finishes_early }
 }
 
-// This goes by the ticket's words and the board's odds, and doesn't count the blue ones.
+// This goes by the board's odds, so that it's independent of the code, which counts the blue ones.
 fn can_more_turn(market: Market) -> Bool {
   any number, specimen in market.specimens {
     specimen.blue_in is none and odds.for_specimen(market, number).blue_by_end.ways > 0

@@ -14,7 +14,7 @@ pub fn play_stacked(scene: fn()) { play_program(stacked_main, scene) }
 // rounds after, and the others never.
 pub fn play_quick(scene: fn()) { play_program(quick_main, scene) }
 
-// Put any settings that the server needs here, as in "LIMIT=5".
+// The server is given an admin, and a simulated relay for its mail.
 fn play_program(program: concurrent fn() -> u8, scene: fn()) {
   settings: [Str] = [
     "ADMIN_EMAIL=admin@example.com",
