@@ -1,8 +1,8 @@
 import tasks
-import test_tabs { css }
+import test_tabs { css, open_tab }
 import server/scenarios { kill, start, wait }
 import ../share/terms { LastRound }
-import ./account { joined }
+import ./account { join_by_form, joined }
 import ./fate { draw_fates, end_round }
 import ./lobby
 import ./main { play }
@@ -94,6 +94,22 @@ test "someone plays alone against computers, which move after them" with scenari
     wait(4s)
     expect tab.is_visible("Round 2 of 8")
       and tab.is_visible("Badger (computer) sliced Tall Mossgill.")
+  })
+}
+
+test "the first game goes as README.md says" with scenarios, test_tabs {
+  play(() => {
+    tab = open_tab("/")
+    join_by_form(tab, "Ann")
+    for button in ["Host a game", "Add a computer", "Deal the mushrooms"] { tab.click(button) }
+    wait(1s)
+    expect tab.is_visible("Round 1 of 8")
+    tab.click("Slice Tall Foxcap")
+    expect tab.texts(css("#mushroom-0 .odds > *")) == ["50%", "to end blue"]
+    expect tab.has_text(css("#mushroom-0"), "Your secret: not in round")
+    wait(3s)
+    expect tab.is_visible("Badger (computer) sliced Tall Plumbell.")
+      and tab.is_visible("Round 2 of 8")
   })
 }
 
